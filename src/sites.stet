@@ -1,19 +1,86 @@
-// The routes for building sites.
+// The routes for building sites, and the people who work on them.
+import error
 import json { Json }
 import server/http { Created, Reply, Request, Response, SignedIn }
 import server/private_rows { Private }
 import server/verbs { Verbs }
-import ./state { database, Name, Site }
+import ./access
+import ./paging { Wanted }
+import ./state { database, Name, Person, Role, Site }
 
-pub fn add_routes(edit router: http.Router<Text>) { router.write("POST /sites", create) }
+pub fn add_routes(edit router: http.Router<Text>) {
+  router.write("POST /sites", create)
+  router.read("GET /sites", list)
+  router.read("GET /sites/:site/people", list_people)
+  router.write("PUT /sites/:site/people/:name", put_person)
+  router.write("DELETE /sites/:site/people/:name", remove_person)
+}
 
 data NewSite is Json { name: Name }
-data SiteReply is Json { id: Text, name: Text }
+data SiteReply is Json { id: Text, name: Text, role: Role }
 
 fn create(caller: SignedIn<Text>, request: Request, new: NewSite) -> Response {
   database.write(request, caller, (state, tx) => {
     id = tx.new_id()
-    state.sites.insert(id, Private(id, Site { name: new.name }))
-    Created(SiteReply { id, name: new.name }).respond()
+    member = error.found(tx.members.get(tx.user_id))
+    state.sites.insert(id, Private(id, Site { name: new.name, started_by: member.id }))
+    state.put_person(id, member.id, Person { name: member.name, role: :manager })
+    Created(SiteReply { id, name: new.name, role: :manager }).respond()
+  })
+}
+
+data SitesReply is Json { sites: List<SiteReply>, next: Text? }
+
+fn list(caller: SignedIn<Text>, request: Request, wanted: Wanted) -> SitesReply {
+  database.read(request, state => {
+    page = state.sites_of(caller.id, wanted.from, wanted.limit)
+    sites = page.items.map(id => {
+      viewer = access.enter(state, caller, id, :look)
+      site = viewer.open(state.sites.get(id) else panic("a site is never removed"))
+      SiteReply { id, name: site.name, role: viewer.role }
+    })
+
+    SitesReply { sites, next: page.next }
+  })
+}
+
+data PersonReply is Json { name: Text, role: Role }
+data PeopleReply is Json { people: List<PersonReply> }
+
+fn list_people(caller: SignedIn<Text>, request: Request, site: Str) -> PeopleReply {
+  database.read(request, state => {
+    people = access.enter(state, caller, site, :look).people(state)
+    PeopleReply {
+      people: people.map(person => PersonReply { name: person.name, role: person.role }),
+    }
+  })
+}
+
+data NewRole is Json { role: Role }
+
+fn put_person(
+  caller: SignedIn<Text>,
+  request: Request,
+  site: Str,
+  name: Str,
+  new: NewRole,
+) -> Response {
+  database.write(request, caller, (state, tx) => {
+    viewer = access.enter(state, caller, site, :manage)
+    member = error.found(tx.members.by_name(name))
+    state.put_person(viewer.site(), member.id, Person { name: member.name, role: new.role })
+    http.json_of(200, PersonReply { name: member.name, role: new.role })
+  })
+}
+
+fn remove_person(caller: SignedIn<Text>, request: Request, site: Str, name: Str) -> Response {
+  database.write(request, caller, (state, tx) => {
+    found = tx.members.by_name(name)?.id
+    viewer = access.enter(state, caller, site, access.to_remove(caller, found))
+    member = error.found(found)
+    _ = error.found(state.role(viewer.site(), member))
+    state.remove_person(viewer.site(), member)
+    tx.withhold_stored_responses(member)
+    http.empty(204)
   })
 }

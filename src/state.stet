@@ -4,27 +4,105 @@ import server/private_rows { Private }
 import server/saved_state { Tx }
 import server/store
 
+const max_sites_started = 100
+const max_people = 1_000
+
 pub type Name = Text where 1 <= it.size <= 200, not it.is_blank()
 
-pub data Site { name: Name }
+pub data Site { name: Name, started_by: Text }
 
-// A `Private` row's owner is its site's id, and only access.stet can look inside one.
-pub type State { pub sites: store.Table<Text, Private<Site>> = store.Table() }
+data SiteIndexes { started_by: store.Index<Text> }
+
+SiteIndexes is store.Indexes<Text, Private<Site>> {
+  fn add_keys(edit self, _id: Text, site: Private<Site>) {
+    @started_by.add(site.read_for_index(@started_by).started_by)
+  }
+}
+
+pub type Role = manager | crew | inspector | owner
+
+// A member's place on a site.
+pub data Person { name: Text, role: Role }
+
+data PersonIndexes { member: store.Index<Text>, managed_site: store.Index<Text> }
+
+PersonIndexes is store.Indexes<(Text, Text), Person> {
+  fn add_keys(edit self, key: (Text, Text), person: Person) {
+    (site, member) = key
+    @member.add(member)
+    if person.role is :manager { @managed_site.add(site) }
+  }
+}
+
+// Every key begins with a site's id, which is also the owner of a `Private` row. Only access.stet
+// can look inside one of those.
+pub type State {
+  pub sites: store.Table<Text, Private<Site>, store.InMemory, SiteIndexes> = store.Table(),
+  people: store.Table<(Text, Text), Person, store.InMemory, PersonIndexes> = store.Table(),
+}
+
 pub State is store.Tables
 
 pub const database = saved_state.Database<State>.new()
+
+pub fn State.role(self, site: Str, member: Str) -> Role? { @people.get((site, member))?.role }
+
+pub fn State.people_of(self, site: private_rows.Reader) -> List<Person> {
+  @people.all().under(site.owner).values()
+}
+
+// Returns a page of the ids of the member's sites.
+pub fn State.sites_of(self, member: Str, cursor: Str, limit: Int) -> store.Page<Text> {
+  @people.all_with_key(it => it.member, member).page<Text>(cursor, limit, ((site, _), _) => site)
+}
+
+pub fn State.put_person(edit self, site: Str, member: Str, take person: Person) {
+  @people.put((site, member), person)
+}
+
+pub fn State.remove_person(edit self, site: Str, member: Str) { @people.remove((site, member)) }
 
 pub State is saved_state.Stored {
   keeps_members = true
 
   // This runs after every change, whichever route made it. If a rule is broken, nothing is saved.
+  // A rule with a message is one that a request can break, and it then gets 409.
   fn rules(before: State, after: State, edit tx: Tx) {
     // A new table won't compile until it's listed here.
-    State { sites } = after
+    State { sites, people } = after
+
+    sites_are_fixed = sites.all_old_rows(before.sites, _ => false)
+    tx.guard_rule("a site is never changed or removed", sites_are_fixed)
+
+    by_manager = people.all_changes(before.people, ((site, member), _, person) => {
+      is_starting_or_leaving =
+        member == tx.user_id and (person is none or not before.sites.has(site))
+      is_starting_or_leaving or before.role(site, tx.user_id) == :manager
+    })
+
+    tx.guard_rule("only a manager chooses a site's people", by_manager)
+
+    has_manager = people.all_changes(before.people, ((site, _), _, _) => {
+      people.count_by(it => it.managed_site, site) > 0
+    })
+
+    tx.guard_rule("a site has a manager", has_manager, message: "A site needs a manager.")
+
+    few_people = people.all_changes(before.people, ((site, _), _, _) => {
+      people.count_under(site) <= max_people
+    })
 
     tx.guard_rule(
-      "a site is never changed or removed",
-      sites.all_old_rows(before.sites, _ => false),
+      "a site's people are limited",
+      few_people,
+      message: "This site has too many people.",
+    )
+
+    few_sites = sites.count_by(it => it.started_by, tx.user_id) <= max_sites_started
+    tx.guard_rule(
+      "a member's sites are limited",
+      few_sites,
+      message: "You have started too many sites.",
     )
   }
 }

@@ -1,19 +1,51 @@
 // These tests break each rule in `State.rules` on purpose. The routes never do, so nothing else
 // would notice if a rule were weakened or removed.
 
-// Returns whether the rules let `user_id` make this edit, starting from a State with one site.
+// Returns whether the rules let `user_id` make this edit, starting from a State with one site,
+// whose manager is Ann and whose crew is Bo.
 fn is_allowed(user_id: Str, make_edit: fn(edit State)) -> Bool {
   var before = State {}
   add_site(edit before, "elm")
+  add_person(edit before, "bo", :crew)
   var after = copy before, tx = saved_state.fake_tx(user_id, Moment.epoch())
   make_edit(edit after)
   saved_state.run_rules(before, after, edit tx)
   tx.broken_rule is none
 }
 
-fn add_site(edit state: State, id: Str) { state.sites.put(id, Private(id, Site { name: "Site" })) }
+fn add_site(edit state: State, id: Str) {
+  state.sites.put(id, Private(id, Site { name: "Site", started_by: "ann" }))
+  state.put_person(id, "ann", Person { name: "ann", role: :manager })
+}
+
+fn add_person(edit state: State, name: Str, role: Role) {
+  state.put_person("elm", name, Person { name, role })
+}
 
 test "a site is never removed" {
   expect is_allowed("ann", state => add_site(edit state, "oak"))
   expect not is_allowed("ann", state => state.sites.remove("elm"))
+}
+
+test "only a manager chooses a site's people" {
+  expect is_allowed("ann", state => add_person(edit state, "cy", :owner))
+  expect is_allowed("bo", state => state.remove_person("elm", "bo"))
+  expect not is_allowed("bo", state => add_person(edit state, "bo", :manager))
+  expect not is_allowed("cy", state => add_person(edit state, "cy", :owner))
+  expect not is_allowed("cy", state => state.remove_person("elm", "bo"))
+}
+
+test "a site has a manager" {
+  expect not is_allowed("ann", state => state.remove_person("elm", "ann"))
+  expect not is_allowed("ann", state => add_person(edit state, "ann", :owner))
+}
+
+test "a site has at most 1,000 people" {
+  expect is_allowed("ann", state => for i in 0..998 { add_person(edit state, "{i}", :crew) })
+  expect not is_allowed("ann", state => for i in 0..999 { add_person(edit state, "{i}", :crew) })
+}
+
+test "a member starts at most 100 sites" {
+  expect is_allowed("ann", state => for i in 0..99 { add_site(edit state, "{i}") })
+  expect not is_allowed("ann", state => for i in 0..100 { add_site(edit state, "{i}") })
 }

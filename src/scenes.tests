@@ -1,0 +1,35 @@
+// Helpers for the tests that run the real server on a simulated network, disk and clock.
+import json
+import server/scenarios { TestClient, anonymous, as_user }
+
+pub fn sign_up(name: Str) -> TestClient {
+  as_user(name).with_login(anonymous().post("/join", "name={name}&password={name}+password", :form))
+}
+
+// A site with a person in each role. `path` is the site's URL.
+pub data Job {
+  path: Text,
+  manager: TestClient,
+  crew: TestClient,
+  inspector: TestClient,
+  owner: TestClient,
+}
+
+pub fn role_json(role: Str) -> Text { json.object().put("role", role).finish() }
+
+// Signs up NAME-ROLE, and adds them to the site in that role.
+pub fn hire(manager: TestClient, path: Str, name: Str, role: Str) -> TestClient {
+  person = sign_up("{name}-{role}")
+  expect manager.put("{path}/people/{name}-{role}", role_json(role)).status() == 200
+  person
+}
+
+pub fn start_job(name: Str = "elm") -> Job {
+  manager = sign_up(name)
+  id = manager.post("/sites", json.object().put("name", "{name} house").finish()).text_at("id")
+  path = "/sites/{id}"
+  crew = hire(manager, path, name, "crew")
+  inspector = hire(manager, path, name, "inspector")
+  owner = hire(manager, path, name, "owner")
+  Job { path, manager, crew, inspector, owner }
+}
