@@ -1,0 +1,76 @@
+// Rectangles on the face of a wall, in whole millimeters from its bottom left corner.
+import json { Json }
+
+const max_mm = 1_000_000  // a kilometer
+
+pub type Offset = Int where 0 <= it < max_mm
+pub type Length = Int where 1 <= it <= max_mm
+
+// The square millimeter whose bottom left corner is at (x, y).
+pub data Spot { x: Int, y: Int }
+
+pub data Rect { x: Offset, y: Offset, width: Length, height: Length }
+  where x + width <= max_mm and y + height <= max_mm, "must end within a kilometer"
+
+pub Rect is Json
+
+pub fn Rect.right(self) -> Int { @x + @width }
+pub fn Rect.top(self) -> Int { @y + @height }
+pub fn Rect.area(self) -> Int { @width * @height }
+
+// A rectangle has its left and bottom edges but not the other two, so neighbors share no spot.
+pub fn Rect.has(self, spot: Spot) -> Bool {
+  @x <= spot.x < @x + @width and @y <= spot.y < @y + @height
+}
+
+pub fn Rect.contains(self, inner: Rect) -> Bool {
+  @x <= inner.x and inner.right() <= @right() and @y <= inner.y and inner.top() <= @top()
+}
+
+// How many of the rectangles have this spot. Claims count, so that they rule out overlaps too.
+pub spec fn times_in(rects: [Rect], spot: Spot) -> Int { rects.count(rect => rect.has(spot)) }
+
+pub spec fn area_of(rects: [Rect]) -> Int { rects.sum(rect => rect.area()) }
+
+pub fn total_area(rects: [Rect]) -> Int {
+  claim result == area_of(rects)
+
+  rects.sum(rect => rect.area())
+}
+
+pub fn Rect.overlap(self, other: Rect) -> Rect? {
+  claim every spot: Spot {
+    (@has(spot) and other.has(spot)) == (result is some(both) and both.has(spot))
+  }
+
+  claim if result is some(both) { @contains(both) }
+
+  (x, y) = (max(@x, other.x), max(@y, other.y))
+  (right, top) = (min(@right(), other.right()), min(@top(), other.top()))
+  if x >= right or y >= top { return none }
+  Rect { x, y, width: right - x, height: top - y }
+}
+
+// Returns the frame around the hole: up to four pieces, of which the lowest and the highest run the
+// full width.
+pub fn Rect.without(self, hole: Rect) -> List<Rect> {
+  require @contains(hole)
+  claim every spot: Spot {
+    times_in(result, spot) == Int(@has(spot) and not hole.has(spot))
+  }
+
+  claim area_of(result) == @area() - hole.area()
+
+  var pieces = List<Rect>()
+  if @y < hole.y { pieces.push(Rect { ..self, height: hole.y - @y }) }
+  if @x < hole.x { pieces.push(Rect { ..hole, x: @x, width: hole.x - @x }) }
+  if hole.right() < @right() {
+    pieces.push(Rect { ..hole, x: hole.right(), width: @right() - hole.right() })
+  }
+
+  if hole.top() < @top() {
+    pieces.push(Rect { ..self, y: hole.top(), height: @top() - hole.top() })
+  }
+
+  pieces
+}

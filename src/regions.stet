@@ -1,0 +1,90 @@
+// Divides part of a wall by a sequence of marks, in which the latest mark on a spot decides. A
+// region is a list of rectangles that don't overlap.
+import ./geometry { Rect, Spot, area_of, times_in }
+
+// Marks that cross can make as many pieces as the square of their number. This bounds the work, and
+// the size of a reply.
+const max_pieces = 20_000
+
+// Turns something on or off throughout an area.
+pub data Mark { area: Rect, is_on: Bool }
+
+pub spec fn is_on(marks: [Mark], spot: Spot) -> Bool {
+  last = marks.last() else return false
+  if last.area.has(spot) { last.is_on } else { is_on(marks[..marks.size - 1], spot) }
+}
+
+pub data Division { on: List<Rect>, off: List<Rect> }
+
+pub data TooIntricate {}
+
+pub fn divide(region: [Rect], marks: [Mark]) -> Division {
+  claim if succeeds {
+    every spot: Spot {
+      times_in(result.on, spot) == if is_on(marks, spot) { times_in(region, spot) } else { 0 }
+    }
+  }
+
+  claim if succeeds {
+    every spot: Spot {
+      times_in(result.off, spot) == if is_on(marks, spot) { 0 } else { times_in(region, spot) }
+    }
+  }
+
+  claim if succeeds { area_of(result.on) + area_of(result.off) == area_of(region) }
+
+  // Going from the latest mark to the first, what's been overwritten never has to be cut up.
+  var on = List<Rect>(), off = List<Rect>(), undecided = copy region
+  for at, mark in reverse marks {
+    invariant area_of(on) + area_of(off) + area_of(undecided) == area_of(region)
+    invariant every spot: Spot {
+      times_in(on, spot) + times_in(off, spot) + times_in(undecided, spot) == times_in(region, spot)
+    }
+
+    invariant every spot: Spot {
+      times_in(on, spot) + (if is_on(marks[..at], spot) { times_in(undecided, spot) } else { 0 })
+        == if is_on(marks, spot) { times_in(region, spot) } else { 0 }
+    }
+
+    marked = cut_out(edit undecided, mark.area)
+    if mark.is_on { on.extend(marked) } else { off.extend(marked) }
+    if on.size + off.size + undecided.size > max_pieces { fail TooIntricate {} }
+  }
+
+  Division { on, off: off + undecided }
+}
+
+// Removes the hole from the region, and returns what was removed.
+fn cut_out(edit region: List<Rect>, hole: Rect) -> List<Rect> {
+  claim every spot: Spot {
+    times_in(result, spot) == if hole.has(spot) { times_in(old region, spot) } else { 0 }
+  }
+
+  claim every spot: Spot {
+    times_in(region, spot) == if hole.has(spot) { 0 } else { times_in(old region, spot) }
+  }
+
+  claim area_of(result) + area_of(region) == area_of(old region)
+
+  var kept = List<Rect>(), removed = List<Rect>()
+  for at, rect in region {
+    invariant area_of(removed) + area_of(kept) == area_of(region[..at])
+    invariant every spot: Spot {
+      times_in(removed, spot) == if hole.has(spot) { times_in(region[..at], spot) } else { 0 }
+    }
+
+    invariant every spot: Spot {
+      times_in(kept, spot) == if hole.has(spot) { 0 } else { times_in(region[..at], spot) }
+    }
+
+    if rect.overlap(hole) is some(both) {
+      removed.push(both)
+      kept.extend(rect.without(both))
+    } else {
+      kept.push(rect)
+    }
+  }
+
+  region = kept
+  removed
+}

@@ -1,0 +1,30 @@
+import ./geometry { total_area }
+
+fn mark(x: Int, y: Int, width: Int, height: Int, is_on: Bool = true) -> Mark {
+  Mark { area: Rect { x, y, width, height }, is_on }
+}
+
+const square = Rect { x: 0, y: 0, width: 1_000, height: 1_000 }
+
+test "what was never marked is off" {
+  expect divide([square], []) == Division { on: [], off: [square] }
+}
+
+test "the latest mark decides" {
+  hole = mark(10, 10, 5, 5, false)
+  division = divide([square], [mark(0, 0, 2_000, 2_000), hole])
+  expect division.off == [hole.area] and total_area(division.on) == 1_000_000 - 25
+  expect divide([square], [hole, mark(0, 0, 2_000, 2_000)]).on == [square]
+}
+
+fn lattice(strips: Int) -> List<Mark> {
+  List.filled_by(strips, i => mark(2 * i, 0, 1, 1_000))
+    + List.filled_by(strips, i => mark(0, 2 * i, 1_000, 1))
+}
+
+test "a fine lattice is refused, unless less of it is asked about or it's been overwritten" {
+  expect divide([square], lattice(90)).off.size == 90 * 90
+  expect divide([square], lattice(500)) fails TooIntricate {}
+  expect divide([Rect { ..square, width: 20 }], lattice(500)).off.size == 10 * 500
+  expect divide([square], lattice(500) + [mark(0, 0, 1_000, 1_000)]).on == [square]
+}
