@@ -74,3 +74,19 @@ pub fn Rect.without(self, hole: Rect) -> List<Rect> {
 
   pieces
 }
+
+// Returns the two as one rectangle, if `next` shares the whole of this one's right or top edge.
+pub fn Rect.joined_to(self, next: Rect) -> Rect? {
+  claim if result is some(both) {
+    every spot: Spot { Int(both.has(spot)) == Int(@has(spot)) + Int(next.has(spot)) }
+  }
+  claim if result is some(both) { both.area() == @area() + next.area() }
+
+  if next.x == @right() and next.y == @y and next.height == @height {
+    Rect { ..self, width: @width + next.width }
+  } else if next.y == @top() and next.x == @x and next.width == @width {
+    Rect { ..self, height: @height + next.height }
+  } else {
+    none
+  }
+}

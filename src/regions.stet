@@ -88,3 +88,33 @@ fn cut_out(edit region: List<Rect>, hole: Rect) -> List<Rect> {
   region = kept
   removed
 }
+
+// Returns the same region in fewer pieces, though not always the fewest, from the bottom up and
+// then from left to right.
+pub fn tidied(region: [Rect]) -> List<Rect> {
+  claim every spot: Spot { times_in(result, spot) == times_in(region, spot) }
+  claim area_of(result) == area_of(region)
+
+  rows = join_neighbors(region.sorted_by(rect => (rect.y, rect.height, rect.x)))
+  columns = join_neighbors(rows.sorted_by(rect => (rect.x, rect.width, rect.y)))
+  columns.sorted_by(rect => (rect.y, rect.x))
+}
+
+fn join_neighbors(rects: [Rect]) -> List<Rect> {
+  claim every spot: Spot { times_in(result, spot) == times_in(rects, spot) }
+  claim area_of(result) == area_of(rects)
+
+  var joined = List<Rect>()
+  for at, rect in rects {
+    invariant area_of(joined) == area_of(rects[..at])
+    invariant every spot: Spot { times_in(joined, spot) == times_in(rects[..at], spot) }
+
+    if joined.last()?.joined_to(rect) is some(both) {
+      joined[joined.size - 1] = both
+    } else {
+      joined.push(rect)
+    }
+  }
+
+  joined
+}

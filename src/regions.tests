@@ -28,3 +28,13 @@ test "a fine lattice is refused, unless less of it is asked about or it's been o
   expect divide([Rect { ..square, width: 20 }], lattice(500)).off.size == 10 * 500
   expect divide([square], lattice(500) + [mark(0, 0, 1_000, 1_000)]).on == [square]
 }
+
+test "tiles are joined back into one rectangle" {
+  tiles = List.filled_by(16, i => mark(i % 4 * 250, i / 4 * 250, 250, 250))
+  expect tidied(divide([square], tiles).on) == [square]
+}
+
+test "pieces that make no rectangle stay apart, from the bottom up" {
+  (low, high) = (mark(5, 0, 5, 5).area, mark(0, 5, 10, 5).area)
+  expect tidied([high, low]) == [low, high]
+}
