@@ -3,14 +3,16 @@
 import error
 import server/http { SignedIn }
 import server/private_rows { Private, Reader }
+import ./drawing { Wall }
 import ./state { Person, Role, State }
 
-pub type Action = look | manage
+pub type Action = look | record | manage
 
 table may(role: Role, action: Action) -> Bool {
   :manager | _       => true
   _        | :look   => true
-  _        | :manage => false
+  :crew    | :record => true
+  _        | _       => false
 }
 
 // Someone who has been let into one site.
@@ -41,4 +43,8 @@ pub fn Viewer.people(self, state: State) -> List<Person> { state.people_of(@read
 // Looks inside a row that was found under this viewer's site.
 pub fn Viewer.open<T: Copy>(self, stored: Private<T>) -> T {
   stored.read(@reader) else panic("a row's owner is the site that it's stored under")
+}
+
+pub fn Viewer.wall(self, state: State, id: Str) -> Wall {
+  @open(error.found(state.walls.get((@site(), id))))
 }

@@ -80,6 +80,7 @@ pub fn Rect.joined_to(self, next: Rect) -> Rect? {
   claim if result is some(both) {
     every spot: Spot { Int(both.has(spot)) == Int(@has(spot)) + Int(next.has(spot)) }
   }
+
   claim if result is some(both) { both.area() == @area() + next.area() }
 
   if next.x == @right() and next.y == @y and next.height == @height {

@@ -13,6 +13,7 @@ import ./access
 import ./accounts
 import ./sites
 import ./state { database }
+import ./walls
 
 // A site's rows can only be read for one of its people, since `enter` claims to let in nobody else.
 claim never uses private_rows.read_as except [access.enter]
@@ -20,6 +21,7 @@ claim never uses private_rows.read_as except [access.enter]
 fn add_routes(edit router: http.Router<Text>) {
   accounts.add_routes(edit router)
   sites.add_routes(edit router)
+  walls.add_routes(edit router)
   router.health("/healthz", () => true)
 }
 
@@ -33,7 +35,7 @@ fn main() {
   host = settings.host("HOST") else "127.0.0.1"
   port = settings.port("PORT") else 8080
 
-  http_config = http.Config { max_body: 65_536, logged_params: ["site"] }
+  http_config = http.Config { max_body: 65_536, logged_params: ["site", "wall"] }
 
   // Check the settings first, since opening the data may upgrade it, and that can't be undone.
   http_config.validate(host)

@@ -48,12 +48,36 @@ test "when two managers step down at once, one has to stay" {
   })
 }
 
+test "a wall has a size and layers" {
+  with_server(() => {
+    job = start_job()
+    wall = job.owner.get(job.add_wall())
+    expect wall.int_at("width") == 4_000
+    expect wall.json_at("layers.1") == `{"name":"plumbing","required":true}`
+
+    for layers in ["[]", `[{"name":"a"},{"name":"a"}]`, `[{"name":""}]`] {
+      body = `{"name":"hall","width":1,"height":1,"layers":` + layers + "}"
+      expect job.crew.post("{job.path}/walls", body).status() == 400
+    }
+
+    second = job.add_wall()
+    next = job.owner.get("{job.path}/walls?limit=1").text_at("next")
+    expect second.ends_with(job.owner.get("{job.path}/walls?from={next}").text_at("walls.0.id"))
+  })
+}
+
 // The next two tests find each route by themselves.
 fn set_up_customer(name: Str) -> Customer {
   job = start_job(name)
   spare = hire(job.manager, job.path, name, "manager")
+  _ = job.add_wall()
   Customer {
     people: [job.manager, job.crew, job.inspector, job.owner],
+    refused: [
+      (job.inspector, "POST PUT DELETE /sites/:site/*"),
+      (job.owner, "POST PUT DELETE /sites/:site/*"),
+      (job.crew, "PUT DELETE /sites/:site/people/*"),
+    ],
     leavers: [(spare, job.manager.new_request("DELETE", "{job.path}/people/{spare.name}", ""))],
   }
 }

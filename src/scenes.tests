@@ -33,3 +33,11 @@ pub fn start_job(name: Str = "elm") -> Job {
   owner = hire(manager, path, name, "owner")
   Job { path, manager, crew, inspector, owner }
 }
+
+// Adds a wall of 4 m by 2.5 m, and returns its URL.
+pub fn Job.add_wall(self) -> Text {
+  layers = `[{"name":"framing","required":false},{"name":"plumbing"},{"name":"wiring"},{"name":"insulation"}]`
+  wall =
+    `{"name":"` + @manager.name + ` kitchen","width":4000,"height":2500,"layers":` + layers + "}"
+  "{@path}/walls/{@crew.post("{@path}/walls", wall).text_at("id")}"
+}

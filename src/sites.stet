@@ -5,8 +5,9 @@ import server/http { Created, Reply, Request, Response, SignedIn }
 import server/private_rows { Private }
 import server/verbs { Verbs }
 import ./access
+import ./drawing { Name }
 import ./paging { Wanted }
-import ./state { database, Name, Person, Role, Site }
+import ./state { database, Person, Role, Site }
 
 pub fn add_routes(edit router: http.Router<Text>) {
   router.write("POST /sites", create)

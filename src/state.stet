@@ -3,11 +3,11 @@
 import server/private_rows { Private }
 import server/saved_state { Tx }
 import server/store
+import ./drawing { Name, Wall }
 
 const max_sites_started = 100
 const max_people = 1_000
-
-pub type Name = Text where 1 <= it.size <= 200, not it.is_blank()
+const max_walls = 10_000
 
 pub data Site { name: Name, started_by: Text }
 
@@ -39,6 +39,7 @@ PersonIndexes is store.Indexes<(Text, Text), Person> {
 pub type State {
   pub sites: store.Table<Text, Private<Site>, store.InMemory, SiteIndexes> = store.Table(),
   people: store.Table<(Text, Text), Person, store.InMemory, PersonIndexes> = store.Table(),
+  pub walls: store.Table<(Text, Text), Private<Wall>> = store.Table(),
 }
 
 pub State is store.Tables
@@ -46,6 +47,10 @@ pub State is store.Tables
 pub const database = saved_state.Database<State>.new()
 
 pub fn State.role(self, site: Str, member: Str) -> Role? { @people.get((site, member))?.role }
+
+fn State.builds(self, site: Str, member: Str) -> Bool {
+  @role(site, member) is some(:manager | :crew)
+}
 
 pub fn State.people_of(self, site: private_rows.Reader) -> List<Person> {
   @people.all().under(site.owner).values()
@@ -69,7 +74,7 @@ pub State is saved_state.Stored {
   // A rule with a message is one that a request can break, and it then gets 409.
   fn rules(before: State, after: State, edit tx: Tx) {
     // A new table won't compile until it's listed here.
-    State { sites, people } = after
+    State { sites, people, walls } = after
 
     sites_are_fixed = sites.all_old_rows(before.sites, _ => false)
     tx.guard_rule("a site is never changed or removed", sites_are_fixed)
@@ -97,6 +102,18 @@ pub State is saved_state.Stored {
       few_people,
       message: "This site has too many people.",
     )
+
+    // Its history refers to its layers by position.
+    walls_are_fixed = walls.all_old_rows(before.walls, _ => false)
+    tx.guard_rule("a wall is never changed or removed", walls_are_fixed)
+
+    walls_by_crew =
+      walls.all_changes(before.walls, ((site, _), _, _) => before.builds(site, tx.user_id))
+    tx.guard_rule("only crew and managers add walls", walls_by_crew)
+
+    few_walls =
+      walls.all_changes(before.walls, ((site, _), _, _) => walls.count_under(site) <= max_walls)
+    tx.guard_rule("a site's walls are limited", few_walls, message: "This site has too many walls.")
 
     few_sites = sites.count_by(it => it.started_by, tx.user_id) <= max_sites_started
     tx.guard_rule(

@@ -1,12 +1,15 @@
 // These tests break each rule in `State.rules` on purpose. The routes never do, so nothing else
 // would notice if a rule were weakened or removed.
 
+import ./drawing { Layer }
+
 // Returns whether the rules let `user_id` make this edit, starting from a State with one site,
 // whose manager is Ann and whose crew is Bo.
 fn is_allowed(user_id: Str, make_edit: fn(edit State)) -> Bool {
   var before = State {}
   add_site(edit before, "elm")
   add_person(edit before, "bo", :crew)
+  add_wall(edit before, "hall")
   var after = copy before, tx = saved_state.fake_tx(user_id, Moment.epoch())
   make_edit(edit after)
   saved_state.run_rules(before, after, edit tx)
@@ -20,6 +23,11 @@ fn add_site(edit state: State, id: Str) {
 
 fn add_person(edit state: State, name: Str, role: Role) {
   state.put_person("elm", name, Person { name, role })
+}
+
+fn add_wall(edit state: State, id: Str) {
+  wall = Wall { name: "Wall", width: 10, height: 10, layers: [Layer { name: "pipes" }] }
+  state.walls.put(("elm", id), Private("elm", wall))
 }
 
 test "a site is never removed" {
@@ -48,4 +56,15 @@ test "a site has at most 1,000 people" {
 test "a member starts at most 100 sites" {
   expect is_allowed("ann", state => for i in 0..99 { add_site(edit state, "{i}") })
   expect not is_allowed("ann", state => for i in 0..100 { add_site(edit state, "{i}") })
+}
+
+test "only crew and managers add walls, and nobody removes one" {
+  expect is_allowed("bo", state => add_wall(edit state, "bath"))
+  expect not is_allowed("cy", state => add_wall(edit state, "bath"))
+  expect not is_allowed("ann", state => state.walls.remove(("elm", "hall")))
+}
+
+test "a site has at most 10,000 walls" {
+  expect is_allowed("bo", state => for i in 0..9_999 { add_wall(edit state, "{i}") })
+  expect not is_allowed("bo", state => for i in 0..10_000 { add_wall(edit state, "{i}") })
 }

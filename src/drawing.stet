@@ -1,0 +1,23 @@
+// A wall as it's planned: its size, and the layers that will be hidden in it.
+import json { Json }
+import ./geometry { Length, Rect }
+
+const max_layers = 12
+
+pub type Name = Text where 1 <= it.size <= 200, not it.is_blank()
+
+// A layer that isn't required can have pictures, but never holds up a cover.
+pub data Layer is Json { name: Name, required: Bool = true }
+
+// In the order that they're built, so from back to front. Elsewhere a layer is its index here.
+pub type Layers = List<Layer>
+  where 1 <= it.size <= max_layers and has_distinct_names(it),
+    "must be 1 to 12, with different names"
+
+fn has_distinct_names(layers: [Layer]) -> Bool {
+  layers.all(layer => layers.count(other => other.name == layer.name) == 1)
+}
+
+pub data Wall { name: Name, width: Length, height: Length, layers: Layers }
+
+pub fn Wall.face(self) -> Rect { Rect { x: 0, y: 0, width: @width, height: @height } }

@@ -1,0 +1,52 @@
+// The routes for a site's walls.
+import json { Json }
+import server/http { Created, Reply, Request, Response, SignedIn }
+import server/private_rows { Private }
+import server/verbs { Verbs }
+import ./access
+import ./drawing { Layer, Layers, Name, Wall }
+import ./geometry { Length }
+import ./paging { Wanted }
+import ./state { database }
+
+pub fn add_routes(edit router: http.Router<Text>) {
+  router.write("POST /sites/:site/walls", create)
+  router.read("GET /sites/:site/walls", list)
+  router.read("GET /sites/:site/walls/:wall", show)
+}
+
+data WallReply is Json { id: Text, name: Text, width: Int, height: Int, layers: List<Layer> }
+
+fn reply_for(id: Str, wall: Wall) -> WallReply {
+  WallReply { id, name: wall.name, width: wall.width, height: wall.height, layers: wall.layers }
+}
+
+data NewWall is Json { name: Name, width: Length, height: Length, layers: Layers }
+
+fn create(caller: SignedIn<Text>, request: Request, site: Str, new: NewWall) -> Response {
+  database.write(request, caller, (state, tx) => {
+    viewer = access.enter(state, caller, site, :record)
+    id = tx.new_id()
+    wall = Wall { name: new.name, width: new.width, height: new.height, layers: new.layers }
+    state.walls.insert((viewer.site(), id), Private(viewer.site(), wall))
+    Created(reply_for(id, wall)).respond()
+  })
+}
+
+data WallsReply is Json { walls: List<WallReply>, next: Text? }
+
+fn list(caller: SignedIn<Text>, request: Request, site: Str, wanted: Wanted) -> WallsReply {
+  database.read(request, state => {
+    viewer = access.enter(state, caller, site, :look)
+    rows = state.walls.all().under(viewer.site())
+    page =
+      rows.page(wanted.from, wanted.limit, ((_, id), stored) => reply_for(id, viewer.open(stored)))
+    WallsReply { walls: page.items, next: page.next }
+  })
+}
+
+fn show(caller: SignedIn<Text>, request: Request, site: Str, wall: Str) -> WallReply {
+  database.read(request, state => {
+    reply_for(wall, access.enter(state, caller, site, :look).wall(state, wall))
+  })
+}
