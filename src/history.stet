@@ -1,0 +1,120 @@
+// What has happened to a wall, and what that means for one spot of one layer. A history is a list
+// of entries in the order that they happened.
+import ./geometry { Rect, Spot }
+import ./regions { Mark, is_on }
+
+pub type Note = Text where 1 <= it.size <= 1_000, not it.is_blank()
+
+// Hides the `depth` layers at the back. `waiver` is a manager's reason for going without pictures.
+pub data Cover { depth: Size, waiver: Note? = none }
+
+// A reopening exposes the layer that it names, and all those in front of it.
+pub type Event = pictured(Size) | reworked(List<Size>) | covered(Cover) | reopened(Size)
+
+// `number` counts a wall's entries as they arrive. A picture's `at` is when it was taken, which may
+// be long before `recorded_at`.
+pub data Entry {
+  number: Int,
+  area: Rect,
+  event: Event,
+  at: Moment,
+  recorded_at: Moment,
+  by: Text,
+  note: Note? = none,
+}
+
+pub spec fn shows(entry: Entry, layer: Int, spot: Spot) -> Bool {
+  entry.event is :pictured(shown) and shown == layer and entry.area.has(spot)
+}
+
+pub spec fn reworks(entry: Entry, layer: Int, spot: Spot) -> Bool {
+  entry.event is :reworked(layers) and any each in layers { each == layer } and entry.area.has(spot)
+}
+
+// The entry at `index` is a picture of the spot, which hasn't been reworked since.
+pub spec fn is_current(history: [Entry], index: Int, layer: Int, spot: Spot) -> Bool {
+  0 <= index < history.size
+    and shows(history[index], layer, spot)
+    and every later in index + 1..history.size { not reworks(history[later], layer, spot) }
+}
+
+pub spec fn is_documented(history: [Entry], layer: Int, spot: Spot) -> Bool {
+  any index in 0..history.size { is_current(history, index, layer, spot) }
+}
+
+pub spec fn is_hidden(history: [Entry], layer: Int, spot: Spot) -> Bool {
+  last = history.last() else return false
+  if last.area.has(spot) {
+    if last.event is :covered(cover) and layer < cover.depth { return true }
+    if last.event is :reopened(deepest) and layer >= deepest { return false }
+  }
+
+  is_hidden(history[..history.size - 1], layer, spot)
+}
+
+// Only a picture documents a spot, and only a rework of that very spot undoes it.
+pub proof fn effect_of_last_entry(history: [Entry], layer: Int, spot: Spot) {
+  require history.size > 0
+
+  spec (before, last) = (history[..history.size - 1], history[history.size - 1])
+  claim is_documented(history, layer, spot)
+    == (shows(last, layer, spot)
+      or (is_documented(before, layer, spot) and not reworks(last, layer, spot)))
+
+  prove every index in 0..before.size {
+    is_current(history, index, layer, spot)
+      == (is_current(before, index, layer, spot) and not reworks(last, layer, spot))
+  }
+
+  prove is_current(history, before.size, layer, spot) == shows(last, layer, spot)
+}
+
+// Marks that are on where the layer has a current picture.
+pub fn picture_marks(history: [Entry], layer: Size) -> List<Mark> {
+  claim every spot: Spot { is_on(result, spot) == is_documented(history, layer, spot) }
+
+  var marks = List<Mark>()
+  for at, entry in history {
+    invariant every spot: Spot {
+      is_on(marks, spot) == is_documented(history[..at], layer, spot)
+    }
+
+    match entry.event {
+      :pictured(shown) => if shown == layer { marks.push(Mark { area: entry.area, is_on: true }) }
+      :reworked(layers) => if layers.has(layer) {
+        marks.push(Mark { area: entry.area, is_on: false })
+      }
+      :covered(_) | :reopened(_) => {}
+    }
+
+    prove every spot: Spot {
+      is_on(marks, spot) == is_documented(history[..at + 1], layer, spot)
+    } by {
+      effect_of_last_entry(history[..at + 1], layer, spot)
+    }
+  }
+
+  marks
+}
+
+// Marks that are on where the layer is under cover.
+pub fn cover_marks(history: [Entry], layer: Size) -> List<Mark> {
+  claim every spot: Spot { is_on(result, spot) == is_hidden(history, layer, spot) }
+
+  var marks = List<Mark>()
+  for at, entry in history {
+    invariant every spot: Spot { is_on(marks, spot) == is_hidden(history[..at], layer, spot) }
+
+    match entry.event {
+      :covered(cover) => if layer < cover.depth {
+        marks.push(Mark { area: entry.area, is_on: true })
+      }
+      :reopened(deepest) => if layer >= deepest {
+        marks.push(Mark { area: entry.area, is_on: false })
+      }
+      :pictured(_) | :reworked(_) => {}
+    }
+  }
+
+  marks
+}
