@@ -4,9 +4,10 @@ import error
 import server/http { SignedIn }
 import server/private_rows { Private, Reader }
 import ./drawing { Wall }
+import ./history { Entry }
 import ./state { Person, Role, State }
 
-pub type Action = look | record | manage
+pub type Action = look | record | waive | manage
 
 table may(role: Role, action: Action) -> Bool {
   :manager | _       => true
@@ -47,4 +48,8 @@ pub fn Viewer.open<T: Copy>(self, stored: Private<T>) -> T {
 
 pub fn Viewer.wall(self, state: State, id: Str) -> Wall {
   @open(error.found(state.walls.get((@site(), id))))
+}
+
+pub fn Viewer.history(self, state: State, wall: Str) -> List<Entry> {
+  state.entries.all().under((@site(), wall)).values().map(stored => @open(stored))
 }

@@ -23,6 +23,13 @@ pub data Entry {
   note: Note? = none,
 }
 
+// The time for a new entry. If the clock has been set back, that still follows all that's happened.
+pub fn time_after(history: [Entry], now: Moment) -> Moment {
+  claim result >= now and every entry in history { entry.at <= result }
+
+  max(now, history.map(entry => entry.at).max() else now)
+}
+
 pub spec fn shows(entry: Entry, layer: Int, spot: Spot) -> Bool {
   entry.event is :pictured(shown) and shown == layer and entry.area.has(spot)
 }

@@ -14,6 +14,7 @@ import ./accounts
 import ./sites
 import ./state { database }
 import ./walls
+import ./work
 
 // A site's rows can only be read for one of its people, since `enter` claims to let in nobody else.
 claim never uses private_rows.read_as except [access.enter]
@@ -22,6 +23,7 @@ fn add_routes(edit router: http.Router<Text>) {
   accounts.add_routes(edit router)
   sites.add_routes(edit router)
   walls.add_routes(edit router)
+  work.add_routes(edit router)
   router.health("/healthz", () => true)
 }
 

@@ -3,7 +3,8 @@ import tasks
 import server/access_test { Customer }
 import server/request_search
 import server/scenarios { anonymous }
-import ./scenes { hire, role_json, sign_up, start_job }
+import ./scenes { hire, role_json, sign_up, start_job, whole_wall, work_on }
+import ./entries { rect }
 
 with scenarios
 
@@ -66,11 +67,64 @@ test "a wall has a size and layers" {
   })
 }
 
+test "only a manager's waiver covers work that has no picture" {
+  with_server(() => {
+    job = start_job()
+    covers = "{job.add_wall()}/covers"
+    expect job.crew.post(covers, work_on(whole_wall)).text_at("error") == "not_ready"
+    expect job.manager.post(covers, work_on(whole_wall)).status() == 409
+
+    // Nothing beneath the plumbing is required.
+    cover = job.crew.post(covers, work_on(whole_wall, `"beneath":"plumbing"`))
+    expect cover.json_at("layers") == `["framing"]`
+
+    waived = work_on(whole_wall, `"waiver":"Boarded before we arrived"`)
+    expect job.crew.post(covers, waived).status() == 403
+    expect job.manager.post(covers, waived).text_at("waiver") == "Boarded before we arrived"
+  })
+}
+
+test "reworks and reopenings are listed with who recorded them" {
+  with_server(() => {
+    job = start_job()
+    wall = job.add_wall()
+    patch = rect(10, 20, 30, 40)
+    _ = job.crew.post("{wall}/reopenings", work_on(patch, `"down_to":"wiring"`))
+    _ = job.crew.post(
+      "{wall}/reworks",
+      work_on(patch, `"layers":["wiring","wiring"],"note":"Moved a box"`),
+    )
+    _ = job.manager.post("{wall}/reworks", work_on(patch))
+
+    history = job.inspector.get("{wall}/history")
+    expect history.json_at("entries.0.layers") == `["wiring","insulation"]`
+    expect history.json_at("entries.1.layers") == `["wiring"]`
+    expect history.text_at("entries.1.by") == "elm-crew"
+    expect history.text_at("entries.1.note") == "Moved a box"
+    expect history.int_at("entries.2.layers.size") == 4
+  })
+}
+
+test "work has to be on the wall, and in its layers" {
+  with_server(() => {
+    job = start_job()
+    reworks = "{job.add_wall()}/reworks"
+    expect job.crew.post(reworks, work_on(rect(3_999, 0, 2, 1))).text_at("error") == "off_the_wall"
+    expect job.crew.post(reworks, work_on(whole_wall, `"layers":["gas"]`)).text_at("field")
+      == "layers"
+    expect job.crew.post(reworks, work_on(whole_wall, `"layers":[]`)).status() == 400
+    expect job.crew.post("{job.path}/walls/none/reworks", work_on(whole_wall)).status() == 404
+  })
+}
+
 // The next two tests find each route by themselves.
 fn set_up_customer(name: Str) -> Customer {
   job = start_job(name)
   spare = hire(job.manager, job.path, name, "manager")
-  _ = job.add_wall()
+  wall = job.add_wall()
+  _ = job.crew.post("{wall}/covers", work_on(rect(0, 0, 10, 10), `"beneath":"plumbing"`))
+  _ = job.crew.post("{wall}/reopenings", work_on(whole_wall, `"down_to":"framing"`))
+  _ = job.crew.post("{wall}/reworks", work_on(whole_wall, `"note":"` + name + ` moved a pipe"`))
   Customer {
     people: [job.manager, job.crew, job.inspector, job.owner],
     refused: [

@@ -1,6 +1,7 @@
 // Helpers for the tests that run the real server on a simulated network, disk and clock.
 import json
 import server/scenarios { TestClient, anonymous, as_user }
+import ./geometry { Rect }
 
 pub fn sign_up(name: Str) -> TestClient {
   as_user(name).with_login(anonymous().post("/join", "name={name}&password={name}+password", :form))
@@ -40,4 +41,11 @@ pub fn Job.add_wall(self) -> Text {
   wall =
     `{"name":"` + @manager.name + ` kitchen","width":4000,"height":2500,"layers":` + layers + "}"
   "{@path}/walls/{@crew.post("{@path}/walls", wall).text_at("id")}"
+}
+
+pub const whole_wall = Rect { x: 0, y: 0, width: 4_000, height: 2_500 }
+
+// The body that records work on an area. `more` is any other fields, as JSON with no braces.
+pub fn work_on(area: Rect, more: Str = "") -> Text {
+  `{"area":` + json.encode(area) + (if more.is_empty() { "}" } else { ",{more}}" })
 }

@@ -4,10 +4,12 @@ import server/private_rows { Private }
 import server/saved_state { Tx }
 import server/store
 import ./drawing { Name, Wall }
+import ./history { Entry }
 
 const max_sites_started = 100
 const max_people = 1_000
 const max_walls = 10_000
+const max_entries = 2_000
 
 pub data Site { name: Name, started_by: Text }
 
@@ -40,6 +42,8 @@ pub type State {
   pub sites: store.Table<Text, Private<Site>, store.InMemory, SiteIndexes> = store.Table(),
   people: store.Table<(Text, Text), Person, store.InMemory, PersonIndexes> = store.Table(),
   pub walls: store.Table<(Text, Text), Private<Wall>> = store.Table(),
+  // by wall and number
+  pub entries: store.Table<(Text, Text, Int), Private<Entry>> = store.Table(),
 }
 
 pub State is store.Tables
@@ -74,7 +78,7 @@ pub State is saved_state.Stored {
   // A rule with a message is one that a request can break, and it then gets 409.
   fn rules(before: State, after: State, edit tx: Tx) {
     // A new table won't compile until it's listed here.
-    State { sites, people, walls } = after
+    State { sites, people, walls, entries } = after
 
     sites_are_fixed = sites.all_old_rows(before.sites, _ => false)
     tx.guard_rule("a site is never changed or removed", sites_are_fixed)
@@ -114,6 +118,23 @@ pub State is saved_state.Stored {
     few_walls =
       walls.all_changes(before.walls, ((site, _), _, _) => walls.count_under(site) <= max_walls)
     tx.guard_rule("a site's walls are limited", few_walls, message: "This site has too many walls.")
+
+    entries_are_fixed = entries.all_old_rows(before.entries, _ => false)
+    tx.guard_rule("an entry is never changed or removed", entries_are_fixed)
+
+    entries_by_crew =
+      entries.all_changes(before.entries, ((site, _, _), _, _) => before.builds(site, tx.user_id))
+    tx.guard_rule("only crew and managers add entries", entries_by_crew)
+
+    few_entries = entries.all_changes(
+      before.entries,
+      ((site, wall, _), _, _) => entries.count_under((site, wall)) <= max_entries,
+    )
+    tx.guard_rule(
+      "a wall's history is limited",
+      few_entries,
+      message: "This wall's history is full.",
+    )
 
     few_sites = sites.count_by(it => it.started_by, tx.user_id) <= max_sites_started
     tx.guard_rule(

@@ -2,6 +2,7 @@
 // would notice if a rule were weakened or removed.
 
 import ./drawing { Layer }
+import ./entries { entry, rect }
 
 // Returns whether the rules let `user_id` make this edit, starting from a State with one site,
 // whose manager is Ann and whose crew is Bo.
@@ -10,6 +11,7 @@ fn is_allowed(user_id: Str, make_edit: fn(edit State)) -> Bool {
   add_site(edit before, "elm")
   add_person(edit before, "bo", :crew)
   add_wall(edit before, "hall")
+  add_entry(edit before, 1)
   var after = copy before, tx = saved_state.fake_tx(user_id, Moment.epoch())
   make_edit(edit after)
   saved_state.run_rules(before, after, edit tx)
@@ -28,6 +30,13 @@ fn add_person(edit state: State, name: Str, role: Role) {
 fn add_wall(edit state: State, id: Str) {
   wall = Wall { name: "Wall", width: 10, height: 10, layers: [Layer { name: "pipes" }] }
   state.walls.put(("elm", id), Private("elm", wall))
+}
+
+fn add_entry(edit state: State, number: Int, layer: Size = 0) {
+  state.entries.put(
+    ("elm", "hall", number),
+    Private("elm", entry(rect(0, 0, 1, 1), :reopened(layer))),
+  )
 }
 
 test "a site is never removed" {
@@ -67,4 +76,16 @@ test "only crew and managers add walls, and nobody removes one" {
 test "a site has at most 10,000 walls" {
   expect is_allowed("bo", state => for i in 0..9_999 { add_wall(edit state, "{i}") })
   expect not is_allowed("bo", state => for i in 0..10_000 { add_wall(edit state, "{i}") })
+}
+
+test "only crew and managers add entries, and nobody changes one" {
+  expect is_allowed("bo", state => add_entry(edit state, 2))
+  expect not is_allowed("cy", state => add_entry(edit state, 2))
+  expect not is_allowed("ann", state => add_entry(edit state, 1, layer: 1))
+  expect not is_allowed("ann", state => state.entries.remove(("elm", "hall", 1)))
+}
+
+test "a wall has at most 2,000 entries" {
+  expect is_allowed("bo", state => for i in 2..=2_000 { add_entry(edit state, i) })
+  expect not is_allowed("bo", state => for i in 2..=2_001 { add_entry(edit state, i) })
 }

@@ -1,0 +1,32 @@
+// Decides whether an entry may join a wall's history.
+import ./drawing { Wall }
+import ./evidence { is_fully_photographed, is_ready }
+import ./history { Entry, cover_marks, is_hidden }
+
+pub type Refusal = off_the_wall | not_ready
+
+// A rework is never refused for being under cover. If a wire has been fished through a closed wall,
+// the old picture is wrong, and the record has to be able to say so.
+pub fn refusal(wall: Wall, history: [Entry], entry: Entry) -> Refusal? {
+  require if entry.event is :covered(cover) { cover.depth <= wall.layers.size }
+  claim if succeeds {
+    (result == :off_the_wall) == not wall.face().contains(entry.area)
+  }
+
+  claim if succeeds and result != :off_the_wall {
+    (result == :not_ready)
+      == (entry.event is :covered(cover) and cover.waiver is none and any layer in 0..cover.depth {
+        wall.layers[layer].required and not is_fully_photographed(history, layer, entry.area)
+      })
+  }
+
+  if not wall.face().contains(entry.area) { return :off_the_wall }
+  match entry.event {
+    :covered(cover) => {
+      is_allowed =
+        cover.waiver is not none or is_ready(history, wall.layers[..cover.depth], entry.area)
+      if is_allowed { none } else { :not_ready }
+    }
+    :pictured(_) | :reworked(_) | :reopened(_) => none
+  }
+}

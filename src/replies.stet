@@ -1,0 +1,58 @@
+// What several routes share in reading requests and writing replies.
+import error
+import json { Json }
+import ./drawing { Wall }
+import ./geometry { Rect }
+import ./history { Entry }
+
+// `field` is where the client named the layer.
+pub fn layer_named(wall: Wall, field: Str, name: Str) -> Size {
+  claim if succeeds { result < wall.layers.size }
+
+  found = wall.layers.find_where(layer => layer.name == name)
+  error.check_field(field, found, "isn't one of this wall's layers")
+}
+
+// How many layers lie beneath the named one. With no name that's all of them, as under wallboard.
+pub fn depth_beneath(wall: Wall, name: Text?) -> Size {
+  claim if succeeds { result <= wall.layers.size }
+
+  layer_named(wall, "beneath", name else return wall.layers.size)
+}
+
+pub fn off_the_wall() -> error.Error {
+  error.bad_request("That isn't all on the wall.", code: "off_the_wall")
+}
+
+pub fn too_intricate() -> error.Error {
+  error.new(422, "That area is in too many pieces. Try a smaller one.", code: "too_intricate")
+}
+
+pub type Kind = picture | rework | cover | reopening
+
+// `layers` are those that it showed, changed, hid or exposed.
+pub data EntryReply is Json {
+  number: Int,
+  kind: Kind,
+  area: Rect,
+  layers: List<Text>,
+  at: Moment,
+  recorded_at: Moment,
+  by: Text,
+  note: Text?,
+  waiver: Text?,
+}
+
+pub fn entry_reply(wall: Wall, entry: Entry) -> EntryReply {
+  names = wall.layers.map<Text>(layer => layer.name)
+  (kind, layers): (Kind, List<Text>) = match entry.event {
+    :pictured(layer) => (:picture, [names[layer]])
+    :reworked(reworked) => (:rework, reworked.map(layer => names[layer]))
+    :covered(cover) => (:cover, names[..cover.depth])
+    :reopened(deepest) => (:reopening, names[deepest..])
+  }
+
+  Entry { number, area, at, recorded_at, by, note, .. } = entry
+  waiver: Text? = if entry.event is :covered(cover) { cover.waiver } else { none }
+  EntryReply { number, kind, area, layers, at, recorded_at, by, note, waiver }
+}

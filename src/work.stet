@@ -1,0 +1,104 @@
+// The routes that record work on a wall, and list what's been recorded.
+import error
+import json { Json }
+import server/http { Created, Reply, Request, Response, SignedIn }
+import server/verbs { Verbs }
+import ./access { Action }
+import ./drawing { Name, Wall }
+import ./geometry { Rect }
+import ./history { Cover, Note }
+import ./paging { Wanted }
+import ./recording { NewEntry, record }
+import ./replies { EntryReply, depth_beneath, entry_reply, layer_named }
+import ./state { database }
+
+pub fn add_routes(edit router: http.Router<Text>) {
+  router.write("POST /sites/:site/walls/:wall/covers", add_cover)
+  router.write("POST /sites/:site/walls/:wall/reopenings", add_reopening)
+  router.write("POST /sites/:site/walls/:wall/reworks", add_rework)
+  router.read("GET /sites/:site/walls/:wall/history", list)
+}
+
+data NewCover is Json { area: Rect, beneath: Name?, waiver: Note?, note: Note? }
+
+fn add_cover(
+  caller: SignedIn<Text>,
+  request: Request,
+  site: Str,
+  wall: Str,
+  new: NewCover,
+) -> Response {
+  action: Action = if new.waiver is none { :record } else { :waive }
+  add(caller, request, site, wall, action, drawing => {
+    cover = Cover { depth: depth_beneath(drawing, new.beneath), waiver: new.waiver }
+    NewEntry { area: new.area, event: :covered(cover), note: new.note }
+  })
+}
+
+data NewReopening is Json { area: Rect, down_to: Name?, note: Note? }
+
+fn add_reopening(
+  caller: SignedIn<Text>,
+  request: Request,
+  site: Str,
+  wall: Str,
+  new: NewReopening,
+) -> Response {
+  add(caller, request, site, wall, :record, drawing => {
+    deepest = if new.down_to is some(name) { layer_named(drawing, "down_to", name) } else { 0 }
+    NewEntry { area: new.area, event: :reopened(deepest), note: new.note }
+  })
+}
+
+type LayerNames = List<Name> where not it.is_empty(), "can't be empty"
+data NewRework is Json { area: Rect, layers: LayerNames?, note: Note? }
+
+fn add_rework(
+  caller: SignedIn<Text>,
+  request: Request,
+  site: Str,
+  wall: Str,
+  new: NewRework,
+) -> Response {
+  add(caller, request, site, wall, :record, drawing => {
+    names = new.layers else drawing.layers.map(layer => layer.name)
+    var layers = names.map(name => layer_named(drawing, "layers", name)).sorted()
+    layers.dedup()
+    NewEntry { area: new.area, event: :reworked(layers), note: new.note }
+  })
+}
+
+fn add(
+  caller: SignedIn<Text>,
+  request: Request,
+  site: Str,
+  wall: Str,
+  action: Action,
+  describe: pure fn(Wall) -> NewEntry fails error.Error,
+) -> Response {
+  database.write(request, caller, (state, tx) => {
+    viewer = access.enter(state, caller, site, action)
+    drawing = viewer.wall(state, wall)
+    entry = record(edit state, tx, viewer, wall, describe(drawing))
+    Created(entry_reply(drawing, entry)).respond()
+  })
+}
+
+data HistoryReply is Json { entries: List<EntryReply>, next: Text? }
+
+fn list(
+  caller: SignedIn<Text>,
+  request: Request,
+  site: Str,
+  wall: Str,
+  wanted: Wanted,
+) -> HistoryReply {
+  database.read(request, state => {
+    viewer = access.enter(state, caller, site, :look)
+    drawing = viewer.wall(state, wall)
+    rows = state.entries.all().under((viewer.site(), wall))
+    page =
+      rows.page(wanted.from, wanted.limit, (_, stored) => entry_reply(drawing, viewer.open(stored)))
+    HistoryReply { entries: page.items, next: page.next }
+  })
+}
