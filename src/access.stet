@@ -4,8 +4,8 @@ import error
 import server/http { SignedIn }
 import server/private_rows { Private, Reader }
 import ./drawing { Wall }
-import ./history { Entry }
-import ./state { Person, Role, State }
+import ./history { Entry, in_order }
+import ./state { Person, Picture, Role, State }
 
 pub type Action = look | record | waive | manage
 
@@ -51,5 +51,9 @@ pub fn Viewer.wall(self, state: State, id: Str) -> Wall {
 }
 
 pub fn Viewer.history(self, state: State, wall: Str) -> List<Entry> {
-  state.entries.all().under((@site(), wall)).values().map(stored => @open(stored))
+  in_order(state.entries.all().under((@site(), wall)).values().map(stored => @open(stored)))
+}
+
+pub fn Viewer.picture(self, state: State, wall: Str, number: Int) -> Picture {
+  @open(error.found(state.pictures.get((@site(), wall, number))))
 }

@@ -1,9 +1,11 @@
 // Decides whether an entry may join a wall's history.
 import ./drawing { Wall }
 import ./evidence { is_fully_photographed, is_ready }
+import ./geometry { Rect, Spot, times_in }
 import ./history { Entry, cover_marks, is_hidden }
+import ./regions { divide }
 
-pub type Refusal = off_the_wall | not_ready
+pub type Refusal = off_the_wall | not_ready | under_cover
 
 // A rework is never refused for being under cover. If a wire has been fished through a closed wall,
 // the old picture is wrong, and the record has to be able to say so.
@@ -20,6 +22,12 @@ pub fn refusal(wall: Wall, history: [Entry], entry: Entry) -> Refusal? {
       })
   }
 
+  claim if succeeds and result != :off_the_wall {
+    (result == :under_cover)
+      == (entry.event is :pictured(layer)
+        and not is_in_view(history.filter(past => past.at <= entry.at), layer, entry.area))
+  }
+
   if not wall.face().contains(entry.area) { return :off_the_wall }
   match entry.event {
     :covered(cover) => {
@@ -27,6 +35,24 @@ pub fn refusal(wall: Wall, history: [Entry], entry: Entry) -> Refusal? {
         cover.waiver is not none or is_ready(history, wall.layers[..cover.depth], entry.area)
       if is_allowed { none } else { :not_ready }
     }
-    :pictured(_) | :reworked(_) | :reopened(_) => none
+    :pictured(layer) => {
+      when_taken = history.filter(past => past.at <= entry.at)
+      if has_cover(when_taken, layer, entry.area) { :under_cover } else { none }
+    }
+    :reworked(_) | :reopened(_) => none
   }
+}
+
+pub spec fn is_in_view(history: [Entry], layer: Int, area: Rect) -> Bool {
+  every spot: Spot {
+    if area.has(spot) { not is_hidden(history, layer, spot) }
+  }
+}
+
+fn has_cover(history: [Entry], layer: Size, area: Rect) -> Bool {
+  claim if succeeds { result == not is_in_view(history, layer, area) }
+
+  covered = divide([area], cover_marks(history, layer)).on
+  prove if covered.first() is some(piece) { times_in(covered, Spot { x: piece.x, y: piece.y }) > 0 }
+  not covered.is_empty()
 }

@@ -23,6 +23,17 @@ pub data Entry {
   note: Note? = none,
 }
 
+// Puts a picture that was uploaded late where it was taken. Entries with the same time stay in the
+// order that they arrived.
+pub fn in_order(entries: [Entry]) -> List<Entry> {
+  claim is_permutation(result, entries)
+  claim every later in 0..result.size {
+    every earlier in 0..later { result[earlier].at <= result[later].at }
+  }
+
+  entries.sorted_by(entry => entry.at)
+}
+
 // The time for a new entry. If the clock has been set back, that still follows all that's happened.
 pub fn time_after(history: [Entry], now: Moment) -> Moment {
   claim result >= now and every entry in history { entry.at <= result }

@@ -11,6 +11,7 @@ import server/private_rows
 import server/saved_state
 import ./access
 import ./accounts
+import ./pictures
 import ./sites
 import ./state { database }
 import ./walls
@@ -24,6 +25,7 @@ fn add_routes(edit router: http.Router<Text>) {
   sites.add_routes(edit router)
   walls.add_routes(edit router)
   work.add_routes(edit router)
+  pictures.add_routes(edit router)
   router.health("/healthz", () => true)
 }
 
@@ -41,7 +43,7 @@ fn main() {
 
   // Check the settings first, since opening the data may upgrade it, and that can't be undone.
   http_config.validate(host)
-  with saved_state.Store = database.open() {
+  with saved_state.Store = database.open(saved_state.Options { files: pictures.quota }) {
     // Up to four cores serve requests. They share what's provided above, and each has its own
     // copy of anything that's created inside this call.
     cores.each(config.core_count(port), _ => {

@@ -2,8 +2,8 @@
 import tasks
 import server/access_test { Customer }
 import server/request_search
-import server/scenarios { anonymous }
-import ./scenes { hire, role_json, sign_up, start_job, whole_wall, work_on }
+import server/scenarios { anonymous, wait }
+import ./scenes { hire, png, query_for, role_json, sign_up, start_job, upload, whole_wall, work_on }
 import ./entries { rect }
 
 with scenarios
@@ -117,11 +117,90 @@ test "work has to be on the wall, and in its layers" {
   })
 }
 
+test "a picture is downloaded as it was uploaded" {
+  with_server(() => {
+    job = start_job()
+    picture = upload(job.crew, job.add_wall(), "wiring", whole_wall, text: "wires")
+    file = job.owner.get(picture.text_at("download"))
+    expect file.bytes() == png("wires") and file.header("content-type") == "image/png"
+    expect sign_up("stranger").get(picture.text_at("download")).status() == 404
+  })
+}
+
+test "an upload has to be a picture of a layer of the wall, from the past" {
+  with_server(() => {
+    job = start_job()
+    wall = job.add_wall()
+    path = "{wall}/pictures?layer=wiring&{query_for(whole_wall)}"
+    expect job.crew.call_with_bytes("POST", path, "<svg>not a photo</svg>").status() == 415
+    expect job.crew.call_with_bytes("POST", path, []).status() == 415
+    expect upload(job.inspector, wall, "wiring", whole_wall).status() == 403
+    expect upload(job.crew, wall, "gas", whole_wall).text_at("field") == "layer"
+    expect upload(job.crew, wall, "wiring", rect(0, 1, 1, 2_500)).text_at("error") == "off_the_wall"
+    expect upload(job.crew, wall, "wiring", whole_wall, "&taken_at={Clock.now() + 1m}")
+        .text_at("field")
+      == "taken_at"
+    expect job.crew.get("{wall}/history").int_at("entries.size") == 0
+  })
+}
+
+test "a layer is photographed before it's covered, or after it's reopened" {
+  with_server(() => {
+    job = start_job()
+    wall = job.add_wall()
+    insulate = work_on(whole_wall, `"beneath":"insulation"`)
+    _ = upload(job.crew, wall, "plumbing", whole_wall)
+    expect job.crew.post("{wall}/covers", insulate).status() == 409
+    _ = upload(job.crew, wall, "wiring", whole_wall)
+    before_cover = Clock.now()
+    wait(1h)
+    expect job.crew.post("{wall}/covers", insulate).status() == 201
+
+    expect upload(job.crew, wall, "insulation", whole_wall).status() == 201
+    expect upload(job.crew, wall, "wiring", whole_wall).text_at("error") == "under_cover"
+    expect upload(job.crew, wall, "wiring", whole_wall, "&taken_at={before_cover}").status() == 201
+
+    _ = job.crew.post("{wall}/reopenings", work_on(rect(0, 0, 100, 100)))
+    expect upload(job.crew, wall, "wiring", rect(0, 0, 100, 100)).status() == 201
+    expect upload(job.crew, wall, "wiring", rect(0, 0, 101, 100)).status() == 409
+  })
+}
+
+test "a picture from before a rework doesn't count, however late it arrives" {
+  with_server(() => {
+    job = start_job()
+    wall = job.add_wall()
+    morning = Clock.now()
+    _ = tasks.map_index(2, i => if i == 0 {
+      expect upload(
+        job.crew.with_slow_body(20s),
+        wall,
+        "plumbing",
+        whole_wall,
+        text: "a slow upload of pipes",
+      ).int_at("number") == 2
+    } else {
+      wait(1s)
+      _ = job.crew.post("{wall}/reworks", work_on(rect(5, 5, 1, 1)))
+    })
+
+    expect upload(job.crew, wall, "plumbing", whole_wall, "&taken_at={morning}").status() == 201
+    cover = work_on(whole_wall, `"beneath":"wiring"`)
+    expect job.crew.post("{wall}/covers", cover).text_at("error") == "not_ready"
+    _ = upload(job.crew, wall, "plumbing", rect(5, 5, 1, 1))
+    expect job.crew.post("{wall}/covers", cover).status() == 201
+  })
+}
+
 // The next two tests find each route by themselves.
 fn set_up_customer(name: Str) -> Customer {
   job = start_job(name)
   spare = hire(job.manager, job.path, name, "manager")
   wall = job.add_wall()
+
+  // The name stays out of the file. The test has one customer upload a copy of the other's bytes,
+  // and would take their download of it for a leak.
+  _ = upload(job.crew, wall, "plumbing", whole_wall, "&taken_at=2027-01-01T00:00:00Z&note={name}")
   _ = job.crew.post("{wall}/covers", work_on(rect(0, 0, 10, 10), `"beneath":"plumbing"`))
   _ = job.crew.post("{wall}/reopenings", work_on(whole_wall, `"down_to":"framing"`))
   _ = job.crew.post("{wall}/reworks", work_on(whole_wall, `"note":"` + name + ` moved a pipe"`))

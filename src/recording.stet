@@ -10,7 +10,7 @@ import ./regions { TooIntricate }
 import ./replies
 import ./state { State }
 
-pub data NewEntry { area: Rect, event: Event, note: Note? }
+pub data NewEntry { area: Rect, event: Event, note: Note?, taken_at: Moment? = none }
 
 pub fn record(edit state: State, tx: Tx, viewer: Viewer, wall_id: Str, new: NewEntry) -> Entry {
   wall = viewer.wall(state, wall_id)
@@ -19,7 +19,7 @@ pub fn record(edit state: State, tx: Tx, viewer: Viewer, wall_id: Str, new: NewE
     number: past.size + 1,
     area: new.area,
     event: new.event,
-    at: time_after(past, tx.now),
+    at: new.taken_at else time_after(past, tx.now),
     recorded_at: tx.now,
     by: error.found(tx.members.get(tx.user_id)).name,
     note: new.note,
@@ -37,6 +37,10 @@ pub fn record(edit state: State, tx: Tx, viewer: Viewer, wall_id: Str, new: NewE
 fn error_for(refusal: Refusal) -> error.Error {
   match refusal {
     :off_the_wall => replies.off_the_wall()
+    :under_cover => error.conflict(
+      "Some of that area was covered when the picture was taken.",
+      code: "under_cover",
+    )
     :not_ready => error.conflict(
       "A required layer lacks a picture. This area's survey shows where.",
       code: "not_ready",

@@ -2,7 +2,7 @@
 import error
 import json { Json }
 import ./drawing { Wall }
-import ./geometry { Rect }
+import ./geometry { Length, Offset, Rect }
 import ./history { Entry }
 
 // `field` is where the client named the layer.
@@ -18,6 +18,12 @@ pub fn depth_beneath(wall: Wall, name: Text?) -> Size {
   claim if succeeds { result <= wall.layers.size }
 
   layer_named(wall, "beneath", name else return wall.layers.size)
+}
+
+// Makes a rectangle on the wall from a query's numbers.
+pub fn measured(wall: Wall, x: Offset, y: Offset, width: Length, height: Length) -> Rect {
+  if x + width > wall.width or y + height > wall.height { fail off_the_wall() }
+  Rect { x, y, width, height }
 }
 
 pub fn off_the_wall() -> error.Error {
@@ -41,9 +47,10 @@ pub data EntryReply is Json {
   by: Text,
   note: Text?,
   waiver: Text?,
+  download: Text?,
 }
 
-pub fn entry_reply(wall: Wall, entry: Entry) -> EntryReply {
+pub fn entry_reply(site: Str, wall_id: Str, wall: Wall, entry: Entry) -> EntryReply {
   names = wall.layers.map<Text>(layer => layer.name)
   (kind, layers): (Kind, List<Text>) = match entry.event {
     :pictured(layer) => (:picture, [names[layer]])
@@ -54,5 +61,11 @@ pub fn entry_reply(wall: Wall, entry: Entry) -> EntryReply {
 
   Entry { number, area, at, recorded_at, by, note, .. } = entry
   waiver: Text? = if entry.event is :covered(cover) { cover.waiver } else { none }
-  EntryReply { number, kind, area, layers, at, recorded_at, by, note, waiver }
+  download: Text? = if kind is :picture {
+    "/sites/{site}/walls/{wall_id}/pictures/{number}"
+  } else {
+    none
+  }
+
+  EntryReply { number, kind, area, layers, at, recorded_at, by, note, waiver, download }
 }

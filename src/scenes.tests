@@ -1,6 +1,6 @@
 // Helpers for the tests that run the real server on a simulated network, disk and clock.
 import json
-import server/scenarios { TestClient, anonymous, as_user }
+import server/scenarios { Reply, TestClient, anonymous, as_user }
 import ./geometry { Rect }
 
 pub fn sign_up(name: Str) -> TestClient {
@@ -48,4 +48,25 @@ pub const whole_wall = Rect { x: 0, y: 0, width: 4_000, height: 2_500 }
 // The body that records work on an area. `more` is any other fields, as JSON with no braces.
 pub fn work_on(area: Rect, more: Str = "") -> Text {
   `{"area":` + json.encode(area) + (if more.is_empty() { "}" } else { ",{more}}" })
+}
+
+// Starts as a PNG does, which is all that the server looks at.
+pub fn png(text: Str = "") -> List<u8> {
+  concat([[0x89, 'P', 'N', 'G', 13, 10, 26, 10], text.bytes])
+}
+
+pub fn query_for(area: Rect) -> Text {
+  "x={area.x}&y={area.y}&width={area.width}&height={area.height}"
+}
+
+// `more` is the rest of the query, and `text` goes in the file.
+pub fn upload(
+  client: TestClient,
+  wall: Str,
+  layer: Str,
+  area: Rect,
+  more: Str = "",
+  text: Str = "",
+) -> Reply {
+  client.call_with_bytes("POST", "{wall}/pictures?layer={layer}&{query_for(area)}{more}", png(text))
 }

@@ -1,5 +1,6 @@
 // The stored data, and the rules that it follows. Rows are kept in memory, and each change is
 // synced to a log on disk before its response is sent.
+import server/attachments
 import server/private_rows { Private }
 import server/saved_state { Tx }
 import server/store
@@ -36,6 +37,9 @@ PersonIndexes is store.Indexes<(Text, Text), Person> {
   }
 }
 
+// The file of a picture, which is stored under the same key as its entry.
+pub data Picture { file: attachments.File, media_type: Text }
+
 // Every key begins with a site's id, which is also the owner of a `Private` row. Only access.stet
 // can look inside one of those.
 pub type State {
@@ -44,6 +48,7 @@ pub type State {
   pub walls: store.Table<(Text, Text), Private<Wall>> = store.Table(),
   // by wall and number
   pub entries: store.Table<(Text, Text, Int), Private<Entry>> = store.Table(),
+  pub pictures: store.Table<(Text, Text, Int), Private<Picture>> = store.Table(),
 }
 
 pub State is store.Tables
@@ -73,12 +78,13 @@ pub fn State.remove_person(edit self, site: Str, member: Str) { @people.remove((
 
 pub State is saved_state.Stored {
   keeps_members = true
+  keeps_files = true
 
   // This runs after every change, whichever route made it. If a rule is broken, nothing is saved.
   // A rule with a message is one that a request can break, and it then gets 409.
   fn rules(before: State, after: State, edit tx: Tx) {
     // A new table won't compile until it's listed here.
-    State { sites, people, walls, entries } = after
+    State { sites, people, walls, entries, pictures } = after
 
     sites_are_fixed = sites.all_old_rows(before.sites, _ => false)
     tx.guard_rule("a site is never changed or removed", sites_are_fixed)
@@ -135,6 +141,12 @@ pub State is saved_state.Stored {
       few_entries,
       message: "This wall's history is full.",
     )
+
+    pictures_are_fixed = pictures.all_changes(
+      before.pictures,
+      (key, _, _) => entries.has(key) and not before.entries.has(key),
+    )
+    tx.guard_rule("a picture is saved with its entry, and never changed", pictures_are_fixed)
 
     few_sites = sites.count_by(it => it.started_by, tx.user_id) <= max_sites_started
     tx.guard_rule(

@@ -89,3 +89,18 @@ test "a wall has at most 2,000 entries" {
   expect is_allowed("bo", state => for i in 2..=2_000 { add_entry(edit state, i) })
   expect not is_allowed("bo", state => for i in 2..=2_001 { add_entry(edit state, i) })
 }
+
+fn add_picture(edit state: State, number: Int) {
+  picture = Picture { file: attachments.fake_file(), media_type: "image/png" }
+  state.pictures.put(("elm", "hall", number), Private("elm", picture))
+}
+
+test "a picture is only saved along with its entry" {
+  expect is_allowed("bo", state => {
+    add_entry(edit state, 2)
+    add_picture(edit state, 2)
+  })
+
+  expect not is_allowed("bo", state => add_picture(edit state, 1))
+  expect not is_allowed("bo", state => add_picture(edit state, 2))
+}

@@ -80,7 +80,7 @@ fn add(
     viewer = access.enter(state, caller, site, action)
     drawing = viewer.wall(state, wall)
     entry = record(edit state, tx, viewer, wall, describe(drawing))
-    Created(entry_reply(drawing, entry)).respond()
+    Created(entry_reply(site, wall, drawing, entry)).respond()
   })
 }
 
@@ -97,8 +97,11 @@ fn list(
     viewer = access.enter(state, caller, site, :look)
     drawing = viewer.wall(state, wall)
     rows = state.entries.all().under((viewer.site(), wall))
-    page =
-      rows.page(wanted.from, wanted.limit, (_, stored) => entry_reply(drawing, viewer.open(stored)))
+    page = rows.page(
+      wanted.from,
+      wanted.limit,
+      (_, stored) => entry_reply(site, wall, drawing, viewer.open(stored)),
+    )
     HistoryReply { entries: page.items, next: page.next }
   })
 }

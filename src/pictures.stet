@@ -1,0 +1,109 @@
+// The routes that upload and download pictures.
+import error
+import server/attachments
+import server/http { Created, Reply, Request, SignedIn }
+import server/private_rows { Private }
+import server/rules
+import server/verbs { Verbs }
+import ./access
+import ./drawing { Name }
+import ./geometry { Length, Offset }
+import ./history { Event, Note, time_after }
+import ./recording { NewEntry, record }
+import ./replies { entry_reply, layer_named, measured }
+import ./state { database, Picture }
+
+const max_picture_bytes = 50 << 20
+
+pub const quota = attachments.Options {
+  max_bytes_per_owner: 100 << 30,
+  max_files_per_owner: 1_000_000,
+}
+
+pub fn add_routes(edit router: http.Router<Text>) {
+  // A site's connection can be very slow.
+  router.with(
+    http.Options { max_body: max_picture_bytes, stream_body: true, time_limit: 1h },
+    group => {
+      group.write_stream("POST /sites/:site/walls/:wall/pictures", upload)
+    },
+  )
+
+  router.stream("GET /sites/:site/walls/:wall/pictures/:number", download)
+}
+
+data Tags is http.Query {
+  layer: Name,
+  x: Offset,
+  y: Offset,
+  width: Length,
+  height: Length,
+  taken_at: Moment?,
+  note: Note?,
+}
+
+fn upload(
+  caller: SignedIn<Text>,
+  edit out: http.Stream,
+  request: Request,
+  site: Str,
+  wall: Str,
+  tags: Tags,
+) {
+  now = Clock.now()
+  (new, began) = database.read(request, state => {
+    viewer = access.enter(state, caller, site, :record)
+    drawing = viewer.wall(state, wall)
+    area = measured(drawing, tags.x, tags.y, tags.width, tags.height)
+    event: Event = :pictured(layer_named(drawing, "layer", tags.layer))
+    (NewEntry { area, event, note: tags.note }, time_after(viewer.history(state, wall), now))
+  })
+
+  // A picture is no newer than the start of its upload. One dated later would outlive a rework that
+  // it doesn't show.
+  taken_at = tags.taken_at else began
+  if taken_at > began {
+    fail error.with_field(error.bad_request("can't be in the future"), "taken_at")
+  }
+
+  attachments.receive_only(
+    [:jpeg, :png, :webp],
+    request,
+    rules.caller(caller),
+    database.upload_folder(),
+    max_picture_bytes,
+    edit out,
+    database,
+    (state, _) => access.enter(state, caller, site, :record).site(),
+    (state, tx, file, file_type) => {
+      viewer = access.enter(state, caller, site, :record)
+      entry = record(edit state, tx, viewer, wall, NewEntry { ..new, taken_at })
+      picture = Picture { file, media_type: file_type.media_type }
+      state.pictures.insert((viewer.site(), wall, entry.number), Private(viewer.site(), picture))
+      Created(entry_reply(site, wall, viewer.wall(state, wall), entry)).respond()
+    },
+  )
+}
+
+fn download(
+  caller: SignedIn<Text>,
+  edit out: http.Stream,
+  request: Request,
+  site: Str,
+  wall: Str,
+  number: Int,
+) {
+  picture = database.read(request, state => {
+    access.enter(state, caller, site, :look).picture(state, wall, number)
+  })
+
+  name = "picture-{number}.{picture.media_type.trim_prefix("image/")}"
+  attachments.send(
+    request,
+    database.upload_folder(),
+    picture.file,
+    picture.media_type,
+    name,
+    edit out,
+  )
+}
