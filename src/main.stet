@@ -14,6 +14,7 @@ import ./accounts
 import ./pictures
 import ./sites
 import ./state { database }
+import ./surveys
 import ./walls
 import ./work
 
@@ -26,6 +27,7 @@ fn add_routes(edit router: http.Router<Text>) {
   walls.add_routes(edit router)
   work.add_routes(edit router)
   pictures.add_routes(edit router)
+  surveys.add_routes(edit router)
   router.health("/healthz", () => true)
 }
 

@@ -1,9 +1,12 @@
 // These tests run the real server on a simulated network, disk and clock.
+import json
 import tasks
 import server/access_test { Customer }
 import server/request_search
 import server/scenarios { anonymous, wait }
-import ./scenes { hire, png, query_for, role_json, sign_up, start_job, upload, whole_wall, work_on }
+import ./scenes {
+  Job, hire, png, query_for, role_json, sign_up, start_job, upload, whole_wall, work_on,
+}
 import ./entries { rect }
 
 with scenarios
@@ -189,6 +192,81 @@ test "a picture from before a rework doesn't count, however late it arrives" {
     expect job.crew.post("{wall}/covers", cover).text_at("error") == "not_ready"
     _ = upload(job.crew, wall, "plumbing", rect(5, 5, 1, 1))
     expect job.crew.post("{wall}/covers", cover).status() == 201
+  })
+}
+
+test "an inspector gets the rectangles that lack a picture" {
+  with_server(() => {
+    job = start_job()
+    wall = job.add_wall()
+    _ = upload(job.crew, wall, "plumbing", whole_wall)
+    _ = upload(job.crew, wall, "wiring", rect(0, 0, 3_000, 2_500))
+
+    survey = job.inspector.get("{wall}/survey")
+    expect survey.json_at("ready_to_cover") == "false"
+    expect survey.json_at("layers.2.missing") == json.encode([rect(3_000, 0, 1_000, 2_500)])
+    expect survey.int_at("layers.2.documented_mm2") == 7_500_000
+    expect survey.int_at("layers.2.missing_mm2") == 2_500_000
+
+    for (query, is_ready) in [("width=3000", true), ("width=3001", false), ("x=2999", false)] {
+      part = job.inspector.get("{wall}/survey?beneath=insulation&{query}")
+      expect part.json_at("ready_to_cover") == "{is_ready}" and part.int_at("layers.size") == 3
+    }
+
+    expect job.inspector.get("{wall}/survey?x=4000").text_at("error") == "off_the_wall"
+  })
+}
+
+test "a site's gaps include those that were covered under a waiver" {
+  with_server(() => {
+    job = start_job()
+    (done, rushed) = (job.add_wall(), job.add_wall())
+    for layer in ["plumbing", "wiring", "insulation"] {
+      for wall in [done, rushed] { _ = upload(job.crew, wall, layer, whole_wall) }
+    }
+
+    _ = job.crew.post("{rushed}/reworks", work_on(rect(0, 0, 200, 100), `"layers":["wiring"]`))
+    _ = job.manager.post("{rushed}/covers", work_on(rect(0, 0, 50, 2_500), `"waiver":"Rain"`))
+
+    gaps = job.inspector.get("{job.path}/gaps")
+    expect gaps.text_at("walls.0.status") == "ready"
+      and gaps.text_at("walls.1.status") == "not_ready"
+    expect gaps.int_at("walls.1.gaps.size") == 1
+      and gaps.text_at("walls.1.gaps.0.layer") == "wiring"
+    expect gaps.json_at("walls.1.gaps.0.missing") == json.encode([rect(0, 0, 200, 100)])
+    expect gaps.json_at("walls.1.gaps.0.missing_under_cover") == json.encode([rect(0, 0, 50, 100)])
+  })
+}
+
+// Reworks a lattice of thin strips, which cuts each layer into about 2 * strips * strips pieces.
+fn shred(job: Job, wall: Str, strips: Int) {
+  for i in 0..strips {
+    for strip in [rect(2 * i, 0, 1, 2_500), rect(0, 2 * i, 4_000, 1)] {
+      expect job.crew.post("{wall}/reworks", work_on(strip)).status() == 201
+    }
+  }
+}
+
+test "an intricate wall is surveyed in parts, and a page of gaps ends when it's large" {
+  set_time_limit(120s)
+  with_server(() => {
+    job = start_job()
+    (shredded, busy, last) = (job.add_wall(), job.add_wall(), job.add_wall())
+    shred(job, shredded, 110)
+    expect job.inspector.get("{shredded}/survey").text_at("error") == "too_intricate"
+    expect job.crew.post("{shredded}/covers", work_on(whole_wall)).status() == 422
+    expect job.inspector.get("{shredded}/survey?width=50").int_at("layers.1.missing_mm2")
+      == 50 * 2_500
+
+    for layer in ["plumbing", "wiring", "insulation"] {
+      _ = upload(job.crew, busy, layer, whole_wall)
+    }
+
+    shred(job, busy, 30)
+    first = job.inspector.get("{job.path}/gaps")
+    expect first.text_at("walls.0.status") == "too_intricate" and first.int_at("walls.size") == 2
+    second = job.inspector.get("{job.path}/gaps?from={first.text_at("next")}")
+    expect last.ends_with(second.text_at("walls.0.id")) and not second.contains(`"next"`)
   })
 }
 
