@@ -270,6 +270,40 @@ test "an intricate wall is surveyed in parts, and a page of gaps ends when it's 
   })
 }
 
+test "the owner downloads what's behind a spot, from front to back" {
+  with_server(() => {
+    job = start_job()
+    wall = job.add_wall()
+    patch = rect(100, 100, 100, 100)
+    for layer in ["wiring", "insulation", "plumbing"] {
+      _ = upload(job.crew, wall, layer, whole_wall, text: layer)
+    }
+
+    _ = job.crew.post("{wall}/reworks", work_on(patch, `"layers":["wiring"]`))
+    _ = upload(job.crew, wall, "wiring", patch, text: "new wiring")
+    expect job.crew.post("{wall}/covers", work_on(whole_wall)).status() == 201
+
+    inside = job.owner.get("{wall}/behind?x=199&y=100")
+    expected = [
+      ("0.pictures.0", "insulation", true),
+      ("1.pictures.0", "new wiring", true),
+      ("1.pictures.1", "wiring", false),
+      ("2.pictures.0", "plumbing", true),
+    ]
+    for (at, text, is_current) in expected {
+      expect job.owner.get(inside.text_at("layers.{at}.download")).bytes() == png(text)
+      expect inside.json_at("layers.{at}.current") == "{is_current}"
+    }
+
+    expect inside.json_at("layers.3") == `{"name":"framing","pictures":[]}`
+
+    outside = job.owner.get("{wall}/behind?x=200&y=100")
+    expect outside.int_at("layers.1.pictures.size") == 1
+      and outside.json_at("layers.1.pictures.0.current") == "true"
+    expect job.owner.get("{wall}/behind?x=4000&y=0").text_at("error") == "off_the_wall"
+  })
+}
+
 // The next two tests find each route by themselves.
 fn set_up_customer(name: Str) -> Customer {
   job = start_job(name)

@@ -1,5 +1,6 @@
-// The routes that upload and download pictures.
+// The routes that upload pictures, find those of a spot, and download them.
 import error
+import json { Json }
 import server/attachments
 import server/http { Created, Reply, Request, SignedIn }
 import server/private_rows { Private }
@@ -7,10 +8,11 @@ import server/rules
 import server/verbs { Verbs }
 import ./access
 import ./drawing { Name }
-import ./geometry { Length, Offset }
-import ./history { Event, Note, time_after }
+import ./geometry { Length, Offset, Rect, Spot }
+import ./history { Entry, Event, Note, time_after }
 import ./recording { NewEntry, record }
-import ./replies { entry_reply, layer_named, measured }
+import ./replies { entry_reply, layer_named, measured, off_the_wall, picture_path }
+import ./spots { behind }
 import ./state { database, Picture }
 
 const max_picture_bytes = 50 << 20
@@ -29,7 +31,8 @@ pub fn add_routes(edit router: http.Router<Text>) {
     },
   )
 
-  router.stream("GET /sites/:site/walls/:wall/pictures/:number", download)
+  router.read("GET /sites/:site/walls/:wall/behind", look_behind)
+  router.stream("GET /sites/:site/walls/:wall/pictures/:number", send)
 }
 
 data Tags is http.Query {
@@ -85,7 +88,47 @@ fn upload(
   )
 }
 
-fn download(
+data Where is http.Query { x: Offset, y: Offset }
+
+data PictureReply is Json {
+  download: Text,
+  current: Bool,
+  area: Rect,
+  taken_at: Moment,
+  by: Text,
+  note: Text?,
+}
+
+data StratumReply is Json { name: Text, pictures: List<PictureReply> }
+data BehindReply is Json { layers: List<StratumReply> }
+
+fn look_behind(
+  caller: SignedIn<Text>,
+  request: Request,
+  site: Str,
+  wall: Str,
+  at: Where,
+) -> BehindReply {
+  database.read(request, state => {
+    viewer = access.enter(state, caller, site, :look)
+    (drawing, past) = (viewer.wall(state, wall), viewer.history(state, wall))
+    spot = Spot { x: at.x, y: at.y }
+    if not drawing.face().has(spot) { fail off_the_wall() }
+    layers = behind(past, drawing.layers.size, spot).map(stratum => {
+      pictures = stratum.pictures.map(picture => {
+        Entry { number, area, at: taken_at, by, note, .. } = past[picture.index]
+        download = picture_path(site, wall, number)
+        PictureReply { download, current: picture.is_current, area, taken_at, by, note }
+      })
+
+      StratumReply { name: drawing.layers[stratum.layer].name, pictures }
+    })
+
+    BehindReply { layers }
+  })
+}
+
+fn send(
   caller: SignedIn<Text>,
   edit out: http.Stream,
   request: Request,

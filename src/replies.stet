@@ -34,6 +34,10 @@ pub fn too_intricate() -> error.Error {
   error.new(422, "That area is in too many pieces. Try a smaller one.", code: "too_intricate")
 }
 
+pub fn picture_path(site: Str, wall: Str, number: Int) -> Text {
+  "/sites/{site}/walls/{wall}/pictures/{number}"
+}
+
 pub type Kind = picture | rework | cover | reopening
 
 // `layers` are those that it showed, changed, hid or exposed.
@@ -61,11 +65,7 @@ pub fn entry_reply(site: Str, wall_id: Str, wall: Wall, entry: Entry) -> EntryRe
 
   Entry { number, area, at, recorded_at, by, note, .. } = entry
   waiver: Text? = if entry.event is :covered(cover) { cover.waiver } else { none }
-  download: Text? = if kind is :picture {
-    "/sites/{site}/walls/{wall_id}/pictures/{number}"
-  } else {
-    none
-  }
+  download: Text? = if kind is :picture { picture_path(site, wall_id, number) } else { none }
 
   EntryReply { number, kind, area, layers, at, recorded_at, by, note, waiver, download }
 }

@@ -1,0 +1,74 @@
+// Works out from a wall's history what lies behind one spot.
+import ./geometry { Spot }
+import ./history { Entry, is_current, reworks, shows }
+
+// A picture of the spot, by its index in the history. It can be current here and outdated
+// elsewhere.
+pub data Sighting { index: Size, is_current: Bool }
+
+pub data Stratum { layer: Size, pictures: List<Sighting> }
+
+// The list has every picture of this spot in this layer and no others, newest first.
+pub spec fn lists_pictures(pictures: [Sighting], history: [Entry], layer: Int, spot: Spot) -> Bool {
+  every picture in pictures {
+    picture.index < history.size
+      and shows(history[picture.index], layer, spot)
+      and picture.is_current == is_current(history, picture.index, layer, spot)
+  }
+    and every index, entry in history {
+      if shows(entry, layer, spot) {
+        any picture in pictures { picture.index == index }
+      }
+    }
+    and every i in 1..pictures.size { pictures[i].index < pictures[i - 1].index }
+}
+
+// Returns every layer, from front to back.
+pub fn behind(history: [Entry], layer_count: Size, spot: Spot) -> List<Stratum> {
+  claim result.size == layer_count
+  claim every depth, stratum in result {
+    stratum.layer == layer_count - 1 - depth
+      and lists_pictures(stratum.pictures, history, stratum.layer, spot)
+  }
+
+  var strata = List<Stratum>()
+  for layer in reverse 0..layer_count {
+    strata.push(Stratum { layer, pictures: pictures_of(history, layer, spot) })
+  }
+
+  strata
+}
+
+fn pictures_of(history: [Entry], layer: Size, spot: Spot) -> List<Sighting> {
+  claim lists_pictures(result, history, layer, spot)
+
+  var pictures = List<Sighting>(), is_reworked = false
+  for index, entry in reverse history {
+    invariant is_reworked
+      == any later in index..history.size { reworks(history[later], layer, spot) }
+    invariant every picture in pictures {
+      index <= picture.index < history.size
+        and shows(history[picture.index], layer, spot)
+        and picture.is_current == is_current(history, picture.index, layer, spot)
+    }
+
+    invariant every later in index..history.size {
+      if shows(history[later], layer, spot) {
+        any picture in pictures { picture.index == later }
+      }
+    }
+
+    invariant every i in 1..pictures.size { pictures[i].index < pictures[i - 1].index }
+
+    if not entry.area.has(spot) { continue }
+    match entry.event {
+      :pictured(shown) => if shown == layer {
+        pictures.push(Sighting { index, is_current: not is_reworked })
+      }
+      :reworked(layers) => if layers.has(layer) { is_reworked = true }
+      :covered(_) | :reopened(_) => {}
+    }
+  }
+
+  pictures
+}
