@@ -1,13 +1,15 @@
 // These tests run the real server on a simulated network, disk and clock.
-import json
+import json { Json }
 import tasks
 import server/access_test { Customer }
 import server/request_search
-import server/scenarios { anonymous, wait }
+import server/scenarios { TestClient, anonymous, kill, start, wait }
 import ./scenes {
   Job, hire, png, query_for, role_json, sign_up, start_job, upload, whole_wall, work_on,
 }
 import ./entries { rect }
+import ./geometry { Rect }
+import ./model { Cell, Layer, Model, Patch, layer_names }
 
 with scenarios
 
@@ -301,6 +303,186 @@ test "the owner downloads what's behind a spot, from front to back" {
     expect outside.int_at("layers.1.pictures.size") == 1
       and outside.json_at("layers.1.pictures.0.current") == "true"
     expect job.owner.get("{wall}/behind?x=4000&y=0").text_at("error") == "off_the_wall"
+  })
+}
+
+type Delay = Int where 0 <= it <= 4
+
+type Step =
+  | picture(Patch, Layer, Delay)
+  | rework(Patch, Layer?)
+  | cover(Patch, Layer?)
+  | waive(Patch)
+  | reopen(Patch, Layer)
+  | crash
+
+type Steps = List<Step> where it.size <= 24
+
+fn area_of(patch: Patch) -> Rect {
+  (left, bottom, right, top) = patch.bounds()
+  rect(left, bottom, right - left + 1, top - bottom + 1)
+}
+
+fn naming(field: Str, layer: Layer?) -> Text {
+  "\"{field}\":\"{layer_names[layer else return ""]}\""
+}
+
+// Each step has an hour to itself, and `began` is the start of the first.
+fn take_step(job: Job, wall: Str, edit expected: Model, step: Step, began: Moment) {
+  match step {
+    :picture(patch, layer, delay) => {
+      taken = expected.now - 1 - delay
+      time = began + 1h * taken + 30m + 1s * expected.now
+      reply = upload(
+        job.crew,
+        wall,
+        layer_names[layer],
+        area_of(patch),
+        if delay == 0 { "" } else { "&taken_at={time}" },
+      )
+      expect reply.status() == if expected.picture(patch, layer, taken) { 201 } else { 409 }
+    }
+    :rework(patch, layer) => {
+      layers = layer.map(it => "\"layers\":[\"{layer_names[it]}\"]") else ""
+      expect job.crew.post("{wall}/reworks", work_on(area_of(patch), layers)).status() == 201
+      expected.rework(patch, layer)
+    }
+    :cover(patch, layer) => {
+      is_ready = expected.is_ready(patch, layer else 3)
+      reply = job.crew.post("{wall}/covers", work_on(area_of(patch), naming("beneath", layer)))
+      expect reply.status() == if is_ready { 201 } else { 409 }
+      if is_ready { expected.cover(patch, layer else 3) }
+    }
+    :waive(patch) => {
+      expect job.manager.post("{wall}/covers", work_on(area_of(patch), `"waiver":"Late"`)).status()
+        == 201
+      expected.cover(patch, 3)
+    }
+    :reopen(patch, layer) => {
+      expect job.crew.post("{wall}/reopenings", work_on(area_of(patch), naming("down_to", layer)))
+          .status()
+        == 201
+      expected.reopen(patch, layer)
+    }
+    :crash => {
+      kill()
+      start([])
+    }
+  }
+}
+
+data SeenLayer is Json {
+  documented_mm2: Int,
+  missing_mm2: Int,
+  documented: List<Rect>,
+  missing: List<Rect>,
+  missing_under_cover: List<Rect>,
+  covered: List<Rect>,
+}
+
+data SeenSurvey is Json { ready_to_cover: Bool, layers: List<SeenLayer> }
+
+fn times(rects: [Rect], cell: Cell) -> Int {
+  rects.count(it => it.x <= cell.x < it.x + it.width and it.y <= cell.y < it.y + it.height)
+}
+
+fn compare_survey(job: Job, wall: Str, expected: Model) {
+  survey = json.decode<SeenSurvey>(job.inspector.get("{wall}/survey").body)
+  expect survey.ready_to_cover == expected.is_ready(:whole, 3)
+  expect (job.inspector.get("{job.path}/gaps").text_at("walls.0.status") == "ready")
+    == survey.ready_to_cover
+  for cell in expected.cells {
+    seen = survey.layers[cell.layer]
+    expect times(seen.documented, cell) == Int(cell.is_documented())
+    expect times(seen.missing, cell) == Int(not cell.is_documented())
+    expect times(seen.covered, cell) == Int(cell.is_covered)
+    expect times(seen.missing_under_cover, cell)
+      == Int(cell.is_covered and not cell.is_documented())
+  }
+
+  for layer, seen in survey.layers {
+    expect seen.documented_mm2
+      == expected.cells.count(cell => cell.layer == layer and cell.is_documented())
+    expect seen.documented_mm2 + seen.missing_mm2 == model.width * model.height
+  }
+}
+
+fn compare_spot(owner: TestClient, wall: Str, cell: Cell) {
+  reply = owner.get("{wall}/behind?x={cell.x}&y={cell.y}")
+  pictures = "layers.{2 - cell.layer}.pictures"
+  expect reply.int_at("{pictures}.size") == cell.pictures.size
+  for i, (taken, number) in cell.pictures.sorted().reversed() {
+    expect reply.text_at("{pictures}.{i}.download") == "{wall}/pictures/{number}"
+    expect reply.json_at("{pictures}.{i}.current") == "{taken >= cell.reworked_at}"
+  }
+}
+
+test "the server agrees with a model of each square millimeter" (steps: Steps) {
+  set_time_limit(120s)
+  with_server(() => {
+    job = start_job()
+    layers = `[{"name":"pipes"},{"name":"frame","required":false},{"name":"wires"}]`
+    tiny = `{"name":"tiny","width":4,"height":3,"layers":` + layers + "}"
+    wall = "{job.path}/walls/{job.crew.post("{job.path}/walls", tiny).text_at("id")}"
+    began = Clock.now()
+    var expected = model.new_model()
+    for step in steps {
+      take_step(job, wall, edit expected, step, began)
+      compare_survey(job, wall, expected)
+      expected.end_step()
+      wait(1h)
+    }
+
+    for cell in expected.cells { compare_spot(job.owner, wall, cell) }
+  })
+}
+
+test "a cover that races a rework is accepted only if it comes first" {
+  with_server(() => {
+    job = start_job()
+    wall = job.add_wall()
+    _ = upload(job.crew, wall, "plumbing", whole_wall)
+    requests = [
+      ("covers", work_on(whole_wall, `"beneath":"wiring"`)),
+      ("reworks", work_on(rect(0, 0, 1, 1))),
+    ]
+    replies = simulate(
+      only: [],
+      () => tasks.map_index(2, i => job.crew.post("{wall}/{requests[i].0}", requests[i].1)),
+    )
+    expect (replies[0].status(), replies[1].int_at("number")) is (201, 3) | (409, 2)
+  })
+}
+
+fn upload_once(job: Job, wall: Str, i: Int) -> scenarios.Reply {
+  upload(
+    job.crew.with_header("idempotency-key", "key-{i}"),
+    wall,
+    "wiring",
+    whole_wall,
+    text: "{i}",
+  )
+}
+
+// This runs many times, with a crash, a power loss, a full disk or a failed sync at each write in
+// turn.
+test "whatever fails, an accepted picture is kept, and a retry doesn't save it twice" {
+  set_time_limit(120s)
+  with_server(() => {
+    job = start_job()
+    wall = job.add_wall()
+    replies = simulate(() => tasks.map_index(2, i => upload_once(job, wall, i)))
+    for i, reply in replies {
+      if reply.end is :status(201) {
+        expect job.owner.get(reply.text_at("download")).bytes() == png("{i}")
+      }
+    }
+
+    for i in 0..2 {
+      expect job.owner.get(upload_once(job, wall, i).text_at("download")).bytes() == png("{i}")
+    }
+
+    expect job.owner.get("{wall}/history").int_at("entries.size") == 2
   })
 }
 
