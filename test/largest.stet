@@ -1,0 +1,113 @@
+// Runs the built server on the largest picture and the most costly wall that its limits allow, and
+// checks that both outlast a kill.
+import exec
+import json { Json }
+import settings
+import web
+
+const max_picture_bytes = 50 << 20
+const max_entries = 2_000
+const side = 1_000_000
+
+data Joined is Json { token: Text }
+data Made is Json { id: Text }
+data Recorded is Json { download: Text? }
+data Layer is Json { name: Text }
+data NewWall is Json { name: Text, width: Int, height: Int, layers: List<Layer> }
+data Rect is Json { x: Int, y: Int, width: Int, height: Int }
+data Work is Json { area: Rect }
+
+// Starts the server, and waits until it says that it's ready.
+fn start() -> exec.Child {
+  program = settings.program("PROGRAM") else panic("PROGRAM isn't set")
+  options = exec.Start { output: :pipe, error: :inherit, overrides: exec.any_environment() }
+  :started(server) = exec.start(program, options) else panic("the server didn't start")
+  if Exec.stream(server, :output)?.next() is none { panic("the server didn't start") }
+  server
+}
+
+fn png(size: Size) -> List<u8> {
+  var bytes: List<u8> = [0x89, 'P', 'N', 'G', 13, 10, 26, 10]
+  bytes.grow_to(size, 7)
+  bytes
+}
+
+fn upload(api: web.Client, site: Str, wall: Str, layer: Int, file: [u8]) {
+  path: Url = "/sites/{site}/walls/{wall}/pictures?layer={layer}&x=0&y=0&width={side}&height={side}"
+  _ = api.post(path, :bytes("image/png", file))
+}
+
+fn rework(api: web.Client, site: Str, wall: Str, area: Rect) {
+  _ = api.post_json<Recorded>("/sites/{site}/walls/{wall}/reworks", json.encode(Work { area }))
+}
+
+// Fills the wall's history, and returns the area that's left missing in each layer. The latest
+// reworks are a lattice that's just within the limit on pieces, and all the earlier ones are tried
+// on each piece.
+fn fill(api: web.Client, site: Str, wall: Str) -> Int {
+  upload(api, site, wall, 0, png(max_picture_bytes))
+  for layer in 1..12 { upload(api, site, wall, layer, png(100)) }
+
+  strips = 98
+  for _ in 0..max_entries - 12 - 2 * strips {
+    rework(api, site, wall, Rect { x: 0, y: 0, width: 1, height: 1 })
+  }
+
+  for i in 0..strips {
+    rework(api, site, wall, Rect { x: 2 * i, y: 0, width: 1, height: side })
+  }
+
+  for i in 0..strips {
+    rework(api, site, wall, Rect { x: 0, y: 2 * i, width: side, height: 1 })
+  }
+
+  2 * strips * side - strips * strips
+}
+
+fn get(api: web.Client, what: Literal, path: Url) -> web.Response {
+  began = Clock.monotonic()
+  response = api.request(path, web.Request { max_body: 100 << 20, timeout: 60s })
+  Console.print("{what}: {response.body.size} bytes in {Clock.monotonic() - began}")
+  response
+}
+
+fn main() {
+  url = settings.url("URL") else panic("URL isn't set")
+  var api = web.Client { site: web.site(url), timeout: 60s }, server = start()
+  token = api.post_json<Joined>("/join", `{"name":"ann","password":"a long password"}`).token
+  api.auth = web.bearer_from_secret(copy token, url)
+  site = api.post_json<Made>("/sites", `{"name":"Dam"}`).id
+  layers = List.filled_by(12, i => Layer { name: "{i}" })
+  drawing = NewWall { name: "Face", width: side, height: side, layers }
+  wall = api.post_json<Made>("/sites/{site}/walls", json.encode(drawing)).id
+  missing = fill(api, site, wall)
+
+  _ = exec.stop(server, :kill, 0s)
+  server = start()
+
+  survey = get(api, "survey", "/sites/{site}/walls/{wall}/survey").json()
+  if survey.at("layers").item(11).at("missing_mm2").int() != missing {
+    panic("the survey is wrong")
+  }
+
+  gaps = get(api, "gaps", "/sites/{site}/gaps").json()
+  if gaps.at("walls").item(0).at("gaps").item(11).at("missing_mm2").int() != missing {
+    panic("the gaps are wrong")
+  }
+
+  behind = get(api, "behind", "/sites/{site}/walls/{wall}/behind?x=1&y=1").json()
+  if not behind.at("layers").item(11).at("pictures").item(0).at("current").bool() {
+    panic("the picture isn't current")
+  }
+
+  picture = get(api, "picture", "/sites/{site}/walls/{wall}/pictures/1")
+  if picture.body != png(max_picture_bytes) { panic("the picture has changed") }
+
+  whole = json.encode(Work { area: Rect { x: 0, y: 0, width: side, height: side } })
+  cover = web.Request { method: "POST", body: :json(whole) }
+  if api.send("/sites/{site}/walls/{wall}/covers", cover).status() != 409 {
+    panic("the cover wasn't refused")
+  }
+
+  if exec.stop(server, :term, 10s) is not :exited(0) { panic("the server didn't stop cleanly") }
+}
