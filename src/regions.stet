@@ -35,6 +35,7 @@ pub fn divide(region: [Rect], marks: [Mark]) -> Division {
 
   // Going from the latest mark to the first, what's been overwritten never has to be cut up.
   var on = List<Rect>(), off = List<Rect>(), undecided = copy region
+  var tidy_above = 64
   for at, mark in reverse marks {
     invariant area_of(on) + area_of(off) + area_of(undecided) == area_of(region)
     invariant every spot: Spot {
@@ -46,8 +47,15 @@ pub fn divide(region: [Rect], marks: [Mark]) -> Division {
         == if is_on(marks, spot) { times_in(region, spot) } else { 0 }
     }
 
-    marked = cut_out(edit undecided, mark.area)
+    marked = tidied(cut_out(edit undecided, mark.area))
     if mark.is_on { on.extend(marked) } else { off.extend(marked) }
+
+    // Left alone, scattered pictures would slice the space between them into ever thinner strips.
+    if undecided.size > tidy_above {
+      undecided = tidied(undecided)
+      tidy_above = 2 * undecided.size + 64
+    }
+
     if on.size + off.size + undecided.size > max_pieces { fail TooIntricate {} }
   }
 
@@ -65,6 +73,8 @@ fn cut_out(edit region: List<Rect>, hole: Rect) -> List<Rect> {
   }
 
   claim area_of(result) + area_of(region) == area_of(old region)
+
+  if region.all(rect => rect.overlap(hole) is none) { return [] }
 
   var kept = List<Rect>(), removed = List<Rect>()
   for at, rect in region {

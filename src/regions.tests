@@ -1,3 +1,4 @@
+import random
 import ./geometry { total_area }
 
 fn mark(x: Int, y: Int, width: Int, height: Int, is_on: Bool = true) -> Mark {
@@ -37,4 +38,16 @@ test "tiles are joined back into one rectangle" {
 test "pieces that make no rectangle stay apart, from the bottom up" {
   (low, high) = (mark(5, 0, 5, 5).area, mark(0, 5, 10, 5).area)
   expect tidied([high, low]) == [low, high]
+}
+
+test "as many scattered pictures as a wall can hold aren't too intricate" {
+  var rng = random.new(1), marks = List<Mark>()
+  for i in 0..2_000 {
+    (x, y) = (rng.below(29_000), rng.below(29_000))
+    marks.push(mark(x, y, 400 + rng.below(800), 400 + rng.below(800), i % 10 != 0))
+  }
+
+  wall = Rect { x: 0, y: 0, width: 30_000, height: 30_000 }
+  division = divide([wall], marks)
+  expect total_area(division.on) + total_area(division.off) == wall.area()
 }

@@ -1,5 +1,5 @@
-// Runs the built server on the largest picture and the most costly wall that its limits allow, and
-// checks that both outlast a kill.
+// Runs the built server on the largest picture that its limits allow and a full, intricate wall,
+// and checks that both outlast a kill.
 import exec
 import json { Json }
 import settings
