@@ -87,6 +87,18 @@ pub proof fn effect_of_last_entry(history: [Entry], layer: Int, spot: Spot) {
   prove is_current(history, before.size, layer, spot) == shows(last, layer, spot)
 }
 
+// The harm to rule out is a spot that passes on a picture of work that has since been changed. This
+// says so by the entries' times, where `is_documented` goes by their order.
+pub proof fn evidence_is_never_stale(entries: [Entry], layer: Int, spot: Spot) {
+  claim if is_documented(in_order(entries), layer, spot) {
+    any picture in entries {
+      shows(picture, layer, spot) and every work in entries {
+        if reworks(work, layer, spot) { work.at <= picture.at }
+      }
+    }
+  }
+}
+
 // Marks that are on where the layer has a current picture.
 pub fn picture_marks(history: [Entry], layer: Size) -> List<Mark> {
   claim every spot: Spot { is_on(result, spot) == is_documented(history, layer, spot) }
