@@ -72,6 +72,18 @@ test "a wall has a size and layers" {
   })
 }
 
+test "a wall can be removed until it has a history" {
+  with_server(() => {
+    job = start_job()
+    (mistaken, used) = (job.add_wall(), job.add_wall())
+    _ = upload(job.crew, used, "wiring", whole_wall)
+    expect job.manager.delete(used).text_at("error") == "has_history"
+    expect job.inspector.delete(mistaken).status() == 403
+    expect job.crew.delete(mistaken).status() == 204
+    expect job.crew.get(mistaken).status() == 404
+  })
+}
+
 test "only a manager's waiver covers work that has no picture" {
   with_server(() => {
     job = start_job()
@@ -491,6 +503,7 @@ fn set_up_customer(name: Str) -> Customer {
   job = start_job(name)
   spare = hire(job.manager, job.path, name, "manager")
   wall = job.add_wall()
+  _ = job.crew.delete(job.add_wall())
 
   // The name stays out of the file. The test has one customer upload a copy of the other's bytes,
   // and would take their download of it for a leak.

@@ -114,12 +114,15 @@ pub State is saved_state.Stored {
     )
 
     // Its history refers to its layers by position.
-    walls_are_fixed = walls.all_old_rows(before.walls, _ => false)
-    tx.guard_rule("a wall is never changed or removed", walls_are_fixed)
+    walls_are_fixed = walls.all_changes(
+      before.walls,
+      (key, was, wall) => was is none or (wall is none and entries.count_under(key) == 0),
+    )
+    tx.guard_rule("a wall is never changed, or removed once it has a history", walls_are_fixed)
 
     walls_by_crew =
       walls.all_changes(before.walls, ((site, _), _, _) => before.builds(site, tx.user_id))
-    tx.guard_rule("only crew and managers add walls", walls_by_crew)
+    tx.guard_rule("only crew and managers add or remove walls", walls_by_crew)
 
     few_walls =
       walls.all_changes(before.walls, ((site, _), _, _) => walls.count_under(site) <= max_walls)

@@ -27,8 +27,8 @@ fn add_person(edit state: State, name: Str, role: Role) {
   state.put_person("elm", name, Person { name, role })
 }
 
-fn add_wall(edit state: State, id: Str) {
-  wall = Wall { name: "Wall", width: 10, height: 10, layers: [Layer { name: "pipes" }] }
+fn add_wall(edit state: State, id: Str, width: Int = 10) {
+  wall = Wall { name: "Wall", width, height: 10, layers: [Layer { name: "pipes" }] }
   state.walls.put(("elm", id), Private("elm", wall))
 }
 
@@ -67,10 +67,11 @@ test "a member starts at most 100 sites" {
   expect not is_allowed("ann", state => for i in 0..100 { add_site(edit state, "{i}") })
 }
 
-test "only crew and managers add walls, and nobody removes one" {
+test "only crew and managers add walls, and nobody changes one or removes its history" {
   expect is_allowed("bo", state => add_wall(edit state, "bath"))
   expect not is_allowed("cy", state => add_wall(edit state, "bath"))
   expect not is_allowed("ann", state => state.walls.remove(("elm", "hall")))
+  expect not is_allowed("ann", state => add_wall(edit state, "hall", width: 20))
 }
 
 test "a site has at most 10,000 walls" {

@@ -1,4 +1,5 @@
 // The routes for a site's walls.
+import error
 import json { Json }
 import server/http { Created, Reply, Request, Response, SignedIn }
 import server/private_rows { Private }
@@ -13,6 +14,7 @@ pub fn add_routes(edit router: http.Router<Text>) {
   router.write("POST /sites/:site/walls", create)
   router.read("GET /sites/:site/walls", list)
   router.read("GET /sites/:site/walls/:wall", show)
+  router.write("DELETE /sites/:site/walls/:wall", remove)
 }
 
 data WallReply is Json { id: Text, name: Text, width: Int, height: Int, layers: List<Layer> }
@@ -48,5 +50,19 @@ fn list(caller: SignedIn<Text>, request: Request, site: Str, wanted: Wanted) -> 
 fn show(caller: SignedIn<Text>, request: Request, site: Str, wall: Str) -> WallReply {
   database.read(request, state => {
     reply_for(wall, access.enter(state, caller, site, :look).wall(state, wall))
+  })
+}
+
+// This is for a wall that was entered wrongly, which would otherwise stay among the site's gaps.
+fn remove(caller: SignedIn<Text>, request: Request, site: Str, wall: Str) -> Response {
+  database.write(request, caller, (state, _) => {
+    viewer = access.enter(state, caller, site, :record)
+    _ = viewer.wall(state, wall)  // This fails unless there's such a wall.
+    if state.entries.count_under((viewer.site(), wall)) > 0 {
+      fail error.conflict("A wall that has a history can't be removed.", code: "has_history")
+    }
+
+    state.walls.remove((viewer.site(), wall))
+    http.empty(204)
   })
 }
