@@ -13,3 +13,20 @@
 4. The owner gets every picture of a spot, from front to back, and an outdated one is never called current.
 5. A picture or a record that was accepted is never lost or changed.
 6. Only a site's people can see it, and only its crew and managers can add to its record.
+
+## Other rules
+- A rectangle includes its left and bottom edges, and not its right and top.
+- Wallboard needn't be listed as a layer. A cover with no `beneath` goes in front of all of them.
+- A wall's size and layers can't be changed. Pictures, history, sites and accounts can't be removed. To stop a wrong picture from counting, record a rework over it.
+- Covers, reopenings and reworks are dated when they're recorded, so record a rework or a reopening before photographing it. Entries with the same time count in the order that they arrived.
+- A `taken_at` that's later than the start of the upload gets 400.
+- A picture gets 409 `under_cover` if any of its rectangle was covered, in its layer, when it was taken. One taken before the cover can be uploaded afterward.
+- A rework is accepted even under cover, as when a wire is fished through a closed wall. That area is then missing under cover.
+- Covering what's covered, or reopening what's open, is accepted.
+- `ready_to_cover` and a wall's `status` say only whether the pictures are complete, and not whether the wall is still open.
+- Pictures are kept and sent byte for byte, including any location that the camera put in them.
+- Anyone who can reach the service may join, and a manager adds them to a site without asking them. A site's last manager can't leave or step down.
+- A wall has up to 12 layers and is up to 1 km each way. A name has up to 200 bytes, and a note or a waiver 1,000.
+- A picture has up to 50 MiB, and has an hour to upload. A site's pictures have up to 100 GiB, in a million files.
+- A member starts up to 100 sites, and a site has up to 1,000 people and 10,000 walls. A wall has up to 2,000 entries, after which it takes no more of any kind. Past one of these, a write gets 409.
+- A survey, a cover or a picture whose area falls into more than 20,000 pieces in one layer gets 422 `too_intricate`, and has to be done in smaller areas. In a site's gaps, such a wall has that as its status.
