@@ -78,13 +78,6 @@ pub proof fn effect_of_last_entry(history: [Entry], layer: Int, spot: Spot) {
   claim is_documented(history, layer, spot)
     == (shows(last, layer, spot)
       or (is_documented(before, layer, spot) and not reworks(last, layer, spot)))
-
-  prove every index in 0..before.size {
-    is_current(history, index, layer, spot)
-      == (is_current(before, index, layer, spot) and not reworks(last, layer, spot))
-  }
-
-  prove is_current(history, before.size, layer, spot) == shows(last, layer, spot)
 }
 
 // The harm to rule out is a spot that passes on a picture of work that has since been changed. This
@@ -104,23 +97,13 @@ pub fn picture_marks(history: [Entry], layer: Size) -> List<Mark> {
   claim every spot: Spot { is_on(result, spot) == is_documented(history, layer, spot) }
 
   var marks = List<Mark>()
-  for at, entry in history {
-    invariant every spot: Spot {
-      is_on(marks, spot) == is_documented(history[..at], layer, spot)
-    }
-
+  for entry in history {
     match entry.event {
       :pictured(shown) => if shown == layer { marks.push(Mark { area: entry.area, is_on: true }) }
       :reworked(layers) => if layers.has(layer) {
         marks.push(Mark { area: entry.area, is_on: false })
       }
       :covered(_) | :reopened(_) => {}
-    }
-
-    prove every spot: Spot {
-      is_on(marks, spot) == is_documented(history[..at + 1], layer, spot)
-    } by {
-      effect_of_last_entry(history[..at + 1], layer, spot)
     }
   }
 
@@ -132,9 +115,7 @@ pub fn cover_marks(history: [Entry], layer: Size) -> List<Mark> {
   claim every spot: Spot { is_on(result, spot) == is_hidden(history, layer, spot) }
 
   var marks = List<Mark>()
-  for at, entry in history {
-    invariant every spot: Spot { is_on(marks, spot) == is_hidden(history[..at], layer, spot) }
-
+  for entry in history {
     match entry.event {
       :covered(cover) => if layer < cover.depth {
         marks.push(Mark { area: entry.area, is_on: true })

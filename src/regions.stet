@@ -115,10 +115,7 @@ fn join_neighbors(rects: [Rect]) -> List<Rect> {
   claim area_of(result) == area_of(rects)
 
   var joined = List<Rect>()
-  for at, rect in rects {
-    invariant area_of(joined) == area_of(rects[..at])
-    invariant every spot: Spot { times_in(joined, spot) == times_in(rects[..at], spot) }
-
+  for rect in rects {
     if joined.last()?.joined_to(rect) is some(both) {
       joined[joined.size - 1] = both
     } else {

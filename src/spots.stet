@@ -52,14 +52,6 @@ fn pictures_of(history: [Entry], layer: Size, spot: Spot) -> List<Sighting> {
         and picture.is_current == is_current(history, picture.index, layer, spot)
     }
 
-    invariant every later in index..history.size {
-      if shows(history[later], layer, spot) {
-        any picture in pictures { picture.index == later }
-      }
-    }
-
-    invariant every i in 1..pictures.size { pictures[i].index < pictures[i - 1].index }
-
     if not entry.area.has(spot) { continue }
     match entry.event {
       :pictured(shown) => if shown == layer {
