@@ -318,7 +318,7 @@ test "the owner downloads what's behind a spot, from front to back" {
   })
 }
 
-type Delay = Int where 0 <= it <= 4
+type Delay = Int where 0 <= it <= 5
 
 type Step =
   | picture(Patch, Layer, Delay)
@@ -343,7 +343,7 @@ fn naming(field: Str, layer: Layer?) -> Text {
 fn take_step(job: Job, wall: Str, edit expected: Model, step: Step, began: Moment) {
   match step {
     :picture(patch, layer, delay) => {
-      taken = expected.now - 1 - delay
+      taken = expected.now - delay
       time = began + 1h * taken + 30m + 1s * expected.now
       reply = upload(
         job.crew,
@@ -429,8 +429,7 @@ fn compare_spot(owner: TestClient, wall: Str, cell: Cell) {
   }
 }
 
-test "the server agrees with a model of each square millimeter" (steps: Steps) {
-  set_time_limit(120s)
+fn compare_with_model(steps: [Step]) {
   with_server(() => {
     job = start_job()
     layers = `[{"name":"pipes"},{"name":"frame","required":false},{"name":"wires"}]`
@@ -447,6 +446,15 @@ test "the server agrees with a model of each square millimeter" (steps: Steps) {
 
     for cell in expected.cells { compare_spot(job.owner, wall, cell) }
   })
+}
+
+test "the server agrees with a model of each square millimeter" (steps: Steps) {
+  set_time_limit(120s)
+  compare_with_model(steps)
+}
+
+test "a picture that's uploaded last but was taken first is listed as the older" {
+  compare_with_model([:picture(:whole, 2, 0), :crash, :picture(:whole, 2, 3)])
 }
 
 test "a cover that races a rework is accepted only if it comes first" {

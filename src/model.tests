@@ -57,9 +57,13 @@ pub fn Model.end_step(edit self) {
   @now += 1
 }
 
-// The picture was taken just after step `taken`. Returns whether it's accepted.
+fn Model.was_covered(self, cell: Cell, step: Int) -> Bool {
+  if step == @now { cell.is_covered } else { cell.covered_after.has(step) }
+}
+
+// The picture was taken in this step, or just after an earlier one. Returns whether it's accepted.
 pub fn Model.picture(edit self, patch: Patch, layer: Int, taken: Int) -> Bool {
-  if @cells.any(cell => cell.layer == layer and patch.has(cell) and cell.covered_after.has(taken)) {
+  if @cells.any(cell => cell.layer == layer and patch.has(cell) and @was_covered(cell, taken)) {
     return false
   }
 
