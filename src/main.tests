@@ -209,6 +209,36 @@ test "a picture from before a rework doesn't count, however late it arrives" {
   })
 }
 
+test "a slip in the query doesn't make an outdated picture current" {
+  with_server(() => {
+    job = start_job()
+    wall = job.add_wall()
+    (morning, patch) = (Clock.now(), rect(5, 5, 10, 10))
+    _ = upload(job.crew, wall, "plumbing", whole_wall)
+    _ = job.crew.post("{wall}/reworks", work_on(patch))
+
+    slips = [
+      ("&takenAt={morning}", "takenAt"),
+      ("&amp;taken_at={morning}", "amp;taken_at"),
+      ("&taken_at=", "taken_at"),
+      ("&taken_at", "taken_at"),
+      ("&taken_at={morning}&taken_at=", "taken_at"),
+    ]
+    for (slip, field) in slips {
+      reply = upload(job.crew, wall, "plumbing", whole_wall, slip)
+      expect reply.status() == 400 and reply.text_at("field") == field
+    }
+
+    fair = "&taken%5Fat={morning}&note=&"
+    expect upload(job.crew, wall, "plumbing", whole_wall, fair).int_at("number") == 3
+    expect job.inspector.get("{wall}/survey").json_at("layers.1.missing") == json.encode([patch])
+
+    // Without its x, this would be about the start of the wall, which is ready.
+    misplaced = job.inspector.get("{wall}/survey?X=5&width=5&beneath=wiring")
+    expect misplaced.text_at("error") == "unknown_name"
+  })
+}
+
 test "an inspector gets the rectangles that lack a picture" {
   with_server(() => {
     job = start_job()

@@ -11,7 +11,9 @@ import ./drawing { Name }
 import ./geometry { Length, Offset, Rect, Spot }
 import ./history { Entry, Event, Note, time_after }
 import ./recording { NewEntry, record }
-import ./replies { entry_reply, layer_named, measured, off_the_wall, picture_path }
+import ./replies {
+  entry_reply, layer_named, measured, off_the_wall, picture_path, refuse_unknown_names,
+}
 import ./spots { behind }
 import ./state { database, Picture }
 
@@ -41,8 +43,14 @@ data Tags is http.Query {
   y: Offset,
   width: Length,
   height: Length,
-  taken_at: Moment?,
+  taken_at: Moment??,
   note: Note?,
+}
+
+// A blank time is refused, as from a script that found none in the file. If it counted as left out,
+// an old picture would be dated today.
+fn Tags.stated_time(self) -> Moment? {
+  error.check_field("taken_at", @taken_at else return none, "can't be blank")
 }
 
 fn upload(
@@ -53,6 +61,7 @@ fn upload(
   wall: Str,
   tags: Tags,
 ) {
+  refuse_unknown_names(request, ["layer", "x", "y", "width", "height", "taken_at", "note"])
   now = Clock.now()
   (new, began) = database.read(request, state => {
     viewer = access.enter(state, caller, site, :record)
@@ -64,7 +73,7 @@ fn upload(
 
   // A picture is no newer than the start of its upload. One dated later would outlive a rework that
   // it doesn't show.
-  taken_at = tags.taken_at else began
+  taken_at = tags.stated_time() else began
   if taken_at > began {
     fail error.with_field(error.bad_request("can't be in the future"), "taken_at")
   }

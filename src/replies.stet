@@ -1,9 +1,23 @@
 // What several routes share in reading requests and writing replies.
 import error
 import json { Json }
+import url
+import server/http { Request }
 import ./drawing { Wall }
 import ./geometry { Length, Offset, Rect }
 import ./history { Entry }
+
+// The library skips a name in a query that it doesn't know, so a misspelled one would silently get
+// its default. A route whose defaults can change what counts as documented has to call this.
+pub fn refuse_unknown_names(request: Request, known: [Str]) {
+  (_, query) = request.target().cut('?')
+  for param in url.parse_query(query else "") {
+    if not known.has(param.name) {
+      unknown = error.bad_request("isn't a known field", code: "unknown_name")
+      fail error.with_field(unknown, param.name)
+    }
+  }
+}
 
 // `field` is where the client named the layer.
 pub fn layer_named(wall: Wall, field: Str, name: Str) -> Size {

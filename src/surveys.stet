@@ -8,7 +8,7 @@ import ./evidence { Survey, is_ready, survey }
 import ./geometry { Length, Offset, Rect, total_area }
 import ./history { Entry }
 import ./regions { TooIntricate }
-import ./replies { depth_beneath, measured, off_the_wall, too_intricate }
+import ./replies { depth_beneath, measured, off_the_wall, refuse_unknown_names, too_intricate }
 import ./state { database }
 
 // A page of a site's gaps ends once it has dealt with this many walls, entries and rectangles.
@@ -87,6 +87,7 @@ fn survey_wall(
   wall: Str,
   scope: Scope,
 ) -> SurveyReply {
+  refuse_unknown_names(request, ["x", "y", "width", "height", "beneath"])
   database.read(request, state => {
     viewer = access.enter(state, caller, site, :look)
     drawing = viewer.wall(state, wall)
