@@ -23,15 +23,22 @@ pub data Entry {
   note: Note? = none,
 }
 
-// Puts a picture that was uploaded late where it was taken. Entries with the same time stay in the
-// order that they arrived.
-pub fn in_order(entries: [Entry]) -> List<Entry> {
-  claim is_permutation(result, entries)
-  claim every later in 0..result.size {
-    every earlier in 0..later { result[earlier].at <= result[later].at }
-  }
+// Entries with the same time count in the order that they arrived.
+pub spec fn is_before(first: Entry, second: Entry) -> Bool {
+  first.at < second.at or (first.at == second.at and first.number < second.number)
+}
 
-  entries.sorted_by(entry => entry.at)
+// Puts a picture that was uploaded late where it was taken.
+pub fn in_order(entries: [Entry]) -> List<Entry> {
+  claim is_permutation(result, entries) and is_in_order(result)
+
+  entries.sorted_by(entry => (entry.at, entry.number))
+}
+
+pub spec fn is_in_order(history: [Entry]) -> Bool {
+  every later in 0..history.size {
+    every earlier in 0..later { not is_before(history[later], history[earlier]) }
+  }
 }
 
 // The time for a new entry. If the clock has been set back, that still follows all that's happened.
@@ -81,15 +88,26 @@ pub proof fn effect_of_last_entry(history: [Entry], layer: Int, spot: Spot) {
 }
 
 // The harm to rule out is a spot that passes on a picture of work that has since been changed. This
-// says so by the entries' times, where `is_documented` goes by their order.
+// says so by the entries' times and numbers, where `is_documented` goes by their places in a list.
 pub proof fn evidence_is_never_stale(entries: [Entry], layer: Int, spot: Spot) {
   claim if is_documented(in_order(entries), layer, spot) {
     any picture in entries {
       shows(picture, layer, spot) and every work in entries {
-        if reworks(work, layer, spot) { work.at <= picture.at }
+        if reworks(work, layer, spot) { not is_before(picture, work) }
       }
     }
   }
+}
+
+// The opposite harm is a crew that's sent back for a picture that it has already taken.
+pub proof fn fresh_evidence_counts(entries: [Entry], picture: Entry, layer: Int, spot: Spot) {
+  require any entry in entries { identical(entry, picture) }
+  require shows(picture, layer, spot)
+  require every work in entries {
+    if reworks(work, layer, spot) { is_before(work, picture) }
+  }
+
+  claim is_documented(in_order(entries), layer, spot)
 }
 
 // Marks that are on where the layer has a current picture.

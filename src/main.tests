@@ -209,6 +209,23 @@ test "a picture from before a rework doesn't count, however late it arrives" {
   })
 }
 
+test "a picture with the same time as a rework counts in the order that they arrived" {
+  with_server(() => {
+    job = start_job()
+    wall = job.add_wall()
+    at = json.decode<Moment>(job.crew.post("{wall}/reworks", work_on(whole_wall)).json_at("at"))
+    for (taken_at, is_current) in [(at - 1us, false), (at, true), (at, true)] {
+      picture = upload(job.crew, wall, "plumbing", whole_wall, "&taken_at={taken_at}")
+      survey = job.inspector.get("{wall}/survey?beneath=wiring")
+      expect survey.json_at("ready_to_cover") == "{is_current}"
+
+      spot = job.owner.get("{wall}/behind?x=0&y=0")
+      expect spot.text_at("layers.2.pictures.0.download") == picture.text_at("download")
+      expect spot.json_at("layers.2.pictures.0.current") == "{is_current}"
+    }
+  })
+}
+
 test "a slip in the query doesn't make an outdated picture current" {
   with_server(() => {
     job = start_job()
