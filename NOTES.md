@@ -19,6 +19,7 @@
 - Wallboard needn't be listed as a layer. A cover with no `beneath` goes in front of all of them.
 - A wall's size and layers can't be changed. Pictures, history, sites and accounts can't be removed. To stop a wrong picture from counting, record a rework over it.
 - Covers, reopenings and reworks are dated when they're recorded, so record a rework or a reopening before photographing it. Entries with the same time count in the order that they arrived.
+- If the server's clock is set back, new work is still dated after all that's on the wall, and a picture before any work that was recorded during its upload.
 - A `taken_at` that's blank, or later than the start of the upload, gets 400. So does an unknown name in the query of an upload or a survey.
 - A picture gets 409 `under_cover` if any of its rectangle was covered, in its layer, when it was taken. One taken before the cover can be uploaded afterward.
 - A rework is accepted even under cover, as when a wire is fished through a closed wall. That area is then missing under cover.

@@ -43,9 +43,40 @@ pub spec fn is_in_order(history: [Entry]) -> Bool {
 
 // The time for a new entry. If the clock has been set back, that still follows all that's happened.
 pub fn time_after(history: [Entry], now: Moment) -> Moment {
-  claim result >= now and every entry in history { entry.at <= result }
+  claim result >= now and every entry in history { entry.at < result }
+  claim result == now or any entry in history { result.micros() == entry.at.micros() + 1 }
 
-  max(now, history.map(entry => entry.at).max() else now)
+  latest = history.map(entry => entry.at).max() else return now
+  max(now, shifted(latest, 1))
+}
+
+// The time for a picture whose upload began when the wall had `entries_seen` entries. It can't show
+// work that was recorded after that, even if the clock says so.
+pub fn time_of_picture(history: [Entry], taken_at: Moment, entries_seen: Int) -> Moment {
+  claim result <= taken_at and every entry in history {
+    if is_work_since(entry, entries_seen) { result < entry.at }
+  }
+
+  claim result == taken_at or any entry in history {
+    is_work_since(entry, entries_seen) and result.micros() == entry.at.micros() - 1
+  }
+
+  var at = taken_at
+  for entry in history {
+    if entry.event is :pictured(_) or entry.number <= entries_seen { continue }
+    at = min(at, shifted(entry.at, -1))
+  }
+
+  at
+}
+
+pub spec fn is_work_since(entry: Entry, entries_seen: Int) -> Bool {
+  entry.number > entries_seen and entry.event is not :pictured(_)
+}
+
+// Adding a Duration would stop at the end of a Moment's range, and so might not move it at all.
+fn shifted(at: Moment, micros: Int) -> Moment {
+  Moment.checked_from_micros(at.micros() + micros) else panic("the clock is 18,000 years out")
 }
 
 pub spec fn shows(entry: Entry, layer: Int, spot: Spot) -> Bool {

@@ -3,7 +3,7 @@ import json { Json }
 import tasks
 import server/access_test { Customer }
 import server/request_search
-import server/scenarios { TestClient, anonymous, kill, start, wait }
+import server/scenarios { TestClient, anonymous, kill, move_clock, start, wait }
 import ./scenes {
   Job, hire, png, query_for, role_json, sign_up, start_job, upload, whole_wall, work_on,
 }
@@ -206,6 +206,30 @@ test "a picture from before a rework doesn't count, however late it arrives" {
     expect job.crew.post("{wall}/covers", cover).text_at("error") == "not_ready"
     _ = upload(job.crew, wall, "plumbing", rect(5, 5, 1, 1))
     expect job.crew.post("{wall}/covers", cover).status() == 201
+  })
+}
+
+test "a picture counts from the start of its upload, even if the clock is set back" {
+  is_set_back_midway = each(false, true)
+  with_server(() => {
+    job = start_job()
+    wall = job.add_wall()
+    patch = rect(5, 5, 1, 1)
+    _ = job.crew.post("{wall}/reworks", work_on(whole_wall))
+    if not is_set_back_midway { move_clock(-10m) }
+    _ = tasks.map_index(2, i => if i == 0 {
+      slow = job.crew.with_slow_body(20s)
+      expect upload(slow, wall, "plumbing", whole_wall, text: "slow pipes").int_at("number") == 3
+    } else {
+      wait(1s)
+      if is_set_back_midway { move_clock(-10m) }
+      _ = job.crew.post("{wall}/reworks", work_on(patch))
+    })
+
+    // It falls between the two reworks.
+    expect job.inspector.get("{wall}/survey").json_at("layers.1.missing") == json.encode([patch])
+    _ = upload(job.crew, wall, "plumbing", patch)
+    expect job.inspector.get("{wall}/survey").json_at("layers.1.missing") == "[]"
   })
 }
 

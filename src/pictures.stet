@@ -7,10 +7,10 @@ import server/private_rows { Private }
 import server/rules
 import server/verbs { Verbs }
 import ./access
-import ./drawing { Name }
+import ./drawing { Name, Wall }
 import ./geometry { Length, Offset, Rect, Spot }
 import ./history { Entry, Event, Note, time_after }
-import ./recording { NewEntry, record }
+import ./recording { NewEntry, Upload, record }
 import ./replies {
   entry_reply, layer_named, measured, off_the_wall, picture_path, refuse_unknown_names,
 }
@@ -53,6 +53,22 @@ fn Tags.stated_time(self) -> Moment? {
   error.check_field("taken_at", @taken_at else return none, "can't be blank")
 }
 
+// `now` is the start of the upload.
+fn Tags.entry_for(self, wall: Wall, past: [Entry], now: Moment) -> NewEntry {
+  area = measured(wall, @x, @y, @width, @height)
+  event: Event = :pictured(layer_named(wall, "layer", @layer))
+
+  // A picture is no newer than the start of its upload. One dated later would outlive a rework that
+  // it doesn't show.
+  began = time_after(past, now)
+  taken_at = @stated_time() else began
+  if taken_at > began {
+    fail error.with_field(error.bad_request("can't be in the future"), "taken_at")
+  }
+
+  NewEntry { area, event, note: @note, upload: Upload { taken_at, entries_seen: past.size } }
+}
+
 fn upload(
   caller: SignedIn<Text>,
   edit out: http.Stream,
@@ -63,20 +79,10 @@ fn upload(
 ) {
   refuse_unknown_names(request, ["layer", "x", "y", "width", "height", "taken_at", "note"])
   now = Clock.now()
-  (new, began) = database.read(request, state => {
+  new = database.read(request, state => {
     viewer = access.enter(state, caller, site, :record)
-    drawing = viewer.wall(state, wall)
-    area = measured(drawing, tags.x, tags.y, tags.width, tags.height)
-    event: Event = :pictured(layer_named(drawing, "layer", tags.layer))
-    (NewEntry { area, event, note: tags.note }, time_after(viewer.history(state, wall), now))
+    tags.entry_for(viewer.wall(state, wall), viewer.history(state, wall), now)
   })
-
-  // A picture is no newer than the start of its upload. One dated later would outlive a rework that
-  // it doesn't show.
-  taken_at = tags.stated_time() else began
-  if taken_at > began {
-    fail error.with_field(error.bad_request("can't be in the future"), "taken_at")
-  }
 
   attachments.receive_only(
     [:jpeg, :png, :webp],
@@ -89,7 +95,7 @@ fn upload(
     (state, _) => access.enter(state, caller, site, :record).site(),
     (state, tx, file, file_type) => {
       viewer = access.enter(state, caller, site, :record)
-      entry = record(edit state, tx, viewer, wall, NewEntry { ..new, taken_at })
+      entry = record(edit state, tx, viewer, wall, new)
       picture = Picture { file, media_type: file_type.media_type }
       state.pictures.insert((viewer.site(), wall, entry.number), Private(viewer.site(), picture))
       Created(entry_reply(site, wall, viewer.wall(state, wall), entry)).respond()

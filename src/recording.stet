@@ -5,21 +5,29 @@ import server/saved_state { Tx }
 import ./access { Viewer }
 import ./admission { Refusal }
 import ./geometry { Rect }
-import ./history { Entry, Event, Note, time_after }
+import ./history { Entry, Event, Note, time_after, time_of_picture }
 import ./regions { TooIntricate }
 import ./replies
 import ./state { State }
 
-pub data NewEntry { area: Rect, event: Event, note: Note?, taken_at: Moment? = none }
+// When a picture was taken, and how many entries its wall had when the upload began.
+pub data Upload { taken_at: Moment, entries_seen: Size }
+
+pub data NewEntry { area: Rect, event: Event, note: Note?, upload: Upload? = none }
 
 pub fn record(edit state: State, tx: Tx, viewer: Viewer, wall_id: Str, new: NewEntry) -> Entry {
   wall = viewer.wall(state, wall_id)
   past = viewer.history(state, wall_id)
+  at = match new.upload {
+    some(upload) => time_of_picture(past, upload.taken_at, upload.entries_seen)
+    none => time_after(past, tx.now)
+  }
+
   entry = Entry {
     number: past.size + 1,
     area: new.area,
     event: new.event,
-    at: new.taken_at else time_after(past, tx.now),
+    at,
     recorded_at: tx.now,
     by: error.found(tx.members.get(tx.user_id)).name,
     note: new.note,
