@@ -4,6 +4,7 @@
 - **May an area that isn't ready be recorded as covered?** The spec says when an area is ready, and also that crews record what happened. Here a crew is refused. A manager may record the cover by giving a reason, and the gap then stays in the inspector's report as missing under cover.
 - **Is a picture "earlier" than a rework if it was taken earlier, or uploaded earlier?** Here it's when it was taken, since phones on a site are often offline. The service takes the crew's word for that time. A picture that's sent without one counts as taken when its upload began.
 - **Does reopening an area make its pictures outdated?** Here it doesn't. Only a rework does.
+- **What should become of a wall whose history is full?** The spec has no limit, but each request works through a wall's whole history, so there is one. Here the last 200 places are kept for reworks. Once those are gone too, no part of the wall is called ready, its `status` is `history_full`, and its surveys and spots have `history_full: true`. Their rectangles and `current` then only reflect the work that could be recorded. The crew can carry on by adding a new wall.
 - **Is "download what lies behind it" one file?** Here it's a list, from front to back, with a download for each picture.
 
 ## What must always hold
@@ -24,10 +25,10 @@
 - A picture gets 409 `under_cover` if any of its rectangle was covered, in its layer, when it was taken. One taken before the cover can be uploaded afterward.
 - A rework is accepted even under cover, as when a wire is fished through a closed wall. That area is then missing under cover.
 - Covering what's covered, or reopening what's open, is accepted.
-- `ready_to_cover` and a wall's `status` say only whether the pictures are complete, and not whether the wall is still open.
+- `ready_to_cover` and a wall's `status` don't say whether the wall is still open, or has room to record a cover.
 - Pictures are kept and sent byte for byte, including any location that the camera put in them.
 - Anyone who can reach the service may join, and a manager adds them to a site without asking them. A site's last manager can't leave or step down.
 - A wall has up to 12 layers and is up to 1 km each way. A name has up to 200 bytes, and a note or a waiver 1,000.
 - A picture has up to 50 MiB, and has an hour to upload. A site's pictures have up to 100 GiB, in a million files.
-- A member starts up to 100 sites, and a site has up to 1,000 people and 10,000 walls. A wall has up to 2,000 entries, after which it takes no more of any kind. Past one of these, a write gets 409.
+- A member starts up to 100 sites, and a site has up to 1,000 people and 10,000 walls. A wall with 2,000 entries takes only reworks, and at 2,200 its history is full. Past one of these, a write gets 409.
 - A survey, a cover or a picture whose area falls into more than 20,000 pieces in one layer gets 422 `too_intricate`, and has to be done in smaller areas. In a site's gaps, such a wall has that as its status.

@@ -2,10 +2,10 @@
 import ./drawing { Wall }
 import ./evidence { is_fully_photographed, is_ready }
 import ./geometry { Rect, Spot, times_in }
-import ./history { Entry, cover_marks, is_hidden }
+import ./history { Entry, cover_marks, has_room_for, is_hidden }
 import ./regions { divide }
 
-pub type Refusal = off_the_wall | not_ready | under_cover
+pub type Refusal = off_the_wall | not_ready | under_cover | no_room
 
 // A rework is never refused for being under cover. If a wire has been fished through a closed wall,
 // the old picture is wrong, and the record has to be able to say so.
@@ -28,19 +28,27 @@ pub fn refusal(wall: Wall, history: [Entry], entry: Entry) -> Refusal? {
         and not is_in_view(history.filter(past => past.at <= entry.at), layer, entry.area))
   }
 
+  claim if succeeds and result is none | some(:no_room) {
+    (result is none) == (history.size < if entry.event is :reworked(_) { 2_200 } else { 2_000 })
+  }
+
+  claim if entry.event is :reworked(_) { succeeds }
+
   if not wall.face().contains(entry.area) { return :off_the_wall }
   match entry.event {
     :covered(cover) => {
       is_allowed =
         cover.waiver is not none or is_ready(history, wall.layers[..cover.depth], entry.area)
-      if is_allowed { none } else { :not_ready }
+      if not is_allowed { return :not_ready }
     }
     :pictured(layer) => {
       when_taken = history.filter(past => past.at <= entry.at)
-      if has_cover(when_taken, layer, entry.area) { :under_cover } else { none }
+      if has_cover(when_taken, layer, entry.area) { return :under_cover }
     }
-    :reworked(_) | :reopened(_) => none
+    :reworked(_) | :reopened(_) => {}
   }
+
+  if has_room_for(history, entry.event) { none } else { :no_room }
 }
 
 pub spec fn is_in_view(history: [Entry], layer: Int, area: Rect) -> Bool {

@@ -3,6 +3,11 @@
 import ./geometry { Rect, Spot }
 import ./regions { Mark, is_on }
 
+// The last places in a wall's history are kept for reworks, since refusing one of those would leave
+// outdated pictures counting.
+const max_entries = 2_000
+pub const max_entries_with_reworks = 2_200
+
 pub type Note = Text where 1 <= it.size <= 1_000, not it.is_blank()
 
 // Hides the `depth` layers at the back. `waiver` is a manager's reason for going without pictures.
@@ -21,6 +26,13 @@ pub data Entry {
   recorded_at: Moment,
   by: Text,
   note: Note? = none,
+}
+
+// A full history can't record even a rework, so it may have fallen behind the real wall.
+pub fn is_full(history: [Entry]) -> Bool { history.size >= max_entries_with_reworks }
+
+pub fn has_room_for(history: [Entry], event: Event) -> Bool {
+  if event is :reworked(_) { not is_full(history) } else { history.size < max_entries }
 }
 
 // Entries with the same time count in the order that they arrived.

@@ -323,6 +323,47 @@ test "a site's gaps include those that were covered under a waiver" {
   })
 }
 
+test "a long history still takes reworks, and a full one is never called ready" {
+  set_time_limit(5m)
+  with_server(() => {
+    job = start_job()
+    wall = job.add_wall()
+    for layer in ["plumbing", "wiring", "insulation"] {
+      _ = upload(job.crew, wall, layer, whole_wall)
+    }
+
+    for _ in 3..2_000 {
+      expect job.crew.post("{wall}/reopenings", work_on(whole_wall)).status() == 201
+    }
+
+    for route in ["covers", "reopenings"] {
+      expect job.crew.post("{wall}/{route}", work_on(whole_wall)).text_at("error") == "conflict"
+    }
+
+    expect upload(job.crew, wall, "wiring", whole_wall).status() == 409
+    expect job.crew.post("{wall}/reworks", work_on(rect(0, 0, 1, 1))).int_at("number") == 2_001
+    expect job.inspector.get("{wall}/survey").json_at("ready_to_cover") == "false"
+    spot = job.owner.get("{wall}/behind?x=0&y=0")
+    expect spot.json_at("layers.0.pictures.0.current") == "false"
+    expect spot.json_at("history_full") == "false"
+
+    for _ in 2_001..2_199 {
+      _ = job.crew.post("{wall}/reworks", work_on(rect(0, 0, 1, 1)))
+    }
+
+    expect job.inspector.get("{wall}/survey?x=1").json_at("ready_to_cover") == "true"
+
+    // Two reworks race for the last place.
+    statuses =
+      tasks.map_index(2, _ => job.crew.post("{wall}/reworks", work_on(rect(0, 0, 1, 1))).status())
+    expect statuses.sorted() == [201, 409]
+    survey = job.inspector.get("{wall}/survey?x=1")
+    expect survey.json_at("ready_to_cover") == "false" and survey.json_at("history_full") == "true"
+    expect job.inspector.get("{job.path}/gaps").text_at("walls.0.status") == "history_full"
+    expect job.owner.get("{wall}/behind?x=1&y=0").json_at("history_full") == "true"
+  })
+}
+
 // Reworks a lattice of thin strips, which cuts each layer into about 2 * strips * strips pieces.
 fn shred(job: Job, wall: Str, strips: Int) {
   for i in 0..strips {

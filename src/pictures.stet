@@ -9,7 +9,7 @@ import server/verbs { Verbs }
 import ./access
 import ./drawing { Name, Wall }
 import ./geometry { Length, Offset, Rect, Spot }
-import ./history { Entry, Event, Note, time_after }
+import ./history { Entry, Event, Note, is_full, time_after }
 import ./recording { NewEntry, Upload, record }
 import ./replies {
   entry_reply, layer_named, measured, off_the_wall, picture_path, refuse_unknown_names,
@@ -115,7 +115,7 @@ data PictureReply is Json {
 }
 
 data StratumReply is Json { name: Text, pictures: List<PictureReply> }
-data BehindReply is Json { layers: List<StratumReply> }
+data BehindReply is Json { layers: List<StratumReply>, history_full: Bool }
 
 fn look_behind(
   caller: SignedIn<Text>,
@@ -139,7 +139,7 @@ fn look_behind(
       StratumReply { name: drawing.layers[stratum.layer].name, pictures }
     })
 
-    BehindReply { layers }
+    BehindReply { layers, history_full: is_full(past) }
   })
 }
 

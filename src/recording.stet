@@ -53,5 +53,6 @@ fn error_for(refusal: Refusal) -> error.Error {
       "A required layer lacks a picture. This area's survey shows where.",
       code: "not_ready",
     )
+    :no_room => error.conflict("This wall's history is full.")
   }
 }

@@ -42,7 +42,7 @@ test "pieces that make no rectangle stay apart, from the bottom up" {
 
 test "as many scattered pictures as a wall can hold aren't too intricate" {
   var rng = random.new(1), marks = List<Mark>()
-  for i in 0..2_000 {
+  for i in 0..2_200 {
     (x, y) = (rng.below(29_000), rng.below(29_000))
     marks.push(mark(x, y, 400 + rng.below(800), 400 + rng.below(800), i % 10 != 0))
   }

@@ -5,12 +5,11 @@ import server/private_rows { Private }
 import server/saved_state { Tx }
 import server/store
 import ./drawing { Name, Wall }
-import ./history { Entry }
+import ./history { Entry, max_entries_with_reworks }
 
 const max_sites_started = 100
 const max_people = 1_000
 const max_walls = 10_000
-const max_entries = 2_000
 
 pub data Site { name: Name, started_by: Text }
 
@@ -137,7 +136,7 @@ pub State is saved_state.Stored {
 
     few_entries = entries.all_changes(
       before.entries,
-      ((site, wall, _), _, _) => entries.count_under((site, wall)) <= max_entries,
+      ((site, wall, _), _, _) => entries.count_under((site, wall)) <= max_entries_with_reworks,
     )
     tx.guard_rule(
       "a wall's history is limited",

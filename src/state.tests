@@ -86,9 +86,9 @@ test "only crew and managers add entries, and nobody changes one" {
   expect not is_allowed("ann", state => state.entries.remove(("elm", "hall", 1)))
 }
 
-test "a wall has at most 2,000 entries" {
-  expect is_allowed("bo", state => for i in 2..=2_000 { add_entry(edit state, i) })
-  expect not is_allowed("bo", state => for i in 2..=2_001 { add_entry(edit state, i) })
+test "a wall has at most 2,200 entries" {
+  expect is_allowed("bo", state => for i in 2..=2_200 { add_entry(edit state, i) })
+  expect not is_allowed("bo", state => for i in 2..=2_201 { add_entry(edit state, i) })
 }
 
 fn add_picture(edit state: State, number: Int) {

@@ -6,7 +6,7 @@ import ./access
 import ./drawing { Layer, Name, Wall }
 import ./evidence { Survey, is_ready, survey }
 import ./geometry { Length, Offset, Rect, total_area }
-import ./history { Entry }
+import ./history { Entry, is_full }
 import ./regions { TooIntricate }
 import ./replies { depth_beneath, measured, off_the_wall, refuse_unknown_names, too_intricate }
 import ./state { database }
@@ -51,6 +51,7 @@ data SurveyReply is Json {
   area: Rect,
   area_mm2: Int,
   ready_to_cover: Bool,
+  history_full: Bool,
   layers: List<LayerReply>,
 }
 
@@ -61,7 +62,8 @@ fn survey_reply(name: Str, history: [Entry], beneath: [Layer], area: Rect) -> Su
     wall: name,
     area,
     area_mm2: area.area(),
-    ready_to_cover: is_ready(history, beneath, area),
+    ready_to_cover: not is_full(history) and is_ready(history, beneath, area),
+    history_full: is_full(history),
     layers,
   }
 }
@@ -107,7 +109,7 @@ data Gap is Json {
 }
 
 // A wall that's too intricate to survey whole is listed as that, so it doesn't hide the others.
-type Status = ready | not_ready | too_intricate
+type Status = ready | not_ready | history_full | too_intricate
 
 data WallGaps is Json { id: Text, name: Text, status: Status, gaps: List<Gap> }
 
@@ -133,7 +135,15 @@ fn wall_gaps(id: Str, wall: Wall, history: [Entry]) -> WallGaps {
     return WallGaps { id, name: wall.name, status: :too_intricate, gaps: [] }
   }
 
-  WallGaps { id, name: wall.name, status: if gaps.is_empty() { :ready } else { :not_ready }, gaps }
+  status: Status = if is_full(history) {
+    :history_full
+  } else if gaps.is_empty() {
+    :ready
+  } else {
+    :not_ready
+  }
+
+  WallGaps { id, name: wall.name, status, gaps }
 }
 
 data Position is http.Query { from: Text = "" }

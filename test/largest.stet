@@ -6,7 +6,7 @@ import settings
 import web
 
 const max_picture_bytes = 50 << 20
-const max_entries = 2_000
+const max_entries = 2_200
 const side = 1_000_000
 
 data Joined is Json { token: Text }
