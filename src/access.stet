@@ -3,8 +3,9 @@
 import error
 import server/http { SignedIn }
 import server/private_rows { Private, Reader }
+import server/saved_state { Tx }
 import ./drawing { Wall }
-import ./history { Entry, in_order }
+import ./history { Entry, Event, in_order }
 import ./state { Person, Picture, Role, State }
 
 pub type Action = look | record | waive | manage
@@ -19,22 +20,48 @@ table may(role: Role, action: Action) -> Bool {
 // Someone who has been let into one site.
 pub check Viewer { reader: Reader, pub readonly role: Role }
 
-// A site that the caller isn't on gets 404, as if it didn't exist.
 pub fn enter(state: State, caller: SignedIn<Text>, site: Str, action: Action) -> Viewer {
   claim if succeeds { state.role(result.reader.owner, caller.id) == result.role }
   claim if succeeds { result.reader.owner == site and may(result.role, action) }
 
-  role = error.found(state.role(site, caller.id))
+  role = permitted_role(state, caller.id, site, action)
+  Viewer { reader: private_rows.read_as(site), role }
+}
+
+// Use this inside a change. It goes by `tx.user_id`, as `State.rules` and their proofs do.
+pub fn enter_to_write(state: State, tx: Tx, site: Str, action: Action) -> Viewer {
+  claim if succeeds { state.role(result.reader.owner, tx.user_id) == result.role }
+  claim if succeeds { result.reader.owner == site and may(result.role, action) }
+
+  role = permitted_role(state, tx.user_id, site, action)
+  Viewer { reader: private_rows.read_as(site), role }
+}
+
+// A site that the member isn't on gets 404, as if it didn't exist.
+fn permitted_role(state: State, member: Str, site: Str, action: Action) -> Role {
+  claim succeeds == match state.role(site, member) {
+    none => false
+    some(:manager) => true
+    some(:crew) => action is :look | :record
+    some(:inspector | :owner) => action is :look
+  }
+
+  role = error.found(state.role(site, member))
   if not may(role, action) {
     fail error.forbidden("Your role on this site doesn't allow that.", code: "not_allowed")
   }
 
-  Viewer { reader: private_rows.read_as(site), role }
+  role
+}
+
+// Only a manager may cover work without its pictures.
+pub fn to_record(event: Event) -> Action {
+  if event is :covered(cover) and cover.waiver is not none { :waive } else { :record }
 }
 
 // Anyone may leave a site, but only a manager may remove someone else.
-pub fn to_remove(caller: SignedIn<Text>, member: Str?) -> Action {
-  if member == caller.id { :look } else { :manage }
+pub fn to_remove(tx: Tx, member: Str?) -> Action {
+  if member == tx.user_id { :look } else { :manage }
 }
 
 pub fn Viewer.site(self) -> Str { @reader.owner }

@@ -18,8 +18,8 @@ import ./surveys
 import ./walls
 import ./work
 
-// A site's rows can only be read for one of its people, since `enter` claims to let in nobody else.
-claim never uses private_rows.read_as except [access.enter]
+// A site's rows can only be read for one of its people, since these claim to let in nobody else.
+claim never uses private_rows.read_as except [access.enter, access.enter_to_write]
 
 fn add_routes(edit router: http.Router<Text>) {
   accounts.add_routes(edit router)

@@ -92,10 +92,10 @@ fn upload(
     max_picture_bytes,
     edit out,
     database,
-    (state, _) => access.enter(state, caller, site, :record).site(),
+    (state, tx) => access.enter_to_write(state, tx, site, :record).site(),
     (state, tx, file, file_type) => {
-      viewer = access.enter(state, caller, site, :record)
-      entry = record(edit state, tx, viewer, wall, new)
+      viewer = access.enter_to_write(state, tx, site, :record)
+      entry = record(edit state, tx, site, wall, new)
       picture = Picture { file, media_type: file_type.media_type }
       state.pictures.insert((viewer.site(), wall, entry.number), Private(viewer.site(), picture))
       Created(entry_reply(site, wall, viewer.wall(state, wall), entry)).respond()

@@ -2,7 +2,7 @@
 import error
 import server/private_rows { Private }
 import server/saved_state { Tx }
-import ./access { Viewer }
+import ./access
 import ./admission { Refusal }
 import ./geometry { Rect }
 import ./history { Entry, Event, Note, time_after, time_of_picture }
@@ -15,7 +15,8 @@ pub data Upload { taken_at: Moment, entries_seen: Size }
 
 pub data NewEntry { area: Rect, event: Event, note: Note?, upload: Upload? = none }
 
-pub fn record(edit state: State, tx: Tx, viewer: Viewer, wall_id: Str, new: NewEntry) -> Entry {
+pub fn record(edit state: State, tx: Tx, site: Str, wall_id: Str, new: NewEntry) -> Entry {
+  viewer = access.enter_to_write(state, tx, site, access.to_record(new.event))
   wall = viewer.wall(state, wall_id)
   past = viewer.history(state, wall_id)
   at = match new.upload {
@@ -38,7 +39,7 @@ pub fn record(edit state: State, tx: Tx, viewer: Viewer, wall_id: Str, new: NewE
   }
 
   if refusal is some(reason) { fail error_for(reason) }
-  state.entries.insert((viewer.site(), wall_id, entry.number), Private(viewer.site(), entry))
+  state.entries.insert((site, wall_id, entry.number), Private(site, entry))
   entry
 }
 

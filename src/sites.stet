@@ -67,7 +67,7 @@ fn put_person(
   new: NewRole,
 ) -> Response {
   database.write(request, caller, (state, tx) => {
-    viewer = access.enter(state, caller, site, :manage)
+    viewer = access.enter_to_write(state, tx, site, :manage)
     member = error.found(tx.members.by_name(name))
     state.put_person(viewer.site(), member.id, Person { name: member.name, role: new.role })
     http.json_of(200, PersonReply { name: member.name, role: new.role })
@@ -77,7 +77,7 @@ fn put_person(
 fn remove_person(caller: SignedIn<Text>, request: Request, site: Str, name: Str) -> Response {
   database.write(request, caller, (state, tx) => {
     found = tx.members.by_name(name)?.id
-    viewer = access.enter(state, caller, site, access.to_remove(caller, found))
+    viewer = access.enter_to_write(state, tx, site, access.to_remove(tx, found))
     member = error.found(found)
     _ = error.found(state.role(viewer.site(), member))
     state.remove_person(viewer.site(), member)

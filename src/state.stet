@@ -54,7 +54,12 @@ pub State is store.Tables
 
 pub const database = saved_state.Database<State>.new()
 
-pub fn State.role(self, site: Str, member: Str) -> Role? { @people.get((site, member))?.role }
+pub fn State.role(self, site: Str, member: Str) -> Role? {
+  // The rules and the routes both call this, so only this claim would notice a mistake in it.
+  claim result == @people.row((site, member))?.role
+
+  @people.get((site, member))?.role
+}
 
 fn State.builds(self, site: Str, member: Str) -> Bool {
   @role(site, member) is some(:manager | :crew)
@@ -80,13 +85,15 @@ pub State is saved_state.Stored {
   keeps_files = true
 
   // This runs after every change, whichever route made it. If a rule is broken, nothing is saved.
-  // A rule with a message is one that a request can break, and it then gets 409.
+  // A rule with a message is one that a request can break, and it then gets 409. The others are
+  // also proved of every route, including any that's added later.
   fn rules(before: State, after: State, edit tx: Tx) {
     // A new table won't compile until it's listed here.
     State { sites, people, walls, entries, pictures } = after
 
     sites_are_fixed = sites.all_old_rows(before.sites, _ => false)
-    tx.guard_rule("a site is never changed or removed", sites_are_fixed)
+    kept_sites_are_fixed = tx.keeps_rule("a site is never changed or removed", sites_are_fixed)
+    proved require kept_sites_are_fixed
 
     by_manager = people.all_changes(before.people, ((site, member), _, person) => {
       is_starting_or_leaving =
@@ -94,7 +101,8 @@ pub State is saved_state.Stored {
       is_starting_or_leaving or before.role(site, tx.user_id) == :manager
     })
 
-    tx.guard_rule("only a manager chooses a site's people", by_manager)
+    kept_by_manager = tx.keeps_rule("only a manager chooses a site's people", by_manager)
+    proved require kept_by_manager
 
     has_manager = people.all_changes(before.people, ((site, _), _, _) => {
       people.count_by(it => it.managed_site, site) > 0
@@ -117,22 +125,28 @@ pub State is saved_state.Stored {
       before.walls,
       (key, was, wall) => was is none or (wall is none and entries.count_under(key) == 0),
     )
-    tx.guard_rule("a wall is never changed, or removed once it has a history", walls_are_fixed)
+    kept_walls_are_fixed =
+      tx.keeps_rule("a wall is never changed, or removed once it has a history", walls_are_fixed)
+    proved require kept_walls_are_fixed
 
     walls_by_crew =
       walls.all_changes(before.walls, ((site, _), _, _) => before.builds(site, tx.user_id))
-    tx.guard_rule("only crew and managers add or remove walls", walls_by_crew)
+    kept_walls_by_crew = tx.keeps_rule("only crew and managers add or remove walls", walls_by_crew)
+    proved require kept_walls_by_crew
 
     few_walls =
       walls.all_changes(before.walls, ((site, _), _, _) => walls.count_under(site) <= max_walls)
     tx.guard_rule("a site's walls are limited", few_walls, message: "This site has too many walls.")
 
     entries_are_fixed = entries.all_old_rows(before.entries, _ => false)
-    tx.guard_rule("an entry is never changed or removed", entries_are_fixed)
+    kept_entries_are_fixed =
+      tx.keeps_rule("an entry is never changed or removed", entries_are_fixed)
+    proved require kept_entries_are_fixed
 
     entries_by_crew =
       entries.all_changes(before.entries, ((site, _, _), _, _) => before.builds(site, tx.user_id))
-    tx.guard_rule("only crew and managers add entries", entries_by_crew)
+    kept_entries_by_crew = tx.keeps_rule("only crew and managers add entries", entries_by_crew)
+    proved require kept_entries_by_crew
 
     few_entries = entries.all_changes(
       before.entries,
@@ -148,7 +162,9 @@ pub State is saved_state.Stored {
       before.pictures,
       (key, _, _) => entries.has(key) and not before.entries.has(key),
     )
-    tx.guard_rule("a picture is saved with its entry, and never changed", pictures_are_fixed)
+    kept_pictures_are_fixed =
+      tx.keeps_rule("a picture is saved with its entry, and never changed", pictures_are_fixed)
+    proved require kept_pictures_are_fixed
 
     few_sites = sites.count_by(it => it.started_by, tx.user_id) <= max_sites_started
     tx.guard_rule(

@@ -5,11 +5,13 @@ import ./drawing { Layer }
 import ./entries { entry, rect }
 
 // Returns whether the rules let `user_id` make this edit, starting from a State with one site,
-// whose manager is Ann and whose crew is Bo.
+// whose manager is Ann, crew Bo, inspector Ida and owner Oz.
 fn is_allowed(user_id: Str, make_edit: fn(edit State)) -> Bool {
   var before = State {}
   add_site(edit before, "elm")
   add_person(edit before, "bo", :crew)
+  add_person(edit before, "ida", :inspector)
+  add_person(edit before, "oz", :owner)
   add_wall(edit before, "hall")
   add_entry(edit before, 1)
   var after = copy before, tx = saved_state.fake_tx(user_id, Moment.epoch())
@@ -58,8 +60,8 @@ test "a site has a manager" {
 }
 
 test "a site has at most 1,000 people" {
-  expect is_allowed("ann", state => for i in 0..998 { add_person(edit state, "{i}", :crew) })
-  expect not is_allowed("ann", state => for i in 0..999 { add_person(edit state, "{i}", :crew) })
+  expect is_allowed("ann", state => for i in 0..996 { add_person(edit state, "{i}", :crew) })
+  expect not is_allowed("ann", state => for i in 0..997 { add_person(edit state, "{i}", :crew) })
 }
 
 test "a member starts at most 100 sites" {
@@ -69,7 +71,7 @@ test "a member starts at most 100 sites" {
 
 test "only crew and managers add walls, and nobody changes one or removes its history" {
   expect is_allowed("bo", state => add_wall(edit state, "bath"))
-  expect not is_allowed("cy", state => add_wall(edit state, "bath"))
+  expect not is_allowed(each("cy", "ida", "oz", ""), state => add_wall(edit state, "bath"))
   expect not is_allowed("ann", state => state.walls.remove(("elm", "hall")))
   expect not is_allowed("ann", state => add_wall(edit state, "hall", width: 20))
 }
@@ -81,7 +83,7 @@ test "a site has at most 10,000 walls" {
 
 test "only crew and managers add entries, and nobody changes one" {
   expect is_allowed("bo", state => add_entry(edit state, 2))
-  expect not is_allowed("cy", state => add_entry(edit state, 2))
+  expect not is_allowed(each("cy", "ida", "oz", ""), state => add_entry(edit state, 2))
   expect not is_allowed("ann", state => add_entry(edit state, 1, layer: 1))
   expect not is_allowed("ann", state => state.entries.remove(("elm", "hall", 1)))
 }

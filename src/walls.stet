@@ -27,7 +27,7 @@ data NewWall is Json { name: Name, width: Length, height: Length, layers: Layers
 
 fn create(caller: SignedIn<Text>, request: Request, site: Str, new: NewWall) -> Response {
   database.write(request, caller, (state, tx) => {
-    viewer = access.enter(state, caller, site, :record)
+    viewer = access.enter_to_write(state, tx, site, :record)
     id = tx.new_id()
     wall = Wall { name: new.name, width: new.width, height: new.height, layers: new.layers }
     state.walls.insert((viewer.site(), id), Private(viewer.site(), wall))
@@ -55,8 +55,8 @@ fn show(caller: SignedIn<Text>, request: Request, site: Str, wall: Str) -> WallR
 
 // This is for a wall that was entered wrongly, which would otherwise stay among the site's gaps.
 fn remove(caller: SignedIn<Text>, request: Request, site: Str, wall: Str) -> Response {
-  database.write(request, caller, (state, _) => {
-    viewer = access.enter(state, caller, site, :record)
+  database.write(request, caller, (state, tx) => {
+    viewer = access.enter_to_write(state, tx, site, :record)
     _ = viewer.wall(state, wall)  // This fails unless there's such a wall.
     if state.entries.count_under((viewer.site(), wall)) > 0 {
       fail error.conflict("A wall that has a history can't be removed.", code: "has_history")

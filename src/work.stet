@@ -3,7 +3,7 @@ import error
 import json { Json }
 import server/http { Created, Reply, Request, Response, SignedIn }
 import server/verbs { Verbs }
-import ./access { Action }
+import ./access
 import ./drawing { Name, Wall }
 import ./geometry { Rect }
 import ./history { Cover, Note }
@@ -28,8 +28,7 @@ fn add_cover(
   wall: Str,
   new: NewCover,
 ) -> Response {
-  action: Action = if new.waiver is none { :record } else { :waive }
-  add(caller, request, site, wall, action, drawing => {
+  add(caller, request, site, wall, drawing => {
     cover = Cover { depth: depth_beneath(drawing, new.beneath), waiver: new.waiver }
     NewEntry { area: new.area, event: :covered(cover), note: new.note }
   })
@@ -44,7 +43,7 @@ fn add_reopening(
   wall: Str,
   new: NewReopening,
 ) -> Response {
-  add(caller, request, site, wall, :record, drawing => {
+  add(caller, request, site, wall, drawing => {
     deepest = if new.down_to is some(name) { layer_named(drawing, "down_to", name) } else { 0 }
     NewEntry { area: new.area, event: :reopened(deepest), note: new.note }
   })
@@ -60,7 +59,7 @@ fn add_rework(
   wall: Str,
   new: NewRework,
 ) -> Response {
-  add(caller, request, site, wall, :record, drawing => {
+  add(caller, request, site, wall, drawing => {
     names = new.layers else drawing.layers.map(layer => layer.name)
     var layers = names.map(name => layer_named(drawing, "layers", name)).sorted()
     layers.dedup()
@@ -73,13 +72,12 @@ fn add(
   request: Request,
   site: Str,
   wall: Str,
-  action: Action,
   describe: pure fn(Wall) -> NewEntry fails error.Error,
 ) -> Response {
   database.write(request, caller, (state, tx) => {
-    viewer = access.enter(state, caller, site, action)
+    viewer = access.enter_to_write(state, tx, site, :record)
     drawing = viewer.wall(state, wall)
-    entry = record(edit state, tx, viewer, wall, describe(drawing))
+    entry = record(edit state, tx, site, wall, describe(drawing))
     Created(entry_reply(site, wall, drawing, entry)).respond()
   })
 }
