@@ -18,8 +18,13 @@ import ./surveys
 import ./walls
 import ./work
 
-// A site's rows can only be read for one of its people, since these claim to let in nobody else.
-claim never uses private_rows.read_as except [access.enter, access.enter_to_write]
+// A site's rows can only be read for one of its people, since the first two claim to let in nobody
+// else. The rules send nothing of what they read.
+claim never uses private_rows.read_as except [
+  access.enter,
+  access.enter_to_write,
+  state.State.rules,
+]
 
 fn add_routes(edit router: http.Router<Text>) {
   accounts.add_routes(edit router)

@@ -3,14 +3,13 @@ import error
 import json { Json }
 import server/attachments
 import server/http { Created, Reply, Request, SignedIn }
-import server/private_rows { Private }
 import server/rules
 import server/verbs { Verbs }
 import ./access
 import ./drawing { Name, Wall }
 import ./geometry { Length, Offset, Rect, Spot }
-import ./history { Entry, Event, Note, is_full, time_after }
-import ./recording { NewEntry, Upload, record }
+import ./history { Entry, Note, is_full, time_after }
+import ./recording { Upload, record_picture }
 import ./replies {
   entry_reply, layer_named, measured, off_the_wall, picture_path, refuse_unknown_names,
 }
@@ -54,9 +53,9 @@ fn Tags.stated_time(self) -> Moment? {
 }
 
 // `now` is the start of the upload.
-fn Tags.entry_for(self, wall: Wall, past: [Entry], now: Moment) -> NewEntry {
+fn Tags.upload_to(self, wall: Wall, past: [Entry], now: Moment) -> Upload {
   area = measured(wall, @x, @y, @width, @height)
-  event: Event = :pictured(layer_named(wall, "layer", @layer))
+  layer = layer_named(wall, "layer", @layer)
 
   // A picture is no newer than the start of its upload. One dated later would outlive a rework that
   // it doesn't show.
@@ -66,7 +65,7 @@ fn Tags.entry_for(self, wall: Wall, past: [Entry], now: Moment) -> NewEntry {
     fail error.with_field(error.bad_request("can't be in the future"), "taken_at")
   }
 
-  NewEntry { area, event, note: @note, upload: Upload { taken_at, entries_seen: past.size } }
+  Upload { area, layer, note: @note, taken_at, entries_seen: past.size }
 }
 
 fn upload(
@@ -81,7 +80,7 @@ fn upload(
   now = Clock.now()
   new = database.read(request, state => {
     viewer = access.enter(state, caller, site, :record)
-    tags.entry_for(viewer.wall(state, wall), viewer.history(state, wall), now)
+    tags.upload_to(viewer.wall(state, wall), viewer.history(state, wall), now)
   })
 
   attachments.receive_only(
@@ -95,9 +94,8 @@ fn upload(
     (state, tx) => access.enter_to_write(state, tx, site, :record).site(),
     (state, tx, file, file_type) => {
       viewer = access.enter_to_write(state, tx, site, :record)
-      entry = record(edit state, tx, site, wall, new)
       picture = Picture { file, media_type: file_type.media_type }
-      state.pictures.insert((viewer.site(), wall, entry.number), Private(viewer.site(), picture))
+      entry = record_picture(edit state, tx, site, wall, new, picture)
       Created(entry_reply(site, wall, viewer.wall(state, wall), entry)).respond()
     },
   )

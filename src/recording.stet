@@ -8,27 +8,53 @@ import ./geometry { Rect }
 import ./history { Entry, Event, Note, time_after, time_of_picture }
 import ./regions { TooIntricate }
 import ./replies
-import ./state { State }
+import ./state { Picture, State }
 
-// When a picture was taken, and how many entries its wall had when the upload began.
-pub data Upload { taken_at: Moment, entries_seen: Size }
+pub data NewEntry { area: Rect, event: Event, note: Note? }
 
-pub data NewEntry { area: Rect, event: Event, note: Note?, upload: Upload? = none }
+// Records a cover, a reopening or a rework.
+pub fn record_work(edit state: State, tx: Tx, site: Str, wall: Str, new: NewEntry) -> Entry {
+  require new.event is not :pictured(_)
 
-pub fn record(edit state: State, tx: Tx, site: Str, wall_id: Str, new: NewEntry) -> Entry {
+  record(edit state, tx, site, wall, new, past => time_after(past, tx.now))
+}
+
+// `entries_seen` is how many entries the wall had when the upload began.
+pub data Upload { area: Rect, layer: Size, note: Note?, taken_at: Moment, entries_seen: Size }
+
+pub fn record_picture(
+  edit state: State,
+  tx: Tx,
+  site: Str,
+  wall: Str,
+  upload: Upload,
+  take picture: Picture,
+) -> Entry {
+  new = NewEntry { area: upload.area, event: :pictured(upload.layer), note: upload.note }
+  entry = record(edit state, tx, site, wall, new, past => {
+    time_of_picture(past, upload.taken_at, upload.entries_seen)
+  })
+
+  state.pictures.insert((site, wall, entry.number), Private(site, picture))
+  entry
+}
+
+fn record(
+  edit state: State,
+  tx: Tx,
+  site: Str,
+  wall_id: Str,
+  new: NewEntry,
+  time_for: pure fn([Entry]) -> Moment,
+) -> Entry {
   viewer = access.enter_to_write(state, tx, site, access.to_record(new.event))
   wall = viewer.wall(state, wall_id)
   past = viewer.history(state, wall_id)
-  at = match new.upload {
-    some(upload) => time_of_picture(past, upload.taken_at, upload.entries_seen)
-    none => time_after(past, tx.now)
-  }
-
   entry = Entry {
-    number: past.size + 1,
+    number: state.entries.count_under((site, wall_id)) + 1,
     area: new.area,
     event: new.event,
-    at,
+    at: time_for(past),
     recorded_at: tx.now,
     by: error.found(tx.members.get(tx.user_id)).name,
     note: new.note,

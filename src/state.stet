@@ -40,7 +40,7 @@ PersonIndexes is store.Indexes<(Text, Text), Person> {
 pub data Picture { file: attachments.File, media_type: Text }
 
 // Every key begins with a site's id, which is also the owner of a `Private` row. Only access.stet
-// can look inside one of those.
+// and the rules can look inside one of those.
 pub type State {
   pub sites: store.Table<Text, Private<Site>, store.InMemory, SiteIndexes> = store.Table(),
   people: store.Table<(Text, Text), Person, store.InMemory, PersonIndexes> = store.Table(),
@@ -80,6 +80,10 @@ pub fn State.put_person(edit self, site: Str, member: Str, take person: Person) 
 
 pub fn State.remove_person(edit self, site: Str, member: Str) { @people.remove((site, member)) }
 
+fn is_owned_by<T>(row: Private<T>?, site: Str) -> Bool {
+  if row is some(stored) { stored.owner == site } else { true }
+}
+
 pub State is saved_state.Stored {
   keeps_members = true
   keeps_files = true
@@ -90,6 +94,15 @@ pub State is saved_state.Stored {
   fn rules(before: State, after: State, edit tx: Tx) {
     // A new table won't compile until it's listed here.
     State { sites, people, walls, entries, pictures } = after
+
+    // A row's owner decides who can read it.
+    true_owners = sites.all_changes(before.sites, (site, _, row) => is_owned_by(row, site))
+      and walls.all_changes(before.walls, ((site, _), _, row) => is_owned_by(row, site))
+      and entries.all_changes(before.entries, ((site, _, _), _, row) => is_owned_by(row, site))
+      and pictures.all_changes(before.pictures, ((site, _, _), _, row) => is_owned_by(row, site))
+    kept_true_owners =
+      tx.keeps_rule("a row belongs to the site that it's stored under", true_owners)
+    proved require kept_true_owners
 
     sites_are_fixed = sites.all_old_rows(before.sites, _ => false)
     kept_sites_are_fixed = tx.keeps_rule("a site is never changed or removed", sites_are_fixed)
@@ -148,6 +161,31 @@ pub State is saved_state.Stored {
     kept_entries_by_crew = tx.keeps_rule("only crew and managers add entries", entries_by_crew)
     proved require kept_entries_by_crew
 
+    waived_by_manager = entries.all_changes(before.entries, ((site, _, _), _, stored) => {
+      entry = stored?.read(private_rows.read_as(site)) else return true
+      :covered(cover) = entry.event else return true
+      cover.waiver is none or before.role(site, tx.user_id) == :manager
+    })
+
+    kept_waived_by_manager = tx.keeps_rule("only a manager waives pictures", waived_by_manager)
+    proved require kept_waived_by_manager
+
+    // Its number settles ties, and finds its file.
+    entries_in_place = entries.all_changes(before.entries, (key, _, stored) => {
+      (site, wall, number) = key
+      entry = stored?.read(private_rows.read_as(site)) else return true
+      walls.has((site, wall))
+        and entry.number == number
+        and before.entries.count_under((site, wall)) < number <= entries.count_under((site, wall))
+        and (entry.event is not :pictured(_) or pictures.has(key))
+    })
+
+    kept_entries_in_place = tx.keeps_rule(
+      "an entry is the next on its wall, and a picture has its file",
+      entries_in_place,
+    )
+    proved require kept_entries_in_place
+
     few_entries = entries.all_changes(
       before.entries,
       ((site, wall, _), _, _) => entries.count_under((site, wall)) <= max_entries_with_reworks,
@@ -158,10 +196,12 @@ pub State is saved_state.Stored {
       message: "This wall's history is full.",
     )
 
-    pictures_are_fixed = pictures.all_changes(
-      before.pictures,
-      (key, _, _) => entries.has(key) and not before.entries.has(key),
-    )
+    pictures_are_fixed = pictures.all_changes(before.pictures, (key, _, _) => {
+      stored = entries.get(key) else return false
+      entry = stored.read(private_rows.read_as(key.0)) else return false
+      entry.event is :pictured(_) and not before.entries.has(key)
+    })
+
     kept_pictures_are_fixed =
       tx.keeps_rule("a picture is saved with its entry, and never changed", pictures_are_fixed)
     proved require kept_pictures_are_fixed

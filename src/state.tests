@@ -3,6 +3,7 @@
 
 import ./drawing { Layer }
 import ./entries { entry, rect }
+import ./history { Cover, Event }
 
 // Returns whether the rules let `user_id` make this edit, starting from a State with one site,
 // whose manager is Ann, crew Bo, inspector Ida and owner Oz.
@@ -29,16 +30,17 @@ fn add_person(edit state: State, name: Str, role: Role) {
   state.put_person("elm", name, Person { name, role })
 }
 
-fn add_wall(edit state: State, id: Str, width: Int = 10) {
+fn add_wall(edit state: State, id: Str, width: Int = 10, owner: Str = "elm") {
   wall = Wall { name: "Wall", width, height: 10, layers: [Layer { name: "pipes" }] }
-  state.walls.put(("elm", id), Private("elm", wall))
+  state.walls.put(("elm", id), Private(owner, wall))
 }
 
-fn add_entry(edit state: State, number: Int, layer: Size = 0) {
-  state.entries.put(
-    ("elm", "hall", number),
-    Private("elm", entry(rect(0, 0, 1, 1), :reopened(layer))),
-  )
+fn numbered(number: Int, event: Event = :reopened(0)) -> Entry {
+  Entry { ..entry(rect(0, 0, 1, 1), event), number }
+}
+
+fn add_entry(edit state: State, number: Int, event: Event = :reopened(0)) {
+  state.entries.put(("elm", "hall", number), Private("elm", numbered(number, event)))
 }
 
 test "a site is never removed" {
@@ -84,7 +86,7 @@ test "a site has at most 10,000 walls" {
 test "only crew and managers add entries, and nobody changes one" {
   expect is_allowed("bo", state => add_entry(edit state, 2))
   expect not is_allowed(each("cy", "ida", "oz", ""), state => add_entry(edit state, 2))
-  expect not is_allowed("ann", state => add_entry(edit state, 1, layer: 1))
+  expect not is_allowed("ann", state => add_entry(edit state, 1, :reopened(1)))
   expect not is_allowed("ann", state => state.entries.remove(("elm", "hall", 1)))
 }
 
@@ -93,17 +95,56 @@ test "a wall has at most 2,200 entries" {
   expect not is_allowed("bo", state => for i in 2..=2_201 { add_entry(edit state, i) })
 }
 
-fn add_picture(edit state: State, number: Int) {
+fn add_picture(edit state: State, number: Int, owner: Str = "elm") {
   picture = Picture { file: attachments.fake_file(), media_type: "image/png" }
-  state.pictures.put(("elm", "hall", number), Private("elm", picture))
+  state.pictures.put(("elm", "hall", number), Private(owner, picture))
 }
 
 test "a picture is only saved along with its entry" {
   expect is_allowed("bo", state => {
+    add_entry(edit state, 2, :pictured(0))
+    add_picture(edit state, 2)
+  })
+
+  expect not is_allowed("bo", state => {
     add_entry(edit state, 2)
     add_picture(edit state, 2)
   })
 
   expect not is_allowed("bo", state => add_picture(edit state, 1))
   expect not is_allowed("bo", state => add_picture(edit state, 2))
+  expect not is_allowed("bo", state => add_entry(edit state, 2, :pictured(0)))
+}
+
+test "only a manager waives pictures" {
+  waived: Event = :covered(Cover { depth: 1, waiver: "Rain" })
+  expect is_allowed("ann", state => add_entry(edit state, 2, waived))
+  expect not is_allowed("bo", state => add_entry(edit state, 2, waived))
+  expect is_allowed("bo", state => add_entry(edit state, 2, :covered(Cover { depth: 0 })))
+}
+
+test "an entry is the next on its wall" {
+  expect not is_allowed("bo", state => add_entry(edit state, each(0, 3)))
+  expect not is_allowed(
+    "bo",
+    state => state.entries.put(("elm", "hall", 2), Private("elm", numbered(1))),
+  )
+  expect not is_allowed(
+    "bo",
+    state => state.entries.put(("elm", "bath", 1), Private("elm", numbered(1))),
+  )
+}
+
+test "a row belongs to the site that it's stored under" {
+  site = Site { name: "Site", started_by: "ann" }
+  expect not is_allowed("ann", state => state.sites.put("ash", Private("oak", site)))
+  expect not is_allowed("bo", state => add_wall(edit state, "bath", owner: "oak"))
+  expect not is_allowed(
+    "bo",
+    state => state.entries.put(("elm", "hall", 2), Private("oak", numbered(2))),
+  )
+  expect not is_allowed("bo", state => {
+    add_entry(edit state, 2, :pictured(0))
+    add_picture(edit state, 2, owner: "oak")
+  })
 }

@@ -8,7 +8,7 @@ import ./drawing { Name, Wall }
 import ./geometry { Rect }
 import ./history { Cover, Note }
 import ./paging { Wanted }
-import ./recording { NewEntry, record }
+import ./recording { NewEntry, record_work }
 import ./replies { EntryReply, depth_beneath, entry_reply, layer_named }
 import ./state { database }
 
@@ -77,7 +77,7 @@ fn add(
   database.write(request, caller, (state, tx) => {
     viewer = access.enter_to_write(state, tx, site, :record)
     drawing = viewer.wall(state, wall)
-    entry = record(edit state, tx, site, wall, describe(drawing))
+    entry = record_work(edit state, tx, site, wall, describe(drawing))
     Created(entry_reply(site, wall, drawing, entry)).respond()
   })
 }
