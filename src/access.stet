@@ -74,11 +74,42 @@ pub fn Viewer.open<T: Copy>(self, stored: Private<T>) -> T {
 }
 
 pub fn Viewer.wall(self, state: State, id: Str) -> Wall {
+  claim if succeeds { identical(state.saved_wall(@site(), id), some(result)) }
+
   @open(error.found(state.walls.get((@site(), id))))
 }
 
 pub fn Viewer.history(self, state: State, wall: Str) -> List<Entry> {
-  in_order(state.entries.all().under((@site(), wall)).values().map(stored => @open(stored)))
+  claim state.has_history(@site(), wall, result)
+
+  rows = state.entries.all().under((@site(), wall)).values()
+  prove every stored in rows {
+    any key: (Text, Text, Int) {
+      key.0 == @site() and key.1 == wall and identical(state.entries.row(key), some(stored))
+    }
+  }
+
+  prove every stored in rows {
+    any number: Int {
+      identical(state.entries.row((@site(), wall, number)), some(stored))
+    }
+  }
+
+  entries = rows.map(stored => @open(stored))
+  prove every entry in entries {
+    any number: Int {
+      identical(state.saved_entry(@site(), wall, number), some(entry))
+    }
+  }
+
+  prove every number: Int {
+    if state.saved_entry(@site(), wall, number) is some(saved) {
+      any entry in entries { identical(entry, saved) }
+    }
+  }
+
+  prove rows.size == state.entries.count_in(:under((@site(), wall)))
+  in_order(entries)
 }
 
 pub fn Viewer.picture(self, state: State, wall: Str, number: Int) -> Picture {

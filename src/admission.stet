@@ -33,6 +33,7 @@ pub fn refusal(wall: Wall, history: [Entry], entry: Entry) -> Refusal? {
   }
 
   claim if entry.event is :reworked(_) { succeeds }
+  claim if succeeds { (result is none) == is_admissible(wall, history, entry) }
 
   if not wall.face().contains(entry.area) { return :off_the_wall }
   match entry.event {
@@ -49,6 +50,21 @@ pub fn refusal(wall: Wall, history: [Entry], entry: Entry) -> Refusal? {
   }
 
   if has_room_for(history, entry.event) { none } else { :no_room }
+}
+
+pub spec fn is_admissible(wall: Wall, history: [Entry], entry: Entry) -> Bool {
+  opaque
+  wall.face().contains(entry.area) and match entry.event {
+    :reworked(_) => history.size < 2_200
+    :reopened(_) => history.size < 2_000
+    :pictured(layer) => history.size < 2_000
+      and is_in_view(history.filter(past => past.at <= entry.at), layer, entry.area)
+    :covered(cover) => history.size < 2_000 and every index, layer in wall.layers {
+      if index < cover.depth and layer.required and cover.waiver is none {
+        is_fully_photographed(history, index, entry.area)
+      }
+    }
+  }
 }
 
 pub spec fn is_in_view(history: [Entry], layer: Int, area: Rect) -> Bool {

@@ -1,11 +1,15 @@
 // The stored data, and the rules that it follows. Rows are kept in memory, and each change is
 // synced to a log on disk before its response is sent.
+part saved_history
+
 import server/attachments
 import server/private_rows { Private }
 import server/saved_state { Tx }
 import server/store
+import ./admission { is_admissible }
 import ./drawing { Name, Wall }
-import ./history { Entry, max_entries_with_reworks }
+import ./geometry { Spot }
+import ./history { Entry, is_before, is_in_order, max_entries_with_reworks, reworks, shows }
 
 const max_sites_started = 100
 const max_people = 1_000
@@ -185,6 +189,17 @@ pub State is saved_state.Stored {
       entries_in_place,
     )
     proved require kept_entries_in_place
+
+    // This is proved but isn't checked again here, which would double the work of a cover.
+    if not tx.skips_proof {
+      proved require every key: (Text, Text, Int) {
+        (site, wall, number) = key
+        if after.saved_entry(site, wall, number) is some(entry)
+            and before.entries.row(key) is none {
+          before.admits(site, wall, entry)
+        }
+      }
+    }
 
     few_entries = entries.all_changes(
       before.entries,

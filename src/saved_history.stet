@@ -1,0 +1,63 @@
+// What the saved rows say about a wall, for claims. None of this runs, so it can't show anyone a
+// private row.
+part of state
+
+pub spec fn State.saved_wall(self, site: Str, id: Str) -> Wall? {
+  @walls.row((site, id))?.read(private_rows.read_as(site))
+}
+
+pub spec fn State.saved_entry(self, site: Str, wall: Str, number: Int) -> Entry? {
+  @entries.row((site, wall, number))?.read(private_rows.read_as(site))
+}
+
+// The list has all of the wall's saved entries and no others, in the order that they happened.
+pub spec fn State.has_history(self, site: Str, wall: Str, history: [Entry]) -> Bool {
+  opaque
+  is_in_order(history)
+    and history.size == @entries.count_in(:under((site, wall)))
+    and every entry in history {
+      any number: Int { identical(@saved_entry(site, wall, number), some(entry)) }
+    }
+    and every number: Int {
+      if @saved_entry(site, wall, number) is some(saved) {
+        any entry in history { identical(entry, saved) }
+      }
+    }
+}
+
+// Only a picture may be dated in the past. A cover that was could slip in ahead of its pictures,
+// and a rework would leave them current.
+pub spec fn State.admits(self, site: Str, wall_id: Str, entry: Entry) -> Bool {
+  wall = @saved_wall(site, wall_id) else return false
+  any history: List<Entry> {
+    @has_history(site, wall_id, history)
+      and is_admissible(wall, history, entry)
+      and (entry.event is :pictured(_) or every past in history { past.at < entry.at })
+  }
+}
+
+// The harm to rule out is a spot that's hidden, with nobody's waiver, when no saved picture shows
+// its latest work. This goes by the saved rows alone.
+pub proof fn covered_work_was_photographed(
+  state: State,
+  site: Str,
+  wall: Str,
+  entry: Entry,
+  layer: Int,
+  spot: Spot,
+) {
+  require state.admits(site, wall, entry)
+  require entry.event is :covered(cover) and cover.waiver is none and layer < cover.depth
+  require state.saved_wall(site, wall) is some(drawing)
+    and drawing.layers.get(layer)?.required == true
+  require entry.area.has(spot)
+  claim any number: Int {
+    state.saved_entry(site, wall, number) is some(picture)
+      and shows(picture, layer, spot)
+      and every other: Int {
+        if state.saved_entry(site, wall, other) is some(work) and reworks(work, layer, spot) {
+          not is_before(picture, work)
+        }
+      }
+  }
+}
