@@ -1,6 +1,6 @@
 // A wall as it's planned: its size, and the layers that will be hidden in it.
 import json { Json }
-import ./geometry { Length, Rect }
+import ./geometry { Length, Rect, Spot }
 
 const max_layers = 12
 
@@ -20,4 +20,10 @@ fn has_distinct_names(layers: [Layer]) -> Bool {
 
 pub data Wall { name: Name, width: Length, height: Length, layers: Layers }
 
-pub fn Wall.face(self) -> Rect { Rect { x: 0, y: 0, width: @width, height: @height } }
+pub fn Wall.face(self) -> Rect {
+  claim every spot: Spot {
+    result.has(spot) == (0 <= spot.x < @width and 0 <= spot.y < @height)
+  }
+
+  Rect { x: 0, y: 0, width: @width, height: @height }
+}

@@ -21,7 +21,10 @@ pub fn refuse_unknown_names(request: Request, known: [Str]) {
 
 // `field` is where the client named the layer.
 pub fn layer_named(wall: Wall, field: Str, name: Str) -> Size {
-  claim if succeeds { result < wall.layers.size }
+  claim succeeds == any layer in wall.layers { layer.name == name }
+  claim if succeeds {
+    result < wall.layers.size and wall.layers[result].name == name
+  }
 
   found = wall.layers.find_where(layer => layer.name == name)
   error.check_field(field, found, "isn't one of this wall's layers")
@@ -29,13 +32,20 @@ pub fn layer_named(wall: Wall, field: Str, name: Str) -> Size {
 
 // How many layers lie beneath the named one. With no name that's all of them, as under wallboard.
 pub fn depth_beneath(wall: Wall, name: Text?) -> Size {
-  claim if succeeds { result <= wall.layers.size }
+  claim if succeeds {
+    result <= wall.layers.size and wall.layers.get(result)?.name == name
+  }
 
   layer_named(wall, "beneath", name else return wall.layers.size)
 }
 
 // Makes a rectangle on the wall from a query's numbers.
 pub fn measured(wall: Wall, x: Offset, y: Offset, width: Length, height: Length) -> Rect {
+  claim succeeds == (x + width <= wall.width and y + height <= wall.height)
+  claim if succeeds {
+    (result.x, result.y, result.width, result.height) == (x, y, width, height)
+  }
+
   if x + width > wall.width or y + height > wall.height { fail off_the_wall() }
   Rect { x, y, width, height }
 }

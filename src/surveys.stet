@@ -2,14 +2,14 @@
 import json { Json }
 import server/http { Request, SignedIn }
 import server/verbs { Verbs }
-import ./access
+import ./access { Viewer }
 import ./drawing { Layer, Name, Wall }
-import ./evidence { Survey, is_ready, survey }
-import ./geometry { Length, Offset, Rect, total_area }
-import ./history { Entry, is_full }
+import ./evidence { Survey, is_fully_photographed, is_ready, survey }
+import ./geometry { Length, Offset, Rect, Spot, area_of, times_in, total_area }
+import ./history { Entry, is_documented, is_full, is_hidden }
 import ./regions { TooIntricate }
 import ./replies { depth_beneath, measured, off_the_wall, refuse_unknown_names, too_intricate }
-import ./state { database }
+import ./state { database, State }
 
 // A page of a site's gaps ends once it has dealt with this many walls, entries and rectangles.
 const work_per_page = 2_000
@@ -30,8 +30,26 @@ data LayerReply is Json {
   covered: List<Rect>,
 }
 
+spec fn LayerReply.describes(self, history: [Entry], index: Int, layer: Layer, area: Rect) -> Bool {
+  @name == layer.name
+    and @required == layer.required
+    and @documented_mm2 == area_of(@documented)
+    and @missing_mm2 == area_of(@missing)
+    and @documented_mm2 + @missing_mm2 == area.area()
+    and every spot: Spot {
+      inside = area.has(spot)
+      documented = is_documented(history, index, spot)
+      hidden = is_hidden(history, index, spot)
+      times_in(@documented, spot) == Int(inside and documented)
+        and times_in(@missing, spot) == Int(inside and not documented)
+        and times_in(@missing_under_cover, spot) == Int(inside and not documented and hidden)
+        and times_in(@covered, spot) == Int(inside and hidden)
+    }
+}
+
 fn layer_reply(history: [Entry], index: Size, layer: Layer, area: Rect) -> LayerReply {
   claim if succeeds { result.documented_mm2 + result.missing_mm2 == area.area() }
+  claim if succeeds { result.describes(history, index, layer, area) }
 
   found = survey(history, index, area)
   LayerReply {
@@ -55,7 +73,23 @@ data SurveyReply is Json {
   layers: List<LayerReply>,
 }
 
+spec fn SurveyReply.describes(self, history: [Entry], beneath: [Layer]) -> Bool {
+  @area_mm2 == @area.width * @area.height
+    and @history_full == (history.size >= 2_200)
+    and @ready_to_cover == (not @history_full and has_all_pictures(history, beneath, @area))
+    and @layers.size == beneath.size
+    and every index, layer in beneath { @layers[index].describes(history, index, layer, @area) }
+}
+
+spec fn has_all_pictures(history: [Entry], layers: [Layer], area: Rect) -> Bool {
+  every index, layer in layers {
+    if layer.required { is_fully_photographed(history, index, area) }
+  }
+}
+
 fn survey_reply(name: Str, history: [Entry], beneath: [Layer], area: Rect) -> SurveyReply {
+  claim if succeeds { result.area == area and result.describes(history, beneath) }
+
   var layers = List<LayerReply>()
   for index, layer in beneath { layers.push(layer_reply(history, index, layer, area)) }
   SurveyReply {
@@ -82,6 +116,31 @@ fn Scope.area_on(self, wall: Wall) -> Rect {
   measured(wall, @x, @y, @width else (wall.width - @x), @height else (wall.height - @y))
 }
 
+// The reply is about the area and the layers that were asked for, and is true of them.
+spec fn SurveyReply.answers(self, scope: Scope, wall: Wall, history: [Entry]) -> Bool {
+  (@area.x, @area.y) == (scope.x, scope.y)
+    and @area.width == (scope.width else (wall.width - scope.x))
+    and @area.height == (scope.height else (wall.height - scope.y))
+    and @layers.size <= wall.layers.size
+    and wall.layers.get(@layers.size)?.name == scope.beneath
+    and @describes(history, wall.layers[..@layers.size])
+}
+
+fn survey_of(state: State, viewer: Viewer, id: Str, scope: Scope) -> SurveyReply {
+  claim if succeeds {
+    state.saved_wall(viewer.site(), id) is some(saved) and any history: List<Entry> {
+      state.has_history(viewer.site(), id, history) and result.answers(scope, saved, history)
+    }
+  }
+
+  wall = viewer.wall(state, id)
+  beneath = wall.layers[..depth_beneath(wall, scope.beneath)]
+  area = scope.area_on(wall)
+  survey_reply(wall.name, viewer.history(state, id), beneath, area) catch TooIntricate(_) {
+    fail too_intricate()
+  }
+}
+
 fn survey_wall(
   caller: SignedIn<Text>,
   request: Request,
@@ -91,13 +150,7 @@ fn survey_wall(
 ) -> SurveyReply {
   refuse_unknown_names(request, ["x", "y", "width", "height", "beneath"])
   database.read(request, state => {
-    viewer = access.enter(state, caller, site, :look)
-    drawing = viewer.wall(state, wall)
-    beneath = drawing.layers[..depth_beneath(drawing, scope.beneath)]
-    area = scope.area_on(drawing)
-    survey_reply(drawing.name, viewer.history(state, wall), beneath, area) catch TooIntricate(_) {
-      fail too_intricate()
-    }
+    survey_of(state, access.enter(state, caller, site, :look), wall, scope)
   })
 }
 
@@ -113,24 +166,81 @@ type Status = ready | not_ready | history_full | too_intricate
 
 data WallGaps is Json { id: Text, name: Text, status: Status, gaps: List<Gap> }
 
+spec fn Gap.describes(self, history: [Entry], index: Int, area: Rect) -> Bool {
+  opaque
+  @missing_mm2 == area_of(@missing) and every spot: Spot {
+    is_missing = area.has(spot) and not is_documented(history, index, spot)
+    times_in(@missing, spot) == Int(is_missing)
+      and times_in(@missing_under_cover, spot)
+        == Int(is_missing and is_hidden(history, index, spot))
+  }
+}
+
+fn gap_in(history: [Entry], index: Size, layer: Layer, area: Rect) -> Gap? {
+  claim if succeeds {
+    (result is none) == is_fully_photographed(history, index, area)
+  }
+
+  claim if succeeds and result is some(gap) {
+    gap.layer == layer.name and gap.describes(history, index, area)
+  }
+
+  Survey { missing, missing_under_cover, .. } = survey(history, index, area)
+  prove if missing.first() is some(piece) { times_in(missing, Spot { x: piece.x, y: piece.y }) > 0 }
+  if missing.is_empty() { return none }
+  Gap { layer: layer.name, missing_mm2: total_area(missing), missing, missing_under_cover }
+}
+
+spec fn lacks_pictures(wall: Wall, history: [Entry], index: Int) -> Bool {
+  wall.layers.get(index) is some(layer)
+    and layer.required
+    and not is_fully_photographed(history, index, wall.face())
+}
+
+// There's a gap for each required layer that lacks a picture, and for no other.
+spec fn lists_gaps(gaps: [Gap], wall: Wall, history: [Entry]) -> Bool {
+  every index, layer in wall.layers {
+    if lacks_pictures(wall, history, index) {
+      any gap in gaps {
+        gap.layer == layer.name and gap.describes(history, index, wall.face())
+      }
+    }
+  }
+    and every gap in gaps {
+      any index, layer in wall.layers {
+        lacks_pictures(wall, history, index)
+          and gap.layer == layer.name
+          and gap.describes(history, index, wall.face())
+      }
+    }
+}
+
 fn gaps_in(wall: Wall, history: [Entry]) -> List<Gap> {
+  claim if succeeds { lists_gaps(result, wall, history) }
+  claim if succeeds {
+    result.is_empty() == has_all_pictures(history, wall.layers, wall.face())
+  }
+
   var gaps = List<Gap>()
   for index, layer in wall.layers {
-    if not layer.required { continue }
-    Survey { missing, missing_under_cover, .. } = survey(history, index, wall.face())
-    if missing.is_empty() { continue }
-    gaps.push(Gap {
-      layer: layer.name,
-      missing_mm2: total_area(missing),
-      missing,
-      missing_under_cover,
-    })
+    if layer.required and gap_in(history, index, layer, wall.face()) is some(gap) { gaps.push(gap) }
   }
 
   gaps
 }
 
+spec fn WallGaps.describes(self, wall: Wall, history: [Entry]) -> Bool {
+  opaque
+  if @status is :too_intricate { return @gaps.is_empty() }
+  lists_gaps(@gaps, wall, history)
+    and (@status is :history_full) == (history.size >= 2_200)
+    and (@status is :ready)
+      == (history.size < 2_200 and has_all_pictures(history, wall.layers, wall.face()))
+}
+
 fn wall_gaps(id: Str, wall: Wall, history: [Entry]) -> WallGaps {
+  claim result.id == id and result.describes(wall, history)
+
   gaps = gaps_in(wall, history) catch TooIntricate(_) {
     return WallGaps { id, name: wall.name, status: :too_intricate, gaps: [] }
   }
@@ -149,21 +259,45 @@ fn wall_gaps(id: Str, wall: Wall, history: [Entry]) -> WallGaps {
 data Position is http.Query { from: Text = "" }
 data GapsReply is Json { walls: List<WallGaps>, next: Text? }
 
-fn list_gaps(caller: SignedIn<Text>, request: Request, site: Str, position: Position) -> GapsReply {
-  database.read(request, state => {
-    viewer = access.enter(state, caller, site, :look)
-    var walls = List<WallGaps>(), work = 0
-    for row in state.walls.all().under(viewer.site()).from((viewer.site(), position.from)) {
-      (_, id) = row.key()
-      if work >= work_per_page { return GapsReply { walls, next: id } }
-      history = viewer.history(state, id)
-      found = wall_gaps(id, viewer.open(row.value()), history)
-      work += 1
-        + history.size
-        + found.gaps.sum(gap => gap.missing.size + gap.missing_under_cover.size)
-      walls.push(found)
+spec fn WallGaps.is_true_of(self, state: State, site: Str) -> Bool {
+  state.saved_wall(site, @id) is some(wall) and any history: List<Entry> {
+    state.has_history(site, @id, history) and @describes(wall, history)
+  }
+}
+
+fn page_of_gaps(state: State, viewer: Viewer, first: Str) -> GapsReply {
+  claim every listed in result.walls { listed.is_true_of(state, viewer.site()) }
+
+  // No wall is skipped.
+  claim every id: Text {
+    if state.saved_wall(viewer.site(), id) is not none and id >= first {
+      (result.next is some(next) and id >= next) or any listed in result.walls { listed.id == id }
+    }
+  }
+
+  var walls = List<WallGaps>(), work = 0
+  for row in state.walls.all().under(viewer.site()).from((viewer.site(), first)) {
+    invariant every other: Text {
+      if state.saved_wall(viewer.site(), other) is not none and other >= first {
+        _rest.rows_left().has((viewer.site(), other)) or any listed in walls { listed.id == other }
+      }
     }
 
-    GapsReply { walls, next: none }
+    (_, id) = row.key()
+    if work >= work_per_page { return GapsReply { walls, next: id } }
+    history = viewer.history(state, id)
+    found = wall_gaps(id, viewer.open(row.value()), history)
+    work += 1
+      + history.size
+      + found.gaps.sum(gap => gap.missing.size + gap.missing_under_cover.size)
+    walls.push(found)
+  }
+
+  GapsReply { walls, next: none }
+}
+
+fn list_gaps(caller: SignedIn<Text>, request: Request, site: Str, position: Position) -> GapsReply {
+  database.read(request, state => {
+    page_of_gaps(state, access.enter(state, caller, site, :look), position.from)
   })
 }
