@@ -5,7 +5,7 @@ import server/attachments
 import server/http { Created, Reply, Request, SignedIn }
 import server/rules
 import server/verbs { Verbs }
-import ./access
+import ./access { Viewer }
 import ./drawing { Name, Wall }
 import ./geometry { Length, Offset, Rect, Spot }
 import ./history { Entry, Note, is_full, time_after }
@@ -13,8 +13,8 @@ import ./recording { Upload, record_picture }
 import ./replies {
   entry_reply, layer_named, measured, off_the_wall, picture_path, refuse_unknown_names,
 }
-import ./spots { behind }
-import ./state { database, Picture }
+import ./spots { Sighting, behind, lists_pictures }
+import ./state { database, Picture, State }
 
 const max_picture_bytes = 50 << 20
 
@@ -115,6 +115,62 @@ data PictureReply is Json {
 data StratumReply is Json { name: Text, pictures: List<PictureReply> }
 data BehindReply is Json { layers: List<StratumReply>, history_full: Bool }
 
+spec fn StratumReply.describes(
+  self,
+  site: Str,
+  wall: Str,
+  past: [Entry],
+  layer: Int,
+  spot: Spot,
+) -> Bool {
+  opaque
+  any sightings: List<Sighting> {
+    lists_pictures(sightings, past, layer, spot)
+      and @pictures.size == sightings.size
+      and every i, picture in @pictures {
+        past.get(sightings[i].index) is some(entry)
+          and picture.current == sightings[i].is_current
+          and picture.download == "/sites/{site}/walls/{wall}/pictures/{entry.number}"
+          and (picture.area, picture.taken_at) == (entry.area, entry.at)
+      }
+  }
+}
+
+fn picture_reply(site: Str, wall: Str, entry: Entry, current: Bool) -> PictureReply {
+  Entry { number, area, at: taken_at, by, note, .. } = entry
+  PictureReply { download: picture_path(site, wall, number), current, area, taken_at, by, note }
+}
+
+fn stack_at(state: State, viewer: Viewer, id: Str, spot: Spot) -> BehindReply {
+  // Every spot of a saved wall gets an answer.
+  claim succeeds == (state.saved_wall(viewer.site(), id) is some(saved) and saved.face().has(spot))
+  claim if succeeds and state.saved_wall(viewer.site(), id) is some(saved) {
+    result.layers.size == saved.layers.size and any history: List<Entry> {
+      state.has_history(viewer.site(), id, history)
+        and result.history_full == (history.size >= 2_200)
+        and every depth, stratum in result.layers {
+          layer = saved.layers.size - 1 - depth
+          stratum.name == saved.layers[layer].name
+            and stratum.describes(viewer.site(), id, history, layer, spot)
+        }
+    }
+  }
+
+  (wall, past) = (viewer.wall(state, id), viewer.history(state, id))
+  if not wall.face().has(spot) { fail off_the_wall() }
+  var layers = List<StratumReply>()
+  for stratum in behind(past, wall.layers.size, spot) {
+    pictures = stratum.pictures.map(
+      seen => picture_reply(viewer.site(), id, past[seen.index], seen.is_current)
+    )
+    reply = StratumReply { name: wall.layers[stratum.layer].name, pictures }
+    prove reply.describes(viewer.site(), id, past, stratum.layer, spot)
+    layers.push(reply)
+  }
+
+  BehindReply { layers, history_full: is_full(past) }
+}
+
 fn look_behind(
   caller: SignedIn<Text>,
   request: Request,
@@ -123,21 +179,7 @@ fn look_behind(
   at: Where,
 ) -> BehindReply {
   database.read(request, state => {
-    viewer = access.enter(state, caller, site, :look)
-    (drawing, past) = (viewer.wall(state, wall), viewer.history(state, wall))
-    spot = Spot { x: at.x, y: at.y }
-    if not drawing.face().has(spot) { fail off_the_wall() }
-    layers = behind(past, drawing.layers.size, spot).map(stratum => {
-      pictures = stratum.pictures.map(picture => {
-        Entry { number, area, at: taken_at, by, note, .. } = past[picture.index]
-        download = picture_path(site, wall, number)
-        PictureReply { download, current: picture.is_current, area, taken_at, by, note }
-      })
-
-      StratumReply { name: drawing.layers[stratum.layer].name, pictures }
-    })
-
-    BehindReply { layers, history_full: is_full(past) }
+    stack_at(state, access.enter(state, caller, site, :look), wall, Spot { x: at.x, y: at.y })
   })
 }
 
