@@ -24,6 +24,10 @@ pub fn Rect.has(self, spot: Spot) -> Bool {
 }
 
 pub fn Rect.contains(self, inner: Rect) -> Bool {
+  claim result
+    == (@has(Spot { x: inner.x, y: inner.y })
+      and @has(Spot { x: inner.x + inner.width - 1, y: inner.y + inner.height - 1 }))
+
   @x <= inner.x and inner.right() <= @right() and @y <= inner.y and inner.top() <= @top()
 }
 

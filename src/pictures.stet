@@ -54,6 +54,21 @@ fn Tags.stated_time(self) -> Moment? {
 
 // `now` is the start of the upload.
 fn Tags.upload_to(self, wall: Wall, past: [Entry], now: Moment) -> Upload {
+  claim if succeeds {
+    (result.area.x, result.area.y, result.area.width, result.area.height)
+        == (@x, @y, @width, @height)
+      and wall.layers.get(result.layer)?.name == @layer
+      and result.entries_seen == past.size
+  }
+
+  // Only a picture that's sent with no time at all is dated now.
+  claim if succeeds {
+    result.taken_at <= time_after(past, now) and match @taken_at {
+      some(stated) => stated == result.taken_at
+      none => result.taken_at == time_after(past, now)
+    }
+  }
+
   area = measured(wall, @x, @y, @width, @height)
   layer = layer_named(wall, "layer", @layer)
 

@@ -5,7 +5,7 @@ import server/saved_state { Tx }
 import ./access
 import ./admission { Refusal }
 import ./geometry { Rect }
-import ./history { Entry, Event, Note, time_after, time_of_picture }
+import ./history { Entry, Event, Note, is_work_since, time_after, time_of_picture }
 import ./regions { TooIntricate }
 import ./replies
 import ./state { Picture, State }
@@ -15,6 +15,13 @@ pub data NewEntry { area: Rect, event: Event, note: Note? }
 // Records a cover, a reopening or a rework.
 pub fn record_work(edit state: State, tx: Tx, site: Str, wall: Str, new: NewEntry) -> Entry {
   require new.event is not :pictured(_)
+  claim if succeeds {
+    identical(state.saved_entry(site, wall, result.number), some(result))
+  }
+
+  claim if succeeds {
+    result.area == new.area and result.event == new.event and result.at >= tx.now
+  }
 
   record(edit state, tx, site, wall, new, past => time_after(past, tx.now))
 }
@@ -30,6 +37,24 @@ pub fn record_picture(
   upload: Upload,
   take picture: Picture,
 ) -> Entry {
+  claim if succeeds {
+    identical(state.saved_entry(site, wall, result.number), some(result))
+  }
+
+  claim if succeeds {
+    result.area == upload.area and result.event == :pictured(upload.layer)
+  }
+
+  // It's never dated later than it was taken, or than work that was saved during its upload.
+  claim if succeeds {
+    result.at <= upload.taken_at and every number: Int {
+      if (old state).saved_entry(site, wall, number) is some(work)
+          and is_work_since(work, upload.entries_seen) {
+        result.at < work.at
+      }
+    }
+  }
+
   new = NewEntry { area: upload.area, event: :pictured(upload.layer), note: upload.note }
   entry = record(edit state, tx, site, wall, new, past => {
     time_of_picture(past, upload.taken_at, upload.entries_seen)

@@ -21,6 +21,19 @@ pub fn add_routes(edit router: http.Router<Text>) {
 
 data NewCover is Json { area: Rect, beneath: Name?, waiver: Note?, note: Note? }
 
+fn NewCover.entry_on(self, wall: Wall) -> NewEntry {
+  claim if succeeds {
+    result.area == @area
+      and result.event is :covered(made)
+      and made.waiver == @waiver
+      and made.depth <= wall.layers.size
+      and wall.layers.get(made.depth)?.name == @beneath
+  }
+
+  cover = Cover { depth: depth_beneath(wall, @beneath), waiver: @waiver }
+  NewEntry { area: @area, event: :covered(cover), note: @note }
+}
+
 fn add_cover(
   caller: SignedIn<Text>,
   request: Request,
@@ -28,13 +41,21 @@ fn add_cover(
   wall: Str,
   new: NewCover,
 ) -> Response {
-  add(caller, request, site, wall, drawing => {
-    cover = Cover { depth: depth_beneath(drawing, new.beneath), waiver: new.waiver }
-    NewEntry { area: new.area, event: :covered(cover), note: new.note }
-  })
+  add(caller, request, site, wall, drawing => new.entry_on(drawing))
 }
 
 data NewReopening is Json { area: Rect, down_to: Name?, note: Note? }
+
+fn NewReopening.entry_on(self, wall: Wall) -> NewEntry {
+  claim if succeeds {
+    result.area == @area
+      and result.event is :reopened(layer)
+      and if @down_to is none { layer == 0 } else { wall.layers.get(layer)?.name == @down_to }
+  }
+
+  deepest = if @down_to is some(name) { layer_named(wall, "down_to", name) } else { 0 }
+  NewEntry { area: @area, event: :reopened(deepest), note: @note }
+}
 
 fn add_reopening(
   caller: SignedIn<Text>,
@@ -43,14 +64,32 @@ fn add_reopening(
   wall: Str,
   new: NewReopening,
 ) -> Response {
-  add(caller, request, site, wall, drawing => {
-    deepest = if new.down_to is some(name) { layer_named(drawing, "down_to", name) } else { 0 }
-    NewEntry { area: new.area, event: :reopened(deepest), note: new.note }
-  })
+  add(caller, request, site, wall, drawing => new.entry_on(drawing))
 }
 
 type LayerNames = List<Name> where not it.is_empty(), "can't be empty"
 data NewRework is Json { area: Rect, layers: LayerNames?, note: Note? }
+
+fn NewRework.entry_on(self, wall: Wall) -> NewEntry {
+  claim if succeeds {
+    result.area == @area
+      and result.event is :reworked(changed)
+      and every index, layer in wall.layers {
+        changed.has(index) == if @layers is some(named) { named.has(layer.name) } else { true }
+      }
+  }
+
+  if @layers is some(names) {
+    for name in names { _ = layer_named(wall, "layers", name) }  // This fails unless it's a layer.
+  }
+
+  var layers = List<Size>()
+  for index, layer in wall.layers {
+    if @layers?.has(layer.name) else true { layers.push(index) }
+  }
+
+  NewEntry { area: @area, event: :reworked(layers), note: @note }
+}
 
 fn add_rework(
   caller: SignedIn<Text>,
@@ -59,12 +98,7 @@ fn add_rework(
   wall: Str,
   new: NewRework,
 ) -> Response {
-  add(caller, request, site, wall, drawing => {
-    names = new.layers else drawing.layers.map(layer => layer.name)
-    var layers = names.map(name => layer_named(drawing, "layers", name)).sorted()
-    layers.dedup()
-    NewEntry { area: new.area, event: :reworked(layers), note: new.note }
-  })
+  add(caller, request, site, wall, drawing => new.entry_on(drawing))
 }
 
 fn add(
