@@ -510,24 +510,51 @@ fn times(rects: [Rect], cell: Cell) -> Int {
   rects.count(it => it.x <= cell.x < it.x + it.width and it.y <= cell.y < it.y + it.height)
 }
 
-fn compare_survey(job: Job, wall: Str, expected: Model) {
-  survey = json.decode<SeenSurvey>(job.inspector.get("{wall}/survey").body)
-  expect survey.ready_to_cover == expected.is_ready(:whole, 3)
-  expect (job.inspector.get("{job.path}/gaps").text_at("walls.0.status") == "ready")
-    == survey.ready_to_cover
-  for cell in expected.cells {
-    seen = survey.layers[cell.layer]
-    expect times(seen.documented, cell) == Int(cell.is_documented())
-    expect times(seen.missing, cell) == Int(not cell.is_documented())
-    expect times(seen.covered, cell) == Int(cell.is_covered)
-    expect times(seen.missing_under_cover, cell)
-      == Int(cell.is_covered and not cell.is_documented())
-  }
-
+fn compare_survey(job: Job, wall: Str, expected: Model, part: Patch, beneath: Layer?) {
+  area = if part is :whole { "" } else { query_for(area_of(part)) }
+  layers = beneath.map(it => "&beneath={layer_names[it]}") else ""
+  survey = json.decode<SeenSurvey>(job.inspector.get("{wall}/survey?{area}{layers}").body)
+  expect survey.ready_to_cover == expected.is_ready(part, beneath else 3)
+  expect survey.layers.size == (beneath else 3)
   for layer, seen in survey.layers {
-    expect seen.documented_mm2
-      == expected.cells.count(cell => cell.layer == layer and cell.is_documented())
-    expect seen.documented_mm2 + seen.missing_mm2 == model.width * model.height
+    cells = expected.cells.filter(cell => cell.layer == layer)
+    for cell in cells {
+      is_missing = part.has(cell) and not cell.is_documented()
+      expect times(seen.documented, cell) == Int(part.has(cell) and cell.is_documented())
+      expect times(seen.missing, cell) == Int(is_missing)
+      expect times(seen.covered, cell) == Int(part.has(cell) and cell.is_covered)
+      expect times(seen.missing_under_cover, cell) == Int(is_missing and cell.is_covered)
+    }
+
+    expect seen.documented_mm2 == cells.count(cell => part.has(cell) and cell.is_documented())
+    expect seen.documented_mm2 + seen.missing_mm2 == cells.count(cell => part.has(cell))
+  }
+}
+
+data SeenGap is Json {
+  layer: Text,
+  missing_mm2: Int,
+  missing: List<Rect>,
+  missing_under_cover: List<Rect>,
+}
+
+data SeenWall is Json { status: Text, gaps: List<SeenGap> }
+
+fn compare_gaps(job: Job, expected: Model) {
+  seen = json.decode<SeenWall>(job.inspector.get("{job.path}/gaps").json_at("walls.0"))
+  expect seen.status == if expected.is_ready(:whole, 3) { "ready" } else { "not_ready" }
+
+  lacking = [0, 1, 2].filter(layer => expected.has_gap(layer))
+  expect seen.gaps.size == lacking.size
+  for i, gap in seen.gaps {
+    cells = expected.cells.filter(cell => cell.layer == lacking[i])
+    expect gap.layer == layer_names[lacking[i]]
+    expect gap.missing_mm2 == cells.count(cell => not cell.is_documented())
+    for cell in cells {
+      expect times(gap.missing, cell) == Int(not cell.is_documented())
+      expect times(gap.missing_under_cover, cell)
+        == Int(cell.is_covered and not cell.is_documented())
+    }
   }
 }
 
@@ -541,7 +568,8 @@ fn compare_spot(owner: TestClient, wall: Str, cell: Cell) {
   }
 }
 
-fn compare_with_model(steps: [Step]) {
+// After each step, this surveys the whole wall, and also the `part` of it that's `beneath` a layer.
+fn compare_with_model(steps: [Step], part: Patch = :whole, beneath: Layer? = none) {
   with_server(() => {
     job = start_job()
     layers = `[{"name":"pipes"},{"name":"frame","required":false},{"name":"wires"}]`
@@ -551,7 +579,9 @@ fn compare_with_model(steps: [Step]) {
     var expected = model.new_model()
     for step in steps {
       take_step(job, wall, edit expected, step, began)
-      compare_survey(job, wall, expected)
+      compare_survey(job, wall, expected, :whole, none)
+      compare_survey(job, wall, expected, part, beneath)
+      compare_gaps(job, expected)
       expected.end_step()
       wait(1h)
     }
@@ -560,9 +590,36 @@ fn compare_with_model(steps: [Step]) {
   })
 }
 
-test "the server agrees with a model of each square millimeter" (steps: Steps) {
+test "the server agrees with a model of each square millimeter" (
+  steps: Steps,
+  part: Patch,
+  beneath: Layer?,
+) {
   set_time_limit(120s)
-  compare_with_model(steps)
+  compare_with_model(steps, part, beneath)
+}
+
+// Generated steps seldom make a whole wall ready, and then spoil and mend it.
+test "the server agrees with the model while a wall is finished, reopened and finished again" {
+  hole: Patch = :between(1, 1, 2, 1)
+  steps: List<Step> = [
+    :picture(:whole, 0, 0),
+    :picture(:between(0, 0, 1, 2), 2, 0),
+    :picture(:between(2, 0, 3, 2), 2, 0),
+    :cover(:whole, none),
+    :rework(hole, 2),
+    :reopen(:between(1, 0, 1, 2), 2),
+    :picture(:whole, 2, 5),
+    :reopen(hole, 0),
+    :cover(:whole, none),
+    :picture(hole, 2, 0),
+    :cover(:whole, none),
+  ]
+  compare_with_model(
+    steps,
+    each(hole, :between(3, 0, 3, 2), :between(2, 1, 3, 2)),
+    each(none, 0, 2),
+  )
 }
 
 test "a picture that's uploaded last but was taken first is listed as the older" {

@@ -89,6 +89,10 @@ pub fn Model.is_ready(self, patch: Patch, beneath: Int) -> Bool {
   )
 }
 
+pub fn Model.has_gap(self, layer: Int) -> Bool {
+  is_required[layer] and @cells.any(cell => cell.layer == layer and not cell.is_documented())
+}
+
 pub fn Model.cover(edit self, patch: Patch, beneath: Int) {
   @entries += 1
   for edit cell in @cells {
