@@ -3,7 +3,7 @@ import json { Json }
 import tasks
 import server/access_test { Customer }
 import server/request_search
-import server/scenarios { TestClient, anonymous, kill, move_clock, start, wait }
+import server/scenarios { TestClient, anonymous, kill, move_clock, power_loss, start, wait }
 import ./scenes {
   Job, hire, png, query_for, role_json, sign_up, start_job, upload, whole_wall, work_on,
 }
@@ -672,6 +672,53 @@ test "whatever fails, an accepted picture is kept, and a retry doesn't save it t
     }
 
     expect job.owner.get("{wall}/history").int_at("entries.size") == 2
+  })
+}
+
+test "whatever fails, an accepted rework is kept, and a retry doesn't save it twice" {
+  set_time_limit(120s)
+  with_server(() => {
+    job = start_job()
+    wall = job.add_wall()
+    patch = rect(5, 5, 1, 1)
+    _ = upload(job.crew, wall, "plumbing", whole_wall)
+    crew = job.crew.with_header("idempotency-key", "rework")
+    reply = simulate(() => crew.post("{wall}/reworks", work_on(patch)))
+    power_loss()
+    start([])
+    if reply.end is :status(201) {
+      expect job.inspector.get("{wall}/survey").json_at("layers.1.missing") == json.encode([patch])
+    }
+
+    expect crew.post("{wall}/reworks", work_on(patch)).int_at("number") == 2
+    expect job.owner.get("{wall}/history").int_at("entries.size") == 2
+  })
+}
+
+type Interruption = demotion | dismissal | removal | cover
+
+test "an upload needs its role and its wall until it ends, and a cover doesn't stop it" {
+  interruption = each(Interruption.all)
+  with_server(() => {
+    job = start_job()
+    (wall, person) = (job.add_wall(), "{job.path}/people/elm-crew")
+    replies = tasks.map_index(2, i => if i == 0 {
+      upload(job.crew.with_slow_body(20s), wall, "plumbing", whole_wall, text: "slow pipes")
+    } else {
+      wait(1s)
+      match interruption {
+        :demotion => job.manager.put(person, role_json("inspector"))
+        :dismissal => job.manager.delete(person)
+        :removal => job.manager.delete(wall)
+        :cover => job.manager.post("{wall}/covers", work_on(whole_wall, `"waiver":"Rain"`))
+      }
+    })
+
+    expect (replies[0].status(), replies[1].status()) == match interruption {
+      :demotion => (403, 200)
+      :dismissal | :removal => (404, 204)
+      :cover => (201, 201)  // The picture was taken before the cover went up.
+    }
   })
 }
 
