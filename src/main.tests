@@ -4,8 +4,10 @@ import tasks
 import server/access_test { Customer }
 import server/request_search
 import server/scenarios { TestClient, anonymous, kill, move_clock, power_loss, start, wait }
+import server/two_worlds
 import ./scenes {
-  Job, hire, png, query_for, role_json, sign_up, start_job, upload, whole_wall, work_on,
+  Job, hire, png, query_for, role_json, sign_up, start_alone, start_job, upload, whole_wall,
+  work_on,
 }
 import ./entries { rect }
 import ./geometry { Rect }
@@ -722,7 +724,7 @@ test "an upload needs its role and its wall until it ends, and a cover doesn't s
   })
 }
 
-// The next two tests find each route by themselves.
+// The next three tests find each route by themselves.
 fn set_up_customer(name: Str) -> Customer {
   job = start_job(name)
   spare = hire(job.manager, job.path, name, "manager")
@@ -757,4 +759,31 @@ test "each route keeps sites apart" {
 
 test "no sequence of requests breaks a rule" (seed: request_search.Seed) {
   request_search.run(with_server, seed, set_up_customer)
+}
+
+fn work_in_secret(edit worlds: two_worlds.Worlds) {
+  (elm, oak) = (start_alone("elm"), start_alone("oak"))
+
+  // A new server's first upload takes a few milliseconds longer, which shows in its `recorded_at`.
+  // That only tells that nobody at all has uploaded yet, so it's done in both worlds.
+  oak_wall = oak.add_wall()
+  _ = upload(oak.crew, oak_wall, "plumbing", whole_wall)
+
+  // These show the test how to call the two routes that it can't make up a request for.
+  _ = oak.crew.post("{oak_wall}/covers", work_on(whole_wall, `"beneath":"plumbing"`))
+  spare = hire(oak.manager, oak.path, "oak", "crew")
+  _ = oak.manager.delete("{oak.path}/people/{spare.name}")
+
+  _ = worlds.secretly(owner: elm.manager, outsiders: [oak.manager], () => {
+    wall = elm.add_wall()
+    _ = upload(elm.crew, wall, "wiring", whole_wall)
+    elm.crew.post("{wall}/reworks", work_on(whole_wall))
+  })
+}
+
+test "an outsider can't tell that a site has a wall, or what was done to it" {
+  set_time_limit(10m)
+
+  // To try /login, the test gives the outsider the manager's password, and compares random tokens.
+  two_worlds.run(with_server, work_in_secret, except: ["POST /login"])
 }

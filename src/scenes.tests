@@ -25,10 +25,15 @@ pub fn hire(manager: TestClient, path: Str, name: Str, role: Str) -> TestClient 
   person
 }
 
-pub fn start_job(name: Str = "elm") -> Job {
+// A site whose manager does every job.
+pub fn start_alone(name: Str) -> Job {
   manager = sign_up(name)
   id = manager.post("/sites", json.object().put("name", "{name} house").finish()).text_at("id")
-  path = "/sites/{id}"
+  Job { path: "/sites/{id}", manager, crew: manager, inspector: manager, owner: manager }
+}
+
+pub fn start_job(name: Str = "elm") -> Job {
+  Job { path, manager, .. } = start_alone(name)
   crew = hire(manager, path, name, "crew")
   inspector = hire(manager, path, name, "inspector")
   owner = hire(manager, path, name, "owner")
