@@ -8,7 +8,7 @@
 - **Is "download what lies behind it" one file?** Here it's a list, from front to back, with a download for each picture.
 
 ## What must always hold
-1. An area is called ready to cover only when every required layer beneath it is fully photographed, and a crew can't cover one that isn't.
+1. An area is called ready to cover only when every required layer beneath it is fully photographed, and a crew can't cover one that isn't. Only a manager can waive that. A wall that can't record a rework is never called ready.
 2. A rework makes earlier pictures outdated inside its rectangle, and nowhere else.
 3. Documented and missing areas add up to the whole: every spot is in exactly one of them.
 4. The owner gets every picture of a spot, from front to back, and an outdated one is never called current.

@@ -53,24 +53,43 @@ SITE is `/sites/ID`, WALL is `SITE/walls/ID`, and an `area` is `{"x","y","width"
 | `POST WALL/reopenings` | `area`, `down_to`?, `note`? | Exposes every layer, or those from the front `down_to` a named one |
 | `POST WALL/reworks` | `area`, `layers`?, `note`? | Outdates earlier pictures of the area, in every layer or those named |
 | `GET WALL/survey` | Query: `x`?, `y`?, `width`?, `height`?, `beneath`? | Says if the area is `ready_to_cover`, and gives each layer's `documented`, `missing`, `missing_under_cover` and `covered` rectangles |
-| `GET SITE/gaps` | | Lists each wall's `status`, and what its required layers are missing |
+| `GET SITE/gaps` | | Lists each wall's `status` (`ready`, `not_ready`, `history_full` or `too_intricate`), and what its required layers are missing |
 | `GET WALL/behind` | Query: `x`, `y` | Lists the layers from front to back, each with its pictures of the spot, newest first and marked `current` or not |
 | `GET WALL/pictures/NUMBER` | | Downloads a picture |
 | `GET WALL/history` | | Lists all that's been recorded, and by whom |
 
+If a survey or a spot has `history_full: true`, its wall can't record any more reworks, so the answer may be out of date.
+
 A list that has a `next` goes on at `?from=NEXT`. Send an `idempotency-key` header to make a write safe to retry. An error is `{"error": CODE, "message": …}`. NOTES.md has the limits and the finer rules.
 
 ## What's proved, and what's tested
-These are proved of the functions that work out the answers, for every history of a wall and every square millimeter, whenever they give an answer:
-- **Ready to cover.** An area is ready exactly when every required layer beneath has a current picture of all of it. A cover on the wall is refused as not ready exactly when that's not so and there's no waiver.
-- **Reworks.** A rework outdates earlier pictures inside its own rectangle and layers, and nowhere else. No spot counts as documented on a picture that's dated before a rework of it.
-- **Areas add up.** In a survey, each spot is in exactly one documented or missing rectangle, the right one, and the two totals add up to the whole.
-- **Covered work.** A survey's covered rectangles are exactly what's under cover. A picture on the wall is refused as under cover exactly when some of its area was at the time.
-- **Behind a spot.** The layers go from front to back. Each has every picture of that spot and no others, newest first, and a picture is current exactly when no rework of the spot followed it.
-- **Privacy.** A site's walls, history and pictures can be read only for someone who's on that site. This trusts the server library's sign-in and store.
+The proofs trust the server library's sign-in and store, and say nothing of a request that panics or runs out of time.
 
-Checked on every change: history and pictures are never altered, only crew and managers add to them, only managers choose a site's people, and a site keeps a manager.
+**Proved of every change to the saved rows,** by any route, including one that's added later (src/state.stet). These don't look again at rows that an earlier version saved.
+- **Covers.** A cover is saved only if each required layer beneath it has a current picture of every spot, or it has a waiver. Only a manager can save a waiver.
+- **Entries.** Each one lies on its wall and has the next number. A cover, a reopening or a rework is dated after all that the wall already has. A picture is saved with its file, and only if its area was in view at its time.
+- **The record stays.** No entry, or row that points to a picture's file, is ever changed or removed. Nor is a site, or a wall that has a history.
+- **Who may write.** Only a site's crew and managers add its walls and entries. Only its managers choose its people, apart from starting a site and leaving one.
 
-Only tested: the routes that feed those functions and send their answers, including how a picture gets its time, who may waive, and the site's list of gaps; that ordinary walls aren't refused as too intricate; and that accepted pictures outlast crashes and full disks. The tests compare the server with a plain model of a small wall.
+**Proved of the replies,** from the saved rows to the record that's handed over to be sent as JSON, for every square millimeter. A survey or a wall's gaps may say `too_intricate` instead, and nothing is proved about when.
+- **Ready to cover.** `ready_to_cover` is true exactly when each required layer beneath has a current picture of all of the area that was asked for, and the history isn't full. A wall's `status` is `ready` exactly when that's so of the whole wall.
+- **Areas add up.** In a survey, each spot is in exactly one documented or missing rectangle, the right one, and the two totals add up to the whole. The covered rectangles are exactly what's under cover.
+- **Gaps.** A wall's gaps are exactly what its required layers are missing, and a page skips no wall between `from` and `next`.
+- **Behind a spot.** Every spot of a wall gets its layers, from front to back. Each has every picture of that spot and no others, newest first, with the path of its download. A picture is current exactly when no rework of the spot followed it.
+- **Reworks and ties.** All of those use every saved entry of the wall, in order of time and then of arrival. A rework outdates earlier pictures inside its own rectangle and layers, and nowhere else.
+
+**Proved of single steps of a request:**
+- **What's recorded.** An entry is made with the area and layers that were asked for, and saved with them. A picture is never dated later than its `taken_at`, and is dated before any work that was saved during its upload.
+- **Fair requests.** The check of a role refuses just what's described under Routes. The check of an entry refuses only one that's off the wall, not ready, under cover, too intricate or past the wall's limit, and a rework only for the first or the last of those.
+- **Privacy.** A site's walls, history and pictures can be opened only for someone who's on that site, or by the store's rules. That doesn't cover their ids and counts.
+
+**Checked on every change, and not proved:** a site keeps a manager, and the limits on sites, people and walls.
+
+**Only tested:**
+- Reading a request, which includes refusing a misspelled name in a query, the handlers that join the proved steps, and writing the JSON. The tests compare the server's surveys, gaps and spots with a plain model of a small wall.
+- The other lists, the reply to a write, and that a download has the bytes that were uploaded.
+- That ordinary walls aren't refused as too intricate.
+- That accepted pictures and reworks outlast crashes and full disks.
+- That no reply to an outsider gives away a site's walls or history. How long a reply takes isn't compared.
 
 Nothing checks what a picture shows, or that its rectangle and time are true. Only its first bytes are looked at.
