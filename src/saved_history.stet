@@ -27,10 +27,14 @@ pub spec fn State.has_history(self, site: Str, wall: Str, history: [Entry]) -> B
 
 // Only a picture may be dated in the past. A cover that was could slip in ahead of its pictures,
 // and a rework would leave them current.
+//
+// A change may add just one entry to a wall, or it could save a cover that overlooks its own
+// rework.
 pub spec fn State.admits(self, site: Str, wall_id: Str, entry: Entry) -> Bool {
   wall = @saved_wall(site, wall_id) else return false
   any history: List<Entry> {
     @has_history(site, wall_id, history)
+      and entry.number == history.size + 1
       and is_admissible(wall, history, entry)
       and (entry.event is :pictured(_) or every past in history { past.at < entry.at })
   }
