@@ -3,8 +3,11 @@ import json { Json }
 import tasks
 import server/access_test { Customer }
 import server/request_search
-import server/scenarios { TestClient, anonymous, kill, move_clock, power_loss, start, wait }
+import server/scenarios {
+  TestClient, anonymous, as_user, kill, move_clock, power_loss, start, wait,
+}
 import server/two_worlds
+import server/verbs { Verbs }
 import ./scenes {
   Job, hire, png, query_for, role_json, sign_up, start_alone, start_job, upload, whole_wall,
   work_on,
@@ -41,6 +44,65 @@ test "a manager chooses a site's people, and anyone may leave" {
     expect job.manager.delete("{people}/elm-inspector").status() == 204
     expect job.inspector.get(people).status() == 404
     expect job.inspector.get("/sites").int_at("sites.size") == 0
+  })
+}
+
+test "an email address can't be a name, since nothing here can confirm it" {
+  with_server(() => {
+    form = "name=ida@city.gov&password=a+long+password"
+    reply = anonymous().post("/join", form, :form)
+    expect reply.status() == 400 and reply.text_at("error") == "bad_name"
+    expect anonymous().post("/login", form, :form).status() == 401
+  })
+}
+
+fn old_join(_: http.Anyone<http.NoLimit>, request: http.Request) -> http.Response {
+  members.sign_up_by_name(request, database)
+}
+
+fn add_old_routes(edit router: http.Router<Text>) {
+  add_routes(edit router)
+  router.with(members.slow, group => group.write("POST /old-join", old_join))
+}
+
+// Saved data can have accounts that are named by an address. This server can still make one.
+fn serve_with_old_join() {
+  with saved_state.Store = database.open() {
+    http.serve(
+      "127.0.0.1",
+      8090,
+      http.Config {},
+      sign_in,
+      http.coded_errors,
+      add_old_routes,
+      store: database.upkeep(),
+    )
+  }
+}
+
+fn with_old_join(scenario: fn()) {
+  scenarios.run(() => {
+    serve_with_old_join() catch e { panic("the server failed: {e}") }
+    0
+  }, scenario)
+}
+
+test "a manager who is named by an address can be demoted, and removed or leave" {
+  leaves = each(false, true)
+  with_old_join(() => {
+    form = "name=Bo@acme.com&password=a+long+password"
+    bo = as_user("bo").with_login(anonymous().post("/old-join", form, :form))
+    site = "/sites/{bo.post("/sites", `{"name":"12 Elm St"}`).text_at("id")}"
+    ann = hire(bo, site, "ann", "manager")
+    person = "{site}/people/bo@acme.com"
+
+    expect ann.put(person, role_json("owner")).status() == 200
+    expect bo.get("/sites").text_at("sites.0.role") == "owner"
+    expect (if leaves { bo } else { ann }).delete(person).status() == 204
+    expect bo.get("{site}/people").status() == 404
+
+    // The address may not be theirs, so it doesn't get them onto a site.
+    expect ann.put(person, role_json("owner")).status() == 404
   })
 }
 
