@@ -47,6 +47,40 @@ test "a manager chooses a site's people, and anyone may leave" {
   })
 }
 
+const name_parts = ["bo", "É", "ß", "İ", "@", ".", " ", "/", "\\", "%2F", "+", "?", "#", "'"]
+
+type NamePart = Int where 0 <= it < name_parts.size
+type DrawnName = List<NamePart> where 1 <= it.size <= 4
+type DrawnNames = List<DrawnName> where it.size <= 12
+
+test "whoever gets to join can be added to a site, demoted and removed" (drawn: DrawnNames) {
+  // Each part is also tried in the middle of a name, where the most is allowed.
+  names = name_parts.map<Text>(part => "cy{part}cy")
+    + drawn.map<Text>(parts => parts.map(i => name_parts[i]).join(""))
+
+  with_server(() => {
+    Job { path, manager, .. } = start_alone("elm")
+    for name in names {
+      login = json.object().put("name", name).put("password", "a long password").finish()
+      joined = anonymous().post("/join", login)
+      if joined.status() != 200 {
+        expect joined.text_at("error") is "bad_name" | "taken"
+        continue
+      }
+
+      member = as_user(name).with_login(joined)
+      person = "{path}/people/{name.percent_encode()}"
+      for role in ["manager", "owner"] {
+        expect manager.put(person, role_json(role)).status() == 200
+        expect member.get("/sites").text_at("sites.0.role") == role
+      }
+
+      expect manager.delete(person).status() == 204
+      expect member.get("{path}/people").status() == 404
+    }
+  })
+}
+
 test "an email address can't be a name, since nothing here can confirm it" {
   with_server(() => {
     form = "name=ida@city.gov&password=a+long+password"
