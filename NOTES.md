@@ -27,6 +27,7 @@
 - Covering what's covered, or reopening what's open, is accepted.
 - `ready_to_cover` and a wall's `status` don't say whether the wall is still open, or has room to record a cover.
 - Pictures are kept and sent byte for byte, including any location that the camera put in them.
+- Joining with an @ after a name's first character gets 400 `bad_name`. An account that already has such a name can sign in, and is like any other on the sites that it's on, but can't be added to another.
 - Anyone who can reach the service may join, and a manager adds them to a site without asking them. A site's last manager can't leave or step down.
 - A wall has up to 12 layers and is up to 1 km each way. A name has up to 200 bytes, and a note or a waiver 1,000.
 - A picture has up to 50 MiB, and has an hour to upload. A site's pictures have up to 100 GiB, in a million files.

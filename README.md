@@ -34,7 +34,7 @@ api "$WALL/behind?x=1200&y=900" | jq -r '.layers[].pictures[] | select(.current)
 ```
 
 ## Routes
-`POST /join` and `POST /login` take a `name` and a `password`, and return the bearer `token` that the routes below need. `POST /logout` ends it. `GET /healthz` is open to anyone.
+`POST /join` and `POST /login` take a `name` and a `password`, and return the bearer `token` that the routes below need. A name can't be an email address. `POST /logout` ends it. `GET /healthz` is open to anyone.
 
 Whoever starts a site is its first `manager`. Its `crew` and managers may write, and an `inspector` or an `owner` may only read. To anyone else it's 404.
 

@@ -2,12 +2,14 @@
 import error
 import json { Json }
 import server/http { Created, Reply, Request, Response, SignedIn }
+import server/members { Member }
 import server/private_rows { Private }
+import server/saved_state { Tx }
 import server/verbs { Verbs }
 import ./access
 import ./drawing { Name }
 import ./paging { Wanted }
-import ./state { database, Person, Role, Site }
+import ./state { database, Person, Role, Site, State }
 
 pub fn add_routes(edit router: http.Router<Text>) {
   router.write("POST /sites", create)
@@ -57,6 +59,14 @@ fn list_people(caller: SignedIn<Text>, request: Request, site: Str) -> PeopleRep
   })
 }
 
+// An old account may be named by an email address, which anyone could have typed. That's no ground
+// to let it onto a site, but a manager has to be able to reach everyone who's already there.
+fn member_named(state: State, tx: Tx, site: Str, name: Str) -> Member? {
+  member = try tx.members.any_by_name(name)
+  if member.unconfirmed and state.role(site, member.id) is none { return none }
+  member
+}
+
 data NewRole is Json { role: Role }
 
 fn put_person(
@@ -68,7 +78,7 @@ fn put_person(
 ) -> Response {
   database.write(request, caller, (state, tx) => {
     viewer = access.enter_to_write(state, tx, site, :manage)
-    member = error.found(tx.members.by_name(name))
+    member = error.found(member_named(state, tx, site, name))
     state.put_person(viewer.site(), member.id, Person { name: member.name, role: new.role })
     http.json_of(200, PersonReply { name: member.name, role: new.role })
   })
@@ -76,7 +86,7 @@ fn put_person(
 
 fn remove_person(caller: SignedIn<Text>, request: Request, site: Str, name: Str) -> Response {
   database.write(request, caller, (state, tx) => {
-    found = tx.members.by_name(name)?.id
+    found = member_named(state, tx, site, name)?.id
     viewer = access.enter_to_write(state, tx, site, access.to_remove(tx, found))
     member = error.found(found)
     _ = error.found(state.role(viewer.site(), member))
