@@ -793,6 +793,21 @@ test "whatever fails, an accepted rework is kept, and a retry doesn't save it tw
   })
 }
 
+test "an upload that's retried after a weekend offline doesn't outlive a rework" {
+  with_server(() => {
+    job = start_job()
+    (wall, patch) = (job.add_wall(), rect(5, 5, 1, 1))
+    phone = job.crew.with_header("idempotency-key", "friday")
+    _ = upload(phone, wall, "plumbing", whole_wall)  // The phone never sees this reply.
+    _ = job.manager.post("{wall}/reworks", work_on(patch))
+    wait(3 * 24h)
+
+    retry = upload(phone, wall, "plumbing", whole_wall)
+    expect job.inspector.get("{wall}/survey").json_at("layers.1.missing") == json.encode([patch])
+    expect retry.int_at("number") == 1
+  })
+}
+
 type Interruption = demotion | dismissal | removal | cover
 
 test "an upload needs its role and its wall until it ends, and a cover doesn't stop it" {
