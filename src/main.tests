@@ -808,6 +808,49 @@ test "an upload that's retried after a weekend offline doesn't outlive a rework"
   })
 }
 
+// Makes each kind of write to a site, under a key of its own, and returns the replies.
+fn write_with_keys(job: Job, wall: Str, spare_wall: Str) -> List<Text> {
+  drawing = `{"name":"hall","width":1,"height":1,"layers":[{"name":"pipes"}]}`
+  writes: List<(Str, Text, Text)> = [
+    ("POST", "/sites", `{"name":"14 Elm St"}`),
+    ("POST", "{job.path}/walls", drawing),
+    ("DELETE", spare_wall, ""),
+    ("PUT", "{job.path}/people/elm-crew", role_json("manager")),
+    ("DELETE", "{job.path}/people/elm-owner", ""),
+    ("POST", "{wall}/covers", work_on(whole_wall, `"waiver":"Rain"`)),
+    ("POST", "{wall}/reopenings", work_on(whole_wall)),
+    ("POST", "{wall}/reworks", work_on(whole_wall)),
+  ]
+
+  var replies = List<scenarios.Reply>()
+  for i, (method, path, body) in writes {
+    replies.push(job.manager.with_header("idempotency-key", "write-{i}").call(method, path, body))
+  }
+
+  replies.push(upload_once(job, wall, 0))
+  expect replies.all(reply => reply.status() < 300)
+  replies.map(reply => "{reply.status()} {reply.body}")
+}
+
+test "for 30 days, a retry of any write gets its first reply and changes nothing" {
+  delay = each(1m, 25h, 30 * 24h - 1h)
+  with_server(() => {
+    job = start_job()
+    (wall, spare_wall) = (job.add_wall(), job.add_wall())
+    first = write_with_keys(job, wall, spare_wall)
+    _ = job.manager.put("{job.path}/people/elm-crew", role_json("crew"))
+    _ = job.manager.put("{job.path}/people/elm-owner", role_json("owner"))
+
+    lists = ["/sites", "{job.path}/people", "{job.path}/walls", "{wall}/history"]
+    before = lists.map<Text>(list => job.manager.get(list).body)
+    wait(delay)
+    start([])
+    retried = write_with_keys(job, wall, spare_wall)
+    expect retried == first
+    expect lists.map<Text>(list => job.manager.get(list).body) == before
+  })
+}
+
 type Interruption = demotion | dismissal | removal | cover
 
 test "an upload needs its role and its wall until it ends, and a cover doesn't stop it" {
