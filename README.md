@@ -60,7 +60,7 @@ SITE is `/sites/ID`, WALL is `SITE/walls/ID`, and an `area` is `{"x","y","width"
 
 If a survey or a spot has `history_full: true`, its wall can't record any more reworks, so the answer may be out of date.
 
-A list that has a `next` goes on at `?from=NEXT`. Send an `idempotency-key` header to make a write safe to retry. An error is `{"error": CODE, "message": …}`. NOTES.md has the limits and the finer rules.
+A list that has a `next` goes on at `?from=NEXT`. Send an `idempotency-key` header to make a write safe to retry for 30 days. After that, a retry is a new write. An error is `{"error": CODE, "message": …}`. NOTES.md has the limits and the finer rules.
 
 ## What's proved, and what's tested
 The proofs trust the server library's sign-in and store, and say nothing of a request that panics or runs out of time.

@@ -26,6 +26,16 @@ claim never uses private_rows.read_as except [
   state.State.rules,
 ]
 
+// A phone may be offline for weeks before it retries a write. If its key had been forgotten, an old
+// picture would be saved again as a new one, or an old rework would outdate the pictures since.
+const retry_days = 30
+
+const store_options = saved_state.Options {
+  files: pictures.quota,
+  idempotency_key_ttl: retry_days * 24h,
+  max_idempotency_keys_per_caller: retry_days * 100_000,
+}
+
 fn add_routes(edit router: http.Router<Text>) {
   accounts.add_routes(edit router)
   sites.add_routes(edit router)
@@ -50,7 +60,7 @@ fn main() {
 
   // Check the settings first, since opening the data may upgrade it, and that can't be undone.
   http_config.validate(host)
-  with saved_state.Store = database.open(saved_state.Options { files: pictures.quota }) {
+  with saved_state.Store = database.open(store_options) {
     // Up to four cores serve requests. They share what's provided above, and each has its own
     // copy of anything that's created inside this call.
     cores.each(config.core_count(port), _ => {
