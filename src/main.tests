@@ -851,6 +851,17 @@ test "for 30 days, a retry of any write gets its first reply and changes nothing
   })
 }
 
+test "someone who has been removed doesn't get a write's reply by retrying it" {
+  with_server(() => {
+    job = start_job()
+    reworks = "{job.add_wall()}/reworks"
+    crew = job.crew.with_header("idempotency-key", "rework")
+    expect crew.post(reworks, work_on(whole_wall)).status() == 201
+    _ = job.manager.delete("{job.path}/people/elm-crew")
+    expect crew.post(reworks, work_on(whole_wall)).text_at("error") == "already_done"
+  })
+}
+
 type Interruption = demotion | dismissal | removal | cover
 
 test "an upload needs its role and its wall until it ends, and a cover doesn't stop it" {
