@@ -3,7 +3,12 @@
 ## Open questions
 - **May an area that isn't ready be recorded as covered?** The spec says when an area is ready, and also that crews record what happened. Here a crew is refused. A manager may record the cover by giving a reason, and the gap then stays in the inspector's report as missing under cover.
 - **Is a picture "earlier" than a rework if it was taken earlier, or uploaded earlier?** Here it's when it was taken, since phones on a site are often offline. The service takes the crew's word for that time. A picture that's sent without one counts as taken when its upload began.
-- **Does reopening an area make its pictures outdated?** Here it doesn't. Only a rework does.
+- **Should `taken_at` be required?** Here it isn't. So an old picture that's sent without it counts as newer than a rework, even if the same file is already on the wall, or if it's the retry of an upload that broke off before the rework.
+- **May a crew say when it covered, reopened or reworked an area?** Here those are dated when they reach the service. If an offline crew reopens a wall, photographs it and sends both later, the picture gets 409 `under_cover` for its true `taken_at`. After a rework that's sent late, such a picture counts as outdated.
+- **Does reopening an area make its pictures outdated?** Here it doesn't. Only a rework does, in the layers that it names. So insulation that was pulled out to reach a pipe can be covered again on its old picture.
+- **Should a crew be able to remove a wall?** Here it can, until the wall has a history. A wall that nobody has photographed then leaves the inspector's gaps without a trace. Only managers could be allowed to.
+- **Should anyone be able to join?** Here they can, and nothing limits what all members store together, so a stranger could fill the disk or the memory. A stranger can also make someone the only manager of a site, which they then can't leave. Invitations would stop both.
+- **Should people be named by their email addresses?** Here they can't be, since the service sends no mail, and so can't tell whose an address is.
 - **What should become of a wall whose history is full?** The spec has no limit, but each request works through a wall's whole history, so there is one. Here the last 200 places are kept for reworks. Once those are gone too, no part of the wall is called ready, its `status` is `history_full`, and its surveys and spots have `history_full: true`. Their rectangles and `current` then only reflect the work that could be recorded. The crew can carry on by adding a new wall.
 - **Is "download what lies behind it" one file?** Here it's a list, from front to back, with a download for each picture.
 
@@ -31,5 +36,6 @@
 - Anyone who can reach the service may join, and a manager adds them to a site without asking them. A site's last manager can't leave or step down.
 - A wall has up to 12 layers and is up to 1 km each way. A name has up to 200 bytes, and a note or a waiver 1,000.
 - A picture has up to 50 MiB, and has an hour to upload. A site's pictures have up to 100 GiB, in a million files.
+- A member may use 3 million idempotency keys in 30 days, and then gets 429.
 - A member starts up to 100 sites, and a site has up to 1,000 people and 10,000 walls. A wall with 2,000 entries takes only reworks, and at 2,200 its history is full. Past one of these, a write gets 409.
-- A survey, a cover or a picture whose area falls into more than 20,000 pieces in one layer gets 422 `too_intricate`, and has to be done in smaller areas. In a site's gaps, such a wall has that as its status.
+- A survey, a cover or a picture whose area falls into more than 20,000 pieces in one layer gets 422 `too_intricate`, and has to be done in smaller areas. Overlapping pictures make pieces too, even where nothing is missing. In a site's gaps, such a wall has that as its status, even if its history is also full.
