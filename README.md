@@ -71,7 +71,7 @@ The proofs trust the server library's sign-in and store, and say nothing of a re
 - **The record stays.** No entry, or row that points to a picture's file, is ever changed or removed. Nor is a site, or a wall that has a history.
 - **Who may write.** Only a site's crew and managers add its walls and entries. Only its managers choose its people, apart from starting a site and leaving one.
 
-**Proved of the replies,** from the saved rows to the record that's handed over to be sent as JSON, for every square millimeter. A survey or a wall's gaps may say `too_intricate` instead, and nothing is proved about when.
+**Proved of the replies,** from the saved rows to the record that's handed over to be sent as JSON, for every square millimeter. Nothing is proved about when a survey is refused, or a wall's gaps say `too_intricate`.
 - **Ready to cover.** `ready_to_cover` is true exactly when each required layer beneath has a current picture of all of the area that was asked for, and the history isn't full. A wall's `status` is `ready` exactly when that's so of the whole wall.
 - **Areas add up.** In a survey, each spot is in exactly one documented or missing rectangle, the right one, and the two totals add up to the whole. The covered rectangles are exactly what's under cover.
 - **Gaps.** A wall's gaps are exactly what its required layers are missing, and a page skips no wall between `from` and `next`.
@@ -80,15 +80,17 @@ The proofs trust the server library's sign-in and store, and say nothing of a re
 
 **Proved of single steps of a request:**
 - **What's recorded.** An entry is made with the area and layers that were asked for, and saved with them. A picture is never dated later than its `taken_at`, and is dated before any work that was saved during its upload.
-- **Fair requests.** The check of a role refuses just what's described under Routes. The check of an entry refuses only one that's off the wall, not ready, under cover, too intricate or past the wall's limit, and a rework only for the first or the last of those.
+- **Fair requests.** The check of a role lets everyone on a site read, its crew record, and its managers do anything, and refuses the rest. The check of an entry refuses only one that's off the wall, not ready, under cover, too intricate or past the wall's limit, and a rework only for the first or the last of those.
 - **Privacy.** A site's walls, history and pictures can be opened only for someone who's on that site, or by the store's rules. That doesn't cover their ids and counts.
 
 **Checked on every change, and not proved:** a site keeps a manager, and the limits on sites, people and walls.
 
 **Only tested:**
 - Reading a request, which includes refusing a misspelled name in a query, the handlers that join the proved steps, and writing the JSON. The tests compare the server's surveys, gaps and spots with a plain model of a small wall.
+- That a manager can add anyone who has joined, and demote or remove anyone on the site.
+- That a retry under the same key changes nothing, and that someone who has been removed doesn't get its reply.
 - The other lists, the reply to a write, and that a download has the bytes that were uploaded.
-- That ordinary walls aren't refused as too intricate.
+- That a fair survey gets an answer, and that ordinary walls aren't refused as too intricate.
 - That accepted pictures and reworks outlast crashes and full disks.
 - That no reply to an outsider gives away a site's walls or history. How long a reply takes isn't compared.
 
