@@ -9,8 +9,8 @@ import server/scenarios {
 import server/two_worlds
 import server/verbs { Verbs }
 import ./scenes {
-  Job, hire, png, query_for, role_json, sign_up, start_alone, start_job, upload, whole_wall,
-  work_on,
+  Job, hire, png, query_for, role_json, sign_up, square, start_afternoon, start_alone, start_job,
+  today, upload, whole_wall, work_on,
 }
 import ./entries { rect }
 import ./geometry { Rect }
@@ -304,6 +304,22 @@ test "a picture from before a rework doesn't count, however late it arrives" {
     expect job.crew.post("{wall}/covers", cover).text_at("error") == "not_ready"
     _ = upload(job.crew, wall, "plumbing", rect(5, 5, 1, 1))
     expect job.crew.post("{wall}/covers", cover).status() == 201
+  })
+}
+
+test "an old picture that's sent again doesn't pass for new" {
+  with_server(() => {
+    (job, wall) = start_afternoon()
+    expect upload(job.crew, wall, "plumbing", whole_wall, "&taken_at={today(8)}").status() == 201
+    expect job.crew.post("{wall}/reworks", work_on(square)).status() == 201
+
+    undated = upload(job.crew, wall, "plumbing", whole_wall)
+    expect job.surveyed(wall, "missing") == [square]
+    expect undated.status() == 400 and undated.text_at("field") == "taken_at"
+    expect job.crew.get("{wall}/history").int_at("entries.size") == 2
+
+    expect upload(job.crew, wall, "plumbing", whole_wall, "&taken_at={today(8)}").status() == 201
+    expect job.surveyed(wall, "missing") == [square]
   })
 }
 

@@ -1,6 +1,6 @@
 // Helpers for the tests that run the real server on a simulated network, disk and clock.
 import json
-import server/scenarios { Reply, TestClient, anonymous, as_user }
+import server/scenarios { Reply, TestClient, anonymous, as_user, wait }
 import ./geometry { Rect }
 
 pub fn sign_up(name: Str) -> TestClient {
@@ -49,6 +49,26 @@ pub fn Job.add_wall(self) -> Text {
 }
 
 pub const whole_wall = Rect { x: 0, y: 0, width: 4_000, height: 2_500 }
+pub const square = Rect { x: 1_000, y: 500, width: 600, height: 600 }
+
+// A time on the day that every scene begins.
+pub fn today(hour: Int, minute: Int = 0) -> Moment {
+  json.decode<Moment>(`"2027-03-01T00:00:00Z"`) + 1h * hour + 1m * minute
+}
+
+// Returns a job and the URL of its wall, whose one layer is plumbing. It's then 15:00.
+pub fn start_afternoon() -> (Job, Text) {
+  job = start_job()
+  drawing = `{"name":"bath","width":4000,"height":2500,"layers":[{"name":"plumbing"}]}`
+  wall = "{job.path}/walls/{job.crew.post("{job.path}/walls", drawing).text_at("id")}"
+  wait(today(15) - Clock.now())
+  (job, wall)
+}
+
+// Returns the rectangles of one kind, such as "missing", in a survey of the wall's first layer.
+pub fn Job.surveyed(self, wall: Str, kind: Str) -> List<Rect> {
+  json.decode<List<Rect>>(@inspector.get("{wall}/survey").json_at("layers.0.{kind}"))
+}
 
 // The body that records work on an area. `more` is any other fields, as JSON with no braces.
 pub fn work_on(area: Rect, more: Str = "") -> Text {
