@@ -61,6 +61,11 @@ fn Tags.upload_to(self, wall: Wall, past: [Entry], now: Moment) -> Upload {
       and result.entries_seen == past.size
   }
 
+  // Only its sender knows when a picture was taken. Any later time could make it outlive a rework.
+  claim if succeeds {
+    @taken_at is some(some(stated)) and result.taken_at <= stated
+  }
+
   // Only a picture that's sent with no time at all is dated now.
   claim if succeeds {
     result.taken_at <= time_after(past, now) and match @taken_at {
