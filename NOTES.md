@@ -2,8 +2,7 @@
 
 ## Open questions
 - **May an area that isn't ready be recorded as covered?** The spec says when an area is ready, and also that crews record what happened. Here a crew is refused. A manager may record the cover by giving a reason, and the gap then stays in the inspector's report as missing under cover.
-- **Is a picture "earlier" than a rework if it was taken earlier, or uploaded earlier?** Here it's when it was taken, since phones on a site are often offline. The service takes the crew's word for that time. A picture that's sent without one counts as taken when its upload began.
-- **Should `taken_at` be required?** Here it isn't. So an old picture that's sent without it counts as newer than a rework, even if the same file is already on the wall, or if it's the retry of an upload that broke off before the rework.
+- **Is a picture "earlier" than a rework if it was taken earlier, or uploaded earlier?** Here it's when it was taken, since phones on a site are often offline. The service takes the crew's word for that time.
 - **May a crew say when it covered, reopened or reworked an area?** Here those are dated when they reach the service. If an offline crew reopens a wall, photographs it and sends both later, the picture gets 409 `under_cover` for its true `taken_at`. After a rework that's sent late, such a picture counts as outdated.
 - **Does reopening an area make its pictures outdated?** Here it doesn't. Only a rework does, in the layers that it names. So insulation that was pulled out to reach a pipe can be covered again on its old picture.
 - **Should a crew be able to remove a wall?** Here it can, until the wall has a history. A wall that nobody has photographed then leaves the inspector's gaps without a trace. Only managers could be allowed to.
@@ -26,7 +25,7 @@
 - A wall's size and layers can't be changed. Pictures, history, sites and accounts can't be removed. To stop a wrong picture from counting, record a rework over it.
 - Covers, reopenings and reworks are dated when they're recorded, so record a rework or a reopening before photographing it. Entries with the same time count in the order that they arrived.
 - If the server's clock is set back, new work is still dated after all that's on the wall, and a picture before any work that was recorded during its upload.
-- A `taken_at` that's blank, or later than the start of the upload, gets 400. So does an unknown name in the query of an upload or a survey.
+- A `taken_at` that's missing, blank, or later than the start of the upload, gets 400. So does an unknown name in the query of an upload or a survey.
 - A picture gets 409 `under_cover` if any of its rectangle was covered, in its layer, when it was taken. One taken before the cover can be uploaded afterward.
 - A rework is accepted even under cover, as when a wire is fished through a closed wall. That area is then missing under cover.
 - Covering what's covered, or reopening what's open, is accepted.

@@ -23,7 +23,8 @@ WALL=$SITE/walls/$(api $SITE/walls --json '{"name":"Kitchen north","width":4000,
   "layers":[{"name":"framing","required":false},{"name":"plumbing"}]}' | jq -r .id)
 
 # Photograph the left 3 m. The last meter is missing, so only those 3 m can be covered.
-api "$WALL/pictures?layer=plumbing&x=0&y=0&width=3000&height=2500" --data-binary @pipes.jpg
+TAKEN=2027-01-08T09:30:00Z  # when the camera took it
+api "$WALL/pictures?layer=plumbing&x=0&y=0&width=3000&height=2500&taken_at=$TAKEN" --data-binary @pipes.jpg
 api $WALL/survey | jq -c '.layers[1].missing'  # [{"x":3000,"y":0,"width":1000,"height":2500}]
 api $WALL/covers --json '{"area":{"x":0,"y":0,"width":4000,"height":2500}}'  # 409 not_ready
 api $WALL/covers --json '{"area":{"x":0,"y":0,"width":3000,"height":2500}}'
@@ -48,7 +49,7 @@ SITE is `/sites/ID`, WALL is `SITE/walls/ID`, and an `area` is `{"x","y","width"
 | `DELETE SITE/people/NAME` | | A manager removes someone, or they leave |
 | `POST SITE/walls` | `name`, `width`, `height`, `layers` | Adds a wall. A layer is required unless it says otherwise |
 | `GET SITE/walls`, `GET WALL`, `DELETE WALL` | | Lists, shows or removes. Only a wall with no history can be removed |
-| `POST WALL/pictures` | Query: `layer`, `x`, `y`, `width`, `height`, `taken_at`?, `note`? | Stores the body, which is a JPEG, PNG or WebP. Write `taken_at` as in `2027-01-08T09:30:00Z` |
+| `POST WALL/pictures` | Query: `layer`, `x`, `y`, `width`, `height`, `taken_at`, `note`? | Stores the body, which is a JPEG, PNG or WebP. Write `taken_at` as in `2027-01-08T09:30:00Z` |
 | `POST WALL/covers` | `area`, `beneath`?, `waiver`?, `note`? | Hides every layer, or just those `beneath` a named one such as insulation. An area that isn't ready gets 409, unless a manager gives a reason as `waiver` |
 | `POST WALL/reopenings` | `area`, `down_to`?, `note`? | Exposes every layer, or those from the front `down_to` a named one |
 | `POST WALL/reworks` | `area`, `layers`?, `note`? | Outdates earlier pictures of the area, in every layer or those named |

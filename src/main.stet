@@ -26,8 +26,8 @@ claim never uses private_rows.read_as except [
   state.State.rules,
 ]
 
-// A phone may be offline for weeks before it retries a write. If its key had been forgotten, an old
-// picture would be saved again as a new one, or an old rework would outdate the pictures since.
+// A phone may be offline for weeks before it retries a write. If its key had been forgotten, the
+// write would be saved twice, and an old rework would outdate the pictures since.
 const retry_days = 30
 
 const store_options = saved_state.Options {

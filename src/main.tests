@@ -10,7 +10,7 @@ import server/two_worlds
 import server/verbs { Verbs }
 import ./scenes {
   Job, hire, png, query_for, role_json, sign_up, square, start_afternoon, start_alone, start_job,
-  today, upload, whole_wall, work_on,
+  time_in, today, upload, upload_with, whole_wall, work_on,
 }
 import ./entries { rect }
 import ./geometry { Rect }
@@ -246,14 +246,13 @@ test "an upload has to be a picture of a layer of the wall, from the past" {
   with_server(() => {
     job = start_job()
     wall = job.add_wall()
-    path = "{wall}/pictures?layer=wiring&{query_for(whole_wall)}"
+    path = "{wall}/pictures?layer=wiring&{query_for(whole_wall)}&taken_at={today(9)}"
     expect job.crew.call_with_bytes("POST", path, "<svg>not a photo</svg>").status() == 415
     expect job.crew.call_with_bytes("POST", path, []).status() == 415
     expect upload(job.inspector, wall, "wiring", whole_wall).status() == 403
     expect upload(job.crew, wall, "gas", whole_wall).text_at("field") == "layer"
     expect upload(job.crew, wall, "wiring", rect(0, 1, 1, 2_500)).text_at("error") == "off_the_wall"
-    expect upload(job.crew, wall, "wiring", whole_wall, "&taken_at={Clock.now() + 1m}")
-        .text_at("field")
+    expect upload(job.crew, wall, "wiring", whole_wall, Clock.now() + 1m).text_at("field")
       == "taken_at"
     expect job.crew.get("{wall}/history").int_at("entries.size") == 0
   })
@@ -273,7 +272,7 @@ test "a layer is photographed before it's covered, or after it's reopened" {
 
     expect upload(job.crew, wall, "insulation", whole_wall).status() == 201
     expect upload(job.crew, wall, "wiring", whole_wall).text_at("error") == "under_cover"
-    expect upload(job.crew, wall, "wiring", whole_wall, "&taken_at={before_cover}").status() == 201
+    expect upload(job.crew, wall, "wiring", whole_wall, before_cover).status() == 201
 
     _ = job.crew.post("{wall}/reopenings", work_on(rect(0, 0, 100, 100)))
     expect upload(job.crew, wall, "wiring", rect(0, 0, 100, 100)).status() == 201
@@ -299,7 +298,7 @@ test "a picture from before a rework doesn't count, however late it arrives" {
       _ = job.crew.post("{wall}/reworks", work_on(rect(5, 5, 1, 1)))
     })
 
-    expect upload(job.crew, wall, "plumbing", whole_wall, "&taken_at={morning}").status() == 201
+    expect upload(job.crew, wall, "plumbing", whole_wall, morning).status() == 201
     cover = work_on(whole_wall, `"beneath":"wiring"`)
     expect job.crew.post("{wall}/covers", cover).text_at("error") == "not_ready"
     _ = upload(job.crew, wall, "plumbing", rect(5, 5, 1, 1))
@@ -310,15 +309,15 @@ test "a picture from before a rework doesn't count, however late it arrives" {
 test "an old picture that's sent again doesn't pass for new" {
   with_server(() => {
     (job, wall) = start_afternoon()
-    expect upload(job.crew, wall, "plumbing", whole_wall, "&taken_at={today(8)}").status() == 201
+    expect upload(job.crew, wall, "plumbing", whole_wall, today(8)).status() == 201
     expect job.crew.post("{wall}/reworks", work_on(square)).status() == 201
 
-    undated = upload(job.crew, wall, "plumbing", whole_wall)
+    undated = upload_with(job.crew, wall, "plumbing", whole_wall, "")
     expect job.surveyed(wall, "missing") == [square]
     expect undated.status() == 400 and undated.text_at("field") == "taken_at"
     expect job.crew.get("{wall}/history").int_at("entries.size") == 2
 
-    expect upload(job.crew, wall, "plumbing", whole_wall, "&taken_at={today(8)}").status() == 201
+    expect upload(job.crew, wall, "plumbing", whole_wall, today(8)).status() == 201
     expect job.surveyed(wall, "missing") == [square]
   })
 }
@@ -329,20 +328,21 @@ test "a picture counts from the start of its upload, even if the clock is set ba
     job = start_job()
     wall = job.add_wall()
     patch = rect(5, 5, 1, 1)
-    _ = job.crew.post("{wall}/reworks", work_on(whole_wall))
+    first = time_in(job.crew.post("{wall}/reworks", work_on(whole_wall)))
     if not is_set_back_midway { move_clock(-10m) }
-    _ = tasks.map_index(2, i => if i == 0 {
-      slow = job.crew.with_slow_body(20s)
-      expect upload(slow, wall, "plumbing", whole_wall, text: "slow pipes").int_at("number") == 3
+    taken_at = max(first, Clock.now())
+    replies = tasks.map_index(2, i => if i == 0 {
+      upload(job.crew.with_slow_body(20s), wall, "plumbing", whole_wall, taken_at, "slow pipes")
     } else {
       wait(1s)
       if is_set_back_midway { move_clock(-10m) }
-      _ = job.crew.post("{wall}/reworks", work_on(patch))
+      job.crew.post("{wall}/reworks", work_on(patch))
     })
 
     // It falls between the two reworks.
+    expect replies[0].int_at("number") == 3
     expect job.inspector.get("{wall}/survey").json_at("layers.1.missing") == json.encode([patch])
-    _ = upload(job.crew, wall, "plumbing", patch)
+    _ = upload(job.crew, wall, "plumbing", patch, time_in(replies[1]))
     expect job.inspector.get("{wall}/survey").json_at("layers.1.missing") == "[]"
   })
 }
@@ -351,9 +351,9 @@ test "a picture with the same time as a rework counts in the order that they arr
   with_server(() => {
     job = start_job()
     wall = job.add_wall()
-    at = json.decode<Moment>(job.crew.post("{wall}/reworks", work_on(whole_wall)).json_at("at"))
+    at = time_in(job.crew.post("{wall}/reworks", work_on(whole_wall)))
     for (taken_at, is_current) in [(at - 1us, false), (at, true), (at, true)] {
-      picture = upload(job.crew, wall, "plumbing", whole_wall, "&taken_at={taken_at}")
+      picture = upload(job.crew, wall, "plumbing", whole_wall, taken_at)
       survey = job.inspector.get("{wall}/survey?beneath=wiring")
       expect survey.json_at("ready_to_cover") == "{is_current}"
 
@@ -380,12 +380,12 @@ test "a slip in the query doesn't make an outdated picture current" {
       ("&taken_at={morning}&taken_at=", "taken_at"),
     ]
     for (slip, field) in slips {
-      reply = upload(job.crew, wall, "plumbing", whole_wall, slip)
+      reply = upload_with(job.crew, wall, "plumbing", whole_wall, slip)
       expect reply.status() == 400 and reply.text_at("field") == field
     }
 
     fair = "&taken%5Fat={morning}&note=&"
-    expect upload(job.crew, wall, "plumbing", whole_wall, fair).int_at("number") == 3
+    expect upload_with(job.crew, wall, "plumbing", whole_wall, fair).int_at("number") == 3
     expect job.inspector.get("{wall}/survey").json_at("layers.1.missing") == json.encode([patch])
 
     // Without its x, this would be about the start of the wall, which is ready.
@@ -576,7 +576,7 @@ fn take_step(job: Job, wall: Str, edit expected: Model, step: Step, began: Momen
         wall,
         layer_names[layer],
         area_of(patch),
-        if delay == 0 { "" } else { "&taken_at={time}" },
+        if delay == 0 { none } else { time },
       )
       expect reply.status() == if expected.picture(patch, layer, taken) { 201 } else { 409 }
     }
@@ -758,13 +758,8 @@ test "a cover that races a rework is accepted only if it comes first" {
 }
 
 fn upload_once(job: Job, wall: Str, i: Int) -> scenarios.Reply {
-  upload(
-    job.crew.with_header("idempotency-key", "key-{i}"),
-    wall,
-    "wiring",
-    whole_wall,
-    text: "{i}",
-  )
+  phone = job.crew.with_header("idempotency-key", "key-{i}")
+  upload(phone, wall, "wiring", whole_wall, today(9), text: "{i}")
 }
 
 // This runs many times, with a crash, a power loss, a full disk or a failed sync at each write in
@@ -814,11 +809,11 @@ test "an upload that's retried after a weekend offline doesn't outlive a rework"
     job = start_job()
     (wall, patch) = (job.add_wall(), rect(5, 5, 1, 1))
     phone = job.crew.with_header("idempotency-key", "friday")
-    _ = upload(phone, wall, "plumbing", whole_wall)  // The phone never sees this reply.
+    _ = upload(phone, wall, "plumbing", whole_wall, today(9))  // The phone never sees this reply.
     _ = job.manager.post("{wall}/reworks", work_on(patch))
     wait(3 * 24h)
 
-    retry = upload(phone, wall, "plumbing", whole_wall)
+    retry = upload(phone, wall, "plumbing", whole_wall, today(9))
     expect job.inspector.get("{wall}/survey").json_at("layers.1.missing") == json.encode([patch])
     expect retry.int_at("number") == 1
   })
@@ -914,7 +909,8 @@ fn set_up_customer(name: Str) -> Customer {
 
   // The name stays out of the file. The test has one customer upload a copy of the other's bytes,
   // and would take their download of it for a leak.
-  _ = upload(job.crew, wall, "plumbing", whole_wall, "&taken_at=2027-01-01T00:00:00Z&note={name}")
+  tags = "&taken_at=2027-01-01T00:00:00Z&note={name}"
+  _ = upload_with(job.crew, wall, "plumbing", whole_wall, tags)
   _ = job.crew.post("{wall}/covers", work_on(rect(0, 0, 10, 10), `"beneath":"plumbing"`))
   _ = job.crew.post("{wall}/reopenings", work_on(whole_wall, `"down_to":"framing"`))
   _ = job.crew.post("{wall}/reworks", work_on(whole_wall, `"note":"` + name + ` moved a pipe"`))

@@ -42,14 +42,8 @@ data Tags is http.Query {
   y: Offset,
   width: Length,
   height: Length,
-  taken_at: Moment??,
+  taken_at: Moment,
   note: Note?,
-}
-
-// A blank time is refused, as from a script that found none in the file. If it counted as left out,
-// an old picture would be dated today.
-fn Tags.stated_time(self) -> Moment? {
-  error.check_field("taken_at", @taken_at else return none, "can't be blank")
 }
 
 // `now` is the start of the upload.
@@ -63,15 +57,7 @@ fn Tags.upload_to(self, wall: Wall, past: [Entry], now: Moment) -> Upload {
 
   // Only its sender knows when a picture was taken. Any later time could make it outlive a rework.
   claim if succeeds {
-    @taken_at is some(some(stated)) and result.taken_at <= stated
-  }
-
-  // Only a picture that's sent with no time at all is dated now.
-  claim if succeeds {
-    result.taken_at <= time_after(past, now) and match @taken_at {
-      some(stated) => stated == result.taken_at
-      none => result.taken_at == time_after(past, now)
-    }
+    @taken_at == result.taken_at and result.taken_at <= time_after(past, now)
   }
 
   area = measured(wall, @x, @y, @width, @height)
@@ -80,12 +66,11 @@ fn Tags.upload_to(self, wall: Wall, past: [Entry], now: Moment) -> Upload {
   // A picture is no newer than the start of its upload. One dated later would outlive a rework that
   // it doesn't show.
   began = time_after(past, now)
-  taken_at = @stated_time() else began
-  if taken_at > began {
+  if @taken_at > began {
     fail error.with_field(error.bad_request("can't be in the future"), "taken_at")
   }
 
-  Upload { area, layer, note: @note, taken_at, entries_seen: past.size }
+  Upload { area, layer, note: @note, taken_at: @taken_at, entries_seen: past.size }
 }
 
 fn upload(
@@ -94,9 +79,10 @@ fn upload(
   request: Request,
   site: Str,
   wall: Str,
-  tags: Tags,
+  query: http.Later<Tags>,
 ) {
   refuse_unknown_names(request, ["layer", "x", "y", "width", "height", "taken_at", "note"])
+  tags = query.read()  // This comes second, so that a misspelled name is reported as one.
   now = Clock.now()
   new = database.read(request, state => {
     viewer = access.enter(state, caller, site, :record)

@@ -56,6 +56,10 @@ pub fn today(hour: Int, minute: Int = 0) -> Moment {
   json.decode<Moment>(`"2027-03-01T00:00:00Z"`) + 1h * hour + 1m * minute
 }
 
+pub fn time_in(reply: Reply, path: Str = "at") -> Moment {
+  json.decode<Moment>(reply.json_at(path))
+}
+
 // Returns a job and the URL of its wall, whose one layer is plumbing. It's then 15:00.
 pub fn start_afternoon() -> (Job, Text) {
   job = start_job()
@@ -84,13 +88,25 @@ pub fn query_for(area: Rect) -> Text {
   "x={area.x}&y={area.y}&width={area.width}&height={area.height}"
 }
 
-// `more` is the rest of the query, and `text` goes in the file.
+// Uploads a picture that was taken just now, unless `taken_at` says otherwise.
 pub fn upload(
   client: TestClient,
   wall: Str,
   layer: Str,
   area: Rect,
-  more: Str = "",
+  taken_at: Moment? = none,
+  text: Str = "",
+) -> Reply {
+  upload_with(client, wall, layer, area, "&taken_at={taken_at else Clock.now()}", text)
+}
+
+// `more` is the rest of the query, and `text` goes in the file.
+pub fn upload_with(
+  client: TestClient,
+  wall: Str,
+  layer: Str,
+  area: Rect,
+  more: Str,
   text: Str = "",
 ) -> Reply {
   client.call_with_bytes("POST", "{wall}/pictures?layer={layer}&{query_for(area)}{more}", png(text))

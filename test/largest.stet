@@ -33,7 +33,8 @@ fn png(size: Size) -> List<u8> {
 }
 
 fn upload(api: web.Client, site: Str, wall: Str, layer: Int, file: [u8]) {
-  path: Url = "/sites/{site}/walls/{wall}/pictures?layer={layer}&x=0&y=0&width={side}&height={side}"
+  taken_at = Clock.now() - 1h
+  path: Url = "/sites/{site}/walls/{wall}/pictures?layer={layer}&x=0&y=0&width={side}&height={side}&taken_at={taken_at}"
   _ = api.post(path, :bytes("image/png", file))
 }
 
