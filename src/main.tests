@@ -9,8 +9,8 @@ import server/scenarios {
 import server/two_worlds
 import server/verbs { Verbs }
 import ./scenes {
-  Job, hire, png, query_for, role_json, sign_up, square, start_afternoon, start_alone, start_job,
-  time_in, today, upload, upload_with, whole_wall, work_on,
+  Job, hire, png, query_for, record_at, role_json, sign_up, square, start_afternoon, start_alone,
+  start_job, time_in, today, upload, upload_with, whole_wall, work_on,
 }
 import ./entries { rect }
 import ./geometry { Rect }
@@ -319,6 +319,24 @@ test "an old picture that's sent again doesn't pass for new" {
 
     expect upload(job.crew, wall, "plumbing", whole_wall, today(8)).status() == 201
     expect job.surveyed(wall, "missing") == [square]
+  })
+}
+
+test "a repair that's sent late is documented by its picture" {
+  was_covered = each(true, false)
+  with_server(() => {
+    (job, wall) = start_afternoon()
+    _ = upload(job.crew, wall, "plumbing", whole_wall, today(8))
+    if was_covered {
+      expect job.crew.post("{wall}/covers", work_on(whole_wall)).status() == 201
+    }
+
+    wait(3h)  // There's no signal until 18:00.
+    expect record_at(job.crew, wall, "reopenings", square, today(16)).status() == 201
+    expect record_at(job.crew, wall, "reworks", square, today(16, 30)).status() == 201
+    expect job.surveyed(wall, "missing") == [square]
+    expect upload(job.crew, wall, "plumbing", square, today(17)).status() == 201
+    expect job.surveyed(wall, "missing") == []
   })
 }
 

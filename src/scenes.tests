@@ -79,6 +79,11 @@ pub fn work_on(area: Rect, more: Str = "") -> Text {
   `{"area":` + json.encode(area) + (if more.is_empty() { "}" } else { ",{more}}" })
 }
 
+// Records work that was done at an earlier time. `route` is "covers", "reopenings" or "reworks".
+pub fn record_at(client: TestClient, wall: Str, route: Str, area: Rect, at: Moment) -> Reply {
+  client.post("{wall}/{route}", work_on(area, "\"at\":\"{at}\""))
+}
+
 // Starts as a PNG does, which is all that the server looks at.
 pub fn png(text: Str = "") -> List<u8> {
   concat([[0x89, 'P', 'N', 'G', 13, 10, 26, 10], text.bytes])
