@@ -562,14 +562,15 @@ test "the owner downloads what's behind a spot, from front to back" {
   })
 }
 
+// How many steps late something is sent.
 type Delay = Int where 0 <= it <= 5
 
 type Step =
   | picture(Patch, Layer, Delay)
-  | rework(Patch, Layer?)
+  | rework(Patch, Layer?, Delay)
   | cover(Patch, Layer?)
   | waive(Patch)
-  | reopen(Patch, Layer)
+  | reopen(Patch, Layer, Delay)
   | crash
 
 type Steps = List<Step> where it.size <= 24
@@ -584,41 +585,48 @@ fn naming(field: Str, layer: Layer?) -> Text {
 }
 
 // Each step has an hour to itself, and `began` is the start of the first.
-fn take_step(job: Job, wall: Str, edit expected: Model, step: Step, began: Moment) {
+data Turn { began: Moment, step: Int }
+
+// The model counts half hours. What's sent late happened halfway through an earlier step, so it
+// often ties with something else.
+fn Turn.time(self, delay: Delay) -> Int { 2 * (@step - delay) + Int(delay > 0) }
+
+fn Turn.stated(self, delay: Delay) -> Moment? {
+  if delay == 0 { none } else { @began + 30m * @time(delay) }
+}
+
+fn Turn.body(self, patch: Patch, more: Str, delay: Delay) -> Text {
+  at = @stated(delay).map(it => "\"at\":\"{it}\"") else ""
+  work_on(area_of(patch), [more, at].filter(field => not field.is_empty()).join(","))
+}
+
+fn take_step(job: Job, wall: Str, edit expected: Model, step: Step, turn: Turn) {
   match step {
     :picture(patch, layer, delay) => {
-      taken = expected.now - delay
-      time = began + 1h * taken + 30m + 1s * expected.now
-      reply = upload(
-        job.crew,
-        wall,
-        layer_names[layer],
-        area_of(patch),
-        if delay == 0 { none } else { time },
-      )
-      expect reply.status() == if expected.picture(patch, layer, taken) { 201 } else { 409 }
+      reply = upload(job.crew, wall, layer_names[layer], area_of(patch), turn.stated(delay))
+      expect reply.status()
+        == if expected.picture(patch, layer, turn.time(delay)) { 201 } else { 409 }
     }
-    :rework(patch, layer) => {
+    :rework(patch, layer, delay) => {
       layers = layer.map(it => "\"layers\":[\"{layer_names[it]}\"]") else ""
-      expect job.crew.post("{wall}/reworks", work_on(area_of(patch), layers)).status() == 201
-      expected.rework(patch, layer)
+      expect job.crew.post("{wall}/reworks", turn.body(patch, layers, delay)).status() == 201
+      expected.rework(patch, layer, turn.time(delay))
     }
     :cover(patch, layer) => {
       is_ready = expected.is_ready(patch, layer else 3)
       reply = job.crew.post("{wall}/covers", work_on(area_of(patch), naming("beneath", layer)))
       expect reply.status() == if is_ready { 201 } else { 409 }
-      if is_ready { expected.cover(patch, layer else 3) }
+      if is_ready { expected.cover(patch, layer else 3, turn.time(0)) }
     }
     :waive(patch) => {
       expect job.manager.post("{wall}/covers", work_on(area_of(patch), `"waiver":"Late"`)).status()
         == 201
-      expected.cover(patch, 3)
+      expected.cover(patch, 3, turn.time(0))
     }
-    :reopen(patch, layer) => {
-      expect job.crew.post("{wall}/reopenings", work_on(area_of(patch), naming("down_to", layer)))
-          .status()
-        == 201
-      expected.reopen(patch, layer)
+    :reopen(patch, layer, delay) => {
+      body = turn.body(patch, naming("down_to", layer), delay)
+      expect job.crew.post("{wall}/reopenings", body).status() == 201
+      expected.reopen(patch, layer, turn.time(delay))
     }
     :crash => {
       kill()
@@ -654,8 +662,8 @@ fn compare_survey(job: Job, wall: Str, expected: Model, part: Patch, beneath: La
       is_missing = part.has(cell) and not cell.is_documented()
       expect times(seen.documented, cell) == Int(part.has(cell) and cell.is_documented())
       expect times(seen.missing, cell) == Int(is_missing)
-      expect times(seen.covered, cell) == Int(part.has(cell) and cell.is_covered)
-      expect times(seen.missing_under_cover, cell) == Int(is_missing and cell.is_covered)
+      expect times(seen.covered, cell) == Int(part.has(cell) and cell.is_covered())
+      expect times(seen.missing_under_cover, cell) == Int(is_missing and cell.is_covered())
     }
 
     expect seen.documented_mm2 == cells.count(cell => part.has(cell) and cell.is_documented())
@@ -685,7 +693,7 @@ fn compare_gaps(job: Job, expected: Model) {
     for cell in cells {
       expect times(gap.missing, cell) == Int(not cell.is_documented())
       expect times(gap.missing_under_cover, cell)
-        == Int(cell.is_covered and not cell.is_documented())
+        == Int(cell.is_covered() and not cell.is_documented())
     }
   }
 }
@@ -696,7 +704,7 @@ fn compare_spot(owner: TestClient, wall: Str, cell: Cell) {
   expect reply.int_at("{pictures}.size") == cell.pictures.size
   for i, (taken, number) in cell.pictures.sorted().reversed() {
     expect reply.text_at("{pictures}.{i}.download") == "{wall}/pictures/{number}"
-    expect reply.json_at("{pictures}.{i}.current") == "{taken >= cell.reworked_at}"
+    expect reply.json_at("{pictures}.{i}.current") == "{cell.is_current((taken, number))}"
   }
 }
 
@@ -709,12 +717,11 @@ fn compare_with_model(steps: [Step], part: Patch = :whole, beneath: Layer? = non
     wall = "{job.path}/walls/{job.crew.post("{job.path}/walls", tiny).text_at("id")}"
     began = Clock.now()
     var expected = model.new_model()
-    for step in steps {
-      take_step(job, wall, edit expected, step, began)
+    for i, step in steps {
+      take_step(job, wall, edit expected, step, Turn { began, step: i })
       compare_survey(job, wall, expected, :whole, none)
       compare_survey(job, wall, expected, part, beneath)
       compare_gaps(job, expected)
-      expected.end_step()
       wait(1h)
     }
 
@@ -739,10 +746,10 @@ test "the server agrees with the model while a wall is finished, reopened and fi
     :picture(:between(0, 0, 1, 2), 2, 0),
     :picture(:between(2, 0, 3, 2), 2, 0),
     :cover(:whole, none),
-    :rework(hole, 2),
-    :reopen(:between(1, 0, 1, 2), 2),
+    :rework(hole, 2, 0),
+    :reopen(:between(1, 0, 1, 2), 2, 0),
     :picture(:whole, 2, 5),
-    :reopen(hole, 0),
+    :reopen(hole, 0, 0),
     :cover(:whole, none),
     :picture(hole, 2, 0),
     :cover(:whole, none),
@@ -751,6 +758,19 @@ test "the server agrees with the model while a wall is finished, reopened and fi
     steps,
     each(hole, :between(3, 0, 3, 2), :between(2, 1, 3, 2)),
     each(none, 0, 2),
+  )
+}
+
+// The picture's time is before, the same as or after the rework's, and either may arrive first.
+test "the server agrees with the model whichever of a picture and a rework arrives first" {
+  delay = each(2, 3, 4)
+  hole: Patch = :between(1, 1, 2, 1)
+  compare_with_model(
+    if each(true, false) {
+      [:picture(:whole, 0, 2), :rework(hole, none, delay)]
+    } else {
+      [:rework(hole, none, 2), :picture(:whole, 0, delay)]
+    }
   )
 }
 

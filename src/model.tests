@@ -24,20 +24,39 @@ pub fn Patch.has(self, cell: Cell) -> Bool {
   left <= cell.x <= right and bottom <= cell.y <= top
 }
 
-// Time is counted in steps. `pictures` has when each was taken, and its number.
+// When something happened, and then its place in the order of arrival.
+pub type Stamp = (Int, Int)
+
 pub data Cell {
   layer: Int,
   x: Int,
   y: Int,
-  pictures: List<(Int, Int)> = [],
-  reworked_at: Int = -1_000,
-  is_covered: Bool = false,
-  covered_after: Set<Int> = Set(),
+  pictures: List<Stamp> = [],
+  reworks: List<Stamp> = [],
+  covers: List<Stamp> = [],
+  reopenings: List<Stamp> = [],
 }
 
-pub fn Cell.is_documented(self) -> Bool { @pictures.any(((taken, _)) => taken >= @reworked_at) }
+pub fn Cell.is_current(self, picture: Stamp) -> Bool { @reworks.all(rework => rework < picture) }
 
-pub data Model { cells: List<Cell>, now: Int = 0, entries: Int = 0 }
+pub fn Cell.is_documented(self) -> Bool { @pictures.any(picture => @is_current(picture)) }
+
+// The cell as it was at that time.
+fn Cell.as_of(self, time: Int) -> Cell {
+  Cell {
+    ..self,
+    pictures: @pictures.filter(it => it.0 <= time),
+    reworks: @reworks.filter(it => it.0 <= time),
+    covers: @covers.filter(it => it.0 <= time),
+    reopenings: @reopenings.filter(it => it.0 <= time),
+  }
+}
+
+pub fn Cell.is_covered(self) -> Bool {
+  @covers.any(cover => @reopenings.all(reopening => reopening < cover))
+}
+
+pub data Model { cells: List<Cell>, entries: Int = 0 }
 
 pub fn new_model() -> Model {
   cells = List.filled_by(3 * width * height, i => Cell {
@@ -49,36 +68,26 @@ pub fn new_model() -> Model {
   Model { cells }
 }
 
-pub fn Model.end_step(edit self) {
-  for edit cell in @cells {
-    if cell.is_covered { cell.covered_after.add(@now) }
-  }
-
-  @now += 1
-}
-
-fn Model.was_covered(self, cell: Cell, step: Int) -> Bool {
-  if step == @now { cell.is_covered } else { cell.covered_after.has(step) }
-}
-
-// The picture was taken in this step, or just after an earlier one. Returns whether it's accepted.
-pub fn Model.picture(edit self, patch: Patch, layer: Int, taken: Int) -> Bool {
-  if @cells.any(cell => cell.layer == layer and patch.has(cell) and @was_covered(cell, taken)) {
+// Returns whether it's accepted.
+pub fn Model.picture(edit self, patch: Patch, layer: Int, time: Int) -> Bool {
+  if @cells.any(cell => cell.layer == layer and patch.has(cell) and cell.as_of(time).is_covered()) {
     return false
   }
 
   @entries += 1
   for edit cell in @cells {
-    if cell.layer == layer and patch.has(cell) { cell.pictures.push((taken, @entries)) }
+    if cell.layer == layer and patch.has(cell) { cell.pictures.push((time, @entries)) }
   }
 
   true
 }
 
-pub fn Model.rework(edit self, patch: Patch, layer: Layer?) {
+pub fn Model.rework(edit self, patch: Patch, layer: Layer?, time: Int) {
   @entries += 1
   for edit cell in @cells {
-    if patch.has(cell) and (layer is none or layer == cell.layer) { cell.reworked_at = @now }
+    if patch.has(cell) and (layer is none or layer == cell.layer) {
+      cell.reworks.push((time, @entries))
+    }
   }
 }
 
@@ -93,16 +102,16 @@ pub fn Model.has_gap(self, layer: Int) -> Bool {
   is_required[layer] and @cells.any(cell => cell.layer == layer and not cell.is_documented())
 }
 
-pub fn Model.cover(edit self, patch: Patch, beneath: Int) {
+pub fn Model.cover(edit self, patch: Patch, beneath: Int, time: Int) {
   @entries += 1
   for edit cell in @cells {
-    if patch.has(cell) and cell.layer < beneath { cell.is_covered = true }
+    if patch.has(cell) and cell.layer < beneath { cell.covers.push((time, @entries)) }
   }
 }
 
-pub fn Model.reopen(edit self, patch: Patch, down_to: Int) {
+pub fn Model.reopen(edit self, patch: Patch, down_to: Int, time: Int) {
   @entries += 1
   for edit cell in @cells {
-    if patch.has(cell) and cell.layer >= down_to { cell.is_covered = false }
+    if patch.has(cell) and cell.layer >= down_to { cell.reopenings.push((time, @entries)) }
   }
 }
