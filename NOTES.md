@@ -3,7 +3,6 @@
 ## Open questions
 - **May an area that isn't ready be recorded as covered?** The spec says when an area is ready, and also that crews record what happened. Here a crew is refused. A manager may record the cover by giving a reason, and the gap then stays in the inspector's report as missing under cover.
 - **Is a picture "earlier" than a rework if it was taken earlier, or uploaded earlier?** Here it's when it was taken, since phones on a site are often offline. The service takes the crew's word for that time.
-- **May a crew say when it covered, reopened or reworked an area?** Here those are dated when they reach the service. If an offline crew reopens a wall, photographs it and sends both later, the picture gets 409 `under_cover` for its true `taken_at`. After a rework that's sent late, such a picture counts as outdated.
 - **Does reopening an area make its pictures outdated?** Here it doesn't. Only a rework does, in the layers that it names. So insulation that was pulled out to reach a pipe can be covered again on its old picture.
 - **Should a crew be able to remove a wall?** Here it can, until the wall has a history. A wall that nobody has photographed then leaves the inspector's gaps without a trace. Only managers could be allowed to.
 - **Should anyone be able to join?** Here they can, and nothing limits what all members store together, so a stranger could fill the disk or the memory. A stranger can also make someone the only manager of a site, which they then can't leave. Invitations would stop both.
@@ -13,7 +12,7 @@
 
 ## What must always hold
 1. An area is called ready to cover only when every required layer beneath it is fully photographed, and a crew can't cover one that isn't. Only a manager can waive that. A wall that can't record a rework is never called ready.
-2. A rework makes earlier pictures outdated inside its rectangle, and nowhere else.
+2. Within its area and layers, a rework outdates exactly the pictures taken before it, whichever arrives first. It outdates nothing elsewhere.
 3. Documented and missing areas add up to the whole: every spot is in exactly one of them.
 4. The owner gets every picture of a spot, from front to back, and an outdated one is never called current.
 5. A picture or a record that was accepted is never lost or changed.
@@ -23,8 +22,10 @@
 - A rectangle includes its left and bottom edges, and not its right and top.
 - Wallboard needn't be listed as a layer. A cover with no `beneath` goes in front of all of them.
 - A wall's size and layers can't be changed. Pictures, history, sites and accounts can't be removed. To stop a wrong picture from counting, record a rework over it.
-- Covers, reopenings and reworks are dated when they're recorded, so record a rework or a reopening before photographing it. Entries with the same time count in the order that they arrived.
-- If the server's clock is set back, new work is still dated after all that's on the wall, and a picture before any work that was recorded during its upload.
+- Entries with the same time count in the order that they arrived. A picture arrives when its upload ends.
+- An `at` that's blank, null, in the future or more than 30 days before its arrival gets 400.
+- A reopening or a rework is never refused for being dated before other entries. So a late rework can leave a gap under a cover that was accepted.
+- If the server's clock is set back, work with no `at` is still dated after all that's on the wall, and after any picture that was being uploaded.
 - A `taken_at` that's missing, blank, or later than the start of the upload, gets 400. So does an unknown name in the query of an upload or a survey.
 - A picture gets 409 `under_cover` if any of its rectangle was covered, in its layer, when it was taken. One taken before the cover can be uploaded afterward.
 - A rework is accepted even under cover, as when a wire is fished through a closed wall. That area is then missing under cover.

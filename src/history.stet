@@ -16,8 +16,8 @@ pub data Cover { depth: Size, waiver: Note? = none }
 // A reopening exposes the layer that it names, and all those in front of it.
 pub type Event = pictured(Size) | reworked(List<Size>) | covered(Cover) | reopened(Size)
 
-// `number` counts a wall's entries as they arrive. A picture's `at` is when it was taken, which may
-// be long before `recorded_at`.
+// `number` counts a wall's entries as they arrive. `at` is when the picture was taken or the work
+// was done, which may be long before `recorded_at`.
 pub data Entry {
   number: Int,
   area: Rect,
@@ -40,7 +40,7 @@ pub spec fn is_before(first: Entry, second: Entry) -> Bool {
   first.at < second.at or (first.at == second.at and first.number < second.number)
 }
 
-// Puts a picture that was uploaded late where it was taken.
+// Puts an entry that was sent late where it happened.
 pub fn in_order(entries: [Entry]) -> List<Entry> {
   claim is_permutation(result, entries) and is_in_order(result)
 
@@ -62,8 +62,14 @@ pub fn time_after(history: [Entry], now: Moment) -> Moment {
   max(now, shifted(latest, 1))
 }
 
+// Work counts at the time that the crew gave, if that's in the past. Otherwise it's dated on
+// arrival.
+pub fn time_of_work(history: [Entry], stated: Moment?, now: Moment) -> Moment {
+  if stated is some(at) and at < now { at } else { time_after(history, now) }
+}
+
 // The time for a picture whose upload began when the wall had `entries_seen` entries. It can't show
-// work that was recorded after that, even if the clock says so.
+// work that was dated on its arrival after that, even if the clock says so.
 pub fn time_of_picture(history: [Entry], taken_at: Moment, entries_seen: Int) -> Moment {
   claim result <= taken_at and every entry in history {
     if is_work_since(entry, entries_seen) { result < entry.at }
@@ -75,15 +81,20 @@ pub fn time_of_picture(history: [Entry], taken_at: Moment, entries_seen: Int) ->
 
   var at = taken_at
   for entry in history {
-    if entry.event is :pictured(_) or entry.number <= entries_seen { continue }
+    is_backdated = entry.at < entry.recorded_at
+    if entry.event is :pictured(_) or entry.number <= entries_seen or is_backdated { continue }
     at = min(at, shifted(entry.at, -1))
   }
 
   at
 }
 
+pub spec fn is_dated_on_arrival(entry: Entry) -> Bool {
+  entry.event is not :pictured(_) and entry.at >= entry.recorded_at
+}
+
 pub spec fn is_work_since(entry: Entry, entries_seen: Int) -> Bool {
-  entry.number > entries_seen and entry.event is not :pictured(_)
+  entry.number > entries_seen and is_dated_on_arrival(entry)
 }
 
 // Adding a Duration would stop at the end of a Moment's range, and so might not move it at all.

@@ -340,6 +340,68 @@ test "a repair that's sent late is documented by its picture" {
   })
 }
 
+test "a rework that's dated before a cover leaves a gap under it, until its picture comes" {
+  with_server(() => {
+    (job, wall) = start_afternoon()
+    _ = upload(job.crew, wall, "plumbing", whole_wall, today(8))
+    expect job.crew.post("{wall}/covers", work_on(whole_wall)).status() == 201
+    expect record_at(job.crew, wall, "reworks", square, today(10, 30)).status() == 201
+    expect job.surveyed(wall, "missing_under_cover") == [square]
+    expect upload(job.crew, wall, "plumbing", square, today(11)).status() == 201
+    expect job.surveyed(wall, "missing") == []
+  })
+}
+
+test "a rework that arrives during an upload counts at its own time" {
+  (at, is_current): (Moment?, Bool) =
+    each((today(10, 30), true), (today(11), true), (today(11, 30), false), (none, false))
+  with_server(() => {
+    (job, wall) = start_afternoon()
+    replies = tasks.map_index(2, i => if i == 0 {
+      upload(job.crew.with_slow_body(20s), wall, "plumbing", square, today(11), "slow pipes")
+    } else {
+      wait(1s)
+      if at is some(time) {
+        record_at(job.crew, wall, "reworks", square, time)
+      } else {
+        job.crew.post("{wall}/reworks", work_on(square))
+      }
+    })
+
+    expect replies[0].int_at("number") == 2 and time_in(replies[0]) == today(11)
+    expect job.owner.get("{wall}/behind?x=1200&y=900").json_at("layers.0.pictures.0.current")
+      == "{is_current}"
+  })
+}
+
+test "work's time is written like a picture's, and is within the last 30 days" {
+  route = each("reopenings", "reworks")
+  with_server(() => {
+    (job, wall) = start_afternoon()
+    for at in [`""`, `" "`, "null", "0", `"2027-03-01"`, `"2027-03-01T10:30:00"`] {
+      reply = job.crew.post("{wall}/{route}", work_on(square, `"at":` + at))
+      expect reply.status() == 400 and reply.text_at("field") == "at"
+    }
+
+    for at in [today(15, 6), today(15) - 31 * 24h, today(14, 59) - 30 * 24h] {
+      reply = record_at(job.crew, wall, route, square, at)
+      expect reply.status() == 400 and reply.text_at("field") == "at"
+    }
+
+    expect job.crew.get("{wall}/history").int_at("entries.size") == 0
+
+    oldest = today(15, 1) - 30 * 24h
+    expect time_in(record_at(job.crew, wall, route, square, oldest)) == oldest
+    for at in [
+      "2027-03-01T10:30:00Z", "2027-03-01T05:30:00-05:00", "2027-03-01T10:30:00.000000000Z",
+    ] {
+      picture = upload_with(job.crew, wall, "plumbing", rect(0, 0, 1, 1), "&taken_at={at}")
+      work = job.crew.post("{wall}/{route}", work_on(square, "\"at\":\"{at}\""))
+      expect time_in(picture) == today(10, 30) and time_in(work) == today(10, 30)
+    }
+  })
+}
+
 test "a picture counts from the start of its upload, even if the clock is set back" {
   is_set_back_midway = each(false, true)
   with_server(() => {

@@ -5,25 +5,37 @@ import server/saved_state { Tx }
 import ./access
 import ./admission { Refusal }
 import ./geometry { Rect }
-import ./history { Entry, Event, Note, is_work_since, time_after, time_of_picture }
+import ./history { Entry, Event, Note, is_work_since, time_of_picture, time_of_work }
 import ./regions { TooIntricate }
 import ./replies
 import ./state { Picture, State }
 
 pub data NewEntry { area: Rect, event: Event, note: Note? }
 
-// Records a cover, a reopening or a rework.
-pub fn record_work(edit state: State, tx: Tx, site: Str, wall: Str, new: NewEntry) -> Entry {
+// Records a cover, a reopening or a rework. `stated` is when the crew says that it was done.
+pub fn record_work(
+  edit state: State,
+  tx: Tx,
+  site: Str,
+  wall: Str,
+  new: NewEntry,
+  stated: Moment?,
+) -> Entry {
   require new.event is not :pictured(_)
+  require stated is none or new.event is not :covered(_)
   claim if succeeds {
     identical(state.saved_entry(site, wall, result.number), some(result))
   }
 
   claim if succeeds {
-    result.area == new.area and result.event == new.event and result.at >= tx.now
+    result.area == new.area and result.event == new.event and result.recorded_at == tx.now
   }
 
-  record(edit state, tx, site, wall, new, past => time_after(past, tx.now))
+  claim if succeeds {
+    if stated is some(at) and at < tx.now { result.at == at } else { result.at >= tx.now }
+  }
+
+  record(edit state, tx, site, wall, new, past => time_of_work(past, stated, tx.now))
 }
 
 // `entries_seen` is how many entries the wall had when the upload began.
@@ -45,7 +57,7 @@ pub fn record_picture(
     result.area == upload.area and result.event == :pictured(upload.layer)
   }
 
-  // It's never dated later than it was taken, or than work that was saved during its upload.
+  // It's never dated later than it was taken, or than work that was dated during its upload.
   claim if succeeds {
     result.at <= upload.taken_at and every number: Int {
       if (old state).saved_entry(site, wall, number) is some(work)

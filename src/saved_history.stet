@@ -25,8 +25,8 @@ pub spec fn State.has_history(self, site: Str, wall: Str, history: [Entry]) -> B
     }
 }
 
-// Only a picture may be dated in the past. A cover that was could slip in ahead of its pictures,
-// and a rework would leave them current.
+// Work that's dated on arrival follows all that the wall has. A cover has to be, or it could slip
+// in ahead of its pictures.
 //
 // A change may add just one entry to a wall, or it could save a cover that overlooks its own
 // rework.
@@ -36,7 +36,8 @@ pub spec fn State.admits(self, site: Str, wall_id: Str, entry: Entry) -> Bool {
     @has_history(site, wall_id, history)
       and entry.number == history.size + 1
       and is_admissible(wall, history, entry)
-      and (entry.event is :pictured(_) or every past in history { past.at < entry.at })
+      and (entry.event is not :covered(_) or is_dated_on_arrival(entry))
+      and (not is_dated_on_arrival(entry) or every past in history { past.at < entry.at })
   }
 }
 

@@ -9,7 +9,9 @@ import server/store
 import ./admission { is_admissible }
 import ./drawing { Name, Wall }
 import ./geometry { Spot }
-import ./history { Entry, is_before, is_in_order, max_entries_with_reworks, reworks, shows }
+import ./history {
+  Entry, is_before, is_dated_on_arrival, is_in_order, max_entries_with_reworks, reworks, shows,
+}
 
 const max_sites_started = 100
 const max_people = 1_000

@@ -12,6 +12,8 @@ import ./recording { NewEntry, record_work }
 import ./replies { EntryReply, depth_beneath, entry_reply, layer_named }
 import ./state { database }
 
+const max_days_late = 30
+
 pub fn add_routes(edit router: http.Router<Text>) {
   router.write("POST /sites/:site/walls/:wall/covers", add_cover)
   router.write("POST /sites/:site/walls/:wall/reopenings", add_reopening)
@@ -41,10 +43,10 @@ fn add_cover(
   wall: Str,
   new: NewCover,
 ) -> Response {
-  add(caller, request, site, wall, drawing => new.entry_on(drawing))
+  add(caller, request, site, wall, none, drawing => new.entry_on(drawing))
 }
 
-data NewReopening is Json { area: Rect, down_to: Name?, note: Note? }
+data NewReopening is Json { area: Rect, down_to: Name?, at: Moment??, note: Note? }
 
 fn NewReopening.entry_on(self, wall: Wall) -> NewEntry {
   claim if succeeds {
@@ -64,11 +66,11 @@ fn add_reopening(
   wall: Str,
   new: NewReopening,
 ) -> Response {
-  add(caller, request, site, wall, drawing => new.entry_on(drawing))
+  add(caller, request, site, wall, new.at, drawing => new.entry_on(drawing))
 }
 
 type LayerNames = List<Name> where not it.is_empty(), "can't be empty"
-data NewRework is Json { area: Rect, layers: LayerNames?, note: Note? }
+data NewRework is Json { area: Rect, layers: LayerNames?, at: Moment??, note: Note? }
 
 fn NewRework.entry_on(self, wall: Wall) -> NewEntry {
   claim if succeeds {
@@ -98,7 +100,25 @@ fn add_rework(
   wall: Str,
   new: NewRework,
 ) -> Response {
-  add(caller, request, site, wall, drawing => new.entry_on(drawing))
+  add(caller, request, site, wall, new.at, drawing => new.entry_on(drawing))
+}
+
+// A null is refused, as from a script that found no time. If it counted as left out, old work would
+// be dated today.
+fn stated_time(sent: Moment??, now: Moment) -> Moment? {
+  claim succeeds == (sent is none or (sent is some(some(at)) and now - 30 * 24h <= at <= now))
+  claim if succeeds { result == (sent else none) }
+
+  at = error.check_field("at", sent else return none, "can't be blank")
+  if at > now {
+    fail error.with_field(error.bad_request("can't be in the future"), "at")
+  }
+
+  if at < now - max_days_late * 24h {
+    fail error.with_field(error.bad_request("can't be more than 30 days ago"), "at")
+  }
+
+  at
 }
 
 fn add(
@@ -106,12 +126,13 @@ fn add(
   request: Request,
   site: Str,
   wall: Str,
+  at: Moment??,
   describe: pure fn(Wall) -> NewEntry fails error.Error,
 ) -> Response {
   database.write(request, caller, (state, tx) => {
     viewer = access.enter_to_write(state, tx, site, :record)
     drawing = viewer.wall(state, wall)
-    entry = record_work(edit state, tx, site, wall, describe(drawing))
+    entry = record_work(edit state, tx, site, wall, describe(drawing), stated_time(at, tx.now))
     Created(entry_reply(site, wall, drawing, entry)).respond()
   })
 }
