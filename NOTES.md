@@ -11,7 +11,7 @@
 - **Is "download what lies behind it" one file?** Here it's a list, from front to back, with a download for each picture.
 
 ## What must always hold
-1. An area is called ready to cover only when every required layer beneath it is fully photographed, and a crew can't cover one that isn't. Only a manager can waive that. A wall that can't record a rework is never called ready.
+1. An area is called ready to cover only when every required layer beneath it is fully photographed, and a crew's cover is accepted only if its area is ready, both at the cover's time and by all that the wall has when it arrives. Only a manager can waive that. A wall that can't record a rework is never called ready.
 2. Within its area and layers, a rework outdates exactly the pictures taken before it, whichever arrives first. It outdates nothing elsewhere.
 3. Documented and missing areas add up to the whole: every spot is in exactly one of them.
 4. The owner gets every picture of a spot, from front to back, and an outdated one is never called current.
@@ -24,6 +24,7 @@
 - A wall's size and layers can't be changed. Pictures, history, sites and accounts can't be removed. To stop a wrong picture from counting, record a rework over it.
 - Entries with the same time count in the order that they arrived. A picture arrives when its upload ends.
 - An `at` that's blank, null, in the future or more than 30 days before its arrival gets 400.
+- A cover gets 409 `out_of_order` if a picture or a rework that's dated later overlaps its area in a layer that it hides, even one that isn't required or was reopened in between. That comes before `not_ready`, and a waiver doesn't lift it.
 - A reopening or a rework is never refused for being dated before other entries. So a late rework can leave a gap under a cover that was accepted.
 - If the server's clock is set back, work with no `at` is still dated after all that's on the wall, and after any picture that was being uploaded.
 - A `taken_at` that's missing, blank, or later than the start of the upload, gets 400. So does an unknown name in the query of an upload or a survey.

@@ -50,7 +50,7 @@ SITE is `/sites/ID`, WALL is `SITE/walls/ID`, and an `area` is `{"x","y","width"
 | `POST SITE/walls` | `name`, `width`, `height`, `layers` | Adds a wall. A layer is required unless it says otherwise |
 | `GET SITE/walls`, `GET WALL`, `DELETE WALL` | | Lists, shows or removes. Only a wall with no history can be removed |
 | `POST WALL/pictures` | Query: `layer`, `x`, `y`, `width`, `height`, `taken_at`, `note`? | Stores the body, which is a JPEG, PNG or WebP. Write `taken_at` as in `2027-01-08T09:30:00Z` |
-| `POST WALL/covers` | `area`, `beneath`?, `waiver`?, `note`? | Hides every layer, or just those `beneath` a named one such as insulation. An area that isn't ready gets 409, unless a manager gives a reason as `waiver` |
+| `POST WALL/covers` | `area`, `beneath`?, `waiver`?, `at`?, `note`? | Hides every layer, or just those `beneath` a named one such as insulation. An area that isn't ready gets 409, unless a manager gives a reason as `waiver` |
 | `POST WALL/reopenings` | `area`, `down_to`?, `at`?, `note`? | Exposes every layer, or those from the front `down_to` a named one |
 | `POST WALL/reworks` | `area`, `layers`?, `at`?, `note`? | Outdates earlier pictures of the area, in every layer or those named |
 | `GET WALL/survey` | Query: `x`?, `y`?, `width`?, `height`?, `beneath`? | Says if the area is `ready_to_cover`, and gives each layer's `documented`, `missing`, `missing_under_cover` and `covered` rectangles |
@@ -64,9 +64,9 @@ If a survey or a spot has `history_full: true`, its wall can't record any more r
 A list that has a `next` goes on at `?from=NEXT`. Send an `idempotency-key` header to make a write safe to retry for 30 days. After that, a retry is a new write. An error is `{"error": CODE, "message": …}`. NOTES.md has the limits and the finer rules.
 
 ## For crews
-Every picture needs its `taken_at`. If you send a reopening or a rework late, give it an `at`, which says when the work was done and is written the same way. It can be up to 30 days old. Without one, the work is dated on arrival, after all that the wall has.
+Every picture needs its `taken_at`. If you send a cover, a reopening or a rework late, give it an `at`, which says when the work was done and is written the same way. It can be up to 30 days old. Without one, the work is dated on arrival, after all that the wall has.
 
-**Send things in the order that they happened.** Each is judged by what has already arrived, so a picture that's sent ahead of its reopening gets 409 `under_cover`.
+**Send things in the order that they happened.** Each is judged by what has already arrived, so a picture that's sent ahead of its reopening gets 409 `under_cover`. A cover that's dated before a picture or a rework of something that it hides gets 409 `out_of_order`.
 
 **The service takes your word for times.** A wrong one can make an old picture count as new.
 
@@ -74,7 +74,7 @@ Every picture needs its `taken_at`. If you send a reopening or a rework late, gi
 The proofs trust the server library's sign-in and store, and say nothing of a request that panics or runs out of time.
 
 **Proved of every change to the saved rows,** by any route, including one that's added later (src/state.stet). These don't look again at rows that an earlier version saved.
-- **Covers.** A cover is saved only if each required layer beneath it has a current picture of every spot, or it has a waiver. Only a manager can save a waiver.
+- **Covers.** A cover is saved only if each required layer beneath it has a current picture of every spot, both at the cover's time and by all that the wall has, or it has a waiver. Only a manager can save a waiver. Waived or not, it's never dated before a saved picture or rework of something that it hides.
 - **Entries.** Each one lies on its wall and has the next number. Work that isn't dated before its arrival is dated after all that the wall already has. A picture is saved with its file, and only if its area was in view at its time.
 - **The record stays.** No entry, or row that points to a picture's file, is ever changed or removed. Nor is a site, or a wall that has a history.
 - **Who may write.** Only a site's crew and managers add its walls and entries. Only its managers choose its people, apart from starting a site and leaving one.
@@ -88,7 +88,7 @@ The proofs trust the server library's sign-in and store, and say nothing of a re
 
 **Proved of single steps of a request:**
 - **What's recorded.** An entry is made with the area and layers that were asked for, and saved with them. A picture is never dated later than its `taken_at`, and is dated before any work that was dated on arrival during its upload.
-- **Fair requests.** The check of a role lets everyone on a site read, its crew record, and its managers do anything, and refuses the rest. The check of an entry refuses only one that's off the wall, not ready, under cover, too intricate or past the wall's limit, and a rework only for the first or the last of those.
+- **Fair requests.** The check of a role lets everyone on a site read, its crew record, and its managers do anything, and refuses the rest. The check of an entry refuses only one that's off the wall, out of order, not ready, under cover, too intricate or past the wall's limit, and a rework only for the first or the last of those.
 - **Privacy.** A site's walls, history and pictures can be opened only for someone who's on that site, or by the store's rules. That doesn't cover their ids and counts.
 
 **Checked on every change, and not proved:** a site keeps a manager, and the limits on sites, people and walls.

@@ -2,10 +2,10 @@
 import ./drawing { Wall }
 import ./evidence { is_fully_photographed, is_ready }
 import ./geometry { Rect, Spot, times_in }
-import ./history { Entry, cover_marks, has_room_for, is_hidden }
+import ./history { Entry, cover_marks, has_room_for, is_hidden, reworks, shows }
 import ./regions { divide }
 
-pub type Refusal = off_the_wall | not_ready | under_cover | no_room
+pub type Refusal = off_the_wall | out_of_order | not_ready | under_cover | no_room
 
 // A rework is never refused for being under cover. If a wire has been fished through a closed wall,
 // the old picture is wrong, and the record has to be able to say so.
@@ -16,6 +16,13 @@ pub fn refusal(wall: Wall, history: [Entry], entry: Entry) -> Refusal? {
   }
 
   claim if succeeds and result != :off_the_wall {
+    (result == :out_of_order)
+      == (entry.event is :covered(cover) and any past in history {
+        past.at > entry.at and is_beneath(past, cover.depth, entry.area)
+      })
+  }
+
+  claim if succeeds and result is not some(:off_the_wall | :out_of_order) {
     (result == :not_ready)
       == (entry.event is :covered(cover) and cover.waiver is none and any layer in 0..cover.depth {
         wall.layers[layer].required and not is_fully_photographed(history, layer, entry.area)
@@ -38,6 +45,11 @@ pub fn refusal(wall: Wall, history: [Entry], entry: Entry) -> Refusal? {
   if not wall.face().contains(entry.area) { return :off_the_wall }
   match entry.event {
     :covered(cover) => {
+      if history.any(past => past.at > entry.at and would_hide(cover.depth, entry.area, past)) {
+        return :out_of_order
+      }
+
+      // Nothing later bears on this cover, so what's ready now was ready at its time.
       is_allowed =
         cover.waiver is not none or is_ready(history, wall.layers[..cover.depth], entry.area)
       if not is_allowed { return :not_ready }
@@ -59,11 +71,42 @@ pub spec fn is_admissible(wall: Wall, history: [Entry], entry: Entry) -> Bool {
     :reopened(_) => history.size < 2_000
     :pictured(layer) => history.size < 2_000
       and is_in_view(history.filter(past => past.at <= entry.at), layer, entry.area)
-    :covered(cover) => history.size < 2_000 and every index, layer in wall.layers {
-      if index < cover.depth and layer.required and cover.waiver is none {
-        is_fully_photographed(history, index, entry.area)
+    :covered(cover) => history.size < 2_000
+      and every past in history {
+        if is_beneath(past, cover.depth, entry.area) { past.at <= entry.at }
       }
+      and every index, layer in wall.layers {
+        if index < cover.depth and layer.required and cover.waiver is none {
+          is_fully_photographed(history, index, entry.area)
+        }
+      }
+  }
+}
+
+// The entry is a picture or a rework of some spot of the area, in the `depth` layers at the back.
+pub spec fn is_beneath(entry: Entry, depth: Int, area: Rect) -> Bool {
+  any layer in 0..depth {
+    any spot: Spot {
+      area.has(spot) and (shows(entry, layer, spot) or reworks(entry, layer, spot))
     }
+  }
+}
+
+fn would_hide(depth: Size, area: Rect, entry: Entry) -> Bool {
+  claim result == is_beneath(entry, depth, area)
+
+  both = area.overlap(entry.area) else return false
+  spec corner = Spot { x: both.x, y: both.y }
+  prove area.has(corner) and entry.area.has(corner)
+  prove if entry.event is :pictured(layer) { shows(entry, layer, corner) }
+  prove if entry.event is :reworked(layers) {
+    every layer in layers { reworks(entry, layer, corner) }
+  }
+
+  match entry.event {
+    :pictured(layer) => layer < depth
+    :reworked(layers) => layers.any(layer => layer < depth)
+    :covered(_) | :reopened(_) => false
   }
 }
 

@@ -340,11 +340,75 @@ test "a repair that's sent late is documented by its picture" {
   })
 }
 
+test "a morning's work that's sent in the afternoon counts at its true times" {
+  with_server(() => {
+    (job, wall) = start_afternoon()
+    replies = [
+      upload(job.crew, wall, "plumbing", whole_wall, today(8)),
+      record_at(job.crew, wall, "covers", whole_wall, today(9)),
+      record_at(job.crew, wall, "reopenings", square, today(10)),
+      record_at(job.crew, wall, "reworks", square, today(10, 30)),
+      upload(job.crew, wall, "plumbing", square, today(11)),
+      record_at(job.crew, wall, "covers", square, today(12)),
+    ]
+    expect replies.all(reply => reply.status() == 201)
+
+    for is_restarted in [false, true] {
+      if is_restarted { start([]) }
+      expect job.surveyed(wall, "missing") == [] and job.surveyed(wall, "covered") == [whole_wall]
+
+      spot = job.owner.get("{wall}/behind?x=1200&y=900")
+      expect spot.int_at("layers.0.pictures.size") == 2
+      for i, (taken_at, is_current) in [(today(11), true), (today(8), false)] {
+        expect time_in(spot, "layers.0.pictures.{i}.taken_at") == taken_at
+        expect spot.json_at("layers.0.pictures.{i}.current") == "{is_current}"
+      }
+
+      history = job.owner.get("{wall}/history")
+      expect time_in(history, "entries.3.at") == today(10, 30)
+      expect time_in(history, "entries.3.recorded_at").round_down(1m) == today(15)
+    }
+  })
+}
+
+test "a cover can't be dated before a picture of what it hides" {
+  with_server(() => {
+    (job, wall) = start_afternoon()
+    _ = upload(job.crew, wall, "plumbing", whole_wall, today(8))
+    _ = upload(job.crew, wall, "plumbing", square, today(11))
+
+    early = record_at(job.crew, wall, "covers", whole_wall, today(9))
+    expect conflict_in(early) == "out_of_order"
+    waived = work_on(whole_wall, "\"at\":\"{today(9)}\",\"waiver\":\"Rain\"")
+    expect conflict_in(job.manager.post("{wall}/covers", waived)) == "out_of_order"
+
+    touching = rect(0, 0, 1_000, 2_500)
+    expect record_at(job.crew, wall, "covers", touching, today(9)).status() == 201
+    expect record_at(job.crew, wall, "covers", whole_wall, today(11)).status() == 201
+  })
+}
+
+test "a cover that arrives during an upload hides its area from its own time" {
+  (at, conflict): (Moment, Text?) = each((today(10, 30), "under_cover"), (today(11, 30), none))
+  with_server(() => {
+    (job, wall) = start_afternoon()
+    _ = upload(job.crew, wall, "plumbing", whole_wall, today(8))
+    replies = tasks.map_index(2, i => if i == 0 {
+      upload(job.crew.with_slow_body(20s), wall, "plumbing", square, today(11), "slow pipes")
+    } else {
+      wait(1s)
+      record_at(job.crew, wall, "covers", whole_wall, at)
+    })
+
+    expect replies[1].int_at("number") == 2 and conflict_in(replies[0]) == conflict
+  })
+}
+
 test "a rework that's dated before a cover leaves a gap under it, until its picture comes" {
   with_server(() => {
     (job, wall) = start_afternoon()
     _ = upload(job.crew, wall, "plumbing", whole_wall, today(8))
-    expect job.crew.post("{wall}/covers", work_on(whole_wall)).status() == 201
+    expect record_at(job.crew, wall, "covers", whole_wall, today(12)).status() == 201
     expect record_at(job.crew, wall, "reworks", square, today(10, 30)).status() == 201
     expect job.surveyed(wall, "missing_under_cover") == [square]
     expect upload(job.crew, wall, "plumbing", square, today(11)).status() == 201
@@ -375,7 +439,7 @@ test "a rework that arrives during an upload counts at its own time" {
 }
 
 test "work's time is written like a picture's, and is within the last 30 days" {
-  route = each("reopenings", "reworks")
+  route = each("covers", "reopenings", "reworks")
   with_server(() => {
     (job, wall) = start_afternoon()
     for at in [`""`, `" "`, "null", "0", `"2027-03-01"`, `"2027-03-01T10:30:00"`] {
@@ -391,6 +455,7 @@ test "work's time is written like a picture's, and is within the last 30 days" {
     expect job.crew.get("{wall}/history").int_at("entries.size") == 0
 
     oldest = today(15, 1) - 30 * 24h
+    _ = upload(job.crew, wall, "plumbing", square, oldest - 24h)  // A picture may be older.
     expect time_in(record_at(job.crew, wall, route, square, oldest)) == oldest
     for at in [
       "2027-03-01T10:30:00Z", "2027-03-01T05:30:00-05:00", "2027-03-01T10:30:00.000000000Z",
@@ -630,8 +695,8 @@ type Delay = Int where 0 <= it <= 5
 type Step =
   | picture(Patch, Layer, Delay)
   | rework(Patch, Layer?, Delay)
-  | cover(Patch, Layer?)
-  | waive(Patch)
+  | cover(Patch, Layer?, Delay)
+  | waive(Patch, Delay)
   | reopen(Patch, Layer, Delay)
   | crash
 
@@ -662,6 +727,12 @@ fn Turn.body(self, patch: Patch, more: Str, delay: Delay) -> Text {
   work_on(area_of(patch), [more, at].filter(field => not field.is_empty()).join(","))
 }
 
+fn conflict_in(reply: scenarios.Reply) -> Text? {
+  if reply.status() == 201 { return none }
+  expect reply.status() == 409
+  reply.text_at("error")
+}
+
 fn take_step(job: Job, wall: Str, edit expected: Model, step: Step, turn: Turn) {
   match step {
     :picture(patch, layer, delay) => {
@@ -674,16 +745,13 @@ fn take_step(job: Job, wall: Str, edit expected: Model, step: Step, turn: Turn) 
       expect job.crew.post("{wall}/reworks", turn.body(patch, layers, delay)).status() == 201
       expected.rework(patch, layer, turn.time(delay))
     }
-    :cover(patch, layer) => {
-      is_ready = expected.is_ready(patch, layer else 3)
-      reply = job.crew.post("{wall}/covers", work_on(area_of(patch), naming("beneath", layer)))
-      expect reply.status() == if is_ready { 201 } else { 409 }
-      if is_ready { expected.cover(patch, layer else 3, turn.time(0)) }
+    :cover(patch, layer, delay) => {
+      reply = job.crew.post("{wall}/covers", turn.body(patch, naming("beneath", layer), delay))
+      expect conflict_in(reply) == expected.cover(patch, layer else 3, turn.time(delay), false)
     }
-    :waive(patch) => {
-      expect job.manager.post("{wall}/covers", work_on(area_of(patch), `"waiver":"Late"`)).status()
-        == 201
-      expected.cover(patch, 3, turn.time(0))
+    :waive(patch, delay) => {
+      reply = job.manager.post("{wall}/covers", turn.body(patch, `"waiver":"Late"`, delay))
+      expect conflict_in(reply) == expected.cover(patch, 3, turn.time(delay), true)
     }
     :reopen(patch, layer, delay) => {
       body = turn.body(patch, naming("down_to", layer), delay)
@@ -807,14 +875,14 @@ test "the server agrees with the model while a wall is finished, reopened and fi
     :picture(:whole, 0, 0),
     :picture(:between(0, 0, 1, 2), 2, 0),
     :picture(:between(2, 0, 3, 2), 2, 0),
-    :cover(:whole, none),
+    :cover(:whole, none, 0),
     :rework(hole, 2, 0),
     :reopen(:between(1, 0, 1, 2), 2, 0),
     :picture(:whole, 2, 5),
     :reopen(hole, 0, 0),
-    :cover(:whole, none),
+    :cover(:whole, none, 0),
     :picture(hole, 2, 0),
-    :cover(:whole, none),
+    :cover(:whole, none, 0),
   ]
   compare_with_model(
     steps,
@@ -834,6 +902,19 @@ test "the server agrees with the model whichever of a picture and a rework arriv
       [:rework(hole, none, 2), :picture(:whole, 0, delay)]
     }
   )
+}
+
+// The cover is dated between the first two pictures and the step after them.
+test "the server agrees with the model on what puts a late cover out of order" {
+  (hole, layer): (Patch, Layer) = (:between(1, 1, 2, 1), each(0, 1, 2))
+  later: Step = each(
+    :picture(hole, layer, 0),
+    :rework(hole, layer, 0),
+    :reopen(hole, layer, 0),
+    :waive(hole, 0),
+  )
+  cover: Step = each(:cover(:whole, 2, 2), :cover(:between(3, 0, 3, 2), none, 2), :waive(:whole, 2))
+  compare_with_model([:picture(:whole, 0, 0), :picture(:whole, 2, 0), later, cover])
 }
 
 test "a picture that's uploaded last but was taken first is listed as the older" {

@@ -102,11 +102,23 @@ pub fn Model.has_gap(self, layer: Int) -> Bool {
   is_required[layer] and @cells.any(cell => cell.layer == layer and not cell.is_documented())
 }
 
-pub fn Model.cover(edit self, patch: Patch, beneath: Int, time: Int) {
+// Returns why it's refused, if it is.
+pub fn Model.cover(edit self, patch: Patch, beneath: Int, time: Int, is_waived: Bool) -> Text? {
+  hidden = @cells.filter(cell => patch.has(cell) and cell.layer < beneath)
+  if hidden.any(cell => (cell.pictures + cell.reworks).any(it => it.0 > time)) {
+    return "out_of_order"
+  }
+
+  then = Model { ..self, cells: @cells.map(cell => cell.as_of(time)) }
+  is_ready = then.is_ready(patch, beneath) and @is_ready(patch, beneath)
+  if not is_ready and not is_waived { return "not_ready" }
+
   @entries += 1
   for edit cell in @cells {
     if patch.has(cell) and cell.layer < beneath { cell.covers.push((time, @entries)) }
   }
+
+  none
 }
 
 pub fn Model.reopen(edit self, patch: Patch, down_to: Int, time: Int) {

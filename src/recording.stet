@@ -22,7 +22,6 @@ pub fn record_work(
   stated: Moment?,
 ) -> Entry {
   require new.event is not :pictured(_)
-  require stated is none or new.event is not :covered(_)
   claim if succeeds {
     identical(state.saved_entry(site, wall, result.number), some(result))
   }
@@ -112,6 +111,10 @@ fn error_for(refusal: Refusal) -> error.Error {
     :under_cover => error.conflict(
       "Some of that area was covered when the picture was taken.",
       code: "under_cover",
+    )
+    :out_of_order => error.conflict(
+      "What that would hide was photographed or reworked at a later time.",
+      code: "out_of_order",
     )
     :not_ready => error.conflict(
       "A required layer lacks a picture. This area's survey shows where.",

@@ -25,8 +25,7 @@ pub spec fn State.has_history(self, site: Str, wall: Str, history: [Entry]) -> B
     }
 }
 
-// Work that's dated on arrival follows all that the wall has. A cover has to be, or it could slip
-// in ahead of its pictures.
+// Work that's dated on arrival follows all that the wall has.
 //
 // A change may add just one entry to a wall, or it could save a cover that overlooks its own
 // rework.
@@ -36,13 +35,13 @@ pub spec fn State.admits(self, site: Str, wall_id: Str, entry: Entry) -> Bool {
     @has_history(site, wall_id, history)
       and entry.number == history.size + 1
       and is_admissible(wall, history, entry)
-      and (entry.event is not :covered(_) or is_dated_on_arrival(entry))
       and (not is_dated_on_arrival(entry) or every past in history { past.at < entry.at })
   }
 }
 
 // The harm to rule out is a spot that's hidden, with nobody's waiver, when no saved picture shows
-// its latest work. This goes by the saved rows alone.
+// its latest work. The picture was taken by the cover's time, and no rework follows it, whenever
+// that's dated. So the spot was ready both then and on arrival. This goes by the saved rows alone.
 pub proof fn covered_work_was_photographed(
   state: State,
   site: Str,
@@ -59,6 +58,7 @@ pub proof fn covered_work_was_photographed(
   claim any number: Int {
     state.saved_entry(site, wall, number) is some(picture)
       and shows(picture, layer, spot)
+      and picture.at <= entry.at
       and every other: Int {
         if state.saved_entry(site, wall, other) is some(work) and reworks(work, layer, spot) {
           not is_before(picture, work)

@@ -21,7 +21,7 @@ pub fn add_routes(edit router: http.Router<Text>) {
   router.read("GET /sites/:site/walls/:wall/history", list)
 }
 
-data NewCover is Json { area: Rect, beneath: Name?, waiver: Note?, note: Note? }
+data NewCover is Json { area: Rect, beneath: Name?, waiver: Note?, at: Moment??, note: Note? }
 
 fn NewCover.entry_on(self, wall: Wall) -> NewEntry {
   claim if succeeds {
@@ -43,7 +43,7 @@ fn add_cover(
   wall: Str,
   new: NewCover,
 ) -> Response {
-  add(caller, request, site, wall, none, drawing => new.entry_on(drawing))
+  add(caller, request, site, wall, new.at, drawing => new.entry_on(drawing))
 }
 
 data NewReopening is Json { area: Rect, down_to: Name?, at: Moment??, note: Note? }
