@@ -23,11 +23,11 @@
 - Wallboard needn't be listed as a layer. A cover with no `beneath` goes in front of all of them.
 - A wall's size and layers can't be changed. Pictures, history, sites and accounts can't be removed. To stop a wrong picture from counting, record a rework over it.
 - Entries with the same time count in the order that they arrived. A picture arrives when its upload ends.
-- An `at` that's blank, null, in the future or more than 30 days before its arrival gets 400.
+- An `at` that's blank, null or more than 30 days before its arrival gets 400.
 - A cover gets 409 `out_of_order` if a picture or a rework that's dated later overlaps its area in a layer that it hides, even one that isn't required or was reopened in between. That comes before `not_ready`, and a waiver doesn't lift it.
 - A reopening or a rework is never refused for being dated before other entries. So a late rework can leave a gap under a cover that was accepted.
-- If the server's clock is set back, work with no `at` is still dated after all that's on the wall, and after any picture that was being uploaded.
-- A `taken_at` that's missing, blank, or later than the start of the upload, gets 400. So does an unknown name in the query of an upload or a survey.
+- If the server's clock is set back, work with no `at` is still dated after all that's on the wall, and after any picture that was being uploaded. So is work whose `at` counts as now. For a `taken_at`, now is never before the wall's latest entry.
+- A `taken_at` that's missing or blank gets 400. So does an unknown name in the query of an upload or a survey.
 - A picture gets 409 `under_cover` if any of its rectangle was covered, in its layer, when it was taken. One taken before the cover can be uploaded afterward.
 - A rework is accepted even under cover, as when a wire is fished through a closed wall. That area is then missing under cover.
 - Covering what's covered, or reopening what's open, is accepted.

@@ -68,7 +68,7 @@ Every picture needs its `taken_at`. If you send a cover, a reopening or a rework
 
 **Send things in the order that they happened.** Each is judged by what has already arrived, so a picture that's sent ahead of its reopening gets 409 `under_cover`. A cover that's dated before a picture or a rework of something that it hides gets 409 `out_of_order`.
 
-**The service takes your word for times.** A wrong one can make an old picture count as new.
+**The service takes your word for times.** A wrong one can make an old picture count as new. Phone clocks run fast, so a time up to 5 minutes ahead counts as now, which for a picture is the start of its upload. One that's further ahead gets 400.
 
 ## What's proved, and what's tested
 The proofs trust the server library's sign-in and store, and say nothing of a request that panics or runs out of time.

@@ -252,7 +252,7 @@ test "an upload has to be a picture of a layer of the wall, from the past" {
     expect upload(job.inspector, wall, "wiring", whole_wall).status() == 403
     expect upload(job.crew, wall, "gas", whole_wall).text_at("field") == "layer"
     expect upload(job.crew, wall, "wiring", rect(0, 1, 1, 2_500)).text_at("error") == "off_the_wall"
-    expect upload(job.crew, wall, "wiring", whole_wall, Clock.now() + 1m).text_at("field")
+    expect upload(job.crew, wall, "wiring", whole_wall, Clock.now() + 6m).text_at("field")
       == "taken_at"
     expect job.crew.get("{wall}/history").int_at("entries.size") == 0
   })
@@ -438,7 +438,7 @@ test "a rework that arrives during an upload counts at its own time" {
   })
 }
 
-test "work's time is written like a picture's, and is within the last 30 days" {
+test "work's time is written like a picture's, and is from 30 days ago to 5 minutes ahead" {
   route = each("covers", "reopenings", "reworks")
   with_server(() => {
     (job, wall) = start_afternoon()
@@ -464,6 +464,39 @@ test "work's time is written like a picture's, and is within the last 30 days" {
       work = job.crew.post("{wall}/{route}", work_on(square, "\"at\":\"{at}\""))
       expect time_in(picture) == today(10, 30) and time_in(work) == today(10, 30)
     }
+
+    ahead = record_at(job.crew, wall, route, square, today(15, 5))
+    expect time_in(ahead).round_down(1s) == today(15)
+  })
+}
+
+test "a picture from a fast clock counts as now, and doesn't outlive a rework" {
+  with_server(() => {
+    (job, wall) = start_afternoon()
+    picture = upload(job.crew, wall, "plumbing", whole_wall, today(15, 4))
+    expect picture.status() == 201 and time_in(picture).round_down(1s) == today(15)
+    expect job.crew.post("{wall}/reworks", work_on(square)).status() == 201
+    expect job.surveyed(wall, "missing") == [square]
+
+    ahead = upload(job.crew, wall, "plumbing", whole_wall, today(15, 6))
+    expect ahead.status() == 400 and ahead.text_at("field") == "taken_at"
+    expect record_at(job.crew, wall, "reworks", whole_wall, today(15) - 29 * 24h).status() == 201
+    expect job.surveyed(wall, "missing") == [square]
+  })
+}
+
+test "a picture from a fast clock is dated at the start of its upload, and not the end" {
+  with_server(() => {
+    (job, wall) = start_afternoon()
+    replies = tasks.map_index(2, i => if i == 0 {
+      upload(job.crew.with_slow_body(20s), wall, "plumbing", whole_wall, today(15, 5), "slow pipes")
+    } else {
+      wait(2s)
+      record_at(job.crew, wall, "reworks", square, today(15) + 1s)
+    })
+
+    expect replies[0].int_at("number") == 2 and time_in(replies[0]).round_down(1s) == today(15)
+    expect job.surveyed(wall, "missing") == [square]
   })
 }
 
@@ -689,8 +722,8 @@ test "the owner downloads what's behind a spot, from front to back" {
   })
 }
 
-// How many steps late something is sent.
-type Delay = Int where 0 <= it <= 5
+// How many steps late something is sent. At -1 it's sent at once, by a phone whose clock is fast.
+type Delay = Int where -1 <= it <= 5
 
 type Step =
   | picture(Patch, Layer, Delay)
@@ -716,10 +749,13 @@ data Turn { began: Moment, step: Int }
 
 // The model counts half hours. What's sent late happened halfway through an earlier step, so it
 // often ties with something else.
-fn Turn.time(self, delay: Delay) -> Int { 2 * (@step - delay) + Int(delay > 0) }
+fn Turn.time(self, delay: Delay) -> Int {
+  if delay > 0 { 2 * (@step - delay) + 1 } else { 2 * @step }
+}
 
 fn Turn.stated(self, delay: Delay) -> Moment? {
-  if delay == 0 { none } else { @began + 30m * @time(delay) }
+  if delay > 0 { return @began + 30m * @time(delay) }
+  if delay < 0 { Clock.now() + 4m } else { none }
 }
 
 fn Turn.body(self, patch: Patch, more: Str, delay: Delay) -> Text {
@@ -915,6 +951,18 @@ test "the server agrees with the model on what puts a late cover out of order" {
   )
   cover: Step = each(:cover(:whole, 2, 2), :cover(:between(3, 0, 3, 2), none, 2), :waive(:whole, 2))
   compare_with_model([:picture(:whole, 0, 0), :picture(:whole, 2, 0), later, cover])
+}
+
+test "the server agrees with the model on a repair that a fast clock has dated" {
+  hole: Patch = :between(1, 1, 2, 1)
+  compare_with_model([
+    :picture(:whole, 0, -1),
+    :cover(:whole, 1, -1),
+    :reopen(hole, 0, -1),
+    :rework(hole, 0, -1),
+    :picture(hole, 0, -1),
+    :cover(hole, 1, -1),
+  ])
 }
 
 test "a picture that's uploaded last but was taken first is listed as the older" {

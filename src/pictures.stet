@@ -1,5 +1,4 @@
 // The routes that upload pictures, find those of a spot, and download them.
-import error
 import json { Json }
 import server/attachments
 import server/http { Created, Reply, Request, SignedIn }
@@ -11,7 +10,8 @@ import ./geometry { Length, Offset, Rect, Spot }
 import ./history { Entry, Note, is_full, time_after }
 import ./recording { Upload, record_picture }
 import ./replies {
-  entry_reply, layer_named, measured, off_the_wall, picture_path, refuse_unknown_names,
+  entry_reply, layer_named, measured, off_the_wall, picture_path, refuse_far_ahead,
+  refuse_unknown_names,
 }
 import ./spots { Sighting, behind, lists_pictures }
 import ./state { database, Picture, State }
@@ -57,7 +57,8 @@ fn Tags.upload_to(self, wall: Wall, past: [Entry], now: Moment) -> Upload {
 
   // Only its sender knows when a picture was taken. Any later time could make it outlive a rework.
   claim if succeeds {
-    @taken_at == result.taken_at and result.taken_at <= time_after(past, now)
+    start = time_after(past, now)
+    @taken_at <= start + 5m and result.taken_at == min(@taken_at, start)
   }
 
   area = measured(wall, @x, @y, @width, @height)
@@ -66,11 +67,8 @@ fn Tags.upload_to(self, wall: Wall, past: [Entry], now: Moment) -> Upload {
   // A picture is no newer than the start of its upload. One dated later would outlive a rework that
   // it doesn't show.
   began = time_after(past, now)
-  if @taken_at > began {
-    fail error.with_field(error.bad_request("can't be in the future"), "taken_at")
-  }
-
-  Upload { area, layer, note: @note, taken_at: @taken_at, entries_seen: past.size }
+  refuse_far_ahead("taken_at", @taken_at, began)
+  Upload { area, layer, note: @note, taken_at: min(@taken_at, began), entries_seen: past.size }
 }
 
 fn upload(

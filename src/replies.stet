@@ -7,6 +7,8 @@ import ./drawing { Wall }
 import ./geometry { Length, Offset, Rect }
 import ./history { Entry }
 
+const max_minutes_ahead = 5  // Phone clocks run fast.
+
 // The library skips a name in a query that it doesn't know, so a misspelled one would silently get
 // its default. A route whose defaults can change what counts as documented has to call this.
 pub fn refuse_unknown_names(request: Request, known: [Str]) {
@@ -16,6 +18,15 @@ pub fn refuse_unknown_names(request: Request, known: [Str]) {
       unknown = error.bad_request("isn't a known field", code: "unknown_name")
       fail error.with_field(unknown, param.name)
     }
+  }
+}
+
+// A time that this lets through may still be a little ahead, and then has to count as now.
+pub fn refuse_far_ahead(field: Str, stated: Moment, now: Moment) {
+  claim succeeds == (stated <= now + 5m)
+
+  if stated > now + max_minutes_ahead * 1m {
+    fail error.with_field(error.bad_request("can't be more than 5 minutes ahead"), field)
   }
 }
 

@@ -65,7 +65,8 @@ pub fn start_afternoon() -> (Job, Text) {
   job = start_job()
   drawing = `{"name":"bath","width":4000,"height":2500,"layers":[{"name":"plumbing"}]}`
   wall = "{job.path}/walls/{job.crew.post("{job.path}/walls", drawing).text_at("id")}"
-  wait(today(15) - Clock.now())
+  wait(today(15) - Clock.now() + 100ms)  // A wait is cut to whole milliseconds.
+  expect Clock.now().round_down(1s) == today(15)
   (job, wall)
 }
 

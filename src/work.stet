@@ -9,7 +9,7 @@ import ./geometry { Rect }
 import ./history { Cover, Note }
 import ./paging { Wanted }
 import ./recording { NewEntry, record_work }
-import ./replies { EntryReply, depth_beneath, entry_reply, layer_named }
+import ./replies { EntryReply, depth_beneath, entry_reply, layer_named, refuse_far_ahead }
 import ./state { database }
 
 const max_days_late = 30
@@ -106,14 +106,11 @@ fn add_rework(
 // A null is refused, as from a script that found no time. If it counted as left out, old work would
 // be dated today.
 fn stated_time(sent: Moment??, now: Moment) -> Moment? {
-  claim succeeds == (sent is none or (sent is some(some(at)) and now - 30 * 24h <= at <= now))
+  claim succeeds == (sent is none or (sent is some(some(at)) and now - 30 * 24h <= at <= now + 5m))
   claim if succeeds { result == (sent else none) }
 
   at = error.check_field("at", sent else return none, "can't be blank")
-  if at > now {
-    fail error.with_field(error.bad_request("can't be in the future"), "at")
-  }
-
+  refuse_far_ahead("at", at, now)
   if at < now - max_days_late * 24h {
     fail error.with_field(error.bad_request("can't be more than 30 days ago"), "at")
   }
