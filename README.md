@@ -84,10 +84,11 @@ The proofs trust the server library's sign-in and store, and say nothing of a re
 - **Areas add up.** In a survey, each spot is in exactly one documented or missing rectangle, the right one, and the two totals add up to the whole. The covered rectangles are exactly what's under cover.
 - **Gaps.** A wall's gaps are exactly what its required layers are missing, and a page skips no wall between `from` and `next`.
 - **Behind a spot.** Every spot of a wall gets its layers, from front to back. Each has every picture of that spot and no others, newest first, with the path of its download. A picture is current exactly when no rework of the spot followed it.
-- **Reworks and ties.** All of those use every saved entry of the wall, in order of time and then of arrival. A rework outdates earlier pictures inside its own rectangle and layers, and nowhere else.
+- **Reworks and ties.** All of those use every saved entry of the wall, in order of time and then of arrival. Inside its own rectangle and layers, a rework outdates the pictures that are dated before it, whichever arrived first. It outdates none that's dated after it, and nothing elsewhere.
 
 **Proved of single steps of a request:**
-- **What's recorded.** An entry is made with the area and layers that were asked for, and saved with them. A picture is never dated later than its `taken_at`, and is dated before any work that was dated on arrival during its upload.
+- **What's recorded.** An entry is made with the area and layers that were asked for, and saved with them.
+- **Times.** Work is saved at its `at` if that's past, and is otherwise dated on arrival. An `at` is refused exactly when it's null, over 30 days old or over 5 minutes ahead. A picture is saved at its `taken_at`, or at the start of its upload if that's earlier. If work was dated on arrival during the upload, the picture goes before it, and nothing else moves a picture.
 - **Fair requests.** The check of a role lets everyone on a site read, its crew record, and its managers do anything, and refuses the rest. The check of an entry refuses only one that's off the wall, out of order, not ready, under cover, too intricate or past the wall's limit, and a rework only for the first or the last of those.
 - **Privacy.** A site's walls, history and pictures can be opened only for someone who's on that site, or by the store's rules. That doesn't cover their ids and counts.
 

@@ -164,6 +164,22 @@ pub proof fn fresh_evidence_counts(entries: [Entry], picture: Entry, layer: Int,
   claim is_documented(in_order(entries), layer, spot)
 }
 
+// Unless their times are equal, it makes no difference whether a picture or a rework arrived first.
+pub proof fn reworks_go_by_time(history: [Entry], index: Size, layer: Int, spot: Spot) {
+  require is_in_order(history), index < history.size, shows(history[index], layer, spot)
+
+  spec taken_at = history[index].at
+  claim if any work in history { reworks(work, layer, spot) and work.at > taken_at } {
+    not is_current(history, index, layer, spot)
+  }
+
+  claim if not is_current(history, index, layer, spot) {
+    any work in history {
+      reworks(work, layer, spot) and not is_before(work, history[index])
+    }
+  }
+}
+
 // Marks that are on where the layer has a current picture.
 pub fn picture_marks(history: [Entry], layer: Size) -> List<Mark> {
   claim every spot: Spot { is_on(result, spot) == is_documented(history, layer, spot) }

@@ -34,6 +34,14 @@ pub fn record_work(
     if stated is some(at) and at < tx.now { result.at == at } else { result.at >= tx.now }
   }
 
+  // Work that's dated on arrival is dated no later than it has to be to follow the wall's entries.
+  claim if succeeds and result.at > tx.now {
+    any number: Int {
+      (old state).saved_entry(site, wall, number) is some(last)
+        and result.at.micros() == last.at.micros() + 1
+    }
+  }
+
   record(edit state, tx, site, wall, new, past => time_of_work(past, stated, tx.now))
 }
 
@@ -63,6 +71,15 @@ pub fn record_picture(
           and is_work_since(work, upload.entries_seen) {
         result.at < work.at
       }
+    }
+  }
+
+  // Nothing else moves it, so work that arrives with its own time doesn't.
+  claim if succeeds and result.at != upload.taken_at {
+    any number: Int {
+      (old state).saved_entry(site, wall, number) is some(work)
+        and is_work_since(work, upload.entries_seen)
+        and work.at <= upload.taken_at
     }
   }
 
