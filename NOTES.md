@@ -4,7 +4,6 @@
 - **May an area that isn't ready be recorded as covered?** The spec says when an area is ready, and also that crews record what happened. Here a crew is refused. A manager may record the cover by giving a reason, and the gap then stays in the inspector's report as missing under cover.
 - **Is a picture "earlier" than a rework if it was taken earlier, or uploaded earlier?** Here it's when it was taken, since phones on a site are often offline. The service takes the crew's word for that time.
 - **Does reopening an area make its pictures outdated?** Here it doesn't. Only a rework does, in the layers that it names. So insulation that was pulled out to reach a pipe can be covered again on its old picture.
-- **Should a crew be able to remove a wall?** Here it can, until the wall has a history. A wall that nobody has photographed then leaves the inspector's gaps without a trace. Only managers could be allowed to.
 - **Should anyone be able to join?** Here they can, and nothing limits what all members store together, so a stranger could fill the disk or the memory. A stranger can also make someone the only manager of a site, which they then can't leave. Invitations would stop both.
 - **Should people be named by their email addresses?** Here they can't be, since the service sends no mail, and so can't tell whose an address is.
 - **What should become of a wall whose history is full?** The spec has no limit, but each request works through a wall's whole history, so there is one. Here the last 200 places are kept for reworks. Once those are gone too, no part of the wall is called ready, its `status` is `history_full`, and its surveys and spots have `history_full: true`. Their rectangles and `current` then only reflect the work that could be recorded. The crew can carry on by adding a new wall.
@@ -17,6 +16,7 @@
 4. The owner gets every picture of a spot, from front to back, and an outdated one is never called current.
 5. A picture or a record that was accepted is never lost or changed.
 6. Only a site's people can see it, and only its crew and managers can add to its record.
+7. Only a manager can take a wall out of a site's gaps.
 
 ## Other rules
 - A rectangle includes its left and bottom edges, and not its right and top.

@@ -48,7 +48,7 @@ SITE is `/sites/ID`, WALL is `SITE/walls/ID`, and an `area` is `{"x","y","width"
 | `PUT SITE/people/NAME` | `role` | A manager adds someone who has joined, or changes their role |
 | `DELETE SITE/people/NAME` | | A manager removes someone, or they leave |
 | `POST SITE/walls` | `name`, `width`, `height`, `layers` | Adds a wall. A layer is required unless it says otherwise |
-| `GET SITE/walls`, `GET WALL`, `DELETE WALL` | | Lists, shows or removes. Only a wall with no history can be removed |
+| `GET SITE/walls`, `GET WALL`, `DELETE WALL` | | Lists, shows or removes. Only a manager can remove a wall, and only one with no history |
 | `POST WALL/pictures` | Query: `layer`, `x`, `y`, `width`, `height`, `taken_at`, `note`? | Stores the body, which is a JPEG, PNG or WebP. Write `taken_at` as in `2027-01-08T09:30:00Z` |
 | `POST WALL/covers` | `area`, `beneath`?, `waiver`?, `at`?, `note`? | Hides every layer, or just those `beneath` a named one such as insulation. An area that isn't ready gets 409, unless a manager gives a reason as `waiver` |
 | `POST WALL/reopenings` | `area`, `down_to`?, `at`?, `note`? | Exposes every layer, or those from the front `down_to` a named one |
@@ -77,7 +77,7 @@ The proofs trust the server library's sign-in and store, and say nothing of a re
 - **Covers.** A cover is saved only if each required layer beneath it has a current picture of every spot, both at the cover's time and by all that the wall has, or it has a waiver. Only a manager can save a waiver. Waived or not, it's never dated before a saved picture or rework of something that it hides.
 - **Entries.** Each one lies on its wall and has the next number. Work that isn't dated before its arrival is dated after all that the wall already has. A picture is saved with its file, and only if its area was in view at its time.
 - **The record stays.** No entry, or row that points to a picture's file, is ever changed or removed. Nor is a site, or a wall that has a history.
-- **Who may write.** Only a site's crew and managers add its walls and entries. Only its managers choose its people, apart from starting a site and leaving one.
+- **Who may write.** Only a site's crew and managers add its walls and entries. Only its managers remove a wall. Only they choose its people, apart from starting a site and leaving one.
 
 **Proved of the replies,** from the saved rows to the record that's handed over to be sent as JSON, for every square millimeter. Nothing is proved about when a survey is refused, or a wall's gaps say `too_intricate`.
 - **Ready to cover.** `ready_to_cover` is true exactly when each required layer beneath has a current picture of all of the area that was asked for, and the history isn't full. A wall's `status` is `ready` exactly when that's so of the whole wall.

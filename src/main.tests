@@ -170,14 +170,19 @@ test "a wall has a size and layers" {
   })
 }
 
-test "a wall can be removed until it has a history" {
+test "a manager can remove a wall until it has a history" {
   with_server(() => {
     job = start_job()
     (mistaken, used) = (job.add_wall(), job.add_wall())
     _ = upload(job.crew, used, "wiring", whole_wall)
     expect job.manager.delete(used).text_at("error") == "has_history"
     expect job.inspector.delete(mistaken).status() == 403
-    expect job.crew.delete(mistaken).status() == 204
+    expect job.crew.delete(mistaken).status() == 403 and job.crew.delete(used).status() == 403
+    gaps = job.inspector.get("{job.path}/gaps")
+    expect mistaken.ends_with(gaps.text_at("walls.0.id"))
+    expect gaps.text_at("walls.0.status") == "not_ready"
+
+    expect job.manager.delete(mistaken).status() == 204
     expect job.crew.get(mistaken).status() == 404
   })
 }
@@ -1134,7 +1139,7 @@ fn set_up_customer(name: Str) -> Customer {
   job = start_job(name)
   spare = hire(job.manager, job.path, name, "manager")
   wall = job.add_wall()
-  _ = job.crew.delete(job.add_wall())
+  _ = job.manager.delete(job.add_wall())
 
   // The name stays out of the file. The test has one customer upload a copy of the other's bytes,
   // and would take their download of it for a leak.
@@ -1149,6 +1154,7 @@ fn set_up_customer(name: Str) -> Customer {
       (job.inspector, "POST PUT DELETE /sites/:site/*"),
       (job.owner, "POST PUT DELETE /sites/:site/*"),
       (job.crew, "PUT DELETE /sites/:site/people/*"),
+      (job.crew, "DELETE /sites/:site/walls/*"),
     ],
     leavers: [(spare, job.manager.new_request("DELETE", "{job.path}/people/{spare.name}", ""))],
   }

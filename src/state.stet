@@ -150,8 +150,16 @@ pub State is saved_state.Stored {
 
     walls_by_crew =
       walls.all_changes(before.walls, ((site, _), _, _) => before.builds(site, tx.user_id))
-    kept_walls_by_crew = tx.keeps_rule("only crew and managers add or remove walls", walls_by_crew)
+    kept_walls_by_crew = tx.keeps_rule("only crew and managers add walls", walls_by_crew)
     proved require kept_walls_by_crew
+
+    // Removing a wall takes it out of the site's gaps.
+    removed_by_manager = walls.all_changes(before.walls, ((site, _), _, wall) => {
+      wall is not none or before.role(site, tx.user_id) == :manager
+    })
+
+    kept_removed_by_manager = tx.keeps_rule("only a manager removes a wall", removed_by_manager)
+    proved require kept_removed_by_manager
 
     few_walls =
       walls.all_changes(before.walls, ((site, _), _, _) => walls.count_under(site) <= max_walls)

@@ -14,6 +14,7 @@ fn is_allowed(user_id: Str, make_edit: fn(edit State)) -> Bool {
   add_person(edit before, "ida", :inspector)
   add_person(edit before, "oz", :owner)
   add_wall(edit before, "hall")
+  add_wall(edit before, "spare")
   add_entry(edit before, 1)
   var after = copy before, tx = saved_state.fake_tx(user_id, Moment.epoch())
   make_edit(edit after)
@@ -78,9 +79,17 @@ test "only crew and managers add walls, and nobody changes one or removes its hi
   expect not is_allowed("ann", state => add_wall(edit state, "hall", width: 20))
 }
 
+test "only a manager removes a wall" {
+  expect is_allowed("ann", state => state.walls.remove(("elm", "spare")))
+  expect not is_allowed(
+    each("bo", "cy", "ida", "oz", ""),
+    state => state.walls.remove(("elm", "spare")),
+  )
+}
+
 test "a site has at most 10,000 walls" {
-  expect is_allowed("bo", state => for i in 0..9_999 { add_wall(edit state, "{i}") })
-  expect not is_allowed("bo", state => for i in 0..10_000 { add_wall(edit state, "{i}") })
+  expect is_allowed("bo", state => for i in 0..9_998 { add_wall(edit state, "{i}") })
+  expect not is_allowed("bo", state => for i in 0..9_999 { add_wall(edit state, "{i}") })
 }
 
 test "only crew and managers add entries, and nobody changes one" {

@@ -56,7 +56,7 @@ fn show(caller: SignedIn<Text>, request: Request, site: Str, wall: Str) -> WallR
 // This is for a wall that was entered wrongly, which would otherwise stay among the site's gaps.
 fn remove(caller: SignedIn<Text>, request: Request, site: Str, wall: Str) -> Response {
   database.write(request, caller, (state, tx) => {
-    viewer = access.enter_to_write(state, tx, site, :record)
+    viewer = access.enter_to_write(state, tx, site, :manage)
     _ = viewer.wall(state, wall)  // This fails unless there's such a wall.
     if state.entries.count_under((viewer.site(), wall)) > 0 {
       fail error.conflict("A wall that has a history can't be removed.", code: "has_history")
