@@ -4,7 +4,6 @@
 - **May an area that isn't ready be recorded as covered?** The spec says when an area is ready, and also that crews record what happened. Here a crew is refused. A manager may record the cover by giving a reason, and the gap then stays in the inspector's report as missing under cover.
 - **Is a picture "earlier" than a rework if it was taken earlier, or uploaded earlier?** Here it's when it was taken, since phones on a site are often offline. The service takes the crew's word for that time.
 - **Does reopening an area make its pictures outdated?** Here it doesn't. Only a rework does, in the layers that it names. So insulation that was pulled out to reach a pipe can be covered again on its old picture.
-- **Should anyone be able to join?** Here they can, and nothing limits what all members store together, so a stranger could fill the disk or the memory. A stranger can also make someone the only manager of a site, which they then can't leave. Invitations would stop both.
 - **Should people be named by their email addresses?** Here they can't be, since the service sends no mail, and so can't tell whose an address is.
 - **What should become of a wall whose history is full?** The spec has no limit, but each request works through a wall's whole history, so there is one. Here the last 200 places are kept for reworks. Once those are gone too, no part of the wall is called ready, its `status` is `history_full`, and its surveys and spots have `history_full: true`. Their rectangles and `current` then only reflect the work that could be recorded. The crew can carry on by adding a new wall.
 - **Is "download what lies behind it" one file?** Here it's a list, from front to back, with a download for each picture.
@@ -34,7 +33,8 @@
 - `ready_to_cover` and a wall's `status` don't say whether the wall is still open, or has room to record a cover.
 - Pictures are kept and sent byte for byte, including any location that the camera put in them.
 - Joining with an @ after a name's first character gets 400 `bad_name`. An account that already has such a name can sign in, and is like any other on the sites that it's on, but can't be added to another.
-- Anyone who can reach the service may join, and a manager adds them to a site without asking them. A site's last manager can't leave or step down.
+- A join code has to match exactly, and is checked before the name and the password. If `JOIN_CODE` is unset, a `code` is ignored. Changing it removes nobody.
+- A manager adds a member to a site without asking them. A site's last manager can't leave or step down.
 - A wall has up to 12 layers and is up to 1 km each way. A name has up to 200 bytes, and a note or a waiver 1,000.
 - A picture has up to 50 MiB, and has an hour to upload. A site's pictures have up to 100 GiB, in a million files.
 - A member may use 3 million idempotency keys in 30 days, and then gets 429.

@@ -9,6 +9,8 @@ An HTTP store for site photos. Crews upload pictures of each layer of a wall, an
 
 It listens on http://127.0.0.1:8080, and keeps its data in data/. `HOST`, `PORT` and `DATA` change those, and `HOSTS` lists the names that it answers to.
 
+**Set `JOIN_CODE` wherever strangers can reach the service,** or anyone may join and fill its disk. Make it long and random, since wrong guesses aren't slowed down. A blank one stops the service from starting.
+
 ## A first wall
 This takes curl, jq and a picture called pipes.jpg. Lengths are whole millimeters, from the wall's bottom left corner.
 
@@ -35,7 +37,7 @@ api "$WALL/behind?x=1200&y=900" | jq -r '.layers[].pictures[] | select(.current)
 ```
 
 ## Routes
-`POST /join` and `POST /login` take a `name` and a `password`, and return the bearer `token` that the routes below need. A name can't be an email address. `POST /logout` ends it. `GET /healthz` is open to anyone.
+`POST /join` and `POST /login` take a `name` and a `password`, and return the bearer `token` that the routes below need. If `JOIN_CODE` is set, joining also needs it as `code`, and otherwise gets 403 `bad_code`. A name can't be an email address. `POST /logout` ends it. `GET /healthz` is open to anyone.
 
 Whoever starts a site is its first `manager`. Its `crew` and managers may write, and an `inspector` or an `owner` may only read. To anyone else it's 404.
 
@@ -90,12 +92,14 @@ The proofs trust the server library's sign-in and store, and say nothing of a re
 - **What's recorded.** An entry is made with the area and layers that were asked for, and saved with them.
 - **Times.** Work is saved at its `at` if that's past, and is otherwise dated on arrival. An `at` is refused exactly when it's null, over 30 days old or over 5 minutes ahead. A picture is saved at its `taken_at`, or at the start of its upload if that's earlier. If work was dated on arrival during the upload, the picture goes before it, and nothing else moves a picture.
 - **Fair requests.** The check of a role lets everyone on a site read, its crew record, and its managers do anything, and refuses the rest. The check of an entry refuses only one that's off the wall, out of order, not ready, under cover, too intricate or past the wall's limit, and a rework only for the first or the last of those.
+- **Joining.** `/join` makes an account only after the check of its code has passed.
 - **Privacy.** A site's walls, history and pictures can be opened only for someone who's on that site, or by the store's rules. That doesn't cover their ids and counts.
 
 **Checked on every change, and not proved:** a site keeps a manager, and the limits on sites, people and walls.
 
 **Only tested:**
 - Reading a request, which includes refusing a misspelled name in a query, the handlers that join the proved steps, and writing the JSON. The tests compare the server's surveys, gaps and spots with a plain model of a small wall.
+- That the check of a join code passes only the right one, and that a blank `JOIN_CODE` stops the service.
 - That a manager can add anyone who has joined, and demote or remove anyone on the site.
 - That a retry under the same key changes nothing, and that someone who has been removed doesn't get its reply.
 - The other lists, the reply to a write, and that a download has the bytes that were uploaded.

@@ -1,5 +1,8 @@
 // Signing up, logging in and logging out.
 import error
+import settings
+import sha256
+import server/account
 import server/http { Anyone, NoLimit, Request, Response, SignedIn }
 import server/members
 import server/verbs { Verbs }
@@ -15,8 +18,36 @@ pub fn add_routes(edit router: http.Router<Text>) {
   })
 }
 
-// server/members limits the rate of these two itself.
+// What it takes to join. With no code, anyone may.
+pub type Door { code: settings.Secret? }
+
+pub fn Door.from_settings() -> Door {
+  // `secret` takes an empty setting for one that's unset, which would let everyone in.
+  is_set = Env.names().has("JOIN_CODE")
+  code = settings.secret("JOIN_CODE")
+  if is_set and (code?.expose().is_blank() else true) {
+    fail settings.invalid("JOIN_CODE", "can't be blank. Unset it to let anyone join")
+  }
+
+  Door { code }
+}
+
+// Codes are compared by their hashes, so that the time it takes doesn't tell even their length.
+fn Door.admits(self, request: Request) -> Bool {
+  code = @code else return true
+  sent = account.text_in(request, "code") catch _ { return false }
+  sha256.constant_time_eq(sha256.sha256(sent), sha256.sha256(code.expose()))
+}
+
+// server/members limits the rate of sign-ups and logins itself.
 fn join(_: Anyone<NoLimit>, request: Request) -> Response {
+  claim before members.sign_up_and_log_in(_, _, _, _) { Door.admits returned true }
+
+  // This comes first, or a stranger could learn which names are taken.
+  if not settings.Given<Door>.get().admits(request) {
+    fail error.forbidden("Joining needs the right code.", code: "bad_code")
+  }
+
   login = members.login_in(request, "name")
   members.sign_up_and_log_in(request, login, database, (_, member) => {
     // Nothing here can confirm an address, and until it's confirmed nobody can add it to a site.

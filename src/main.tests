@@ -90,6 +90,41 @@ test "an email address can't be a name, since nothing here can confirm it" {
   })
 }
 
+// `more` is any other fields, as JSON that starts with a comma.
+fn send_login(route: Str, name: Str, more: Str = "") -> scenarios.Reply {
+  anonymous().post(route, "\{\"name\":\"{name}\",\"password\":\"{name} password\"{more}}")
+}
+
+test "once there's a join code, joining needs it and logging in doesn't" {
+  with_server(() => {
+    expect send_login("/join", "ann", `,"code":"not needed yet"`).status() == 200
+    start(["JOIN_CODE=elm-street-42"])
+
+    wrong = [`"elm"`, `""`, `"ELM-STREET-42"`, `"elm-street-42 "`, `"\u0000"`, "null", "42", "[]"]
+    for more in wrong.map<Text>(code => `,"code":` + code) + [""] {
+      // A name that's taken or unfit gets the same answer.
+      for name in ["dee", "ann", "dee@acme.com"] {
+        reply = send_login("/join", name, more)
+        expect reply.status() == 403 and reply.text_at("error") == "bad_code"
+      }
+    }
+
+    expect send_login("/login", "dee").status() == 401
+    expect send_login("/join", "dee", `,"code":"elm-street-42"`).status() == 200
+    form = "name=eve&password=a+long+password&code=elm-street-42"
+    expect anonymous().post("/join", form, :form).status() == 200
+    for name in ["ann", "dee"] { expect send_login("/login", name).status() == 200 }
+  })
+}
+
+test "a blank join code stops the server from starting" {
+  setting = each("JOIN_CODE=", "JOIN_CODE=' '")
+  scenarios.run(main, autostart: false, () => {
+    ended = scenarios.run_command(setting)
+    expect ended.exit_code == 2 and ended.stderr.contains("JOIN_CODE: can't be blank")
+  })
+}
+
 fn old_join(_: http.Anyone<http.NoLimit>, request: http.Request) -> http.Response {
   members.sign_up_by_name(request, database)
 }
@@ -101,7 +136,8 @@ fn add_old_routes(edit router: http.Router<Text>) {
 
 // Saved data can have accounts that are named by an address. This server can still make one.
 fn serve_with_old_join() {
-  with saved_state.Store = database.open() {
+  door = accounts.Door.from_settings()
+  with saved_state.Store = database.open(), settings.Given = settings.give(door) {
     http.serve(
       "127.0.0.1",
       8090,
