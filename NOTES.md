@@ -1,12 +1,9 @@
 # Notes
 
 ## Open questions
-- **May an area that isn't ready be recorded as covered?** The spec says when an area is ready, and also that crews record what happened. Here a crew is refused. A manager may record the cover by giving a reason, and the gap then stays in the inspector's report as missing under cover.
-- **Is a picture "earlier" than a rework if it was taken earlier, or uploaded earlier?** Here it's when it was taken, since phones on a site are often offline. The service takes the crew's word for that time.
-- **Does reopening an area make its pictures outdated?** Here it doesn't. Only a rework does, in the layers that it names. So insulation that was pulled out to reach a pipe can be covered again on its old picture.
-- **Should people be named by their email addresses?** Here they can't be, since the service sends no mail, and so can't tell whose an address is.
-- **What should become of a wall whose history is full?** The spec has no limit, but each request works through a wall's whole history, so there is one. Here the last 200 places are kept for reworks. Once those are gone too, no part of the wall is called ready, its `status` is `history_full`, and its surveys and spots have `history_full: true`. Their rectangles and `current` then only reflect the work that could be recorded. The crew can carry on by adding a new wall.
-- **Is "download what lies behind it" one file?** Here it's a list, from front to back, with a download for each picture.
+- **Should a fast clock be able to make an old picture current?** A time up to 5 minutes ahead counts as now, and the time that was sent isn't kept. So if a phone is 4 minutes fast, and its picture is sent (or sent again) just after a rework that followed it, the picture counts as the newer. Sending things in order, and retrying under an `idempotency-key`, avoids that.
+- **Is `"at": null` blank, or left out?** Here it's blank, and gets 400, though a null in any other optional field is left out. Otherwise a script that found no time would date old work today.
+- **Should wrong join codes be slowed down?** Here each gets 403, however many there are, so a short code can be guessed. Nor does anything limit what those who have joined store together.
 
 ## What must always hold
 1. An area is called ready to cover only when every required layer beneath it is fully photographed, and a crew's cover is accepted only if its area is ready, both at the cover's time and by all that the wall has when it arrives. Only a manager can waive that. A wall that can't record a rework is never called ready.
@@ -18,6 +15,10 @@
 7. Only a manager can take a wall out of a site's gaps.
 
 ## Other rules
+- A manager may cover an area that isn't ready, by giving a reason. The gap stays in the inspector's report, as missing under cover.
+- A picture is earlier than a rework if it was taken earlier, whenever it was uploaded.
+- A reopening outdates nothing. Only a rework does, in the layers that it names.
+- What lies behind a spot comes as a list, with a download for each picture.
 - A rectangle includes its left and bottom edges, and not its right and top.
 - Wallboard needn't be listed as a layer. A cover with no `beneath` goes in front of all of them.
 - A wall's size and layers can't be changed. Pictures, history, sites and accounts can't be removed. To stop a wrong picture from counting, record a rework over it.
@@ -32,11 +33,12 @@
 - Covering what's covered, or reopening what's open, is accepted.
 - `ready_to_cover` and a wall's `status` don't say whether the wall is still open, or has room to record a cover.
 - Pictures are kept and sent byte for byte, including any location that the camera put in them.
-- Joining with an @ after a name's first character gets 400 `bad_name`. An account that already has such a name can sign in, and is like any other on the sites that it's on, but can't be added to another.
+- Names aren't email addresses, since the service can't tell whose an address is. Joining with an @ after a name's first character gets 400 `bad_name`. An account that already has such a name can sign in, and is like any other on the sites that it's on, but can't be added to another.
 - A join code has to match exactly, and is checked before the name and the password. If `JOIN_CODE` is unset, a `code` is ignored. Changing it removes nobody.
 - A manager adds a member to a site without asking them. A site's last manager can't leave or step down.
 - A wall has up to 12 layers and is up to 1 km each way. A name has up to 200 bytes, and a note or a waiver 1,000.
 - A picture has up to 50 MiB, and has an hour to upload. A site's pictures have up to 100 GiB, in a million files.
 - A member may use 3 million idempotency keys in 30 days, and then gets 429.
 - A member starts up to 100 sites, and a site has up to 1,000 people and 10,000 walls. A wall with 2,000 entries takes only reworks, and at 2,200 its history is full. Past one of these, a write gets 409.
+- A wall whose history is full has the `status` `history_full`, and no part of it is called ready. Its rectangles and `current` only reflect the work that could be recorded. The crew can carry on by adding a new wall.
 - A survey, a cover or a picture whose area falls into more than 20,000 pieces in one layer gets 422 `too_intricate`, and has to be done in smaller areas. Overlapping pictures make pieces too, even where nothing is missing. In a site's gaps, such a wall has that as its status, even if its history is also full.

@@ -25,7 +25,7 @@ WALL=$SITE/walls/$(api $SITE/walls --json '{"name":"Kitchen north","width":4000,
   "layers":[{"name":"framing","required":false},{"name":"plumbing"}]}' | jq -r .id)
 
 # Photograph the left 3 m. The last meter is missing, so only those 3 m can be covered.
-TAKEN=2027-01-08T09:30:00Z  # when the camera took it
+TAKEN=2027-01-08T09:30:00Z  # Put the time that you took it.
 api "$WALL/pictures?layer=plumbing&x=0&y=0&width=3000&height=2500&taken_at=$TAKEN" --data-binary @pipes.jpg
 api $WALL/survey | jq -c '.layers[1].missing'  # [{"x":3000,"y":0,"width":1000,"height":2500}]
 api $WALL/covers --json '{"area":{"x":0,"y":0,"width":4000,"height":2500}}'  # 409 not_ready
@@ -69,6 +69,8 @@ A list that has a `next` goes on at `?from=NEXT`. Send an `idempotency-key` head
 Every picture needs its `taken_at`. If you send a cover, a reopening or a rework late, give it an `at`, which says when the work was done and is written the same way. It can be up to 30 days old. Without one, the work is dated on arrival, after all that the wall has.
 
 **Send things in the order that they happened.** Each is judged by what has already arrived, so a picture that's sent ahead of its reopening gets 409 `under_cover`. A cover that's dated before a picture or a rework of something that it hides gets 409 `out_of_order`.
+
+**Name every layer that you disturbed in the rework,** such as insulation that you pulled out to reach a pipe. A reopening outdates nothing, so a layer that's left out can be covered again on its old picture.
 
 **The service takes your word for times.** A wrong one can make an old picture count as new. Phone clocks run fast, so a time up to 5 minutes ahead counts as now, which for a picture is the start of its upload. One that's further ahead gets 400.
 
