@@ -92,7 +92,7 @@ The proofs trust the server library's sign-in and store, and say nothing of a re
 
 **Proved of single steps of a request:**
 - **What's recorded.** An entry is made with the area and layers that were asked for, and saved with them.
-- **Times.** Work is saved at its `at` if that's past, and is otherwise dated on arrival. An `at` is refused exactly when it's null, over 30 days old or over 5 minutes ahead. A picture is saved at its `taken_at`, or at the start of its upload if that's earlier. If work was dated on arrival during the upload, the picture goes before it, and nothing else moves a picture.
+- **Times.** Work is saved at its `at` if that's past, and is otherwise dated on arrival. Once it's read, an `at` is refused exactly when it's null, over 30 days old or over 5 minutes ahead. A picture is saved at its `taken_at`, or at the start of its upload if that's earlier. If work was dated on arrival during the upload, the picture goes before it, and nothing else moves a picture.
 - **Fair requests.** The check of a role lets everyone on a site read, its crew record, and its managers do anything, and refuses the rest. The check of an entry refuses only one that's off the wall, out of order, not ready, under cover, too intricate or past the wall's limit, and a rework only for the first or the last of those.
 - **Joining.** `/join` makes an account only after the check of its code has passed.
 - **Privacy.** A site's walls, history and pictures can be opened only for someone who's on that site, or by the store's rules. That doesn't cover their ids and counts.

@@ -15,7 +15,7 @@ data Recorded is Json { download: Text? }
 data Layer is Json { name: Text }
 data NewWall is Json { name: Text, width: Int, height: Int, layers: List<Layer> }
 data Rect is Json { x: Int, y: Int, width: Int, height: Int }
-data Work is Json { area: Rect }
+data Work is Json { area: Rect, at: Moment? = none }
 
 // Starts the server, and waits until it says that it's ready.
 fn start() -> exec.Child {
@@ -108,6 +108,19 @@ fn main() {
   cover = web.Request { method: "POST", body: :json(whole) }
   if api.send("/sites/{site}/walls/{wall}/covers", cover).status() != 409 {
     panic("the cover wasn't refused")
+  }
+
+  // This is dated after the pictures, but before the reworks.
+  late = json.encode(Work {
+    area: Rect { x: 0, y: 0, width: side, height: side },
+    at: Clock.now() - 30m,
+  })
+
+  late_cover = web.Request { method: "POST", body: :json(late) }
+  :response(refusal) = api.send("/sites/{site}/walls/{wall}/covers", late_cover)
+    else panic("the late cover got no reply")
+  if refusal.json().at("error").text() != "out_of_order" {
+    panic("the late cover wasn't out of order")
   }
 
   if exec.stop(server, :term, 10s) is not :exited(0) { panic("the server didn't stop cleanly") }
