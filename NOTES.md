@@ -2,7 +2,7 @@
 
 ## Open questions
 - **Should a fast clock be able to make an old picture current?** A time up to 5 minutes ahead counts as now, and the time that was sent isn't kept. So if a phone is 4 minutes fast, and its picture is sent (or sent again) just after a rework that followed it, the picture counts as the newer. Sending things in order, and retrying under an `idempotency-key`, avoids that.
-- **Is `"at": null` blank, or left out?** Here it's blank, and gets 400, though a null in any other optional field is left out. Otherwise a script that found no time would date old work today.
+- **Is `"at": null` blank, or left out?** Here it's blank, and gets 400, though a null `note` counts as left out. Otherwise a script that found no time would date old work today.
 - **Should wrong join codes be slowed down?** Here each gets 403, however many there are, so a short code can be guessed. Nor does anything limit what those who have joined store together.
 
 ## What must always hold

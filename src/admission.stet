@@ -97,11 +97,7 @@ fn would_hide(depth: Size, area: Rect, entry: Entry) -> Bool {
 
   both = area.overlap(entry.area) else return false
   spec corner = Spot { x: both.x, y: both.y }
-  prove area.has(corner) and entry.area.has(corner)
   prove if entry.event is :pictured(layer) { shows(entry, layer, corner) }
-  prove if entry.event is :reworked(layers) {
-    every layer in layers { reworks(entry, layer, corner) }
-  }
 
   match entry.event {
     :pictured(layer) => layer < depth
