@@ -74,6 +74,8 @@ Every picture needs its `taken_at`. If you send a cover, a reopening or a rework
 
 **The service takes your word for times.** A wrong one can make an old picture count as new. Phone clocks run fast, so a time up to 5 minutes ahead counts as now, which for a picture is the start of its upload. One that's further ahead gets 400.
 
+**A fast clock can make an old picture current.** Say that your phone is 4 minutes fast. You take a picture at 10:00, someone records a rework at 10:02, and you send the picture at 10:03. It says 10:04, which counts as now, so it passes for a picture of the new work. Keep your clock right, send a picture before the rework that follows it, and retry under the same `idempotency-key`. If it has already happened, reject the picture where the work was changed.
+
 ## What's proved, and what's tested
 The proofs trust the server library's sign-in and store, and say nothing of a request that panics or runs out of time.
 
