@@ -6,12 +6,16 @@ import ./geometry { Rect, Spot, area_of, times_in }
 // the size of a reply.
 const max_pieces = 20_000
 
-// Turns something on or off throughout an area.
-pub data Mark { area: Rect, is_on: Bool }
+// Turns something on or off throughout an area, except in its holes, where earlier marks decide.
+pub data Mark { area: Rect, is_on: Bool, holes: List<Rect> = [] }
+
+pub spec fn Mark.reaches(self, spot: Spot) -> Bool {
+  @area.has(spot) and every hole in @holes { not hole.has(spot) }
+}
 
 pub spec fn is_on(marks: [Mark], spot: Spot) -> Bool {
   last = marks.last() else return false
-  if last.area.has(spot) { last.is_on } else { is_on(marks[..marks.size - 1], spot) }
+  if last.reaches(spot) { last.is_on } else { is_on(marks[..marks.size - 1], spot) }
 }
 
 pub data Division { on: List<Rect>, off: List<Rect> }
@@ -47,7 +51,7 @@ pub fn divide(region: [Rect], marks: [Mark]) -> Division {
         == if is_on(marks, spot) { times_in(region, spot) } else { 0 }
     }
 
-    marked = tidied(cut_out(edit undecided, mark.area))
+    marked = tidied(take_marked(edit undecided, mark))
     if mark.is_on { on.extend(marked) } else { off.extend(marked) }
 
     // Left alone, scattered pictures would slice the space between them into ever thinner strips.
@@ -60,6 +64,35 @@ pub fn divide(region: [Rect], marks: [Mark]) -> Division {
   }
 
   Division { on, off: off + undecided }
+}
+
+// Removes what the mark reaches from the region, and returns it.
+fn take_marked(edit region: List<Rect>, mark: Mark) -> List<Rect> {
+  claim if succeeds {
+    every spot: Spot {
+      times_in(result, spot) == (if mark.reaches(spot) { times_in(old region, spot) } else { 0 })
+        and times_in(result, spot) + times_in(region, spot) == times_in(old region, spot)
+    }
+  }
+
+  claim if succeeds { area_of(result) + area_of(region) == area_of(old region) }
+
+  inside = cut_out(edit region, mark.area)
+  if inside.is_empty() or mark.holes.is_empty() { return inside }
+
+  holed = divide(inside, marks_on(mark.holes))
+  region.extend(holed.on)
+  holed.off
+}
+
+fn marks_on(areas: [Rect]) -> List<Mark> {
+  claim every spot: Spot {
+    is_on(result, spot) == any area in areas { area.has(spot) }
+  }
+
+  var marks = List<Mark>()
+  for area in areas { marks.push(Mark { area, is_on: true }) }
+  marks
 }
 
 // Removes the hole from the region, and returns what was removed.

@@ -18,6 +18,14 @@ test "the latest mark decides" {
   expect divide([square], [hole, mark(0, 0, 2_000, 2_000)]).on == [square]
 }
 
+test "in a mark's holes, the marks before it decide" {
+  (left, hole) = (mark(0, 0, 500, 1_000), mark(400, 0, 200, 1_000).area)
+  holed = Mark { area: square, is_on: true, holes: [hole, hole] }
+  expect divide([square], [holed]).off == [hole]
+  expect divide([square], [left, holed]).off == [mark(500, 0, 100, 1_000).area]
+  expect divide([square], [holed, mark(400, 0, 200, 1_000)]).off == []
+}
+
 fn lattice(strips: Int) -> List<Mark> {
   List.filled_by(strips, i => mark(2 * i, 0, 1, 1_000))
     + List.filled_by(strips, i => mark(0, 2 * i, 1_000, 1))
@@ -28,6 +36,12 @@ test "a fine lattice is refused, unless less of it is asked about or it's been o
   expect divide([square], lattice(500)) fails TooIntricate {}
   expect divide([Rect { ..square, width: 20 }], lattice(500)).off.size == 10 * 500
   expect divide([square], lattice(500) + [mark(0, 0, 1_000, 1_000)]).on == [square]
+}
+
+test "holes count toward the limit on pieces" {
+  holed = Mark { area: square, is_on: true, holes: lattice(500).map(strip => strip.area) }
+  expect divide([square], [holed]) fails TooIntricate {}
+  expect divide([Rect { ..square, width: 20 }], [holed]).on.size == 10 * 500
 }
 
 test "tiles are joined back into one rectangle" {
