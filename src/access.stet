@@ -8,13 +8,14 @@ import ./drawing { Wall }
 import ./history { Entry, Event, in_order }
 import ./state { Person, Picture, Role, State }
 
-pub type Action = look | record | waive | manage
+pub type Action = look | record | reject | waive | manage
 
 table may(role: Role, action: Action) -> Bool {
-  :manager | _       => true
-  _        | :look   => true
-  :crew    | :record => true
-  _        | _       => false
+  :manager            | _       => true
+  _                   | :look   => true
+  :crew               | :record => true
+  :crew or :inspector | :reject => true
+  _                   | _       => false
 }
 
 // Someone who has been let into one site.
@@ -42,8 +43,9 @@ fn permitted_role(state: State, member: Str, site: Str, action: Action) -> Role 
   claim succeeds == match state.role(site, member) {
     none => false
     some(:manager) => true
-    some(:crew) => action is :look | :record
-    some(:inspector | :owner) => action is :look
+    some(:crew) => action is :look | :record | :reject
+    some(:inspector) => action is :look | :reject
+    some(:owner) => action is :look
   }
 
   role = error.found(state.role(site, member))
@@ -56,7 +58,11 @@ fn permitted_role(state: State, member: Str, site: Str, action: Action) -> Role 
 
 // Only a manager may cover work without its pictures.
 pub fn to_record(event: Event) -> Action {
-  if event is :covered(cover) and cover.waiver is not none { :waive } else { :record }
+  match event {
+    :covered(cover) if cover.waiver is not none => :waive
+    :pictured(_) | :reworked(_) | :covered(_) | :reopened(_) => :record
+    :rejected(_) => :reject
+  }
 }
 
 // Anyone may leave a site, but only a manager may remove someone else.
@@ -110,6 +116,12 @@ pub fn Viewer.history(self, state: State, wall: Str) -> List<Entry> {
 
   prove rows.size == state.entries.count_in(:under((@site(), wall)))
   in_order(entries)
+}
+
+pub fn Viewer.entry(self, state: State, wall: Str, number: Int) -> Entry? {
+  claim identical(result, state.saved_entry(@site(), wall, number))
+
+  @open(try state.entries.get((@site(), wall, number)))
 }
 
 pub fn Viewer.picture(self, state: State, wall: Str, number: Int) -> Picture {

@@ -2,10 +2,10 @@
 import ./drawing { Wall }
 import ./evidence { is_fully_photographed, is_ready }
 import ./geometry { Rect, Spot, times_in }
-import ./history { Entry, cover_marks, has_room_for, is_hidden, reworks, shows }
+import ./history { Entry, Rejection, cover_marks, has_room_for, is_hidden, reworks, shows }
 import ./regions { divide }
 
-pub type Refusal = off_the_wall | out_of_order | not_ready | under_cover | no_room
+pub type Refusal = off_the_wall | off_the_picture | out_of_order | not_ready | under_cover | no_room
 
 // A rework is never refused for being under cover. If a wire has been fished through a closed wall,
 // the old picture is wrong, and the record has to be able to say so.
@@ -13,6 +13,11 @@ pub fn refusal(wall: Wall, history: [Entry], entry: Entry) -> Refusal? {
   require if entry.event is :covered(cover) { cover.depth <= wall.layers.size }
   claim if succeeds {
     (result == :off_the_wall) == not wall.face().contains(entry.area)
+  }
+
+  claim if succeeds and result != :off_the_wall {
+    (result == :off_the_picture)
+      == (entry.event is :rejected(rejection) and not is_in_picture(history, rejection, entry.area))
   }
 
   claim if succeeds and result != :off_the_wall {
@@ -36,10 +41,11 @@ pub fn refusal(wall: Wall, history: [Entry], entry: Entry) -> Refusal? {
   }
 
   claim if succeeds and result is none | some(:no_room) {
-    (result is none) == (history.size < if entry.event is :reworked(_) { 2_200 } else { 2_000 })
+    (result is none)
+      == (history.size < if entry.event is :reworked(_) | :rejected(_) { 2_200 } else { 2_000 })
   }
 
-  claim if entry.event is :reworked(_) { succeeds }
+  claim if entry.event is :reworked(_) | :rejected(_) { succeeds }
   claim if succeeds { (result is none) == is_admissible(wall, history, entry) }
 
   if not wall.face().contains(entry.area) { return :off_the_wall }
@@ -58,6 +64,9 @@ pub fn refusal(wall: Wall, history: [Entry], entry: Entry) -> Refusal? {
       when_taken = history.filter(past => past.at <= entry.at)
       if has_cover(when_taken, layer, entry.area) { return :under_cover }
     }
+    :rejected(rejection) => if not has_picture(history, rejection, entry.area) {
+      return :off_the_picture
+    }
     :reworked(_) | :reopened(_) => {}
   }
 
@@ -68,6 +77,7 @@ pub spec fn is_admissible(wall: Wall, history: [Entry], entry: Entry) -> Bool {
   opaque
   wall.face().contains(entry.area) and match entry.event {
     :reworked(_) => history.size < 2_200
+    :rejected(rejection) => history.size < 2_200 and is_in_picture(history, rejection, entry.area)
     :reopened(_) => history.size < 2_000
     :pictured(layer) => history.size < 2_000
       and is_in_view(history.filter(past => past.at <= entry.at), layer, entry.area)
@@ -102,7 +112,7 @@ fn would_hide(depth: Size, area: Rect, entry: Entry) -> Bool {
   match entry.event {
     :pictured(layer) => layer < depth
     :reworked(layers) => layers.any(layer => layer < depth)
-    :covered(_) | :reopened(_) => false
+    :covered(_) | :reopened(_) | :rejected(_) => false
   }
 }
 
@@ -118,4 +128,23 @@ fn has_cover(history: [Entry], layer: Size, area: Rect) -> Bool {
   covered = divide([area], cover_marks(history, layer)).on
   prove if covered.first() is some(piece) { times_in(covered, Spot { x: piece.x, y: piece.y }) > 0 }
   not covered.is_empty()
+}
+
+// The rejection names one of the wall's pictures, which shows all of the area.
+pub spec fn is_in_picture(history: [Entry], rejection: Rejection, area: Rect) -> Bool {
+  any picture in history {
+    picture.number == rejection.picture and every spot: Spot {
+      if area.has(spot) { shows(picture, rejection.layer, spot) }
+    }
+  }
+}
+
+fn has_picture(history: [Entry], rejection: Rejection, area: Rect) -> Bool {
+  claim result == is_in_picture(history, rejection, area)
+
+  history.any(past => {
+    past.number == rejection.picture
+      and past.event == :pictured(rejection.layer)
+      and past.area.contains(area)
+  })
 }

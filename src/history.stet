@@ -3,8 +3,8 @@
 import ./geometry { Rect, Spot }
 import ./regions { Mark, is_on }
 
-// The last places in a wall's history are kept for reworks, since refusing one of those would leave
-// outdated pictures counting.
+// The last places in a wall's history are kept for reworks and rejections, since refusing one of
+// those would leave bad pictures counting.
 const max_entries = 2_000
 pub const max_entries_with_reworks = 2_200
 
@@ -13,8 +13,19 @@ pub type Note = Text where 1 <= it.size <= 1_000, not it.is_blank()
 // Hides the `depth` layers at the back. `waiver` is a manager's reason for going without pictures.
 pub data Cover { depth: Size, waiver: Note? = none }
 
+// Stops one picture from counting. `picture` is its number, and `layer` is the one that it shows.
+pub data Rejection { picture: Int, layer: Size, reason: Note }
+
 // A reopening exposes the layer that it names, and all those in front of it.
-pub type Event = pictured(Size) | reworked(List<Size>) | covered(Cover) | reopened(Size)
+pub type Event =
+  | pictured(Size)
+  | reworked(List<Size>)
+  | covered(Cover)
+  | reopened(Size)
+  | rejected(Rejection)
+
+// Work changes the wall itself. The other events only show it, or judge its pictures.
+pub fn Event.is_work(self) -> Bool { self is :reworked(_) | :covered(_) | :reopened(_) }
 
 // `number` counts a wall's entries as they arrive. `at` is when the picture was taken or the work
 // was done, which may be long before `recorded_at`.
@@ -32,7 +43,11 @@ pub data Entry {
 pub fn is_full(history: [Entry]) -> Bool { history.size >= max_entries_with_reworks }
 
 pub fn has_room_for(history: [Entry], event: Event) -> Bool {
-  if event is :reworked(_) { not is_full(history) } else { history.size < max_entries }
+  if event is :reworked(_) | :rejected(_) {
+    not is_full(history)
+  } else {
+    history.size < max_entries
+  }
 }
 
 // Entries with the same time count in the order that they arrived.
@@ -82,7 +97,7 @@ pub fn time_of_picture(history: [Entry], taken_at: Moment, entries_seen: Int) ->
   var at = taken_at
   for entry in history {
     is_backdated = entry.at < entry.recorded_at
-    if entry.event is :pictured(_) or entry.number <= entries_seen or is_backdated { continue }
+    if not entry.event.is_work() or entry.number <= entries_seen or is_backdated { continue }
     at = min(at, shifted(entry.at, -1))
   }
 
@@ -94,7 +109,9 @@ pub spec fn is_dated_on_arrival(entry: Entry) -> Bool {
 }
 
 pub spec fn is_work_since(entry: Entry, entries_seen: Int) -> Bool {
-  entry.number > entries_seen and is_dated_on_arrival(entry)
+  entry.event is :reworked(_) | :covered(_) | :reopened(_)
+    and entry.number > entries_seen
+    and is_dated_on_arrival(entry)
 }
 
 // Adding a Duration would stop at the end of a Moment's range, and so might not move it at all.
@@ -110,11 +127,22 @@ pub spec fn reworks(entry: Entry, layer: Int, spot: Spot) -> Bool {
   entry.event is :reworked(layers) and any each in layers { each == layer } and entry.area.has(spot)
 }
 
-// The entry at `index` is a picture of the spot, which hasn't been reworked since.
+pub spec fn rejects(entry: Entry, picture: Int, spot: Spot) -> Bool {
+  entry.event is :rejected(rejection) and rejection.picture == picture and entry.area.has(spot)
+}
+
+// A rejection holds whatever its time.
+pub spec fn is_rejected(history: [Entry], picture: Int, spot: Spot) -> Bool {
+  any entry in history { rejects(entry, picture, spot) }
+}
+
+// The entry at `index` is a picture of the spot, which hasn't been reworked since. Nor has the
+// picture been rejected there.
 pub spec fn is_current(history: [Entry], index: Int, layer: Int, spot: Spot) -> Bool {
   0 <= index < history.size
     and shows(history[index], layer, spot)
     and every later in index + 1..history.size { not reworks(history[later], layer, spot) }
+    and not is_rejected(history, history[index].number, spot)
 }
 
 pub spec fn is_documented(history: [Entry], layer: Int, spot: Spot) -> Bool {
@@ -131,24 +159,28 @@ pub spec fn is_hidden(history: [Entry], layer: Int, spot: Spot) -> Bool {
   is_hidden(history[..history.size - 1], layer, spot)
 }
 
-// Only a picture documents a spot, and only a rework of that very spot undoes it.
+// Only a picture documents a spot. Apart from a rejection, only a rework of that very spot undoes
+// it.
 pub proof fn effect_of_last_entry(history: [Entry], layer: Int, spot: Spot) {
-  require history.size > 0
+  require history.size > 0, history[history.size - 1].event is not :rejected(_)
 
   spec (before, last) = (history[..history.size - 1], history[history.size - 1])
   claim is_documented(history, layer, spot)
-    == (shows(last, layer, spot)
+    == ((shows(last, layer, spot) and not is_rejected(before, last.number, spot))
       or (is_documented(before, layer, spot) and not reworks(last, layer, spot)))
 }
 
-// The harm to rule out is a spot that passes on a picture of work that has since been changed. This
-// says so by the entries' times and numbers, where `is_documented` goes by their places in a list.
+// The harm to rule out is a spot that passes on a rejected picture, or on one of work that has
+// since been changed. This says so by the entries' times and numbers, where `is_documented` goes by
+// their places in a list.
 pub proof fn evidence_is_never_stale(entries: [Entry], layer: Int, spot: Spot) {
   claim if is_documented(in_order(entries), layer, spot) {
     any picture in entries {
-      shows(picture, layer, spot) and every work in entries {
-        if reworks(work, layer, spot) { not is_before(picture, work) }
-      }
+      shows(picture, layer, spot)
+        and not is_rejected(entries, picture.number, spot)
+        and every work in entries {
+          if reworks(work, layer, spot) { not is_before(picture, work) }
+        }
     }
   }
 }
@@ -156,7 +188,7 @@ pub proof fn evidence_is_never_stale(entries: [Entry], layer: Int, spot: Spot) {
 // The opposite harm is a crew that's sent back for a picture that it has already taken.
 pub proof fn fresh_evidence_counts(entries: [Entry], picture: Entry, layer: Int, spot: Spot) {
   require any entry in entries { identical(entry, picture) }
-  require shows(picture, layer, spot)
+  require shows(picture, layer, spot), not is_rejected(entries, picture.number, spot)
   require every work in entries {
     if reworks(work, layer, spot) { is_before(work, picture) }
   }
@@ -174,24 +206,63 @@ pub proof fn reworks_go_by_time(history: [Entry], index: Size, layer: Int, spot:
   }
 
   claim if not is_current(history, index, layer, spot) {
-    any work in history {
+    is_rejected(history, history[index].number, spot) or any work in history {
       reworks(work, layer, spot) and not is_before(work, history[index])
     }
   }
+}
+
+// A rejection stops its own picture from counting in its own area, and changes nothing else.
+pub proof fn effect_of_rejection(
+  history: [Entry],
+  added: Entry,
+  index: Size,
+  layer: Int,
+  spot: Spot,
+) {
+  require index < history.size, added.event is :rejected(_)
+  claim is_current(history + [added], index, layer, spot)
+    == (is_current(history, index, layer, spot) and not rejects(added, history[index].number, spot))
+}
+
+// Where each picture has been rejected, by its number.
+fn rejected_areas(history: [Entry]) -> Map<Int, List<Rect>> {
+  claim every picture: Int {
+    every spot: Spot {
+      is_rejected(history, picture, spot)
+        == (result.get(picture) is some(areas) and any area in areas { area.has(spot) })
+    }
+  }
+
+  var rejected = Map<Int, List<Rect>>()
+  for entry in history {
+    if entry.event is :rejected(rejection) {
+      rejected.get_or_insert(rejection.picture, []).push(entry.area)
+    }
+  }
+
+  rejected
 }
 
 // Marks that are on where the layer has a current picture.
 pub fn picture_marks(history: [Entry], layer: Size) -> List<Mark> {
   claim every spot: Spot { is_on(result, spot) == is_documented(history, layer, spot) }
 
+  rejected = rejected_areas(history)
   var marks = List<Mark>()
   for entry in history {
     match entry.event {
-      :pictured(shown) => if shown == layer { marks.push(Mark { area: entry.area, is_on: true }) }
+      :pictured(shown) => if shown == layer {
+        marks.push(Mark {
+          area: entry.area,
+          is_on: true,
+          holes: rejected.get(entry.number) else [],
+        })
+      }
       :reworked(layers) => if layers.has(layer) {
         marks.push(Mark { area: entry.area, is_on: false })
       }
-      :covered(_) | :reopened(_) => {}
+      :covered(_) | :reopened(_) | :rejected(_) => {}
     }
   }
 
@@ -211,7 +282,7 @@ pub fn cover_marks(history: [Entry], layer: Size) -> List<Mark> {
       :reopened(deepest) => if layer >= deepest {
         marks.push(Mark { area: entry.area, is_on: false })
       }
-      :pictured(_) | :reworked(_) => {}
+      :pictured(_) | :reworked(_) | :rejected(_) => {}
     }
   }
 

@@ -11,6 +11,7 @@ import server/private_rows
 import server/saved_state
 import ./access
 import ./accounts
+import ./inspections
 import ./pictures
 import ./sites
 import ./state { database }
@@ -42,6 +43,7 @@ fn add_routes(edit router: http.Router<Text>) {
   walls.add_routes(edit router)
   work.add_routes(edit router)
   pictures.add_routes(edit router)
+  inspections.add_routes(edit router)
   surveys.add_routes(edit router)
   router.health("/healthz", () => true)
 }

@@ -9,8 +9,8 @@ import server/scenarios {
 import server/two_worlds
 import server/verbs { Verbs }
 import ./scenes {
-  Job, hire, png, query_for, record_at, role_json, sign_up, square, start_afternoon, start_alone,
-  start_job, time_in, today, upload, upload_with, whole_wall, work_on,
+  Job, hire, left_part, png, query_for, record_at, reject, right_part, role_json, sign_up, square,
+  start_afternoon, start_alone, start_job, time_in, today, upload, upload_with, whole_wall, work_on,
 }
 import ./entries { rect }
 import ./geometry { Rect }
@@ -763,6 +763,88 @@ test "the owner downloads what's behind a spot, from front to back" {
   })
 }
 
+test "a rejected picture stops counting, until its file is sent again" {
+  with_server(() => {
+    (job, wall) = start_afternoon()
+    _ = upload(job.crew, wall, "plumbing", left_part, today(8))
+    _ = upload(job.crew, wall, "plumbing", whole_wall, today(9), "pipes")
+    expect reject(job.inspector, wall, 2).status() == 201
+    expect job.surveyed(wall, "missing") == [right_part]
+    expect conflict_in(job.crew.post("{wall}/covers", work_on(whole_wall))) == "not_ready"
+
+    spot = job.owner.get("{wall}/behind?x=1200&y=900")
+    expect spot.int_at("layers.0.pictures.size") == 2
+    for i, (number, is_current) in [(2, false), (1, true)] {
+      expect spot.text_at("layers.0.pictures.{i}.download") == "{wall}/pictures/{number}"
+      expect spot.json_at("layers.0.pictures.{i}.current") == "{is_current}"
+    }
+
+    expect spot.text_at("layers.0.pictures.0.rejected") == "blurred"
+    expect job.owner.get("{wall}/pictures/2").bytes() == png("pipes")
+
+    expect upload(job.crew, wall, "plumbing", whole_wall, today(9), "pipes").status() == 201
+    expect job.surveyed(wall, "missing") == [] and job.status() == "ready"
+  })
+}
+
+test "a picture can be rejected in any part of it, by anyone but an owner" {
+  with_server(() => {
+    (job, wall) = start_afternoon()
+    _ = upload(job.crew, wall, "plumbing", left_part, today(8))
+    expect reject(job.crew, wall, 1, square).status() == 201
+    expect job.surveyed(wall, "missing") == [right_part, square]
+    corner = job.owner.get("{wall}/behind?x=0&y=0")
+    expect corner.json_at("layers.0.pictures.0.current") == "true"
+      and not corner.contains("rejected")
+
+    expect reject(job.inspector, wall, 1, whole_wall).text_at("field") == "area"
+    expect reject(job.inspector, wall, 1, whole_wall).status() == 400
+    for number in [2, 3, 0, -1, Int.max_value()] {
+      reply = reject(job.inspector, wall, number)
+      expect reply.status() == 400 and reply.text_at("field") == "picture"
+    }
+
+    for reason in ["", " ", "x".repeat(1_001)] {
+      expect reject(job.inspector, wall, 1, reason: reason).status() == 400
+    }
+
+    dated = "\{\"picture\":1,\"reason\":\"dark\",\"at\":\"{today(9)}\"}"
+    expect job.inspector.post("{wall}/rejections", dated).status() == 400
+    expect reject(job.owner, wall, 1).status() == 403
+    expect upload(job.inspector, wall, "plumbing", square).status() == 403
+    for route in ["covers", "reopenings", "reworks"] {
+      expect job.inspector.post("{wall}/{route}", work_on(square)).status() == 403
+    }
+
+    expect reject(job.manager, wall, 1, reason: "dark").int_at("number") == 3
+    history = job.owner.get("{wall}/history")
+    for (i, area, reason) in [(1, square, "blurred"), (2, left_part, "dark")] {
+      expect history.text_at("entries.{i}.kind") == "rejection"
+      expect history.int_at("entries.{i}.picture") == 1
+      expect history.json_at("entries.{i}.area") == json.encode(area)
+      expect history.json_at("entries.{i}.layers") == `["plumbing"]`
+      expect history.text_at("entries.{i}.reason") == reason
+      expect time_in(history, "entries.{i}.at").round_down(1m) == today(15)
+    }
+  })
+}
+
+test "a rejection doesn't move a picture that's being uploaded, even if the clock is set back" {
+  with_server(() => {
+    (job, wall) = start_afternoon()
+    _ = upload(job.crew, wall, "plumbing", whole_wall, today(8))
+    replies = tasks.map_index(2, i => if i == 0 {
+      upload(job.crew.with_slow_body(20s), wall, "plumbing", square, today(15), "slow pipes")
+    } else {
+      wait(1s)
+      move_clock(-10m)
+      reject(job.inspector, wall, 1)
+    })
+
+    expect replies[0].int_at("number") == 3 and time_in(replies[0]) == today(15)
+  })
+}
+
 // How many steps late something is sent. At -1 it's sent at once, by a phone whose clock is fast.
 type Delay = Int where -1 <= it <= 5
 
@@ -1184,10 +1266,11 @@ fn set_up_customer(name: Str) -> Customer {
   _ = job.crew.post("{wall}/covers", work_on(rect(0, 0, 10, 10), `"beneath":"plumbing"`))
   _ = job.crew.post("{wall}/reopenings", work_on(whole_wall, `"down_to":"framing"`))
   _ = job.crew.post("{wall}/reworks", work_on(whole_wall, `"note":"` + name + ` moved a pipe"`))
+  _ = reject(job.inspector, wall, 1, square, "{name} is blurred")
   Customer {
     people: [job.manager, job.crew, job.inspector, job.owner],
     refused: [
-      (job.inspector, "POST PUT DELETE /sites/:site/*"),
+      (job.inspector, "POST PUT DELETE /sites/:site/* except /sites/:site/walls/:wall/rejections"),
       (job.owner, "POST PUT DELETE /sites/:site/*"),
       (job.crew, "PUT DELETE /sites/:site/people/*"),
       (job.crew, "DELETE /sites/:site/walls/*"),
@@ -1217,7 +1300,8 @@ fn work_in_secret(edit worlds: two_worlds.Worlds) {
   oak_wall = oak.add_wall()
   _ = upload(oak.crew, oak_wall, "plumbing", whole_wall)
 
-  // These show the test how to call the two routes that it can't make up a request for.
+  // These show the test how to call the routes that it can't make up a request for.
+  _ = reject(oak.crew, oak_wall, 1, square)
   _ = oak.crew.post("{oak_wall}/covers", work_on(whole_wall, `"beneath":"plumbing"`))
   spare = hire(oak.manager, oak.path, "oak", "crew")
   _ = oak.manager.delete("{oak.path}/people/{spare.name}")
@@ -1225,6 +1309,7 @@ fn work_in_secret(edit worlds: two_worlds.Worlds) {
   _ = worlds.secretly(owner: elm.manager, outsiders: [oak.manager], () => {
     wall = elm.add_wall()
     _ = upload(elm.crew, wall, "wiring", whole_wall)
+    _ = reject(elm.crew, wall, 1, square)
     elm.crew.post("{wall}/reworks", work_on(whole_wall))
   })
 }

@@ -110,6 +110,7 @@ data Where is http.Query { x: Offset, y: Offset }
 data PictureReply is Json {
   download: Text,
   current: Bool,
+  rejected: Text?,
   area: Rect,
   taken_at: Moment,
   by: Text,
@@ -134,15 +135,25 @@ spec fn StratumReply.describes(
       and every i, picture in @pictures {
         past.get(sightings[i].index) is some(entry)
           and picture.current == sightings[i].is_current
+          and picture.rejected == sightings[i].rejected
           and picture.download == "/sites/{site}/walls/{wall}/pictures/{entry.number}"
           and (picture.area, picture.taken_at) == (entry.area, entry.at)
       }
   }
 }
 
-fn picture_reply(site: Str, wall: Str, entry: Entry, current: Bool) -> PictureReply {
+fn picture_reply(site: Str, wall: Str, entry: Entry, seen: Sighting) -> PictureReply {
   Entry { number, area, at: taken_at, by, note, .. } = entry
-  PictureReply { download: picture_path(site, wall, number), current, area, taken_at, by, note }
+  Sighting { is_current: current, rejected, .. } = seen
+  PictureReply {
+    download: picture_path(site, wall, number),
+    current,
+    rejected,
+    area,
+    taken_at,
+    by,
+    note,
+  }
 }
 
 fn stack_at(state: State, viewer: Viewer, id: Str, spot: Spot) -> BehindReply {
@@ -164,9 +175,8 @@ fn stack_at(state: State, viewer: Viewer, id: Str, spot: Spot) -> BehindReply {
   if not wall.face().has(spot) { fail off_the_wall() }
   var layers = List<StratumReply>()
   for stratum in behind(past, wall.layers.size, spot) {
-    pictures = stratum.pictures.map(
-      seen => picture_reply(viewer.site(), id, past[seen.index], seen.is_current)
-    )
+    pictures =
+      stratum.pictures.map(seen => picture_reply(viewer.site(), id, past[seen.index], seen))
     reply = StratumReply { name: wall.layers[stratum.layer].name, pictures }
     prove reply.describes(viewer.site(), id, past, stratum.layer, spot)
     layers.push(reply)

@@ -5,7 +5,7 @@ import server/saved_state { Tx }
 import ./access
 import ./admission { Refusal }
 import ./geometry { Rect }
-import ./history { Entry, Event, Note, is_work_since, time_of_picture, time_of_work }
+import ./history { Entry, Event, Note, is_work_since, time_after, time_of_picture, time_of_work }
 import ./regions { TooIntricate }
 import ./replies
 import ./state { Picture, State }
@@ -21,7 +21,7 @@ pub fn record_work(
   new: NewEntry,
   stated: Moment?,
 ) -> Entry {
-  require new.event is not :pictured(_)
+  require new.event.is_work()
   claim if succeeds {
     identical(state.saved_entry(site, wall, result.number), some(result))
   }
@@ -43,6 +43,20 @@ pub fn record_work(
   }
 
   record(edit state, tx, site, wall, new, past => time_of_work(past, stated, tx.now))
+}
+
+// Records a rejection, which is always dated on arrival.
+pub fn record_inspection(edit state: State, tx: Tx, site: Str, wall: Str, new: NewEntry) -> Entry {
+  require new.event is :rejected(_)
+  claim if succeeds {
+    identical(state.saved_entry(site, wall, result.number), some(result))
+  }
+
+  claim if succeeds {
+    result.area == new.area and result.event == new.event and result.at >= tx.now
+  }
+
+  record(edit state, tx, site, wall, new, past => time_after(past, tx.now))
 }
 
 // `entries_seen` is how many entries the wall had when the upload began.
@@ -125,6 +139,7 @@ fn record(
 fn error_for(refusal: Refusal) -> error.Error {
   match refusal {
     :off_the_wall => replies.off_the_wall()
+    :off_the_picture => error.with_field(error.bad_request("isn't all inside the picture"), "area")
     :under_cover => error.conflict(
       "Some of that area was covered when the picture was taken.",
       code: "under_cover",

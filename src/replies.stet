@@ -73,9 +73,9 @@ pub fn picture_path(site: Str, wall: Str, number: Int) -> Text {
   "/sites/{site}/walls/{wall}/pictures/{number}"
 }
 
-pub type Kind = picture | rework | cover | reopening
+pub type Kind = picture | rework | cover | reopening | rejection
 
-// `layers` are those that it showed, changed, hid or exposed.
+// `layers` are those that it showed, changed, hid, exposed or judged.
 pub data EntryReply is Json {
   number: Int,
   kind: Kind,
@@ -87,6 +87,8 @@ pub data EntryReply is Json {
   note: Text?,
   waiver: Text?,
   download: Text?,
+  picture: Int?,
+  reason: Text?,
 }
 
 pub fn entry_reply(site: Str, wall_id: Str, wall: Wall, entry: Entry) -> EntryReply {
@@ -96,11 +98,27 @@ pub fn entry_reply(site: Str, wall_id: Str, wall: Wall, entry: Entry) -> EntryRe
     :reworked(reworked) => (:rework, reworked.map(layer => names[layer]))
     :covered(cover) => (:cover, names[..cover.depth])
     :reopened(deepest) => (:reopening, names[deepest..])
+    :rejected(rejection) => (:rejection, [names[rejection.layer]])
   }
 
   Entry { number, area, at, recorded_at, by, note, .. } = entry
   waiver: Text? = if entry.event is :covered(cover) { cover.waiver } else { none }
   download: Text? = if kind is :picture { picture_path(site, wall_id, number) } else { none }
+  picture: Int? = if entry.event is :rejected(rejection) { rejection.picture } else { none }
+  reason: Text? = if entry.event is :rejected(rejection) { rejection.reason } else { none }
 
-  EntryReply { number, kind, area, layers, at, recorded_at, by, note, waiver, download }
+  EntryReply {
+    number,
+    kind,
+    area,
+    layers,
+    at,
+    recorded_at,
+    by,
+    note,
+    waiver,
+    download,
+    picture,
+    reason,
+  }
 }

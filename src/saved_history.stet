@@ -25,7 +25,7 @@ pub spec fn State.has_history(self, site: Str, wall: Str, history: [Entry]) -> B
     }
 }
 
-// Work that's dated on arrival follows all that the wall has.
+// An entry that's dated on arrival follows all that the wall has, and a rejection is always one.
 //
 // A change may add just one entry to a wall, or it could save a cover that overlooks its own
 // rework.
@@ -35,13 +35,15 @@ pub spec fn State.admits(self, site: Str, wall_id: Str, entry: Entry) -> Bool {
     @has_history(site, wall_id, history)
       and entry.number == history.size + 1
       and is_admissible(wall, history, entry)
+      and (entry.event is not :rejected(_) or is_dated_on_arrival(entry))
       and (not is_dated_on_arrival(entry) or every past in history { past.at < entry.at })
   }
 }
 
 // The harm to rule out is a spot that's hidden, with nobody's waiver, when no saved picture shows
 // its latest work. The picture was taken by the cover's time, and no rework follows it, whenever
-// that's dated. So the spot was ready both then and on arrival. This goes by the saved rows alone.
+// that's dated. Nor has it been rejected there. So the spot was ready both then and on arrival.
+// This goes by the saved rows alone.
 pub proof fn covered_work_was_photographed(
   state: State,
   site: Str,
@@ -62,6 +64,11 @@ pub proof fn covered_work_was_photographed(
       and every other: Int {
         if state.saved_entry(site, wall, other) is some(work) and reworks(work, layer, spot) {
           not is_before(picture, work)
+        }
+      }
+      and every other: Int {
+        if state.saved_entry(site, wall, other) is some(later) {
+          not rejects(later, picture.number, spot)
         }
       }
   }

@@ -49,6 +49,8 @@ pub fn Job.add_wall(self) -> Text {
 }
 
 pub const whole_wall = Rect { x: 0, y: 0, width: 4_000, height: 2_500 }
+pub const left_part = Rect { ..whole_wall, width: 3_000 }
+pub const right_part = Rect { ..whole_wall, x: 3_000, width: 1_000 }
 pub const square = Rect { x: 1_000, y: 500, width: 600, height: 600 }
 
 // A time on the day that every scene begins.
@@ -75,6 +77,8 @@ pub fn Job.surveyed(self, wall: Str, kind: Str) -> List<Rect> {
   json.decode<List<Rect>>(@inspector.get("{wall}/survey").json_at("layers.0.{kind}"))
 }
 
+pub fn Job.status(self) -> Text { @inspector.get("{@path}/gaps").text_at("walls.0.status") }
+
 // The body that records work on an area. `more` is any other fields, as JSON with no braces.
 pub fn work_on(area: Rect, more: Str = "") -> Text {
   `{"area":` + json.encode(area) + (if more.is_empty() { "}" } else { ",{more}}" })
@@ -83,6 +87,18 @@ pub fn work_on(area: Rect, more: Str = "") -> Text {
 // Records work that was done at an earlier time. `route` is "covers", "reopenings" or "reworks".
 pub fn record_at(client: TestClient, wall: Str, route: Str, area: Rect, at: Moment) -> Reply {
   client.post("{wall}/{route}", work_on(area, "\"at\":\"{at}\""))
+}
+
+// With no area, this rejects the whole picture.
+pub fn reject(
+  client: TestClient,
+  wall: Str,
+  picture: Int,
+  area: Rect? = none,
+  reason: Str = "blurred",
+) -> Reply {
+  fields = "\"picture\":{picture},\"reason\":{json.quote(reason)}"
+  client.post("{wall}/rejections", area.map(it => work_on(it, fields)) else "\{{fields}}")
 }
 
 // Starts as a PNG does, which is all that the server looks at.

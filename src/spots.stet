@@ -1,20 +1,35 @@
 // Works out from a wall's history what lies behind one spot.
 import ./geometry { Spot }
-import ./history { Entry, is_current, reworks, shows }
+import ./history { Entry, is_current, is_rejected, rejects, reworks, shows }
 
 // A picture of the spot, by its index in the history. It can be current here and outdated
-// elsewhere.
-pub data Sighting { index: Size, is_current: Bool }
+// elsewhere. `rejected` is the first reason that was given for rejecting it here.
+pub data Sighting { index: Size, is_current: Bool, rejected: Text? }
+
+spec fn Sighting.is_true_of(self, history: [Entry], layer: Int, spot: Spot) -> Bool {
+  @index < history.size
+    and shows(history[@index], layer, spot)
+    and @is_current == is_current(history, @index, layer, spot)
+    and is_first_reason(@rejected, history, history[@index].number, spot)
+}
+
+spec fn is_first_reason(reason: Text?, history: [Entry], picture: Int, spot: Spot) -> Bool {
+  if reason is none { return not is_rejected(history, picture, spot) }
+  any first in history {
+    rejects(first, picture, spot)
+      and first.event is :rejected(rejection)
+      and reason == rejection.reason
+      and every other in history {
+        if rejects(other, picture, spot) { first.number <= other.number }
+      }
+  }
+}
 
 pub data Stratum { layer: Size, pictures: List<Sighting> }
 
 // The list has every picture of this spot in this layer and no others, newest first.
 pub spec fn lists_pictures(pictures: [Sighting], history: [Entry], layer: Int, spot: Spot) -> Bool {
-  every picture in pictures {
-    picture.index < history.size
-      and shows(history[picture.index], layer, spot)
-      and picture.is_current == is_current(history, picture.index, layer, spot)
-  }
+  every picture in pictures { picture.is_true_of(history, layer, spot) }
     and every index, entry in history {
       if shows(entry, layer, spot) {
         any picture in pictures { picture.index == index }
@@ -47,20 +62,36 @@ fn pictures_of(history: [Entry], layer: Size, spot: Spot) -> List<Sighting> {
     invariant is_reworked
       == any later in index..history.size { reworks(history[later], layer, spot) }
     invariant every picture in pictures {
-      index <= picture.index < history.size
-        and shows(history[picture.index], layer, spot)
-        and picture.is_current == is_current(history, picture.index, layer, spot)
+      index <= picture.index and picture.is_true_of(history, layer, spot)
     }
 
     if not entry.area.has(spot) { continue }
     match entry.event {
       :pictured(shown) => if shown == layer {
-        pictures.push(Sighting { index, is_current: not is_reworked })
+        rejected = first_reason(history, entry.number, spot)
+        pictures.push(Sighting {
+          index,
+          is_current: not is_reworked and rejected is none,
+          rejected,
+        })
       }
       :reworked(layers) => if layers.has(layer) { is_reworked = true }
-      :covered(_) | :reopened(_) => {}
+      :covered(_) | :reopened(_) | :rejected(_) => {}
     }
   }
 
   pictures
+}
+
+fn first_reason(history: [Entry], picture: Int, spot: Spot) -> Text? {
+  claim is_first_reason(result, history, picture, spot)
+
+  var reason: Text? = none, first = 0
+  for entry in history {
+    :rejected(rejection) = entry.event else continue
+    if rejection.picture != picture or not entry.area.has(spot) { continue }
+    if reason is none or entry.number < first { (reason, first) = (rejection.reason, entry.number) }
+  }
+
+  reason
 }

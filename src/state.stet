@@ -10,7 +10,8 @@ import ./admission { is_admissible }
 import ./drawing { Name, Wall }
 import ./geometry { Spot }
 import ./history {
-  Entry, is_before, is_dated_on_arrival, is_in_order, max_entries_with_reworks, reworks, shows,
+  Entry, Event, is_before, is_dated_on_arrival, is_in_order, max_entries_with_reworks, rejects,
+  reworks, shows,
 }
 
 const max_sites_started = 100
@@ -69,6 +70,13 @@ pub fn State.role(self, site: Str, member: Str) -> Role? {
 
 fn State.builds(self, site: Str, member: Str) -> Bool {
   @role(site, member) is some(:manager | :crew)
+}
+
+fn State.may_add(self, site: Str, member: Str, event: Event) -> Bool {
+  match event {
+    :pictured(_) | :reworked(_) | :covered(_) | :reopened(_) => @builds(site, member)
+    :rejected(_) => @role(site, member) is some(:manager | :crew | :inspector)
+  }
 }
 
 pub fn State.people_of(self, site: private_rows.Reader) -> List<Person> {
@@ -170,10 +178,14 @@ pub State is saved_state.Stored {
       tx.keeps_rule("an entry is never changed or removed", entries_are_fixed)
     proved require kept_entries_are_fixed
 
-    entries_by_crew =
-      entries.all_changes(before.entries, ((site, _, _), _, _) => before.builds(site, tx.user_id))
-    kept_entries_by_crew = tx.keeps_rule("only crew and managers add entries", entries_by_crew)
-    proved require kept_entries_by_crew
+    entries_by_role = entries.all_changes(before.entries, ((site, _, _), _, stored) => {
+      entry = stored?.read(private_rows.read_as(site)) else return false
+      before.may_add(site, tx.user_id, entry.event)
+    })
+
+    kept_entries_by_role =
+      tx.keeps_rule("each role adds only its own kinds of entry", entries_by_role)
+    proved require kept_entries_by_role
 
     waived_by_manager = entries.all_changes(before.entries, ((site, _, _), _, stored) => {
       entry = stored?.read(private_rows.read_as(site)) else return true

@@ -3,7 +3,7 @@
 
 import ./drawing { Layer }
 import ./entries { entry, rect }
-import ./history { Cover, Event }
+import ./history { Cover, Event, Rejection }
 
 // Returns whether the rules let `user_id` make this edit, starting from a State with one site,
 // whose manager is Ann, crew Bo, inspector Ida and owner Oz.
@@ -92,11 +92,17 @@ test "a site has at most 10,000 walls" {
   expect not is_allowed("bo", state => for i in 0..9_999 { add_wall(edit state, "{i}") })
 }
 
-test "only crew and managers add entries, and nobody changes one" {
+test "only crew and managers add work, and nobody changes one" {
   expect is_allowed("bo", state => add_entry(edit state, 2))
   expect not is_allowed(each("cy", "ida", "oz", ""), state => add_entry(edit state, 2))
   expect not is_allowed("ann", state => add_entry(edit state, 1, :reopened(1)))
   expect not is_allowed("ann", state => state.entries.remove(("elm", "hall", 1)))
+}
+
+test "only crew, managers and inspectors reject a picture" {
+  rejected: Event = :rejected(Rejection { picture: 1, layer: 0, reason: "Blurred" })
+  expect is_allowed(each("ann", "bo", "ida"), state => add_entry(edit state, 2, rejected))
+  expect not is_allowed(each("cy", "oz", ""), state => add_entry(edit state, 2, rejected))
 }
 
 test "a wall has at most 2,200 entries" {

@@ -1,0 +1,54 @@
+// The routes that judge a wall's pictures. They record no work, and are dated on arrival.
+import error
+import json { Json }
+import server/http { Created, Reply, Request, Response, SignedIn }
+import server/verbs { Verbs }
+import ./access
+import ./geometry { Rect }
+import ./history { Entry, Note, Rejection }
+import ./recording { NewEntry, record_inspection }
+import ./replies { entry_reply }
+import ./state { database }
+
+pub fn add_routes(edit router: http.Router<Text>) {
+  router.write("POST /sites/:site/walls/:wall/rejections", add_rejection)
+}
+
+data NewRejection is Json { picture: Int, reason: Note, area: Rect? }
+
+// `named` is the wall's entry with the number that was sent, if it has one.
+fn NewRejection.entry_for(self, named: Entry?) -> NewEntry {
+  claim succeeds == (named is some(entry) and entry.event is :pictured(_))
+  claim if succeeds and named is some(entry) {
+    result.area == (@area else entry.area)
+      and result.event is :rejected(made)
+      and made.picture == @picture
+      and made.reason == @reason
+      and entry.event == :pictured(made.layer)
+  }
+
+  picture = named else fail no_such_picture()
+  :pictured(layer) = picture.event else fail no_such_picture()
+  rejection = Rejection { picture: @picture, layer, reason: @reason }
+  NewEntry { area: @area else picture.area, event: :rejected(rejection), note: none }
+}
+
+fn no_such_picture() -> error.Error {
+  error.with_field(error.bad_request("isn't one of this wall's pictures"), "picture")
+}
+
+fn add_rejection(
+  caller: SignedIn<Text>,
+  request: Request,
+  site: Str,
+  wall: Str,
+  new: NewRejection,
+) -> Response {
+  database.write(request, caller, (state, tx) => {
+    viewer = access.enter_to_write(state, tx, site, :reject)
+    drawing = viewer.wall(state, wall)
+    rejection = new.entry_for(viewer.entry(state, wall, new.picture))
+    entry = record_inspection(edit state, tx, site, wall, rejection)
+    Created(entry_reply(site, wall, drawing, entry)).respond()
+  })
+}
