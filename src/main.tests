@@ -848,12 +848,16 @@ test "a rejection doesn't move a picture that's being uploaded, even if the cloc
 // How many steps late something is sent. At -1 it's sent at once, by a phone whose clock is fast.
 type Delay = Int where -1 <= it <= 5
 
+// Counts back from the latest one, which is 0.
+type Back = Int where 0 <= it <= 3
+
 type Step =
   | picture(Patch, Layer, Delay)
   | rework(Patch, Layer?, Delay)
   | cover(Patch, Layer?, Delay)
   | waive(Patch, Delay)
   | reopen(Patch, Layer, Delay)
+  | reject(Back, Patch?)
   | crash
 
 type Steps = List<Step> where it.size <= 24
@@ -916,6 +920,13 @@ fn take_step(job: Job, wall: Str, edit expected: Model, step: Step, turn: Turn) 
       body = turn.body(patch, naming("down_to", layer), delay)
       expect job.crew.post("{wall}/reopenings", body).status() == 201
       expected.reopen(patch, layer, turn.time(delay))
+    }
+    :reject(back, patch) => {
+      // If there aren't that many pictures, this names whatever came last.
+      number = expected.picture_numbers.reversed().get(back) else expected.entries
+      reason = "step {turn.step}"
+      reply = reject(job.inspector, wall, number, patch.map(it => area_of(it)), reason)
+      expect reply.status() == if expected.reject(number, patch, reason) { 201 } else { 400 }
     }
     :crash => {
       kill()
@@ -987,14 +998,16 @@ fn compare_gaps(job: Job, expected: Model) {
   }
 }
 
+data SeenPicture is Json { download: Text, current: Bool, rejected: Text? }
+
 fn compare_spot(owner: TestClient, wall: Str, cell: Cell) {
   reply = owner.get("{wall}/behind?x={cell.x}&y={cell.y}")
-  pictures = "layers.{2 - cell.layer}.pictures"
-  expect reply.int_at("{pictures}.size") == cell.pictures.size
-  for i, (taken, number) in cell.pictures.sorted().reversed() {
-    expect reply.text_at("{pictures}.{i}.download") == "{wall}/pictures/{number}"
-    expect reply.json_at("{pictures}.{i}.current") == "{cell.is_current((taken, number))}"
-  }
+  seen = json.decode<List<SeenPicture>>(reply.json_at("layers.{2 - cell.layer}.pictures"))
+  expect seen == cell.pictures.sorted().reversed().map(picture => SeenPicture {
+    download: "{wall}/pictures/{picture.1}",
+    current: cell.is_current(picture),
+    rejected: cell.rejected(picture),
+  })
 }
 
 // After each step, this surveys the whole wall, and also the `part` of it that's `beneath` a layer.
@@ -1085,6 +1098,20 @@ test "the server agrees with the model on a repair that a fast clock has dated" 
     :rework(hole, 0, -1),
     :picture(hole, 0, -1),
     :cover(hole, 1, -1),
+  ])
+}
+
+// The second rejection overlaps the first, and may be of a picture that's outdated or under cover.
+test "the server agrees with the model on rejections that overlap, and on a late cover after them" {
+  (hole, column): (Patch, Patch) = (:between(1, 1, 2, 1), :between(1, 0, 1, 2))
+  between: Step = each(:rework(column, 0, 2), :cover(:whole, 1, 0), :picture(hole, 0, 5))
+  compare_with_model([
+    :picture(:whole, 0, 0),
+    :picture(column, 0, 0),
+    :reject(1, hole),
+    between,
+    :reject(each(0, 1), each(none, column)),
+    :cover(column, 1, 4),
   ])
 }
 

@@ -35,13 +35,20 @@ pub data Cell {
   reworks: List<Stamp> = [],
   covers: List<Stamp> = [],
   reopenings: List<Stamp> = [],
+  rejections: List<(Int, Text)> = [],  // a picture's number and the reason, as they arrived
 }
 
-pub fn Cell.is_current(self, picture: Stamp) -> Bool { @reworks.all(rework => rework < picture) }
+pub fn Cell.rejected(self, picture: Stamp) -> Text? {
+  @rejections.first_where(it => it.0 == picture.1).map(it => it.1)
+}
+
+pub fn Cell.is_current(self, picture: Stamp) -> Bool {
+  @reworks.all(rework => rework < picture) and @rejected(picture) is none
+}
 
 pub fn Cell.is_documented(self) -> Bool { @pictures.any(picture => @is_current(picture)) }
 
-// The cell as it was at that time.
+// The cell as it was at that time, but with every rejection.
 fn Cell.as_of(self, time: Int) -> Cell {
   Cell {
     ..self,
@@ -56,7 +63,7 @@ pub fn Cell.is_covered(self) -> Bool {
   @covers.any(cover => @reopenings.all(reopening => reopening < cover))
 }
 
-pub data Model { cells: List<Cell>, entries: Int = 0 }
+pub data Model { cells: List<Cell>, entries: Int = 0, picture_numbers: List<Int> = [] }
 
 pub fn new_model() -> Model {
   cells = List.filled_by(3 * width * height, i => Cell {
@@ -75,6 +82,7 @@ pub fn Model.picture(edit self, patch: Patch, layer: Int, time: Int) -> Bool {
   }
 
   @entries += 1
+  @picture_numbers.push(@entries)
   for edit cell in @cells {
     if cell.layer == layer and patch.has(cell) { cell.pictures.push((time, @entries)) }
   }
@@ -126,4 +134,24 @@ pub fn Model.reopen(edit self, patch: Patch, down_to: Int, time: Int) {
   for edit cell in @cells {
     if patch.has(cell) and cell.layer >= down_to { cell.reopenings.push((time, @entries)) }
   }
+}
+
+fn Cell.is_in(self, picture: Int) -> Bool { @pictures.any(it => it.1 == picture) }
+
+// With no patch, this rejects all of the picture. Returns whether it's accepted.
+pub fn Model.reject(edit self, picture: Int, patch: Patch?, reason: Str) -> Bool {
+  layer = @cells.first_where(cell => cell.is_in(picture))?.layer else return false
+  if patch is some(part)
+      and @cells.any(cell => cell.layer == layer and part.has(cell) and not cell.is_in(picture)) {
+    return false
+  }
+
+  @entries += 1
+  for edit cell in @cells {
+    if cell.is_in(picture) and (patch?.has(cell) else true) {
+      cell.rejections.push((picture, reason))
+    }
+  }
+
+  true
 }
