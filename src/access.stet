@@ -8,14 +8,15 @@ import ./drawing { Wall }
 import ./history { Entry, Event, in_order }
 import ./state { Person, Picture, Role, State }
 
-pub type Action = look | record | reject | waive | manage
+pub type Action = look | record | reject | sign_off | waive | manage
 
 table may(role: Role, action: Action) -> Bool {
-  :manager            | _       => true
-  _                   | :look   => true
-  :crew               | :record => true
-  :crew or :inspector | :reject => true
-  _                   | _       => false
+  :inspector | :reject or :sign_off => true
+  _          | :sign_off            => false
+  :manager   | _                    => true
+  _          | :look                => true
+  :crew      | :record or :reject   => true
+  _          | _                    => false
 }
 
 // Someone who has been let into one site.
@@ -42,9 +43,9 @@ pub fn enter_to_write(state: State, tx: Tx, site: Str, action: Action) -> Viewer
 fn permitted_role(state: State, member: Str, site: Str, action: Action) -> Role {
   claim succeeds == match state.role(site, member) {
     none => false
-    some(:manager) => true
+    some(:manager) => action is not :sign_off
     some(:crew) => action is :look | :record | :reject
-    some(:inspector) => action is :look | :reject
+    some(:inspector) => action is :look | :reject | :sign_off
     some(:owner) => action is :look
   }
 
@@ -62,6 +63,7 @@ pub fn to_record(event: Event) -> Action {
     :covered(cover) if cover.waiver is not none => :waive
     :pictured(_) | :reworked(_) | :covered(_) | :reopened(_) => :record
     :rejected(_) => :reject
+    :signed_off(_) => :sign_off
   }
 }
 

@@ -1,11 +1,18 @@
 // Decides whether an entry may join a wall's history.
 import ./drawing { Wall }
-import ./evidence { is_fully_photographed, is_ready }
+import ./evidence { has_unseen, is_fully_photographed, is_fully_seen, is_ready }
 import ./geometry { Rect, Spot, times_in }
-import ./history { Entry, Rejection, cover_marks, has_room_for, is_hidden, reworks, shows }
+import ./history { Entry, Rejection, Signoff, cover_marks, has_room_for, is_hidden, reworks, shows }
 import ./regions { divide }
 
-pub type Refusal = off_the_wall | off_the_picture | out_of_order | not_ready | under_cover | no_room
+pub type Refusal =
+  | off_the_wall
+  | off_the_picture
+  | no_such_entry
+  | out_of_order
+  | not_ready
+  | under_cover
+  | no_room
 
 // A rework is never refused for being under cover. If a wire has been fished through a closed wall,
 // the old picture is wrong, and the record has to be able to say so.
@@ -21,17 +28,25 @@ pub fn refusal(wall: Wall, history: [Entry], entry: Entry) -> Refusal? {
   }
 
   claim if succeeds and result != :off_the_wall {
+    (result == :no_such_entry)
+      == (entry.event is :signed_off(signoff) and not (0 <= signoff.seen <= history.size))
+  }
+
+  claim if succeeds and result != :off_the_wall {
     (result == :out_of_order)
       == (entry.event is :covered(cover) and any past in history {
         past.at > entry.at and is_beneath(past, cover.depth, entry.area)
       })
   }
 
-  claim if succeeds and result is not some(:off_the_wall | :out_of_order) {
-    (result == :not_ready)
-      == (entry.event is :covered(cover) and cover.waiver is none and any layer in 0..cover.depth {
+  claim if succeeds and result is not some(:off_the_wall | :no_such_entry | :out_of_order) {
+    (result == :not_ready) == match entry.event {
+      :covered(cover) => cover.waiver is none and any layer in 0..cover.depth {
         wall.layers[layer].required and not is_fully_photographed(history, layer, entry.area)
-      })
+      }
+      :signed_off(signoff) => not has_seen_all(history, signoff, entry.area)
+      else => false
+    }
   }
 
   claim if succeeds and result != :off_the_wall {
@@ -67,6 +82,12 @@ pub fn refusal(wall: Wall, history: [Entry], entry: Entry) -> Refusal? {
     :rejected(rejection) => if not has_picture(history, rejection, entry.area) {
       return :off_the_picture
     }
+    :signed_off(signoff) => {
+      if signoff.seen < 0 or signoff.seen > history.size { return :no_such_entry }
+      for layer in signoff.layers {
+        if has_unseen(history, layer, entry.area, signoff.seen) { return :not_ready }
+      }
+    }
     :reworked(_) | :reopened(_) => {}
   }
 
@@ -78,6 +99,9 @@ pub spec fn is_admissible(wall: Wall, history: [Entry], entry: Entry) -> Bool {
   wall.face().contains(entry.area) and match entry.event {
     :reworked(_) => history.size < 2_200
     :rejected(rejection) => history.size < 2_200 and is_in_picture(history, rejection, entry.area)
+    :signed_off(signoff) => history.size < 2_000
+      and 0 <= signoff.seen <= history.size
+      and has_seen_all(history, signoff, entry.area)
     :reopened(_) => history.size < 2_000
     :pictured(layer) => history.size < 2_000
       and is_in_view(history.filter(past => past.at <= entry.at), layer, entry.area)
@@ -112,7 +136,7 @@ fn would_hide(depth: Size, area: Rect, entry: Entry) -> Bool {
   match entry.event {
     :pictured(layer) => layer < depth
     :reworked(layers) => layers.any(layer => layer < depth)
-    :covered(_) | :reopened(_) | :rejected(_) => false
+    :covered(_) | :reopened(_) | :rejected(_) | :signed_off(_) => false
   }
 }
 
@@ -147,4 +171,9 @@ fn has_picture(history: [Entry], rejection: Rejection, area: Rect) -> Bool {
       and past.event == :pictured(rejection.layer)
       and past.area.contains(area)
   })
+}
+
+// Each spot of the area has a current picture that the inspector has seen, in each of the layers.
+pub spec fn has_seen_all(history: [Entry], signoff: Signoff, area: Rect) -> Bool {
+  every layer in signoff.layers { is_fully_seen(history, layer, area, signoff.seen) }
 }

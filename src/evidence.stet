@@ -1,7 +1,9 @@
 // Works out from a wall's history which parts of it have current pictures.
 import ./drawing { Layer }
 import ./geometry { Rect, Spot, area_of, times_in }
-import ./history { Entry, cover_marks, is_documented, is_hidden, picture_marks }
+import ./history {
+  Entry, cover_marks, is_documented, is_hidden, is_seen, picture_marks, seen_marks,
+}
 import ./regions { divide, tidied }
 
 // One layer within an area. `missing_under_cover` is the part of `missing` that has to be reopened
@@ -65,4 +67,18 @@ fn has_gap(history: [Entry], layer: Size, area: Rect) -> Bool {
   missing = divide([area], picture_marks(history, layer)).off
   prove if missing.first() is some(gap) { times_in(missing, Spot { x: gap.x, y: gap.y }) > 0 }
   not missing.is_empty()
+}
+
+pub spec fn is_fully_seen(history: [Entry], layer: Int, area: Rect, seen: Int) -> Bool {
+  every spot: Spot {
+    if area.has(spot) { is_seen(history, layer, spot, seen) }
+  }
+}
+
+pub fn has_unseen(history: [Entry], layer: Size, area: Rect, seen: Int) -> Bool {
+  claim if succeeds { result == not is_fully_seen(history, layer, area, seen) }
+
+  unseen = divide([area], seen_marks(history, layer, seen)).off
+  prove if unseen.first() is some(gap) { times_in(unseen, Spot { x: gap.x, y: gap.y }) > 0 }
+  not unseen.is_empty()
 }

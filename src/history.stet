@@ -16,6 +16,9 @@ pub data Cover { depth: Size, waiver: Note? = none }
 // Stops one picture from counting. `picture` is its number, and `layer` is the one that it shows.
 pub data Rejection { picture: Int, layer: Size, reason: Note }
 
+// Vouches for the pictures of these layers whose numbers are up to `seen`.
+pub data Signoff { layers: List<Size>, seen: Int }
+
 // A reopening exposes the layer that it names, and all those in front of it.
 pub type Event =
   | pictured(Size)
@@ -23,6 +26,7 @@ pub type Event =
   | covered(Cover)
   | reopened(Size)
   | rejected(Rejection)
+  | signed_off(Signoff)
 
 // Work changes the wall itself. The other events only show it, or judge its pictures.
 pub fn Event.is_work(self) -> Bool { self is :reworked(_) | :covered(_) | :reopened(_) }
@@ -149,6 +153,13 @@ pub spec fn is_documented(history: [Entry], layer: Int, spot: Spot) -> Bool {
   any index in 0..history.size { is_current(history, index, layer, spot) }
 }
 
+// The spot has a current picture among those that are numbered up to `seen`.
+pub spec fn is_seen(history: [Entry], layer: Int, spot: Spot, seen: Int) -> Bool {
+  any index in 0..history.size {
+    is_current(history, index, layer, spot) and history[index].number <= seen
+  }
+}
+
 pub spec fn is_hidden(history: [Entry], layer: Int, spot: Spot) -> Bool {
   last = history.last() else return false
   if last.area.has(spot) {
@@ -248,11 +259,18 @@ fn rejected_areas(history: [Entry]) -> Map<Int, List<Rect>> {
 pub fn picture_marks(history: [Entry], layer: Size) -> List<Mark> {
   claim every spot: Spot { is_on(result, spot) == is_documented(history, layer, spot) }
 
+  seen_marks(history, layer, Int.max_value())
+}
+
+// The same, for just the pictures that are numbered up to `seen`.
+pub fn seen_marks(history: [Entry], layer: Size, seen: Int) -> List<Mark> {
+  claim every spot: Spot { is_on(result, spot) == is_seen(history, layer, spot, seen) }
+
   rejected = rejected_areas(history)
   var marks = List<Mark>()
   for entry in history {
     match entry.event {
-      :pictured(shown) => if shown == layer {
+      :pictured(shown) => if shown == layer and entry.number <= seen {
         marks.push(Mark {
           area: entry.area,
           is_on: true,
@@ -262,7 +280,7 @@ pub fn picture_marks(history: [Entry], layer: Size) -> List<Mark> {
       :reworked(layers) => if layers.has(layer) {
         marks.push(Mark { area: entry.area, is_on: false })
       }
-      :covered(_) | :reopened(_) | :rejected(_) => {}
+      :covered(_) | :reopened(_) | :rejected(_) | :signed_off(_) => {}
     }
   }
 
@@ -282,7 +300,7 @@ pub fn cover_marks(history: [Entry], layer: Size) -> List<Mark> {
       :reopened(deepest) => if layer >= deepest {
         marks.push(Mark { area: entry.area, is_on: false })
       }
-      :pictured(_) | :reworked(_) | :rejected(_) => {}
+      :pictured(_) | :reworked(_) | :rejected(_) | :signed_off(_) => {}
     }
   }
 

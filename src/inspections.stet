@@ -4,14 +4,16 @@ import json { Json }
 import server/http { Created, Reply, Request, Response, SignedIn }
 import server/verbs { Verbs }
 import ./access
+import ./drawing { Wall }
 import ./geometry { Rect }
-import ./history { Entry, Note, Rejection }
+import ./history { Entry, Note, Rejection, Signoff }
 import ./recording { NewEntry, record_inspection }
-import ./replies { entry_reply }
+import ./replies { LayerNames, entry_reply, layers_named }
 import ./state { database }
 
 pub fn add_routes(edit router: http.Router<Text>) {
   router.write("POST /sites/:site/walls/:wall/rejections", add_rejection)
+  router.write("POST /sites/:site/walls/:wall/signoffs", add_signoff)
 }
 
 data NewRejection is Json { picture: Int, reason: Note, area: Rect? }
@@ -49,6 +51,34 @@ fn add_rejection(
     drawing = viewer.wall(state, wall)
     rejection = new.entry_for(viewer.entry(state, wall, new.picture))
     entry = record_inspection(edit state, tx, site, wall, rejection)
+    Created(entry_reply(site, wall, drawing, entry)).respond()
+  })
+}
+
+data NewSignoff is Json { area: Rect, layers: LayerNames, seen: Int, note: Note? }
+
+fn NewSignoff.entry_on(self, wall: Wall) -> NewEntry {
+  claim if succeeds {
+    result.area == @area
+      and result.event is :signed_off(made)
+      and made.seen == @seen
+      and every index, layer in wall.layers { made.layers.has(index) == @layers.has(layer.name) }
+  }
+
+  signoff = Signoff { layers: layers_named(wall, @layers), seen: @seen }
+  NewEntry { area: @area, event: :signed_off(signoff), note: @note }
+}
+
+fn add_signoff(
+  caller: SignedIn<Text>,
+  request: Request,
+  site: Str,
+  wall: Str,
+  new: NewSignoff,
+) -> Response {
+  database.write(request, caller, (state, tx) => {
+    drawing = access.enter_to_write(state, tx, site, :sign_off).wall(state, wall)
+    entry = record_inspection(edit state, tx, site, wall, new.entry_on(drawing))
     Created(entry_reply(site, wall, drawing, entry)).respond()
   })
 }

@@ -9,8 +9,9 @@ import server/scenarios {
 import server/two_worlds
 import server/verbs { Verbs }
 import ./scenes {
-  Job, hire, left_part, png, query_for, record_at, reject, right_part, role_json, sign_up, square,
-  start_afternoon, start_alone, start_job, time_in, today, upload, upload_with, whole_wall, work_on,
+  Job, hire, left_part, png, query_for, record_at, reject, right_part, role_json, sign_off, sign_up,
+  square, start_afternoon, start_alone, start_job, time_in, today, upload, upload_with, whole_wall,
+  work_on,
 }
 import ./entries { rect }
 import ./geometry { Rect }
@@ -829,7 +830,8 @@ test "a picture can be rejected in any part of it, by anyone but an owner" {
   })
 }
 
-test "a rejection doesn't move a picture that's being uploaded, even if the clock is set back" {
+test "a rejection or a sign-off doesn't move a picture's time, even if the clock is set back" {
+  is_rejection = each(true, false)
   with_server(() => {
     (job, wall) = start_afternoon()
     _ = upload(job.crew, wall, "plumbing", whole_wall, today(8))
@@ -838,10 +840,68 @@ test "a rejection doesn't move a picture that's being uploaded, even if the cloc
     } else {
       wait(1s)
       move_clock(-10m)
-      reject(job.inspector, wall, 1)
+      if is_rejection {
+        reject(job.inspector, wall, 1)
+      } else {
+        sign_off(job.inspector, wall, square, 1)
+      }
     })
 
     expect replies[0].int_at("number") == 3 and time_in(replies[0]) == today(15)
+  })
+}
+
+test "only an inspector signs off, and the history lists what they sent" {
+  with_server(() => {
+    job = start_job()
+    wall = job.add_wall()
+    for layer in ["framing", "wiring"] { _ = upload(job.crew, wall, layer, whole_wall) }
+    for client in [job.crew, job.manager, job.owner] {
+      expect sign_off(client, wall, square, 2, ["wiring"]).status() == 403
+    }
+
+    unfit = [
+      `"layers":[],"seen":2`,
+      `"layers":["gas"],"seen":2`,
+      `"seen":2`,
+      `"layers":["wiring"]`,
+      `"layers":["wiring"],"seen":-1`,
+      `"layers":["wiring"],"seen":3`,
+      `"layers":["wiring"],"seen":2,"at":"2027-03-01T09:00:00Z"`,
+    ]
+    for more in unfit {
+      expect job.inspector.post("{wall}/signoffs", work_on(square, more)).status() == 400
+    }
+
+    expect sign_off(job.inspector, wall, rect(3_999, 0, 2, 1), 2, ["wiring"]).status() == 400
+
+    // Every layer that's named needs its picture.
+    expect conflict_in(sign_off(job.inspector, wall, square, 2, ["wiring", "insulation"]))
+      == "not_ready"
+    expect conflict_in(sign_off(job.inspector, wall, square, 0, ["framing"])) == "not_ready"
+
+    fair = work_on(square, `"layers":["wiring","framing"],"seen":2,"note":"Tidy"`)
+    expect job.inspector.post("{wall}/signoffs", fair).int_at("number") == 3
+    history = job.owner.get("{wall}/history")
+    expect history.text_at("entries.2.kind") == "signoff" and history.int_at("entries.2.seen") == 2
+    expect history.json_at("entries.2.area") == json.encode(square)
+    expect history.json_at("entries.2.layers") == `["framing","wiring"]`
+    expect history.text_at("entries.2.note") == "Tidy"
+    expect history.text_at("entries.2.by") == "elm-inspector"
+    expect time_in(history, "entries.2.at") == time_in(history, "entries.2.recorded_at")
+  })
+}
+
+test "a sign-off needs a current picture that the inspector has seen" {
+  with_server(() => {
+    (job, wall) = start_afternoon()
+    _ = upload(job.crew, wall, "plumbing", whole_wall, today(8))
+    _ = record_at(job.crew, wall, "reworks", square, today(9))
+    _ = upload(job.crew, wall, "plumbing", square, today(10))
+    expect conflict_in(sign_off(job.inspector, wall, whole_wall, 1)) == "not_ready"
+    ahead = sign_off(job.inspector, wall, whole_wall, 4)
+    expect ahead.status() == 400 and ahead.text_at("field") == "seen"
+    expect sign_off(job.inspector, wall, whole_wall, 3).status() == 201
   })
 }
 
@@ -1294,13 +1354,22 @@ fn set_up_customer(name: Str) -> Customer {
   _ = job.crew.post("{wall}/reopenings", work_on(whole_wall, `"down_to":"framing"`))
   _ = job.crew.post("{wall}/reworks", work_on(whole_wall, `"note":"` + name + ` moved a pipe"`))
   _ = reject(job.inspector, wall, 1, square, "{name} is blurred")
+  _ = upload_with(job.crew, wall, "wiring", square, "&taken_at={Clock.now()}")
+  expect sign_off(job.inspector, wall, square, 6, ["wiring"]).status() == 201
+
+  any_wall = "/sites/:site/walls/:wall"
   Customer {
     people: [job.manager, job.crew, job.inspector, job.owner],
     refused: [
-      (job.inspector, "POST PUT DELETE /sites/:site/* except /sites/:site/walls/:wall/rejections"),
+      (
+        job.inspector,
+        "POST PUT DELETE /sites/:site/* except {any_wall}/rejections {any_wall}/signoffs",
+      ),
       (job.owner, "POST PUT DELETE /sites/:site/*"),
       (job.crew, "PUT DELETE /sites/:site/people/*"),
       (job.crew, "DELETE /sites/:site/walls/*"),
+      (job.crew, "POST {any_wall}/signoffs"),
+      (job.manager, "POST {any_wall}/signoffs"),
     ],
     leavers: [(spare, job.manager.new_request("DELETE", "{job.path}/people/{spare.name}", ""))],
   }
@@ -1332,6 +1401,8 @@ fn work_in_secret(edit worlds: two_worlds.Worlds) {
   _ = oak.crew.post("{oak_wall}/covers", work_on(whole_wall, `"beneath":"plumbing"`))
   spare = hire(oak.manager, oak.path, "oak", "crew")
   _ = oak.manager.delete("{oak.path}/people/{spare.name}")
+  inspector = hire(oak.manager, oak.path, "oak", "inspector")
+  _ = sign_off(inspector, oak_wall, right_part, 1)
 
   _ = worlds.secretly(owner: elm.manager, outsiders: [oak.manager], () => {
     wall = elm.add_wall()

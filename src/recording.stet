@@ -45,9 +45,9 @@ pub fn record_work(
   record(edit state, tx, site, wall, new, past => time_of_work(past, stated, tx.now))
 }
 
-// Records a rejection, which is always dated on arrival.
+// Records a rejection or a sign-off, which is always dated on arrival.
 pub fn record_inspection(edit state: State, tx: Tx, site: Str, wall: Str, new: NewEntry) -> Entry {
-  require new.event is :rejected(_)
+  require new.event is :rejected(_) | :signed_off(_)
   claim if succeeds {
     identical(state.saved_entry(site, wall, result.number), some(result))
   }
@@ -131,15 +131,17 @@ fn record(
     fail replies.too_intricate()
   }
 
-  if refusal is some(reason) { fail error_for(reason) }
+  if refusal is some(reason) { fail error_for(reason, entry.event) }
   state.entries.insert((site, wall_id, entry.number), Private(site, entry))
   entry
 }
 
-fn error_for(refusal: Refusal) -> error.Error {
+fn error_for(refusal: Refusal, event: Event) -> error.Error {
   match refusal {
     :off_the_wall => replies.off_the_wall()
     :off_the_picture => error.with_field(error.bad_request("isn't all inside the picture"), "area")
+    :no_such_entry =>
+      error.with_field(error.bad_request("must be from 0 to the wall's last entry"), "seen")
     :under_cover => error.conflict(
       "Some of that area was covered when the picture was taken.",
       code: "under_cover",
@@ -147,6 +149,10 @@ fn error_for(refusal: Refusal) -> error.Error {
     :out_of_order => error.conflict(
       "What that would hide was photographed or reworked at a later time.",
       code: "out_of_order",
+    )
+    :not_ready if event is :signed_off(_) => error.conflict(
+      "Some of that has no current picture among those that were seen.",
+      code: "not_ready",
     )
     :not_ready => error.conflict(
       "A required layer lacks a picture. This area's survey shows where.",

@@ -3,7 +3,7 @@ import error
 import json { Json }
 import url
 import server/http { Request }
-import ./drawing { Wall }
+import ./drawing { Name, Wall }
 import ./geometry { Length, Offset, Rect }
 import ./history { Entry }
 
@@ -41,6 +41,28 @@ pub fn layer_named(wall: Wall, field: Str, name: Str) -> Size {
   error.check_field(field, found, "isn't one of this wall's layers")
 }
 
+pub type LayerNames = List<Name> where not it.is_empty(), "can't be empty"
+
+// The layers that a request names, from back to front and once each. With no names, it's them all.
+pub fn layers_named(wall: Wall, names: LayerNames?) -> List<Size> {
+  claim if succeeds {
+    every index, layer in wall.layers {
+      result.has(index) == if names is some(named) { named.has(layer.name) } else { true }
+    }
+  }
+
+  if names is some(named) {
+    for name in named { _ = layer_named(wall, "layers", name) }  // This fails unless it's a layer.
+  }
+
+  var layers = List<Size>()
+  for index, layer in wall.layers {
+    if names?.has(layer.name) else true { layers.push(index) }
+  }
+
+  layers
+}
+
 // How many layers lie beneath the named one. With no name that's all of them, as under wallboard.
 pub fn depth_beneath(wall: Wall, name: Text?) -> Size {
   claim if succeeds {
@@ -73,7 +95,7 @@ pub fn picture_path(site: Str, wall: Str, number: Int) -> Text {
   "/sites/{site}/walls/{wall}/pictures/{number}"
 }
 
-pub type Kind = picture | rework | cover | reopening | rejection
+pub type Kind = picture | rework | cover | reopening | rejection | signoff
 
 // `layers` are those that it showed, changed, hid, exposed or judged.
 pub data EntryReply is Json {
@@ -89,6 +111,7 @@ pub data EntryReply is Json {
   download: Text?,
   picture: Int?,
   reason: Text?,
+  seen: Int?,
 }
 
 pub fn entry_reply(site: Str, wall_id: Str, wall: Wall, entry: Entry) -> EntryReply {
@@ -99,6 +122,7 @@ pub fn entry_reply(site: Str, wall_id: Str, wall: Wall, entry: Entry) -> EntryRe
     :covered(cover) => (:cover, names[..cover.depth])
     :reopened(deepest) => (:reopening, names[deepest..])
     :rejected(rejection) => (:rejection, [names[rejection.layer]])
+    :signed_off(signoff) => (:signoff, signoff.layers.map(layer => names[layer]))
   }
 
   Entry { number, area, at, recorded_at, by, note, .. } = entry
@@ -106,6 +130,7 @@ pub fn entry_reply(site: Str, wall_id: Str, wall: Wall, entry: Entry) -> EntryRe
   download: Text? = if kind is :picture { picture_path(site, wall_id, number) } else { none }
   picture: Int? = if entry.event is :rejected(rejection) { rejection.picture } else { none }
   reason: Text? = if entry.event is :rejected(rejection) { rejection.reason } else { none }
+  seen: Int? = if entry.event is :signed_off(signoff) { signoff.seen } else { none }
 
   EntryReply {
     number,
@@ -120,5 +145,6 @@ pub fn entry_reply(site: Str, wall_id: Str, wall: Wall, entry: Entry) -> EntryRe
     download,
     picture,
     reason,
+    seen,
   }
 }

@@ -25,7 +25,8 @@ pub spec fn State.has_history(self, site: Str, wall: Str, history: [Entry]) -> B
     }
 }
 
-// An entry that's dated on arrival follows all that the wall has, and a rejection is always one.
+// An entry that's dated on arrival follows all that the wall has. A rejection or a sign-off is
+// always dated that way.
 //
 // A change may add just one entry to a wall, or it could save a cover that overlooks its own
 // rework.
@@ -35,7 +36,7 @@ pub spec fn State.admits(self, site: Str, wall_id: Str, entry: Entry) -> Bool {
     @has_history(site, wall_id, history)
       and entry.number == history.size + 1
       and is_admissible(wall, history, entry)
-      and (entry.event is not :rejected(_) or is_dated_on_arrival(entry))
+      and (entry.event is not (:rejected(_) | :signed_off(_)) or is_dated_on_arrival(entry))
       and (not is_dated_on_arrival(entry) or every past in history { past.at < entry.at })
   }
 }

@@ -101,6 +101,17 @@ pub fn reject(
   client.post("{wall}/rejections", area.map(it => work_on(it, fields)) else "\{{fields}}")
 }
 
+pub fn sign_off(
+  client: TestClient,
+  wall: Str,
+  area: Rect,
+  seen: Int,
+  layers: [Str] = ["plumbing"],
+) -> Reply {
+  names = layers.map(name => json.quote(name)).join(",")
+  client.post("{wall}/signoffs", work_on(area, "\"layers\":[{names}],\"seen\":{seen}"))
+}
+
 // Starts as a PNG does, which is all that the server looks at.
 pub fn png(text: Str = "") -> List<u8> {
   concat([[0x89, 'P', 'N', 'G', 13, 10, 26, 10], text.bytes])

@@ -76,7 +76,7 @@ fn pictures_of(history: [Entry], layer: Size, spot: Spot) -> List<Sighting> {
         })
       }
       :reworked(layers) => if layers.has(layer) { is_reworked = true }
-      :covered(_) | :reopened(_) | :rejected(_) => {}
+      :covered(_) | :reopened(_) | :rejected(_) | :signed_off(_) => {}
     }
   }
 

@@ -76,6 +76,7 @@ fn State.may_add(self, site: Str, member: Str, event: Event) -> Bool {
   match event {
     :pictured(_) | :reworked(_) | :covered(_) | :reopened(_) => @builds(site, member)
     :rejected(_) => @role(site, member) is some(:manager | :crew | :inspector)
+    :signed_off(_) => @role(site, member) == :inspector
   }
 }
 

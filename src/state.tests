@@ -3,7 +3,7 @@
 
 import ./drawing { Layer }
 import ./entries { entry, rect }
-import ./history { Cover, Event, Rejection }
+import ./history { Cover, Event, Rejection, Signoff }
 
 // Returns whether the rules let `user_id` make this edit, starting from a State with one site,
 // whose manager is Ann, crew Bo, inspector Ida and owner Oz.
@@ -103,6 +103,15 @@ test "only crew, managers and inspectors reject a picture" {
   rejected: Event = :rejected(Rejection { picture: 1, layer: 0, reason: "Blurred" })
   expect is_allowed(each("ann", "bo", "ida"), state => add_entry(edit state, 2, rejected))
   expect not is_allowed(each("cy", "oz", ""), state => add_entry(edit state, 2, rejected))
+}
+
+test "only an inspector signs off" {
+  signed: Event = :signed_off(Signoff { layers: [0], seen: 1 })
+  expect is_allowed("ida", state => add_entry(edit state, 2, signed))
+  expect not is_allowed(
+    each("ann", "bo", "cy", "oz", ""),
+    state => add_entry(edit state, 2, signed),
+  )
 }
 
 test "a wall has at most 2,200 entries" {

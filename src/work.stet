@@ -9,7 +9,9 @@ import ./geometry { Rect }
 import ./history { Cover, Note }
 import ./paging { Wanted }
 import ./recording { NewEntry, record_work }
-import ./replies { EntryReply, depth_beneath, entry_reply, layer_named, refuse_far_ahead }
+import ./replies {
+  EntryReply, LayerNames, depth_beneath, entry_reply, layer_named, layers_named, refuse_far_ahead,
+}
 import ./state { database }
 
 const max_days_late = 30
@@ -69,7 +71,6 @@ fn add_reopening(
   add(caller, request, site, wall, new.at, drawing => new.entry_on(drawing))
 }
 
-type LayerNames = List<Name> where not it.is_empty(), "can't be empty"
 data NewRework is Json { area: Rect, layers: LayerNames?, at: Moment??, note: Note? }
 
 fn NewRework.entry_on(self, wall: Wall) -> NewEntry {
@@ -81,16 +82,7 @@ fn NewRework.entry_on(self, wall: Wall) -> NewEntry {
       }
   }
 
-  if @layers is some(names) {
-    for name in names { _ = layer_named(wall, "layers", name) }  // This fails unless it's a layer.
-  }
-
-  var layers = List<Size>()
-  for index, layer in wall.layers {
-    if @layers?.has(layer.name) else true { layers.push(index) }
-  }
-
-  NewEntry { area: @area, event: :reworked(layers), note: @note }
+  NewEntry { area: @area, event: :reworked(layers_named(wall, @layers)), note: @note }
 }
 
 fn add_rework(
