@@ -902,6 +902,12 @@ test "a sign-off needs a current picture that the inspector has seen" {
     ahead = sign_off(job.inspector, wall, whole_wall, 4)
     expect ahead.status() == 400 and ahead.text_at("field") == "seen"
     expect sign_off(job.inspector, wall, whole_wall, 3).status() == 201
+
+    spot = job.owner.get("{wall}/behind?x=1200&y=900")
+    for i, (number, is_signed_off) in [(3, true), (1, false)] {
+      expect spot.text_at("layers.0.pictures.{i}.download") == "{wall}/pictures/{number}"
+      expect spot.json_at("layers.0.pictures.{i}.signed_off") == "{is_signed_off}"
+    }
   })
 }
 
@@ -918,6 +924,7 @@ type Step =
   | waive(Patch, Delay)
   | reopen(Patch, Layer, Delay)
   | reject(Back, Patch?)
+  | sign_off(Patch, Layer?, Back)
   | crash
 
 type Steps = List<Step> where it.size <= 24
@@ -988,6 +995,18 @@ fn take_step(job: Job, wall: Str, edit expected: Model, step: Step, turn: Turn) 
       reply = reject(job.inspector, wall, number, patch.map(it => area_of(it)), reason)
       expect reply.status() == if expected.reject(number, patch, reason) { 201 } else { 400 }
     }
+    :sign_off(patch, layer, back) => {
+      layers: List<Int> = if layer is some(one) { [one] } else { [0, 2] }
+      seen = expected.entries - back
+      reply = sign_off(job.inspector, wall, area_of(patch), seen, layers.map(it => layer_names[it]))
+      if seen < 0 {
+        expect reply.status() == 400
+      } else if expected.sign_off(patch, layers, seen, turn.time(0)) {
+        expect reply.status() == 201
+      } else {
+        expect conflict_in(reply) == "not_ready"
+      }
+    }
     :crash => {
       kill()
       start([])
@@ -1002,9 +1021,11 @@ data SeenLayer is Json {
   missing: List<Rect>,
   missing_under_cover: List<Rect>,
   covered: List<Rect>,
+  signed_off: List<Rect>,
+  unsigned: List<Rect>,
 }
 
-data SeenSurvey is Json { ready_to_cover: Bool, layers: List<SeenLayer> }
+data SeenSurvey is Json { ready_to_cover: Bool, last_entry: Int, layers: List<SeenLayer> }
 
 fn times(rects: [Rect], cell: Cell) -> Int {
   rects.count(it => it.x <= cell.x < it.x + it.width and it.y <= cell.y < it.y + it.height)
@@ -1015,7 +1036,7 @@ fn compare_survey(job: Job, wall: Str, expected: Model, part: Patch, beneath: La
   layers = beneath.map(it => "&beneath={layer_names[it]}") else ""
   survey = json.decode<SeenSurvey>(job.inspector.get("{wall}/survey?{area}{layers}").body)
   expect survey.ready_to_cover == expected.is_ready(part, beneath else 3)
-  expect survey.layers.size == (beneath else 3)
+  expect survey.layers.size == (beneath else 3) and survey.last_entry == expected.entries
   for layer, seen in survey.layers {
     cells = expected.cells.filter(cell => cell.layer == layer)
     for cell in cells {
@@ -1024,6 +1045,9 @@ fn compare_survey(job: Job, wall: Str, expected: Model, part: Patch, beneath: La
       expect times(seen.missing, cell) == Int(is_missing)
       expect times(seen.covered, cell) == Int(part.has(cell) and cell.is_covered())
       expect times(seen.missing_under_cover, cell) == Int(is_missing and cell.is_covered())
+      expect times(seen.signed_off, cell) == Int(part.has(cell) and cell.is_signed_off())
+      expect times(seen.unsigned, cell)
+        == Int(part.has(cell) and cell.is_documented() and not cell.is_signed_off())
     }
 
     expect seen.documented_mm2 == cells.count(cell => part.has(cell) and cell.is_documented())
@@ -1058,7 +1082,7 @@ fn compare_gaps(job: Job, expected: Model) {
   }
 }
 
-data SeenPicture is Json { download: Text, current: Bool, rejected: Text? }
+data SeenPicture is Json { download: Text, current: Bool, signed_off: Bool, rejected: Text? }
 
 fn compare_spot(owner: TestClient, wall: Str, cell: Cell) {
   reply = owner.get("{wall}/behind?x={cell.x}&y={cell.y}")
@@ -1066,6 +1090,7 @@ fn compare_spot(owner: TestClient, wall: Str, cell: Cell) {
   expect seen == cell.pictures.sorted().reversed().map(picture => SeenPicture {
     download: "{wall}/pictures/{picture.1}",
     current: cell.is_current(picture),
+    signed_off: cell.is_signed(picture),
     rejected: cell.rejected(picture),
   })
 }
@@ -1172,6 +1197,25 @@ test "the server agrees with the model on rejections that overlap, and on a late
     between,
     :reject(each(0, 1), each(none, column)),
     :cover(column, 1, 4),
+  ])
+}
+
+// The inspector who signs last may have seen less than the one before.
+test "the server agrees with the model on sign-offs that overlap, whatever follows them" {
+  (hole, column): (Patch, Patch) = (:between(1, 1, 2, 1), :between(1, 0, 1, 2))
+  after: Step = each(
+    :reject(1, none),
+    :reject(0, column),
+    :rework(hole, 0, 4),
+    :rework(hole, 0, 0),
+    :picture(:whole, 0, 5),
+  )
+  compare_with_model([
+    :picture(:whole, 0, 0),
+    :picture(:between(0, 0, 2, 2), 0, each(0, 3)),
+    :sign_off(column, 0, 0),
+    :sign_off(hole, 0, each(0, 2)),
+    after,
   ])
 }
 

@@ -36,6 +36,7 @@ pub data Cell {
   covers: List<Stamp> = [],
   reopenings: List<Stamp> = [],
   rejections: List<(Int, Text)> = [],  // a picture's number and the reason, as they arrived
+  vouched: List<(Int, Int)> = [],      // a sign-off's time, and a picture's number
 }
 
 pub fn Cell.rejected(self, picture: Stamp) -> Text? {
@@ -48,6 +49,12 @@ pub fn Cell.is_current(self, picture: Stamp) -> Bool {
 
 pub fn Cell.is_documented(self) -> Bool { @pictures.any(picture => @is_current(picture)) }
 
+pub fn Cell.is_signed(self, picture: Stamp) -> Bool {
+  @is_current(picture) and @vouched.any(it => it.1 == picture.1)
+}
+
+pub fn Cell.is_signed_off(self) -> Bool { @pictures.any(picture => @is_signed(picture)) }
+
 // The cell as it was at that time, but with every rejection.
 fn Cell.as_of(self, time: Int) -> Cell {
   Cell {
@@ -56,6 +63,7 @@ fn Cell.as_of(self, time: Int) -> Cell {
     reworks: @reworks.filter(it => it.0 <= time),
     covers: @covers.filter(it => it.0 <= time),
     reopenings: @reopenings.filter(it => it.0 <= time),
+    vouched: @vouched.filter(it => it.0 <= time),
   }
 }
 
@@ -150,6 +158,23 @@ pub fn Model.reject(edit self, picture: Int, patch: Patch?, reason: Str) -> Bool
   for edit cell in @cells {
     if cell.is_in(picture) and (patch?.has(cell) else true) {
       cell.rejections.push((picture, reason))
+    }
+  }
+
+  true
+}
+
+// Returns whether it's accepted.
+pub fn Model.sign_off(edit self, patch: Patch, layers: [Int], seen: Int, time: Int) -> Bool {
+  named = @cells.filter(cell => patch.has(cell) and layers.has(cell.layer))
+  if not named.all(cell => cell.pictures.any(it => it.1 <= seen and cell.is_current(it))) {
+    return false
+  }
+
+  @entries += 1
+  for edit cell in @cells {
+    if patch.has(cell) and layers.has(cell.layer) {
+      cell.vouched.extend(cell.pictures.filter(it => it.1 <= seen).map(it => (time, it.1)))
     }
   }
 

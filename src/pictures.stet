@@ -110,6 +110,7 @@ data Where is http.Query { x: Offset, y: Offset }
 data PictureReply is Json {
   download: Text,
   current: Bool,
+  signed_off: Bool,
   rejected: Text?,
   area: Rect,
   taken_at: Moment,
@@ -135,6 +136,7 @@ spec fn StratumReply.describes(
       and every i, picture in @pictures {
         past.get(sightings[i].index) is some(entry)
           and picture.current == sightings[i].is_current
+          and picture.signed_off == sightings[i].is_signed_off
           and picture.rejected == sightings[i].rejected
           and picture.download == "/sites/{site}/walls/{wall}/pictures/{entry.number}"
           and (picture.area, picture.taken_at) == (entry.area, entry.at)
@@ -144,10 +146,11 @@ spec fn StratumReply.describes(
 
 fn picture_reply(site: Str, wall: Str, entry: Entry, seen: Sighting) -> PictureReply {
   Entry { number, area, at: taken_at, by, note, .. } = entry
-  Sighting { is_current: current, rejected, .. } = seen
+  Sighting { is_current: current, is_signed_off: signed_off, rejected, .. } = seen
   PictureReply {
     download: picture_path(site, wall, number),
     current,
+    signed_off,
     rejected,
     area,
     taken_at,

@@ -53,17 +53,25 @@ pub fn divide(region: [Rect], marks: [Mark]) -> Division {
 
     marked = tidied(take_marked(edit undecided, mark))
     if mark.is_on { on.extend(marked) } else { off.extend(marked) }
-
-    // Left alone, scattered pictures would slice the space between them into ever thinner strips.
-    if undecided.size > tidy_above {
-      undecided = tidied(undecided)
-      tidy_above = 2 * undecided.size + 64
-    }
-
-    if on.size + off.size + undecided.size > max_pieces { fail TooIntricate {} }
+    keep_small(edit undecided, edit tidy_above, on.size + off.size)
   }
 
   Division { on, off: off + undecided }
+}
+
+// Tidies what's left of a region each time that it has doubled, and fails if there are too many
+// pieces in all. Left alone, scattered cuts would slice the space between them into ever thinner
+// strips.
+pub fn keep_small(edit undecided: List<Rect>, edit tidy_above: Int, decided_pieces: Int) {
+  claim every spot: Spot { times_in(undecided, spot) == times_in(old undecided, spot) }
+  claim area_of(undecided) == area_of(old undecided)
+
+  if undecided.size > tidy_above {
+    undecided = tidied(undecided)
+    tidy_above = 2 * undecided.size + 64
+  }
+
+  if decided_pieces + undecided.size > max_pieces { fail TooIntricate {} }
 }
 
 // Removes what the mark reaches from the region, and returns it.
@@ -96,7 +104,7 @@ fn marks_on(areas: [Rect]) -> List<Mark> {
 }
 
 // Removes the hole from the region, and returns what was removed.
-fn cut_out(edit region: List<Rect>, hole: Rect) -> List<Rect> {
+pub fn cut_out(edit region: List<Rect>, hole: Rect) -> List<Rect> {
   claim every spot: Spot {
     times_in(result, spot) == if hole.has(spot) { times_in(old region, spot) } else { 0 }
   }

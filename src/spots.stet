@@ -1,15 +1,19 @@
 // Works out from a wall's history what lies behind one spot.
+import ./approval { is_vouched_for, vouches }
 import ./geometry { Spot }
 import ./history { Entry, is_current, is_rejected, rejects, reworks, shows }
 
 // A picture of the spot, by its index in the history. It can be current here and outdated
 // elsewhere. `rejected` is the first reason that was given for rejecting it here.
-pub data Sighting { index: Size, is_current: Bool, rejected: Text? }
+pub data Sighting { index: Size, is_current: Bool, is_signed_off: Bool, rejected: Text? }
 
 spec fn Sighting.is_true_of(self, history: [Entry], layer: Int, spot: Spot) -> Bool {
   @index < history.size
     and shows(history[@index], layer, spot)
     and @is_current == is_current(history, @index, layer, spot)
+    and @is_signed_off
+      == (@is_current
+        and any entry in history { vouches(entry, history[@index].number, layer, spot) })
     and is_first_reason(@rejected, history, history[@index].number, spot)
 }
 
@@ -69,11 +73,9 @@ fn pictures_of(history: [Entry], layer: Size, spot: Spot) -> List<Sighting> {
     match entry.event {
       :pictured(shown) => if shown == layer {
         rejected = first_reason(history, entry.number, spot)
-        pictures.push(Sighting {
-          index,
-          is_current: not is_reworked and rejected is none,
-          rejected,
-        })
+        counts = not is_reworked and rejected is none
+        is_signed_off = counts and is_vouched_for(history, entry.number, layer, spot)
+        pictures.push(Sighting { index, is_current: counts, is_signed_off, rejected })
       }
       :reworked(layers) => if layers.has(layer) { is_reworked = true }
       :covered(_) | :reopened(_) | :rejected(_) | :signed_off(_) => {}

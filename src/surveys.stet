@@ -3,11 +3,12 @@ import json { Json }
 import server/http { Request, SignedIn }
 import server/verbs { Verbs }
 import ./access { Viewer }
+import ./approval { divide_by_signoffs, is_signed_off }
 import ./drawing { Layer, Name, Wall }
 import ./evidence { Survey, is_fully_photographed, is_ready, survey }
 import ./geometry { Length, Offset, Rect, Spot, area_of, times_in, total_area }
 import ./history { Entry, is_documented, is_full, is_hidden }
-import ./regions { TooIntricate }
+import ./regions { TooIntricate, tidied }
 import ./replies { depth_beneath, measured, off_the_wall, refuse_unknown_names, too_intricate }
 import ./state { database, State }
 
@@ -28,6 +29,8 @@ data LayerReply is Json {
   missing: List<Rect>,
   missing_under_cover: List<Rect>,
   covered: List<Rect>,
+  signed_off: List<Rect>,
+  unsigned: List<Rect>,
 }
 
 spec fn LayerReply.describes(self, history: [Entry], index: Int, layer: Layer, area: Rect) -> Bool {
@@ -40,10 +43,13 @@ spec fn LayerReply.describes(self, history: [Entry], index: Int, layer: Layer, a
       inside = area.has(spot)
       documented = is_documented(history, index, spot)
       hidden = is_hidden(history, index, spot)
+      signed = is_signed_off(history, index, spot, none)
       times_in(@documented, spot) == Int(inside and documented)
         and times_in(@missing, spot) == Int(inside and not documented)
         and times_in(@missing_under_cover, spot) == Int(inside and not documented and hidden)
         and times_in(@covered, spot) == Int(inside and hidden)
+        and times_in(@signed_off, spot) == Int(inside and signed)
+        and times_in(@signed_off, spot) + times_in(@unsigned, spot) == times_in(@documented, spot)
     }
 }
 
@@ -52,6 +58,7 @@ fn layer_reply(history: [Entry], index: Size, layer: Layer, area: Rect) -> Layer
   claim if succeeds { result.describes(history, index, layer, area) }
 
   found = survey(history, index, area)
+  signed = divide_by_signoffs(found.documented, history, index)
   LayerReply {
     name: layer.name,
     required: layer.required,
@@ -61,6 +68,8 @@ fn layer_reply(history: [Entry], index: Size, layer: Layer, area: Rect) -> Layer
     missing: found.missing,
     missing_under_cover: found.missing_under_cover,
     covered: found.covered,
+    signed_off: tidied(signed.on),
+    unsigned: tidied(signed.off),
   }
 }
 
@@ -70,12 +79,14 @@ data SurveyReply is Json {
   area_mm2: Int,
   ready_to_cover: Bool,
   history_full: Bool,
+  last_entry: Int,
   layers: List<LayerReply>,
 }
 
 spec fn SurveyReply.describes(self, history: [Entry], beneath: [Layer]) -> Bool {
   @area_mm2 == @area.width * @area.height
     and @history_full == (history.size >= 2_200)
+    and @last_entry == history.size
     and @ready_to_cover == (not @history_full and has_all_pictures(history, beneath, @area))
     and @layers.size == beneath.size
     and every index, layer in beneath { @layers[index].describes(history, index, layer, @area) }
@@ -98,6 +109,7 @@ fn survey_reply(name: Str, history: [Entry], beneath: [Layer], area: Rect) -> Su
     area_mm2: area.area(),
     ready_to_cover: not is_full(history) and is_ready(history, beneath, area),
     history_full: is_full(history),
+    last_entry: history.size,
     layers,
   }
 }

@@ -1,0 +1,85 @@
+// Works out from a wall's history which parts of it are signed off.
+import ./geometry { Rect, Spot, times_in }
+import ./history { Entry, is_current, is_seen, seen_marks }
+import ./regions { Division, cut_out, divide, keep_small, tidied }
+
+pub spec fn vouches(entry: Entry, picture: Int, layer: Int, spot: Spot) -> Bool {
+  entry.event is :signed_off(signoff)
+    and picture <= signoff.seen
+    and any each in signoff.layers { each == layer }
+    and entry.area.has(spot)
+}
+
+// A picture that's vouched for at the spot is current there. With `until`, only the sign-offs that
+// are dated no later than that count.
+pub spec fn is_signed_off(history: [Entry], layer: Int, spot: Spot, until: Moment?) -> Bool {
+  any index in 0..history.size {
+    is_current(history, index, layer, spot) and any entry in history {
+      vouches(entry, history[index].number, layer, spot) and entry.at <= (until else entry.at)
+    }
+  }
+}
+
+// What one sign-off vouches for in a layer.
+data Scope { area: Rect, seen: Int }
+
+fn scopes_in(history: [Entry], layer: Size, until: Moment?) -> List<Scope> {
+  claim every spot: Spot {
+    is_signed_off(history, layer, spot, until) == any scope in result {
+      scope.area.has(spot) and is_seen(history, layer, spot, scope.seen)
+    }
+  }
+
+  var scopes = List<Scope>()
+  for entry in history {
+    :signed_off(signoff) = entry.event else continue
+    if signoff.layers.has(layer) and entry.at <= (until else entry.at) {
+      scopes.push(Scope { area: entry.area, seen: signoff.seen })
+    }
+  }
+
+  scopes
+}
+
+// Divides a region into what's signed off, which is `on`, and the rest.
+pub fn divide_by_signoffs(
+  region: [Rect],
+  history: [Entry],
+  layer: Size,
+  until: Moment? = none,
+) -> Division {
+  claim if succeeds {
+    every spot: Spot {
+      times_in(result.on, spot)
+          == (if is_signed_off(history, layer, spot, until) { times_in(region, spot) } else { 0 })
+        and times_in(result.on, spot) + times_in(result.off, spot) == times_in(region, spot)
+    }
+  }
+
+  // Of a spot's sign-offs, the one that has seen the most vouches for all that the others do. So it
+  // decides, and no spot has to be looked at twice.
+  scopes = scopes_in(history, layer, until).sorted_by(scope => scope.seen)
+  var on = List<Rect>(), off = List<Rect>(), undecided = copy region
+  var tidy_above = 64
+  for scope in reverse scopes {
+    inside = tidied(cut_out(edit undecided, scope.area))
+    if inside.is_empty() { continue }
+
+    pictured = divide(inside, seen_marks(history, layer, scope.seen))
+    on.extend(pictured.on)
+    off.extend(pictured.off)
+    keep_small(edit undecided, edit tidy_above, on.size + off.size)
+  }
+
+  Division { on, off: off + undecided }
+}
+
+// Whether any sign-off vouches for this picture at the spot, be it current there or not.
+pub fn is_vouched_for(history: [Entry], picture: Int, layer: Size, spot: Spot) -> Bool {
+  claim result == any entry in history { vouches(entry, picture, layer, spot) }
+
+  history.any(entry => {
+    :signed_off(signoff) = entry.event else return false
+    picture <= signoff.seen and signoff.layers.has(layer) and entry.area.has(spot)
+  })
+}
