@@ -1,6 +1,7 @@
 // Decides whether an entry may join a wall's history.
+import ./approval { is_approved, is_fully_signed_off }
 import ./drawing { Wall }
-import ./evidence { has_unseen, is_fully_photographed, is_fully_seen, is_ready }
+import ./evidence { has_unseen, is_fully_photographed, is_fully_seen, is_photographed }
 import ./geometry { Rect, Spot, times_in }
 import ./history { Entry, Rejection, Signoff, cover_marks, has_room_for, is_hidden, reworks, shows }
 import ./regions { divide }
@@ -11,6 +12,7 @@ pub type Refusal =
   | no_such_entry
   | out_of_order
   | not_ready
+  | not_signed_off
   | under_cover
   | no_room
 
@@ -49,6 +51,14 @@ pub fn refusal(wall: Wall, history: [Entry], entry: Entry) -> Refusal? {
     }
   }
 
+  claim if succeeds and result is not some(:off_the_wall | :out_of_order | :not_ready) {
+    (result == :not_signed_off)
+      == (entry.event is :covered(cover) and cover.waiver is none and any layer in 0..cover.depth {
+        wall.layers[layer].inspected
+          and not is_fully_signed_off(history, layer, entry.area, entry.at)
+      })
+  }
+
   claim if succeeds and result != :off_the_wall {
     (result == :under_cover)
       == (entry.event is :pictured(layer)
@@ -70,10 +80,12 @@ pub fn refusal(wall: Wall, history: [Entry], entry: Entry) -> Refusal? {
         return :out_of_order
       }
 
-      // Nothing later bears on this cover, so what's ready now was ready at its time.
-      is_allowed =
-        cover.waiver is not none or is_ready(history, wall.layers[..cover.depth], entry.area)
-      if not is_allowed { return :not_ready }
+      // No later picture or rework bears on this cover, so what's photographed now was at its time.
+      if cover.waiver is none {
+        beneath = wall.layers[..cover.depth]
+        if not is_photographed(history, beneath, entry.area) { return :not_ready }
+        if not is_approved(history, beneath, entry.area, until: entry.at) { return :not_signed_off }
+      }
     }
     :pictured(layer) => {
       when_taken = history.filter(past => past.at <= entry.at)
@@ -112,6 +124,11 @@ pub spec fn is_admissible(wall: Wall, history: [Entry], entry: Entry) -> Bool {
       and every index, layer in wall.layers {
         if index < cover.depth and layer.required and cover.waiver is none {
           is_fully_photographed(history, index, entry.area)
+        }
+      }
+      and every index, layer in wall.layers {
+        if index < cover.depth and layer.inspected and cover.waiver is none {
+          is_fully_signed_off(history, index, entry.area, entry.at)
         }
       }
   }

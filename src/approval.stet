@@ -1,4 +1,5 @@
 // Works out from a wall's history which parts of it are signed off.
+import ./drawing { Layer }
 import ./geometry { Rect, Spot, times_in }
 import ./history { Entry, is_current, is_seen, seen_marks }
 import ./regions { Division, cut_out, divide, keep_small, tidied }
@@ -72,6 +73,37 @@ pub fn divide_by_signoffs(
   }
 
   Division { on, off: off + undecided }
+}
+
+pub spec fn is_fully_signed_off(history: [Entry], layer: Int, area: Rect, until: Moment?) -> Bool {
+  every spot: Spot {
+    if area.has(spot) { is_signed_off(history, layer, spot, until) }
+  }
+}
+
+// `beneath` is the layers that a cover would hide, from the back.
+pub fn is_approved(history: [Entry], beneath: [Layer], area: Rect, until: Moment? = none) -> Bool {
+  claim if succeeds {
+    result == every index, layer in beneath {
+      if layer.inspected { is_fully_signed_off(history, index, area, until) }
+    }
+  }
+
+  for index, layer in beneath {
+    if layer.inspected and lacks_signoff(history, index, area, until) { return false }
+  }
+
+  true
+}
+
+fn lacks_signoff(history: [Entry], layer: Size, area: Rect, until: Moment?) -> Bool {
+  claim if succeeds {
+    result == not is_fully_signed_off(history, layer, area, until)
+  }
+
+  lacking = divide_by_signoffs([area], history, layer, until).off
+  prove if lacking.first() is some(gap) { times_in(lacking, Spot { x: gap.x, y: gap.y }) > 0 }
+  not lacking.is_empty()
 }
 
 // Whether any sign-off vouches for this picture at the spot, be it current there or not.

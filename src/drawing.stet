@@ -6,8 +6,10 @@ const max_layers = 12
 
 pub type Name = Text where 1 <= it.size <= 200, not it.is_blank()
 
-// A layer that isn't required can have pictures, but never holds up a cover.
-pub data Layer is Json { name: Name, required: Bool = true }
+// A layer that isn't required can have pictures, but never holds up a cover. One that's inspected
+// also has to be signed off before it's covered.
+pub data Layer is Json { name: Name, required: Bool = true, inspected: Bool = false }
+  where required or not inspected, "must be required if it's inspected"
 
 // In the order that they're built, so from back to front. Elsewhere a layer is its index here.
 pub type Layers = List<Layer>

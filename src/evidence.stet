@@ -47,7 +47,7 @@ pub spec fn is_fully_photographed(history: [Entry], layer: Int, area: Rect) -> B
 }
 
 // `beneath` is the layers that a cover would hide, from the back.
-pub fn is_ready(history: [Entry], beneath: [Layer], area: Rect) -> Bool {
+pub fn is_photographed(history: [Entry], beneath: [Layer], area: Rect) -> Bool {
   claim if succeeds {
     result == every index, layer in beneath {
       if layer.required { is_fully_photographed(history, index, area) }

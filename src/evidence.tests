@@ -9,16 +9,16 @@ fn layers() -> List<Layer> {
 
 test "with no pictures, all of it is missing" {
   expect survey([], 1, whole).missing == [whole]
-  expect not is_ready([], layers(), whole)
-  expect is_ready([], layers()[..1], whole)
+  expect not is_photographed([], layers(), whole)
+  expect is_photographed([], layers()[..1], whole)
 }
 
 test "a gap of one millimeter between two pictures is found" {
   history = [entry(rect(0, 0, 200, 250), :pictured(1)), entry(rect(201, 0, 199, 250), :pictured(1))]
   expect survey(history, 1, whole).missing == [rect(200, 0, 1, 250)]
-  expect not is_ready(history, layers()[..2], whole)
-  expect is_ready(history, layers()[..2], rect(0, 0, 200, 250))
-  expect not is_ready(history, layers(), rect(0, 0, 200, 250))
+  expect not is_photographed(history, layers()[..2], whole)
+  expect is_photographed(history, layers()[..2], rect(0, 0, 200, 250))
+  expect not is_photographed(history, layers(), rect(0, 0, 200, 250))
 }
 
 test "a rework outdates earlier pictures only in its rectangle and its layers" {
@@ -33,7 +33,7 @@ test "a rework outdates earlier pictures only in its rectangle and its layers" {
 
   history.push(entry(patch, :pictured(2)))
   expect survey(history, 2, whole).documented == [whole]
-  expect is_ready(history, layers(), whole)
+  expect is_photographed(history, layers(), whole)
 }
 
 test "a reopening exposes a layer and those in front of it, and outdates nothing" {

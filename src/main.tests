@@ -194,7 +194,7 @@ test "a wall has a size and layers" {
     job = start_job()
     wall = job.owner.get(job.add_wall())
     expect wall.int_at("width") == 4_000
-    expect wall.json_at("layers.1") == `{"name":"plumbing","required":true}`
+    expect wall.json_at("layers.1") == `{"name":"plumbing","required":true,"inspected":false}`
 
     for layers in ["[]", `[{"name":"a"},{"name":"a"}]`, `[{"name":""}]`] {
       body = `{"name":"hall","width":1,"height":1,"layers":` + layers + "}"
@@ -908,6 +908,116 @@ test "a sign-off needs a current picture that the inspector has seen" {
       expect spot.text_at("layers.0.pictures.{i}.download") == "{wall}/pictures/{number}"
       expect spot.json_at("layers.0.pictures.{i}.signed_off") == "{is_signed_off}"
     }
+  })
+}
+
+// Returns the error of a cover that's dated on arrival, if it's refused.
+fn cover_conflict(job: Job, wall: Str, area: Rect) -> Text? {
+  conflict_in(job.crew.post("{wall}/covers", work_on(area)))
+}
+
+fn plumbing_awaits(area: Rect) -> Text {
+  `[{"layer":"plumbing","unsigned":[` + json.encode(area) + "]}]"
+}
+
+// The wall's plumbing is inspected. Picture 1 is of all of it at 08:00, and entry 2 signs that off.
+fn start_signed_off() -> (Job, Text) {
+  (job, wall) = start_afternoon(is_inspected: true)
+  _ = upload(job.crew, wall, "plumbing", whole_wall, today(8))
+  expect sign_off(job.inspector, wall, whole_wall, 1).status() == 201
+  (job, wall)
+}
+
+test "an inspected layer is covered only where it's signed off" {
+  with_server(() => {
+    (job, wall) = start_afternoon(is_inspected: true)
+    expect job.owner.get(wall).json_at("layers.0.inspected") == "true"
+    expect job.owner.get("{wall}/survey").int_at("last_entry") == 0
+    expect cover_conflict(job, wall, whole_wall) == "not_ready"
+
+    _ = upload(job.crew, wall, "plumbing", whole_wall, today(8))
+    expect job.surveyed(wall, "missing") == [] and job.status() == "awaiting_inspection"
+    expect job.owner.get("{wall}/survey").json_at("ready_to_cover") == "false"
+    expect cover_conflict(job, wall, whole_wall) == "not_signed_off"
+
+    expect sign_off(job.inspector, wall, left_part, 1).status() == 201
+    expect job.surveyed(wall, "signed_off") == [left_part]
+    expect job.surveyed(wall, "unsigned") == [right_part]
+    expect job.awaiting() == plumbing_awaits(right_part)
+    expect job.owner.get("{wall}/survey").int_at("last_entry") == 2
+    expect cover_conflict(job, wall, left_part) is none
+    expect cover_conflict(job, wall, whole_wall) == "not_signed_off"
+
+    expect sign_off(job.inspector, wall, right_part, 1).status() == 201
+    expect job.status() == "ready" and job.awaiting() == "[]"
+    start([])
+    expect job.status() == "ready"
+    expect job.inspector.delete("{job.path}/people/elm-inspector").status() == 204
+    expect job.owner.get("{job.path}/gaps").text_at("walls.0.status") == "ready"
+    expect job.owner.get("{wall}/survey").json_at("layers.0.signed_off")
+      == json.encode([whole_wall])
+  })
+}
+
+test "a sign-off lasts as long as its picture, and doesn't pass to a new one" {
+  with_server(() => {
+    (job, wall) = start_signed_off()
+    _ = record_at(job.crew, wall, "reworks", square, today(7))
+    expect job.surveyed(wall, "signed_off") == [whole_wall]
+
+    _ = record_at(job.crew, wall, "reworks", square, today(9))
+    expect job.surveyed(wall, "missing") == [square] and job.surveyed(wall, "unsigned") == []
+    expect job.surveyed(wall, "signed_off") == whole_wall.without(square)
+
+    _ = upload(job.crew, wall, "plumbing", square, today(10))
+    expect job.surveyed(wall, "missing") == [] and job.surveyed(wall, "unsigned") == [square]
+    expect cover_conflict(job, wall, whole_wall) == "not_signed_off"
+  })
+}
+
+test "rejecting a picture undoes its sign-off, even under cover" {
+  with_server(() => {
+    (job, wall) = start_signed_off()
+    _ = upload(job.crew, wall, "plumbing", left_part, today(9))
+    expect cover_conflict(job, wall, whole_wall) is none
+    expect reject(job.inspector, wall, 1).status() == 201
+
+    expect job.surveyed(wall, "missing_under_cover") == [right_part]
+    expect job.surveyed(wall, "unsigned") == [left_part] and job.surveyed(wall, "signed_off") == []
+    expect job.awaiting() == plumbing_awaits(left_part) and job.status() == "not_ready"
+    expect sign_off(job.inspector, wall, left_part, 5).status() == 201
+  })
+}
+
+test "a cover counts only the sign-offs up to its time, but every rejection" {
+  with_server(() => {
+    (job, wall) = start_signed_off()
+    expect conflict_in(record_at(job.crew, wall, "covers", whole_wall, today(9)))
+      == "not_signed_off"
+    waived = work_on(whole_wall, "\"at\":\"{today(9)}\",\"waiver\":\"Rain\"")
+    expect job.manager.post("{wall}/covers", waived).status() == 201
+    expect cover_conflict(job, wall, whole_wall) is none
+
+    signed_at = time_in(job.owner.get("{wall}/history"), "entries.1.at")
+    wait(1h)
+    _ = reject(job.inspector, wall, 1, right_part)
+    expect conflict_in(record_at(job.crew, wall, "covers", left_part, signed_at - 1us))
+      == "not_signed_off"
+    expect conflict_in(record_at(job.crew, wall, "covers", left_part, signed_at)) is none
+    expect conflict_in(record_at(job.crew, wall, "covers", whole_wall, signed_at)) == "not_ready"
+  })
+}
+
+test "an inspected layer has to be required, and holds up only the covers that hide it" {
+  with_server(() => {
+    job = start_job()
+    expect job.post_wall(`[{"name":"gas","required":false,"inspected":true}]`).status() == 400
+
+    made = job.post_wall(`[{"name":"plumbing"},{"name":"insulation","inspected":true}]`)
+    wall = "{job.path}/walls/{made.text_at("id")}"
+    _ = upload(job.crew, wall, "plumbing", whole_wall)
+    expect job.crew.post("{wall}/covers", work_on(whole_wall, `"beneath":"insulation"`)).status()
+      == 201
   })
 }
 

@@ -158,6 +158,10 @@ fn error_for(refusal: Refusal, event: Event) -> error.Error {
       "A required layer lacks a picture. This area's survey shows where.",
       code: "not_ready",
     )
+    :not_signed_off => error.conflict(
+      "An inspected layer lacks a sign-off from before this cover. This area's survey shows what's unsigned.",
+      code: "not_signed_off",
+    )
     :no_room => error.conflict("This wall's history is full.")
   }
 }

@@ -48,6 +48,10 @@ pub fn Job.add_wall(self) -> Text {
   "{@path}/walls/{@crew.post("{@path}/walls", wall).text_at("id")}"
 }
 
+pub fn Job.post_wall(self, layers: Str) -> Reply {
+  @crew.post("{@path}/walls", `{"name":"bath","width":4000,"height":2500,"layers":` + layers + "}")
+}
+
 pub const whole_wall = Rect { x: 0, y: 0, width: 4_000, height: 2_500 }
 pub const left_part = Rect { ..whole_wall, width: 3_000 }
 pub const right_part = Rect { ..whole_wall, x: 3_000, width: 1_000 }
@@ -63,10 +67,15 @@ pub fn time_in(reply: Reply, path: Str = "at") -> Moment {
 }
 
 // Returns a job and the URL of its wall, whose one layer is plumbing. It's then 15:00.
-pub fn start_afternoon() -> (Job, Text) {
+pub fn start_afternoon(is_inspected: Bool = false) -> (Job, Text) {
   job = start_job()
-  drawing = `{"name":"bath","width":4000,"height":2500,"layers":[{"name":"plumbing"}]}`
-  wall = "{job.path}/walls/{job.crew.post("{job.path}/walls", drawing).text_at("id")}"
+  layers = if is_inspected {
+    `[{"name":"plumbing","inspected":true}]`
+  } else {
+    `[{"name":"plumbing"}]`
+  }
+
+  wall = "{job.path}/walls/{job.post_wall(layers).text_at("id")}"
   wait(today(15) - Clock.now() + 100ms)  // A wait is cut to whole milliseconds.
   expect Clock.now().round_down(1s) == today(15)
   (job, wall)
@@ -78,6 +87,9 @@ pub fn Job.surveyed(self, wall: Str, kind: Str) -> List<Rect> {
 }
 
 pub fn Job.status(self) -> Text { @inspector.get("{@path}/gaps").text_at("walls.0.status") }
+
+// Returns what awaits inspection on the site's first wall, as JSON.
+pub fn Job.awaiting(self) -> Text { @owner.get("{@path}/gaps").json_at("walls.0.awaiting") }
 
 // The body that records work on an area. `more` is any other fields, as JSON with no braces.
 pub fn work_on(area: Rect, more: Str = "") -> Text {

@@ -1,11 +1,11 @@
-// The routes that show inspectors what still lacks a picture.
+// The routes that show inspectors what still lacks a picture or a sign-off.
 import json { Json }
 import server/http { Request, SignedIn }
 import server/verbs { Verbs }
 import ./access { Viewer }
-import ./approval { divide_by_signoffs, is_signed_off }
+import ./approval { divide_by_signoffs, is_approved, is_fully_signed_off, is_signed_off }
 import ./drawing { Layer, Name, Wall }
-import ./evidence { Survey, is_fully_photographed, is_ready, survey }
+import ./evidence { Survey, is_fully_photographed, is_photographed, survey }
 import ./geometry { Length, Offset, Rect, Spot, area_of, times_in, total_area }
 import ./history { Entry, is_documented, is_full, is_hidden }
 import ./regions { TooIntricate, tidied }
@@ -87,7 +87,10 @@ spec fn SurveyReply.describes(self, history: [Entry], beneath: [Layer]) -> Bool 
   @area_mm2 == @area.width * @area.height
     and @history_full == (history.size >= 2_200)
     and @last_entry == history.size
-    and @ready_to_cover == (not @history_full and has_all_pictures(history, beneath, @area))
+    and @ready_to_cover
+      == (not @history_full
+        and has_all_pictures(history, beneath, @area)
+        and has_all_signoffs(history, beneath, @area))
     and @layers.size == beneath.size
     and every index, layer in beneath { @layers[index].describes(history, index, layer, @area) }
 }
@@ -95,6 +98,12 @@ spec fn SurveyReply.describes(self, history: [Entry], beneath: [Layer]) -> Bool 
 spec fn has_all_pictures(history: [Entry], layers: [Layer], area: Rect) -> Bool {
   every index, layer in layers {
     if layer.required { is_fully_photographed(history, index, area) }
+  }
+}
+
+spec fn has_all_signoffs(history: [Entry], layers: [Layer], area: Rect) -> Bool {
+  every index, layer in layers {
+    if layer.inspected { is_fully_signed_off(history, index, area, none) }
   }
 }
 
@@ -107,7 +116,9 @@ fn survey_reply(name: Str, history: [Entry], beneath: [Layer], area: Rect) -> Su
     wall: name,
     area,
     area_mm2: area.area(),
-    ready_to_cover: not is_full(history) and is_ready(history, beneath, area),
+    ready_to_cover: not is_full(history)
+      and is_photographed(history, beneath, area)
+      and is_approved(history, beneath, area),
     history_full: is_full(history),
     last_entry: history.size,
     layers,
@@ -173,10 +184,19 @@ data Gap is Json {
   missing_under_cover: List<Rect>,
 }
 
-// A wall that's too intricate to survey whole is listed as that, so it doesn't hide the others.
-type Status = ready | not_ready | history_full | too_intricate
+// What an inspected layer has pictures of, but no sign-off.
+data Awaited is Json { layer: Text, unsigned: List<Rect> }
 
-data WallGaps is Json { id: Text, name: Text, status: Status, gaps: List<Gap> }
+// A wall that's too intricate to survey whole is listed as that, so it doesn't hide the others.
+type Status = ready | awaiting_inspection | not_ready | history_full | too_intricate
+
+data WallGaps is Json {
+  id: Text,
+  name: Text,
+  status: Status,
+  gaps: List<Gap>,
+  awaiting: List<Awaited>,
+}
 
 spec fn Gap.describes(self, history: [Entry], index: Int, area: Rect) -> Bool {
   opaque
@@ -241,31 +261,101 @@ fn gaps_in(wall: Wall, history: [Entry]) -> List<Gap> {
   gaps
 }
 
+spec fn is_unsigned(history: [Entry], index: Int, area: Rect, spot: Spot) -> Bool {
+  area.has(spot)
+    and is_documented(history, index, spot)
+    and not is_signed_off(history, index, spot, none)
+}
+
+spec fn Awaited.describes(self, wall: Wall, history: [Entry], index: Int) -> Bool {
+  opaque
+  wall.layers.get(index)?.name == @layer and every spot: Spot {
+    times_in(@unsigned, spot) == Int(is_unsigned(history, index, wall.face(), spot))
+  }
+}
+
+spec fn awaits_inspection(wall: Wall, history: [Entry], index: Int) -> Bool {
+  wall.layers.get(index)?.inspected == true
+    and any spot: Spot { is_unsigned(history, index, wall.face(), spot) }
+}
+
+fn awaited_in(wall: Wall, history: [Entry], index: Size) -> Awaited? {
+  require index < wall.layers.size
+  claim if succeeds {
+    (result is not none) == awaits_inspection(wall, history, index)
+  }
+
+  claim if succeeds and result is some(awaited) { awaited.describes(wall, history, index) }
+
+  if not wall.layers[index].inspected { return none }
+  documented = survey(history, index, wall.face()).documented
+  unsigned = tidied(divide_by_signoffs(documented, history, index).off)
+  prove if unsigned.first() is some(piece) {
+    times_in(unsigned, Spot { x: piece.x, y: piece.y }) > 0
+  }
+
+  if unsigned.is_empty() { return none }
+  Awaited { layer: wall.layers[index].name, unsigned }
+}
+
+// It lists each inspected layer that has something unsigned, and no other.
+spec fn lists_awaited(awaiting: [Awaited], wall: Wall, history: [Entry]) -> Bool {
+  every index in 0..wall.layers.size {
+    if awaits_inspection(wall, history, index) {
+      any awaited in awaiting { awaited.describes(wall, history, index) }
+    }
+  }
+    and every awaited in awaiting {
+      any index in 0..wall.layers.size {
+        awaits_inspection(wall, history, index) and awaited.describes(wall, history, index)
+      }
+    }
+}
+
+fn awaiting_in(wall: Wall, history: [Entry]) -> List<Awaited> {
+  claim if succeeds { lists_awaited(result, wall, history) }
+  claim if succeeds and has_all_pictures(history, wall.layers, wall.face()) {
+    result.is_empty() == has_all_signoffs(history, wall.layers, wall.face())
+  }
+
+  var awaiting = List<Awaited>()
+  for index in 0..wall.layers.size {
+    if awaited_in(wall, history, index) is some(awaited) { awaiting.push(awaited) }
+  }
+
+  awaiting
+}
+
 spec fn WallGaps.describes(self, wall: Wall, history: [Entry]) -> Bool {
   opaque
-  if @status is :too_intricate { return @gaps.is_empty() }
+  if @status is :too_intricate { return @gaps.is_empty() and @awaiting.is_empty() }
+  is_pictured = history.size < 2_200 and has_all_pictures(history, wall.layers, wall.face())
+  is_signed = has_all_signoffs(history, wall.layers, wall.face())
   lists_gaps(@gaps, wall, history)
+    and lists_awaited(@awaiting, wall, history)
     and (@status is :history_full) == (history.size >= 2_200)
-    and (@status is :ready)
-      == (history.size < 2_200 and has_all_pictures(history, wall.layers, wall.face()))
+    and (@status is :ready) == (is_pictured and is_signed)
+    and (@status is :awaiting_inspection) == (is_pictured and not is_signed)
 }
 
 fn wall_gaps(id: Str, wall: Wall, history: [Entry]) -> WallGaps {
   claim result.id == id and result.describes(wall, history)
 
-  gaps = gaps_in(wall, history) catch TooIntricate(_) {
-    return WallGaps { id, name: wall.name, status: :too_intricate, gaps: [] }
+  (gaps, awaiting) = (gaps_in(wall, history), awaiting_in(wall, history)) catch TooIntricate(_) {
+    return WallGaps { id, name: wall.name, status: :too_intricate, gaps: [], awaiting: [] }
   }
 
   status: Status = if is_full(history) {
     :history_full
-  } else if gaps.is_empty() {
-    :ready
-  } else {
+  } else if not gaps.is_empty() {
     :not_ready
+  } else if not awaiting.is_empty() {
+    :awaiting_inspection
+  } else {
+    :ready
   }
 
-  WallGaps { id, name: wall.name, status, gaps }
+  WallGaps { id, name: wall.name, status, gaps, awaiting }
 }
 
 data Position is http.Query { from: Text = "" }
@@ -302,6 +392,7 @@ fn page_of_gaps(state: State, viewer: Viewer, first: Str) -> GapsReply {
     work += 1
       + history.size
       + found.gaps.sum(gap => gap.missing.size + gap.missing_under_cover.size)
+      + found.awaiting.sum(awaited => awaited.unsigned.size)
     walls.push(found)
   }
 
