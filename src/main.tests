@@ -1156,8 +1156,7 @@ fn compare_survey(job: Job, wall: Str, expected: Model, part: Patch, beneath: La
       expect times(seen.covered, cell) == Int(part.has(cell) and cell.is_covered())
       expect times(seen.missing_under_cover, cell) == Int(is_missing and cell.is_covered())
       expect times(seen.signed_off, cell) == Int(part.has(cell) and cell.is_signed_off())
-      expect times(seen.unsigned, cell)
-        == Int(part.has(cell) and cell.is_documented() and not cell.is_signed_off())
+      expect times(seen.unsigned, cell) == Int(part.has(cell) and cell.is_unsigned())
     }
 
     expect seen.documented_mm2 == cells.count(cell => part.has(cell) and cell.is_documented())
@@ -1172,11 +1171,21 @@ data SeenGap is Json {
   missing_under_cover: List<Rect>,
 }
 
-data SeenWall is Json { status: Text, gaps: List<SeenGap> }
+data SeenAwaited is Json { layer: Text, unsigned: List<Rect> }
+data SeenWall is Json { status: Text, gaps: List<SeenGap>, awaiting: List<SeenAwaited> }
 
 fn compare_gaps(job: Job, expected: Model) {
   seen = json.decode<SeenWall>(job.inspector.get("{job.path}/gaps").json_at("walls.0"))
-  expect seen.status == if expected.is_ready(:whole, 3) { "ready" } else { "not_ready" }
+  expect seen.status == expected.status()
+
+  awaited = [0, 1, 2].filter(layer => expected.awaits(layer))
+  expect seen.awaiting.size == awaited.size
+  for i, listed in seen.awaiting {
+    expect listed.layer == layer_names[awaited[i]]
+    for cell in expected.cells.filter(cell => cell.layer == awaited[i]) {
+      expect times(listed.unsigned, cell) == Int(cell.is_unsigned())
+    }
+  }
 
   lacking = [0, 1, 2].filter(layer => expected.has_gap(layer))
   expect seen.gaps.size == lacking.size
@@ -1206,14 +1215,21 @@ fn compare_spot(owner: TestClient, wall: Str, cell: Cell) {
 }
 
 // After each step, this surveys the whole wall, and also the `part` of it that's `beneath` a layer.
-fn compare_with_model(steps: [Step], part: Patch = :whole, beneath: Layer? = none) {
+fn compare_with_model(
+  steps: [Step],
+  part: Patch = :whole,
+  beneath: Layer? = none,
+  inspected: [Int] = [],
+) {
   with_server(() => {
     job = start_job()
-    layers = `[{"name":"pipes"},{"name":"frame","required":false},{"name":"wires"}]`
+    pipes = json.object().put("name", "pipes").put("inspected", inspected.has(0)).finish()
+    wires = json.object().put("name", "wires").put("inspected", inspected.has(2)).finish()
+    layers = "[{pipes},{`{"name":"frame","required":false}`},{wires}]"
     tiny = `{"name":"tiny","width":4,"height":3,"layers":` + layers + "}"
     wall = "{job.path}/walls/{job.crew.post("{job.path}/walls", tiny).text_at("id")}"
     began = Clock.now()
-    var expected = model.new_model()
+    var expected = model.new_model(inspected)
     for i, step in steps {
       take_step(job, wall, edit expected, step, Turn { began, step: i })
       compare_survey(job, wall, expected, :whole, none)
@@ -1233,6 +1249,20 @@ test "the server agrees with a model of each square millimeter" (
 ) {
   set_time_limit(120s)
   compare_with_model(steps, part, beneath)
+}
+
+// Generated steps seldom get as far as a sign-off, so these begin with one. The wires may be
+// inspected too.
+test "the server agrees with the model on a wall that's inspected" (
+  signed: Patch,
+  steps: Steps,
+  part: Patch,
+  are_wires_inspected: Bool,
+) {
+  set_time_limit(120s)
+  first: List<Step> = [:picture(:whole, 0, 3), :picture(:whole, 2, 3), :sign_off(signed, none, 0)]
+  inspected: List<Int> = if are_wires_inspected { [0, 2] } else { [0] }
+  compare_with_model(first + steps, part, none, inspected)
 }
 
 // Generated steps seldom make a whole wall ready, and then spoil and mend it.
@@ -1320,13 +1350,17 @@ test "the server agrees with the model on sign-offs that overlap, whatever follo
     :rework(hole, 0, 0),
     :picture(:whole, 0, 5),
   )
-  compare_with_model([
+  steps: List<Step> = [
     :picture(:whole, 0, 0),
     :picture(:between(0, 0, 2, 2), 0, each(0, 3)),
     :sign_off(column, 0, 0),
     :sign_off(hole, 0, each(0, 2)),
     after,
-  ])
+    :cover(hole, 1, 3),
+    :cover(column, 1, 3),
+    :cover(hole, 1, 0),
+  ]
+  compare_with_model(steps, inspected: [0])
 }
 
 test "a picture that's uploaded last but was taken first is listed as the older" {

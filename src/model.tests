@@ -55,6 +55,8 @@ pub fn Cell.is_signed(self, picture: Stamp) -> Bool {
 
 pub fn Cell.is_signed_off(self) -> Bool { @pictures.any(picture => @is_signed(picture)) }
 
+pub fn Cell.is_unsigned(self) -> Bool { @is_documented() and not @is_signed_off() }
+
 // The cell as it was at that time, but with every rejection.
 fn Cell.as_of(self, time: Int) -> Cell {
   Cell {
@@ -71,16 +73,21 @@ pub fn Cell.is_covered(self) -> Bool {
   @covers.any(cover => @reopenings.all(reopening => reopening < cover))
 }
 
-pub data Model { cells: List<Cell>, entries: Int = 0, picture_numbers: List<Int> = [] }
+pub data Model {
+  cells: List<Cell>,
+  inspected: List<Int>,
+  entries: Int = 0,
+  picture_numbers: List<Int> = [],
+}
 
-pub fn new_model() -> Model {
+pub fn new_model(inspected: [Int]) -> Model {
   cells = List.filled_by(3 * width * height, i => Cell {
     layer: i % 3,
     x: i / 3 % width,
     y: i / 3 / width,
   })
 
-  Model { cells }
+  Model { cells, inspected }
 }
 
 // Returns whether it's accepted.
@@ -107,11 +114,28 @@ pub fn Model.rework(edit self, patch: Patch, layer: Layer?, time: Int) {
   }
 }
 
-pub fn Model.is_ready(self, patch: Patch, beneath: Int) -> Bool {
+pub fn Model.is_photographed(self, patch: Patch, beneath: Int) -> Bool {
   @cells.all(
     cell => cell.is_documented()
       or not (patch.has(cell) and cell.layer < beneath and is_required[cell.layer])
   )
+}
+
+pub fn Model.is_ready(self, patch: Patch, beneath: Int) -> Bool {
+  @is_photographed(patch, beneath)
+    and @cells.all(
+      cell => cell.is_signed_off()
+        or not (patch.has(cell) and cell.layer < beneath and @inspected.has(cell.layer))
+    )
+}
+
+pub fn Model.status(self) -> Str {
+  if @is_ready(:whole, 3) { return "ready" }
+  if @is_photographed(:whole, 3) { "awaiting_inspection" } else { "not_ready" }
+}
+
+pub fn Model.awaits(self, layer: Int) -> Bool {
+  @inspected.has(layer) and @cells.any(cell => cell.layer == layer and cell.is_unsigned())
 }
 
 pub fn Model.has_gap(self, layer: Int) -> Bool {
@@ -126,8 +150,10 @@ pub fn Model.cover(edit self, patch: Patch, beneath: Int, time: Int, is_waived: 
   }
 
   then = Model { ..self, cells: @cells.map(cell => cell.as_of(time)) }
+  is_photographed = then.is_photographed(patch, beneath) and @is_photographed(patch, beneath)
+  if not is_photographed and not is_waived { return "not_ready" }
   is_ready = then.is_ready(patch, beneath) and @is_ready(patch, beneath)
-  if not is_ready and not is_waived { return "not_ready" }
+  if not is_ready and not is_waived { return "not_signed_off" }
 
   @entries += 1
   for edit cell in @cells {
