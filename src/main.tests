@@ -698,6 +698,24 @@ test "a long history still takes reworks, and a full one is never called ready" 
   })
 }
 
+test "a long history still takes rejections, but no sign-off" {
+  set_time_limit(5m)
+  with_server(() => {
+    (job, wall) = start_afternoon(is_inspected: true)
+    _ = upload(job.crew, wall, "plumbing", whole_wall, today(8))
+    for _ in 1..1_999 { _ = job.crew.post("{wall}/reopenings", work_on(whole_wall)) }
+    expect sign_off(job.inspector, wall, square, 1).int_at("number") == 2_000
+    expect conflict_in(sign_off(job.inspector, wall, whole_wall, 1)) == "conflict"
+
+    for number in 2_001..=2_200 {
+      expect reject(job.inspector, wall, 1).int_at("number") == number
+    }
+
+    expect conflict_in(reject(job.inspector, wall, 1)) == "conflict"
+    expect job.surveyed(wall, "missing") == [whole_wall] and job.status() == "history_full"
+  })
+}
+
 // Reworks a lattice of thin strips, which cuts each layer into about 2 * strips * strips pieces.
 fn shred(job: Job, wall: Str, strips: Int) {
   for i in 0..strips {
@@ -1384,6 +1402,42 @@ test "a cover that races a rework is accepted only if it comes first" {
   })
 }
 
+test "a sign-off, a cover and a rejection that race are each judged by those before it" {
+  with_server(() => {
+    (job, wall) = start_afternoon(is_inspected: true)
+    _ = upload(job.crew, wall, "plumbing", whole_wall, today(8))
+    _ = simulate(only: [], () => tasks.map_index(3, i => match i {
+      0 => sign_off(job.inspector, wall, whole_wall, 1)
+      1 => job.crew.post("{wall}/covers", work_on(whole_wall))
+      else => reject(job.manager, wall, 1, square)
+    }))
+
+    history = job.owner.get("{wall}/history")
+    kinds = List.filled_by(history.int_at("entries.size"), i => history.text_at("entries.{i}.kind"))
+    expect kinds[1..].join(" ") is "rejection" | "signoff rejection" | "signoff cover rejection"
+    expect job.surveyed(wall, "signed_off")
+      == if kinds.has("signoff") { whole_wall.without(square) } else { [] }
+  })
+}
+
+test "a picture that's still being uploaded isn't vouched for, however early it was taken" {
+  with_server(() => {
+    (job, wall) = start_afternoon(is_inspected: true)
+    _ = upload(job.crew, wall, "plumbing", whole_wall, today(8))
+    _ = tasks.map_index(2, i => if i == 0 {
+      upload(job.crew.with_slow_body(20s), wall, "plumbing", whole_wall, today(7), "slow pipes")
+    } else {
+      wait(1s)
+      expect sign_off(job.inspector, wall, whole_wall, 2).status() == 400
+      sign_off(job.inspector, wall, whole_wall, 1)
+    })
+
+    expect job.status() == "ready"
+    _ = reject(job.inspector, wall, 1)
+    expect job.awaiting() == plumbing_awaits(whole_wall)
+  })
+}
+
 fn upload_once(job: Job, wall: Str, i: Int) -> scenarios.Reply {
   phone = job.crew.with_header("idempotency-key", "key-{i}")
   upload(phone, wall, "wiring", whole_wall, today(9), text: "{i}")
@@ -1465,7 +1519,15 @@ fn write_with_keys(job: Job, wall: Str, spare_wall: Str) -> List<Text> {
     replies.push(job.manager.with_header("idempotency-key", "write-{i}").call(method, path, body))
   }
 
+  // The rework outdates the first picture, so a second is taken to be signed off.
+  reworked_at = time_in(replies[replies.size - 1])
   replies.push(upload_once(job, wall, 0))
+  picture =
+    upload(job.crew.with_header("idempotency-key", "new"), wall, "wiring", square, reworked_at)
+  number = picture.int_at("number")
+  inspector = job.inspector.with_header("idempotency-key", "signoff")
+  replies.push(sign_off(inspector, wall, square, number, ["wiring"]))
+  replies.push(reject(job.inspector.with_header("idempotency-key", "rejection"), wall, number))
   expect replies.all(reply => reply.status() < 300)
   replies.map(reply => "{reply.status()} {reply.body}")
 }
