@@ -85,6 +85,9 @@ fn take_marked(edit region: List<Rect>, mark: Mark) -> List<Rect> {
 
   claim if succeeds { area_of(result) + area_of(region) == area_of(old region) }
 
+  // A picture that's wholly rejected would otherwise cut up the region for nothing.
+  if mark.holes.any(hole => hole.contains(mark.area)) { return [] }
+
   inside = cut_out(edit region, mark.area)
   if inside.is_empty() or mark.holes.is_empty() { return inside }
 

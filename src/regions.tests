@@ -44,6 +44,11 @@ test "holes count toward the limit on pieces" {
   expect divide([Rect { ..square, width: 20 }], [holed]).on.size == 10 * 500
 }
 
+test "a mark that's all hole makes no pieces" {
+  voided = lattice(500).map(strip => Mark { ..strip, holes: [strip.area] })
+  expect divide([square], voided) == Division { on: [], off: [square] }
+}
+
 test "tiles are joined back into one rectangle" {
   tiles = List.filled_by(16, i => mark(i % 4 * 250, i / 4 * 250, 250, 250))
   expect tidied(divide([square], tiles).on) == [square]

@@ -61,6 +61,10 @@ pub fn behind(history: [Entry], layer_count: Size, spot: Spot) -> List<Stratum> 
 fn pictures_of(history: [Entry], layer: Size, spot: Spot) -> List<Sighting> {
   claim lists_pictures(result, history, layer, spot)
 
+  // Each picture is looked up in these, so they're picked out once.
+  inspections =
+    history.filter(entry => entry.event is :rejected(_) | :signed_off(_) and entry.area.has(spot))
+
   var pictures = List<Sighting>(), is_reworked = false
   for index, entry in reverse history {
     invariant is_reworked
@@ -72,9 +76,9 @@ fn pictures_of(history: [Entry], layer: Size, spot: Spot) -> List<Sighting> {
     if not entry.area.has(spot) { continue }
     match entry.event {
       :pictured(shown) => if shown == layer {
-        rejected = first_reason(history, entry.number, spot)
+        rejected = first_reason(inspections, entry.number, spot)
         counts = not is_reworked and rejected is none
-        is_signed_off = counts and is_vouched_for(history, entry.number, layer, spot)
+        is_signed_off = counts and is_vouched_for(inspections, entry.number, layer, spot)
         pictures.push(Sighting { index, is_current: counts, is_signed_off, rejected })
       }
       :reworked(layers) => if layers.has(layer) { is_reworked = true }
