@@ -1,5 +1,5 @@
-// Runs the built server on the largest picture that its limits allow and a full, intricate wall,
-// and checks that both outlast a kill.
+// Runs the built server on the largest picture that its limits allow a full, intricate wall and a
+// full, inspected one, and checks that they outlast a kill.
 import exec
 import json { Json }
 import settings
@@ -12,10 +12,12 @@ const side = 1_000_000
 data Joined is Json { token: Text }
 data Made is Json { id: Text }
 data Recorded is Json { download: Text? }
-data Layer is Json { name: Text }
+data Layer is Json { name: Text, inspected: Bool = false }
 data NewWall is Json { name: Text, width: Int, height: Int, layers: List<Layer> }
 data Rect is Json { x: Int, y: Int, width: Int, height: Int }
 data Work is Json { area: Rect, at: Moment? = none }
+data Signoff is Json { area: Rect, layers: List<Text>, seen: Int }
+data Rejection is Json { picture: Int, reason: Text, area: Rect }
 
 // Starts the server, and waits until it says that it's ready.
 fn start() -> exec.Child {
@@ -65,6 +67,61 @@ fn fill(api: web.Client, site: Str, wall: Str) -> Int {
   2 * strips * side - strips * strips
 }
 
+// Adds a wall whose 12 layers are all inspected, and returns its id. They're signed off in as many
+// strips as there's room for, and covered. Then rejections of single spots fill its history.
+fn inspect(api: web.Client, url: Url, site: Str) -> Text {
+  var inspector = web.Client { site: web.site(url), timeout: 60s }
+  token = inspector.post_json<Joined>("/join", `{"name":"ida","password":"a long password"}`).token
+  inspector.auth = web.bearer_from_secret(copy token, url)
+  role = web.Request { method: "PUT", body: :json(`{"role":"inspector"}`) }
+  _ = api.request("/sites/{site}/people/ida", role)
+
+  layers = List.filled_by(12, i => Layer { name: "{i}", inspected: true })
+  drawing = NewWall { name: "Core", width: side, height: side, layers }
+  wall = api.post_json<Made>("/sites/{site}/walls", json.encode(drawing)).id
+  for layer in 0..12 { upload(api, site, wall, layer, png(100)) }
+
+  strips = 2_000 - 12 - 1
+  for i in 0..strips {
+    (left, right) = (side * i / strips, side * (i + 1) / strips)
+    area = Rect { x: left, y: 0, width: right - left, height: side }
+    signoff = Signoff { area, layers: layers.map<Text>(layer => layer.name), seen: 12 + i }
+    _ = inspector.post_json<Recorded>("/sites/{site}/walls/{wall}/signoffs", json.encode(signoff))
+  }
+
+  whole = Work { area: Rect { x: 0, y: 0, width: side, height: side } }
+  _ = api.post_json<Recorded>("/sites/{site}/walls/{wall}/covers", json.encode(whole))
+  for i in 0..max_entries - 2_000 {
+    area = Rect { x: 5_000 * i + 2, y: 5_000 * i + 2, width: 1, height: 1 }
+    rejection = json.encode(Rejection { picture: 1, reason: "x".repeat(1_000), area })
+    _ = inspector.post_json<Recorded>("/sites/{site}/walls/{wall}/rejections", rejection)
+  }
+
+  wall
+}
+
+fn check_inspected(api: web.Client, site: Str, wall: Str) {
+  survey = get(api, "inspected survey", "/sites/{site}/walls/{wall}/survey").json()
+  rejected = max_entries - 2_000
+  for layer in 0..12 {
+    pieces = survey.at("layers").item(layer).at("signed_off").decode<List<Rect>>()
+    expected = side * side - if layer == 0 { rejected } else { 0 }
+    if pieces.sum(piece => piece.width * piece.height) != expected {
+      panic("the wrong area is signed off")
+    }
+  }
+
+  gaps = get(api, "inspected gaps", "/sites/{site}/gaps?from={wall}").json().at("walls").item(0)
+  if gaps.at("gaps").item(0).at("missing_mm2").int() != rejected {
+    panic("the inspected wall's gaps are wrong")
+  }
+
+  behind = get(api, "inspected behind", "/sites/{site}/walls/{wall}/behind?x=1&y=1").json()
+  if not behind.at("layers").item(11).at("pictures").item(0).at("signed_off").bool() {
+    panic("the picture isn't signed off")
+  }
+}
+
 fn get(api: web.Client, what: Literal, path: Url) -> web.Response {
   began = Clock.monotonic()
   response = api.request(path, web.Request { max_body: 100 << 20, timeout: 60s })
@@ -82,6 +139,7 @@ fn main() {
   drawing = NewWall { name: "Face", width: side, height: side, layers }
   wall = api.post_json<Made>("/sites/{site}/walls", json.encode(drawing)).id
   missing = fill(api, site, wall)
+  inspected = inspect(api, url, site)
 
   _ = exec.stop(server, :kill, 0s)
   server = start()
@@ -123,5 +181,6 @@ fn main() {
     panic("the late cover wasn't out of order")
   }
 
+  check_inspected(api, site, inspected)
   if exec.stop(server, :term, 10s) is not :exited(0) { panic("the server didn't stop cleanly") }
 }
