@@ -174,9 +174,9 @@ fn has_cover(history: [Entry], layer: Size, area: Rect) -> Bool {
 // The rejection names one of the wall's pictures, which shows all of the area.
 pub spec fn is_in_picture(history: [Entry], rejection: Rejection, area: Rect) -> Bool {
   any picture in history {
-    picture.number == rejection.picture and every spot: Spot {
-      if area.has(spot) { shows(picture, rejection.layer, spot) }
-    }
+    picture.number == rejection.picture
+      and picture.event == :pictured(rejection.layer)
+      and picture.area.contains(area)
   }
 }
 

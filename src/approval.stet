@@ -24,22 +24,32 @@ pub spec fn is_signed_off(history: [Entry], layer: Int, spot: Spot, until: Momen
 // What one sign-off vouches for in a layer.
 data Scope { area: Rect, seen: Int }
 
+fn scope_of(entry: Entry, layer: Size, until: Moment?) -> Scope? {
+  claim every picture: Int {
+    every spot: Spot {
+      (vouches(entry, picture, layer, spot) and entry.at <= (until else entry.at))
+        == (result is some(scope) and scope.area.has(spot) and picture <= scope.seen)
+    }
+  }
+
+  :signed_off(signoff) = entry.event else return none
+  if not signoff.layers.has(layer) or entry.at > (until else entry.at) { return none }
+  Scope { area: entry.area, seen: signoff.seen }
+}
+
+// The sign-offs that count, with the one that has seen the most at the end.
 fn scopes_in(history: [Entry], layer: Size, until: Moment?) -> List<Scope> {
+  claim every later in 0..result.size {
+    every earlier in 0..later { result[earlier].seen <= result[later].seen }
+  }
+
   claim every spot: Spot {
     is_signed_off(history, layer, spot, until) == any scope in result {
       scope.area.has(spot) and is_seen(history, layer, spot, scope.seen)
     }
   }
 
-  var scopes = List<Scope>()
-  for entry in history {
-    :signed_off(signoff) = entry.event else continue
-    if signoff.layers.has(layer) and entry.at <= (until else entry.at) {
-      scopes.push(Scope { area: entry.area, seen: signoff.seen })
-    }
-  }
-
-  scopes
+  history.filter_map(entry => scope_of(entry, layer, until)).sorted_by(scope => scope.seen)
 }
 
 // Divides a region into what's signed off, which is `on`, and the rest.
@@ -59,10 +69,28 @@ pub fn divide_by_signoffs(
 
   // Of a spot's sign-offs, the one that has seen the most vouches for all that the others do. So it
   // decides, and no spot has to be looked at twice.
-  scopes = scopes_in(history, layer, until).sorted_by(scope => scope.seen)
+  scopes = scopes_in(history, layer, until)
   var on = List<Rect>(), off = List<Rect>(), undecided = copy region
   var tidy_above = 64
-  for scope in reverse scopes {
+  for at, scope in reverse scopes {
+    invariant every spot: Spot {
+      times_in(on, spot) + times_in(off, spot) + times_in(undecided, spot) == times_in(region, spot)
+    }
+
+    invariant every spot: Spot {
+      every done in at..scopes.size {
+        if scopes[done].area.has(spot) { times_in(undecided, spot) == 0 }
+      }
+    }
+
+    invariant every spot: Spot {
+      if is_signed_off(history, layer, spot, until) {
+        times_in(off, spot) == 0
+      } else {
+        times_in(on, spot) == 0
+      }
+    }
+
     inside = tidied(cut_out(edit undecided, scope.area))
     if inside.is_empty() { continue }
 

@@ -268,7 +268,16 @@ pub fn seen_marks(history: [Entry], layer: Size, seen: Int) -> List<Mark> {
 
   rejected = rejected_areas(history)
   var marks = List<Mark>()
-  for entry in history {
+  for at, entry in history {
+    invariant every spot: Spot {
+      is_on(marks, spot) == any index in 0..at {
+        shows(history[index], layer, spot)
+          and history[index].number <= seen
+          and not is_rejected(history, history[index].number, spot)
+          and every later in index + 1..at { not reworks(history[later], layer, spot) }
+      }
+    }
+
     match entry.event {
       :pictured(shown) => if shown == layer and entry.number <= seen {
         marks.push(Mark {

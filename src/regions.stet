@@ -91,6 +91,7 @@ fn take_marked(edit region: List<Rect>, mark: Mark) -> List<Rect> {
   inside = cut_out(edit region, mark.area)
   if inside.is_empty() or mark.holes.is_empty() { return inside }
 
+  // allow(may-not-terminate): these marks have no holes, so this goes only one level down.
   holed = divide(inside, marks_on(mark.holes))
   region.extend(holed.on)
   holed.off

@@ -93,7 +93,14 @@ fn first_reason(history: [Entry], picture: Int, spot: Spot) -> Text? {
   claim is_first_reason(result, history, picture, spot)
 
   var reason: Text? = none, first = 0
-  for entry in history {
+  for at, entry in history {
+    invariant is_first_reason(reason, history[..at], picture, spot)
+    invariant reason is none
+      or any given in history[..at] { rejects(given, picture, spot) and given.number == first }
+    invariant every given in history[..at] {
+      if rejects(given, picture, spot) { first <= given.number }
+    }
+
     :rejected(rejection) = entry.event else continue
     if rejection.picture != picture or not entry.area.has(spot) { continue }
     if reason is none or entry.number < first { (reason, first) = (rejection.reason, entry.number) }
