@@ -1,7 +1,9 @@
 // Works out from a wall's history which parts of it are signed off.
 import ./drawing { Layer }
 import ./geometry { Rect, Spot, times_in }
-import ./history { Entry, is_current, is_seen, seen_marks }
+import ./history {
+  Entry, in_order, is_before, is_current, is_seen, rejects, reworks, seen_marks, shows,
+}
 import ./regions { Division, cut_out, divide, keep_small, tidied }
 
 pub spec fn vouches(entry: Entry, picture: Int, layer: Int, spot: Spot) -> Bool {
@@ -17,6 +19,21 @@ pub spec fn is_signed_off(history: [Entry], layer: Int, spot: Spot, until: Momen
   any index in 0..history.size {
     is_current(history, index, layer, spot) and any entry in history {
       vouches(entry, history[index].number, layer, spot) and entry.at <= (until else entry.at)
+    }
+  }
+}
+
+// The harm to rule out is a spot that passes as inspected on a picture that no inspector saw, or
+// one that has since been rejected or outdated. The entries may be in any order.
+pub proof fn signoff_is_never_stale(entries: [Entry], layer: Int, spot: Spot) {
+  claim if is_signed_off(in_order(entries), layer, spot, none) {
+    any picture in entries {
+      shows(picture, layer, spot)
+        and any signoff in entries { vouches(signoff, picture.number, layer, spot) }
+        and every other in entries {
+          not rejects(other, picture.number, spot)
+            and not (reworks(other, layer, spot) and is_before(picture, other))
+        }
     }
   }
 }

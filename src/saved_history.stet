@@ -74,3 +74,49 @@ pub proof fn covered_work_was_photographed(
       }
   }
 }
+
+// The harm to rule out is inspected work that's hidden, with nobody's waiver, though no inspector
+// had passed it by then, or the picture that they passed has been rejected or outdated.
+pub proof fn covered_work_was_signed_off(
+  state: State,
+  site: Str,
+  wall: Str,
+  entry: Entry,
+  layer: Int,
+  spot: Spot,
+) {
+  require state.admits(site, wall, entry)
+  require entry.event is :covered(cover) and cover.waiver is none and layer < cover.depth
+  require state.saved_wall(site, wall) is some(drawing)
+    and drawing.layers.get(layer)?.inspected == true
+  require entry.area.has(spot)
+  claim any number: Int {
+    state.saved_entry(site, wall, number) is some(picture)
+      and shows(picture, layer, spot)
+      and any signed: Int {
+        state.saved_entry(site, wall, signed) is some(signoff)
+          and vouches(signoff, picture.number, layer, spot)
+          and signoff.at <= entry.at
+      }
+      and every other: Int {
+        if state.saved_entry(site, wall, other) is some(later) {
+          not rejects(later, picture.number, spot)
+            and not (reworks(later, layer, spot) and is_before(picture, later))
+        }
+      }
+  }
+}
+
+// An inspector can't have seen a picture that arrives after their sign-off, however it's dated.
+pub proof fn signoff_vouches_for_no_later_picture(
+  state: State,
+  site: Str,
+  wall: Str,
+  entry: Entry,
+  picture: Int,
+  layer: Int,
+  spot: Spot,
+) {
+  require state.admits(site, wall, entry)
+  claim if vouches(entry, picture, layer, spot) { picture < entry.number }
+}

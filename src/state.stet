@@ -7,6 +7,7 @@ import server/private_rows { Private }
 import server/saved_state { Tx }
 import server/store
 import ./admission { is_admissible }
+import ./approval { vouches }
 import ./drawing { Name, Wall }
 import ./geometry { Spot }
 import ./history {
