@@ -1,6 +1,6 @@
 # What Is Behind This Wall
 
-An HTTP store for site photos. Crews upload pictures of each layer of a wall, and record what they cover, reopen and rework. Inspectors get the rectangles that still lack a picture, and the owner can pick a spot and download what lies behind it.
+An HTTP store for site photos. Crews upload pictures of each layer of a wall, and record what they cover, reopen and rework. Inspectors get the rectangles that still lack a picture, reject bad pictures and sign off good work. The owner can pick a spot and download what lies behind it.
 
 ## Running it
 
@@ -39,7 +39,7 @@ api "$WALL/behind?x=1200&y=900" | jq -r '.layers[].pictures[] | select(.current)
 ## Routes
 `POST /join` and `POST /login` take a `name` and a `password`, and return the bearer `token` that the routes below need. If `JOIN_CODE` is set, joining also needs it as `code`, and otherwise gets 403 `bad_code`. A name can't be an email address. `POST /logout` ends it. `GET /healthz` is open to anyone.
 
-Whoever starts a site is its first `manager`. Its `crew` and managers may write, and an `inspector` or an `owner` may only read. To anyone else it's 404.
+Whoever starts a site is its first `manager`. Its `crew` and managers add walls, pictures and work. They and an `inspector` may reject a picture, and only an inspector may sign off. An `owner` may only read. To anyone else it's 404.
 
 SITE is `/sites/ID`, WALL is `SITE/walls/ID`, and an `area` is `{"x","y","width","height"}`. A `?` marks what's optional.
 
@@ -49,19 +49,21 @@ SITE is `/sites/ID`, WALL is `SITE/walls/ID`, and an `area` is `{"x","y","width"
 | `GET SITE/people` | | Lists its people |
 | `PUT SITE/people/NAME` | `role` | A manager adds someone who has joined, or changes their role |
 | `DELETE SITE/people/NAME` | | A manager removes someone, or they leave |
-| `POST SITE/walls` | `name`, `width`, `height`, `layers` | Adds a wall. A layer is required unless it says otherwise |
+| `POST SITE/walls` | `name`, `width`, `height`, `layers` | Adds a wall. A layer is `required` unless it says otherwise. A required one may also be `inspected`, and then has to be signed off before it's covered |
 | `GET SITE/walls`, `GET WALL`, `DELETE WALL` | | Lists, shows or removes. Only a manager can remove a wall, and only one with no history |
 | `POST WALL/pictures` | Query: `layer`, `x`, `y`, `width`, `height`, `taken_at`, `note`? | Stores the body, which is a JPEG, PNG or WebP. Write `taken_at` as in `2027-01-08T09:30:00Z` |
-| `POST WALL/covers` | `area`, `beneath`?, `waiver`?, `at`?, `note`? | Hides every layer, or just those `beneath` a named one such as insulation. An area that isn't ready gets 409, unless a manager gives a reason as `waiver` |
+| `POST WALL/covers` | `area`, `beneath`?, `waiver`?, `at`?, `note`? | Hides every layer, or just those `beneath` a named one such as insulation. An area that isn't ready gets 409 `not_ready` or `not_signed_off`, unless a manager gives a reason as `waiver` |
 | `POST WALL/reopenings` | `area`, `down_to`?, `at`?, `note`? | Exposes every layer, or those from the front `down_to` a named one |
 | `POST WALL/reworks` | `area`, `layers`?, `at`?, `note`? | Outdates earlier pictures of the area, in every layer or those named |
-| `GET WALL/survey` | Query: `x`?, `y`?, `width`?, `height`?, `beneath`? | Says if the area is `ready_to_cover`, and gives each layer's `documented`, `missing`, `missing_under_cover` and `covered` rectangles |
-| `GET SITE/gaps` | | Lists each wall's `status` (`ready`, `not_ready`, `history_full` or `too_intricate`), and what its required layers are missing |
-| `GET WALL/behind` | Query: `x`, `y` | Lists the layers from front to back, each with its pictures of the spot, newest first and marked `current` or not |
+| `POST WALL/rejections` | `picture`, `reason`, `area`? | Stops the picture with that number from counting, for good, in all of it or just the area |
+| `POST WALL/signoffs` | `area`, `layers`, `seen`, `note`? | Vouches for the pictures there that are numbered up to `seen`. Gets 409 `not_ready` unless every spot has a current one of those in each layer |
+| `GET WALL/survey` | Query: `x`?, `y`?, `width`?, `height`?, `beneath`? | Says if the area is `ready_to_cover`, and gives the wall's `last_entry` and each layer's `documented`, `missing`, `missing_under_cover` and `covered` rectangles. What's documented is also split into `signed_off` and `unsigned` |
+| `GET SITE/gaps` | | Lists each wall's `status` (`ready`, `awaiting_inspection`, `not_ready`, `history_full` or `too_intricate`), what its required layers are missing (`gaps`), and what's `unsigned` in its inspected ones (`awaiting`) |
+| `GET WALL/behind` | Query: `x`, `y` | Lists the layers from front to back, each with its pictures of the spot, newest first and marked `current` and `signed_off` or not. One that's rejected there has the first reason as `rejected` |
 | `GET WALL/pictures/NUMBER` | | Downloads a picture |
 | `GET WALL/history` | | Lists all that's been recorded, and by whom, with when it happened (`at`) and when it arrived (`recorded_at`) |
 
-If a survey or a spot has `history_full: true`, its wall can't record any more reworks, so the answer may be out of date.
+If a survey or a spot has `history_full: true`, its wall can't record any more reworks or rejections, so the answer may be out of date.
 
 A list that has a `next` goes on at `?from=NEXT`. Send an `idempotency-key` header to make a write safe to retry for 30 days. After that, a retry is a new write. An error is `{"error": CODE, "message": …}`. NOTES.md has the limits and the finer rules.
 
@@ -76,26 +78,36 @@ Every picture needs its `taken_at`. If you send a cover, a reopening or a rework
 
 **A fast clock can make an old picture current.** Say that your phone is 4 minutes fast. You take a picture at 10:00, someone records a rework at 10:02, and you send the picture at 10:03. It says 10:04, which counts as now, so it passes for a picture of the new work. Keep your clock right, send a picture before the rework that follows it, and retry under the same `idempotency-key`. If it has already happened, reject the picture where the work was changed.
 
+**To correct a wrong rectangle or a mistaken rejection, send the same file again.** A rejection can't be undone, though its picture can still be downloaded. The file that's sent again is a new picture, so give it its true `taken_at` and a new `idempotency-key`. If the rectangle was wrong, reject the first picture too. No earlier sign-off vouches for the new one.
+
+## For inspectors
+Take `last_entry` from a survey, look at the pictures, and send that number as `seen`. A picture that arrives in the meantime then isn't vouched for. A spot stays signed off while a picture that you vouched for is current there, so a rework or a rejection can undo it, even under cover. To take back a sign-off, reject its pictures.
+
+Rejections and sign-offs are dated on arrival. A cover with an `at` counts only the sign-offs up to that time, so work that was covered before you signed needs a manager's waiver.
+
 ## What's proved, and what's tested
 The proofs trust the server library's sign-in and store, and say nothing of a request that panics or runs out of time.
 
 **Proved of every change to the saved rows,** by any route, including one that's added later (src/state.stet). These don't look again at rows that an earlier version saved.
-- **Covers.** A cover is saved only if each required layer beneath it has a current picture of every spot, both at the cover's time and by all that the wall has, or it has a waiver. Only a manager can save a waiver. Waived or not, it's never dated before a saved picture or rework of something that it hides.
+- **Covers.** A cover is saved only if each required layer beneath it has a current picture of every spot, both at the cover's time and by all that the wall has, and each inspected one is signed off throughout by sign-offs dated no later than the cover, or it has a waiver. A rejected picture doesn't count, whenever it was rejected. Only a manager can save a waiver. Waived or not, it's never dated before a saved picture or rework of something that it hides.
 - **Entries.** Each one lies on its wall and has the next number. Work that isn't dated before its arrival is dated after all that the wall already has. A picture is saved with its file, and only if its area was in view at its time.
+- **Inspections.** A rejection lies inside a saved picture of its wall. A sign-off is saved only if each of its spots and layers has a current picture numbered up to `seen`, and it vouches for no picture that arrives after it. Both are dated after all that the wall already has.
 - **The record stays.** No entry, or row that points to a picture's file, is ever changed or removed. Nor is a site, or a wall that has a history.
-- **Who may write.** Only a site's crew and managers add its walls and entries. Only its managers remove a wall. Only they choose its people, apart from starting a site and leaving one.
+- **Who may write.** Only a site's crew and managers add its walls, pictures and work. Only they and its inspectors reject a picture, and only its inspectors sign off. Only its managers remove a wall. Only managers choose its people, apart from starting a site and leaving one.
 
 **Proved of the replies,** from the saved rows to the record that's handed over to be sent as JSON, for every square millimeter. Nothing is proved about when a survey is refused, or a wall's gaps say `too_intricate`.
-- **Ready to cover.** `ready_to_cover` is true exactly when each required layer beneath has a current picture of all of the area that was asked for, and the history isn't full. A wall's `status` is `ready` exactly when that's so of the whole wall.
-- **Areas add up.** In a survey, each spot is in exactly one documented or missing rectangle, the right one, and the two totals add up to the whole. The covered rectangles are exactly what's under cover.
-- **Gaps.** A wall's gaps are exactly what its required layers are missing, and a page skips no wall between `from` and `next`.
-- **Behind a spot.** Every spot of a wall gets its layers, from front to back. Each has every picture of that spot and no others, newest first, with the path of its download. A picture is current exactly when no rework of the spot followed it.
+- **Ready to cover.** `ready_to_cover` is true exactly when each required layer beneath has a current picture of all of the area that was asked for, each inspected one is signed off throughout it, and the history isn't full. A wall's `status` is `ready` exactly when that's so of the whole wall, and `awaiting_inspection` exactly when only sign-offs are lacking.
+- **Areas add up.** In a survey, each spot is in exactly one documented or missing rectangle, the right one, and the two totals add up to the whole. The covered rectangles are exactly what's under cover. Each documented spot is in exactly one signed-off or unsigned rectangle, and no other spot is in either.
+- **Signed off.** A spot is called signed off exactly when a picture that a sign-off vouches for there is current there, whatever order they arrived in.
+- **Gaps.** A wall's gaps are exactly what its required layers are missing, `awaiting` is exactly what's unsigned in its inspected layers, and a page skips no wall between `from` and `next`.
+- **Behind a spot.** Every spot of a wall gets its layers, from front to back. Each has every picture of that spot and no others, newest first, with the path of its download. A picture is current exactly when no rework of the spot followed it and it wasn't rejected there, and signed off exactly when it's also vouched for there. `rejected` is the reason of the first rejection there, if there's one.
 - **Reworks and ties.** All of those use every saved entry of the wall, in order of time and then of arrival. Inside its own rectangle and layers, a rework outdates the pictures that are dated before it, whichever arrived first. It outdates none that's dated after it, and nothing elsewhere.
+- **Rejections.** A rejection stops the picture with its number from counting in its own area, and no other picture or spot.
 
 **Proved of single steps of a request:**
-- **What's recorded.** An entry is made with the area and layers that were asked for, and saved with them.
+- **What's recorded.** An entry is made with the area and layers that were asked for, and saved with them. So is a rejection's picture and reason, and a sign-off's `seen`.
 - **Times.** Work is saved at its `at` if that's past, and is otherwise dated on arrival. Once it's read, an `at` is refused exactly when it's null, over 30 days old or over 5 minutes ahead. A picture is saved at its `taken_at`, or at the start of its upload if that's earlier. If work was dated on arrival during the upload, the picture goes before it, and nothing else moves a picture.
-- **Fair requests.** The check of a role lets everyone on a site read, its crew record, and its managers do anything, and refuses the rest. The check of an entry refuses only one that's off the wall, out of order, not ready, under cover, too intricate or past the wall's limit, and a rework only for the first or the last of those.
+- **Fair requests.** The check of a role lets everyone on a site read, its crew record and reject, its inspectors reject and sign off, and its managers do anything but sign off, and refuses the rest. The check of an entry refuses only one that's off the wall, outside the picture that it rejects, wrong in its `seen`, out of order, not ready, not signed off, under cover, too intricate or past the wall's limit. It refuses a rework only for the first or the last of those, and a rejection only for the first two or the last.
 - **Joining.** `/join` makes an account only after the check of its code has passed.
 - **Privacy.** A site's walls, history and pictures can be opened only for someone who's on that site, or by the store's rules. That doesn't cover their ids and counts.
 
