@@ -1,9 +1,8 @@
 # Notes
 
 ## Open questions
-- **Should a rejected picture still put a late cover out of order?** Here it does, since it still says that the area was open at its time. So a picture with a wrong rectangle or time goes on refusing covers that are dated before it, and those have to be dated later.
-- **May someone sign off their own pictures?** Here only the role that they have at the time counts. A manager can make a crew member an inspector, and the history shows who sent what.
-- **Should a repeated rejection use up a place in the history?** Here it does, like any rework. So an inspector who repeats one often enough can fill a wall's history.
+- **May the crew make a layer not required, or not inspected?** The ticket on corrections lets whoever may add a wall correct one. Here that one kind of correction needs a manager, and the crew gets 403. Otherwise the crew could take a wall out of the gaps, or cover it with no picture, sign-off or waiver, against rules 1, 7 and 10. That goes even for a layer that lacks nothing today, since a later rework or rejection would then leave no gap.
+- **Should anything record who corrected a wall?** Here nothing does, since a correction adds no entry. So a manager who drops a requirement, unlike one who waives it, leaves no reason and no gap for an inspector to see.
 
 ## What must always hold
 1. An area is called ready to cover only when every required layer beneath it is fully photographed, and every inspected one is signed off throughout it. A crew's cover is accepted only if its area is ready, both at the cover's time and by all that the wall has when it arrives. Only a manager can waive that. A wall that can't record a rework is never called ready.
@@ -16,6 +15,8 @@
 8. A spot is called signed off only while a picture that an inspector vouched for there is still current there, whatever order things arrive in.
 9. A rejection stops only its own picture from counting, and only in its area.
 10. Without a manager's waiver, no inspected layer is covered where it isn't signed off.
+11. A correction changes only what it names, and one that's refused changes nothing.
+12. After a correction, each layer has the same documented, covered and signed-off spots as before.
 
 ## Other rules
 - A manager may cover an area that isn't ready, by giving a reason. The gap stays in the inspector's report, as missing under cover or as awaiting a sign-off. A waiver signs nothing off.
@@ -24,17 +25,21 @@
 - What lies behind a spot comes as a list, with a download for each picture.
 - A rectangle includes its left and bottom edges, and not its right and top.
 - Wallboard needn't be listed as a layer. A cover with no `beneath` goes in front of all of them.
-- A wall's size and layers can't be changed. Pictures, history, sites and accounts can't be removed. To stop a wrong picture from counting, reject it.
+- A wall's size, and its layers' names and order, can't be changed. Pictures, history, sites and accounts can't be removed. To stop a wrong picture from counting, reject it.
+- The crew and managers may correct a wall's name, and make a layer required or inspected. Only a manager may make one stop being either. Naming a value that it already has needs no manager.
+- A correction gets 400 for a name that a new wall couldn't have, an unknown layer or a layer that's listed twice. That comes before the 403 for needing a manager. An empty list of `layers` changes nothing.
+- Surveys, gaps and new covers go by the wall as it's been corrected, even a cover that's dated before the correction. Earlier pictures, sign-offs and covers stand, so a correction can leave what's under cover missing or awaiting a sign-off.
+- A correction adds no entry to the history, so a full history doesn't stop it.
 - Entries with the same time count in the order that they arrived. A picture arrives when its upload ends.
 - An `at` that's blank, null or more than 30 days before its arrival gets 400. Any other optional field that's null counts as left out, including a rejection's `area`.
 - A time up to 5 minutes ahead counts as now, and the time that was sent isn't kept. So a fast clock can make an old picture current.
 - A cover gets 409 `out_of_order` if a picture or a rework that's dated later overlaps its area in a layer that it hides, even one that isn't required or was reopened in between, and even if the picture was rejected. That comes before `not_ready`, and a waiver doesn't lift it. `not_signed_off` comes after `not_ready`.
 - A cover counts only the sign-offs that are dated no later than it, but every rejection. A rejection or a rework that arrives afterward can leave what it hides missing or unsigned.
 - Rejections and sign-offs are dated on arrival, after all that the wall has, and an `at` gets 400. They never put a cover out of order, or change the time of a picture that's being uploaded.
-- A rejection is for good, and is accepted even under cover, or where the picture is already outdated or rejected. It gets 400 unless it names one of the wall's pictures and lies wholly inside it. The history lists it with that picture's layer.
+- A rejection is for good, and is accepted even under cover, or where the picture is already outdated or rejected. Each one takes a place in the history, even a repeat. It gets 400 unless it names one of the wall's pictures and lies wholly inside it. The history lists it with that picture's layer.
 - A sign-off vouches for the pictures numbered up to its `seen`, in its area and layers. It gets 409 `not_ready` unless every spot there has a current one of those, in each layer that it names, required or not. Being under cover doesn't matter. A `seen` below 0 or past the wall's last entry gets 400.
-- A sign-off stands after its inspector leaves the site or changes role.
-- An inspected layer has to be required, or its wall gets 400.
+- Only someone's role at the time decides whether they may sign off, so one who is made an inspector can sign off their own pictures. A sign-off stands after its inspector leaves the site or changes role.
+- An inspected layer has to be required. A new wall or a correction that would leave it otherwise gets 400.
 - A reopening or a rework is never refused for being dated before other entries. So a late rework can leave a gap under a cover that was accepted.
 - If the server's clock is set back, work with no `at` is still dated after all that's on the wall, and after any picture that was being uploaded. So is work whose `at` counts as now. For a `taken_at`, now is never before the wall's latest entry.
 - A `taken_at` that's missing or blank gets 400. So does an unknown name in the query of an upload or a survey.
