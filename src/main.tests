@@ -695,6 +695,10 @@ test "a long history still takes reworks, and a full one is never called ready" 
     expect survey.json_at("ready_to_cover") == "false" and survey.json_at("history_full") == "true"
     expect job.inspector.get("{job.path}/gaps").text_at("walls.0.status") == "history_full"
     expect job.owner.get("{wall}/behind?x=1&y=0").json_at("history_full") == "true"
+
+    // A correction takes no place in the history.
+    expect job.crew.patch(wall, right_name).status() == 200
+    expect job.owner.get(wall).text_at("name") == "Kitchen north" and job.status() == "history_full"
   })
 }
 
@@ -1036,6 +1040,74 @@ test "an inspected layer has to be required, and holds up only the covers that h
     _ = upload(job.crew, wall, "plumbing", whole_wall)
     expect job.crew.post("{wall}/covers", work_on(whole_wall, `"beneath":"insulation"`)).status()
       == 201
+  })
+}
+
+// Returns a job and the URL of its wall, whose name is misspelled. Only its plumbing is required.
+fn start_kitchen() -> (Job, Text) {
+  job = start_job()
+  layers = `[{"name":"framing","required":false},{"name":"plumbing"}]`
+  kitchen = `{"name":"Kitchen nort","width":4000,"height":2500,"layers":` + layers + "}"
+  (job, "{job.path}/walls/{job.crew.post("{job.path}/walls", kitchen).text_at("id")}")
+}
+
+const right_name = `{"name":"Kitchen north"}`
+
+test "a wall's name is corrected everywhere, and nothing else changes" {
+  with_server(() => {
+    (job, wall) = start_kitchen()
+    _ = upload(job.crew, wall, "plumbing", whole_wall)
+    before = job.owner.get(wall).body
+    reply = job.crew.patch(wall, right_name)
+    expect reply.status() == 200 and reply.body == before.replace("Kitchen nort", "Kitchen north")
+
+    for is_restarted in [false, true] {
+      if is_restarted { start([]) }
+      expect job.owner.get(wall).body == reply.body
+      for list in ["walls", "gaps"] {
+        expect job.owner.get("{job.path}/{list}").text_at("walls.0.name") == "Kitchen north"
+      }
+
+      survey = job.owner.get("{wall}/survey")
+      expect survey.text_at("wall") == "Kitchen north" and survey.int_at("last_entry") == 1
+      expect job.status() == "ready"
+    }
+  })
+}
+
+test "only crew and managers correct a wall, and what's left out or null stays" {
+  with_server(() => {
+    (job, wall) = start_kitchen()
+    before = job.owner.get(wall).body
+    for client in [job.inspector, job.owner] {
+      for body in [right_name, "\{}"] { expect client.patch(wall, body).status() == 403 }
+    }
+
+    expect sign_up("stranger").patch(wall, right_name).status() == 404
+    expect job.crew.patch("{job.path}/walls/none", right_name).status() == 404
+
+    for body in [`{}`, `{"name":null}`] {
+      reply = job.crew.patch(wall, body)
+      expect reply.status() == 200 and reply.body == before and job.owner.get(wall).body == before
+    }
+
+    expect job.manager.patch(wall, right_name).text_at("name") == "Kitchen north"
+  })
+}
+
+test "a correction that doesn't fit its wall changes nothing" {
+  with_server(() => {
+    (job, wall) = start_kitchen()
+    before = job.owner.get(wall).body
+    unfit: List<Text> = [
+      `{"name":""}`,
+      `{"name":" "}`,
+      json.object().put("name", "x".repeat(201)).finish(),
+      `{"width":3000}`,
+    ]
+    for body in unfit {
+      expect job.crew.patch(wall, body).status() == 400 and job.owner.get(wall).body == before
+    }
   })
 }
 
@@ -1595,6 +1667,7 @@ fn set_up_customer(name: Str) -> Customer {
   spare = hire(job.manager, job.path, name, "manager")
   wall = job.add_wall()
   _ = job.manager.delete(job.add_wall())
+  expect job.crew.patch(wall, json.object().put("name", "{name} pantry").finish()).status() == 200
 
   // The name stays out of the file. The test has one customer upload a copy of the other's bytes,
   // and would take their download of it for a leak.
@@ -1613,9 +1686,9 @@ fn set_up_customer(name: Str) -> Customer {
     refused: [
       (
         job.inspector,
-        "POST PUT DELETE /sites/:site/* except {any_wall}/rejections {any_wall}/signoffs",
+        "POST PUT PATCH DELETE /sites/:site/* except {any_wall}/rejections {any_wall}/signoffs",
       ),
-      (job.owner, "POST PUT DELETE /sites/:site/*"),
+      (job.owner, "POST PUT PATCH DELETE /sites/:site/*"),
       (job.crew, "PUT DELETE /sites/:site/people/*"),
       (job.crew, "DELETE /sites/:site/walls/*"),
       (job.crew, "POST {any_wall}/signoffs"),
@@ -1658,6 +1731,7 @@ fn work_in_secret(edit worlds: two_worlds.Worlds) {
     wall = elm.add_wall()
     _ = upload(elm.crew, wall, "wiring", whole_wall)
     _ = reject(elm.crew, wall, 1, square)
+    _ = elm.crew.patch(wall, right_name)
     elm.crew.post("{wall}/reworks", work_on(whole_wall))
   })
 }

@@ -150,17 +150,26 @@ pub State is saved_state.Stored {
     )
 
     // Its history refers to its layers by position.
-    walls_are_fixed = walls.all_changes(
+    shapes_are_fixed = walls.all_changes(before.walls, ((site, _), old_row, new_row) => {
+      was = old_row?.read(private_rows.read_as(site)) else return true
+      wall = new_row?.read(private_rows.read_as(site)) else return true
+      wall.has_shape_of(was)
+    })
+
+    kept_shapes_are_fixed = tx.keeps_rule("a wall keeps its size and its layers", shapes_are_fixed)
+    proved require kept_shapes_are_fixed
+
+    used_walls_stay = walls.all_changes(
       before.walls,
-      (key, was, wall) => was is none or (wall is none and entries.count_under(key) == 0),
+      (key, _, wall) => wall is not none or entries.count_under(key) == 0,
     )
-    kept_walls_are_fixed =
-      tx.keeps_rule("a wall is never changed, or removed once it has a history", walls_are_fixed)
-    proved require kept_walls_are_fixed
+    kept_used_walls_stay =
+      tx.keeps_rule("a wall is never removed once it has a history", used_walls_stay)
+    proved require kept_used_walls_stay
 
     walls_by_crew =
       walls.all_changes(before.walls, ((site, _), _, _) => before.builds(site, tx.user_id))
-    kept_walls_by_crew = tx.keeps_rule("only crew and managers add walls", walls_by_crew)
+    kept_walls_by_crew = tx.keeps_rule("only crew and managers add or correct walls", walls_by_crew)
     proved require kept_walls_by_crew
 
     // Removing a wall takes it out of the site's gaps.

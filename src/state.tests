@@ -31,8 +31,10 @@ fn add_person(edit state: State, name: Str, role: Role) {
   state.put_person("elm", name, Person { name, role })
 }
 
-fn add_wall(edit state: State, id: Str, width: Int = 10, owner: Str = "elm") {
-  wall = Wall { name: "Wall", width, height: 10, layers: [Layer { name: "pipes" }] }
+const pipes = Layer { name: "pipes" }
+const plain_wall = Wall { name: "Wall", width: 10, height: 10, layers: [pipes] }
+
+fn add_wall(edit state: State, id: Str, wall: Wall = plain_wall, owner: Str = "elm") {
   state.walls.put(("elm", id), Private(owner, wall))
 }
 
@@ -72,11 +74,27 @@ test "a member starts at most 100 sites" {
   expect not is_allowed("ann", state => for i in 0..100 { add_site(edit state, "{i}") })
 }
 
-test "only crew and managers add walls, and nobody changes one or removes its history" {
+test "only crew and managers add walls, and nobody removes one that has a history" {
   expect is_allowed("bo", state => add_wall(edit state, "bath"))
   expect not is_allowed(each("cy", "ida", "oz", ""), state => add_wall(edit state, "bath"))
   expect not is_allowed("ann", state => state.walls.remove(("elm", "hall")))
-  expect not is_allowed("ann", state => add_wall(edit state, "hall", width: 20))
+}
+
+fn may_correct(user_id: Str, wall: Wall) -> Bool {
+  is_allowed(user_id, state => add_wall(edit state, "hall", wall))
+}
+
+test "only crew and managers correct a wall" {
+  renamed = Wall { ..plain_wall, name: "Hall" }
+  expect may_correct(each("ann", "bo"), renamed)
+  expect not may_correct(each("cy", "ida", "oz", ""), renamed)
+}
+
+test "a wall keeps its size and its layers" {
+  expect not may_correct("ann", Wall { ..plain_wall, width: 20 })
+  expect not may_correct("ann", Wall { ..plain_wall, height: 20 })
+  expect not may_correct("ann", Wall { ..plain_wall, layers: [Layer { name: "gas" }] })
+  expect not may_correct("ann", Wall { ..plain_wall, layers: [pipes, Layer { name: "gas" }] })
 }
 
 test "only a manager removes a wall" {

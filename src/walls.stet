@@ -5,6 +5,7 @@ import server/http { Created, Reply, Request, Response, SignedIn }
 import server/private_rows { Private }
 import server/verbs { Verbs }
 import ./access
+import ./corrections { Correction, correct_wall }
 import ./drawing { Layer, Layers, Name, Wall }
 import ./geometry { Length }
 import ./paging { Wanted }
@@ -14,6 +15,7 @@ pub fn add_routes(edit router: http.Router<Text>) {
   router.write("POST /sites/:site/walls", create)
   router.read("GET /sites/:site/walls", list)
   router.read("GET /sites/:site/walls/:wall", show)
+  router.write("PATCH /sites/:site/walls/:wall", correct)
   router.write("DELETE /sites/:site/walls/:wall", remove)
 }
 
@@ -50,6 +52,18 @@ fn list(caller: SignedIn<Text>, request: Request, site: Str, wanted: Wanted) -> 
 fn show(caller: SignedIn<Text>, request: Request, site: Str, wall: Str) -> WallReply {
   database.read(request, state => {
     reply_for(wall, access.enter(state, caller, site, :look).wall(state, wall))
+  })
+}
+
+fn correct(
+  caller: SignedIn<Text>,
+  request: Request,
+  site: Str,
+  wall: Str,
+  correction: Correction,
+) -> Response {
+  database.write(request, caller, (state, tx) => {
+    http.json_of(200, reply_for(wall, correct_wall(edit state, tx, site, wall, correction)))
   })
 }
 
