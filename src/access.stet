@@ -67,6 +67,20 @@ pub fn to_record(event: Event) -> Action {
   }
 }
 
+// Only a manager may drop a layer's need for pictures or sign-offs. That takes its gaps out of the
+// site's, and lets it be covered without them, as a waiver does.
+pub fn to_correct(wall: Wall, corrected: Wall) -> Action {
+  require corrected.layers.size == wall.layers.size
+
+  for index, was in wall.layers {
+    layer = corrected.layers[index]
+    if was.required and not layer.required { return :waive }
+    if was.inspected and not layer.inspected { return :waive }
+  }
+
+  :record
+}
+
 // Anyone may leave a site, but only a manager may remove someone else.
 pub fn to_remove(tx: Tx, member: Str?) -> Action {
   if member == tx.user_id { :look } else { :manage }

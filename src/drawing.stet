@@ -29,7 +29,3 @@ pub fn Wall.face(self) -> Rect {
 
   Rect { x: 0, y: 0, width: @width, height: @height }
 }
-
-pub fn Wall.has_shape_of(self, other: Wall) -> Bool {
-  @width == other.width and @height == other.height and @layers == other.layers
-}

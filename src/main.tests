@@ -1052,6 +1052,9 @@ fn start_kitchen() -> (Job, Text) {
 }
 
 const right_name = `{"name":"Kitchen north"}`
+const framing_required = `{"layers":[{"name":"framing","required":true}]}`
+const plumbing_inspected = `{"layers":[{"name":"plumbing","inspected":true}]}`
+const plumbing_not_required = `{"layers":[{"name":"plumbing","required":false}]}`
 
 test "a wall's name is corrected everywhere, and nothing else changes" {
   with_server(() => {
@@ -1086,7 +1089,14 @@ test "only crew and managers correct a wall, and what's left out or null stays" 
     expect sign_up("stranger").patch(wall, right_name).status() == 404
     expect job.crew.patch("{job.path}/walls/none", right_name).status() == 404
 
-    for body in [`{}`, `{"name":null}`] {
+    idle = [
+      `{}`,
+      `{"name":null,"layers":null}`,
+      `{"layers":[]}`,
+      `{"layers":[{"name":"plumbing","required":null,"inspected":null},{"name":"framing"}]}`,
+      `{"layers":[{"name":"framing","required":false,"inspected":false}]}`,
+    ]
+    for body in idle {
       reply = job.crew.patch(wall, body)
       expect reply.status() == 200 and reply.body == before and job.owner.get(wall).body == before
     }
@@ -1104,10 +1114,102 @@ test "a correction that doesn't fit its wall changes nothing" {
       `{"name":" "}`,
       json.object().put("name", "x".repeat(201)).finish(),
       `{"width":3000}`,
+      `{"layers":[{"name":"framing"},{"name":"framing"}]}`,
+      `{"layers":[{"name":"framing","required":true},{"name":"plumbing"},{"name":"framing"}]}`,
+      `{"layers":[{"name":"framing","inspected":true}]}`,
+      `{"layers":[{"name":"plumbing","required":false,"inspected":true}]}`,
+      `{"layers":[{"name":"framing","requierd":true}]}`,
+      `{"layers":[{"required":true}]}`,
+      `{"name":"Kitchen north","layers":[{"name":"wiring"}]}`,
     ]
     for body in unfit {
       expect job.crew.patch(wall, body).status() == 400 and job.owner.get(wall).body == before
     }
+
+    both = `{"name":"framing","required":true,"inspected":true}`
+    reply = job.crew.patch(wall, `{"layers":[{"name":"plumbing"},` + both + "]}")
+    expect reply.status() == 200 and reply.json_at("layers.0") == both
+
+    for client in [job.crew, job.manager] {
+      expect client.patch(wall, `{"layers":[{"name":"framing","required":false}]}`).status() == 400
+    }
+
+    expect job.owner.get(wall).body == reply.body
+  })
+}
+
+test "a layer that's made required holds up a cover, even one that's dated earlier" {
+  with_server(() => {
+    (job, wall) = start_kitchen()
+    _ = upload(job.crew, wall, "plumbing", whole_wall, today(7))
+    expect job.crew.patch(wall, framing_required).status() == 200
+
+    gaps = job.inspector.get("{job.path}/gaps")
+    expect job.status() == "not_ready" and gaps.int_at("walls.0.gaps.size") == 1
+    expect gaps.text_at("walls.0.gaps.0.layer") == "framing"
+    expect gaps.json_at("walls.0.gaps.0.missing") == json.encode([whole_wall])
+    expect cover_conflict(job, wall, whole_wall) == "not_ready"
+    expect conflict_in(record_at(job.crew, wall, "covers", whole_wall, today(8))) == "not_ready"
+
+    _ = upload(job.crew, wall, "framing", whole_wall)
+    expect cover_conflict(job, wall, whole_wall) is none
+  })
+}
+
+test "a layer that's made inspected keeps the sign-offs that it had" {
+  with_server(() => {
+    (job, wall) = start_kitchen()
+    _ = upload(job.crew, wall, "plumbing", whole_wall)
+    expect sign_off(job.inspector, wall, left_part, 1).status() == 201
+
+    reply = job.crew.patch(wall, plumbing_inspected)
+    expect reply.status() == 200
+    expect reply.json_at("layers.1") == `{"name":"plumbing","required":true,"inspected":true}`
+    expect job.status() == "awaiting_inspection" and job.awaiting() == plumbing_awaits(right_part)
+    expect cover_conflict(job, wall, whole_wall) == "not_signed_off"
+    expect cover_conflict(job, wall, left_part) is none
+  })
+}
+
+test "a layer that's no longer required leaves the gaps, and is still surveyed" {
+  with_server(() => {
+    (job, wall) = start_kitchen()
+    _ = upload(job.crew, wall, "plumbing", left_part)
+    expect job.manager.patch(wall, plumbing_not_required).status() == 200
+    expect job.status() == "ready"
+    expect job.inspector.get("{job.path}/gaps").json_at("walls.0.gaps") == "[]"
+
+    survey = job.inspector.get("{wall}/survey")
+    expect survey.json_at("layers.1.documented") == json.encode([left_part])
+    expect survey.json_at("layers.1.missing") == json.encode([right_part])
+  })
+}
+
+test "the crew can't correct its way past a gap or an inspection" {
+  (is_inspected, eased) = each(
+    (false, plumbing_not_required),
+    (true, `{"name":"Done","layers":[{"name":"plumbing","inspected":false}]}`),
+    (true, `{"layers":[{"name":"plumbing","required":false,"inspected":false}]}`),
+  )
+  with_server(() => {
+    (job, wall) = start_afternoon(is_inspected)
+    before = job.owner.get(wall).body
+    expect job.crew.patch(wall, eased).status() == 403
+
+    // Even when nothing is lacking, since this would hide what the rework then leaves.
+    _ = upload(job.crew, wall, "plumbing", whole_wall, today(8))
+    _ = sign_off(job.inspector, wall, whole_wall, 1)
+    expect job.status() == "ready" and job.crew.patch(wall, eased).status() == 403
+    _ = job.crew.post("{wall}/reworks", work_on(square))
+    if is_inspected { _ = upload(job.crew, wall, "plumbing", square) }
+
+    expect job.crew.patch(wall, eased).status() == 403 and job.owner.get(wall).body == before
+    expect job.status() == if is_inspected { "awaiting_inspection" } else { "not_ready" }
+    expect cover_conflict(job, wall, whole_wall)
+      == if is_inspected { "not_signed_off" } else { "not_ready" }
+
+    expect job.manager.patch(wall, eased).status() == 200
+    expect job.status() == "ready" and cover_conflict(job, wall, whole_wall) is none
   })
 }
 
@@ -1667,7 +1769,8 @@ fn set_up_customer(name: Str) -> Customer {
   spare = hire(job.manager, job.path, name, "manager")
   wall = job.add_wall()
   _ = job.manager.delete(job.add_wall())
-  expect job.crew.patch(wall, json.object().put("name", "{name} pantry").finish()).status() == 200
+  layers = `[{"name":"wiring","required":true,"inspected":true}]`
+  expect job.crew.patch(wall, "\{\"name\":\"{name} pantry\",\"layers\":{layers}}").status() == 200
 
   // The name stays out of the file. The test has one customer upload a copy of the other's bytes,
   // and would take their download of it for a leak.

@@ -100,6 +100,19 @@ fn is_owned_by<T>(row: Private<T>?, site: Str) -> Bool {
   if row is some(stored) { stored.owner == site } else { true }
 }
 
+fn has_same_shape(was: Wall, wall: Wall) -> Bool {
+  (wall.width, wall.height, wall.layers.size) == (was.width, was.height, was.layers.size)
+    and every index, layer in was.layers { wall.layers[index].name == layer.name }
+}
+
+fn needs_as_much(was: Wall, wall: Wall) -> Bool {
+  every index, layer in was.layers {
+    wall.layers.get(index) is some(now)
+      and (now.required or not layer.required)
+      and (now.inspected or not layer.inspected)
+  }
+}
+
 pub State is saved_state.Stored {
   keeps_members = true
   keeps_files = true
@@ -153,10 +166,11 @@ pub State is saved_state.Stored {
     shapes_are_fixed = walls.all_changes(before.walls, ((site, _), old_row, new_row) => {
       was = old_row?.read(private_rows.read_as(site)) else return true
       wall = new_row?.read(private_rows.read_as(site)) else return true
-      wall.has_shape_of(was)
+      has_same_shape(was, wall)
     })
 
-    kept_shapes_are_fixed = tx.keeps_rule("a wall keeps its size and its layers", shapes_are_fixed)
+    kept_shapes_are_fixed =
+      tx.keeps_rule("a wall keeps its size, and its layers' names and order", shapes_are_fixed)
     proved require kept_shapes_are_fixed
 
     used_walls_stay = walls.all_changes(
@@ -179,6 +193,17 @@ pub State is saved_state.Stored {
 
     kept_removed_by_manager = tx.keeps_rule("only a manager removes a wall", removed_by_manager)
     proved require kept_removed_by_manager
+
+    // So does dropping what a layer needs, which also lets it be covered with no waiver.
+    eased_by_manager = walls.all_changes(before.walls, ((site, _), old_row, new_row) => {
+      was = old_row?.read(private_rows.read_as(site)) else return true
+      wall = new_row?.read(private_rows.read_as(site)) else return true
+      needs_as_much(was, wall) or before.role(site, tx.user_id) == :manager
+    })
+
+    kept_eased_by_manager =
+      tx.keeps_rule("only a manager stops a layer being required or inspected", eased_by_manager)
+    proved require kept_eased_by_manager
 
     few_walls =
       walls.all_changes(before.walls, ((site, _), _, _) => walls.count_under(site) <= max_walls)

@@ -32,7 +32,8 @@ fn add_person(edit state: State, name: Str, role: Role) {
 }
 
 const pipes = Layer { name: "pipes" }
-const plain_wall = Wall { name: "Wall", width: 10, height: 10, layers: [pipes] }
+const wires = Layer { name: "wires", inspected: true }
+const plain_wall = Wall { name: "Wall", width: 10, height: 10, layers: [pipes, wires] }
 
 fn add_wall(edit state: State, id: Str, wall: Wall = plain_wall, owner: Str = "elm") {
   state.walls.put(("elm", id), Private(owner, wall))
@@ -90,11 +91,25 @@ test "only crew and managers correct a wall" {
   expect not may_correct(each("cy", "ida", "oz", ""), renamed)
 }
 
-test "a wall keeps its size and its layers" {
+test "a wall keeps its size, and its layers' names and order" {
   expect not may_correct("ann", Wall { ..plain_wall, width: 20 })
   expect not may_correct("ann", Wall { ..plain_wall, height: 20 })
-  expect not may_correct("ann", Wall { ..plain_wall, layers: [Layer { name: "gas" }] })
-  expect not may_correct("ann", Wall { ..plain_wall, layers: [pipes, Layer { name: "gas" }] })
+
+  gas = Layer { name: "gas" }
+  layers: List<Layer> = each([gas, wires], [wires, pipes], [pipes], [pipes, wires, gas])
+  expect not may_correct("ann", Wall { ..plain_wall, layers })
+}
+
+test "only a manager stops a layer being required or inspected" {
+  expect may_correct("bo", Wall {
+    ..plain_wall,
+    layers: [Layer { ..pipes, inspected: true }, wires],
+  })
+
+  layers: List<Layer> =
+    each([Layer { ..pipes, required: false }, wires], [pipes, Layer { ..wires, inspected: false }])
+  expect may_correct("ann", Wall { ..plain_wall, layers })
+  expect not may_correct("bo", Wall { ..plain_wall, layers })
 }
 
 test "only a manager removes a wall" {
