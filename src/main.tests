@@ -15,7 +15,7 @@ import ./scenes {
 }
 import ./entries { rect }
 import ./geometry { Rect }
-import ./model { Cell, Layer, Model, Patch, layer_names }
+import ./model { Cell, Layer, Model, Needs, Patch, layer_names }
 
 with scenarios
 
@@ -1227,6 +1227,7 @@ type Step =
   | reopen(Patch, Layer, Delay)
   | reject(Back, Patch?)
   | sign_off(Patch, Layer?, Back)
+  | correct(Layer, Needs, is_manager: Bool)
   | crash
 
 type Steps = List<Step> where it.size <= 24
@@ -1309,6 +1310,15 @@ fn take_step(job: Job, wall: Str, edit expected: Model, step: Step, turn: Turn) 
         expect conflict_in(reply) == "not_ready"
       }
     }
+    :correct(layer, needs, is_manager) => {
+      var change = json.object().put("name", layer_names[layer])
+      if needs.required is some(required) { change = change.put("required", required) }
+      if needs.inspected is some(inspected) { change = change.put("inspected", inspected) }
+      client = if is_manager { job.manager } else { job.crew }
+      reply = client.patch(wall, `{"layers":[` + change.finish() + "]}")
+      expect reply.status() == expected.correct(layer, needs, is_manager)
+      compare_layers(job, wall, expected)
+    }
     :crash => {
       kill()
       start([])
@@ -1316,7 +1326,17 @@ fn take_step(job: Job, wall: Str, edit expected: Model, step: Step, turn: Turn) 
   }
 }
 
+fn compare_layers(job: Job, wall: Str, expected: Model) {
+  seen = job.owner.get(wall)
+  for layer, name in layer_names {
+    expect seen.text_at("layers.{layer}.name") == name
+    expect seen.json_at("layers.{layer}.required") == "{expected.is_required[layer]}"
+    expect seen.json_at("layers.{layer}.inspected") == "{expected.is_inspected[layer]}"
+  }
+}
+
 data SeenLayer is Json {
+  required: Bool,
   documented_mm2: Int,
   missing_mm2: Int,
   documented: List<Rect>,
@@ -1340,6 +1360,7 @@ fn compare_survey(job: Job, wall: Str, expected: Model, part: Patch, beneath: La
   expect survey.ready_to_cover == expected.is_ready(part, beneath else 3)
   expect survey.layers.size == (beneath else 3) and survey.last_entry == expected.entries
   for layer, seen in survey.layers {
+    expect seen.required == expected.is_required[layer]
     cells = expected.cells.filter(cell => cell.layer == layer)
     for cell in cells {
       is_missing = part.has(cell) and not cell.is_documented()
@@ -1553,6 +1574,25 @@ test "the server agrees with the model on sign-offs that overlap, whatever follo
     :cover(hole, 1, 0),
   ]
   compare_with_model(steps, inspected: [0])
+}
+
+// The pipes are inspected, the frame isn't required, and the wires are only required. Each is
+// partly photographed, signed off and covered before it's corrected.
+test "the server agrees with the model on every correction of a layer" {
+  set_time_limit(120s)
+  (hole, column): (Patch, Patch) = (:between(1, 1, 2, 1), :between(1, 0, 1, 2))
+  layer: Layer = each(0, 1, 2)
+  needs = Needs { required: each(none, true, false), inspected: each(none, true, false) }
+  steps: List<Step> = [
+    :picture(:between(0, 0, 2, 2), layer, 0),
+    :sign_off(column, layer, 0),
+    :waive(hole, 0),
+    :correct(layer, needs, false),
+    :correct(layer, needs, true),
+    :cover(column, none, 4),
+    :cover(:whole, 1, 0),
+  ]
+  compare_with_model(steps, column, inspected: [0])
 }
 
 test "a picture that's uploaded last but was taken first is listed as the older" {

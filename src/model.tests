@@ -4,7 +4,6 @@
 pub const width = 4
 pub const height = 3
 pub const layer_names = ["pipes", "frame", "wires"]
-const is_required = [true, false, true]
 
 pub type Layer = Int where 0 <= it < 3
 pub type Column = Int where 0 <= it < width
@@ -75,7 +74,8 @@ pub fn Cell.is_covered(self) -> Bool {
 
 pub data Model {
   cells: List<Cell>,
-  inspected: List<Int>,
+  is_required: List<Bool> = [true, false, true],
+  is_inspected: List<Bool>,
   entries: Int = 0,
   picture_numbers: List<Int> = [],
 }
@@ -87,7 +87,7 @@ pub fn new_model(inspected: [Int]) -> Model {
     y: i / 3 / width,
   })
 
-  Model { cells, inspected }
+  Model { cells, is_inspected: List.filled_by(3, layer => inspected.has(layer)) }
 }
 
 // Returns whether it's accepted.
@@ -117,7 +117,7 @@ pub fn Model.rework(edit self, patch: Patch, layer: Layer?, time: Int) {
 pub fn Model.is_photographed(self, patch: Patch, beneath: Int) -> Bool {
   @cells.all(
     cell => cell.is_documented()
-      or not (patch.has(cell) and cell.layer < beneath and is_required[cell.layer])
+      or not (patch.has(cell) and cell.layer < beneath and @is_required[cell.layer])
   )
 }
 
@@ -125,7 +125,7 @@ pub fn Model.is_ready(self, patch: Patch, beneath: Int) -> Bool {
   @is_photographed(patch, beneath)
     and @cells.all(
       cell => cell.is_signed_off()
-        or not (patch.has(cell) and cell.layer < beneath and @inspected.has(cell.layer))
+        or not (patch.has(cell) and cell.layer < beneath and @is_inspected[cell.layer])
     )
 }
 
@@ -135,11 +135,11 @@ pub fn Model.status(self) -> Str {
 }
 
 pub fn Model.awaits(self, layer: Int) -> Bool {
-  @inspected.has(layer) and @cells.any(cell => cell.layer == layer and cell.is_unsigned())
+  @is_inspected[layer] and @cells.any(cell => cell.layer == layer and cell.is_unsigned())
 }
 
 pub fn Model.has_gap(self, layer: Int) -> Bool {
-  is_required[layer] and @cells.any(cell => cell.layer == layer and not cell.is_documented())
+  @is_required[layer] and @cells.any(cell => cell.layer == layer and not cell.is_documented())
 }
 
 // Returns why it's refused, if it is.
@@ -205,4 +205,20 @@ pub fn Model.sign_off(edit self, patch: Patch, layers: [Int], seen: Int, time: I
   }
 
   true
+}
+
+// What a layer needs before it's covered. A correction may leave either out.
+pub data Needs { required: Bool?, inspected: Bool? }
+
+// Returns the reply's status.
+pub fn Model.correct(edit self, layer: Int, needs: Needs, is_manager: Bool) -> Int {
+  required = needs.required else @is_required[layer]
+  inspected = needs.inspected else @is_inspected[layer]
+  if inspected and not required { return 400 }
+  is_eased = (required, inspected) < (@is_required[layer], @is_inspected[layer])
+  if is_eased and not is_manager { return 403 }
+
+  @is_required[layer] = required
+  @is_inspected[layer] = inspected
+  200
 }
