@@ -1634,6 +1634,45 @@ test "a sign-off, a cover and a rejection that race are each judged by those bef
   })
 }
 
+test "corrections that race each change only what they name" {
+  with_server(() => {
+    (job, wall) = start_kitchen()
+    bodies = [right_name, framing_required, plumbing_inspected]
+    replies = simulate(only: [], () => tasks.map_index(3, i => job.crew.patch(wall, bodies[i])))
+    expect replies.all(reply => reply.status() == 200)
+
+    seen = job.owner.get(wall)
+    expect seen.text_at("name") == "Kitchen north"
+    expect seen.json_at("layers.0") == `{"name":"framing","required":true,"inspected":false}`
+    expect seen.json_at("layers.1") == `{"name":"plumbing","required":true,"inspected":true}`
+  })
+}
+
+test "of two corrections that race and don't fit together, the second is refused" {
+  with_server(() => {
+    (job, wall) = start_kitchen()
+    bodies = [plumbing_inspected, plumbing_not_required]
+    replies = simulate(only: [], () => tasks.map_index(2, i => job.manager.patch(wall, bodies[i])))
+    expect replies.map(reply => reply.status()).sorted() == [200, 400]
+    expect replies.any(reply => reply.body == job.owner.get(wall).body)
+  })
+}
+
+test "a picture that's being uploaded counts for the wall as it's corrected meanwhile" {
+  with_server(() => {
+    (job, wall) = start_kitchen()
+    replies = tasks.map_index(2, i => if i == 0 {
+      upload(job.crew.with_slow_body(20s), wall, "plumbing", whole_wall, today(8), "slow pipes")
+    } else {
+      wait(1s)
+      job.manager.patch(wall, plumbing_inspected)
+    })
+
+    expect replies[0].int_at("number") == 1 and time_in(replies[0]) == today(8)
+    expect job.awaiting() == plumbing_awaits(whole_wall)
+  })
+}
+
 test "a picture that's still being uploaded isn't vouched for, however early it was taken" {
   with_server(() => {
     (job, wall) = start_afternoon(is_inspected: true)
@@ -1699,6 +1738,22 @@ test "whatever fails, an accepted rework is kept, and a retry doesn't save it tw
   })
 }
 
+test "whatever fails, a correction is saved whole or not at all, and an accepted one is kept" {
+  set_time_limit(120s)
+  with_server(() => {
+    (job, wall) = start_kitchen()
+    before = job.owner.get(wall).body
+    body = `{"name":"Kitchen north","layers":[{"name":"framing","required":true}]}`
+    reply = simulate(() => job.crew.patch(wall, body))
+    power_loss()
+    start([])
+
+    kept = job.owner.get(wall).body
+    corrected = job.crew.patch(wall, body).body
+    expect kept == corrected or (kept == before and reply.end is not :status(200))
+  })
+}
+
 test "an upload that's retried after a weekend offline doesn't outlive a rework" {
   with_server(() => {
     job = start_job()
@@ -1720,6 +1775,7 @@ fn write_with_keys(job: Job, wall: Str, spare_wall: Str) -> List<Text> {
   writes: List<(Str, Text, Text)> = [
     ("POST", "/sites", `{"name":"14 Elm St"}`),
     ("POST", "{job.path}/walls", drawing),
+    ("PATCH", wall, right_name),
     ("DELETE", spare_wall, ""),
     ("PUT", "{job.path}/people/elm-crew", role_json("manager")),
     ("DELETE", "{job.path}/people/elm-owner", ""),
@@ -1754,6 +1810,7 @@ test "for 30 days, a retry of any write gets its first reply and changes nothing
     first = write_with_keys(job, wall, spare_wall)
     _ = job.manager.put("{job.path}/people/elm-crew", role_json("crew"))
     _ = job.manager.put("{job.path}/people/elm-owner", role_json("owner"))
+    _ = job.manager.patch(wall, `{"name":"Pantry"}`)
 
     lists = ["/sites", "{job.path}/people", "{job.path}/walls", "{wall}/history"]
     before = lists.map<Text>(list => job.manager.get(list).body)
