@@ -14,6 +14,7 @@ data Made is Json { id: Text }
 data Recorded is Json { download: Text? }
 data Layer is Json { name: Text, inspected: Bool = false }
 data NewWall is Json { name: Text, width: Int, height: Int, layers: List<Layer> }
+data Correction is Json { name: Text, layers: List<Layer> }
 data Rect is Json { x: Int, y: Int, width: Int, height: Int }
 data Work is Json { area: Rect, at: Moment? = none }
 data Signoff is Json { area: Rect, layers: List<Text>, seen: Int }
@@ -122,6 +123,31 @@ fn check_inspected(api: web.Client, site: Str, wall: Str) {
   }
 }
 
+// Gives the full, intricate wall the longest name, and makes all 12 of its layers inspected. All
+// that's documented then awaits a sign-off.
+fn check_corrected(api: web.Client, site: Str, wall: Str, missing: Int) {
+  layers = List.filled_by(12, i => Layer { name: "{i}", inspected: true })
+  correction = Correction { name: "x".repeat(200), layers }
+  patch = web.Request { method: "PATCH", body: :json(json.encode(correction)) }
+  _ = api.request("/sites/{site}/walls/{wall}", patch)
+
+  gaps = get(api, "corrected gaps", "/sites/{site}/gaps").json().at("walls").item(0)
+  if gaps.at("name").text() != correction.name { panic("the name wasn't corrected") }
+  for layer in 0..12 {
+    pieces = gaps.at("awaiting").item(layer).at("unsigned").decode<List<Rect>>()
+    if pieces.sum(piece => piece.width * piece.height) != side * side - missing {
+      panic("the wrong area awaits a sign-off")
+    }
+  }
+
+  // This is about as long a list as a request can hold.
+  repeated = Correction { name: "Face", layers: List.filled(1_900, Layer { name: "11" }) }
+  unfit = web.Request { method: "PATCH", body: :json(json.encode(repeated)) }
+  if api.send("/sites/{site}/walls/{wall}", unfit).status() != 400 {
+    panic("the repeated layer wasn't refused")
+  }
+}
+
 fn get(api: web.Client, what: Literal, path: Url) -> web.Response {
   began = Clock.monotonic()
   response = api.request(path, web.Request { max_body: 100 << 20, timeout: 60s })
@@ -182,5 +208,6 @@ fn main() {
   }
 
   check_inspected(api, site, inspected)
+  check_corrected(api, site, wall, missing)
   if exec.stop(server, :term, 10s) is not :exited(0) { panic("the server didn't stop cleanly") }
 }
