@@ -71,6 +71,11 @@ pub fn to_record(event: Event) -> Action {
 // site's, and lets it be covered without them, as a waiver does.
 pub fn to_correct(wall: Wall, corrected: Wall) -> Action {
   require corrected.layers.size == wall.layers.size
+  claim result is :record | :waive
+  claim (result is :record) == every index, was in wall.layers {
+    corrected.layers[index].required >= was.required
+      and corrected.layers[index].inspected >= was.inspected
+  }
 
   for index, was in wall.layers {
     layer = corrected.layers[index]

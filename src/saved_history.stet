@@ -10,6 +10,11 @@ pub spec fn State.saved_entry(self, site: Str, wall: Str, number: Int) -> Entry?
   @entries.row((site, wall, number))?.read(private_rows.read_as(site))
 }
 
+pub spec fn State.differs_only_in_wall(self, before: State, site: Str, id: Str) -> Bool {
+  identical(self, State { ..before, walls: @walls })
+    and @walls.differs_only_at(before.walls, (site, id))
+}
+
 // The list has all of the wall's saved entries and no others, in the order that they happened.
 pub spec fn State.has_history(self, site: Str, wall: Str, history: [Entry]) -> Bool {
   opaque
