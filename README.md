@@ -39,7 +39,7 @@ api "$WALL/behind?x=1200&y=900" | jq -r '.layers[].pictures[] | select(.current)
 ## Routes
 `POST /join` and `POST /login` take a `name` and a `password`, and return the bearer `token` that the routes below need. If `JOIN_CODE` is set, joining also needs it as `code`, and otherwise gets 403 `bad_code`. A name can't be an email address. `POST /logout` ends it. `GET /healthz` is open to anyone.
 
-Whoever starts a site is its first `manager`. Its `crew` and managers add walls, pictures and work. They and an `inspector` may reject a picture, and only an inspector may sign off. An `owner` may only read. To anyone else it's 404.
+Whoever starts a site is its first `manager`. Its `crew` and managers add and correct walls, and add pictures and work. They and an `inspector` may reject a picture, and only an inspector may sign off. An `owner` may only read. To anyone else it's 404.
 
 SITE is `/sites/ID`, WALL is `SITE/walls/ID`, and an `area` is `{"x","y","width","height"}`. A `?` marks what's optional.
 
@@ -51,6 +51,7 @@ SITE is `/sites/ID`, WALL is `SITE/walls/ID`, and an `area` is `{"x","y","width"
 | `DELETE SITE/people/NAME` | | A manager removes someone, or they leave |
 | `POST SITE/walls` | `name`, `width`, `height`, `layers` | Adds a wall. A layer is `required` unless it says otherwise. A required one may also be `inspected`, and then has to be signed off before it's covered |
 | `GET SITE/walls`, `GET WALL`, `DELETE WALL` | | Lists, shows or removes. Only a manager can remove a wall, and only one with no history |
+| `PATCH WALL` | `name`?, `layers`? | Corrects a wall, and shows it. Each listed layer has its `name`, `required`? and `inspected`?. What's left out or null stays as it is. Only a manager can stop a layer being required or inspected, and the crew gets 403 |
 | `POST WALL/pictures` | Query: `layer`, `x`, `y`, `width`, `height`, `taken_at`, `note`? | Stores the body, which is a JPEG, PNG or WebP. Write `taken_at` as in `2027-01-08T09:30:00Z` |
 | `POST WALL/covers` | `area`, `beneath`?, `waiver`?, `at`?, `note`? | Hides every layer, or just those `beneath` a named one such as insulation. An area that isn't ready gets 409 `not_ready` or `not_signed_off`, unless a manager gives a reason as `waiver` |
 | `POST WALL/reopenings` | `area`, `down_to`?, `at`?, `note`? | Exposes every layer, or those from the front `down_to` a named one |
@@ -80,20 +81,24 @@ Every picture needs its `taken_at`. If you send a cover, a reopening or a rework
 
 **To correct a wrong rectangle or a mistaken rejection, send the same file again.** A rejection can't be undone, though its picture can still be downloaded. The file that's sent again is a new picture, so give it its true `taken_at` and a new `idempotency-key`. If the rectangle was wrong, reject the first picture too. No earlier sign-off vouches for the new one.
 
+**To correct a wall's name or what a layer needs, send `PATCH WALL`,** as in `{"layers":[{"name":"framing","required":true}]}`. Its pictures and sign-offs still count, and every cover from then on goes by the corrected wall, even one with an earlier `at`. Once a layer is required or inspected, it takes a manager to undo that. A wall's size, and its layers' names and order, can't be corrected.
+
 ## For inspectors
 Take `last_entry` from a survey, look at the pictures, and send that number as `seen`. A picture that arrives in the meantime then isn't vouched for. A spot stays signed off while a picture that you vouched for is current there, so a rework or a rejection can undo it, even under cover. To take back a sign-off, reject its pictures.
 
 Rejections and sign-offs are dated on arrival. A cover with an `at` counts only the sign-offs up to that time, so work that was covered before you signed needs a manager's waiver.
 
+A correction of a wall isn't in its history. `GET WALL` shows which layers are required and inspected now, and a survey still shows what's missing in the others.
+
 ## What's proved, and what's tested
 The proofs trust the server library's sign-in and store, and say nothing of a request that panics or runs out of time.
 
 **Proved of every change to the saved rows,** by any route, including one that's added later (src/state.stet). These don't look again at rows that an earlier version saved.
-- **Covers.** A cover is saved only if each required layer beneath it has a current picture of every spot, both at the cover's time and by all that the wall has, and each inspected one is signed off throughout by sign-offs dated no later than the cover, or it has a waiver. A rejected picture doesn't count, whenever it was rejected. Only a manager can save a waiver. Waived or not, it's never dated before a saved picture or rework of something that it hides.
+- **Covers.** A cover is saved only if each required layer beneath it has a current picture of every spot, both at the cover's time and by all that the wall has, and each inspected one is signed off throughout by sign-offs dated no later than the cover, or it has a waiver. Which layers those are goes by the wall as it stands when the cover arrives. A rejected picture doesn't count, whenever it was rejected. Only a manager can save a waiver. Waived or not, it's never dated before a saved picture or rework of something that it hides.
 - **Entries.** Each one lies on its wall and has the next number. Work that isn't dated before its arrival is dated after all that the wall already has. A picture is saved with its file, and only if its area was in view at its time.
 - **Inspections.** A rejection lies inside a saved picture of its wall. A sign-off is saved only if each of its spots and layers has a current picture numbered up to `seen`, and it vouches for no picture that arrives after it. Both are dated after all that the wall already has.
-- **The record stays.** No entry, or row that points to a picture's file, is ever changed or removed. Nor is a site, or a wall that has a history.
-- **Who may write.** Only a site's crew and managers add its walls, pictures and work. Only they and its inspectors reject a picture, and only its inspectors sign off. Only its managers remove a wall. Only managers choose its people, apart from starting a site and leaving one.
+- **The record stays.** No entry, or row that points to a picture's file, is ever changed or removed. Nor is a site. A wall that has a history is never removed, and no wall's size, or its layers' names or order, is ever changed.
+- **Who may write.** Only a site's crew and managers add its walls, pictures and work, or correct a wall. Only they and its inspectors reject a picture, and only its inspectors sign off. Only its managers remove a wall, or stop a layer being required or inspected. Only managers choose its people, apart from starting a site and leaving one.
 
 **Proved of the replies,** from the saved rows to the record that's handed over to be sent as JSON, for every square millimeter. Nothing is proved about when a survey is refused, or a wall's gaps say `too_intricate`.
 - **Ready to cover.** `ready_to_cover` is true exactly when each required layer beneath has a current picture of all of the area that was asked for, each inspected one is signed off throughout it, and the history isn't full. A wall's `status` is `ready` exactly when that's so of the whole wall, and `awaiting_inspection` exactly when only sign-offs are lacking.
@@ -106,6 +111,7 @@ The proofs trust the server library's sign-in and store, and say nothing of a re
 
 **Proved of single steps of a request:**
 - **What's recorded.** An entry is made with the area and layers that were asked for, and saved with them. So is a rejection's picture and reason, and a sign-off's `seen`.
+- **Corrections.** A correction saves the values that it names, and changes nothing else in that wall or in any other row of a site. One that's refused changes nothing. The wall keeps its history, and each layer its place, which is all that its documented, covered and signed-off spots depend on. Once it's read, a correction by the crew or a manager is refused exactly when there's no such wall, it lists an unknown layer or one twice, it would leave a layer inspected and not required, or it needs a manager and comes from the crew.
 - **Times.** Work is saved at its `at` if that's past, and is otherwise dated on arrival. Once it's read, an `at` is refused exactly when it's null, over 30 days old or over 5 minutes ahead. A picture is saved at its `taken_at`, or at the start of its upload if that's earlier. If work was dated on arrival during the upload, the picture goes before it, and nothing else moves a picture.
 - **Fair requests.** The check of a role lets everyone on a site read, its crew record and reject, its inspectors reject and sign off, and its managers do anything but sign off, and refuses the rest. The check of an entry refuses only one that's off the wall, outside the picture that it rejects, wrong in its `seen`, out of order, not ready, not signed off, under cover, too intricate or past the wall's limit. It refuses a rework only for the first or the last of those, and a rejection only for the first two or the last.
 - **Joining.** `/join` makes an account only after the check of its code has passed.
@@ -120,7 +126,7 @@ The proofs trust the server library's sign-in and store, and say nothing of a re
 - That a retry under the same key changes nothing, and that someone who has been removed doesn't get its reply.
 - The other lists, the reply to a write, and that a download has the bytes that were uploaded.
 - That a fair survey gets an answer, and that ordinary walls aren't refused as too intricate.
-- That accepted pictures and reworks outlast crashes and full disks.
+- That accepted pictures, reworks and corrections outlast crashes and full disks.
 - That no reply to an outsider gives away a site's walls or history. How long a reply takes isn't compared.
 
 Nothing checks what a picture shows, or that its rectangle and time are true. Only its first bytes are looked at.
