@@ -93,40 +93,46 @@ A correction of a wall isn't in its history. `GET WALL` shows which layers are r
 ## What's proved, and what's tested
 The proofs trust the server library's sign-in and store, and say nothing of a request that panics or runs out of time.
 
-**Proved of every change to the saved rows,** by any route, including one that's added later (src/state.stet). These don't look again at rows that an earlier version saved.
-- **Covers.** A cover is saved only if each required layer beneath it has a current picture of every spot, both at the cover's time and by all that the wall has, and each inspected one is signed off throughout by sign-offs dated no later than the cover, or it has a waiver. Which layers those are goes by the wall as it stands when the cover arrives. A rejected picture doesn't count, whenever it was rejected. Only a manager can save a waiver. Waived or not, it's never dated before a saved picture or rework of something that it hides.
+**Proved of every change to the saved rows,** by any route, including one that's added later (src/state.stet). Each write is judged by the wall as it stands when the write arrives. So a rework, a rejection or a correction that arrives later can still leave a gap under an accepted cover. Rows that an earlier version saved aren't looked at again.
+- **Covers.** Without a waiver, a cover is saved only if each required layer beneath it has a current picture of every spot, and each inspected one was signed off throughout by the cover's time. A rejected picture doesn't count, whenever it was rejected. No cover is dated before a saved picture or rework of something that it hides.
+- **Waivers.** Only a manager can save a waiver. A manager can also stop a layer being required or inspected, and a cover then needs no waiver for that layer. The history doesn't show that this happened.
 - **Entries.** Each one lies on its wall and has the next number. Work that isn't dated before its arrival is dated after all that the wall already has. A picture is saved with its file, and only if its area was in view at its time.
 - **Inspections.** A rejection lies inside a saved picture of its wall. A sign-off is saved only if each of its spots and layers has a current picture numbered up to `seen`, and it vouches for no picture that arrives after it. Both are dated after all that the wall already has.
 - **The record stays.** No entry, or row that points to a picture's file, is ever changed or removed. Nor is a site. A wall that has a history is never removed, and no wall's size, or its layers' names or order, is ever changed.
 - **Who may write.** Only a site's crew and managers add its walls, pictures and work, or correct a wall. Only they and its inspectors reject a picture, and only its inspectors sign off. Only its managers remove a wall, or stop a layer being required or inspected. Only managers choose its people, apart from starting a site and leaving one.
 
-**Proved of the replies,** from the saved rows to the record that's handed over to be sent as JSON, for every square millimeter. Nothing is proved about when a survey is refused, or a wall's gaps say `too_intricate`.
+**Proved of the replies,** for every square millimeter, up to where they're written as JSON. They don't cover a survey that's refused, or the gaps of a wall whose `status` is `too_intricate`. Such a wall lists no gaps, whatever it lacks.
 - **Ready to cover.** `ready_to_cover` is true exactly when each required layer beneath has a current picture of all of the area that was asked for, each inspected one is signed off throughout it, and the history isn't full. A wall's `status` is `ready` exactly when that's so of the whole wall, and `awaiting_inspection` exactly when only sign-offs are lacking.
 - **Areas add up.** In a survey, each spot is in exactly one documented or missing rectangle, the right one, and the two totals add up to the whole. The covered rectangles are exactly what's under cover. Each documented spot is in exactly one signed-off or unsigned rectangle, and no other spot is in either.
 - **Signed off.** A spot is called signed off exactly when a picture that a sign-off vouches for there is current there, whatever order they arrived in.
 - **Gaps.** A wall's gaps are exactly what its required layers are missing, `awaiting` is exactly what's unsigned in its inspected layers, and a page skips no wall between `from` and `next`.
 - **Behind a spot.** Every spot of a wall gets its layers, from front to back. Each has every picture of that spot and no others, newest first, with the path of its download. A picture is current exactly when no rework of the spot followed it and it wasn't rejected there, and signed off exactly when it's also vouched for there. `rejected` is the reason of the first rejection there, if there's one.
-- **Reworks and ties.** All of those use every saved entry of the wall, in order of time and then of arrival. Inside its own rectangle and layers, a rework outdates the pictures that are dated before it, whichever arrived first. It outdates none that's dated after it, and nothing elsewhere.
+- **Reworks and ties.** All of these replies use every saved entry of the wall, in order of time and then of arrival. Inside its own rectangle and layers, a rework outdates the pictures that are dated before it, whichever arrived first. It outdates none that's dated after it, and nothing elsewhere.
 - **Rejections.** A rejection stops the picture with its number from counting in its own area, and no other picture or spot.
 
 **Proved of single steps of a request:**
-- **What's recorded.** An entry is made with the area and layers that were asked for, and saved with them. So is a rejection's picture and reason, and a sign-off's `seen`.
-- **Corrections.** A correction saves the values that it names, and changes nothing else in that wall or in any other row of a site. One that's refused changes nothing. The wall keeps its history, and each layer its place, which is all that its documented, covered and signed-off spots depend on. Once it's read, a correction by the crew or a manager is refused exactly when there's no such wall, it lists an unknown layer or one twice, it would leave a layer inspected and not required, or it needs a manager and comes from the crew.
-- **Times.** Work is saved at its `at` if that's past, and is otherwise dated on arrival. Once it's read, an `at` is refused exactly when it's null, over 30 days old or over 5 minutes ahead. A picture is saved at its `taken_at`, or at the start of its upload if that's earlier. If work was dated on arrival during the upload, the picture goes before it, and nothing else moves a picture.
-- **Fair requests.** The check of a role lets everyone on a site read, its crew record and reject, its inspectors reject and sign off, and its managers do anything but sign off, and refuses the rest. The check of an entry refuses only one that's off the wall, outside the picture that it rejects, wrong in its `seen`, out of order, not ready, not signed off, under cover, too intricate or past the wall's limit. It refuses a rework only for the first or the last of those, and a rejection only for the first two or the last.
+- **What's recorded.** An entry is made with the area and layers that were asked for, and saved with them. So are a rejection's picture and reason, and a sign-off's `seen`.
+- **Corrections.** A correction saves the values that it names, and changes nothing else on any site. One that's refused changes nothing. Each layer keeps its place and the wall its history, so what's documented, covered and signed off stays the same.
+- **Refused corrections.** A well-formed correction by the crew or a manager is refused exactly when there's no such wall, it lists an unknown layer or one twice, it would leave a layer inspected and not required, or it needs a manager and comes from the crew.
+- **Times.** Work is saved at its `at` if that's past, and is otherwise dated on arrival. A null `at` is refused, and a well-formed one exactly when it's over 30 days old or over 5 minutes ahead. A picture is saved at its `taken_at`, or at the start of its upload if that's earlier. If work was dated on arrival during the upload, the picture goes before it, and nothing else moves a picture.
+- **Roles.** The check of a role lets everyone on a site read, its crew record and reject, its inspectors reject and sign off, and its managers do anything but sign off. It refuses the rest.
+- **Refused entries.** The check of an entry refuses a rework only if it's off the wall or the history is full. It refuses a rejection only for those reasons, or for being outside its picture. It refuses any other entry only if it's off the wall, wrong in its `seen`, out of order, not ready, not signed off, under cover, too intricate or past the wall's limit.
 - **Joining.** `/join` makes an account only after the check of its code has passed.
-- **Privacy.** A site's walls, history and pictures can be opened only for someone who's on that site, or by the store's rules. That doesn't cover their ids and counts.
+- **Privacy.** A site's walls, history and pictures are read only for someone who's on that site, or to check a change before it's saved. That doesn't cover their ids and counts, or the list of the site's people.
 
 **Checked on every change, and not proved:** a site keeps a manager, and the limits on sites, people and walls.
 
 **Only tested:**
-- Reading a request, which includes refusing a misspelled name in a query, the handlers that join the proved steps, and writing the JSON. The tests compare the server's surveys, gaps and spots with a plain model of a small wall.
+- Reading a request, the handlers that join the proved steps, and writing the JSON. The tests compare the server's surveys, gaps and spots with a plain model of a small wall.
+- That a misspelled name in a query, or a misspelled layer in a rework or a sign-off, is refused and not skipped.
+- That an entry has its note and names who recorded it (`by`), and that a survey and the gaps give the wall's name.
 - That the check of a join code passes only the right one, and that a blank `JOIN_CODE` stops the service.
 - That a manager can add anyone who has joined, and demote or remove anyone on the site.
 - That a retry under the same key changes nothing, and that someone who has been removed doesn't get its reply.
 - The other lists, the reply to a write, and that a download has the bytes that were uploaded.
-- That a fair survey gets an answer, and that ordinary walls aren't refused as too intricate.
+- That ordinary walls aren't called too intricate, in the gaps or for a survey, a picture, a cover or a sign-off. The proofs would allow that of any wall.
+- That a fair survey gets an answer, and that following `next` reaches the end of the gaps.
 - That accepted pictures, reworks and corrections outlast crashes and full disks.
-- That no reply to an outsider gives away a site's walls or history. How long a reply takes isn't compared.
+- That no reply to an outsider gives away a site's people, walls or history. How long a reply takes isn't compared.
 
-Nothing checks what a picture shows, or that its rectangle and time are true. Only its first bytes are looked at.
+Nothing checks what a picture shows, or that its rectangle and time are true. Only its first bytes are looked at, and it still counts if its file is later lost from the disk. The proofs go by the times that were saved, so a fast clock can still make an old picture current.
