@@ -1213,6 +1213,49 @@ test "the crew can't correct its way past a gap or an inspection" {
   })
 }
 
+fn corrections_in_gaps(job: Job) -> Int {
+  job.inspector.get("{job.path}/gaps").int_at("walls.0.corrections")
+}
+
+test "an inspector can see who dropped what a layer needs" {
+  with_server(() => {
+    (job, stranger) = (start_job(), sign_up("stranger"))
+    wall = job.add_kitchen()
+    expect job.inspector.get("{wall}/corrections").json_at("corrections") == "[]"
+    expect corrections_in_gaps(job) == 0
+
+    (was, began) = (job.owner.get(wall).body, Clock.now())
+    eased = `{"name":"plumbing","required":false,"inspected":false}`
+    expect job.manager.patch(wall, `{"layers":[` + eased + "]}").status() == 200
+    ended = Clock.now()
+    expect cover_conflict(job, wall, whole_wall) is none
+
+    for is_restarted in [false, true] {
+      if is_restarted {
+        kill()
+        start([])
+      }
+
+      expect job.status() == "ready" and corrections_in_gaps(job) == 1
+      for client in [job.inspector, job.owner] {
+        list = client.get("{wall}/corrections")
+        expect list.int_at("corrections.size") == 1 and list.text_at("corrections.0.by") == "elm"
+        expect began.round_down(1ms) <= time_in(list, "corrections.0.recorded_at") <= ended
+        expect list.json_at("corrections.0.before") == was
+        expect list.json_at("corrections.0.before.layers.0")
+          == `{"name":"plumbing","required":true,"inspected":true}`
+        expect list.json_at("corrections.0.after") == client.get(wall).body
+        expect list.json_at("corrections.0.after.layers.0") == eased
+      }
+
+      expect stranger.get("{wall}/corrections").status() == 404
+      history = job.owner.get("{wall}/history")
+      expect history.int_at("entries.size") == 1 and history.text_at("entries.0.kind") == "cover"
+      expect job.owner.get("{wall}/survey").int_at("last_entry") == 1
+    }
+  })
+}
+
 // How many steps late something is sent. At -1 it's sent at once, by a phone whose clock is fast.
 type Delay = Int where -1 <= it <= 5
 

@@ -52,6 +52,13 @@ pub fn Job.post_wall(self, layers: Str) -> Reply {
   @crew.post("{@path}/walls", `{"name":"bath","width":4000,"height":2500,"layers":` + layers + "}")
 }
 
+// Adds a wall called Kitchen, whose one layer is required and inspected, and returns its URL.
+pub fn Job.add_kitchen(self) -> Text {
+  kitchen =
+    `{"name":"Kitchen","width":4000,"height":2500,"layers":[{"name":"plumbing","inspected":true}]}`
+  "{@path}/walls/{@crew.post("{@path}/walls", kitchen).text_at("id")}"
+}
+
 pub const whole_wall = Rect { x: 0, y: 0, width: 4_000, height: 2_500 }
 pub const left_part = Rect { ..whole_wall, width: 3_000 }
 pub const right_part = Rect { ..whole_wall, x: 3_000, width: 1_000 }
