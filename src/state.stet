@@ -47,6 +47,9 @@ PersonIndexes is store.Indexes<(Text, Text), Person> {
 // The file of a picture, which is stored under the same key as its entry.
 pub data Picture { file: attachments.File, media_type: Text }
 
+// The record of a correction that changed a wall.
+pub data SavedCorrection { by: Text, recorded_at: Moment, before: Wall, after: Wall }
+
 // Every key begins with a site's id, which is also the owner of a `Private` row. Only access.stet
 // and the rules can look inside one of those.
 pub type State {
@@ -56,6 +59,8 @@ pub type State {
   // by wall and number
   pub entries: store.Table<(Text, Text, Int), Private<Entry>> = store.Table(),
   pub pictures: store.Table<(Text, Text, Int), Private<Picture>> = store.Table(),
+  // by wall, and numbered from 1 as they arrive
+  pub corrections: store.Table<(Text, Text, Int), Private<SavedCorrection>> = store.Table(),
 }
 
 pub State is store.Tables
@@ -67,6 +72,12 @@ pub fn State.role(self, site: Str, member: Str) -> Role? {
   claim result == @people.row((site, member))?.role
 
   @people.get((site, member))?.role
+}
+
+pub fn State.name_on(self, site: Str, member: Str) -> Text? {
+  claim result == @people.row((site, member))?.name
+
+  @people.get((site, member))?.name
 }
 
 fn State.builds(self, site: Str, member: Str) -> Bool {
@@ -122,13 +133,17 @@ pub State is saved_state.Stored {
   // also proved of every route, including any that's added later.
   fn rules(before: State, after: State, edit tx: Tx) {
     // A new table won't compile until it's listed here.
-    State { sites, people, walls, entries, pictures } = after
+    State { sites, people, walls, entries, pictures, corrections } = after
 
     // A row's owner decides who can read it.
     true_owners = sites.all_changes(before.sites, (site, _, row) => is_owned_by(row, site))
       and walls.all_changes(before.walls, ((site, _), _, row) => is_owned_by(row, site))
       and entries.all_changes(before.entries, ((site, _, _), _, row) => is_owned_by(row, site))
       and pictures.all_changes(before.pictures, ((site, _, _), _, row) => is_owned_by(row, site))
+      and corrections.all_changes(
+        before.corrections,
+        ((site, _, _), _, row) => is_owned_by(row, site),
+      )
     kept_true_owners =
       tx.keeps_rule("a row belongs to the site that it's stored under", true_owners)
     proved require kept_true_owners
@@ -204,6 +219,41 @@ pub State is saved_state.Stored {
     kept_eased_by_manager =
       tx.keeps_rule("only a manager stops a layer being required or inspected", eased_by_manager)
     proved require kept_eased_by_manager
+
+    changes_are_recorded = walls.all_changes(before.walls, ((site, id), old_row, new_row) => {
+      was = old_row?.read(private_rows.read_as(site)) else return true
+      wall = new_row?.read(private_rows.read_as(site)) else return true
+      stored = corrections.get((site, id, before.corrections.count_under((site, id)) + 1))
+      record = stored?.read(private_rows.read_as(site)) else return false
+      record.before == was
+        and record.after == wall
+        and record.by == before.name_on(site, tx.user_id)
+        and record.recorded_at == tx.now
+    })
+
+    kept_changes_are_recorded =
+      tx.keeps_rule("a wall's next correction says who changed it, and how", changes_are_recorded)
+    proved require kept_changes_are_recorded
+
+    corrections_are_real = corrections.all_changes(before.corrections, (key, _, row) => {
+      (site, id, number) = key
+      if row is none { return true }
+      was = before.walls.get((site, id)) else return false
+      wall = walls.get((site, id)) else return false
+      wall != was and number == before.corrections.count_under((site, id)) + 1
+    })
+
+    kept_corrections_are_real =
+      tx.keeps_rule("a correction is saved only as its wall changes", corrections_are_real)
+    proved require kept_corrections_are_real
+
+    corrections_stay = corrections.all_changes(before.corrections, ((site, id, _), old_row, _) => {
+      old_row is none or not walls.has((site, id))
+    })
+
+    kept_corrections_stay =
+      tx.keeps_rule("a correction is never changed or lost while its wall exists", corrections_stay)
+    proved require kept_corrections_stay
 
     few_walls =
       walls.all_changes(before.walls, ((site, _), _, _) => walls.count_under(site) <= max_walls)

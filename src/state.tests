@@ -6,7 +6,7 @@ import ./entries { entry, rect }
 import ./history { Cover, Event, Rejection, Signoff }
 
 // Returns whether the rules let `user_id` make this edit, starting from a State with one site,
-// whose manager is Ann, crew Bo, inspector Ida and owner Oz.
+// whose manager is Ann, crew Bo, inspector Ida and owner Oz. Its spare wall has been corrected.
 fn is_allowed(user_id: Str, make_edit: fn(edit State)) -> Bool {
   var before = State {}
   add_site(edit before, "elm")
@@ -15,6 +15,7 @@ fn is_allowed(user_id: Str, make_edit: fn(edit State)) -> Bool {
   add_person(edit before, "oz", :owner)
   add_wall(edit before, "hall")
   add_wall(edit before, "spare")
+  add_correction(edit before, "spare", 1, renaming)
   add_entry(edit before, 1)
   var after = copy before, tx = saved_state.fake_tx(user_id, Moment.epoch())
   make_edit(edit after)
@@ -37,6 +38,23 @@ const plain_wall = Wall { name: "Wall", width: 10, height: 10, layers: [pipes, w
 
 fn add_wall(edit state: State, id: Str, wall: Wall = plain_wall, owner: Str = "elm") {
   state.walls.put(("elm", id), Private(owner, wall))
+}
+
+const renaming = SavedCorrection {
+  by: "bo",
+  recorded_at: Moment.epoch(),
+  before: plain_wall,
+  after: Wall { ..plain_wall, name: "Hall" },
+}
+
+fn add_correction(
+  edit state: State,
+  wall: Str,
+  number: Int,
+  record: SavedCorrection,
+  owner: Str = "elm",
+) {
+  state.corrections.put(("elm", wall, number), Private(owner, record))
 }
 
 fn numbered(number: Int, event: Event = :reopened(0)) -> Entry {
@@ -82,7 +100,56 @@ test "only crew and managers add walls, and nobody removes one that has a histor
 }
 
 fn may_correct(user_id: Str, wall: Wall) -> Bool {
-  is_allowed(user_id, state => add_wall(edit state, "hall", wall))
+  is_allowed(user_id, state => {
+    add_wall(edit state, "hall", wall)
+    add_correction(edit state, "hall", 1, SavedCorrection { ..renaming, by: user_id, after: wall })
+  })
+}
+
+// Bo renames the wall as `renaming` says, and saves this record of it.
+fn may_record(wall: Str, number: Int, record: SavedCorrection, owner: Str = "elm") -> Bool {
+  is_allowed("bo", state => {
+    add_wall(edit state, wall, renaming.after)
+    add_correction(edit state, wall, number, record, owner)
+  })
+}
+
+test "a wall changes only with a true record of who changed it, and how" {
+  expect may_record("hall", 1, renaming) and may_record("spare", 2, renaming)
+  expect not is_allowed("bo", state => add_wall(edit state, "hall", renaming.after))
+  expect not may_record("hall", each(0, 2), renaming)
+  expect not may_record("hall", 1, renaming, owner: "oak")
+
+  other = Wall { ..plain_wall, name: "Bath" }
+  untrue = [
+    SavedCorrection { ..renaming, by: "ann" },
+    SavedCorrection { ..renaming, recorded_at: Moment.epoch() + 1s },
+    SavedCorrection { ..renaming, before: other },
+    SavedCorrection { ..renaming, after: other },
+  ]
+  for record in untrue { expect not may_record("hall", 1, record) }
+}
+
+test "a correction is saved only as its wall changes, and just once" {
+  expect not is_allowed(
+    "bo",
+    state => add_correction(edit state, each("hall", "bath"), 1, renaming),
+  )
+  expect not may_record("bath", 1, renaming)
+  expect not is_allowed("bo", state => {
+    add_wall(edit state, "hall", renaming.after)
+    for number in [1, 2] { add_correction(edit state, "hall", number, renaming) }
+  })
+}
+
+test "a correction is never changed, and is removed only if its wall is" {
+  blamed = SavedCorrection { ..renaming, by: "ann" }
+  expect not is_allowed("ann", state => add_correction(edit state, "spare", 1, blamed))
+  expect not is_allowed("ann", state => state.corrections.remove(("elm", "spare", 1)))
+  expect is_allowed("ann", state => {
+    state.walls.remove(("elm", "spare"))
+    state.corrections.remove(("elm", "spare", 1))
+  })
 }
 
 test "only crew and managers correct a wall" {
