@@ -7,7 +7,7 @@ import ./access
 import ./drawing { Layer, Name, Wall }
 import ./history { Entry }
 import ./replies { layer_named }
-import ./state { State }
+import ./state { SavedCorrection, State }
 
 // Whatever is left out or null stays as it is.
 pub data Correction is Json { name: Name?, layers: List<LayerCorrection>? }
@@ -113,6 +113,12 @@ pub fn correct_wall(edit state: State, tx: Tx, site: Str, id: Str, correction: C
   wall = access.enter_to_write(state, tx, site, :record).wall(state, id)
   corrected = correction.applied_to(wall)
   viewer = access.enter_to_write(state, tx, site, access.to_correct(wall, corrected))
+  if corrected == wall { return wall }
+
+  by = state.name_on(site, tx.user_id) else panic("a viewer is one of the site's people")
+  record = SavedCorrection { by, recorded_at: tx.now, before: wall, after: corrected }
+  number = state.corrections.count_under((site, id)) + 1
+  state.corrections.insert((viewer.site(), id, number), Private(viewer.site(), record))
   state.walls.put((viewer.site(), id), Private(viewer.site(), corrected))
   corrected
 }

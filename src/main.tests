@@ -699,6 +699,7 @@ test "a long history still takes reworks, and a full one is never called ready" 
     // A correction takes no place in the history.
     expect job.crew.patch(wall, right_name).status() == 200
     expect job.owner.get(wall).text_at("name") == "Kitchen north" and job.status() == "history_full"
+    expect renamings(job.owner.get("{wall}/corrections")) == ["elm kitchen to Kitchen north"]
   })
 }
 
@@ -1253,6 +1254,45 @@ test "an inspector can see who dropped what a layer needs" {
       expect history.int_at("entries.size") == 1 and history.text_at("entries.0.kind") == "cover"
       expect job.owner.get("{wall}/survey").int_at("last_entry") == 1
     }
+  })
+}
+
+// Returns the names before and after each correction on a page of them.
+fn renamings(page: scenarios.Reply) -> List<Text> {
+  List.filled_by<Text>(page.int_at("corrections.size"), i => {
+    "{page.text_at("corrections.{i}.before.name")} to {page.text_at("corrections.{i}.after.name")}"
+  })
+}
+
+test "only corrections that changed something are listed, and they go with their wall" {
+  with_server(() => {
+    job = start_job()
+    (wall, other) = (job.add_kitchen(), job.add_kitchen())
+    expect job.crew.patch(other, `{"name":"Attic"}`).status() == 200
+
+    (phone, bath) = (job.crew.with_header("idempotency-key", "bath"), `{"name":"Bath"}`)
+    for _ in 0..2 { expect phone.patch(wall, bath).status() == 200 }
+    for body in [`{}`, bath] { expect job.crew.patch(wall, body).status() == 200 }
+    expect job.crew.patch(wall, `{"name":" "}`).status() == 400
+    expect job.crew.patch(wall, `{"layers":[{"name":"plumbing","inspected":false}]}`).status()
+      == 403
+    expect job.crew.patch(wall, `{"name":"Hall"}`).status() == 200
+
+    list = "{wall}/corrections"
+    expect renamings(job.owner.get(list)) == ["Kitchen to Bath", "Bath to Hall"]
+    first = job.owner.get("{list}?limit=1")
+    second = job.owner.get("{list}?limit=1&from={first.text_at("next")}")
+    expect renamings(first) == ["Kitchen to Bath"] and renamings(second) == ["Bath to Hall"]
+    expect not second.contains(`"next"`)
+
+    // A record still names someone who has left.
+    expect job.manager.delete("{job.path}/people/elm-crew").status() == 204
+    expect job.owner.get(list).text_at("corrections.1.by") == "elm-crew"
+
+    expect job.manager.delete(wall).status() == 204
+    expect job.owner.get(list).status() == 404
+    expect scenarios.stored_rows("corrections").size == 1
+    expect renamings(job.owner.get("{other}/corrections")) == ["Kitchen to Attic"]
   })
 }
 

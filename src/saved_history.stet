@@ -10,9 +10,14 @@ pub spec fn State.saved_entry(self, site: Str, wall: Str, number: Int) -> Entry?
   @entries.row((site, wall, number))?.read(private_rows.read_as(site))
 }
 
+// Nothing differs but the wall and its corrections, which `State.rules` limit.
 pub spec fn State.differs_only_in_wall(self, before: State, site: Str, id: Str) -> Bool {
-  identical(self, State { ..before, walls: @walls })
+  identical(self, State { ..before, walls: @walls, corrections: @corrections })
     and @walls.differs_only_at(before.walls, (site, id))
+    and every key: (Text, Text, Int) {
+      (key.0 == site and key.1 == id)
+        or identical(@corrections.row(key), before.corrections.row(key))
+    }
 }
 
 // The list has all of the wall's saved entries and no others, in the order that they happened.

@@ -194,6 +194,7 @@ data WallGaps is Json {
   id: Text,
   name: Text,
   status: Status,
+  corrections: Int,
   gaps: List<Gap>,
   awaiting: List<Awaited>,
 }
@@ -338,11 +339,18 @@ spec fn WallGaps.describes(self, wall: Wall, history: [Entry]) -> Bool {
     and (@status is :awaiting_inspection) == (is_pictured and not is_signed)
 }
 
-fn wall_gaps(id: Str, wall: Wall, history: [Entry]) -> WallGaps {
-  claim result.id == id and result.describes(wall, history)
+fn wall_gaps(id: Str, wall: Wall, history: [Entry], corrections: Int) -> WallGaps {
+  claim result.id == id and result.corrections == corrections and result.describes(wall, history)
 
   (gaps, awaiting) = (gaps_in(wall, history), awaiting_in(wall, history)) catch TooIntricate(_) {
-    return WallGaps { id, name: wall.name, status: :too_intricate, gaps: [], awaiting: [] }
+    return WallGaps {
+      id,
+      name: wall.name,
+      status: :too_intricate,
+      corrections,
+      gaps: [],
+      awaiting: [],
+    }
   }
 
   status: Status = if is_full(history) {
@@ -355,16 +363,18 @@ fn wall_gaps(id: Str, wall: Wall, history: [Entry]) -> WallGaps {
     :ready
   }
 
-  WallGaps { id, name: wall.name, status, gaps, awaiting }
+  WallGaps { id, name: wall.name, status, corrections, gaps, awaiting }
 }
 
 data Position is http.Query { from: Text = "" }
 data GapsReply is Json { walls: List<WallGaps>, next: Text? }
 
 spec fn WallGaps.is_true_of(self, state: State, site: Str) -> Bool {
-  state.saved_wall(site, @id) is some(wall) and any history: List<Entry> {
-    state.has_history(site, @id, history) and @describes(wall, history)
-  }
+  @corrections == state.corrections.count_in(:under((site, @id)))
+    and state.saved_wall(site, @id) is some(wall)
+    and any history: List<Entry> {
+      state.has_history(site, @id, history) and @describes(wall, history)
+    }
 }
 
 fn page_of_gaps(state: State, viewer: Viewer, first: Str) -> GapsReply {
@@ -388,7 +398,8 @@ fn page_of_gaps(state: State, viewer: Viewer, first: Str) -> GapsReply {
     (_, id) = row.key()
     if work >= work_per_page { return GapsReply { walls, next: id } }
     history = viewer.history(state, id)
-    found = wall_gaps(id, viewer.open(row.value()), history)
+    corrections = state.corrections.count_under((viewer.site(), id))
+    found = wall_gaps(id, viewer.open(row.value()), history, corrections)
     work += 1
       + history.size
       + found.gaps.sum(gap => gap.missing.size + gap.missing_under_cover.size)

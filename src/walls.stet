@@ -9,7 +9,7 @@ import ./corrections { Correction, correct_wall }
 import ./drawing { Layer, Layers, Name, Wall }
 import ./geometry { Length }
 import ./paging { Wanted }
-import ./state { database }
+import ./state { database, SavedCorrection }
 
 pub fn add_routes(edit router: http.Router<Text>) {
   router.write("POST /sites/:site/walls", create)
@@ -17,6 +17,7 @@ pub fn add_routes(edit router: http.Router<Text>) {
   router.read("GET /sites/:site/walls/:wall", show)
   router.write("PATCH /sites/:site/walls/:wall", correct)
   router.write("DELETE /sites/:site/walls/:wall", remove)
+  router.read("GET /sites/:site/walls/:wall/corrections", list_corrections)
 }
 
 data WallReply is Json { id: Text, name: Text, width: Int, height: Int, layers: List<Layer> }
@@ -67,6 +68,34 @@ fn correct(
   })
 }
 
+data CorrectionReply is Json { by: Text, recorded_at: Moment, before: WallReply, after: WallReply }
+data CorrectionsReply is Json { corrections: List<CorrectionReply>, next: Text? }
+
+fn list_corrections(
+  caller: SignedIn<Text>,
+  request: Request,
+  site: Str,
+  wall: Str,
+  wanted: Wanted,
+) -> CorrectionsReply {
+  database.read(request, state => {
+    viewer = access.enter(state, caller, site, :look)
+    _ = viewer.wall(state, wall)  // This fails unless there's such a wall.
+    rows = state.corrections.all().under((viewer.site(), wall))
+    page = rows.page(wanted.from, wanted.limit, (_, stored) => {
+      SavedCorrection { by, recorded_at, before, after } = viewer.open(stored)
+      CorrectionReply {
+        by,
+        recorded_at,
+        before: reply_for(wall, before),
+        after: reply_for(wall, after),
+      }
+    })
+
+    CorrectionsReply { corrections: page.items, next: page.next }
+  })
+}
+
 // This is for a wall that was entered wrongly, which would otherwise stay among the site's gaps.
 fn remove(caller: SignedIn<Text>, request: Request, site: Str, wall: Str) -> Response {
   database.write(request, caller, (state, tx) => {
@@ -77,6 +106,7 @@ fn remove(caller: SignedIn<Text>, request: Request, site: Str, wall: Str) -> Res
     }
 
     state.walls.remove((viewer.site(), wall))
+    _ = state.corrections.remove_range(:under((viewer.site(), wall)))
     http.empty(204)
   })
 }
