@@ -1,4 +1,4 @@
-// The one way that a saved wall is changed.
+// The one way that a saved wall is changed, and the record that's kept of that.
 import error
 import json { Json }
 import server/private_rows { Private }
@@ -8,6 +8,8 @@ import ./drawing { Layer, Name, Wall }
 import ./history { Entry }
 import ./replies { layer_named }
 import ./state { SavedCorrection, State }
+
+const discarded_per_change = 1_000
 
 // Whatever is left out or null stays as it is.
 pub data Correction is Json { name: Name?, layers: List<LayerCorrection>? }
@@ -121,4 +123,16 @@ pub fn correct_wall(edit state: State, tx: Tx, site: Str, id: Str, correction: C
   state.corrections.insert((viewer.site(), id, number), Private(viewer.site(), record))
   state.walls.put((viewer.site(), id), Private(viewer.site(), corrected))
   corrected
+}
+
+// A removed wall may have more corrections than one change can discard. Nothing shows the rest, and
+// this is called again in the background until they're gone.
+pub fn discard_corrections(edit state: State, tx: Tx, wall: (Text, Text)) {
+  if state.walls.has(wall) { panic("a removed wall's id is never used again") }
+  _ = state.corrections.remove_range(:under(wall), discarded_per_change)
+  if state.corrections.count_under(wall) == 0 {
+    state.removed_walls.remove(wall)
+  } else {
+    state.removed_walls.put(wall, tx.now + 1ms)
+  }
 }

@@ -1296,6 +1296,39 @@ test "only corrections that changed something are listed, and they go with their
   })
 }
 
+test "a wall has more corrections than a history could, and all go with it despite a kill" {
+  set_time_limit(5m)
+  with_server(() => {
+    job = start_job()
+    (wall, other) = (job.add_kitchen(), job.add_kitchen())
+    expect job.crew.patch(other, `{"name":"Attic"}`).status() == 200
+    for i in 1..=2_201 {
+      expect job.crew.patch(wall, "\{\"name\":\"{i}\"}").status() == 200
+    }
+
+    expect corrections_in_gaps(job) == 2_201
+
+    var listed = List<Text>(), next = ""
+    loop {
+      page = job.owner.get("{wall}/corrections?limit=200&from={next}")
+      listed += renamings(page)
+      if not page.contains(`"next"`) { break }
+      next = page.text_at("next")
+    }
+
+    expect listed == ["Kitchen to 1"] + List.filled_by<Text>(2_200, i => "{i + 1} to {i + 2}")
+
+    expect job.manager.delete(wall).status() == 204
+    kill()
+    start([])
+    expect job.owner.get("{wall}/corrections").status() == 404
+    wait(1m)
+    expect scenarios.stored_rows("corrections").size == 1
+    expect scenarios.stored_rows("removed_walls").is_empty()
+    expect renamings(job.owner.get("{other}/corrections")) == ["Kitchen to Attic"]
+  })
+}
+
 // How many steps late something is sent. At -1 it's sent at once, by a phone whose clock is fast.
 type Delay = Int where -1 <= it <= 5
 

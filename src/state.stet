@@ -50,6 +50,12 @@ pub data Picture { file: attachments.File, media_type: Text }
 // The record of a correction that changed a wall.
 pub data SavedCorrection { by: Text, recorded_at: Moment, before: Wall, after: Wall }
 
+pub data RemovedWallIndexes { due: store.Due }
+
+pub RemovedWallIndexes is store.Indexes<(Text, Text), Moment> {
+  fn add_keys(edit self, _wall: (Text, Text), due: Moment) { @due.add(due) }
+}
+
 // Every key begins with a site's id, which is also the owner of a `Private` row. Only access.stet
 // and the rules can look inside one of those.
 pub type State {
@@ -61,6 +67,9 @@ pub type State {
   pub pictures: store.Table<(Text, Text, Int), Private<Picture>> = store.Table(),
   // by wall, and numbered from 1 as they arrive
   pub corrections: store.Table<(Text, Text, Int), Private<SavedCorrection>> = store.Table(),
+  // those that still have corrections, and when to discard the next batch
+  pub removed_walls: store.Table<(Text, Text), Moment, store.InMemory, RemovedWallIndexes> =
+    store.Table(),
 }
 
 pub State is store.Tables
@@ -133,7 +142,7 @@ pub State is saved_state.Stored {
   // also proved of every route, including any that's added later.
   fn rules(before: State, after: State, edit tx: Tx) {
     // A new table won't compile until it's listed here.
-    State { sites, people, walls, entries, pictures, corrections } = after
+    State { sites, people, walls, entries, pictures, corrections, removed_walls: _ } = after
 
     // A row's owner decides who can read it.
     true_owners = sites.all_changes(before.sites, (site, _, row) => is_owned_by(row, site))

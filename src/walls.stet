@@ -2,10 +2,11 @@
 import error
 import json { Json }
 import server/http { Created, Reply, Request, Response, SignedIn }
+import server/jobs
 import server/private_rows { Private }
 import server/verbs { Verbs }
 import ./access
-import ./corrections { Correction, correct_wall }
+import ./corrections { Correction, correct_wall, discard_corrections }
 import ./drawing { Layer, Layers, Name, Wall }
 import ./geometry { Length }
 import ./paging { Wanted }
@@ -18,6 +19,13 @@ pub fn add_routes(edit router: http.Router<Text>) {
   router.write("PATCH /sites/:site/walls/:wall", correct)
   router.write("DELETE /sites/:site/walls/:wall", remove)
   router.read("GET /sites/:site/walls/:wall/corrections", list_corrections)
+  router.background(
+    () => jobs.when_due(
+      database,
+      state => state.removed_walls.times(it => it.due),
+      (state, tx, wall) => discard_corrections(edit state, tx, wall),
+    )
+  )
 }
 
 data WallReply is Json { id: Text, name: Text, width: Int, height: Int, layers: List<Layer> }
@@ -106,7 +114,7 @@ fn remove(caller: SignedIn<Text>, request: Request, site: Str, wall: Str) -> Res
     }
 
     state.walls.remove((viewer.site(), wall))
-    _ = state.corrections.remove_range(:under((viewer.site(), wall)))
+    discard_corrections(edit state, tx, (viewer.site(), wall))
     http.empty(204)
   })
 }
