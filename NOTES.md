@@ -1,11 +1,10 @@
 # Notes
 
 ## Open questions
-- **May the crew make a layer not required, or not inspected?** The ticket on corrections lets whoever may add a wall correct one. Here that one kind of correction needs a manager, and the crew gets 403. Otherwise the crew could take a wall out of the gaps, or cover it with no picture, sign-off or waiver, against rules 1, 7 and 10. That goes even for a layer that lacks nothing today, since a later rework or rejection would then leave no gap.
-- **Should anything record who corrected a wall?** Here nothing does, since a correction adds no entry. So a manager who drops a requirement, unlike one who waives it, leaves no reason and no gap for an inspector to see.
+None.
 
 ## What must always hold
-1. An area is called ready to cover only when every required layer beneath it is fully photographed, and every inspected one is signed off throughout it. A crew's cover is accepted only if its area is ready, both at the cover's time and by all that the wall has when it arrives. Only a manager can waive that. A wall that can't record a rework is never called ready.
+1. An area is called ready to cover only when every required layer beneath it is fully photographed, and every inspected one is signed off throughout it. A crew's cover is accepted only if its area is ready, both at the cover's time and by all that the wall has when it arrives. Only a manager can waive that. A wall whose history is full is never called ready.
 2. Within its area and layers, a rework outdates exactly the pictures taken before it, whichever arrives first. It outdates nothing elsewhere.
 3. Documented and missing areas add up to the whole: every spot is in exactly one of them.
 4. The owner gets every picture of a spot, from front to back, and one that's outdated or rejected there is never called current.
@@ -17,6 +16,7 @@
 10. Without a manager's waiver, no inspected layer is covered where it isn't signed off.
 11. A correction changes only what it names, and one that's refused changes nothing.
 12. After a correction, each layer has the same documented, covered and signed-off spots as before.
+13. A wall never changes without a record of who changed it and how, and that record is never altered or lost while the wall exists.
 
 ## Other rules
 - A manager may cover an area that isn't ready, by giving a reason. The gap stays in the inspector's report, as missing under cover or as awaiting a sign-off. A waiver signs nothing off.
@@ -29,7 +29,7 @@
 - The crew and managers may correct a wall's name, and make a layer required or inspected. Only a manager may make one stop being either. Naming a value that it already has needs no manager.
 - A correction gets 400 for a name that a new wall couldn't have, an unknown layer or a layer that's listed twice. That comes before the 403 for needing a manager. An empty list of `layers` changes nothing.
 - Surveys, gaps and new covers go by the wall as it's been corrected, even a cover that's dated before the correction. Earlier pictures, sign-offs and covers stand, so a correction can leave what's under cover missing or awaiting a sign-off.
-- A correction adds no entry to the history, so a full history doesn't stop it.
+- A correction adds no entry to the history, so a full history doesn't stop it, and it doesn't stop a manager removing the wall. A wall may have any number, and they go with it. One that changed nothing isn't listed or counted, and nor is one that an earlier version saved.
 - Entries with the same time count in the order that they arrived. A picture arrives when its upload ends.
 - An `at` that's blank, null or more than 30 days before its arrival gets 400. Any other optional field that's null counts as left out, including a rejection's `area`.
 - A time up to 5 minutes ahead counts as now, and the time that was sent isn't kept. So a fast clock can make an old picture current.

@@ -50,8 +50,9 @@ SITE is `/sites/ID`, WALL is `SITE/walls/ID`, and an `area` is `{"x","y","width"
 | `PUT SITE/people/NAME` | `role` | A manager adds someone who has joined, or changes their role |
 | `DELETE SITE/people/NAME` | | A manager removes someone, or they leave |
 | `POST SITE/walls` | `name`, `width`, `height`, `layers` | Adds a wall. A layer is `required` unless it says otherwise. A required one may also be `inspected`, and then has to be signed off before it's covered |
-| `GET SITE/walls`, `GET WALL`, `DELETE WALL` | | Lists, shows or removes. Only a manager can remove a wall, and only one with no history |
+| `GET SITE/walls`, `GET WALL`, `DELETE WALL` | | Lists, shows or removes. Only a manager can remove a wall, and only one with no history. Its corrections go with it |
 | `PATCH WALL` | `name`?, `layers`? | Corrects a wall, and shows it. Each listed layer has its `name`, `required`? and `inspected`?. What's left out or null stays as it is. Only a manager can stop a layer being required or inspected, and the crew gets 403 |
+| `GET WALL/corrections` | | Lists each correction that changed the wall, in order of arrival, with who made it (`by`), when (`recorded_at`), and the wall `before` and `after` |
 | `POST WALL/pictures` | Query: `layer`, `x`, `y`, `width`, `height`, `taken_at`, `note`? | Stores the body, which is a JPEG, PNG or WebP. Write `taken_at` as in `2027-01-08T09:30:00Z` |
 | `POST WALL/covers` | `area`, `beneath`?, `waiver`?, `at`?, `note`? | Hides every layer, or just those `beneath` a named one such as insulation. An area that isn't ready gets 409 `not_ready` or `not_signed_off`, unless a manager gives a reason as `waiver` |
 | `POST WALL/reopenings` | `area`, `down_to`?, `at`?, `note`? | Exposes every layer, or those from the front `down_to` a named one |
@@ -59,7 +60,7 @@ SITE is `/sites/ID`, WALL is `SITE/walls/ID`, and an `area` is `{"x","y","width"
 | `POST WALL/rejections` | `picture`, `reason`, `area`? | Stops the picture with that number from counting, for good, in all of it or just the area |
 | `POST WALL/signoffs` | `area`, `layers`, `seen`, `note`? | Vouches for the pictures there that are numbered up to `seen`. Gets 409 `not_ready` unless every spot has a current one of those in each layer |
 | `GET WALL/survey` | Query: `x`?, `y`?, `width`?, `height`?, `beneath`? | Says if the area is `ready_to_cover`, and gives the wall's `last_entry` and each layer's `documented`, `missing`, `missing_under_cover` and `covered` rectangles. What's documented is also split into `signed_off` and `unsigned` |
-| `GET SITE/gaps` | | Lists each wall's `status` (`ready`, `awaiting_inspection`, `not_ready`, `history_full` or `too_intricate`), what its required layers are missing (`gaps`), and what's `unsigned` in its inspected ones (`awaiting`) |
+| `GET SITE/gaps` | | Lists each wall's `status` (`ready`, `awaiting_inspection`, `not_ready`, `history_full` or `too_intricate`), how many `corrections` it has, what its required layers are missing (`gaps`), and what's `unsigned` in its inspected ones (`awaiting`) |
 | `GET WALL/behind` | Query: `x`, `y` | Lists the layers from front to back, each with its pictures of the spot, newest first and marked `current` and `signed_off` or not. One that's rejected there has the first reason as `rejected` |
 | `GET WALL/pictures/NUMBER` | | Downloads a picture |
 | `GET WALL/history` | | Lists all that's been recorded, and by whom, with when it happened (`at`) and when it arrived (`recorded_at`) |
@@ -88,14 +89,15 @@ Take `last_entry` from a survey, look at the pictures, and send that number as `
 
 Rejections and sign-offs are dated on arrival. A cover with an `at` counts only the sign-offs up to that time, so work that was covered before you signed needs a manager's waiver.
 
-A correction of a wall isn't in its history. `GET WALL` shows which layers are required and inspected now, and a survey still shows what's missing in the others.
+A correction of a wall isn't in its history. If the gaps give a wall any `corrections`, `GET WALL/corrections` shows whether a requirement was dropped, and by whom. A survey still shows what's missing in a layer that isn't required. Corrections from before the service kept this list aren't in it.
 
 ## What's proved, and what's tested
 The proofs trust the server library's sign-in and store, and say nothing of a request that panics or runs out of time.
 
 **Proved of every change to the saved rows,** by any route, including one that's added later (src/state.stet). Each write is judged by the wall as it stands when the write arrives. So a rework, a rejection or a correction that arrives later can still leave a gap under an accepted cover. Rows that an earlier version saved aren't looked at again.
 - **Covers.** Without a waiver, a cover is saved only if each required layer beneath it has a current picture of every spot, and each inspected one was signed off throughout by the cover's time. A rejected picture doesn't count, whenever it was rejected. No cover is dated before a saved picture or rework of something that it hides.
-- **Waivers.** Only a manager can save a waiver. A manager can also stop a layer being required or inspected, and a cover then needs no waiver for that layer. The history doesn't show that this happened.
+- **Waivers.** Only a manager can save a waiver. A manager can also stop a layer being required or inspected, and a cover then needs no waiver for that layer.
+- **Every correction is recorded.** A wall is changed only along with its next correction, which has the wall before and after, the time, and the name that the site has for whoever changed it. No correction is saved otherwise, and none is changed or removed while its wall exists.
 - **Entries.** Each one lies on its wall and has the next number. Work that isn't dated before its arrival is dated after all that the wall already has. A picture is saved with its file, and only if its area was in view at its time.
 - **Inspections.** A rejection lies inside a saved picture of its wall. A sign-off is saved only if each of its spots and layers has a current picture numbered up to `seen`, and it vouches for no picture that arrives after it. Both are dated after all that the wall already has.
 - **The record stays.** No entry, or row that points to a picture's file, is ever changed or removed. Nor is a site. A wall that has a history is never removed, and no wall's size, or its layers' names or order, is ever changed.
@@ -105,20 +107,20 @@ The proofs trust the server library's sign-in and store, and say nothing of a re
 - **Ready to cover.** `ready_to_cover` is true exactly when each required layer beneath has a current picture of all of the area that was asked for, each inspected one is signed off throughout it, and the history isn't full. A wall's `status` is `ready` exactly when that's so of the whole wall, and `awaiting_inspection` exactly when only sign-offs are lacking.
 - **Areas add up.** In a survey, each spot is in exactly one documented or missing rectangle, the right one, and the two totals add up to the whole. The covered rectangles are exactly what's under cover. Each documented spot is in exactly one signed-off or unsigned rectangle, and no other spot is in either.
 - **Signed off.** A spot is called signed off exactly when a picture that a sign-off vouches for there is current there, whatever order they arrived in.
-- **Gaps.** A wall's gaps are exactly what its required layers are missing, `awaiting` is exactly what's unsigned in its inspected layers, and a page skips no wall between `from` and `next`.
+- **Gaps.** A wall's gaps are exactly what its required layers are missing, `awaiting` is exactly what's unsigned in its inspected layers, `corrections` is how many it has saved, and a page skips no wall between `from` and `next`.
 - **Behind a spot.** Every spot of a wall gets its layers, from front to back. Each has every picture of that spot and no others, newest first, with the path of its download. A picture is current exactly when no rework of the spot followed it and it wasn't rejected there, and signed off exactly when it's also vouched for there. `rejected` is the reason of the first rejection there, if there's one.
 - **Reworks and ties.** All of these replies use every saved entry of the wall, in order of time and then of arrival. Inside its own rectangle and layers, a rework outdates the pictures that are dated before it, whichever arrived first. It outdates none that's dated after it, and nothing elsewhere.
 - **Rejections.** A rejection stops the picture with its number from counting in its own area, and no other picture or spot.
 
 **Proved of single steps of a request:**
 - **What's recorded.** An entry is made with the area and layers that were asked for, and saved with them. So are a rejection's picture and reason, and a sign-off's `seen`.
-- **Corrections.** A correction saves the values that it names, and changes nothing else on any site. One that's refused changes nothing. Each layer keeps its place and the wall its history, so what's documented, covered and signed off stays the same.
+- **Corrections.** A correction saves the values that it names, and changes nothing else on any site but that wall's list of corrections. One that's refused changes nothing. Each layer keeps its place and the wall its history, so what's documented, covered and signed off stays the same.
 - **Refused corrections.** A well-formed correction by the crew or a manager is refused exactly when there's no such wall, it lists an unknown layer or one twice, it would leave a layer inspected and not required, or it needs a manager and comes from the crew.
 - **Times.** Work is saved at its `at` if that's past, and is otherwise dated on arrival. A null `at` is refused, and a well-formed one exactly when it's over 30 days old or over 5 minutes ahead. A picture is saved at its `taken_at`, or at the start of its upload if that's earlier. If work was dated on arrival during the upload, the picture goes before it, and nothing else moves a picture.
 - **Roles.** The check of a role lets everyone on a site read, its crew record and reject, its inspectors reject and sign off, and its managers do anything but sign off. It refuses the rest.
 - **Refused entries.** The check of an entry refuses a rework only if it's off the wall or the history is full. It refuses a rejection only for those reasons, or for being outside its picture. It refuses any other entry only if it's off the wall, wrong in its `seen`, out of order, not ready, not signed off, under cover, too intricate or past the wall's limit.
 - **Joining.** `/join` makes an account only after the check of its code has passed.
-- **Privacy.** A site's walls, history and pictures are read only for someone who's on that site, or to check a change before it's saved. That doesn't cover their ids and counts, or the list of the site's people.
+- **Privacy.** A site's walls, corrections, history and pictures are read only for someone who's on that site, or to check a change before it's saved. That doesn't cover their ids and counts, or the list of the site's people.
 
 **Checked on every change, and not proved:** a site keeps a manager, and the limits on sites, people and walls.
 
@@ -129,7 +131,8 @@ The proofs trust the server library's sign-in and store, and say nothing of a re
 - That the check of a join code passes only the right one, and that a blank `JOIN_CODE` stops the service.
 - That a manager can add anyone who has joined, and demote or remove anyone on the site.
 - That a retry under the same key changes nothing, and that someone who has been removed doesn't get its reply.
-- The other lists, the reply to a write, and that a download has the bytes that were uploaded.
+- That a removed wall's corrections are discarded.
+- The other lists, including that of a wall's corrections, the reply to a write, and that a download has the bytes that were uploaded.
 - That ordinary walls aren't called too intricate, in the gaps or for a survey, a picture, a cover or a sign-off. The proofs would allow that of any wall.
 - That a fair survey gets an answer, and that following `next` reaches the end of the gaps.
 - That accepted pictures, reworks and corrections outlast crashes and full disks.

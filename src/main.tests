@@ -15,7 +15,7 @@ import ./scenes {
 }
 import ./entries { rect }
 import ./geometry { Rect }
-import ./model { Cell, Layer, Model, Needs, Patch, layer_names }
+import ./model { Cell, Corrected, Flags, Layer, Model, Needs, Patch, layer_names }
 
 with scenarios
 
@@ -1451,6 +1451,24 @@ fn compare_layers(job: Job, wall: Str, expected: Model) {
   }
 }
 
+fn flags_at(reply: scenarios.Reply, wall: Str) -> Flags {
+  (
+    List.filled_by(3, layer => reply.json_at("{wall}.layers.{layer}.required") == "true"),
+    List.filled_by(3, layer => reply.json_at("{wall}.layers.{layer}.inspected") == "true"),
+  )
+}
+
+fn compare_corrections(job: Job, wall: Str, expected: Model) {
+  list = job.owner.get("{wall}/corrections")
+  seen = List.filled_by(list.int_at("corrections.size"), i => Corrected {
+    is_by_manager: list.text_at("corrections.{i}.by") == job.manager.name,
+    before: flags_at(list, "corrections.{i}.before"),
+    after: flags_at(list, "corrections.{i}.after"),
+  })
+
+  expect seen == expected.corrections
+}
+
 data SeenLayer is Json {
   required: Bool,
   documented_mm2: Int,
@@ -1501,11 +1519,17 @@ data SeenGap is Json {
 }
 
 data SeenAwaited is Json { layer: Text, unsigned: List<Rect> }
-data SeenWall is Json { status: Text, gaps: List<SeenGap>, awaiting: List<SeenAwaited> }
+
+data SeenWall is Json {
+  status: Text,
+  corrections: Int,
+  gaps: List<SeenGap>,
+  awaiting: List<SeenAwaited>,
+}
 
 fn compare_gaps(job: Job, expected: Model) {
   seen = json.decode<SeenWall>(job.inspector.get("{job.path}/gaps").json_at("walls.0"))
-  expect seen.status == expected.status()
+  expect seen.status == expected.status() and seen.corrections == expected.corrections.size
 
   awaited = [0, 1, 2].filter(layer => expected.awaits(layer))
   expect seen.awaiting.size == awaited.size
@@ -1568,6 +1592,7 @@ fn compare_with_model(
     }
 
     for cell in expected.cells { compare_spot(job.owner, wall, cell) }
+    compare_corrections(job, wall, expected)
   })
 }
 
@@ -1750,9 +1775,10 @@ test "a sign-off, a cover and a rejection that race are each judged by those bef
   })
 }
 
-test "corrections that race each change only what they name" {
+test "corrections that race each change only what they name, and are listed in turn" {
   with_server(() => {
     (job, wall) = start_kitchen()
+    first = job.owner.get(wall).body
     bodies = [right_name, framing_required, plumbing_inspected]
     replies = simulate(only: [], () => tasks.map_index(3, i => job.crew.patch(wall, bodies[i])))
     expect replies.all(reply => reply.status() == 200)
@@ -1761,6 +1787,11 @@ test "corrections that race each change only what they name" {
     expect seen.text_at("name") == "Kitchen north"
     expect seen.json_at("layers.0") == `{"name":"framing","required":true,"inspected":false}`
     expect seen.json_at("layers.1") == `{"name":"plumbing","required":true,"inspected":true}`
+
+    list = job.owner.get("{wall}/corrections")
+    befores = List.filled_by(3, i => list.json_at("corrections.{i}.before"))
+    afters = List.filled_by(3, i => list.json_at("corrections.{i}.after"))
+    expect list.int_at("corrections.size") == 3 and befores + [seen.body] == [first] + afters
   })
 }
 
@@ -1865,6 +1896,7 @@ test "whatever fails, a correction is saved whole or not at all, and an accepted
     start([])
 
     kept = job.owner.get(wall).body
+    expect corrections_in_gaps(job) == Int(kept != before)
     corrected = job.crew.patch(wall, body).body
     expect kept == corrected or (kept == before and reply.end is not :status(200))
   })
@@ -1928,7 +1960,13 @@ test "for 30 days, a retry of any write gets its first reply and changes nothing
     _ = job.manager.put("{job.path}/people/elm-owner", role_json("owner"))
     _ = job.manager.patch(wall, `{"name":"Pantry"}`)
 
-    lists = ["/sites", "{job.path}/people", "{job.path}/walls", "{wall}/history"]
+    lists = [
+      "/sites",
+      "{job.path}/people",
+      "{job.path}/walls",
+      "{wall}/history",
+      "{wall}/corrections",
+    ]
     before = lists.map<Text>(list => job.manager.get(list).body)
     wait(delay)
     start([])

@@ -72,12 +72,18 @@ pub fn Cell.is_covered(self) -> Bool {
   @covers.any(cover => @reopenings.all(reopening => reopening < cover))
 }
 
+// Whether each layer is required, and whether it's inspected.
+pub type Flags = (List<Bool>, List<Bool>)
+
+pub data Corrected { is_by_manager: Bool, before: Flags, after: Flags }
+
 pub data Model {
   cells: List<Cell>,
   is_required: List<Bool> = [true, false, true],
   is_inspected: List<Bool>,
   entries: Int = 0,
   picture_numbers: List<Int> = [],
+  corrections: List<Corrected> = [],
 }
 
 pub fn new_model(inspected: [Int]) -> Model {
@@ -218,7 +224,13 @@ pub fn Model.correct(edit self, layer: Int, needs: Needs, is_manager: Bool) -> I
   is_eased = (required, inspected) < (@is_required[layer], @is_inspected[layer])
   if is_eased and not is_manager { return 403 }
 
+  before: Flags = (@is_required, @is_inspected)
   @is_required[layer] = required
   @is_inspected[layer] = inspected
+  after: Flags = (@is_required, @is_inspected)
+  if after != before {
+    @corrections.push(Corrected { is_by_manager: is_manager, before, after })
+  }
+
   200
 }

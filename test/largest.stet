@@ -1,5 +1,5 @@
 // Runs the built server on the largest picture that its limits allow a full, intricate wall and a
-// full, inspected one, and checks that they outlast a kill.
+// full, inspected one, and checks that they outlast a kill. It also lists the largest corrections.
 import exec
 import json { Json }
 import settings
@@ -148,6 +148,40 @@ fn check_corrected(api: web.Client, site: Str, wall: Str, missing: Int) {
   }
 }
 
+fn longest_name(number: Int) -> Text { "{number}".pad_end(200, '"') }
+
+// Lists many of the largest corrections, and removes their wall.
+fn check_corrections(api: web.Client, site: Str) {
+  layers = List.filled_by(12, i => Layer { name: longest_name(i) })
+  drawing = NewWall { name: "Draft", width: side, height: side, layers }
+  wall = api.post_json<Made>("/sites/{site}/walls", json.encode(drawing)).id
+  for i in 0..2_500 {
+    body = json.encode(Correction { name: longest_name(i), layers: [] })
+    _ = api.request("/sites/{site}/walls/{wall}", web.Request {
+      method: "PATCH",
+      body: :json(body),
+    })
+  }
+
+  gaps = get(api, "counted gaps", "/sites/{site}/gaps?from={wall}").json().at("walls").item(0)
+  if gaps.at("corrections").int() != 2_500 { panic("the corrections are miscounted") }
+
+  var names = List<Text>(), next = ""
+  loop {
+    path: Url = "/sites/{site}/walls/{wall}/corrections?limit=200&from={next}"
+    page = get(api, "corrections", path).json()
+    for listed in page.at("corrections").items() {
+      names.push(listed.at("after").at("name").text())
+    }
+
+    next = page.at("next").opt_text() else break
+  }
+
+  if names != List.filled_by(2_500, i => longest_name(i)) { panic("the corrections are wrong") }
+
+  _ = api.request("/sites/{site}/walls/{wall}", web.Request { method: "DELETE" })
+}
+
 fn get(api: web.Client, what: Literal, path: Url) -> web.Response {
   began = Clock.monotonic()
   response = api.request(path, web.Request { max_body: 100 << 20, timeout: 60s })
@@ -209,5 +243,6 @@ fn main() {
 
   check_inspected(api, site, inspected)
   check_corrected(api, site, wall, missing)
+  check_corrections(api, site)
   if exec.stop(server, :term, 10s) is not :exited(0) { panic("the server didn't stop cleanly") }
 }
