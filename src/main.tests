@@ -126,6 +126,24 @@ test "a blank join code stops the server from starting" {
   })
 }
 
+test "a join code that's short enough to guess stops the server from starting" {
+  code = each("0999", "elm-street-")
+  scenarios.run(main, autostart: false, () => {
+    ended = scenarios.run_command("JOIN_CODE={code}")
+    expect ended.exit_code == 2
+      and ended.stderr.contains("JOIN_CODE")
+      and ended.stderr.contains("12")
+  })
+}
+
+test "a join code of 12 bytes is enough, however few characters it has" {
+  code = each("elm-street-4", "éééééé")
+  scenarios.run(main, settings: ["JOIN_CODE={code}"], () => {
+    expect send_login("/join", "ann").status() == 403
+    expect send_login("/join", "ann", `,"code":` + json.quote(code)).status() == 200
+  })
+}
+
 fn old_join(_: http.Anyone<http.NoLimit>, request: http.Request) -> http.Response {
   members.sign_up_by_name(request, database)
 }
