@@ -20,6 +20,8 @@ pub fn add_routes(edit router: http.Router<Text>) {
 
 // What it takes to join. With no code, anyone may.
 pub type Door { code: settings.Secret? }
+  // Wrong guesses aren't slowed down, so only its length protects a code.
+  claim if @code is some(secret) { secret.expose().size >= 12 }
 
 pub fn Door.from_settings() -> Door {
   // `secret` takes an empty setting for one that's unset, which would let everyone in.
