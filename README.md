@@ -9,7 +9,7 @@ An HTTP store for site photos. Crews upload pictures of each layer of a wall, an
 
 It listens on http://127.0.0.1:8080, and keeps its data in data/. `HOST`, `PORT` and `DATA` change those, and `HOSTS` lists the names that it answers to.
 
-**Set `JOIN_CODE` wherever strangers can reach the service,** or anyone may join and fill its disk. Make it long and random, since wrong guesses aren't slowed down. A blank one stops the service from starting.
+**Set `JOIN_CODE` wherever strangers can reach the service,** or anyone may join and fill its disk. It needs at least 12 bytes, and one that's shorter or blank stops the service from starting. Make it random, since wrong guesses aren't slowed down.
 
 ## A first wall
 This takes curl, jq and a picture called pipes.jpg. Lengths are whole millimeters, from the wall's bottom left corner.
@@ -119,7 +119,7 @@ The proofs trust the server library's sign-in and store, and say nothing of a re
 - **Times.** Work is saved at its `at` if that's past, and is otherwise dated on arrival. A null `at` is refused, and a well-formed one exactly when it's over 30 days old or over 5 minutes ahead. A picture is saved at its `taken_at`, or at the start of its upload if that's earlier. If work was dated on arrival during the upload, the picture goes before it, and nothing else moves a picture.
 - **Roles.** The check of a role lets everyone on a site read, its crew record and reject, its inspectors reject and sign off, and its managers do anything but sign off. It refuses the rest.
 - **Refused entries.** The check of an entry refuses a rework only if it's off the wall or the history is full. It refuses a rejection only for those reasons, or for being outside its picture. It refuses any other entry only if it's off the wall, wrong in its `seen`, out of order, not ready, not signed off, under cover, too intricate or past the wall's limit.
-- **Joining.** `/join` makes an account only after the check of its code has passed.
+- **Joining.** `/join` makes an account only after the check of its code has passed. A code that's in use has at least 12 bytes.
 - **Privacy.** A site's walls, corrections, history and pictures are read only for someone who's on that site, or to check a change before it's saved. That doesn't cover their ids and counts, or the list of the site's people.
 
 **Checked on every change, and not proved:** a site keeps a manager, and the limits on sites, people and walls.
@@ -128,7 +128,7 @@ The proofs trust the server library's sign-in and store, and say nothing of a re
 - Reading a request, the handlers that join the proved steps, and writing the JSON. The tests compare the server's surveys, gaps and spots with a plain model of a small wall.
 - That a misspelled name in a query, or a misspelled layer in a rework or a sign-off, is refused and not skipped.
 - That an entry has its note and names who recorded it (`by`), and that a survey and the gaps give the wall's name.
-- That the check of a join code passes only the right one, and that a blank `JOIN_CODE` stops the service.
+- That the check of a join code passes only the right one, and that a blank or short `JOIN_CODE` stops the service.
 - That a manager can add anyone who has joined, and demote or remove anyone on the site.
 - That a retry under the same key changes nothing, and that someone who has been removed doesn't get its reply.
 - That a removed wall's corrections are discarded.

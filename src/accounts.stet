@@ -8,6 +8,8 @@ import server/members
 import server/verbs { Verbs }
 import ./state { database }
 
+const min_code_bytes = 12
+
 pub fn add_routes(edit router: http.Router<Text>) {
   router.write("POST /logout", log_out)
 
@@ -28,7 +30,17 @@ pub fn Door.from_settings() -> Door {
   is_set = Env.names().has("JOIN_CODE")
   code = settings.secret("JOIN_CODE")
   if is_set and (code?.expose().is_blank() else true) {
-    fail settings.invalid("JOIN_CODE", "can't be blank. Unset it to let anyone join")
+    fail settings.invalid(
+      "JOIN_CODE",
+      "can't be blank, and needs at least {min_code_bytes} bytes. Unset it to let anyone join",
+    )
+  }
+
+  if code is some(secret) and secret.expose().size < min_code_bytes {
+    fail settings.invalid(
+      "JOIN_CODE",
+      "needs at least {min_code_bytes} bytes, or it's easy to guess",
+    )
   }
 
   Door { code }

@@ -119,10 +119,11 @@ test "once there's a join code, joining needs it and logging in doesn't" {
 }
 
 test "a blank join code stops the server from starting" {
-  setting = each("JOIN_CODE=", "JOIN_CODE=' '")
+  setting = each("JOIN_CODE=", "JOIN_CODE=' '", "JOIN_CODE='{" ".repeat(12)}'")
   scenarios.run(main, autostart: false, () => {
     ended = scenarios.run_command(setting)
     expect ended.exit_code == 2 and ended.stderr.contains("JOIN_CODE: can't be blank")
+    expect ended.stderr.contains("12 bytes")
   })
 }
 
@@ -132,7 +133,7 @@ test "a join code that's short enough to guess stops the server from starting" {
     ended = scenarios.run_command("JOIN_CODE={code}")
     expect ended.exit_code == 2
       and ended.stderr.contains("JOIN_CODE")
-      and ended.stderr.contains("12")
+      and ended.stderr.contains("12 bytes")
   })
 }
 
