@@ -2006,6 +2006,44 @@ test "someone who has been removed doesn't get a write's reply by retrying it" {
   })
 }
 
+fn with_key(client: TestClient, key: Str) -> TestClient {
+  client.with_header("idempotency-key", key)
+}
+
+fn rework_and_photograph(job: Job, wall: Str) -> List<scenarios.Reply> {
+  [
+    with_key(job.crew, "rework").post("{wall}/reworks", work_on(whole_wall)),
+    upload(with_key(job.crew, "picture"), wall, "plumbing", whole_wall, today(9)),
+  ]
+}
+
+test "a stranger can't spoil someone's retries by adding and removing them" {
+  leaves = each(false, true)
+  with_server(() => {
+    (job, other) = (start_job(), start_alone("oak"))
+    wall = job.add_kitchen()
+    first = rework_and_photograph(job, wall)
+    expect first.all(reply => reply.status() == 201)
+
+    person = "{other.path}/people/elm-crew"
+    expect other.manager.put(person, role_json("crew")).status() == 200
+    expect (if leaves { job.crew } else { other.manager }).delete(person).status() == 204
+    for is_restarted in [false, true] {
+      if is_restarted { start([]) }
+      for i, retry in rework_and_photograph(job, wall) {
+        expect retry.status() == 201 and retry.body == first[i].body
+      }
+    }
+
+    expect job.manager.delete("{job.path}/people/elm-crew").status() == 204
+    retries = rework_and_photograph(job, wall)
+    expect retries.map<Text>(retry => retry.text_at("error")) == ["already_done", "not_found"]
+    expect not retries.any(retry => retry.contains("plumbing"))
+    expect retries[0].status() == 409 and retries[0].header("x-already-done") == "1"
+    expect job.owner.get("{wall}/survey").int_at("last_entry") == 2
+  })
+}
+
 type Interruption = demotion | dismissal | removal | cover
 
 test "an upload needs its role and its wall until it ends, and a cover doesn't stop it" {
