@@ -8,3 +8,5 @@ limits src/main.stet
   may edit ($DATA or data) including $MORE_DATA
   // A change that skipped its proof could break the rules in src/state.stet.
   nobody may use saved_state.Tx.skip_proof
+  // These act on a member's retries on every site, and nothing that's done on one site may.
+  nobody may use saved_state.Tx.withhold_stored_responses, saved_state.Tx.remove_idempotency_keys

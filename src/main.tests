@@ -16,6 +16,7 @@ import ./scenes {
 import ./entries { rect }
 import ./geometry { Rect }
 import ./model { Cell, Corrected, Flags, Layer, Model, Needs, Patch, layer_names }
+import ./state { Role }
 
 with scenarios
 
@@ -1936,11 +1937,21 @@ test "an upload that's retried after a weekend offline doesn't outlive a rework"
   })
 }
 
-// Makes each kind of write to a site, under a key of its own, and returns the replies.
-fn write_with_keys(job: Job, wall: Str, spare_wall: Str) -> List<Text> {
+fn with_key(client: TestClient, key: Str) -> TestClient {
+  client.with_header("idempotency-key", key)
+}
+
+// Starts another site and then makes each kind of write to this one, each under a key of its own.
+fn write_with_keys(job: Job, wall: Str, spare_wall: Str) -> List<scenarios.Reply> {
+  var replies: List<scenarios.Reply> = [
+    with_key(job.manager, "site").post("/sites", `{"name":"14 Elm St"}`),
+    upload_once(job, wall, 0),
+    sign_off(with_key(job.inspector, "signoff"), wall, square, 1, ["wiring"]),
+    reject(with_key(job.inspector, "rejection"), wall, 1),
+  ]
+
   drawing = `{"name":"hall","width":1,"height":1,"layers":[{"name":"pipes"}]}`
   writes: List<(Str, Text, Text)> = [
-    ("POST", "/sites", `{"name":"14 Elm St"}`),
     ("POST", "{job.path}/walls", drawing),
     ("PATCH", wall, right_name),
     ("DELETE", spare_wall, ""),
@@ -1950,21 +1961,14 @@ fn write_with_keys(job: Job, wall: Str, spare_wall: Str) -> List<Text> {
     ("POST", "{wall}/reopenings", work_on(whole_wall)),
     ("POST", "{wall}/reworks", work_on(whole_wall)),
   ]
-
-  var replies = List<scenarios.Reply>()
   for i, (method, path, body) in writes {
-    replies.push(job.manager.with_header("idempotency-key", "write-{i}").call(method, path, body))
+    replies.push(with_key(job.manager, "write-{i}").call(method, path, body))
   }
 
-  // The rework outdates the first picture, so a second is taken to be signed off.
-  reworked_at = time_in(replies[replies.size - 1])
-  replies.push(upload_once(job, wall, 0))
-  picture =
-    upload(job.crew.with_header("idempotency-key", "new"), wall, "wiring", square, reworked_at)
-  number = picture.int_at("number")
-  inspector = job.inspector.with_header("idempotency-key", "signoff")
-  replies.push(sign_off(inspector, wall, square, number, ["wiring"]))
-  replies.push(reject(job.inspector.with_header("idempotency-key", "rejection"), wall, number))
+  replies
+}
+
+fn successes(replies: [scenarios.Reply]) -> List<Text> {
   expect replies.all(reply => reply.status() < 300)
   replies.map(reply => "{reply.status()} {reply.body}")
 }
@@ -1974,7 +1978,7 @@ test "for 30 days, a retry of any write gets its first reply and changes nothing
   with_server(() => {
     job = start_job()
     (wall, spare_wall) = (job.add_wall(), job.add_wall())
-    first = write_with_keys(job, wall, spare_wall)
+    first = successes(write_with_keys(job, wall, spare_wall))
     _ = job.manager.put("{job.path}/people/elm-crew", role_json("crew"))
     _ = job.manager.put("{job.path}/people/elm-owner", role_json("owner"))
     _ = job.manager.patch(wall, `{"name":"Pantry"}`)
@@ -1989,7 +1993,7 @@ test "for 30 days, a retry of any write gets its first reply and changes nothing
     before = lists.map<Text>(list => job.manager.get(list).body)
     wait(delay)
     start([])
-    retried = write_with_keys(job, wall, spare_wall)
+    retried = successes(write_with_keys(job, wall, spare_wall))
     expect retried == first
     expect lists.map<Text>(list => job.manager.get(list).body) == before
   })
@@ -2004,10 +2008,6 @@ test "someone who has been removed doesn't get a write's reply by retrying it" {
     _ = job.manager.delete("{job.path}/people/elm-crew")
     expect crew.post(reworks, work_on(whole_wall)).text_at("error") == "already_done"
   })
-}
-
-fn with_key(client: TestClient, key: Str) -> TestClient {
-  client.with_header("idempotency-key", key)
 }
 
 fn rework_and_photograph(job: Job, wall: Str) -> List<scenarios.Reply> {
@@ -2041,6 +2041,78 @@ test "a stranger can't spoil someone's retries by adding and removing them" {
     expect not retries.any(retry => retry.contains("plumbing"))
     expect retries[0].status() == 409 and retries[0].header("x-already-done") == "1"
     expect job.owner.get("{wall}/survey").int_at("last_entry") == 2
+  })
+}
+
+// One of those who write in `write_with_keys`.
+type Writer = Int where 0 <= it < 3
+
+fn writers_of(job: Job) -> List<TestClient> { [job.manager, job.crew, job.inspector] }
+
+type Elsewhere = given_role(Role) | removed | leaves | adds_wall | restart
+type DoingsElsewhere = List<(Writer, Elsewhere)> where it.size <= 8
+
+test "nothing that's done on one site changes a retry on another" (doings: DoingsElsewhere) {
+  set_time_limit(120s)
+  with_server(() => {
+    (job, other) = (start_job(), start_alone("oak"))
+    for writer in writers_of(job) {
+      expect other.manager.put("{other.path}/people/{writer.name}", role_json("manager")).status()
+        == 200
+    }
+
+    (wall, spare_wall) = (job.add_wall(), job.add_wall())
+    first = successes(write_with_keys(job, wall, spare_wall))
+    for i, (index, doing) in doings {
+      writer = with_key(writers_of(job)[index], "elsewhere-{i}")
+      person = "{other.path}/people/{writer.name}"
+      match doing {
+        :given_role(role) => _ = other.manager.put(person, role_json(role.name))
+        :removed => _ = other.manager.delete(person)
+        :leaves => _ = writer.delete(person)
+        :adds_wall => _ = Job { ..other, crew: writer }.post_wall(`[{"name":"gas"}]`)
+        :restart => start([])
+      }
+
+      expect successes(write_with_keys(job, wall, spare_wall)) == first
+    }
+  })
+}
+
+test "on a site that someone has left, no write's retry gets its reply or saves anything" {
+  leaves = each(false, true)
+  with_server(() => {
+    job = start_job()
+    (wall, spare_wall) = (job.add_wall(), job.add_wall())
+    first = successes(write_with_keys(job, wall, spare_wall))
+    boss = hire(job.manager, job.path, "elm", "manager")
+    for writer in writers_of(job) {
+      person = "{job.path}/people/{writer.name}"
+      expect (if leaves { writer } else { boss }).delete(person).status() == 204
+    }
+
+    lists = ["{job.path}/people", "{job.path}/walls", "{wall}/history", "{wall}/corrections"]
+    before = lists.map<Text>(list => boss.get(list).body)
+    retries = write_with_keys(job, wall, spare_wall)
+    expect successes(retries[..1]) == first[..1]  // That one started another site.
+    expect retries[1].status() == 404             // An upload checks its role before its key.
+    for retry in retries[2..] { expect conflict_in(retry) == "already_done" }
+    expect lists.map<Text>(list => boss.get(list).body) == before
+  })
+}
+
+test "someone who has left a site can retry leaving it, but not starting it" {
+  with_server(() => {
+    ann = sign_up("ann")
+    elm = `{"name":"12 Elm St"}`
+    site = "/sites/{with_key(ann, "start").post("/sites", elm).text_at("id")}"
+    _ = hire(ann, site, "bo", "manager")
+    for _ in 0..2 {
+      expect with_key(ann, "leave").delete("{site}/people/Ann").status() == 204
+    }
+
+    expect conflict_in(with_key(ann, "start").post("/sites", elm)) == "already_done"
+    expect ann.get("/sites").int_at("sites.size") == 0
   })
 }
 
