@@ -1,7 +1,7 @@
 # Notes
 
 ## Open questions
-None.
+- **Does someone who is added back to a site get the first replies to their earlier writes there?** Here they do, since they may read all of the site again, and an error would make saved work look as if it had failed. Nothing is saved twice either way.
 
 ## What must always hold
 1. An area is called ready to cover only when every required layer beneath it is fully photographed, and every inspected one is signed off throughout it. A crew's cover is accepted only if its area is ready, both at the cover's time and by all that the wall has when it arrives. Only a manager can waive that. A wall whose history is full is never called ready.
@@ -17,6 +17,7 @@ None.
 11. A correction changes only what it names, and one that's refused changes nothing.
 12. After a correction, each layer has the same documented, covered and signed-off spots as before.
 13. A wall never changes without a record of who changed it and how, and that record is never altered or lost while the wall exists.
+14. Nothing that's done on one site changes the reply to a retry on another.
 
 ## Other rules
 - A manager may cover an area that isn't ready, by giving a reason. The gap stays in the inspector's report, as missing under cover or as awaiting a sign-off. A waiver signs nothing off.
@@ -53,6 +54,7 @@ None.
 - A manager adds a member to a site without asking them. A site's last manager can't leave or step down.
 - A wall has up to 12 layers and is up to 1 km each way. A name has up to 200 bytes, and a note, a waiver or a reason 1,000.
 - A picture has up to 50 MiB, and has an hour to upload. A site's pictures have up to 100 GiB, in a million files.
+- While someone isn't on a site, their retry of a write to it, or of starting it, gets 409 `already_done` and saves nothing. A retry of leaving it still gets 204. A retry of an upload goes by their role when the retry begins, so it gets 404 if they've left, and 403 if they may no longer add pictures.
 - A member may use 3 million idempotency keys in 30 days, and then gets 429.
 - A member starts up to 100 sites, and a site has up to 1,000 people and 10,000 walls. A wall with 2,000 entries takes only reworks and rejections, and at 2,200 its history is full. Past one of these, a write gets 409.
 - A wall whose history is full has the `status` `history_full`, and no part of it is called ready. Its rectangles, `current` and `signed_off` only reflect the work that could be recorded. The crew can carry on by adding a new wall.

@@ -67,7 +67,7 @@ SITE is `/sites/ID`, WALL is `SITE/walls/ID`, and an `area` is `{"x","y","width"
 
 If a survey or a spot has `history_full: true`, its wall can't record any more reworks or rejections, so the answer may be out of date.
 
-A list that has a `next` goes on at `?from=NEXT`. Send an `idempotency-key` header to make a write safe to retry for 30 days. After that, a retry is a new write. An error is `{"error": CODE, "message": …}`. NOTES.md has the limits and the finer rules.
+A list that has a `next` goes on at `?from=NEXT`. Send an `idempotency-key` header to make a write safe to retry for 30 days. After that, a retry is a new write. On a site that you've left, a retry gets an error and saves nothing. An error is `{"error": CODE, "message": …}`. NOTES.md has the limits and the finer rules.
 
 ## For crews
 Every picture needs its `taken_at`. If you send a cover, a reopening or a rework late, give it an `at`, which says when the work was done and is written the same way. It can be up to 30 days old. Without one, the work is dated on arrival, after all that the wall has.
@@ -130,7 +130,7 @@ The proofs trust the server library's sign-in and store, and say nothing of a re
 - That an entry has its note and names who recorded it (`by`), and that a survey and the gaps give the wall's name.
 - That the check of a join code passes only the right one, and that a blank or short `JOIN_CODE` stops the service.
 - That a manager can add anyone who has joined, and demote or remove anyone on the site.
-- That a retry under the same key changes nothing, and that someone who has been removed doesn't get its reply.
+- That a retry under the same key changes nothing, that someone who has left a site doesn't get the reply to a write there, and that nothing that's done on one site changes a retry on another.
 - That a removed wall's corrections are discarded.
 - The other lists, including that of a wall's corrections, the reply to a write, and that a download has the bytes that were uploaded.
 - That ordinary walls aren't called too intricate, in the gaps or for a survey, a picture, a cover or a sign-off. The proofs would allow that of any wall.

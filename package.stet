@@ -10,3 +10,5 @@ limits src/main.stet
   nobody may use saved_state.Tx.skip_proof
   // These act on a member's retries on every site, and nothing that's done on one site may.
   nobody may use saved_state.Tx.withhold_stored_responses, saved_state.Tx.remove_idempotency_keys
+  // Other routes use `retries.write_to_site`, which checks who gets the reply to a retry.
+  only src/retries, src/sites may use saved_state.Database.write

@@ -39,6 +39,10 @@ pub fn enter_to_write(state: State, tx: Tx, site: Str, action: Action) -> Viewer
   Viewer { reader: private_rows.read_as(site), role }
 }
 
+pub fn is_on_site(state: State, caller: SignedIn<Text>, site: Str) -> Bool {
+  state.role(site, caller.id) is not none
+}
+
 // A site that the member isn't on gets 404, as if it didn't exist.
 fn permitted_role(state: State, member: Str, site: Str, action: Action) -> Role {
   claim succeeds == match state.role(site, member) {

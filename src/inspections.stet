@@ -9,7 +9,7 @@ import ./geometry { Rect }
 import ./history { Entry, Note, Rejection, Signoff }
 import ./recording { NewEntry, record_inspection }
 import ./replies { LayerNames, entry_reply, layers_named }
-import ./state { database }
+import ./retries { write_to_site }
 
 pub fn add_routes(edit router: http.Router<Text>) {
   router.write("POST /sites/:site/walls/:wall/rejections", add_rejection)
@@ -46,7 +46,7 @@ fn add_rejection(
   wall: Str,
   new: NewRejection,
 ) -> Response {
-  database.write(request, caller, (state, tx) => {
+  write_to_site(request, caller, site, (state, tx) => {
     viewer = access.enter_to_write(state, tx, site, :reject)
     drawing = viewer.wall(state, wall)
     rejection = new.entry_for(viewer.entry(state, wall, new.picture))
@@ -76,7 +76,7 @@ fn add_signoff(
   wall: Str,
   new: NewSignoff,
 ) -> Response {
-  database.write(request, caller, (state, tx) => {
+  write_to_site(request, caller, site, (state, tx) => {
     drawing = access.enter_to_write(state, tx, site, :sign_off).wall(state, wall)
     entry = record_inspection(edit state, tx, site, wall, new.entry_on(drawing))
     Created(entry_reply(site, wall, drawing, entry)).respond()

@@ -9,6 +9,7 @@ import server/verbs { Verbs }
 import ./access
 import ./drawing { Name }
 import ./paging { Wanted }
+import ./retries { withheld_if_left, write_to_site }
 import ./state { database, Person, Role, Site, State }
 
 pub fn add_routes(edit router: http.Router<Text>) {
@@ -23,13 +24,17 @@ data NewSite is Json { name: Name }
 data SiteReply is Json { id: Text, name: Text, role: Role }
 
 fn create(caller: SignedIn<Text>, request: Request, new: NewSite) -> Response {
-  database.write(request, caller, (state, tx) => {
+  response = database.write(request, caller, (state, tx) => {
     id = tx.new_id()
     member = error.found(tx.members.get(tx.user_id))
     state.sites.insert(id, Private(id, Site { name: new.name, started_by: member.id }))
     state.put_person(id, member.id, Person { name: member.name, role: :manager })
     Created(SiteReply { id, name: new.name, role: :manager }).respond()
   })
+
+  // Only the first reply says which site a retry started.
+  started = json.decode<SiteReply>(response.bytes() else panic("a site's reply has a body"))
+  withheld_if_left(request, caller, started.id, response)
 }
 
 data SitesReply is Json { sites: List<SiteReply>, next: Text? }
@@ -76,7 +81,7 @@ fn put_person(
   name: Str,
   new: NewRole,
 ) -> Response {
-  database.write(request, caller, (state, tx) => {
+  write_to_site(request, caller, site, (state, tx) => {
     viewer = access.enter_to_write(state, tx, site, :manage)
     member = error.found(member_named(state, tx, site, name))
     state.put_person(viewer.site(), member.id, Person { name: member.name, role: new.role })
@@ -85,13 +90,16 @@ fn put_person(
 }
 
 fn remove_person(caller: SignedIn<Text>, request: Request, site: Str, name: Str) -> Response {
-  database.write(request, caller, (state, tx) => {
+  response = database.write(request, caller, (state, tx) => {
     found = member_named(state, tx, site, name)?.id
     viewer = access.enter_to_write(state, tx, site, access.to_remove(tx, found))
     member = error.found(found)
     _ = error.found(state.role(viewer.site(), member))
     state.remove_person(viewer.site(), member)
-    tx.withhold_stored_responses(member)
     http.empty(204)
   })
+
+  // Leaving is safe to retry too.
+  if database.members().any_by_name(name)?.id == caller.id { return response }
+  withheld_if_left(request, caller, site, response)
 }

@@ -10,6 +10,7 @@ import ./corrections { Correction, correct_wall, discard_corrections }
 import ./drawing { Layer, Layers, Name, Wall }
 import ./geometry { Length }
 import ./paging { Wanted }
+import ./retries { write_to_site }
 import ./state { database, SavedCorrection }
 
 pub fn add_routes(edit router: http.Router<Text>) {
@@ -37,7 +38,7 @@ fn reply_for(id: Str, wall: Wall) -> WallReply {
 data NewWall is Json { name: Name, width: Length, height: Length, layers: Layers }
 
 fn create(caller: SignedIn<Text>, request: Request, site: Str, new: NewWall) -> Response {
-  database.write(request, caller, (state, tx) => {
+  write_to_site(request, caller, site, (state, tx) => {
     viewer = access.enter_to_write(state, tx, site, :record)
     id = tx.new_id()
     wall = Wall { name: new.name, width: new.width, height: new.height, layers: new.layers }
@@ -71,7 +72,7 @@ fn correct(
   wall: Str,
   correction: Correction,
 ) -> Response {
-  database.write(request, caller, (state, tx) => {
+  write_to_site(request, caller, site, (state, tx) => {
     http.json_of(200, reply_for(wall, correct_wall(edit state, tx, site, wall, correction)))
   })
 }
@@ -106,7 +107,7 @@ fn list_corrections(
 
 // This is for a wall that was entered wrongly, which would otherwise stay among the site's gaps.
 fn remove(caller: SignedIn<Text>, request: Request, site: Str, wall: Str) -> Response {
-  database.write(request, caller, (state, tx) => {
+  write_to_site(request, caller, site, (state, tx) => {
     viewer = access.enter_to_write(state, tx, site, :manage)
     _ = viewer.wall(state, wall)  // This fails unless there's such a wall.
     if state.entries.count_under((viewer.site(), wall)) > 0 {

@@ -12,6 +12,7 @@ import ./recording { NewEntry, record_work }
 import ./replies {
   EntryReply, LayerNames, depth_beneath, entry_reply, layer_named, layers_named, refuse_far_ahead,
 }
+import ./retries { write_to_site }
 import ./state { database }
 
 const max_days_late = 30
@@ -118,7 +119,7 @@ fn add(
   at: Moment??,
   describe: pure fn(Wall) -> NewEntry fails error.Error,
 ) -> Response {
-  database.write(request, caller, (state, tx) => {
+  write_to_site(request, caller, site, (state, tx) => {
     viewer = access.enter_to_write(state, tx, site, :record)
     drawing = viewer.wall(state, wall)
     entry = record_work(edit state, tx, site, wall, describe(drawing), stated_time(at, tx.now))
