@@ -773,6 +773,28 @@ test "an intricate wall is surveyed in parts, and a page of gaps ends when it's 
   })
 }
 
+test "a wall that's too intricate doesn't say that nothing is missing" {
+  set_time_limit(120s)
+  with_server(() => {
+    job = start_job()
+    wall = job.add_kitchen()
+    for i in 0..=100 {
+      for strip in [rect(10 + 20 * i, 0, 1, 2_500), rect(0, 10 + 20 * i, 4_000, 1)] {
+        expect job.crew.post("{wall}/reworks", work_on(strip)).status() == 201
+      }
+    }
+
+    id = job.owner.get(wall).json_at("id")
+    expect job.inspector.get("{job.path}/gaps").json_at("walls.0")
+      == `{"id":` + id + `,"name":"Kitchen","status":"too_intricate","corrections":0}`
+
+    wait(1m)
+    expect upload(job.crew, wall, "plumbing", whole_wall).status() == 201
+    expect job.status() == "awaiting_inspection" and job.awaiting() == plumbing_awaits(whole_wall)
+    expect job.inspector.get("{job.path}/gaps").json_at("walls.0.gaps") == "[]"
+  })
+}
+
 test "the owner downloads what's behind a spot, from front to back" {
   with_server(() => {
     job = start_job()
