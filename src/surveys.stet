@@ -342,6 +342,12 @@ spec fn WallGaps.describes(self, wall: Wall, history: [Entry]) -> Bool {
 fn wall_gaps(id: Str, wall: Wall, history: [Entry], corrections: Int) -> WallGaps {
   claim result.id == id and result.corrections == corrections and result.describes(wall, history)
 
+  // Whatever the status, an empty list means that nothing belongs in it.
+  claim if result.gaps == [] { has_all_pictures(history, wall.layers, wall.face()) }
+  claim if result.awaiting == [] {
+    every index in 0..wall.layers.size { not awaits_inspection(wall, history, index) }
+  }
+
   (gaps, awaiting) = (gaps_in(wall, history), awaiting_in(wall, history)) catch TooIntricate(_) {
     return WallGaps {
       id,
