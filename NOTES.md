@@ -18,6 +18,7 @@
 12. After a correction, each layer has the same documented, covered and signed-off spots as before.
 13. A wall never changes without a record of who changed it and how, and that record is never altered or lost while the wall exists.
 14. Nothing that's done on one site changes the reply to a retry on another.
+15. A wall's `gaps` or `awaiting` is an empty list only if nothing belongs in it.
 
 ## Other rules
 - A manager may cover an area that isn't ready, by giving a reason. The gap stays in the inspector's report, as missing under cover or as awaiting a sign-off. A waiver signs nothing off.

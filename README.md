@@ -60,7 +60,7 @@ SITE is `/sites/ID`, WALL is `SITE/walls/ID`, and an `area` is `{"x","y","width"
 | `POST WALL/rejections` | `picture`, `reason`, `area`? | Stops the picture with that number from counting, for good, in all of it or just the area |
 | `POST WALL/signoffs` | `area`, `layers`, `seen`, `note`? | Vouches for the pictures there that are numbered up to `seen`. Gets 409 `not_ready` unless every spot has a current one of those in each layer |
 | `GET WALL/survey` | Query: `x`?, `y`?, `width`?, `height`?, `beneath`? | Says if the area is `ready_to_cover`, and gives the wall's `last_entry` and each layer's `documented`, `missing`, `missing_under_cover` and `covered` rectangles. What's documented is also split into `signed_off` and `unsigned` |
-| `GET SITE/gaps` | | Lists each wall's `status` (`ready`, `awaiting_inspection`, `not_ready`, `history_full` or `too_intricate`), how many `corrections` it has, what its required layers are missing (`gaps`), and what's `unsigned` in its inspected ones (`awaiting`) |
+| `GET SITE/gaps` | | Lists each wall's `status` (`ready`, `awaiting_inspection`, `not_ready`, `history_full` or `too_intricate`), how many `corrections` it has, what its required layers are missing (`gaps`), and what's `unsigned` in its inspected ones (`awaiting`). A `too_intricate` wall has neither field, so survey it in parts. Every other wall has both, even if they're empty |
 | `GET WALL/behind` | Query: `x`, `y` | Lists the layers from front to back, each with its pictures of the spot, newest first and marked `current` and `signed_off` or not. One that's rejected there has the first reason as `rejected` |
 | `GET WALL/pictures/NUMBER` | | Downloads a picture |
 | `GET WALL/history` | | Lists all that's been recorded, and by whom, with when it happened (`at`) and when it arrived (`recorded_at`) |
@@ -103,11 +103,11 @@ The proofs trust the server library's sign-in and store, and say nothing of a re
 - **The record stays.** No entry, or row that points to a picture's file, is ever changed or removed. Nor is a site. A wall that has a history is never removed, and no wall's size, or its layers' names or order, is ever changed.
 - **Who may write.** Only a site's crew and managers add its walls, pictures and work, or correct a wall. Only they and its inspectors reject a picture, and only its inspectors sign off. Only its managers remove a wall, or stop a layer being required or inspected. Only managers choose its people, apart from starting a site and leaving one.
 
-**Proved of the replies,** for every square millimeter, up to where they're written as JSON. They don't cover a survey that's refused, or the gaps of a wall whose `status` is `too_intricate`. Such a wall lists no gaps, whatever it lacks.
+**Proved of the replies,** for every square millimeter, up to where they're written as JSON. They don't cover a survey that's refused. Of a wall whose `status` is `too_intricate`, they say that it has neither `gaps` nor `awaiting`, and nothing of what it lacks.
 - **Ready to cover.** `ready_to_cover` is true exactly when each required layer beneath has a current picture of all of the area that was asked for, each inspected one is signed off throughout it, and the history isn't full. A wall's `status` is `ready` exactly when that's so of the whole wall, and `awaiting_inspection` exactly when only sign-offs are lacking.
 - **Areas add up.** In a survey, each spot is in exactly one documented or missing rectangle, the right one, and the two totals add up to the whole. The covered rectangles are exactly what's under cover. Each documented spot is in exactly one signed-off or unsigned rectangle, and no other spot is in either.
 - **Signed off.** A spot is called signed off exactly when a picture that a sign-off vouches for there is current there, whatever order they arrived in.
-- **Gaps.** A wall's gaps are exactly what its required layers are missing, `awaiting` is exactly what's unsigned in its inspected layers, `corrections` is how many it has saved, and a page skips no wall between `from` and `next`.
+- **Gaps.** A wall's gaps are exactly what its required layers are missing, `awaiting` is exactly what's unsigned in its inspected layers, `corrections` is how many it has saved, and a page skips no wall between `from` and `next`. Neither list is ever empty when something belongs in it.
 - **Behind a spot.** Every spot of a wall gets its layers, from front to back. Each has every picture of that spot and no others, newest first, with the path of its download. A picture is current exactly when no rework of the spot followed it and it wasn't rejected there, and signed off exactly when it's also vouched for there. `rejected` is the reason of the first rejection there, if there's one.
 - **Reworks and ties.** All of these replies use every saved entry of the wall, in order of time and then of arrival. Inside its own rectangle and layers, a rework outdates the pictures that are dated before it, whichever arrived first. It outdates none that's dated after it, and nothing elsewhere.
 - **Rejections.** A rejection stops the picture with its number from counting in its own area, and no other picture or spot.

@@ -190,13 +190,14 @@ data Awaited is Json { layer: Text, unsigned: List<Rect> }
 // A wall that's too intricate to survey whole is listed as that, so it doesn't hide the others.
 type Status = ready | awaiting_inspection | not_ready | history_full | too_intricate
 
+// A wall that's too intricate has neither `gaps` nor `awaiting`, since they aren't known.
 data WallGaps is Json {
   id: Text,
   name: Text,
   status: Status,
   corrections: Int,
-  gaps: List<Gap>,
-  awaiting: List<Awaited>,
+  gaps: List<Gap>?,
+  awaiting: List<Awaited>?,
 }
 
 spec fn Gap.describes(self, history: [Entry], index: Int, area: Rect) -> Bool {
@@ -329,11 +330,12 @@ fn awaiting_in(wall: Wall, history: [Entry]) -> List<Awaited> {
 
 spec fn WallGaps.describes(self, wall: Wall, history: [Entry]) -> Bool {
   opaque
-  if @status is :too_intricate { return @gaps.is_empty() and @awaiting.is_empty() }
+  if @status is :too_intricate { return @gaps is none and @awaiting is none }
+  (some(gaps), some(awaiting)) = (@gaps, @awaiting) else return false
   is_pictured = history.size < 2_200 and has_all_pictures(history, wall.layers, wall.face())
   is_signed = has_all_signoffs(history, wall.layers, wall.face())
-  lists_gaps(@gaps, wall, history)
-    and lists_awaited(@awaiting, wall, history)
+  lists_gaps(gaps, wall, history)
+    and lists_awaited(awaiting, wall, history)
     and (@status is :history_full) == (history.size >= 2_200)
     and (@status is :ready) == (is_pictured and is_signed)
     and (@status is :awaiting_inspection) == (is_pictured and not is_signed)
@@ -343,8 +345,8 @@ fn wall_gaps(id: Str, wall: Wall, history: [Entry], corrections: Int) -> WallGap
   claim result.id == id and result.corrections == corrections and result.describes(wall, history)
 
   // Whatever the status, an empty list means that nothing belongs in it.
-  claim if result.gaps == [] { has_all_pictures(history, wall.layers, wall.face()) }
-  claim if result.awaiting == [] {
+  claim if result.gaps is some([]) { has_all_pictures(history, wall.layers, wall.face()) }
+  claim if result.awaiting is some([]) {
     every index in 0..wall.layers.size { not awaits_inspection(wall, history, index) }
   }
 
@@ -354,8 +356,8 @@ fn wall_gaps(id: Str, wall: Wall, history: [Entry], corrections: Int) -> WallGap
       name: wall.name,
       status: :too_intricate,
       corrections,
-      gaps: [],
-      awaiting: [],
+      gaps: none,
+      awaiting: none,
     }
   }
 
@@ -408,8 +410,8 @@ fn page_of_gaps(state: State, viewer: Viewer, first: Str) -> GapsReply {
     found = wall_gaps(id, viewer.open(row.value()), history, corrections)
     work += 1
       + history.size
-      + found.gaps.sum(gap => gap.missing.size + gap.missing_under_cover.size)
-      + found.awaiting.sum(awaited => awaited.unsigned.size)
+      + (found.gaps else []).sum(gap => gap.missing.size + gap.missing_under_cover.size)
+      + (found.awaiting else []).sum(awaited => awaited.unsigned.size)
     walls.push(found)
   }
 
