@@ -227,6 +227,20 @@ test "a wall has a size and layers" {
   })
 }
 
+test "a new layer's null flag counts as left out" {
+  with_server(() => {
+    job = start_job()
+    for inspected in ["null", "true"] {
+      made = job.post_wall(`[{"name":"plumbing","required":null,"inspected":` + inspected + "}]")
+      expect made.status() == 201 and made.json_at("layers.0.required") == "true"
+      expect made.json_at("layers.0.inspected") == inspected.replace("null", "false")
+    }
+
+    unfit = [`[{"name":"plumbing","required":false,"inspected":true}]`, `[{"name":null}]`]
+    for layers in unfit { expect job.post_wall(layers).status() == 400 }
+  })
+}
+
 test "a manager can remove a wall until it has a history" {
   with_server(() => {
     job = start_job()
