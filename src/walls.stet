@@ -35,13 +35,27 @@ fn reply_for(id: Str, wall: Wall) -> WallReply {
   WallReply { id, name: wall.name, width: wall.width, height: wall.height, layers: wall.layers }
 }
 
-data NewWall is Json { name: Name, width: Length, height: Length, layers: Layers }
+// These flags are optionals, since a field with a default can't be null.
+data NewLayer is Json { name: Name, required: Bool?, inspected: Bool? }
+  where required != false or inspected != true, "must be required if it's inspected"
+
+fn NewLayer.layer(self) -> Layer {
+  Layer { name: @name, required: @required else true, inspected: @inspected else false }
+}
+
+data NewWall is Json { name: Name, width: Length, height: Length, layers: List<NewLayer> }
+
+fn NewWall.wall(self) -> Wall {
+  listed = Layers.of(@layers.map(it => it.layer()))
+  layers = error.check_field("layers", listed, "must be 1 to 12, with different names")
+  Wall { name: @name, width: @width, height: @height, layers }
+}
 
 fn create(caller: SignedIn<Text>, request: Request, site: Str, new: NewWall) -> Response {
+  wall = new.wall()
   write_to_site(request, caller, site, (state, tx) => {
     viewer = access.enter_to_write(state, tx, site, :record)
     id = tx.new_id()
-    wall = Wall { name: new.name, width: new.width, height: new.height, layers: new.layers }
     state.walls.insert((viewer.site(), id), Private(viewer.site(), wall))
     Created(reply_for(id, wall)).respond()
   })
