@@ -107,7 +107,7 @@ The proofs trust the server library's sign-in and store, and say nothing of a re
 - **Ready to cover.** `ready_to_cover` is true exactly when each required layer beneath has a current picture of all of the area that was asked for, each inspected one is signed off throughout it, and the history isn't full. A wall's `status` is `ready` exactly when that's so of the whole wall, and `awaiting_inspection` exactly when only sign-offs are lacking.
 - **Areas add up.** In a survey, each spot is in exactly one documented or missing rectangle, the right one, and the two totals add up to the whole. The covered rectangles are exactly what's under cover. Each documented spot is in exactly one signed-off or unsigned rectangle, and no other spot is in either.
 - **Signed off.** A spot is called signed off exactly when a picture that a sign-off vouches for there is current there, whatever order they arrived in.
-- **Gaps.** A wall's gaps are exactly what its required layers are missing, `awaiting` is exactly what's unsigned in its inspected layers, `corrections` is how many it has saved, and a page skips no wall between `from` and `next`. Neither list is ever empty when something belongs in it.
+- **Gaps.** A wall's gaps are exactly what its required layers are missing, `awaiting` is exactly what's unsigned in its inspected layers, and neither is ever empty when something belongs in it. `corrections` is how many the wall has saved, and a page skips no wall between `from` and `next`.
 - **Behind a spot.** Every spot of a wall gets its layers, from front to back. Each has every picture of that spot and no others, newest first, with the path of its download. A picture is current exactly when no rework of the spot followed it and it wasn't rejected there, and signed off exactly when it's also vouched for there. `rejected` is the reason of the first rejection there, if there's one.
 - **Reworks and ties.** All of these replies use every saved entry of the wall, in order of time and then of arrival. Inside its own rectangle and layers, a rework outdates the pictures that are dated before it, whichever arrived first. It outdates none that's dated after it, and nothing elsewhere.
 - **Rejections.** A rejection stops the picture with its number from counting in its own area, and no other picture or spot.

@@ -2227,6 +2227,34 @@ test "someone who has left a site can retry leaving it, but not starting it" {
   })
 }
 
+test "a retry that races its first try, and a removal from another site, gets the same reply" {
+  with_server(() => {
+    (ann, other) = (sign_up("ann"), start_alone("oak"))
+    person = "{other.path}/people/ann"
+    expect other.manager.put(person, role_json("crew")).status() == 200
+    replies = simulate(only: [], () => tasks.map_index(3, i => if i < 2 {
+      with_key(ann, "start").post("/sites", `{"name":"12 Elm St"}`)
+    } else {
+      other.manager.delete(person)
+    }))
+
+    expect replies.map(reply => reply.status()) == [201, 201, 204]
+    expect replies[0].body == replies[1].body and ann.get("/sites").int_at("sites.size") == 1
+  })
+}
+
+test "someone who is added back gets their first replies again" {
+  with_server(() => {
+    job = start_job()
+    (wall, person) = (job.add_kitchen(), "{job.path}/people/elm-crew")
+    first = successes(rework_and_photograph(job, wall))
+    expect job.manager.delete(person).status() == 204
+    expect job.manager.put(person, role_json("crew")).status() == 200
+    expect successes(rework_and_photograph(job, wall)) == first
+    expect job.owner.get("{wall}/survey").int_at("last_entry") == 2
+  })
+}
+
 type Interruption = demotion | dismissal | removal | cover
 
 test "an upload needs its role and its wall until it ends, and a cover doesn't stop it" {
