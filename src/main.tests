@@ -11,7 +11,7 @@ import server/verbs { Verbs }
 import ./scenes {
   Job, hire, left_part, png, query_for, record_at, reject, right_part, role_json, sign_off, sign_up,
   square, start_afternoon, start_alone, start_job, time_in, today, upload, upload_with, whole_wall,
-  work_on,
+  work_on, conflict_in, wall_json, with_key,
 }
 import ./entries { rect }
 import ./geometry { Rect }
@@ -217,8 +217,7 @@ test "a wall has a size and layers" {
     expect wall.json_at("layers.1") == `{"name":"plumbing","required":true,"inspected":false}`
 
     for layers in ["[]", `[{"name":"a"},{"name":"a"}]`, `[{"name":""}]`] {
-      body = `{"name":"hall","width":1,"height":1,"layers":` + layers + "}"
-      expect job.crew.post("{job.path}/walls", body).status() == 400
+      expect job.post_wall(layers).status() == 400
     }
 
     second = job.add_wall()
@@ -436,18 +435,11 @@ test "a picture from before a rework doesn't count, however late it arrives" {
     job = start_job()
     wall = job.add_wall()
     morning = Clock.now()
-    _ = tasks.map_index(2, i => if i == 0 {
-      expect upload(
-        job.crew.with_slow_body(20s),
-        wall,
-        "plumbing",
-        whole_wall,
-        text: "a slow upload of pipes",
-      ).int_at("number") == 2
-    } else {
-      wait(1s)
-      _ = job.crew.post("{wall}/reworks", work_on(rect(5, 5, 1, 1)))
+    (picture, _) = job.upload_slowly(wall, whole_wall, () => {
+      job.crew.post("{wall}/reworks", work_on(rect(5, 5, 1, 1)))
     })
+
+    expect picture.int_at("number") == 2
 
     expect upload(job.crew, wall, "plumbing", whole_wall, morning).status() == 201
     cover = work_on(whole_wall, `"beneath":"wiring"`)
@@ -544,14 +536,11 @@ test "a cover that arrives during an upload hides its area from its own time" {
   with_server(() => {
     (job, wall) = start_afternoon()
     _ = upload(job.crew, wall, "plumbing", whole_wall, today(8))
-    replies = tasks.map_index(2, i => if i == 0 {
-      upload(job.crew.with_slow_body(20s), wall, "plumbing", square, today(11), "slow pipes")
-    } else {
-      wait(1s)
+    (picture, cover) = job.upload_slowly(wall, square, today(11), () => {
       record_at(job.crew, wall, "covers", whole_wall, at)
     })
 
-    expect replies[1].int_at("number") == 2 and conflict_in(replies[0]) == conflict
+    expect cover.int_at("number") == 2 and conflict_in(picture) == conflict
   })
 }
 
@@ -572,10 +561,7 @@ test "a rework that arrives during an upload counts at its own time" {
     each((today(10, 30), true), (today(11), true), (today(11, 30), false), (none, false))
   with_server(() => {
     (job, wall) = start_afternoon()
-    replies = tasks.map_index(2, i => if i == 0 {
-      upload(job.crew.with_slow_body(20s), wall, "plumbing", square, today(11), "slow pipes")
-    } else {
-      wait(1s)
+    (picture, _) = job.upload_slowly(wall, square, today(11), () => {
       if at is some(time) {
         record_at(job.crew, wall, "reworks", square, time)
       } else {
@@ -583,7 +569,7 @@ test "a rework that arrives during an upload counts at its own time" {
       }
     })
 
-    expect replies[0].int_at("number") == 2 and time_in(replies[0]) == today(11)
+    expect picture.int_at("number") == 2 and time_in(picture) == today(11)
     expect job.owner.get("{wall}/behind?x=1200&y=900").json_at("layers.0.pictures.0.current")
       == "{is_current}"
   })
@@ -639,14 +625,12 @@ test "a picture from a fast clock counts as now, and doesn't outlive a rework" {
 test "a picture from a fast clock is dated at the start of its upload, and not the end" {
   with_server(() => {
     (job, wall) = start_afternoon()
-    replies = tasks.map_index(2, i => if i == 0 {
-      upload(job.crew.with_slow_body(20s), wall, "plumbing", whole_wall, today(15, 5), "slow pipes")
-    } else {
-      wait(2s)
+    (picture, _) = job.upload_slowly(wall, whole_wall, today(15, 5), () => {
+      wait(1s)  // so that the rework's time is in the past
       record_at(job.crew, wall, "reworks", square, today(15) + 1s)
     })
 
-    expect replies[0].int_at("number") == 2 and time_in(replies[0]).round_down(1s) == today(15)
+    expect picture.int_at("number") == 2 and time_in(picture).round_down(1s) == today(15)
     expect job.surveyed(wall, "missing") == [square]
   })
 }
@@ -660,18 +644,15 @@ test "a picture counts from the start of its upload, even if the clock is set ba
     first = time_in(job.crew.post("{wall}/reworks", work_on(whole_wall)))
     if not is_set_back_midway { move_clock(-10m) }
     taken_at = max(first, Clock.now())
-    replies = tasks.map_index(2, i => if i == 0 {
-      upload(job.crew.with_slow_body(20s), wall, "plumbing", whole_wall, taken_at, "slow pipes")
-    } else {
-      wait(1s)
+    (picture, rework) = job.upload_slowly(wall, whole_wall, taken_at, () => {
       if is_set_back_midway { move_clock(-10m) }
       job.crew.post("{wall}/reworks", work_on(patch))
     })
 
     // It falls between the two reworks.
-    expect replies[0].int_at("number") == 3
+    expect picture.int_at("number") == 3
     expect job.inspector.get("{wall}/survey").json_at("layers.1.missing") == json.encode([patch])
-    _ = upload(job.crew, wall, "plumbing", patch, time_in(replies[1]))
+    _ = upload(job.crew, wall, "plumbing", patch, time_in(rework))
     expect job.inspector.get("{wall}/survey").json_at("layers.1.missing") == "[]"
   })
 }
@@ -807,8 +788,8 @@ test "a long history still takes reworks, and a full one is never called ready" 
 
     // A correction takes no place in the history.
     expect job.crew.patch(wall, right_name).status() == 200
-    expect job.owner.get(wall).text_at("name") == "Kitchen north" and job.status() == "history_full"
-    expect renamings(job.owner.get("{wall}/corrections")) == ["elm kitchen to Kitchen north"]
+    expect job.owner.get(wall).text_at("name") == "Bath north" and job.status() == "history_full"
+    expect renamings(job.owner.get("{wall}/corrections")) == ["elm hall to Bath north"]
   })
 }
 
@@ -866,7 +847,7 @@ test "a wall that's too intricate doesn't say that nothing is missing" {
   set_time_limit(120s)
   with_server(() => {
     job = start_job()
-    wall = job.add_kitchen()
+    wall = job.add_kitchen(is_inspected: true)
     for i in 0..=100 {
       for strip in [rect(10 + 20 * i, 0, 1, 2_500), rect(0, 10 + 20 * i, 4_000, 1)] {
         expect job.crew.post("{wall}/reworks", work_on(strip)).status() == 201
@@ -989,10 +970,7 @@ test "a rejection or a sign-off doesn't move a picture's time, even if the clock
   with_server(() => {
     (job, wall) = start_afternoon()
     _ = upload(job.crew, wall, "plumbing", whole_wall, today(8))
-    replies = tasks.map_index(2, i => if i == 0 {
-      upload(job.crew.with_slow_body(20s), wall, "plumbing", square, today(15), "slow pipes")
-    } else {
-      wait(1s)
+    (picture, _) = job.upload_slowly(wall, square, today(15), () => {
       move_clock(-10m)
       if is_rejection {
         reject(job.inspector, wall, 1)
@@ -1001,7 +979,7 @@ test "a rejection or a sign-off doesn't move a picture's time, even if the clock
       }
     })
 
-    expect replies[0].int_at("number") == 3 and time_in(replies[0]) == today(15)
+    expect picture.int_at("number") == 3 and time_in(picture) == today(15)
   })
 }
 
@@ -1176,35 +1154,34 @@ test "an inspected layer has to be required, and holds up only the covers that h
 }
 
 // Returns a job and the URL of its wall, whose name is misspelled. Only its plumbing is required.
-fn start_kitchen() -> (Job, Text) {
+fn start_misspelled() -> (Job, Text) {
   job = start_job()
   layers = `[{"name":"framing","required":false},{"name":"plumbing"}]`
-  kitchen = `{"name":"Kitchen nort","width":4000,"height":2500,"layers":` + layers + "}"
-  (job, "{job.path}/walls/{job.crew.post("{job.path}/walls", kitchen).text_at("id")}")
+  (job, job.add_named_wall("Bath nort", layers))
 }
 
-const right_name = `{"name":"Kitchen north"}`
+const right_name = `{"name":"Bath north"}`
 const framing_required = `{"layers":[{"name":"framing","required":true}]}`
 const plumbing_inspected = `{"layers":[{"name":"plumbing","inspected":true}]}`
 const plumbing_not_required = `{"layers":[{"name":"plumbing","required":false}]}`
 
 test "a wall's name is corrected everywhere, and nothing else changes" {
   with_server(() => {
-    (job, wall) = start_kitchen()
+    (job, wall) = start_misspelled()
     _ = upload(job.crew, wall, "plumbing", whole_wall)
     before = job.owner.get(wall).body
     reply = job.crew.patch(wall, right_name)
-    expect reply.status() == 200 and reply.body == before.replace("Kitchen nort", "Kitchen north")
+    expect reply.status() == 200 and reply.body == before.replace("Bath nort", "Bath north")
 
     for is_restarted in [false, true] {
       if is_restarted { start([]) }
       expect job.owner.get(wall).body == reply.body
       for list in ["walls", "gaps"] {
-        expect job.owner.get("{job.path}/{list}").text_at("walls.0.name") == "Kitchen north"
+        expect job.owner.get("{job.path}/{list}").text_at("walls.0.name") == "Bath north"
       }
 
       survey = job.owner.get("{wall}/survey")
-      expect survey.text_at("wall") == "Kitchen north" and survey.int_at("last_entry") == 1
+      expect survey.text_at("wall") == "Bath north" and survey.int_at("last_entry") == 1
       expect job.status() == "ready"
     }
   })
@@ -1212,7 +1189,7 @@ test "a wall's name is corrected everywhere, and nothing else changes" {
 
 test "only crew and managers correct a wall, and what's left out or null stays" {
   with_server(() => {
-    (job, wall) = start_kitchen()
+    (job, wall) = start_misspelled()
     before = job.owner.get(wall).body
     for client in [job.inspector, job.owner] {
       for body in [right_name, "\{}"] { expect client.patch(wall, body).status() == 403 }
@@ -1233,13 +1210,13 @@ test "only crew and managers correct a wall, and what's left out or null stays" 
       expect reply.status() == 200 and reply.body == before and job.owner.get(wall).body == before
     }
 
-    expect job.manager.patch(wall, right_name).text_at("name") == "Kitchen north"
+    expect job.manager.patch(wall, right_name).text_at("name") == "Bath north"
   })
 }
 
 test "a correction that doesn't fit its wall changes nothing" {
   with_server(() => {
-    (job, wall) = start_kitchen()
+    (job, wall) = start_misspelled()
     before = job.owner.get(wall).body
     unfit: List<Text> = [
       `{"name":""}`,
@@ -1252,7 +1229,7 @@ test "a correction that doesn't fit its wall changes nothing" {
       `{"layers":[{"name":"plumbing","required":false,"inspected":true}]}`,
       `{"layers":[{"name":"framing","requierd":true}]}`,
       `{"layers":[{"required":true}]}`,
-      `{"name":"Kitchen north","layers":[{"name":"wiring"}]}`,
+      `{"name":"Bath north","layers":[{"name":"wiring"}]}`,
     ]
     for body in unfit {
       expect job.crew.patch(wall, body).status() == 400 and job.owner.get(wall).body == before
@@ -1272,7 +1249,7 @@ test "a correction that doesn't fit its wall changes nothing" {
 
 test "a layer that's made required holds up a cover, even one that's dated earlier" {
   with_server(() => {
-    (job, wall) = start_kitchen()
+    (job, wall) = start_misspelled()
     _ = upload(job.crew, wall, "plumbing", whole_wall, today(7))
     expect job.crew.patch(wall, framing_required).status() == 200
 
@@ -1290,7 +1267,7 @@ test "a layer that's made required holds up a cover, even one that's dated earli
 
 test "a layer that's made inspected keeps the sign-offs that it had" {
   with_server(() => {
-    (job, wall) = start_kitchen()
+    (job, wall) = start_misspelled()
     _ = upload(job.crew, wall, "plumbing", whole_wall)
     expect sign_off(job.inspector, wall, left_part, 1).status() == 201
 
@@ -1305,7 +1282,7 @@ test "a layer that's made inspected keeps the sign-offs that it had" {
 
 test "a layer that's no longer required leaves the gaps, and is still surveyed" {
   with_server(() => {
-    (job, wall) = start_kitchen()
+    (job, wall) = start_misspelled()
     _ = upload(job.crew, wall, "plumbing", left_part)
     expect job.manager.patch(wall, plumbing_not_required).status() == 200
     expect job.status() == "ready"
@@ -1352,7 +1329,7 @@ fn corrections_in_gaps(job: Job) -> Int {
 test "an inspector can see who dropped what a layer needs" {
   with_server(() => {
     (job, stranger) = (start_job(), sign_up("stranger"))
-    wall = job.add_kitchen()
+    wall = job.add_kitchen(is_inspected: true)
     expect job.inspector.get("{wall}/corrections").json_at("corrections") == "[]"
     expect corrections_in_gaps(job) == 0
 
@@ -1398,10 +1375,10 @@ fn renamings(page: scenarios.Reply) -> List<Text> {
 test "only corrections that changed something are listed, and they go with their wall" {
   with_server(() => {
     job = start_job()
-    (wall, other) = (job.add_kitchen(), job.add_kitchen())
+    (wall, other) = (job.add_kitchen(is_inspected: true), job.add_kitchen(is_inspected: true))
     expect job.crew.patch(other, `{"name":"Attic"}`).status() == 200
 
-    (phone, bath) = (job.crew.with_header("idempotency-key", "bath"), `{"name":"Bath"}`)
+    (phone, bath) = (with_key(job.crew, "bath"), `{"name":"Bath"}`)
     for _ in 0..2 { expect phone.patch(wall, bath).status() == 200 }
     for body in [`{}`, bath] { expect job.crew.patch(wall, body).status() == 200 }
     expect job.crew.patch(wall, `{"name":" "}`).status() == 400
@@ -1431,7 +1408,7 @@ test "a wall has more corrections than a history could, and all go with it despi
   set_time_limit(5m)
   with_server(() => {
     job = start_job()
-    (wall, other) = (job.add_kitchen(), job.add_kitchen())
+    (wall, other) = (job.add_kitchen(is_inspected: true), job.add_kitchen(is_inspected: true))
     expect job.crew.patch(other, `{"name":"Attic"}`).status() == 200
     for i in 1..=2_201 {
       expect job.crew.patch(wall, "\{\"name\":\"{i}\"}").status() == 200
@@ -1505,12 +1482,6 @@ fn Turn.stated(self, delay: Delay) -> Moment? {
 fn Turn.body(self, patch: Patch, more: Str, delay: Delay) -> Text {
   at = @stated(delay).map(it => "\"at\":\"{it}\"") else ""
   work_on(area_of(patch), [more, at].filter(field => not field.is_empty()).join(","))
-}
-
-fn conflict_in(reply: scenarios.Reply) -> Text? {
-  if reply.status() == 201 { return none }
-  expect reply.status() == 409
-  reply.text_at("error")
 }
 
 fn take_step(job: Job, wall: Str, edit expected: Model, step: Step, turn: Turn) {
@@ -1710,8 +1681,7 @@ fn compare_with_model(
     pipes = json.object().put("name", "pipes").put("inspected", inspected.has(0)).finish()
     wires = json.object().put("name", "wires").put("inspected", inspected.has(2)).finish()
     layers = "[{pipes},{`{"name":"frame","required":false}`},{wires}]"
-    tiny = `{"name":"tiny","width":4,"height":3,"layers":` + layers + "}"
-    wall = "{job.path}/walls/{job.crew.post("{job.path}/walls", tiny).text_at("id")}"
+    wall = job.add_named_wall("tiny", layers, area_of(:whole))
     began = Clock.now()
     var expected = model.new_model(inspected)
     for i, step in steps {
@@ -1908,14 +1878,14 @@ test "a sign-off, a cover and a rejection that race are each judged by those bef
 
 test "corrections that race each change only what they name, and are listed in turn" {
   with_server(() => {
-    (job, wall) = start_kitchen()
+    (job, wall) = start_misspelled()
     first = job.owner.get(wall).body
     bodies = [right_name, framing_required, plumbing_inspected]
     replies = simulate(only: [], () => tasks.map_index(3, i => job.crew.patch(wall, bodies[i])))
     expect replies.all(reply => reply.status() == 200)
 
     seen = job.owner.get(wall)
-    expect seen.text_at("name") == "Kitchen north"
+    expect seen.text_at("name") == "Bath north"
     expect seen.json_at("layers.0") == `{"name":"framing","required":true,"inspected":false}`
     expect seen.json_at("layers.1") == `{"name":"plumbing","required":true,"inspected":true}`
 
@@ -1928,7 +1898,7 @@ test "corrections that race each change only what they name, and are listed in t
 
 test "of two corrections that race and don't fit together, the second is refused" {
   with_server(() => {
-    (job, wall) = start_kitchen()
+    (job, wall) = start_misspelled()
     bodies = [plumbing_inspected, plumbing_not_required]
     replies = simulate(only: [], () => tasks.map_index(2, i => job.manager.patch(wall, bodies[i])))
     expect replies.map(reply => reply.status()).sorted() == [200, 400]
@@ -1938,15 +1908,12 @@ test "of two corrections that race and don't fit together, the second is refused
 
 test "a picture that's being uploaded counts for the wall as it's corrected meanwhile" {
   with_server(() => {
-    (job, wall) = start_kitchen()
-    replies = tasks.map_index(2, i => if i == 0 {
-      upload(job.crew.with_slow_body(20s), wall, "plumbing", whole_wall, today(8), "slow pipes")
-    } else {
-      wait(1s)
+    (job, wall) = start_misspelled()
+    (picture, _) = job.upload_slowly(wall, whole_wall, today(8), () => {
       job.manager.patch(wall, plumbing_inspected)
     })
 
-    expect replies[0].int_at("number") == 1 and time_in(replies[0]) == today(8)
+    expect picture.int_at("number") == 1 and time_in(picture) == today(8)
     expect job.awaiting() == plumbing_awaits(whole_wall)
   })
 }
@@ -1955,10 +1922,7 @@ test "a picture that's still being uploaded isn't vouched for, however early it 
   with_server(() => {
     (job, wall) = start_afternoon(is_inspected: true)
     _ = upload(job.crew, wall, "plumbing", whole_wall, today(8))
-    _ = tasks.map_index(2, i => if i == 0 {
-      upload(job.crew.with_slow_body(20s), wall, "plumbing", whole_wall, today(7), "slow pipes")
-    } else {
-      wait(1s)
+    _ = job.upload_slowly(wall, whole_wall, today(7), () => {
       expect sign_off(job.inspector, wall, whole_wall, 2).status() == 400
       sign_off(job.inspector, wall, whole_wall, 1)
     })
@@ -1970,7 +1934,7 @@ test "a picture that's still being uploaded isn't vouched for, however early it 
 }
 
 fn upload_once(job: Job, wall: Str, i: Int) -> scenarios.Reply {
-  phone = job.crew.with_header("idempotency-key", "key-{i}")
+  phone = with_key(job.crew, "key-{i}")
   upload(phone, wall, "wiring", whole_wall, today(9), text: "{i}")
 }
 
@@ -2003,7 +1967,7 @@ test "whatever fails, an accepted rework is kept, and a retry doesn't save it tw
     wall = job.add_wall()
     patch = rect(5, 5, 1, 1)
     _ = upload(job.crew, wall, "plumbing", whole_wall)
-    crew = job.crew.with_header("idempotency-key", "rework")
+    crew = with_key(job.crew, "rework")
     reply = simulate(() => crew.post("{wall}/reworks", work_on(patch)))
     power_loss()
     start([])
@@ -2019,9 +1983,9 @@ test "whatever fails, an accepted rework is kept, and a retry doesn't save it tw
 test "whatever fails, a correction is saved whole or not at all, and an accepted one is kept" {
   set_time_limit(120s)
   with_server(() => {
-    (job, wall) = start_kitchen()
+    (job, wall) = start_misspelled()
     before = job.owner.get(wall).body
-    body = `{"name":"Kitchen north","layers":[{"name":"framing","required":true}]}`
+    body = `{"name":"Bath north","layers":[{"name":"framing","required":true}]}`
     reply = simulate(() => job.crew.patch(wall, body))
     power_loss()
     start([])
@@ -2037,7 +2001,7 @@ test "an upload that's retried after a weekend offline doesn't outlive a rework"
   with_server(() => {
     job = start_job()
     (wall, patch) = (job.add_wall(), rect(5, 5, 1, 1))
-    phone = job.crew.with_header("idempotency-key", "friday")
+    phone = with_key(job.crew, "friday")
     _ = upload(phone, wall, "plumbing", whole_wall, today(9))  // The phone never sees this reply.
     _ = job.manager.post("{wall}/reworks", work_on(patch))
     wait(3 * 24h)
@@ -2046,10 +2010,6 @@ test "an upload that's retried after a weekend offline doesn't outlive a rework"
     expect job.inspector.get("{wall}/survey").json_at("layers.1.missing") == json.encode([patch])
     expect retry.int_at("number") == 1
   })
-}
-
-fn with_key(client: TestClient, key: Str) -> TestClient {
-  client.with_header("idempotency-key", key)
 }
 
 // Starts another site and then makes each kind of write to this one, each under a key of its own.
@@ -2061,7 +2021,7 @@ fn write_with_keys(job: Job, wall: Str, spare_wall: Str) -> List<scenarios.Reply
     reject(with_key(job.inspector, "rejection"), wall, 1),
   ]
 
-  drawing = `{"name":"hall","width":1,"height":1,"layers":[{"name":"pipes"}]}`
+  drawing = wall_json("hall", `[{"name":"pipes"}]`, rect(0, 0, 1, 1))
   writes: List<(Str, Text, Text)> = [
     ("POST", "{job.path}/walls", drawing),
     ("PATCH", wall, right_name),
@@ -2114,7 +2074,7 @@ test "someone who has been removed doesn't get a write's reply by retrying it" {
   with_server(() => {
     job = start_job()
     reworks = "{job.add_wall()}/reworks"
-    crew = job.crew.with_header("idempotency-key", "rework")
+    crew = with_key(job.crew, "rework")
     expect crew.post(reworks, work_on(whole_wall)).status() == 201
     _ = job.manager.delete("{job.path}/people/elm-crew")
     expect crew.post(reworks, work_on(whole_wall)).text_at("error") == "already_done"
@@ -2132,7 +2092,7 @@ test "a stranger can't spoil someone's retries by adding and removing them" {
   leaves = each(false, true)
   with_server(() => {
     (job, other) = (start_job(), start_alone("oak"))
-    wall = job.add_kitchen()
+    wall = job.add_kitchen(is_inspected: true)
     first = rework_and_photograph(job, wall)
     expect first.all(reply => reply.status() == 201)
 
@@ -2246,7 +2206,7 @@ test "a retry that races its first try, and a removal from another site, gets th
 test "someone who is added back gets their first replies again" {
   with_server(() => {
     job = start_job()
-    (wall, person) = (job.add_kitchen(), "{job.path}/people/elm-crew")
+    (wall, person) = (job.add_kitchen(is_inspected: true), "{job.path}/people/elm-crew")
     first = successes(rework_and_photograph(job, wall))
     expect job.manager.delete(person).status() == 204
     expect job.manager.put(person, role_json("crew")).status() == 200
@@ -2262,19 +2222,14 @@ test "an upload needs its role and its wall until it ends, and a cover doesn't s
   with_server(() => {
     job = start_job()
     (wall, person) = (job.add_wall(), "{job.path}/people/elm-crew")
-    replies = tasks.map_index(2, i => if i == 0 {
-      upload(job.crew.with_slow_body(20s), wall, "plumbing", whole_wall, text: "slow pipes")
-    } else {
-      wait(1s)
-      match interruption {
-        :demotion => job.manager.put(person, role_json("inspector"))
-        :dismissal => job.manager.delete(person)
-        :removal => job.manager.delete(wall)
-        :cover => job.manager.post("{wall}/covers", work_on(whole_wall, `"waiver":"Rain"`))
-      }
+    (picture, other) = job.upload_slowly(wall, whole_wall, () => match interruption {
+      :demotion => job.manager.put(person, role_json("inspector"))
+      :dismissal => job.manager.delete(person)
+      :removal => job.manager.delete(wall)
+      :cover => job.manager.post("{wall}/covers", work_on(whole_wall, `"waiver":"Rain"`))
     })
 
-    expect (replies[0].status(), replies[1].status()) == match interruption {
+    expect (picture.status(), other.status()) == match interruption {
       :demotion => (403, 200)
       :dismissal | :removal => (404, 204)
       :cover => (201, 201)  // The picture was taken before the cover went up.

@@ -1,5 +1,6 @@
 // Helpers for the tests that run the real server on a simulated network, disk and clock.
 import json
+import tasks
 import server/scenarios { Reply, TestClient, anonymous, as_user, wait }
 import ./geometry { Rect }
 
@@ -40,29 +41,42 @@ pub fn start_job(name: Str = "elm") -> Job {
   Job { path, manager, crew, inspector, owner }
 }
 
-// Adds a wall of 4 m by 2.5 m, and returns its URL.
-pub fn Job.add_wall(self) -> Text {
-  layers = `[{"name":"framing","required":false},{"name":"plumbing"},{"name":"wiring"},{"name":"insulation"}]`
-  wall =
-    `{"name":"` + @manager.name + ` kitchen","width":4000,"height":2500,"layers":` + layers + "}"
-  "{@path}/walls/{@crew.post("{@path}/walls", wall).text_at("id")}"
-}
-
-pub fn Job.post_wall(self, layers: Str) -> Reply {
-  @crew.post("{@path}/walls", `{"name":"bath","width":4000,"height":2500,"layers":` + layers + "}")
-}
-
-// Adds a wall called Kitchen, whose one layer is required and inspected, and returns its URL.
-pub fn Job.add_kitchen(self) -> Text {
-  kitchen =
-    `{"name":"Kitchen","width":4000,"height":2500,"layers":[{"name":"plumbing","inspected":true}]}`
-  "{@path}/walls/{@crew.post("{@path}/walls", kitchen).text_at("id")}"
-}
-
 pub const whole_wall = Rect { x: 0, y: 0, width: 4_000, height: 2_500 }
 pub const left_part = Rect { ..whole_wall, width: 3_000 }
 pub const right_part = Rect { ..whole_wall, x: 3_000, width: 1_000 }
 pub const square = Rect { x: 1_000, y: 500, width: 600, height: 600 }
+
+const four_layers = `[{"name":"framing","required":false},{"name":"plumbing"},{"name":"wiring"},{"name":"insulation"}]`
+
+// `layers` is JSON, so that a test can send some that don't fit.
+pub fn wall_json(name: Str, layers: Str, face: Rect = whole_wall) -> Text {
+  size = "\"width\":{face.width},\"height\":{face.height}"
+  "\{\"name\":{json.quote(name)},{size},\"layers\":{layers}}"
+}
+
+pub fn Job.post_wall(self, layers: Str) -> Reply {
+  @crew.post("{@path}/walls", wall_json("Bath", layers))
+}
+
+// Returns the new wall's URL, as the next two do.
+pub fn Job.add_named_wall(self, name: Str, layers: Str, face: Rect = whole_wall) -> Text {
+  added = @crew.post("{@path}/walls", wall_json(name, layers, face))
+  "{@path}/walls/{added.text_at("id")}"
+}
+
+// It's named after the manager, so that a test can tell if it reaches another site's people.
+pub fn Job.add_wall(self) -> Text { @add_named_wall("{@manager.name} hall", four_layers) }
+
+// Its one layer, plumbing, is required.
+pub fn Job.add_kitchen(self, is_inspected: Bool = false) -> Text {
+  layers = if is_inspected {
+    `[{"name":"plumbing","inspected":true}]`
+  } else {
+    `[{"name":"plumbing"}]`
+  }
+
+  @add_named_wall("Kitchen", layers)
+}
 
 // A time on the day that every scene begins.
 pub fn today(hour: Int, minute: Int = 0) -> Moment {
@@ -73,16 +87,10 @@ pub fn time_in(reply: Reply, path: Str = "at") -> Moment {
   json.decode<Moment>(reply.json_at(path))
 }
 
-// Returns a job and the URL of its wall, whose one layer is plumbing. It's then 15:00.
+// Returns a job and the URL of its kitchen. It's then 15:00.
 pub fn start_afternoon(is_inspected: Bool = false) -> (Job, Text) {
   job = start_job()
-  layers = if is_inspected {
-    `[{"name":"plumbing","inspected":true}]`
-  } else {
-    `[{"name":"plumbing"}]`
-  }
-
-  wall = "{job.path}/walls/{job.post_wall(layers).text_at("id")}"
+  wall = job.add_kitchen(is_inspected)
   wait(today(15) - Clock.now() + 100ms)  // A wait is cut to whole milliseconds.
   expect Clock.now().round_down(1s) == today(15)
   (job, wall)
@@ -162,4 +170,34 @@ pub fn upload_with(
   text: Str = "",
 ) -> Reply {
   client.call_with_bytes("POST", "{wall}/pictures?layer={layer}&{query_for(area)}{more}", png(text))
+}
+
+// The crew takes 20 s to upload a picture of the plumbing, and `meanwhile` runs a second into that.
+// Returns the upload's reply, and then the other.
+pub fn Job.upload_slowly(
+  self,
+  wall: Str,
+  area: Rect,
+  taken_at: Moment? = none,
+  meanwhile: concurrent fn() -> Reply,
+) -> (Reply, Reply) {
+  replies = tasks.map_index(2, i => if i == 0 {
+    upload(@crew.with_slow_body(20s), wall, "plumbing", area, taken_at, "slow pipes")
+  } else {
+    wait(1s)
+    meanwhile()
+  })
+
+  (replies[0], replies[1])
+}
+
+pub fn with_key(client: TestClient, key: Str) -> TestClient {
+  client.with_header("idempotency-key", key)
+}
+
+// The reply has to be 201 or 409. Returns the error of a 409.
+pub fn conflict_in(reply: Reply) -> Text? {
+  if reply.status() == 201 { return none }
+  expect reply.status() == 409
+  reply.text_at("error")
 }
