@@ -3,148 +3,28 @@ import json { Json }
 import tasks
 import server/access_test { Customer }
 import server/request_search
-import server/scenarios {
-  TestClient, anonymous, as_user, kill, move_clock, power_loss, start, wait,
-}
+import server/scenarios { TestClient, kill, move_clock, power_loss, start, wait }
 import server/two_worlds
 import server/verbs { Verbs }
-import ./scenes {
-  Job, hire, left_part, png, query_for, record_at, reject, right_part, role_json, sign_off, sign_up,
-  square, start_afternoon, start_alone, start_job, time_in, today, upload, upload_with, whole_wall,
-  work_on, conflict_in, wall_json, with_key,
-}
 import ./entries { rect }
 import ./geometry { Rect }
 import ./model { Cell, Corrected, Flags, Layer, Model, Needs, Patch, layer_names }
+import ./scenes/helpers {
+  Job, conflict_in, hire, left_part, png, query_for, record_at, reject, right_part, role_json,
+  sign_off, sign_up, square, start_afternoon, start_alone, start_job, time_in, today, upload,
+  upload_with, wall_json, whole_wall, with_key, work_on,
+}
 import ./state { Role }
 
 with scenarios
 
-fn with_server(scenario: fn()) { scenarios.run(main, scenario) }
+pub fn with_server(scenario: fn()) { scenarios.run(main, scenario) }
 
-test "anyone who has joined can start a site" {
-  with_server(() => {
-    ann = sign_up("ann")
-    expect ann.post("/sites", `{"name":"12 Elm St"}`).text_at("name") == "12 Elm St"
-    expect ann.post("/sites", `{"name":" "}`).status() == 400
-    expect anonymous().post("/sites", `{"name":"12 Elm St"}`).status() == 401
-    expect ann.get("/sites").text_at("sites.0.role") == "manager"
-  })
+pub fn with_settings(variables: [Str], scenario: fn()) {
+  scenarios.run(main, settings: variables, scenario)
 }
 
-test "a manager chooses a site's people, and anyone may leave" {
-  with_server(() => {
-    job = start_job()
-    people = "{job.path}/people"
-    expect job.owner.get(people).int_at("people.size") == 4
-    expect sign_up("stranger").get(people).status() == 404
-    expect job.manager.put("{people}/nobody", role_json("crew")).status() == 404
-    expect job.crew.put("{people}/elm-crew", role_json("manager")).status() == 403
-    expect job.crew.delete("{people}/elm-owner").status() == 403
-
-    expect job.crew.delete("{people}/elm-crew").status() == 204
-    expect job.manager.delete("{people}/elm-inspector").status() == 204
-    expect job.inspector.get(people).status() == 404
-    expect job.inspector.get("/sites").int_at("sites.size") == 0
-  })
-}
-
-const name_parts = ["bo", "É", "ß", "İ", "@", ".", " ", "/", "\\", "%2F", "+", "?", "#", "'"]
-
-type NamePart = Int where 0 <= it < name_parts.size
-type DrawnName = List<NamePart> where 1 <= it.size <= 4
-type DrawnNames = List<DrawnName> where it.size <= 12
-
-test "whoever gets to join can be added to a site, demoted and removed" (drawn: DrawnNames) {
-  // Each part is also tried in the middle of a name, where the most is allowed.
-  names = name_parts.map<Text>(part => "cy{part}cy")
-    + drawn.map<Text>(parts => parts.map(i => name_parts[i]).join(""))
-
-  with_server(() => {
-    Job { path, manager, .. } = start_alone("elm")
-    for name in names {
-      login = json.object().put("name", name).put("password", "a long password").finish()
-      joined = anonymous().post("/join", login)
-      if joined.status() != 200 {
-        expect joined.text_at("error") is "bad_name" | "taken"
-        continue
-      }
-
-      member = as_user(name).with_login(joined)
-      person = "{path}/people/{name.percent_encode()}"
-      for role in ["manager", "owner"] {
-        expect manager.put(person, role_json(role)).status() == 200
-        expect member.get("/sites").text_at("sites.0.role") == role
-      }
-
-      expect manager.delete(person).status() == 204
-      expect member.get("{path}/people").status() == 404
-    }
-  })
-}
-
-test "an email address can't be a name, since nothing here can confirm it" {
-  with_server(() => {
-    form = "name=ida@city.gov&password=a+long+password"
-    reply = anonymous().post("/join", form, :form)
-    expect reply.status() == 400 and reply.text_at("error") == "bad_name"
-    expect anonymous().post("/login", form, :form).status() == 401
-  })
-}
-
-// `more` is any other fields, as JSON that starts with a comma.
-fn send_login(route: Str, name: Str, more: Str = "") -> scenarios.Reply {
-  anonymous().post(route, "\{\"name\":\"{name}\",\"password\":\"{name} password\"{more}}")
-}
-
-test "once there's a join code, joining needs it and logging in doesn't" {
-  with_server(() => {
-    expect send_login("/join", "ann", `,"code":"not needed yet"`).status() == 200
-    start(["JOIN_CODE=elm-street-42"])
-
-    wrong = [`"elm"`, `""`, `"ELM-STREET-42"`, `"elm-street-42 "`, `"\u0000"`, "null", "42", "[]"]
-    for more in wrong.map<Text>(code => `,"code":` + code) + [""] {
-      // A name that's taken or unfit gets the same answer.
-      for name in ["dee", "ann", "dee@acme.com"] {
-        reply = send_login("/join", name, more)
-        expect reply.status() == 403 and reply.text_at("error") == "bad_code"
-      }
-    }
-
-    expect send_login("/login", "dee").status() == 401
-    expect send_login("/join", "dee", `,"code":"elm-street-42"`).status() == 200
-    form = "name=eve&password=a+long+password&code=elm-street-42"
-    expect anonymous().post("/join", form, :form).status() == 200
-    for name in ["ann", "dee"] { expect send_login("/login", name).status() == 200 }
-  })
-}
-
-test "a blank join code stops the server from starting" {
-  setting = each("JOIN_CODE=", "JOIN_CODE=' '", "JOIN_CODE='{" ".repeat(12)}'")
-  scenarios.run(main, autostart: false, () => {
-    ended = scenarios.run_command(setting)
-    expect ended.exit_code == 2 and ended.stderr.contains("JOIN_CODE: can't be blank")
-    expect ended.stderr.contains("12 bytes")
-  })
-}
-
-test "a join code that's short enough to guess stops the server from starting" {
-  code = each("0999", "elm-street-")
-  scenarios.run(main, autostart: false, () => {
-    ended = scenarios.run_command("JOIN_CODE={code}")
-    expect ended.exit_code == 2
-      and ended.stderr.contains("JOIN_CODE")
-      and ended.stderr.contains("12 bytes")
-  })
-}
-
-test "a join code of 12 bytes is enough, however few characters it has" {
-  code = each("elm-street-4", "éééééé")
-  scenarios.run(main, settings: ["JOIN_CODE={code}"], () => {
-    expect send_login("/join", "ann").status() == 403
-    expect send_login("/join", "ann", `,"code":` + json.quote(code)).status() == 200
-  })
-}
+pub fn with_stopped_server(scenario: fn()) { scenarios.run(main, autostart: false, scenario) }
 
 fn old_join(_: http.Anyone<http.NoLimit>, request: http.Request) -> http.Response {
   members.sign_up_by_name(request, database)
@@ -171,165 +51,11 @@ fn serve_with_old_join() {
   }
 }
 
-fn with_old_join(scenario: fn()) {
+pub fn with_old_join(scenario: fn()) {
   scenarios.run(() => {
     serve_with_old_join() catch e { panic("the server failed: {e}") }
     0
   }, scenario)
-}
-
-test "a manager who is named by an address can be demoted, and removed or leave" {
-  leaves = each(false, true)
-  with_old_join(() => {
-    form = "name=Bo@acme.com&password=a+long+password"
-    bo = as_user("bo").with_login(anonymous().post("/old-join", form, :form))
-    site = "/sites/{bo.post("/sites", `{"name":"12 Elm St"}`).text_at("id")}"
-    ann = hire(bo, site, "ann", "manager")
-    person = "{site}/people/bo@acme.com"
-
-    expect ann.put(person, role_json("owner")).status() == 200
-    expect bo.get("/sites").text_at("sites.0.role") == "owner"
-    expect (if leaves { bo } else { ann }).delete(person).status() == 204
-    expect bo.get("{site}/people").status() == 404
-
-    // The address may not be theirs, so it doesn't get them onto a site.
-    expect ann.put(person, role_json("owner")).status() == 404
-  })
-}
-
-test "when two managers step down at once, one has to stay" {
-  with_server(() => {
-    job = start_job()
-    managers = [job.manager, hire(job.manager, job.path, "elm", "manager")]
-    statuses = simulate(only: [], () => tasks.map_index(2, i => {
-      managers[i].put("{job.path}/people/{managers[i].name}", role_json("owner")).status()
-    }))
-
-    expect statuses.has(200) and statuses.has(409)
-  })
-}
-
-test "a wall has a size and layers" {
-  with_server(() => {
-    job = start_job()
-    wall = job.owner.get(job.add_wall())
-    expect wall.int_at("width") == 4_000
-    expect wall.json_at("layers.1") == `{"name":"plumbing","required":true,"inspected":false}`
-
-    for layers in ["[]", `[{"name":"a"},{"name":"a"}]`, `[{"name":""}]`] {
-      expect job.post_wall(layers).status() == 400
-    }
-
-    second = job.add_wall()
-    next = job.owner.get("{job.path}/walls?limit=1").text_at("next")
-    expect second.ends_with(job.owner.get("{job.path}/walls?from={next}").text_at("walls.0.id"))
-  })
-}
-
-test "a new layer's null flag counts as left out" {
-  with_server(() => {
-    job = start_job()
-    for inspected in ["null", "true"] {
-      made = job.post_wall(`[{"name":"plumbing","required":null,"inspected":` + inspected + "}]")
-      expect made.status() == 201 and made.json_at("layers.0.required") == "true"
-      expect made.json_at("layers.0.inspected") == inspected.replace("null", "false")
-    }
-
-    unfit = [`[{"name":"plumbing","required":false,"inspected":true}]`, `[{"name":null}]`]
-    for layers in unfit { expect job.post_wall(layers).status() == 400 }
-  })
-}
-
-// All the fields of one object in a request's body, with values that work. `around` is the rest of
-// the body, with a $ for those fields.
-data Fields { method: Text, route: Text, around: Text = `{$}`, values: List<(Text, Text)> }
-
-fn every_body() -> List<Fields> {
-  area = ("area", json.encode(square))
-  note = ("note", `"Tidy"`)
-  name = ("name", `"Hall"`)
-  layers = ("layers", `["plumbing"]`)
-  layer: List<(Text, Text)> = [("name", `"plumbing"`), ("required", "true"), ("inspected", "true")]
-  drawn = ("layers", `[{"name":"plumbing"}]`)
-  [
-    Fields { method: "POST", route: "/sites", values: [name] },
-    Fields { method: "PUT", route: "SITE/people/elm-owner", values: [("role", `"owner"`)] },
-    Fields {
-      method: "POST",
-      route: "SITE/walls",
-      values: [name, ("width", "4"), ("height", "3"), drawn],
-    },
-    Fields {
-      method: "POST",
-      route: "SITE/walls",
-      around: `{"name":"Hall","width":4,"height":3,"layers":[{$}]}`,
-      values: layer,
-    },
-    Fields { method: "PATCH", route: "WALL", values: [name, drawn] },
-    Fields { method: "PATCH", route: "WALL", around: `{"layers":[{$}]}`, values: layer },
-    Fields {
-      method: "POST",
-      route: "WALL/covers",
-      values: [area, ("beneath", `"wiring"`), ("waiver", `"Rain"`), note],
-    },
-    Fields {
-      method: "POST",
-      route: "WALL/reopenings",
-      values: [area, ("down_to", `"wiring"`), note],
-    },
-    Fields { method: "POST", route: "WALL/reworks", values: [area, layers, note] },
-    Fields {
-      method: "POST",
-      route: "WALL/rejections",
-      values: [("picture", "1"), ("reason", `"Dark"`), area],
-    },
-    Fields { method: "POST", route: "WALL/signoffs", values: [area, layers, ("seen", "1"), note] },
-  ]
-}
-
-// What a reply says, apart from its ids, its times and the words of an error.
-data Gist is Json { name: Text?, layers: json.Tree?, area: Rect?, waiver: Text?, note: Text? }
-
-// Sends the fields to a new wall that has a picture, with `more` in place of the one that's named.
-fn Fields.send(self, job: Job, without: Str, more: [Text]) -> (Int, Gist) {
-  wall = job.add_wall()
-  _ = upload(job.crew, wall, "plumbing", whole_wall)
-  others = @values.filter(it => it.0 != without).map<Text>(it => "\"{it.0}\":{it.1}")
-  client = if @route.ends_with("signoffs") { job.inspector } else { job.manager }
-  path = @route.replace("SITE", job.path).replace("WALL", wall)
-  reply = client.call(@method, path, @around.replace("$", (others + more).join(",")))
-  (reply.status(), json.decode<Gist>(reply.body))
-}
-
-// A null `at` is refused, and has a test of its own.
-test "in every body, a null is the same as a field that's left out" {
-  set_time_limit(120s)
-  with_server(() => {
-    job = start_job()
-    for fields in every_body() {
-      expect fields.send(job, "", []).0 < 300
-      for (name, _) in fields.values {
-        expect fields.send(job, name, ["\"{name}\":null"]) == fields.send(job, name, [])
-      }
-    }
-  })
-}
-
-test "a manager can remove a wall until it has a history" {
-  with_server(() => {
-    job = start_job()
-    (mistaken, used) = (job.add_wall(), job.add_wall())
-    _ = upload(job.crew, used, "wiring", whole_wall)
-    expect job.manager.delete(used).text_at("error") == "has_history"
-    expect job.inspector.delete(mistaken).status() == 403
-    expect job.crew.delete(mistaken).status() == 403 and job.crew.delete(used).status() == 403
-    gaps = job.inspector.get("{job.path}/gaps")
-    expect mistaken.ends_with(gaps.text_at("walls.0.id"))
-    expect gaps.text_at("walls.0.status") == "not_ready"
-
-    expect job.manager.delete(mistaken).status() == 204
-    expect job.crew.get(mistaken).status() == 404
-  })
 }
 
 test "only a manager's waiver covers work that has no picture" {

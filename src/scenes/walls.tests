@@ -1,0 +1,54 @@
+// Adding, listing and removing walls.
+import server/scenarios
+import ../main { with_server }
+import ./helpers { start_job, upload, whole_wall }
+
+with scenarios
+
+test "a wall has a size and layers" {
+  with_server(() => {
+    job = start_job()
+    wall = job.owner.get(job.add_wall())
+    expect wall.int_at("width") == 4_000
+    expect wall.json_at("layers.1") == `{"name":"plumbing","required":true,"inspected":false}`
+
+    for layers in ["[]", `[{"name":"a"},{"name":"a"}]`, `[{"name":""}]`] {
+      expect job.post_wall(layers).status() == 400
+    }
+
+    second = job.add_wall()
+    next = job.owner.get("{job.path}/walls?limit=1").text_at("next")
+    expect second.ends_with(job.owner.get("{job.path}/walls?from={next}").text_at("walls.0.id"))
+  })
+}
+
+test "a new layer's null flag counts as left out" {
+  with_server(() => {
+    job = start_job()
+    for inspected in ["null", "true"] {
+      made = job.post_wall(`[{"name":"plumbing","required":null,"inspected":` + inspected + "}]")
+      expect made.status() == 201 and made.json_at("layers.0.required") == "true"
+      expect made.json_at("layers.0.inspected") == inspected.replace("null", "false")
+    }
+
+    unfit = [`[{"name":"plumbing","required":false,"inspected":true}]`, `[{"name":null}]`]
+    for layers in unfit { expect job.post_wall(layers).status() == 400 }
+  })
+}
+
+test "a manager can remove a wall until it has a history" {
+  with_server(() => {
+    job = start_job()
+    (mistaken, used) = (job.add_wall(), job.add_wall())
+    _ = upload(job.crew, used, "wiring", whole_wall)
+    expect job.manager.delete(used).text_at("error") == "has_history"
+    expect job.inspector.delete(mistaken).status() == 403
+    expect job.crew.delete(mistaken).status() == 403 and job.crew.delete(used).status() == 403
+    gaps = job.inspector.get("{job.path}/gaps")
+    expect mistaken.ends_with(gaps.text_at("walls.0.id"))
+    expect gaps.text_at("walls.0.status") == "not_ready"
+
+    expect job.manager.delete(mistaken).status() == 204
+    expect job.crew.get(mistaken).status() == 404
+  })
+}
