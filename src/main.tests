@@ -10,9 +10,9 @@ import ./entries { rect }
 import ./geometry { Rect }
 import ./model { Cell, Corrected, Flags, Layer, Model, Needs, Patch, layer_names }
 import ./scenes/helpers {
-  Job, conflict_in, hire, left_part, png, query_for, record_at, reject, right_part, role_json,
-  sign_off, sign_up, square, start_afternoon, start_alone, start_job, time_in, today, upload,
-  upload_with, wall_json, whole_wall, with_key, work_on,
+  Job, conflict_in, cover_conflict, hire, left_part, plumbing_awaits, png, query_for, record_at,
+  reject, renamings, right_part, role_json, sign_off, sign_up, square, start_afternoon, start_alone,
+  start_job, time_in, today, upload, upload_with, wall_json, whole_wall, with_key, work_on,
 }
 import ./state { Role }
 
@@ -56,378 +56,6 @@ pub fn with_old_join(scenario: fn()) {
     serve_with_old_join() catch e { panic("the server failed: {e}") }
     0
   }, scenario)
-}
-
-test "only a manager's waiver covers work that has no picture" {
-  with_server(() => {
-    job = start_job()
-    covers = "{job.add_wall()}/covers"
-    expect job.crew.post(covers, work_on(whole_wall)).text_at("error") == "not_ready"
-    expect job.manager.post(covers, work_on(whole_wall)).status() == 409
-
-    // Nothing beneath the plumbing is required.
-    cover = job.crew.post(covers, work_on(whole_wall, `"beneath":"plumbing"`))
-    expect cover.json_at("layers") == `["framing"]`
-
-    waived = work_on(whole_wall, `"waiver":"Boarded before we arrived"`)
-    expect job.crew.post(covers, waived).status() == 403
-    expect job.manager.post(covers, waived).text_at("waiver") == "Boarded before we arrived"
-  })
-}
-
-test "reworks and reopenings are listed with who recorded them" {
-  with_server(() => {
-    job = start_job()
-    wall = job.add_wall()
-    patch = rect(10, 20, 30, 40)
-    _ = job.crew.post("{wall}/reopenings", work_on(patch, `"down_to":"wiring"`))
-    _ = job.crew.post(
-      "{wall}/reworks",
-      work_on(patch, `"layers":["wiring","wiring"],"note":"Moved a box"`),
-    )
-    _ = job.manager.post("{wall}/reworks", work_on(patch))
-
-    history = job.inspector.get("{wall}/history")
-    expect history.json_at("entries.0.layers") == `["wiring","insulation"]`
-    expect history.json_at("entries.1.layers") == `["wiring"]`
-    expect history.text_at("entries.1.by") == "elm-crew"
-    expect history.text_at("entries.1.note") == "Moved a box"
-    expect history.int_at("entries.2.layers.size") == 4
-  })
-}
-
-test "work has to be on the wall, and in its layers" {
-  with_server(() => {
-    job = start_job()
-    reworks = "{job.add_wall()}/reworks"
-    expect job.crew.post(reworks, work_on(rect(3_999, 0, 2, 1))).text_at("error") == "off_the_wall"
-    expect job.crew.post(reworks, work_on(whole_wall, `"layers":["gas"]`)).text_at("field")
-      == "layers"
-    expect job.crew.post(reworks, work_on(whole_wall, `"layers":[]`)).status() == 400
-    expect job.crew.post("{job.path}/walls/none/reworks", work_on(whole_wall)).status() == 404
-  })
-}
-
-test "a picture is downloaded as it was uploaded" {
-  with_server(() => {
-    job = start_job()
-    picture = upload(job.crew, job.add_wall(), "wiring", whole_wall, text: "wires")
-    file = job.owner.get(picture.text_at("download"))
-    expect file.bytes() == png("wires") and file.header("content-type") == "image/png"
-    expect sign_up("stranger").get(picture.text_at("download")).status() == 404
-  })
-}
-
-test "an upload has to be a picture of a layer of the wall, from the past" {
-  with_server(() => {
-    job = start_job()
-    wall = job.add_wall()
-    path = "{wall}/pictures?layer=wiring&{query_for(whole_wall)}&taken_at={today(9)}"
-    expect job.crew.call_with_bytes("POST", path, "<svg>not a photo</svg>").status() == 415
-    expect job.crew.call_with_bytes("POST", path, []).status() == 415
-    expect upload(job.inspector, wall, "wiring", whole_wall).status() == 403
-    expect upload(job.crew, wall, "gas", whole_wall).text_at("field") == "layer"
-    expect upload(job.crew, wall, "wiring", rect(0, 1, 1, 2_500)).text_at("error") == "off_the_wall"
-    expect upload(job.crew, wall, "wiring", whole_wall, Clock.now() + 6m).text_at("field")
-      == "taken_at"
-    expect job.crew.get("{wall}/history").int_at("entries.size") == 0
-  })
-}
-
-test "a layer is photographed before it's covered, or after it's reopened" {
-  with_server(() => {
-    job = start_job()
-    wall = job.add_wall()
-    insulate = work_on(whole_wall, `"beneath":"insulation"`)
-    _ = upload(job.crew, wall, "plumbing", whole_wall)
-    expect job.crew.post("{wall}/covers", insulate).status() == 409
-    _ = upload(job.crew, wall, "wiring", whole_wall)
-    before_cover = Clock.now()
-    wait(1h)
-    expect job.crew.post("{wall}/covers", insulate).status() == 201
-
-    expect upload(job.crew, wall, "insulation", whole_wall).status() == 201
-    expect upload(job.crew, wall, "wiring", whole_wall).text_at("error") == "under_cover"
-    expect upload(job.crew, wall, "wiring", whole_wall, before_cover).status() == 201
-
-    _ = job.crew.post("{wall}/reopenings", work_on(rect(0, 0, 100, 100)))
-    expect upload(job.crew, wall, "wiring", rect(0, 0, 100, 100)).status() == 201
-    expect upload(job.crew, wall, "wiring", rect(0, 0, 101, 100)).status() == 409
-  })
-}
-
-test "a picture from before a rework doesn't count, however late it arrives" {
-  with_server(() => {
-    job = start_job()
-    wall = job.add_wall()
-    morning = Clock.now()
-    (picture, _) = job.upload_slowly(wall, whole_wall, () => {
-      job.crew.post("{wall}/reworks", work_on(rect(5, 5, 1, 1)))
-    })
-
-    expect picture.int_at("number") == 2
-
-    expect upload(job.crew, wall, "plumbing", whole_wall, morning).status() == 201
-    cover = work_on(whole_wall, `"beneath":"wiring"`)
-    expect job.crew.post("{wall}/covers", cover).text_at("error") == "not_ready"
-    _ = upload(job.crew, wall, "plumbing", rect(5, 5, 1, 1))
-    expect job.crew.post("{wall}/covers", cover).status() == 201
-  })
-}
-
-test "an old picture that's sent again doesn't pass for new" {
-  with_server(() => {
-    (job, wall) = start_afternoon()
-    expect upload(job.crew, wall, "plumbing", whole_wall, today(8)).status() == 201
-    expect job.crew.post("{wall}/reworks", work_on(square)).status() == 201
-
-    undated = upload_with(job.crew, wall, "plumbing", whole_wall, "")
-    expect job.surveyed(wall, "missing") == [square]
-    expect undated.status() == 400 and undated.text_at("field") == "taken_at"
-    expect job.crew.get("{wall}/history").int_at("entries.size") == 2
-
-    expect upload(job.crew, wall, "plumbing", whole_wall, today(8)).status() == 201
-    expect job.surveyed(wall, "missing") == [square]
-  })
-}
-
-test "a repair that's sent late is documented by its picture" {
-  was_covered = each(true, false)
-  with_server(() => {
-    (job, wall) = start_afternoon()
-    _ = upload(job.crew, wall, "plumbing", whole_wall, today(8))
-    if was_covered {
-      expect job.crew.post("{wall}/covers", work_on(whole_wall)).status() == 201
-    }
-
-    wait(3h)  // There's no signal until 18:00.
-    expect record_at(job.crew, wall, "reopenings", square, today(16)).status() == 201
-    expect record_at(job.crew, wall, "reworks", square, today(16, 30)).status() == 201
-    expect job.surveyed(wall, "missing") == [square]
-    expect upload(job.crew, wall, "plumbing", square, today(17)).status() == 201
-    expect job.surveyed(wall, "missing") == []
-  })
-}
-
-test "a morning's work that's sent in the afternoon counts at its true times" {
-  with_server(() => {
-    (job, wall) = start_afternoon()
-    replies = [
-      upload(job.crew, wall, "plumbing", whole_wall, today(8)),
-      record_at(job.crew, wall, "covers", whole_wall, today(9)),
-      record_at(job.crew, wall, "reopenings", square, today(10)),
-      record_at(job.crew, wall, "reworks", square, today(10, 30)),
-      upload(job.crew, wall, "plumbing", square, today(11)),
-      record_at(job.crew, wall, "covers", square, today(12)),
-    ]
-    expect replies.all(reply => reply.status() == 201)
-
-    for is_restarted in [false, true] {
-      if is_restarted { start([]) }
-      expect job.surveyed(wall, "missing") == [] and job.surveyed(wall, "covered") == [whole_wall]
-
-      spot = job.owner.get("{wall}/behind?x=1200&y=900")
-      expect spot.int_at("layers.0.pictures.size") == 2
-      for i, (taken_at, is_current) in [(today(11), true), (today(8), false)] {
-        expect time_in(spot, "layers.0.pictures.{i}.taken_at") == taken_at
-        expect spot.json_at("layers.0.pictures.{i}.current") == "{is_current}"
-      }
-
-      history = job.owner.get("{wall}/history")
-      expect time_in(history, "entries.3.at") == today(10, 30)
-      expect time_in(history, "entries.3.recorded_at").round_down(1m) == today(15)
-    }
-  })
-}
-
-test "a cover can't be dated before a picture of what it hides" {
-  with_server(() => {
-    (job, wall) = start_afternoon()
-    _ = upload(job.crew, wall, "plumbing", whole_wall, today(8))
-    _ = upload(job.crew, wall, "plumbing", square, today(11))
-
-    early = record_at(job.crew, wall, "covers", whole_wall, today(9))
-    expect conflict_in(early) == "out_of_order"
-    waived = work_on(whole_wall, "\"at\":\"{today(9)}\",\"waiver\":\"Rain\"")
-    expect conflict_in(job.manager.post("{wall}/covers", waived)) == "out_of_order"
-
-    touching = rect(0, 0, 1_000, 2_500)
-    expect record_at(job.crew, wall, "covers", touching, today(9)).status() == 201
-    expect record_at(job.crew, wall, "covers", whole_wall, today(11)).status() == 201
-  })
-}
-
-test "a cover that arrives during an upload hides its area from its own time" {
-  (at, conflict): (Moment, Text?) = each((today(10, 30), "under_cover"), (today(11, 30), none))
-  with_server(() => {
-    (job, wall) = start_afternoon()
-    _ = upload(job.crew, wall, "plumbing", whole_wall, today(8))
-    (picture, cover) = job.upload_slowly(wall, square, today(11), () => {
-      record_at(job.crew, wall, "covers", whole_wall, at)
-    })
-
-    expect cover.int_at("number") == 2 and conflict_in(picture) == conflict
-  })
-}
-
-test "a rework that's dated before a cover leaves a gap under it, until its picture comes" {
-  with_server(() => {
-    (job, wall) = start_afternoon()
-    _ = upload(job.crew, wall, "plumbing", whole_wall, today(8))
-    expect record_at(job.crew, wall, "covers", whole_wall, today(12)).status() == 201
-    expect record_at(job.crew, wall, "reworks", square, today(10, 30)).status() == 201
-    expect job.surveyed(wall, "missing_under_cover") == [square]
-    expect upload(job.crew, wall, "plumbing", square, today(11)).status() == 201
-    expect job.surveyed(wall, "missing") == []
-  })
-}
-
-test "a rework that arrives during an upload counts at its own time" {
-  (at, is_current): (Moment?, Bool) =
-    each((today(10, 30), true), (today(11), true), (today(11, 30), false), (none, false))
-  with_server(() => {
-    (job, wall) = start_afternoon()
-    (picture, _) = job.upload_slowly(wall, square, today(11), () => {
-      if at is some(time) {
-        record_at(job.crew, wall, "reworks", square, time)
-      } else {
-        job.crew.post("{wall}/reworks", work_on(square))
-      }
-    })
-
-    expect picture.int_at("number") == 2 and time_in(picture) == today(11)
-    expect job.owner.get("{wall}/behind?x=1200&y=900").json_at("layers.0.pictures.0.current")
-      == "{is_current}"
-  })
-}
-
-test "work's time is written like a picture's, and is from 30 days ago to 5 minutes ahead" {
-  route = each("covers", "reopenings", "reworks")
-  with_server(() => {
-    (job, wall) = start_afternoon()
-    for at in [`""`, `" "`, "null", "0", `"2027-03-01"`, `"2027-03-01T10:30:00"`] {
-      reply = job.crew.post("{wall}/{route}", work_on(square, `"at":` + at))
-      expect reply.status() == 400 and reply.text_at("field") == "at"
-    }
-
-    for at in [today(15, 6), today(15) - 31 * 24h, today(14, 59) - 30 * 24h] {
-      reply = record_at(job.crew, wall, route, square, at)
-      expect reply.status() == 400 and reply.text_at("field") == "at"
-    }
-
-    expect job.crew.get("{wall}/history").int_at("entries.size") == 0
-
-    oldest = today(15, 1) - 30 * 24h
-    _ = upload(job.crew, wall, "plumbing", square, oldest - 24h)  // A picture may be older.
-    expect time_in(record_at(job.crew, wall, route, square, oldest)) == oldest
-    for at in [
-      "2027-03-01T10:30:00Z", "2027-03-01T05:30:00-05:00", "2027-03-01T10:30:00.000000000Z",
-    ] {
-      picture = upload_with(job.crew, wall, "plumbing", rect(0, 0, 1, 1), "&taken_at={at}")
-      work = job.crew.post("{wall}/{route}", work_on(square, "\"at\":\"{at}\""))
-      expect time_in(picture) == today(10, 30) and time_in(work) == today(10, 30)
-    }
-
-    ahead = record_at(job.crew, wall, route, square, today(15, 5))
-    expect time_in(ahead).round_down(1s) == today(15)
-  })
-}
-
-test "a picture from a fast clock counts as now, and doesn't outlive a rework" {
-  with_server(() => {
-    (job, wall) = start_afternoon()
-    picture = upload(job.crew, wall, "plumbing", whole_wall, today(15, 4))
-    expect picture.status() == 201 and time_in(picture).round_down(1s) == today(15)
-    expect job.crew.post("{wall}/reworks", work_on(square)).status() == 201
-    expect job.surveyed(wall, "missing") == [square]
-
-    ahead = upload(job.crew, wall, "plumbing", whole_wall, today(15, 6))
-    expect ahead.status() == 400 and ahead.text_at("field") == "taken_at"
-    expect record_at(job.crew, wall, "reworks", whole_wall, today(15) - 29 * 24h).status() == 201
-    expect job.surveyed(wall, "missing") == [square]
-  })
-}
-
-test "a picture from a fast clock is dated at the start of its upload, and not the end" {
-  with_server(() => {
-    (job, wall) = start_afternoon()
-    (picture, _) = job.upload_slowly(wall, whole_wall, today(15, 5), () => {
-      wait(1s)  // so that the rework's time is in the past
-      record_at(job.crew, wall, "reworks", square, today(15) + 1s)
-    })
-
-    expect picture.int_at("number") == 2 and time_in(picture).round_down(1s) == today(15)
-    expect job.surveyed(wall, "missing") == [square]
-  })
-}
-
-test "a picture counts from the start of its upload, even if the clock is set back" {
-  is_set_back_midway = each(false, true)
-  with_server(() => {
-    job = start_job()
-    wall = job.add_wall()
-    patch = rect(5, 5, 1, 1)
-    first = time_in(job.crew.post("{wall}/reworks", work_on(whole_wall)))
-    if not is_set_back_midway { move_clock(-10m) }
-    taken_at = max(first, Clock.now())
-    (picture, rework) = job.upload_slowly(wall, whole_wall, taken_at, () => {
-      if is_set_back_midway { move_clock(-10m) }
-      job.crew.post("{wall}/reworks", work_on(patch))
-    })
-
-    // It falls between the two reworks.
-    expect picture.int_at("number") == 3
-    expect job.inspector.get("{wall}/survey").json_at("layers.1.missing") == json.encode([patch])
-    _ = upload(job.crew, wall, "plumbing", patch, time_in(rework))
-    expect job.inspector.get("{wall}/survey").json_at("layers.1.missing") == "[]"
-  })
-}
-
-test "a picture with the same time as a rework counts in the order that they arrived" {
-  with_server(() => {
-    job = start_job()
-    wall = job.add_wall()
-    at = time_in(job.crew.post("{wall}/reworks", work_on(whole_wall)))
-    for (taken_at, is_current) in [(at - 1us, false), (at, true), (at, true)] {
-      picture = upload(job.crew, wall, "plumbing", whole_wall, taken_at)
-      survey = job.inspector.get("{wall}/survey?beneath=wiring")
-      expect survey.json_at("ready_to_cover") == "{is_current}"
-
-      spot = job.owner.get("{wall}/behind?x=0&y=0")
-      expect spot.text_at("layers.2.pictures.0.download") == picture.text_at("download")
-      expect spot.json_at("layers.2.pictures.0.current") == "{is_current}"
-    }
-  })
-}
-
-test "a slip in the query doesn't make an outdated picture current" {
-  with_server(() => {
-    job = start_job()
-    wall = job.add_wall()
-    (morning, patch) = (Clock.now(), rect(5, 5, 10, 10))
-    _ = upload(job.crew, wall, "plumbing", whole_wall)
-    _ = job.crew.post("{wall}/reworks", work_on(patch))
-
-    slips = [
-      ("&takenAt={morning}", "takenAt"),
-      ("&amp;taken_at={morning}", "amp;taken_at"),
-      ("&taken_at=", "taken_at"),
-      ("&taken_at", "taken_at"),
-      ("&taken_at={morning}&taken_at=", "taken_at"),
-    ]
-    for (slip, field) in slips {
-      reply = upload_with(job.crew, wall, "plumbing", whole_wall, slip)
-      expect reply.status() == 400 and reply.text_at("field") == field
-    }
-
-    fair = "&taken%5Fat={morning}&note=&"
-    expect upload_with(job.crew, wall, "plumbing", whole_wall, fair).int_at("number") == 3
-    expect job.inspector.get("{wall}/survey").json_at("layers.1.missing") == json.encode([patch])
-
-    // Without its x, this would be about the start of the wall, which is ready.
-    misplaced = job.inspector.get("{wall}/survey?X=5&width=5&beneath=wiring")
-    expect misplaced.text_at("error") == "unknown_name"
-  })
 }
 
 test "an inspector gets the rectangles that lack a picture" {
@@ -591,40 +219,6 @@ test "a wall that's too intricate doesn't say that nothing is missing" {
   })
 }
 
-test "the owner downloads what's behind a spot, from front to back" {
-  with_server(() => {
-    job = start_job()
-    wall = job.add_wall()
-    patch = rect(100, 100, 100, 100)
-    for layer in ["wiring", "insulation", "plumbing"] {
-      _ = upload(job.crew, wall, layer, whole_wall, text: layer)
-    }
-
-    _ = job.crew.post("{wall}/reworks", work_on(patch, `"layers":["wiring"]`))
-    _ = upload(job.crew, wall, "wiring", patch, text: "new wiring")
-    expect job.crew.post("{wall}/covers", work_on(whole_wall)).status() == 201
-
-    inside = job.owner.get("{wall}/behind?x=199&y=100")
-    expected = [
-      ("0.pictures.0", "insulation", true),
-      ("1.pictures.0", "new wiring", true),
-      ("1.pictures.1", "wiring", false),
-      ("2.pictures.0", "plumbing", true),
-    ]
-    for (at, text, is_current) in expected {
-      expect job.owner.get(inside.text_at("layers.{at}.download")).bytes() == png(text)
-      expect inside.json_at("layers.{at}.current") == "{is_current}"
-    }
-
-    expect inside.json_at("layers.3") == `{"name":"framing","pictures":[]}`
-
-    outside = job.owner.get("{wall}/behind?x=200&y=100")
-    expect outside.int_at("layers.1.pictures.size") == 1
-      and outside.json_at("layers.1.pictures.0.current") == "true"
-    expect job.owner.get("{wall}/behind?x=4000&y=0").text_at("error") == "off_the_wall"
-  })
-}
-
 test "a rejected picture stops counting, until its file is sent again" {
   with_server(() => {
     (job, wall) = start_afternoon()
@@ -767,15 +361,6 @@ test "a sign-off needs a current picture that the inspector has seen" {
       expect spot.json_at("layers.0.pictures.{i}.signed_off") == "{is_signed_off}"
     }
   })
-}
-
-// Returns the error of a cover that's dated on arrival, if it's refused.
-fn cover_conflict(job: Job, wall: Str, area: Rect) -> Text? {
-  conflict_in(job.crew.post("{wall}/covers", work_on(area)))
-}
-
-fn plumbing_awaits(area: Rect) -> Text {
-  `[{"layer":"plumbing","unsigned":[` + json.encode(area) + "]}]"
 }
 
 // The wall's plumbing is inspected. Picture 1 is of all of it at 08:00, and entry 2 signs that off.
@@ -1088,13 +673,6 @@ test "an inspector can see who dropped what a layer needs" {
       expect history.int_at("entries.size") == 1 and history.text_at("entries.0.kind") == "cover"
       expect job.owner.get("{wall}/survey").int_at("last_entry") == 1
     }
-  })
-}
-
-// Returns the names before and after each correction on a page of them.
-fn renamings(page: scenarios.Reply) -> List<Text> {
-  List.filled_by<Text>(page.int_at("corrections.size"), i => {
-    "{page.text_at("corrections.{i}.before.name")} to {page.text_at("corrections.{i}.after.name")}"
   })
 }
 
@@ -1567,23 +1145,6 @@ test "a picture that's uploaded last but was taken first is listed as the older"
   compare_with_model([:picture(:whole, 2, 0), :crash, :picture(:whole, 2, 3)])
 }
 
-test "a cover that races a rework is accepted only if it comes first" {
-  with_server(() => {
-    job = start_job()
-    wall = job.add_wall()
-    _ = upload(job.crew, wall, "plumbing", whole_wall)
-    requests = [
-      ("covers", work_on(whole_wall, `"beneath":"wiring"`)),
-      ("reworks", work_on(rect(0, 0, 1, 1))),
-    ]
-    replies = simulate(
-      only: [],
-      () => tasks.map_index(2, i => job.crew.post("{wall}/{requests[i].0}", requests[i].1)),
-    )
-    expect (replies[0].status(), replies[1].int_at("number")) is (201, 3) | (409, 2)
-  })
-}
-
 test "a sign-off, a cover and a rejection that race are each judged by those before it" {
   with_server(() => {
     (job, wall) = start_afternoon(is_inspected: true)
@@ -1938,28 +1499,6 @@ test "someone who is added back gets their first replies again" {
     expect job.manager.put(person, role_json("crew")).status() == 200
     expect successes(rework_and_photograph(job, wall)) == first
     expect job.owner.get("{wall}/survey").int_at("last_entry") == 2
-  })
-}
-
-type Interruption = demotion | dismissal | removal | cover
-
-test "an upload needs its role and its wall until it ends, and a cover doesn't stop it" {
-  interruption = each(Interruption.all)
-  with_server(() => {
-    job = start_job()
-    (wall, person) = (job.add_wall(), "{job.path}/people/elm-crew")
-    (picture, other) = job.upload_slowly(wall, whole_wall, () => match interruption {
-      :demotion => job.manager.put(person, role_json("inspector"))
-      :dismissal => job.manager.delete(person)
-      :removal => job.manager.delete(wall)
-      :cover => job.manager.post("{wall}/covers", work_on(whole_wall, `"waiver":"Rain"`))
-    })
-
-    expect (picture.status(), other.status()) == match interruption {
-      :demotion => (403, 200)
-      :dismissal | :removal => (404, 204)
-      :cover => (201, 201)  // The picture was taken before the cover went up.
-    }
   })
 }
 

@@ -201,3 +201,20 @@ pub fn conflict_in(reply: Reply) -> Text? {
   expect reply.status() == 409
   reply.text_at("error")
 }
+
+// Returns the error of a cover that's dated on arrival, if it's refused.
+pub fn cover_conflict(job: Job, wall: Str, area: Rect) -> Text? {
+  conflict_in(job.crew.post("{wall}/covers", work_on(area)))
+}
+
+// What `Job.awaiting` returns when just this area of the plumbing is unsigned.
+pub fn plumbing_awaits(area: Rect) -> Text {
+  `[{"layer":"plumbing","unsigned":[` + json.encode(area) + "]}]"
+}
+
+// Returns the names before and after each correction on a page of them.
+pub fn renamings(page: Reply) -> List<Text> {
+  List.filled_by<Text>(page.int_at("corrections.size"), i => {
+    "{page.text_at("corrections.{i}.before.name")} to {page.text_at("corrections.{i}.after.name")}"
+  })
+}
