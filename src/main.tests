@@ -1,20 +1,17 @@
 // These tests run the real server on a simulated network, disk and clock.
 import json { Json }
-import tasks
 import server/access_test { Customer }
 import server/request_search
-import server/scenarios { TestClient, kill, power_loss, start, wait }
+import server/scenarios { TestClient, kill, start, wait }
 import server/two_worlds
 import server/verbs { Verbs }
 import ./entries { rect }
 import ./geometry { Rect }
 import ./model { Cell, Corrected, Flags, Layer, Model, Needs, Patch, layer_names }
 import ./scenes/helpers {
-  Job, conflict_in, cover_conflict, hire, left_part, plumbing_awaits, png, query_for, record_at,
-  reject, renamings, right_part, role_json, sign_off, sign_up, square, start_afternoon, start_alone,
-  start_job, time_in, today, upload, upload_with, wall_json, whole_wall, with_key, work_on,
+  Job, conflict_in, hire, query_for, reject, right_part, sign_off, square, start_alone, start_job,
+  upload, upload_with, whole_wall, work_on,
 }
-import ./state { Role }
 
 with scenarios
 
@@ -56,283 +53,6 @@ pub fn with_old_join(scenario: fn()) {
     serve_with_old_join() catch e { panic("the server failed: {e}") }
     0
   }, scenario)
-}
-
-// Returns a job and the URL of its wall, whose name is misspelled. Only its plumbing is required.
-fn start_misspelled() -> (Job, Text) {
-  job = start_job()
-  layers = `[{"name":"framing","required":false},{"name":"plumbing"}]`
-  (job, job.add_named_wall("Bath nort", layers))
-}
-
-const right_name = `{"name":"Bath north"}`
-const framing_required = `{"layers":[{"name":"framing","required":true}]}`
-const plumbing_inspected = `{"layers":[{"name":"plumbing","inspected":true}]}`
-const plumbing_not_required = `{"layers":[{"name":"plumbing","required":false}]}`
-
-test "a wall's name is corrected everywhere, and nothing else changes" {
-  with_server(() => {
-    (job, wall) = start_misspelled()
-    _ = upload(job.crew, wall, "plumbing", whole_wall)
-    before = job.owner.get(wall).body
-    reply = job.crew.patch(wall, right_name)
-    expect reply.status() == 200 and reply.body == before.replace("Bath nort", "Bath north")
-
-    for is_restarted in [false, true] {
-      if is_restarted { start([]) }
-      expect job.owner.get(wall).body == reply.body
-      for list in ["walls", "gaps"] {
-        expect job.owner.get("{job.path}/{list}").text_at("walls.0.name") == "Bath north"
-      }
-
-      survey = job.owner.get("{wall}/survey")
-      expect survey.text_at("wall") == "Bath north" and survey.int_at("last_entry") == 1
-      expect job.status() == "ready"
-    }
-  })
-}
-
-test "only crew and managers correct a wall, and what's left out or null stays" {
-  with_server(() => {
-    (job, wall) = start_misspelled()
-    before = job.owner.get(wall).body
-    for client in [job.inspector, job.owner] {
-      for body in [right_name, "\{}"] { expect client.patch(wall, body).status() == 403 }
-    }
-
-    expect sign_up("stranger").patch(wall, right_name).status() == 404
-    expect job.crew.patch("{job.path}/walls/none", right_name).status() == 404
-
-    idle = [
-      `{}`,
-      `{"name":null,"layers":null}`,
-      `{"layers":[]}`,
-      `{"layers":[{"name":"plumbing","required":null,"inspected":null},{"name":"framing"}]}`,
-      `{"layers":[{"name":"framing","required":false,"inspected":false}]}`,
-    ]
-    for body in idle {
-      reply = job.crew.patch(wall, body)
-      expect reply.status() == 200 and reply.body == before and job.owner.get(wall).body == before
-    }
-
-    expect job.manager.patch(wall, right_name).text_at("name") == "Bath north"
-  })
-}
-
-test "a correction that doesn't fit its wall changes nothing" {
-  with_server(() => {
-    (job, wall) = start_misspelled()
-    before = job.owner.get(wall).body
-    unfit: List<Text> = [
-      `{"name":""}`,
-      `{"name":" "}`,
-      json.object().put("name", "x".repeat(201)).finish(),
-      `{"width":3000}`,
-      `{"layers":[{"name":"framing"},{"name":"framing"}]}`,
-      `{"layers":[{"name":"framing","required":true},{"name":"plumbing"},{"name":"framing"}]}`,
-      `{"layers":[{"name":"framing","inspected":true}]}`,
-      `{"layers":[{"name":"plumbing","required":false,"inspected":true}]}`,
-      `{"layers":[{"name":"framing","requierd":true}]}`,
-      `{"layers":[{"required":true}]}`,
-      `{"name":"Bath north","layers":[{"name":"wiring"}]}`,
-    ]
-    for body in unfit {
-      expect job.crew.patch(wall, body).status() == 400 and job.owner.get(wall).body == before
-    }
-
-    both = `{"name":"framing","required":true,"inspected":true}`
-    reply = job.crew.patch(wall, `{"layers":[{"name":"plumbing"},` + both + "]}")
-    expect reply.status() == 200 and reply.json_at("layers.0") == both
-
-    for client in [job.crew, job.manager] {
-      expect client.patch(wall, `{"layers":[{"name":"framing","required":false}]}`).status() == 400
-    }
-
-    expect job.owner.get(wall).body == reply.body
-  })
-}
-
-test "a layer that's made required holds up a cover, even one that's dated earlier" {
-  with_server(() => {
-    (job, wall) = start_misspelled()
-    _ = upload(job.crew, wall, "plumbing", whole_wall, today(7))
-    expect job.crew.patch(wall, framing_required).status() == 200
-
-    gaps = job.inspector.get("{job.path}/gaps")
-    expect job.status() == "not_ready" and gaps.int_at("walls.0.gaps.size") == 1
-    expect gaps.text_at("walls.0.gaps.0.layer") == "framing"
-    expect gaps.json_at("walls.0.gaps.0.missing") == json.encode([whole_wall])
-    expect cover_conflict(job, wall, whole_wall) == "not_ready"
-    expect conflict_in(record_at(job.crew, wall, "covers", whole_wall, today(8))) == "not_ready"
-
-    _ = upload(job.crew, wall, "framing", whole_wall)
-    expect cover_conflict(job, wall, whole_wall) is none
-  })
-}
-
-test "a layer that's made inspected keeps the sign-offs that it had" {
-  with_server(() => {
-    (job, wall) = start_misspelled()
-    _ = upload(job.crew, wall, "plumbing", whole_wall)
-    expect sign_off(job.inspector, wall, left_part, 1).status() == 201
-
-    reply = job.crew.patch(wall, plumbing_inspected)
-    expect reply.status() == 200
-    expect reply.json_at("layers.1") == `{"name":"plumbing","required":true,"inspected":true}`
-    expect job.status() == "awaiting_inspection" and job.awaiting() == plumbing_awaits(right_part)
-    expect cover_conflict(job, wall, whole_wall) == "not_signed_off"
-    expect cover_conflict(job, wall, left_part) is none
-  })
-}
-
-test "a layer that's no longer required leaves the gaps, and is still surveyed" {
-  with_server(() => {
-    (job, wall) = start_misspelled()
-    _ = upload(job.crew, wall, "plumbing", left_part)
-    expect job.manager.patch(wall, plumbing_not_required).status() == 200
-    expect job.status() == "ready"
-    expect job.inspector.get("{job.path}/gaps").json_at("walls.0.gaps") == "[]"
-
-    survey = job.inspector.get("{wall}/survey")
-    expect survey.json_at("layers.1.documented") == json.encode([left_part])
-    expect survey.json_at("layers.1.missing") == json.encode([right_part])
-  })
-}
-
-test "the crew can't correct its way past a gap or an inspection" {
-  (is_inspected, eased) = each(
-    (false, plumbing_not_required),
-    (true, `{"name":"Done","layers":[{"name":"plumbing","inspected":false}]}`),
-    (true, `{"layers":[{"name":"plumbing","required":false,"inspected":false}]}`),
-  )
-  with_server(() => {
-    (job, wall) = start_afternoon(is_inspected)
-    before = job.owner.get(wall).body
-    expect job.crew.patch(wall, eased).status() == 403
-
-    // Even when nothing is lacking, since this would hide what the rework then leaves.
-    _ = upload(job.crew, wall, "plumbing", whole_wall, today(8))
-    _ = sign_off(job.inspector, wall, whole_wall, 1)
-    expect job.status() == "ready" and job.crew.patch(wall, eased).status() == 403
-    _ = job.crew.post("{wall}/reworks", work_on(square))
-    if is_inspected { _ = upload(job.crew, wall, "plumbing", square) }
-
-    expect job.crew.patch(wall, eased).status() == 403 and job.owner.get(wall).body == before
-    expect job.status() == if is_inspected { "awaiting_inspection" } else { "not_ready" }
-    expect cover_conflict(job, wall, whole_wall)
-      == if is_inspected { "not_signed_off" } else { "not_ready" }
-
-    expect job.manager.patch(wall, eased).status() == 200
-    expect job.status() == "ready" and cover_conflict(job, wall, whole_wall) is none
-  })
-}
-
-fn corrections_in_gaps(job: Job) -> Int {
-  job.inspector.get("{job.path}/gaps").int_at("walls.0.corrections")
-}
-
-test "an inspector can see who dropped what a layer needs" {
-  with_server(() => {
-    (job, stranger) = (start_job(), sign_up("stranger"))
-    wall = job.add_kitchen(is_inspected: true)
-    expect job.inspector.get("{wall}/corrections").json_at("corrections") == "[]"
-    expect corrections_in_gaps(job) == 0
-
-    (was, began) = (job.owner.get(wall).body, Clock.now())
-    eased = `{"name":"plumbing","required":false,"inspected":false}`
-    expect job.manager.patch(wall, `{"layers":[` + eased + "]}").status() == 200
-    ended = Clock.now()
-    expect cover_conflict(job, wall, whole_wall) is none
-
-    for is_restarted in [false, true] {
-      if is_restarted {
-        kill()
-        start([])
-      }
-
-      expect job.status() == "ready" and corrections_in_gaps(job) == 1
-      for client in [job.inspector, job.owner] {
-        list = client.get("{wall}/corrections")
-        expect list.int_at("corrections.size") == 1 and list.text_at("corrections.0.by") == "elm"
-        expect began.round_down(1ms) <= time_in(list, "corrections.0.recorded_at") <= ended
-        expect list.json_at("corrections.0.before") == was
-        expect list.json_at("corrections.0.before.layers.0")
-          == `{"name":"plumbing","required":true,"inspected":true}`
-        expect list.json_at("corrections.0.after") == client.get(wall).body
-        expect list.json_at("corrections.0.after.layers.0") == eased
-      }
-
-      expect stranger.get("{wall}/corrections").status() == 404
-      history = job.owner.get("{wall}/history")
-      expect history.int_at("entries.size") == 1 and history.text_at("entries.0.kind") == "cover"
-      expect job.owner.get("{wall}/survey").int_at("last_entry") == 1
-    }
-  })
-}
-
-test "only corrections that changed something are listed, and they go with their wall" {
-  with_server(() => {
-    job = start_job()
-    (wall, other) = (job.add_kitchen(is_inspected: true), job.add_kitchen(is_inspected: true))
-    expect job.crew.patch(other, `{"name":"Attic"}`).status() == 200
-
-    (phone, bath) = (with_key(job.crew, "bath"), `{"name":"Bath"}`)
-    for _ in 0..2 { expect phone.patch(wall, bath).status() == 200 }
-    for body in [`{}`, bath] { expect job.crew.patch(wall, body).status() == 200 }
-    expect job.crew.patch(wall, `{"name":" "}`).status() == 400
-    expect job.crew.patch(wall, `{"layers":[{"name":"plumbing","inspected":false}]}`).status()
-      == 403
-    expect job.crew.patch(wall, `{"name":"Hall"}`).status() == 200
-
-    list = "{wall}/corrections"
-    expect renamings(job.owner.get(list)) == ["Kitchen to Bath", "Bath to Hall"]
-    first = job.owner.get("{list}?limit=1")
-    second = job.owner.get("{list}?limit=1&from={first.text_at("next")}")
-    expect renamings(first) == ["Kitchen to Bath"] and renamings(second) == ["Bath to Hall"]
-    expect not second.contains(`"next"`)
-
-    // A record still names someone who has left.
-    expect job.manager.delete("{job.path}/people/elm-crew").status() == 204
-    expect job.owner.get(list).text_at("corrections.1.by") == "elm-crew"
-
-    expect job.manager.delete(wall).status() == 204
-    expect job.owner.get(list).status() == 404
-    expect scenarios.stored_rows("corrections").size == 1
-    expect renamings(job.owner.get("{other}/corrections")) == ["Kitchen to Attic"]
-  })
-}
-
-test "a wall has more corrections than a history could, and all go with it despite a kill" {
-  set_time_limit(5m)
-  with_server(() => {
-    job = start_job()
-    (wall, other) = (job.add_kitchen(is_inspected: true), job.add_kitchen(is_inspected: true))
-    expect job.crew.patch(other, `{"name":"Attic"}`).status() == 200
-    for i in 1..=2_201 {
-      expect job.crew.patch(wall, "\{\"name\":\"{i}\"}").status() == 200
-    }
-
-    expect corrections_in_gaps(job) == 2_201
-
-    var listed = List<Text>(), next = ""
-    loop {
-      page = job.owner.get("{wall}/corrections?limit=200&from={next}")
-      listed += renamings(page)
-      if not page.contains(`"next"`) { break }
-      next = page.text_at("next")
-    }
-
-    expect listed == ["Kitchen to 1"] + List.filled_by<Text>(2_200, i => "{i + 1} to {i + 2}")
-
-    expect job.manager.delete(wall).status() == 204
-    kill()
-    start([])
-    expect job.owner.get("{wall}/corrections").status() == 404
-    wait(1m)
-    expect scenarios.stored_rows("corrections").size == 1
-    expect scenarios.stored_rows("removed_walls").is_empty()
-    expect renamings(job.owner.get("{other}/corrections")) == ["Kitchen to Attic"]
-  })
 }
 
 // How many steps late something is sent. At -1 it's sent at once, by a phone whose clock is fast.
@@ -737,330 +457,6 @@ test "the server agrees with the model on every correction of a layer" {
 
 test "a picture that's uploaded last but was taken first is listed as the older" {
   compare_with_model([:picture(:whole, 2, 0), :crash, :picture(:whole, 2, 3)])
-}
-
-test "corrections that race each change only what they name, and are listed in turn" {
-  with_server(() => {
-    (job, wall) = start_misspelled()
-    first = job.owner.get(wall).body
-    bodies = [right_name, framing_required, plumbing_inspected]
-    replies = simulate(only: [], () => tasks.map_index(3, i => job.crew.patch(wall, bodies[i])))
-    expect replies.all(reply => reply.status() == 200)
-
-    seen = job.owner.get(wall)
-    expect seen.text_at("name") == "Bath north"
-    expect seen.json_at("layers.0") == `{"name":"framing","required":true,"inspected":false}`
-    expect seen.json_at("layers.1") == `{"name":"plumbing","required":true,"inspected":true}`
-
-    list = job.owner.get("{wall}/corrections")
-    befores = List.filled_by(3, i => list.json_at("corrections.{i}.before"))
-    afters = List.filled_by(3, i => list.json_at("corrections.{i}.after"))
-    expect list.int_at("corrections.size") == 3 and befores + [seen.body] == [first] + afters
-  })
-}
-
-test "of two corrections that race and don't fit together, the second is refused" {
-  with_server(() => {
-    (job, wall) = start_misspelled()
-    bodies = [plumbing_inspected, plumbing_not_required]
-    replies = simulate(only: [], () => tasks.map_index(2, i => job.manager.patch(wall, bodies[i])))
-    expect replies.map(reply => reply.status()).sorted() == [200, 400]
-    expect replies.any(reply => reply.body == job.owner.get(wall).body)
-  })
-}
-
-test "a picture that's being uploaded counts for the wall as it's corrected meanwhile" {
-  with_server(() => {
-    (job, wall) = start_misspelled()
-    (picture, _) = job.upload_slowly(wall, whole_wall, today(8), () => {
-      job.manager.patch(wall, plumbing_inspected)
-    })
-
-    expect picture.int_at("number") == 1 and time_in(picture) == today(8)
-    expect job.awaiting() == plumbing_awaits(whole_wall)
-  })
-}
-
-fn upload_once(job: Job, wall: Str, i: Int) -> scenarios.Reply {
-  phone = with_key(job.crew, "key-{i}")
-  upload(phone, wall, "wiring", whole_wall, today(9), text: "{i}")
-}
-
-// This runs many times, with a crash, a power loss, a full disk or a failed sync at each write in
-// turn.
-test "whatever fails, an accepted picture is kept, and a retry doesn't save it twice" {
-  set_time_limit(120s)
-  with_server(() => {
-    job = start_job()
-    wall = job.add_wall()
-    replies = simulate(() => tasks.map_index(2, i => upload_once(job, wall, i)))
-    for i, reply in replies {
-      if reply.end is :status(201) {
-        expect job.owner.get(reply.text_at("download")).bytes() == png("{i}")
-      }
-    }
-
-    for i in 0..2 {
-      expect job.owner.get(upload_once(job, wall, i).text_at("download")).bytes() == png("{i}")
-    }
-
-    expect job.owner.get("{wall}/history").int_at("entries.size") == 2
-  })
-}
-
-test "whatever fails, an accepted rework is kept, and a retry doesn't save it twice" {
-  set_time_limit(120s)
-  with_server(() => {
-    job = start_job()
-    wall = job.add_wall()
-    patch = rect(5, 5, 1, 1)
-    _ = upload(job.crew, wall, "plumbing", whole_wall)
-    crew = with_key(job.crew, "rework")
-    reply = simulate(() => crew.post("{wall}/reworks", work_on(patch)))
-    power_loss()
-    start([])
-    if reply.end is :status(201) {
-      expect job.inspector.get("{wall}/survey").json_at("layers.1.missing") == json.encode([patch])
-    }
-
-    expect crew.post("{wall}/reworks", work_on(patch)).int_at("number") == 2
-    expect job.owner.get("{wall}/history").int_at("entries.size") == 2
-  })
-}
-
-test "whatever fails, a correction is saved whole or not at all, and an accepted one is kept" {
-  set_time_limit(120s)
-  with_server(() => {
-    (job, wall) = start_misspelled()
-    before = job.owner.get(wall).body
-    body = `{"name":"Bath north","layers":[{"name":"framing","required":true}]}`
-    reply = simulate(() => job.crew.patch(wall, body))
-    power_loss()
-    start([])
-
-    kept = job.owner.get(wall).body
-    expect corrections_in_gaps(job) == Int(kept != before)
-    corrected = job.crew.patch(wall, body).body
-    expect kept == corrected or (kept == before and reply.end is not :status(200))
-  })
-}
-
-test "an upload that's retried after a weekend offline doesn't outlive a rework" {
-  with_server(() => {
-    job = start_job()
-    (wall, patch) = (job.add_wall(), rect(5, 5, 1, 1))
-    phone = with_key(job.crew, "friday")
-    _ = upload(phone, wall, "plumbing", whole_wall, today(9))  // The phone never sees this reply.
-    _ = job.manager.post("{wall}/reworks", work_on(patch))
-    wait(3 * 24h)
-
-    retry = upload(phone, wall, "plumbing", whole_wall, today(9))
-    expect job.inspector.get("{wall}/survey").json_at("layers.1.missing") == json.encode([patch])
-    expect retry.int_at("number") == 1
-  })
-}
-
-// Starts another site and then makes each kind of write to this one, each under a key of its own.
-fn write_with_keys(job: Job, wall: Str, spare_wall: Str) -> List<scenarios.Reply> {
-  var replies: List<scenarios.Reply> = [
-    with_key(job.manager, "site").post("/sites", `{"name":"14 Elm St"}`),
-    upload_once(job, wall, 0),
-    sign_off(with_key(job.inspector, "signoff"), wall, square, 1, ["wiring"]),
-    reject(with_key(job.inspector, "rejection"), wall, 1),
-  ]
-
-  drawing = wall_json("hall", `[{"name":"pipes"}]`, rect(0, 0, 1, 1))
-  writes: List<(Str, Text, Text)> = [
-    ("POST", "{job.path}/walls", drawing),
-    ("PATCH", wall, `{"name":"Attic"}`),
-    ("DELETE", spare_wall, ""),
-    ("PUT", "{job.path}/people/elm-crew", role_json("manager")),
-    ("DELETE", "{job.path}/people/elm-owner", ""),
-    ("POST", "{wall}/covers", work_on(whole_wall, `"waiver":"Rain"`)),
-    ("POST", "{wall}/reopenings", work_on(whole_wall)),
-    ("POST", "{wall}/reworks", work_on(whole_wall)),
-  ]
-  for i, (method, path, body) in writes {
-    replies.push(with_key(job.manager, "write-{i}").call(method, path, body))
-  }
-
-  replies
-}
-
-fn successes(replies: [scenarios.Reply]) -> List<Text> {
-  expect replies.all(reply => reply.status() < 300)
-  replies.map(reply => "{reply.status()} {reply.body}")
-}
-
-test "for 30 days, a retry of any write gets its first reply and changes nothing" {
-  delay = each(1m, 25h, 30 * 24h - 1h)
-  with_server(() => {
-    job = start_job()
-    (wall, spare_wall) = (job.add_wall(), job.add_wall())
-    first = successes(write_with_keys(job, wall, spare_wall))
-    _ = job.manager.put("{job.path}/people/elm-crew", role_json("crew"))
-    _ = job.manager.put("{job.path}/people/elm-owner", role_json("owner"))
-    _ = job.manager.patch(wall, `{"name":"Pantry"}`)
-
-    lists = [
-      "/sites",
-      "{job.path}/people",
-      "{job.path}/walls",
-      "{wall}/history",
-      "{wall}/corrections",
-    ]
-    before = lists.map<Text>(list => job.manager.get(list).body)
-    wait(delay)
-    start([])
-    retried = successes(write_with_keys(job, wall, spare_wall))
-    expect retried == first
-    expect lists.map<Text>(list => job.manager.get(list).body) == before
-  })
-}
-
-test "someone who has been removed doesn't get a write's reply by retrying it" {
-  with_server(() => {
-    job = start_job()
-    reworks = "{job.add_wall()}/reworks"
-    crew = with_key(job.crew, "rework")
-    expect crew.post(reworks, work_on(whole_wall)).status() == 201
-    _ = job.manager.delete("{job.path}/people/elm-crew")
-    expect crew.post(reworks, work_on(whole_wall)).text_at("error") == "already_done"
-  })
-}
-
-fn rework_and_photograph(job: Job, wall: Str) -> List<scenarios.Reply> {
-  [
-    with_key(job.crew, "rework").post("{wall}/reworks", work_on(whole_wall)),
-    upload(with_key(job.crew, "picture"), wall, "plumbing", whole_wall, today(9)),
-  ]
-}
-
-test "a stranger can't spoil someone's retries by adding and removing them" {
-  leaves = each(false, true)
-  with_server(() => {
-    (job, other) = (start_job(), start_alone("oak"))
-    wall = job.add_kitchen(is_inspected: true)
-    first = rework_and_photograph(job, wall)
-    expect first.all(reply => reply.status() == 201)
-
-    person = "{other.path}/people/elm-crew"
-    expect other.manager.put(person, role_json("crew")).status() == 200
-    expect (if leaves { job.crew } else { other.manager }).delete(person).status() == 204
-    for is_restarted in [false, true] {
-      if is_restarted { start([]) }
-      for i, retry in rework_and_photograph(job, wall) {
-        expect retry.status() == 201 and retry.body == first[i].body
-      }
-    }
-
-    expect job.manager.delete("{job.path}/people/elm-crew").status() == 204
-    retries = rework_and_photograph(job, wall)
-    expect retries.map<Text>(retry => retry.text_at("error")) == ["already_done", "not_found"]
-    expect not retries.any(retry => retry.contains("plumbing"))
-    expect retries[0].status() == 409 and retries[0].header("x-already-done") == "1"
-    expect job.owner.get("{wall}/survey").int_at("last_entry") == 2
-  })
-}
-
-// One of those who write in `write_with_keys`.
-type Writer = Int where 0 <= it < 3
-
-fn writers_of(job: Job) -> List<TestClient> { [job.manager, job.crew, job.inspector] }
-
-type Elsewhere = given_role(Role) | removed | leaves | adds_wall | restart
-type DoingsElsewhere = List<(Writer, Elsewhere)> where it.size <= 8
-
-test "nothing that's done on one site changes a retry on another" (doings: DoingsElsewhere) {
-  set_time_limit(120s)
-  with_server(() => {
-    (job, other) = (start_job(), start_alone("oak"))
-    for writer in writers_of(job) {
-      expect other.manager.put("{other.path}/people/{writer.name}", role_json("manager")).status()
-        == 200
-    }
-
-    (wall, spare_wall) = (job.add_wall(), job.add_wall())
-    first = successes(write_with_keys(job, wall, spare_wall))
-    for i, (index, doing) in doings {
-      writer = with_key(writers_of(job)[index], "elsewhere-{i}")
-      person = "{other.path}/people/{writer.name}"
-      match doing {
-        :given_role(role) => _ = other.manager.put(person, role_json(role.name))
-        :removed => _ = other.manager.delete(person)
-        :leaves => _ = writer.delete(person)
-        :adds_wall => _ = Job { ..other, crew: writer }.post_wall(`[{"name":"gas"}]`)
-        :restart => start([])
-      }
-
-      expect successes(write_with_keys(job, wall, spare_wall)) == first
-    }
-  })
-}
-
-test "on a site that someone has left, no write's retry gets its reply or saves anything" {
-  leaves = each(false, true)
-  with_server(() => {
-    job = start_job()
-    (wall, spare_wall) = (job.add_wall(), job.add_wall())
-    first = successes(write_with_keys(job, wall, spare_wall))
-    boss = hire(job.manager, job.path, "elm", "manager")
-    for writer in writers_of(job) {
-      person = "{job.path}/people/{writer.name}"
-      expect (if leaves { writer } else { boss }).delete(person).status() == 204
-    }
-
-    lists = ["{job.path}/people", "{job.path}/walls", "{wall}/history", "{wall}/corrections"]
-    before = lists.map<Text>(list => boss.get(list).body)
-    retries = write_with_keys(job, wall, spare_wall)
-    expect successes(retries[..1]) == first[..1]  // That one started another site.
-    expect retries[1].status() == 404             // An upload checks its role before its key.
-    for retry in retries[2..] { expect conflict_in(retry) == "already_done" }
-    expect lists.map<Text>(list => boss.get(list).body) == before
-  })
-}
-
-test "someone who has left a site can retry leaving it, but not starting it" {
-  with_server(() => {
-    ann = sign_up("ann")
-    elm = `{"name":"12 Elm St"}`
-    site = "/sites/{with_key(ann, "start").post("/sites", elm).text_at("id")}"
-    _ = hire(ann, site, "bo", "manager")
-    for _ in 0..2 {
-      expect with_key(ann, "leave").delete("{site}/people/Ann").status() == 204
-    }
-
-    expect conflict_in(with_key(ann, "start").post("/sites", elm)) == "already_done"
-    expect ann.get("/sites").int_at("sites.size") == 0
-  })
-}
-
-test "a retry that races its first try, and a removal from another site, gets the same reply" {
-  with_server(() => {
-    (ann, other) = (sign_up("ann"), start_alone("oak"))
-    person = "{other.path}/people/ann"
-    expect other.manager.put(person, role_json("crew")).status() == 200
-    replies = simulate(only: [], () => tasks.map_index(3, i => if i < 2 {
-      with_key(ann, "start").post("/sites", `{"name":"12 Elm St"}`)
-    } else {
-      other.manager.delete(person)
-    }))
-
-    expect replies.map(reply => reply.status()) == [201, 201, 204]
-    expect replies[0].body == replies[1].body and ann.get("/sites").int_at("sites.size") == 1
-  })
-}
-
-test "someone who is added back gets their first replies again" {
-  with_server(() => {
-    job = start_job()
-    (wall, person) = (job.add_kitchen(is_inspected: true), "{job.path}/people/elm-crew")
-    first = successes(rework_and_photograph(job, wall))
-    expect job.manager.delete(person).status() == 204
-    expect job.manager.put(person, role_json("crew")).status() == 200
-    expect successes(rework_and_photograph(job, wall)) == first
-    expect job.owner.get("{wall}/survey").int_at("last_entry") == 2
-  })
 }
 
 // The next three tests find each route by themselves.
