@@ -1,9 +1,27 @@
 // Joining, join codes and logging in.
 import json
-import server/scenarios { Reply, anonymous, start }
+import server/scenarios { Reply, anonymous, as_user, start }
 import ../main { with_server, with_settings, with_stopped_server }
 
 with scenarios
+
+// `more` is any other fields, as JSON that starts with a comma.
+fn send_login(route: Str, name: Str, more: Str = "") -> Reply {
+  anonymous().post(route, "\{\"name\":\"{name}\",\"password\":\"{name} password\"{more}}")
+}
+
+test "logging out ends only the token that it's sent with" {
+  with_server(() => {
+    first = as_user("ann").with_login(send_login("/join", "ann"))
+    second = as_user("ann").with_login(send_login("/login", "ann"))
+    expect second.post("/logout", "").status() == 204
+    expect second.get("/sites").status() == 401 and first.get("/sites").status() == 200
+  })
+}
+
+test "the health check needs no token" {
+  with_server(() => { expect anonymous().get("/healthz").status() == 200 })
+}
 
 test "an email address can't be a name, since nothing here can confirm it" {
   with_server(() => {
@@ -12,11 +30,6 @@ test "an email address can't be a name, since nothing here can confirm it" {
     expect reply.status() == 400 and reply.text_at("error") == "bad_name"
     expect anonymous().post("/login", form, :form).status() == 401
   })
-}
-
-// `more` is any other fields, as JSON that starts with a comma.
-fn send_login(route: Str, name: Str, more: Str = "") -> Reply {
-  anonymous().post(route, "\{\"name\":\"{name}\",\"password\":\"{name} password\"{more}}")
 }
 
 test "once there's a join code, joining needs it and logging in doesn't" {

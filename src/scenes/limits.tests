@@ -2,20 +2,29 @@
 import tasks
 import server/scenarios { wait }
 import ../entries { rect }
+import ../geometry { Rect }
 import ../main { with_server }
 import ./helpers {
-  Job, conflict_in, plumbing_awaits, reject, renamings, sign_off, square, start_afternoon,
-  start_job, today, upload, whole_wall, work_on,
+  Job, conflict_in, cover_conflict, plumbing_awaits, reject, renamings, sign_off, square,
+  start_afternoon, start_job, today, upload, whole_wall, work_on,
 }
 
 with scenarios
 
-// Reworks a lattice of thin strips, which cuts each layer into about 2 * strips * strips pieces.
-fn shred(job: Job, wall: Str, strips: Int) {
+// Thin strips that cross, which cut a layer into about 2 * strips * strips pieces.
+fn lattice(strips: Int, first: Int = 0, pitch: Int = 2) -> List<Rect> {
+  var areas = List<Rect>()
   for i in 0..strips {
-    for strip in [rect(2 * i, 0, 1, 2_500), rect(0, 2 * i, 4_000, 1)] {
-      expect job.crew.post("{wall}/reworks", work_on(strip)).status() == 201
-    }
+    offset = first + pitch * i
+    areas.extend([rect(offset, 0, 1, 2_500), rect(0, offset, 4_000, 1)])
+  }
+
+  areas
+}
+
+fn rework_each(job: Job, wall: Str, areas: [Rect]) {
+  for area in areas {
+    expect job.crew.post("{wall}/reworks", work_on(area)).status() == 201
   }
 }
 
@@ -88,7 +97,7 @@ test "an intricate wall is surveyed in parts, and a page of gaps ends when it's 
   with_server(() => {
     job = start_job()
     (shredded, busy, last) = (job.add_wall(), job.add_wall(), job.add_wall())
-    shred(job, shredded, 110)
+    rework_each(job, shredded, lattice(110))
     expect job.inspector.get("{shredded}/survey").text_at("error") == "too_intricate"
     expect job.crew.post("{shredded}/covers", work_on(whole_wall)).status() == 422
     expect job.inspector.get("{shredded}/survey?width=50").int_at("layers.1.missing_mm2")
@@ -98,7 +107,7 @@ test "an intricate wall is surveyed in parts, and a page of gaps ends when it's 
       _ = upload(job.crew, busy, layer, whole_wall)
     }
 
-    shred(job, busy, 30)
+    rework_each(job, busy, lattice(30))
     first = job.inspector.get("{job.path}/gaps")
     expect first.text_at("walls.0.status") == "too_intricate" and first.int_at("walls.size") == 2
     second = job.inspector.get("{job.path}/gaps?from={first.text_at("next")}")
@@ -111,11 +120,7 @@ test "a wall that's too intricate doesn't say that nothing is missing" {
   with_server(() => {
     job = start_job()
     wall = job.add_kitchen(is_inspected: true)
-    for i in 0..=100 {
-      for strip in [rect(10 + 20 * i, 0, 1, 2_500), rect(0, 10 + 20 * i, 4_000, 1)] {
-        expect job.crew.post("{wall}/reworks", work_on(strip)).status() == 201
-      }
-    }
+    rework_each(job, wall, lattice(101, first: 10, pitch: 20))
 
     id = job.owner.get(wall).json_at("id")
     expect job.inspector.get("{job.path}/gaps").json_at("walls.0")
@@ -125,5 +130,35 @@ test "a wall that's too intricate doesn't say that nothing is missing" {
     expect upload(job.crew, wall, "plumbing", whole_wall).status() == 201
     expect job.status() == "awaiting_inspection" and job.awaiting() == plumbing_awaits(whole_wall)
     expect job.inspector.get("{job.path}/gaps").json_at("walls.0.gaps") == "[]"
+  })
+}
+
+test "a wall that's both full and too intricate is listed as too intricate" {
+  set_time_limit(5m)
+  with_server(() => {
+    (job, wall) = start_afternoon()
+    rework_each(job, wall, List.filled(1_998, whole_wall) + lattice(101, first: 10, pitch: 20))
+
+    gaps = job.inspector.get("{job.path}/gaps")
+    expect gaps.text_at("walls.0.status") == "too_intricate"
+    expect not gaps.contains(`"gaps"`) and not gaps.contains(`"awaiting"`)
+    expect job.inspector.get("{wall}/survey").status() == 422
+
+    edge = job.inspector.get("{wall}/survey?width=10")
+    expect edge.json_at("history_full") == "true" and edge.json_at("ready_to_cover") == "false"
+    expect edge.int_at("layers.0.missing_mm2") == 25_000
+  })
+}
+
+test "covers alone can make a wall too intricate, but only in a layer that's required" {
+  set_time_limit(120s)
+  with_server(() => {
+    (job, wall) = start_afternoon()
+    _ = upload(job.crew, wall, "plumbing", whole_wall, today(8))
+    for strip in lattice(110) { expect cover_conflict(job, wall, strip) is none }
+    expect job.status() == "too_intricate"
+
+    _ = job.manager.patch(wall, `{"layers":[{"name":"plumbing","required":false}]}`)
+    expect job.status() == "ready"
   })
 }

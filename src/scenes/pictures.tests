@@ -4,7 +4,8 @@ import server/scenarios
 import ../entries { rect }
 import ../main { with_server }
 import ./helpers {
-  png, query_for, role_json, sign_up, start_job, today, upload, upload_with, whole_wall, work_on,
+  png, query_for, role_json, sign_up, start_afternoon, start_job, today, upload, upload_with,
+  whole_wall, work_on,
 }
 
 with scenarios
@@ -16,6 +17,35 @@ test "a picture is downloaded as it was uploaded" {
     file = job.owner.get(picture.text_at("download"))
     expect file.bytes() == png("wires") and file.header("content-type") == "image/png"
     expect sign_up("stranger").get(picture.text_at("download")).status() == 404
+  })
+}
+
+test "a picture's type goes by its bytes, and a spot lists who sent it and its note" {
+  with_server(() => {
+    (job, wall) = start_afternoon()
+    jpeg = concat([[0xFF, 0xD8, 0xFF, 0xE0], "hot".bytes])
+    webp = concat(["RIFF".bytes, [12, 0, 0, 0], "WEBPVP8 cold".bytes])
+    path = "{wall}/pictures?layer=plumbing&{query_for(whole_wall)}&taken_at={today(8)}"
+    expect job.crew.call_with_bytes("POST", "{path}&note=Hot+feed", jpeg).status() == 201
+    mislabeling = job.crew.with_header("content-type", "image/png")
+    expect mislabeling.call_with_bytes("POST", path, webp).status() == 201
+
+    for (number, kind, bytes) in [(1, "jpeg", jpeg), (2, "webp", webp)] {
+      file = job.owner.get("{wall}/pictures/{number}")
+      expect file.bytes() == bytes and file.header("content-type") == "image/{kind}"
+      expect file.header("content-disposition").contains("filename=\"picture-{number}.{kind}\"")
+    }
+
+    spot = job.owner.get("{wall}/behind?x=0&y=0")
+    expect spot.int_at("layers.0.pictures.size") == 2
+    for i, number in [2, 1] {
+      expect spot.text_at("layers.0.pictures.{i}.download") == "{wall}/pictures/{number}"
+      expect spot.json_at("layers.0.pictures.{i}.area") == json.encode(whole_wall)
+      expect spot.text_at("layers.0.pictures.{i}.by") == "elm-crew"
+    }
+
+    expect not spot.json_at("layers.0.pictures.0").contains(`"note"`)
+    expect spot.text_at("layers.0.pictures.1.note") == "Hot feed"
   })
 }
 

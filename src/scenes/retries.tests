@@ -6,8 +6,8 @@ import ../entries { rect }
 import ../main { with_server }
 import ../state { Role }
 import ./helpers {
-  Job, conflict_in, hire, png, reject, role_json, sign_off, sign_up, square, start_alone, start_job,
-  today, upload, wall_json, whole_wall, with_key, work_on,
+  Job, conflict_in, hire, png, reject, role_json, sign_off, sign_up, square, start_afternoon,
+  start_alone, start_job, today, upload, wall_json, whole_wall, with_key, work_on,
 }
 
 with scenarios
@@ -273,6 +273,23 @@ test "someone who is added back gets their first replies again" {
     expect job.manager.delete(person).status() == 204
     expect job.manager.put(person, role_json("crew")).status() == 200
     expect successes(rework_and_photograph(job, wall)) == first
+    expect job.owner.get("{wall}/survey").int_at("last_entry") == 2
+  })
+}
+
+test "an upload's retry needs the role to upload, and a rework's only a place on the site" {
+  with_server(() => {
+    (job, wall) = start_afternoon()
+    person = "{job.path}/people/elm-crew"
+    first = rework_and_photograph(job, wall)
+
+    expect job.manager.put(person, role_json("inspector")).status() == 200
+    retries = rework_and_photograph(job, wall)
+    expect retries[0].status() == 201 and retries[0].body == first[0].body
+    expect retries[1].status() == 403 and retries[1].text_at("error") == "not_allowed"
+
+    expect job.manager.put(person, role_json("crew")).status() == 200
+    expect successes(rework_and_photograph(job, wall)) == successes(first)
     expect job.owner.get("{wall}/survey").int_at("last_entry") == 2
   })
 }

@@ -1,9 +1,14 @@
 // Adding, listing and removing walls.
+import json
 import server/scenarios
 import ../main { with_server }
 import ./helpers { start_job, upload, whole_wall }
 
 with scenarios
+
+fn numbered_layers(count: Size) -> Text {
+  "[{List.filled_by(count, i => json.object().put("name", "{i}").finish()).join(",")}]"
+}
 
 test "a wall has a size and layers" {
   with_server(() => {
@@ -19,6 +24,21 @@ test "a wall has a size and layers" {
     second = job.add_wall()
     next = job.owner.get("{job.path}/walls?limit=1").text_at("next")
     expect second.ends_with(job.owner.get("{job.path}/walls?from={next}").text_at("walls.0.id"))
+  })
+}
+
+test "a wall has 1 to 12 layers, with different names" {
+  with_server(() => {
+    job = start_job()
+    expect job.post_wall(numbered_layers(12)).status() == 201
+
+    unfit: List<Text> = [numbered_layers(13), "[]", `[{"name":"a"},{"name":"a"}]`]
+    for layers in unfit {
+      reply = job.post_wall(layers)
+      expect reply.status() == 400 and reply.text_at("error") == "bad_request"
+      expect reply.text_at("field") == "layers"
+      expect reply.text_at("message") == "layers: must be 1 to 12, with different names"
+    }
   })
 }
 

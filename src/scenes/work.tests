@@ -1,11 +1,18 @@
 // Recording covers, reopenings and reworks.
 import tasks
-import server/scenarios { wait }
+import server/scenarios { Reply, wait }
 import ../entries { rect }
 import ../main { with_server }
-import ./helpers { start_job, upload, whole_wall, work_on }
+import ./helpers { record_at, start_afternoon, start_job, today, upload, whole_wall, work_on }
 
 with scenarios
+
+// Returns the number and the kind of each entry on a page of a history.
+fn numbered_kinds(page: Reply) -> List<Text> {
+  List.filled_by<Text>(page.int_at("entries.size"), i => {
+    "{page.int_at("entries.{i}.number")} {page.text_at("entries.{i}.kind")}"
+  })
+}
 
 test "only a manager's waiver covers work that has no picture" {
   with_server(() => {
@@ -42,6 +49,24 @@ test "reworks and reopenings are listed with who recorded them" {
     expect history.text_at("entries.1.by") == "elm-crew"
     expect history.text_at("entries.1.note") == "Moved a box"
     expect history.int_at("entries.2.layers.size") == 4
+  })
+}
+
+test "the history is listed in pages, in the order that it arrived" {
+  with_server(() => {
+    (job, wall) = start_afternoon()
+    _ = record_at(job.crew, wall, "reworks", whole_wall, today(14))
+    _ = record_at(job.crew, wall, "reopenings", whole_wall, today(13))
+    _ = upload(job.crew, wall, "plumbing", whole_wall, today(12))
+
+    first = job.owner.get("{wall}/history?limit=2")
+    expect numbered_kinds(first) == ["1 rework", "2 reopening"]
+    second = job.owner.get("{wall}/history?limit=2&from={first.text_at("next")}")
+    expect numbered_kinds(second) == ["3 picture"] and not second.contains(`"next"`)
+
+    for (limit, status) in [(200, 200), (0, 400), (201, 400)] {
+      expect job.owner.get("{wall}/history?limit={limit}").status() == status
+    }
   })
 }
 
