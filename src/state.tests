@@ -1,5 +1,5 @@
-// These tests break each rule in `State.rules` on purpose. The routes never do, so nothing else
-// would notice if a rule were weakened or removed.
+// These tests break each rule in src/state_rules.stet on purpose, table by table. The routes never
+// do, so nothing else would notice if a rule were weakened or removed.
 
 import ./drawing { Layer }
 import ./entries { entry, rect }
@@ -65,9 +65,34 @@ fn add_entry(edit state: State, number: Int, event: Event = :reopened(0)) {
   state.entries.put(("elm", "hall", number), Private("elm", numbered(number, event)))
 }
 
+fn add_picture(edit state: State, number: Int, owner: Str = "elm") {
+  picture = Picture { file: attachments.fake_file(), media_type: "image/png" }
+  state.pictures.put(("elm", "hall", number), Private(owner, picture))
+}
+
+fn may_correct(user_id: Str, wall: Wall) -> Bool {
+  is_allowed(user_id, state => {
+    add_wall(edit state, "hall", wall)
+    add_correction(edit state, "hall", 1, SavedCorrection { ..renaming, by: user_id, after: wall })
+  })
+}
+
+// Bo renames the wall as `renaming` says, and saves this record of it.
+fn may_record(wall: Str, number: Int, record: SavedCorrection, owner: Str = "elm") -> Bool {
+  is_allowed("bo", state => {
+    add_wall(edit state, wall, renaming.after)
+    add_correction(edit state, wall, number, record, owner)
+  })
+}
+
 test "a site is never removed" {
   expect is_allowed("ann", state => add_site(edit state, "oak"))
   expect not is_allowed("ann", state => state.sites.remove("elm"))
+}
+
+test "a member starts at most 100 sites" {
+  expect is_allowed("ann", state => for i in 0..99 { add_site(edit state, "{i}") })
+  expect not is_allowed("ann", state => for i in 0..100 { add_site(edit state, "{i}") })
 }
 
 test "only a manager chooses a site's people" {
@@ -88,30 +113,10 @@ test "a site has at most 1,000 people" {
   expect not is_allowed("ann", state => for i in 0..997 { add_person(edit state, "{i}", :crew) })
 }
 
-test "a member starts at most 100 sites" {
-  expect is_allowed("ann", state => for i in 0..99 { add_site(edit state, "{i}") })
-  expect not is_allowed("ann", state => for i in 0..100 { add_site(edit state, "{i}") })
-}
-
 test "only crew and managers add walls, and nobody removes one that has a history" {
   expect is_allowed("bo", state => add_wall(edit state, "bath"))
   expect not is_allowed(each("cy", "ida", "oz", ""), state => add_wall(edit state, "bath"))
   expect not is_allowed("ann", state => state.walls.remove(("elm", "hall")))
-}
-
-fn may_correct(user_id: Str, wall: Wall) -> Bool {
-  is_allowed(user_id, state => {
-    add_wall(edit state, "hall", wall)
-    add_correction(edit state, "hall", 1, SavedCorrection { ..renaming, by: user_id, after: wall })
-  })
-}
-
-// Bo renames the wall as `renaming` says, and saves this record of it.
-fn may_record(wall: Str, number: Int, record: SavedCorrection, owner: Str = "elm") -> Bool {
-  is_allowed("bo", state => {
-    add_wall(edit state, wall, renaming.after)
-    add_correction(edit state, wall, number, record, owner)
-  })
 }
 
 test "a wall changes only with a true record of who changed it, and how" {
@@ -128,28 +133,6 @@ test "a wall changes only with a true record of who changed it, and how" {
     SavedCorrection { ..renaming, after: other },
   ]
   for record in untrue { expect not may_record("hall", 1, record) }
-}
-
-test "a correction is saved only as its wall changes, and just once" {
-  expect not is_allowed(
-    "bo",
-    state => add_correction(edit state, each("hall", "bath"), 1, renaming),
-  )
-  expect not may_record("bath", 1, renaming)
-  expect not is_allowed("bo", state => {
-    add_wall(edit state, "hall", renaming.after)
-    for number in [1, 2] { add_correction(edit state, "hall", number, renaming) }
-  })
-}
-
-test "a correction is never changed, and is removed only if its wall is" {
-  blamed = SavedCorrection { ..renaming, by: "ann" }
-  expect not is_allowed("ann", state => add_correction(edit state, "spare", 1, blamed))
-  expect not is_allowed("ann", state => state.corrections.remove(("elm", "spare", 1)))
-  expect is_allowed("ann", state => {
-    state.walls.remove(("elm", "spare"))
-    state.corrections.remove(("elm", "spare", 1))
-  })
 }
 
 test "only crew and managers correct a wall" {
@@ -192,6 +175,28 @@ test "a site has at most 10,000 walls" {
   expect not is_allowed("bo", state => for i in 0..9_999 { add_wall(edit state, "{i}") })
 }
 
+test "a correction is saved only as its wall changes, and just once" {
+  expect not is_allowed(
+    "bo",
+    state => add_correction(edit state, each("hall", "bath"), 1, renaming),
+  )
+  expect not may_record("bath", 1, renaming)
+  expect not is_allowed("bo", state => {
+    add_wall(edit state, "hall", renaming.after)
+    for number in [1, 2] { add_correction(edit state, "hall", number, renaming) }
+  })
+}
+
+test "a correction is never changed, and is removed only if its wall is" {
+  blamed = SavedCorrection { ..renaming, by: "ann" }
+  expect not is_allowed("ann", state => add_correction(edit state, "spare", 1, blamed))
+  expect not is_allowed("ann", state => state.corrections.remove(("elm", "spare", 1)))
+  expect is_allowed("ann", state => {
+    state.walls.remove(("elm", "spare"))
+    state.corrections.remove(("elm", "spare", 1))
+  })
+}
+
 test "only crew and managers add work, and nobody changes one" {
   expect is_allowed("bo", state => add_entry(edit state, 2))
   expect not is_allowed(each("cy", "ida", "oz", ""), state => add_entry(edit state, 2))
@@ -219,27 +224,6 @@ test "a wall has at most 2,200 entries" {
   expect not is_allowed("bo", state => for i in 2..=2_201 { add_entry(edit state, i) })
 }
 
-fn add_picture(edit state: State, number: Int, owner: Str = "elm") {
-  picture = Picture { file: attachments.fake_file(), media_type: "image/png" }
-  state.pictures.put(("elm", "hall", number), Private(owner, picture))
-}
-
-test "a picture is only saved along with its entry" {
-  expect is_allowed("bo", state => {
-    add_entry(edit state, 2, :pictured(0))
-    add_picture(edit state, 2)
-  })
-
-  expect not is_allowed("bo", state => {
-    add_entry(edit state, 2)
-    add_picture(edit state, 2)
-  })
-
-  expect not is_allowed("bo", state => add_picture(edit state, 1))
-  expect not is_allowed("bo", state => add_picture(edit state, 2))
-  expect not is_allowed("bo", state => add_entry(edit state, 2, :pictured(0)))
-}
-
 test "only a manager waives pictures" {
   waived: Event = :covered(Cover { depth: 1, waiver: "Rain" })
   expect is_allowed("ann", state => add_entry(edit state, 2, waived))
@@ -257,6 +241,22 @@ test "an entry is the next on its wall" {
     "bo",
     state => state.entries.put(("elm", "bath", 1), Private("elm", numbered(1))),
   )
+}
+
+test "a picture is only saved along with its entry" {
+  expect is_allowed("bo", state => {
+    add_entry(edit state, 2, :pictured(0))
+    add_picture(edit state, 2)
+  })
+
+  expect not is_allowed("bo", state => {
+    add_entry(edit state, 2)
+    add_picture(edit state, 2)
+  })
+
+  expect not is_allowed("bo", state => add_picture(edit state, 1))
+  expect not is_allowed("bo", state => add_picture(edit state, 2))
+  expect not is_allowed("bo", state => add_entry(edit state, 2, :pictured(0)))
 }
 
 test "a row belongs to the site that it's stored under" {
