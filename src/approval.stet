@@ -126,13 +126,20 @@ pub spec fn is_fully_signed_off(history: [Entry], layer: Int, area: Rect, until:
   }
 }
 
+pub spec fn has_all_signoffs(
+  history: [Entry],
+  layers: [Layer],
+  area: Rect,
+  until: Moment?,
+) -> Bool {
+  every index, layer in layers {
+    if layer.inspected { is_fully_signed_off(history, index, area, until) }
+  }
+}
+
 // `beneath` is the layers that a cover would hide, from the back.
 pub fn is_approved(history: [Entry], beneath: [Layer], area: Rect, until: Moment? = none) -> Bool {
-  claim if succeeds {
-    result == every index, layer in beneath {
-      if layer.inspected { is_fully_signed_off(history, index, area, until) }
-    }
-  }
+  claim if succeeds { result == has_all_signoffs(history, beneath, area, until) }
 
   for index, layer in beneath {
     if layer.inspected and lacks_signoff(history, index, area, until) { return false }

@@ -46,13 +46,15 @@ pub spec fn is_fully_photographed(history: [Entry], layer: Int, area: Rect) -> B
   }
 }
 
+pub spec fn has_all_pictures(history: [Entry], layers: [Layer], area: Rect) -> Bool {
+  every index, layer in layers {
+    if layer.required { is_fully_photographed(history, index, area) }
+  }
+}
+
 // `beneath` is the layers that a cover would hide, from the back.
 pub fn is_photographed(history: [Entry], beneath: [Layer], area: Rect) -> Bool {
-  claim if succeeds {
-    result == every index, layer in beneath {
-      if layer.required { is_fully_photographed(history, index, area) }
-    }
-  }
+  claim if succeeds { result == has_all_pictures(history, beneath, area) }
 
   for index, layer in beneath {
     if layer.required and has_gap(history, index, area) { return false }

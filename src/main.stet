@@ -11,6 +11,7 @@ import server/private_rows
 import server/saved_state
 import ./access
 import ./accounts
+import ./gaps
 import ./inspections
 import ./pictures
 import ./sites
@@ -45,6 +46,7 @@ fn add_routes(edit router: http.Router<Text>) {
   pictures.add_routes(edit router)
   inspections.add_routes(edit router)
   surveys.add_routes(edit router)
+  gaps.add_routes(edit router)
   router.health("/healthz", () => true)
 }
 

@@ -1,23 +1,19 @@
-// The routes that show inspectors what still lacks a picture or a sign-off.
+// The route that surveys an area of one wall, layer by layer.
 import json { Json }
 import server/http { Request, SignedIn }
 import server/verbs { Verbs }
 import ./access { Viewer }
-import ./approval { divide_by_signoffs, is_approved, is_fully_signed_off, is_signed_off }
+import ./approval { divide_by_signoffs, has_all_signoffs, is_approved, is_signed_off }
 import ./drawing { Layer, Name, Wall }
-import ./evidence { Survey, is_fully_photographed, is_photographed, survey }
+import ./evidence { has_all_pictures, is_photographed, survey }
 import ./geometry { Length, Offset, Rect, Spot, area_of, times_in, total_area }
 import ./history { Entry, is_documented, is_full, is_hidden }
 import ./regions { TooIntricate, tidied }
 import ./replies { depth_beneath, measured, off_the_wall, refuse_unknown_names, too_intricate }
 import ./state { database, State }
 
-// A page of a site's gaps ends once it has dealt with this many walls, entries and rectangles.
-const work_per_page = 2_000
-
 pub fn add_routes(edit router: http.Router<Text>) {
   router.read("GET /sites/:site/walls/:wall/survey", survey_wall)
-  router.read("GET /sites/:site/gaps", list_gaps)
 }
 
 data LayerReply is Json {
@@ -54,7 +50,6 @@ spec fn LayerReply.describes(self, history: [Entry], index: Int, layer: Layer, a
 }
 
 fn layer_reply(history: [Entry], index: Size, layer: Layer, area: Rect) -> LayerReply {
-  claim if succeeds { result.documented_mm2 + result.missing_mm2 == area.area() }
   claim if succeeds { result.describes(history, index, layer, area) }
 
   found = survey(history, index, area)
@@ -90,21 +85,9 @@ spec fn SurveyReply.describes(self, history: [Entry], beneath: [Layer]) -> Bool 
     and @ready_to_cover
       == (not @history_full
         and has_all_pictures(history, beneath, @area)
-        and has_all_signoffs(history, beneath, @area))
+        and has_all_signoffs(history, beneath, @area, none))
     and @layers.size == beneath.size
     and every index, layer in beneath { @layers[index].describes(history, index, layer, @area) }
-}
-
-spec fn has_all_pictures(history: [Entry], layers: [Layer], area: Rect) -> Bool {
-  every index, layer in layers {
-    if layer.required { is_fully_photographed(history, index, area) }
-  }
-}
-
-spec fn has_all_signoffs(history: [Entry], layers: [Layer], area: Rect) -> Bool {
-  every index, layer in layers {
-    if layer.inspected { is_fully_signed_off(history, index, area, none) }
-  }
 }
 
 fn survey_reply(name: Str, history: [Entry], beneath: [Layer], area: Rect) -> SurveyReply {
@@ -126,7 +109,7 @@ fn survey_reply(name: Str, history: [Entry], beneath: [Layer], area: Rect) -> Su
 }
 
 // With no width or height, the area runs to the wall's edge.
-data Scope is http.Query {
+data SurveyQuery is http.Query {
   x: Offset = 0,
   y: Offset = 0,
   width: Length?,
@@ -134,31 +117,31 @@ data Scope is http.Query {
   beneath: Name?,
 }
 
-fn Scope.area_on(self, wall: Wall) -> Rect {
+fn SurveyQuery.area_on(self, wall: Wall) -> Rect {
   if @x >= wall.width or @y >= wall.height { fail off_the_wall() }
   measured(wall, @x, @y, @width else (wall.width - @x), @height else (wall.height - @y))
 }
 
 // The reply is about the area and the layers that were asked for, and is true of them.
-spec fn SurveyReply.answers(self, scope: Scope, wall: Wall, history: [Entry]) -> Bool {
-  (@area.x, @area.y) == (scope.x, scope.y)
-    and @area.width == (scope.width else (wall.width - scope.x))
-    and @area.height == (scope.height else (wall.height - scope.y))
+spec fn SurveyReply.answers(self, query: SurveyQuery, wall: Wall, history: [Entry]) -> Bool {
+  (@area.x, @area.y) == (query.x, query.y)
+    and @area.width == (query.width else (wall.width - query.x))
+    and @area.height == (query.height else (wall.height - query.y))
     and @layers.size <= wall.layers.size
-    and wall.layers.get(@layers.size)?.name == scope.beneath
+    and wall.layers.get(@layers.size)?.name == query.beneath
     and @describes(history, wall.layers[..@layers.size])
 }
 
-fn survey_of(state: State, viewer: Viewer, id: Str, scope: Scope) -> SurveyReply {
+fn survey_of(state: State, viewer: Viewer, id: Str, query: SurveyQuery) -> SurveyReply {
   claim if succeeds {
     state.saved_wall(viewer.site(), id) is some(saved) and any history: List<Entry> {
-      state.has_history(viewer.site(), id, history) and result.answers(scope, saved, history)
+      state.has_history(viewer.site(), id, history) and result.answers(query, saved, history)
     }
   }
 
   wall = viewer.wall(state, id)
-  beneath = wall.layers[..depth_beneath(wall, scope.beneath)]
-  area = scope.area_on(wall)
+  beneath = wall.layers[..depth_beneath(wall, query.beneath)]
+  area = query.area_on(wall)
   survey_reply(wall.name, viewer.history(state, id), beneath, area) catch TooIntricate(_) {
     fail too_intricate()
   }
@@ -169,257 +152,10 @@ fn survey_wall(
   request: Request,
   site: Str,
   wall: Str,
-  scope: Scope,
+  query: SurveyQuery,
 ) -> SurveyReply {
   refuse_unknown_names(request, ["x", "y", "width", "height", "beneath"])
   database.read(request, state => {
-    survey_of(state, access.enter(state, caller, site, :look), wall, scope)
-  })
-}
-
-data Gap is Json {
-  layer: Text,
-  missing_mm2: Int,
-  missing: List<Rect>,
-  missing_under_cover: List<Rect>,
-}
-
-// What an inspected layer has pictures of, but no sign-off.
-data Awaited is Json { layer: Text, unsigned: List<Rect> }
-
-// A wall that's too intricate to survey whole is listed as that, so it doesn't hide the others.
-type Status = ready | awaiting_inspection | not_ready | history_full | too_intricate
-
-// A wall that's too intricate has neither `gaps` nor `awaiting`, since they aren't known.
-data WallGaps is Json {
-  id: Text,
-  name: Text,
-  status: Status,
-  corrections: Int,
-  gaps: List<Gap>?,
-  awaiting: List<Awaited>?,
-}
-
-spec fn Gap.describes(self, history: [Entry], index: Int, area: Rect) -> Bool {
-  opaque
-  @missing_mm2 == area_of(@missing) and every spot: Spot {
-    is_missing = area.has(spot) and not is_documented(history, index, spot)
-    times_in(@missing, spot) == Int(is_missing)
-      and times_in(@missing_under_cover, spot)
-        == Int(is_missing and is_hidden(history, index, spot))
-  }
-}
-
-fn gap_in(history: [Entry], index: Size, layer: Layer, area: Rect) -> Gap? {
-  claim if succeeds {
-    (result is none) == is_fully_photographed(history, index, area)
-  }
-
-  claim if succeeds and result is some(gap) {
-    gap.layer == layer.name and gap.describes(history, index, area)
-  }
-
-  Survey { missing, missing_under_cover, .. } = survey(history, index, area)
-  prove if missing.first() is some(piece) { times_in(missing, Spot { x: piece.x, y: piece.y }) > 0 }
-  if missing.is_empty() { return none }
-  Gap { layer: layer.name, missing_mm2: total_area(missing), missing, missing_under_cover }
-}
-
-spec fn lacks_pictures(wall: Wall, history: [Entry], index: Int) -> Bool {
-  wall.layers.get(index) is some(layer)
-    and layer.required
-    and not is_fully_photographed(history, index, wall.face())
-}
-
-// There's a gap for each required layer that lacks a picture, and for no other.
-spec fn lists_gaps(gaps: [Gap], wall: Wall, history: [Entry]) -> Bool {
-  every index, layer in wall.layers {
-    if lacks_pictures(wall, history, index) {
-      any gap in gaps {
-        gap.layer == layer.name and gap.describes(history, index, wall.face())
-      }
-    }
-  }
-    and every gap in gaps {
-      any index, layer in wall.layers {
-        lacks_pictures(wall, history, index)
-          and gap.layer == layer.name
-          and gap.describes(history, index, wall.face())
-      }
-    }
-}
-
-fn gaps_in(wall: Wall, history: [Entry]) -> List<Gap> {
-  claim if succeeds { lists_gaps(result, wall, history) }
-  claim if succeeds {
-    result.is_empty() == has_all_pictures(history, wall.layers, wall.face())
-  }
-
-  var gaps = List<Gap>()
-  for index, layer in wall.layers {
-    if layer.required and gap_in(history, index, layer, wall.face()) is some(gap) { gaps.push(gap) }
-  }
-
-  gaps
-}
-
-spec fn is_unsigned(history: [Entry], index: Int, area: Rect, spot: Spot) -> Bool {
-  area.has(spot)
-    and is_documented(history, index, spot)
-    and not is_signed_off(history, index, spot, none)
-}
-
-spec fn Awaited.describes(self, wall: Wall, history: [Entry], index: Int) -> Bool {
-  opaque
-  wall.layers.get(index)?.name == @layer and every spot: Spot {
-    times_in(@unsigned, spot) == Int(is_unsigned(history, index, wall.face(), spot))
-  }
-}
-
-spec fn awaits_inspection(wall: Wall, history: [Entry], index: Int) -> Bool {
-  wall.layers.get(index)?.inspected == true
-    and any spot: Spot { is_unsigned(history, index, wall.face(), spot) }
-}
-
-fn awaited_in(wall: Wall, history: [Entry], index: Size) -> Awaited? {
-  require index < wall.layers.size
-  claim if succeeds {
-    (result is not none) == awaits_inspection(wall, history, index)
-  }
-
-  claim if succeeds and result is some(awaited) { awaited.describes(wall, history, index) }
-
-  if not wall.layers[index].inspected { return none }
-  documented = survey(history, index, wall.face()).documented
-  unsigned = tidied(divide_by_signoffs(documented, history, index).off)
-  prove if unsigned.first() is some(piece) {
-    times_in(unsigned, Spot { x: piece.x, y: piece.y }) > 0
-  }
-
-  if unsigned.is_empty() { return none }
-  Awaited { layer: wall.layers[index].name, unsigned }
-}
-
-// It lists each inspected layer that has something unsigned, and no other.
-spec fn lists_awaited(awaiting: [Awaited], wall: Wall, history: [Entry]) -> Bool {
-  every index in 0..wall.layers.size {
-    if awaits_inspection(wall, history, index) {
-      any awaited in awaiting { awaited.describes(wall, history, index) }
-    }
-  }
-    and every awaited in awaiting {
-      any index in 0..wall.layers.size {
-        awaits_inspection(wall, history, index) and awaited.describes(wall, history, index)
-      }
-    }
-}
-
-fn awaiting_in(wall: Wall, history: [Entry]) -> List<Awaited> {
-  claim if succeeds { lists_awaited(result, wall, history) }
-  claim if succeeds and has_all_pictures(history, wall.layers, wall.face()) {
-    result.is_empty() == has_all_signoffs(history, wall.layers, wall.face())
-  }
-
-  var awaiting = List<Awaited>()
-  for index in 0..wall.layers.size {
-    if awaited_in(wall, history, index) is some(awaited) { awaiting.push(awaited) }
-  }
-
-  awaiting
-}
-
-spec fn WallGaps.describes(self, wall: Wall, history: [Entry]) -> Bool {
-  opaque
-  if @status is :too_intricate { return @gaps is none and @awaiting is none }
-  (some(gaps), some(awaiting)) = (@gaps, @awaiting) else return false
-  is_pictured = history.size < 2_200 and has_all_pictures(history, wall.layers, wall.face())
-  is_signed = has_all_signoffs(history, wall.layers, wall.face())
-  lists_gaps(gaps, wall, history)
-    and lists_awaited(awaiting, wall, history)
-    and (@status is :history_full) == (history.size >= 2_200)
-    and (@status is :ready) == (is_pictured and is_signed)
-    and (@status is :awaiting_inspection) == (is_pictured and not is_signed)
-}
-
-fn wall_gaps(id: Str, wall: Wall, history: [Entry], corrections: Int) -> WallGaps {
-  claim result.id == id and result.corrections == corrections and result.describes(wall, history)
-
-  // Whatever the status, an empty list means that nothing belongs in it.
-  claim if result.gaps is some([]) { has_all_pictures(history, wall.layers, wall.face()) }
-  claim if result.awaiting is some([]) {
-    every index in 0..wall.layers.size { not awaits_inspection(wall, history, index) }
-  }
-
-  (gaps, awaiting) = (gaps_in(wall, history), awaiting_in(wall, history)) catch TooIntricate(_) {
-    return WallGaps {
-      id,
-      name: wall.name,
-      status: :too_intricate,
-      corrections,
-      gaps: none,
-      awaiting: none,
-    }
-  }
-
-  status: Status = if is_full(history) {
-    :history_full
-  } else if not gaps.is_empty() {
-    :not_ready
-  } else if not awaiting.is_empty() {
-    :awaiting_inspection
-  } else {
-    :ready
-  }
-
-  WallGaps { id, name: wall.name, status, corrections, gaps, awaiting }
-}
-
-data Position is http.Query { from: Text = "" }
-data GapsReply is Json { walls: List<WallGaps>, next: Text? }
-
-spec fn WallGaps.is_true_of(self, state: State, site: Str) -> Bool {
-  @corrections == state.corrections.count_in(:under((site, @id)))
-    and state.saved_wall(site, @id) is some(wall)
-    and any history: List<Entry> {
-      state.has_history(site, @id, history) and @describes(wall, history)
-    }
-}
-
-fn page_of_gaps(state: State, viewer: Viewer, first: Str) -> GapsReply {
-  claim every listed in result.walls { listed.is_true_of(state, viewer.site()) }
-
-  // No wall is skipped.
-  claim every id: Text {
-    if state.saved_wall(viewer.site(), id) is not none and id >= first {
-      (result.next is some(next) and id >= next) or any listed in result.walls { listed.id == id }
-    }
-  }
-
-  var walls = List<WallGaps>(), work = 0
-  for row in state.walls.all().under(viewer.site()).from((viewer.site(), first)) {
-    invariant every other: Text {
-      if state.saved_wall(viewer.site(), other) is not none and other >= first {
-        _rest.rows_left().has((viewer.site(), other)) or any listed in walls { listed.id == other }
-      }
-    }
-
-    (_, id) = row.key()
-    if work >= work_per_page { return GapsReply { walls, next: id } }
-    history = viewer.history(state, id)
-    corrections = state.corrections.count_under((viewer.site(), id))
-    found = wall_gaps(id, viewer.open(row.value()), history, corrections)
-    work += 1
-      + history.size
-      + (found.gaps else []).sum(gap => gap.missing.size + gap.missing_under_cover.size)
-      + (found.awaiting else []).sum(awaited => awaited.unsigned.size)
-    walls.push(found)
-  }
-
-  GapsReply { walls, next: none }
-}
-
-fn list_gaps(caller: SignedIn<Text>, request: Request, site: Str, position: Position) -> GapsReply {
-  database.read(request, state => {
-    page_of_gaps(state, access.enter(state, caller, site, :look), position.from)
+    survey_of(state, access.enter(state, caller, site, :look), wall, query)
   })
 }
