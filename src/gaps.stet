@@ -41,29 +41,16 @@ data WallGaps is Json {
   awaiting: List<Awaited>?,
 }
 
-spec fn Gap.describes(self, history: [Entry], index: Int, area: Rect) -> Bool {
+spec fn Gap.describes(self, wall: Wall, history: [Entry], index: Int) -> Bool {
   opaque
-  @missing_mm2 == area_of(@missing) and every spot: Spot {
-    is_missing = area.has(spot) and not is_documented(history, index, spot)
-    times_in(@missing, spot) == Int(is_missing)
-      and times_in(@missing_under_cover, spot)
-        == Int(is_missing and is_hidden(history, index, spot))
-  }
-}
-
-fn gap_in(history: [Entry], index: Size, layer: Layer, area: Rect) -> Gap? {
-  claim if succeeds {
-    (result is none) == is_fully_photographed(history, index, area)
-  }
-
-  claim if succeeds and result is some(gap) {
-    gap.layer == layer.name and gap.describes(history, index, area)
-  }
-
-  Survey { missing, missing_under_cover, .. } = survey(history, index, area)
-  prove if missing.first() is some(piece) { times_in(missing, Spot { x: piece.x, y: piece.y }) > 0 }
-  if missing.is_empty() { return none }
-  Gap { layer: layer.name, missing_mm2: total_area(missing), missing, missing_under_cover }
+  wall.layers.get(index)?.name == @layer
+    and @missing_mm2 == area_of(@missing)
+    and every spot: Spot {
+      is_missing = wall.face().has(spot) and not is_documented(history, index, spot)
+      times_in(@missing, spot) == Int(is_missing)
+        and times_in(@missing_under_cover, spot)
+          == Int(is_missing and is_hidden(history, index, spot))
+    }
 }
 
 spec fn lacks_pictures(wall: Wall, history: [Entry], index: Int) -> Bool {
@@ -74,34 +61,16 @@ spec fn lacks_pictures(wall: Wall, history: [Entry], index: Int) -> Bool {
 
 // There's a gap for each required layer that lacks a picture, and for no other.
 spec fn lists_gaps(gaps: [Gap], wall: Wall, history: [Entry]) -> Bool {
-  every index, layer in wall.layers {
+  every index in 0..wall.layers.size {
     if lacks_pictures(wall, history, index) {
-      any gap in gaps {
-        gap.layer == layer.name and gap.describes(history, index, wall.face())
-      }
+      any gap in gaps { gap.describes(wall, history, index) }
     }
   }
     and every gap in gaps {
-      any index, layer in wall.layers {
-        lacks_pictures(wall, history, index)
-          and gap.layer == layer.name
-          and gap.describes(history, index, wall.face())
+      any index in 0..wall.layers.size {
+        lacks_pictures(wall, history, index) and gap.describes(wall, history, index)
       }
     }
-}
-
-fn gaps_in(wall: Wall, history: [Entry]) -> List<Gap> {
-  claim if succeeds { lists_gaps(result, wall, history) }
-  claim if succeeds {
-    result.is_empty() == has_all_pictures(history, wall.layers, wall.face())
-  }
-
-  var gaps = List<Gap>()
-  for index, layer in wall.layers {
-    if layer.required and gap_in(history, index, layer, wall.face()) is some(gap) { gaps.push(gap) }
-  }
-
-  gaps
 }
 
 spec fn is_unsigned(history: [Entry], index: Int, area: Rect, spot: Spot) -> Bool {
@@ -122,25 +91,6 @@ spec fn awaits_inspection(wall: Wall, history: [Entry], index: Int) -> Bool {
     and any spot: Spot { is_unsigned(history, index, wall.face(), spot) }
 }
 
-fn awaited_in(wall: Wall, history: [Entry], index: Size) -> Awaited? {
-  require index < wall.layers.size
-  claim if succeeds {
-    (result is not none) == awaits_inspection(wall, history, index)
-  }
-
-  claim if succeeds and result is some(awaited) { awaited.describes(wall, history, index) }
-
-  if not wall.layers[index].inspected { return none }
-  documented = survey(history, index, wall.face()).documented
-  unsigned = tidied(divide_by_signoffs(documented, history, index).off)
-  prove if unsigned.first() is some(piece) {
-    times_in(unsigned, Spot { x: piece.x, y: piece.y }) > 0
-  }
-
-  if unsigned.is_empty() { return none }
-  Awaited { layer: wall.layers[index].name, unsigned }
-}
-
 // It lists each inspected layer that has something unsigned, and no other.
 spec fn lists_awaited(awaiting: [Awaited], wall: Wall, history: [Entry]) -> Bool {
   every index in 0..wall.layers.size {
@@ -155,18 +105,66 @@ spec fn lists_awaited(awaiting: [Awaited], wall: Wall, history: [Entry]) -> Bool
     }
 }
 
-fn awaiting_in(wall: Wall, history: [Entry]) -> List<Awaited> {
-  claim if succeeds { lists_awaited(result, wall, history) }
+// The pictures and the sign-offs that one layer still needs.
+fn layer_needs(wall: Wall, history: [Entry], index: Size) -> (Gap?, Awaited?) {
+  require index < wall.layers.size
+  claim if succeeds {
+    (result.0 is not none) == lacks_pictures(wall, history, index)
+  }
+
+  claim if succeeds {
+    (result.1 is not none) == awaits_inspection(wall, history, index)
+  }
+
+  claim if succeeds and result.0 is some(gap) { gap.describes(wall, history, index) }
+  claim if succeeds and result.1 is some(awaited) { awaited.describes(wall, history, index) }
+
+  Layer { name: layer, required, inspected } = wall.layers[index]
+  if not required { return (none, none) }  // It can't be inspected either.
+
+  // What's covered isn't listed, but it too can make a wall too intricate.
+  Survey { documented, missing, missing_under_cover, .. } = survey(history, index, wall.face())
+  unsigned: List<Rect> = if inspected {
+    tidied(divide_by_signoffs(documented, history, index).off)
+  } else {
+    []
+  }
+
+  prove if missing.first() is some(piece) { times_in(missing, Spot { x: piece.x, y: piece.y }) > 0 }
+  prove if unsigned.first() is some(piece) {
+    times_in(unsigned, Spot { x: piece.x, y: piece.y }) > 0
+  }
+
+  missing_mm2 = total_area(missing)
+  (
+    if missing.is_empty() {
+      none
+    } else {
+      Gap { layer, missing_mm2, missing, missing_under_cover }
+    },
+    if unsigned.is_empty() { none } else { Awaited { layer, unsigned } },
+  )
+}
+
+fn wall_needs(wall: Wall, history: [Entry]) -> (List<Gap>, List<Awaited>) {
+  claim if succeeds { lists_gaps(result.0, wall, history) }
+  claim if succeeds { lists_awaited(result.1, wall, history) }
+  claim if succeeds {
+    result.0.is_empty() == has_all_pictures(history, wall.layers, wall.face())
+  }
+
   claim if succeeds and has_all_pictures(history, wall.layers, wall.face()) {
-    result.is_empty() == has_all_signoffs(history, wall.layers, wall.face(), none)
+    result.1.is_empty() == has_all_signoffs(history, wall.layers, wall.face(), none)
   }
 
-  var awaiting = List<Awaited>()
+  var gaps = List<Gap>(), awaiting = List<Awaited>()
   for index in 0..wall.layers.size {
-    if awaited_in(wall, history, index) is some(awaited) { awaiting.push(awaited) }
+    (pictures, signoffs) = layer_needs(wall, history, index)
+    if pictures is some(gap) { gaps.push(gap) }
+    if signoffs is some(awaited) { awaiting.push(awaited) }
   }
 
-  awaiting
+  (gaps, awaiting)
 }
 
 spec fn WallGaps.describes(self, wall: Wall, history: [Entry]) -> Bool {
@@ -191,7 +189,7 @@ fn wall_gaps(id: Str, wall: Wall, history: [Entry], corrections: Int) -> WallGap
     every index in 0..wall.layers.size { not awaits_inspection(wall, history, index) }
   }
 
-  (gaps, awaiting) = (gaps_in(wall, history), awaiting_in(wall, history)) catch TooIntricate(_) {
+  (gaps, awaiting) = wall_needs(wall, history) catch TooIntricate(_) {
     return WallGaps {
       id,
       name: wall.name,
