@@ -1,8 +1,8 @@
 // Decides whether an entry may join a wall's history.
 import ./approval { is_approved, is_fully_signed_off }
 import ./drawing { Wall }
-import ./evidence { has_unseen, is_fully_photographed, is_fully_seen, is_photographed }
-import ./geometry { Rect, Spot, times_in }
+import ./evidence { has_gap, is_fully_photographed, is_fully_photographed_up_to, is_photographed }
+import ./geometry { Rect, Spot, has_any_spot }
 import ./history { Entry, Rejection, Signoff, cover_marks, has_room_for, is_hidden, reworks, shows }
 import ./regions { divide }
 
@@ -97,7 +97,7 @@ pub fn refusal(wall: Wall, history: [Entry], entry: Entry) -> Refusal? {
     :signed_off(signoff) => {
       if signoff.seen < 0 or signoff.seen > history.size { return :no_such_entry }
       for layer in signoff.layers {
-        if has_unseen(history, layer, entry.area, signoff.seen) { return :not_ready }
+        if has_gap(history, layer, entry.area, up_to: signoff.seen) { return :not_ready }
       }
     }
     :reworked(_) | :reopened(_) => {}
@@ -166,9 +166,7 @@ pub spec fn is_in_view(history: [Entry], layer: Int, area: Rect) -> Bool {
 fn has_cover(history: [Entry], layer: Size, area: Rect) -> Bool {
   claim if succeeds { result == not is_in_view(history, layer, area) }
 
-  covered = divide([area], cover_marks(history, layer)).on
-  prove if covered.first() is some(piece) { times_in(covered, Spot { x: piece.x, y: piece.y }) > 0 }
-  not covered.is_empty()
+  has_any_spot(divide([area], cover_marks(history, layer)).on)
 }
 
 // The rejection names one of the wall's pictures, which shows all of the area.
@@ -192,5 +190,7 @@ fn has_picture(history: [Entry], rejection: Rejection, area: Rect) -> Bool {
 
 // Each spot of the area has a current picture that the inspector has seen, in each of the layers.
 pub spec fn has_seen_all(history: [Entry], signoff: Signoff, area: Rect) -> Bool {
-  every layer in signoff.layers { is_fully_seen(history, layer, area, signoff.seen) }
+  every layer in signoff.layers {
+    is_fully_photographed_up_to(history, layer, area, signoff.seen)
+  }
 }

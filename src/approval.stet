@@ -1,8 +1,9 @@
 // Works out from a wall's history which parts of it are signed off.
 import ./drawing { Layer }
-import ./geometry { Rect, Spot, times_in }
+import ./geometry { Rect, Spot, has_any_spot, times_in }
 import ./history {
-  Entry, in_order, is_before, is_current, is_seen, rejects, reworks, seen_marks, shows,
+  Entry, in_order, is_before, is_current, is_documented_up_to, picture_marks, rejects, reworks,
+  shows,
 }
 import ./regions { Division, cut_out, divide, keep_small, tidied }
 
@@ -62,7 +63,7 @@ fn scopes_in(history: [Entry], layer: Size, until: Moment?) -> List<Scope> {
 
   claim every spot: Spot {
     is_signed_off(history, layer, spot, until) == any scope in result {
-      scope.area.has(spot) and is_seen(history, layer, spot, scope.seen)
+      scope.area.has(spot) and is_documented_up_to(history, layer, spot, scope.seen)
     }
   }
 
@@ -111,7 +112,7 @@ pub fn divide_by_signoffs(
     inside = tidied(cut_out(edit undecided, scope.area))
     if inside.is_empty() { continue }
 
-    pictured = divide(inside, seen_marks(history, layer, scope.seen))
+    pictured = divide(inside, picture_marks(history, layer, up_to: scope.seen))
     on.extend(pictured.on)
     off.extend(pictured.off)
     keep_small(edit undecided, edit tidy_above, on.size + off.size)
@@ -153,9 +154,7 @@ fn lacks_signoff(history: [Entry], layer: Size, area: Rect, until: Moment?) -> B
     result == not is_fully_signed_off(history, layer, area, until)
   }
 
-  lacking = divide_by_signoffs([area], history, layer, until).off
-  prove if lacking.first() is some(gap) { times_in(lacking, Spot { x: gap.x, y: gap.y }) > 0 }
-  not lacking.is_empty()
+  has_any_spot(divide_by_signoffs([area], history, layer, until).off)
 }
 
 // Whether any sign-off vouches for this picture at the spot, be it current there or not.

@@ -1,10 +1,13 @@
 // Works out from a wall's history which parts of it have current pictures.
 import ./drawing { Layer }
-import ./geometry { Rect, Spot, area_of, times_in }
+import ./geometry { Rect, Spot, area_of, has_any_spot, times_in }
 import ./history {
-  Entry, cover_marks, is_documented, is_hidden, is_seen, picture_marks, seen_marks,
+  Entry, cover_marks, is_documented, is_documented_up_to, is_hidden, picture_marks,
 }
 import ./regions { divide, tidied }
+
+// As a limit on the numbers of the pictures that count, this leaves none out.
+const any_number = Int.max_value()
 
 // One layer within an area. `missing_under_cover` is the part of `missing` that has to be reopened
 // before it can be photographed.
@@ -32,7 +35,7 @@ pub fn survey(history: [Entry], layer: Size, area: Rect) -> Survey {
     }
   }
 
-  pictured = divide([area], picture_marks(history, layer))
+  pictured = divide([area], picture_marks(history, layer, up_to: any_number))
   covers = cover_marks(history, layer)
   missing = tidied(pictured.off)
   missing_under_cover = tidied(divide(missing, covers).on)
@@ -57,30 +60,28 @@ pub fn is_photographed(history: [Entry], beneath: [Layer], area: Rect) -> Bool {
   claim if succeeds { result == has_all_pictures(history, beneath, area) }
 
   for index, layer in beneath {
-    if layer.required and has_gap(history, index, area) { return false }
+    if layer.required and has_gap(history, index, area, up_to: any_number) { return false }
   }
 
   true
 }
 
-fn has_gap(history: [Entry], layer: Size, area: Rect) -> Bool {
-  claim if succeeds { result == not is_fully_photographed(history, layer, area) }
-
-  missing = divide([area], picture_marks(history, layer)).off
-  prove if missing.first() is some(gap) { times_in(missing, Spot { x: gap.x, y: gap.y }) > 0 }
-  not missing.is_empty()
-}
-
-pub spec fn is_fully_seen(history: [Entry], layer: Int, area: Rect, seen: Int) -> Bool {
+pub spec fn is_fully_photographed_up_to(
+  history: [Entry],
+  layer: Int,
+  area: Rect,
+  up_to: Int,
+) -> Bool {
   every spot: Spot {
-    if area.has(spot) { is_seen(history, layer, spot, seen) }
+    if area.has(spot) { is_documented_up_to(history, layer, spot, up_to) }
   }
 }
 
-pub fn has_unseen(history: [Entry], layer: Size, area: Rect, seen: Int) -> Bool {
-  claim if succeeds { result == not is_fully_seen(history, layer, area, seen) }
+// Some of the area has no current picture whose number is at most `up_to`.
+pub fn has_gap(history: [Entry], layer: Size, area: Rect, up_to: Int) -> Bool {
+  claim if succeeds {
+    result == not is_fully_photographed_up_to(history, layer, area, up_to)
+  }
 
-  unseen = divide([area], seen_marks(history, layer, seen)).off
-  prove if unseen.first() is some(gap) { times_in(unseen, Spot { x: gap.x, y: gap.y }) > 0 }
-  not unseen.is_empty()
+  has_any_spot(divide([area], picture_marks(history, layer, up_to)).off)
 }

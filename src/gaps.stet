@@ -6,7 +6,7 @@ import ./access { Viewer }
 import ./approval { divide_by_signoffs, has_all_signoffs, is_signed_off }
 import ./drawing { Layer, Wall }
 import ./evidence { Survey, has_all_pictures, is_fully_photographed, survey }
-import ./geometry { Rect, Spot, area_of, times_in, total_area }
+import ./geometry { Rect, Spot, area_of, has_any_spot, times_in, total_area }
 import ./history { Entry, is_documented, is_full, is_hidden }
 import ./regions { TooIntricate, tidied }
 import ./state { database, State }
@@ -130,20 +130,15 @@ fn layer_needs(wall: Wall, history: [Entry], index: Size) -> (Gap?, Awaited?) {
     []
   }
 
-  prove if missing.first() is some(piece) { times_in(missing, Spot { x: piece.x, y: piece.y }) > 0 }
-  prove if unsigned.first() is some(piece) {
-    times_in(unsigned, Spot { x: piece.x, y: piece.y }) > 0
+  missing_mm2 = total_area(missing)
+  gap: Gap? = if has_any_spot(missing) {
+    Gap { layer, missing_mm2, missing, missing_under_cover }
+  } else {
+    none
   }
 
-  missing_mm2 = total_area(missing)
-  (
-    if missing.is_empty() {
-      none
-    } else {
-      Gap { layer, missing_mm2, missing, missing_under_cover }
-    },
-    if unsigned.is_empty() { none } else { Awaited { layer, unsigned } },
-  )
+  awaited: Awaited? = if has_any_spot(unsigned) { Awaited { layer, unsigned } } else { none }
+  (gap, awaited)
 }
 
 fn wall_needs(wall: Wall, history: [Entry]) -> (List<Gap>, List<Awaited>) {

@@ -34,6 +34,15 @@ pub fn Rect.contains(self, inner: Rect) -> Bool {
 // How many of the rectangles have this spot. Claims count, so that they rule out overlaps too.
 pub spec fn times_in(rects: [Rect], spot: Spot) -> Int { rects.count(rect => rect.has(spot)) }
 
+// Use this in place of `not is_empty()` where a claim about spots depends on the answer.
+pub fn has_any_spot(rects: [Rect]) -> Bool {
+  claim result == any spot: Spot { times_in(rects, spot) > 0 }
+
+  // The prover has to be shown a spot, and every rectangle has its own corner.
+  prove if rects.first() is some(rect) { times_in(rects, Spot { x: rect.x, y: rect.y }) > 0 }
+  not rects.is_empty()
+}
+
 pub spec fn area_of(rects: [Rect]) -> Int { rects.sum(rect => rect.area()) }
 
 pub fn total_area(rects: [Rect]) -> Int {

@@ -87,21 +87,21 @@ pub fn time_of_work(history: [Entry], stated: Moment?, now: Moment) -> Moment {
   if stated is some(at) and at < now { at } else { time_after(history, now) }
 }
 
-// The time for a picture whose upload began when the wall had `entries_seen` entries. It can't show
-// work that was dated on its arrival after that, even if the clock says so.
-pub fn time_of_picture(history: [Entry], taken_at: Moment, entries_seen: Int) -> Moment {
+// The time for a picture whose upload began when the wall had `entries_at_start` entries. It can't
+// show work that was dated on its arrival after that, even if the clock says so.
+pub fn time_of_picture(history: [Entry], taken_at: Moment, entries_at_start: Int) -> Moment {
   claim result <= taken_at and every entry in history {
-    if is_work_since(entry, entries_seen) { result < entry.at }
+    if is_work_since(entry, entries_at_start) { result < entry.at }
   }
 
   claim result == taken_at or any entry in history {
-    is_work_since(entry, entries_seen) and result.micros() == entry.at.micros() - 1
+    is_work_since(entry, entries_at_start) and result.micros() == entry.at.micros() - 1
   }
 
   var at = taken_at
   for entry in history {
     is_backdated = entry.at < entry.recorded_at
-    if not entry.event.is_work() or entry.number <= entries_seen or is_backdated { continue }
+    if not entry.event.is_work() or entry.number <= entries_at_start or is_backdated { continue }
     at = min(at, shifted(entry.at, -1))
   }
 
@@ -112,9 +112,9 @@ pub spec fn is_dated_on_arrival(entry: Entry) -> Bool {
   entry.event is not :pictured(_) and entry.at >= entry.recorded_at
 }
 
-pub spec fn is_work_since(entry: Entry, entries_seen: Int) -> Bool {
+pub spec fn is_work_since(entry: Entry, entries_at_start: Int) -> Bool {
   entry.event is :reworked(_) | :covered(_) | :reopened(_)
-    and entry.number > entries_seen
+    and entry.number > entries_at_start
     and is_dated_on_arrival(entry)
 }
 
@@ -153,10 +153,10 @@ pub spec fn is_documented(history: [Entry], layer: Int, spot: Spot) -> Bool {
   any index in 0..history.size { is_current(history, index, layer, spot) }
 }
 
-// The spot has a current picture among those that are numbered up to `seen`.
-pub spec fn is_seen(history: [Entry], layer: Int, spot: Spot, seen: Int) -> Bool {
+// The spot has a current picture among those whose numbers are at most `up_to`.
+pub spec fn is_documented_up_to(history: [Entry], layer: Int, spot: Spot, up_to: Int) -> Bool {
   any index in 0..history.size {
-    is_current(history, index, layer, spot) and history[index].number <= seen
+    is_current(history, index, layer, spot) and history[index].number <= up_to
   }
 }
 
@@ -255,16 +255,11 @@ fn rejected_areas(history: [Entry]) -> Map<Int, List<Rect>> {
   rejected
 }
 
-// Marks that are on where the layer has a current picture.
-pub fn picture_marks(history: [Entry], layer: Size) -> List<Mark> {
-  claim every spot: Spot { is_on(result, spot) == is_documented(history, layer, spot) }
-
-  seen_marks(history, layer, Int.max_value())
-}
-
-// The same, for just the pictures that are numbered up to `seen`.
-pub fn seen_marks(history: [Entry], layer: Size, seen: Int) -> List<Mark> {
-  claim every spot: Spot { is_on(result, spot) == is_seen(history, layer, spot, seen) }
+// Marks that are on where the layer has a current picture whose number is at most `up_to`.
+pub fn picture_marks(history: [Entry], layer: Size, up_to: Int) -> List<Mark> {
+  claim every spot: Spot {
+    is_on(result, spot) == is_documented_up_to(history, layer, spot, up_to)
+  }
 
   rejected = rejected_areas(history)
   var marks = List<Mark>()
@@ -272,14 +267,14 @@ pub fn seen_marks(history: [Entry], layer: Size, seen: Int) -> List<Mark> {
     invariant every spot: Spot {
       is_on(marks, spot) == any index in 0..at {
         shows(history[index], layer, spot)
-          and history[index].number <= seen
+          and history[index].number <= up_to
           and not is_rejected(history, history[index].number, spot)
           and every later in index + 1..at { not reworks(history[later], layer, spot) }
       }
     }
 
     match entry.event {
-      :pictured(shown) => if shown == layer and entry.number <= seen {
+      :pictured(shown) => if shown == layer and entry.number <= up_to {
         marks.push(Mark {
           area: entry.area,
           is_on: true,

@@ -52,7 +52,7 @@ fn Tags.upload_to(self, wall: Wall, past: [Entry], now: Moment) -> Upload {
     (result.area.x, result.area.y, result.area.width, result.area.height)
         == (@x, @y, @width, @height)
       and wall.layers.get(result.layer)?.name == @layer
-      and result.entries_seen == past.size
+      and result.entries_at_start == past.size
   }
 
   // Only its sender knows when a picture was taken. Any later time could make it outlive a rework.
@@ -68,7 +68,7 @@ fn Tags.upload_to(self, wall: Wall, past: [Entry], now: Moment) -> Upload {
   // it doesn't show.
   began = time_after(past, now)
   refuse_far_ahead("taken_at", @taken_at, began)
-  Upload { area, layer, note: @note, taken_at: min(@taken_at, began), entries_seen: past.size }
+  Upload { area, layer, note: @note, taken_at: min(@taken_at, began), entries_at_start: past.size }
 }
 
 fn upload(
@@ -144,9 +144,9 @@ spec fn StratumReply.describes(
   }
 }
 
-fn picture_reply(site: Str, wall: Str, entry: Entry, seen: Sighting) -> PictureReply {
+fn picture_reply(site: Str, wall: Str, entry: Entry, sighting: Sighting) -> PictureReply {
   Entry { number, area, at: taken_at, by, note, .. } = entry
-  Sighting { is_current: current, is_signed_off: signed_off, rejected, .. } = seen
+  Sighting { is_current: current, is_signed_off: signed_off, rejected, .. } = sighting
   PictureReply {
     download: picture_path(site, wall, number),
     current,
@@ -178,8 +178,9 @@ fn stack_at(state: State, viewer: Viewer, id: Str, spot: Spot) -> BehindReply {
   if not wall.face().has(spot) { fail off_the_wall() }
   var layers = List<StratumReply>()
   for stratum in behind(past, wall.layers.size, spot) {
-    pictures =
-      stratum.pictures.map(seen => picture_reply(viewer.site(), id, past[seen.index], seen))
+    pictures = stratum.pictures.map(
+      sighting => picture_reply(viewer.site(), id, past[sighting.index], sighting)
+    )
     reply = StratumReply { name: wall.layers[stratum.layer].name, pictures }
     prove reply.describes(viewer.site(), id, past, stratum.layer, spot)
     layers.push(reply)

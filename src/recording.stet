@@ -59,8 +59,8 @@ pub fn record_inspection(edit state: State, tx: Tx, site: Str, wall: Str, new: N
   record(edit state, tx, site, wall, new, past => time_after(past, tx.now))
 }
 
-// `entries_seen` is how many entries the wall had when the upload began.
-pub data Upload { area: Rect, layer: Size, note: Note?, taken_at: Moment, entries_seen: Size }
+// `entries_at_start` is how many entries the wall had when the upload began.
+pub data Upload { area: Rect, layer: Size, note: Note?, taken_at: Moment, entries_at_start: Size }
 
 pub fn record_picture(
   edit state: State,
@@ -82,7 +82,7 @@ pub fn record_picture(
   claim if succeeds {
     result.at <= upload.taken_at and every number: Int {
       if (old state).saved_entry(site, wall, number) is some(work)
-          and is_work_since(work, upload.entries_seen) {
+          and is_work_since(work, upload.entries_at_start) {
         result.at < work.at
       }
     }
@@ -92,14 +92,14 @@ pub fn record_picture(
   claim if succeeds and result.at != upload.taken_at {
     any number: Int {
       (old state).saved_entry(site, wall, number) is some(work)
-        and is_work_since(work, upload.entries_seen)
+        and is_work_since(work, upload.entries_at_start)
         and work.at <= upload.taken_at
     }
   }
 
   new = NewEntry { area: upload.area, event: :pictured(upload.layer), note: upload.note }
   entry = record(edit state, tx, site, wall, new, past => {
-    time_of_picture(past, upload.taken_at, upload.entries_seen)
+    time_of_picture(past, upload.taken_at, upload.entries_at_start)
   })
 
   state.pictures.insert((site, wall, entry.number), Private(site, picture))

@@ -117,11 +117,11 @@ fn take_step(job: Job, wall: Str, edit expected: Model, step: Step, turn: Turn) 
 }
 
 fn compare_layers(job: Job, wall: Str, expected: Model) {
-  seen = job.owner.get(wall)
+  actual = job.owner.get(wall)
   for layer, name in layer_names {
-    expect seen.text_at("layers.{layer}.name") == name
-    expect seen.json_at("layers.{layer}.required") == "{expected.is_required[layer]}"
-    expect seen.json_at("layers.{layer}.inspected") == "{expected.is_inspected[layer]}"
+    expect actual.text_at("layers.{layer}.name") == name
+    expect actual.json_at("layers.{layer}.required") == "{expected.is_required[layer]}"
+    expect actual.json_at("layers.{layer}.inspected") == "{expected.is_inspected[layer]}"
   }
 }
 
@@ -134,16 +134,16 @@ fn flags_at(reply: Reply, wall: Str) -> Flags {
 
 fn compare_corrections(job: Job, wall: Str, expected: Model) {
   list = job.owner.get("{wall}/corrections")
-  seen = List.filled_by(list.int_at("corrections.size"), i => Corrected {
+  actual = List.filled_by(list.int_at("corrections.size"), i => Corrected {
     is_by_manager: list.text_at("corrections.{i}.by") == job.manager.name,
     before: flags_at(list, "corrections.{i}.before"),
     after: flags_at(list, "corrections.{i}.after"),
   })
 
-  expect seen == expected.corrections
+  expect actual == expected.corrections
 }
 
-data SeenLayer is Json {
+data ReportedLayer is Json {
   required: Bool,
   documented_mm2: Int,
   missing_mm2: Int,
@@ -155,7 +155,7 @@ data SeenLayer is Json {
   unsigned: List<Rect>,
 }
 
-data SeenSurvey is Json { ready_to_cover: Bool, last_entry: Int, layers: List<SeenLayer> }
+data ReportedSurvey is Json { ready_to_cover: Bool, last_entry: Int, layers: List<ReportedLayer> }
 
 fn times(rects: [Rect], cell: Cell) -> Int {
   rects.count(it => it.x <= cell.x < it.x + it.width and it.y <= cell.y < it.y + it.height)
@@ -164,50 +164,50 @@ fn times(rects: [Rect], cell: Cell) -> Int {
 fn compare_survey(job: Job, wall: Str, expected: Model, part: Patch, beneath: Layer?) {
   area = if part is :whole { "" } else { query_for(area_of(part)) }
   layers = beneath.map(it => "&beneath={layer_names[it]}") else ""
-  survey = json.decode<SeenSurvey>(job.inspector.get("{wall}/survey?{area}{layers}").body)
+  survey = json.decode<ReportedSurvey>(job.inspector.get("{wall}/survey?{area}{layers}").body)
   expect survey.ready_to_cover == expected.is_ready(part, beneath else 3)
   expect survey.layers.size == (beneath else 3) and survey.last_entry == expected.entries
-  for layer, seen in survey.layers {
-    expect seen.required == expected.is_required[layer]
+  for layer, actual in survey.layers {
+    expect actual.required == expected.is_required[layer]
     cells = expected.cells.filter(cell => cell.layer == layer)
     for cell in cells {
       is_missing = part.has(cell) and not cell.is_documented()
-      expect times(seen.documented, cell) == Int(part.has(cell) and cell.is_documented())
-      expect times(seen.missing, cell) == Int(is_missing)
-      expect times(seen.covered, cell) == Int(part.has(cell) and cell.is_covered())
-      expect times(seen.missing_under_cover, cell) == Int(is_missing and cell.is_covered())
-      expect times(seen.signed_off, cell) == Int(part.has(cell) and cell.is_signed_off())
-      expect times(seen.unsigned, cell) == Int(part.has(cell) and cell.is_unsigned())
+      expect times(actual.documented, cell) == Int(part.has(cell) and cell.is_documented())
+      expect times(actual.missing, cell) == Int(is_missing)
+      expect times(actual.covered, cell) == Int(part.has(cell) and cell.is_covered())
+      expect times(actual.missing_under_cover, cell) == Int(is_missing and cell.is_covered())
+      expect times(actual.signed_off, cell) == Int(part.has(cell) and cell.is_signed_off())
+      expect times(actual.unsigned, cell) == Int(part.has(cell) and cell.is_unsigned())
     }
 
-    expect seen.documented_mm2 == cells.count(cell => part.has(cell) and cell.is_documented())
-    expect seen.documented_mm2 + seen.missing_mm2 == cells.count(cell => part.has(cell))
+    expect actual.documented_mm2 == cells.count(cell => part.has(cell) and cell.is_documented())
+    expect actual.documented_mm2 + actual.missing_mm2 == cells.count(cell => part.has(cell))
   }
 }
 
-data SeenGap is Json {
+data ReportedGap is Json {
   layer: Text,
   missing_mm2: Int,
   missing: List<Rect>,
   missing_under_cover: List<Rect>,
 }
 
-data SeenAwaited is Json { layer: Text, unsigned: List<Rect> }
+data ReportedAwaited is Json { layer: Text, unsigned: List<Rect> }
 
-data SeenWall is Json {
+data ReportedWall is Json {
   status: Text,
   corrections: Int,
-  gaps: List<SeenGap>,
-  awaiting: List<SeenAwaited>,
+  gaps: List<ReportedGap>,
+  awaiting: List<ReportedAwaited>,
 }
 
 fn compare_gaps(job: Job, expected: Model) {
-  seen = json.decode<SeenWall>(job.inspector.get("{job.path}/gaps").json_at("walls.0"))
-  expect seen.status == expected.status() and seen.corrections == expected.corrections.size
+  actual = json.decode<ReportedWall>(job.inspector.get("{job.path}/gaps").json_at("walls.0"))
+  expect actual.status == expected.status() and actual.corrections == expected.corrections.size
 
   awaited = [0, 1, 2].filter(layer => expected.awaits(layer))
-  expect seen.awaiting.size == awaited.size
-  for i, listed in seen.awaiting {
+  expect actual.awaiting.size == awaited.size
+  for i, listed in actual.awaiting {
     expect listed.layer == layer_names[awaited[i]]
     for cell in expected.cells.filter(cell => cell.layer == awaited[i]) {
       expect times(listed.unsigned, cell) == Int(cell.is_unsigned())
@@ -215,8 +215,8 @@ fn compare_gaps(job: Job, expected: Model) {
   }
 
   lacking = [0, 1, 2].filter(layer => expected.has_gap(layer))
-  expect seen.gaps.size == lacking.size
-  for i, gap in seen.gaps {
+  expect actual.gaps.size == lacking.size
+  for i, gap in actual.gaps {
     cells = expected.cells.filter(cell => cell.layer == lacking[i])
     expect gap.layer == layer_names[lacking[i]]
     expect gap.missing_mm2 == cells.count(cell => not cell.is_documented())
@@ -228,12 +228,12 @@ fn compare_gaps(job: Job, expected: Model) {
   }
 }
 
-data SeenPicture is Json { download: Text, current: Bool, signed_off: Bool, rejected: Text? }
+data ReportedPicture is Json { download: Text, current: Bool, signed_off: Bool, rejected: Text? }
 
 fn compare_spot(owner: TestClient, wall: Str, cell: Cell) {
   reply = owner.get("{wall}/behind?x={cell.x}&y={cell.y}")
-  seen = json.decode<List<SeenPicture>>(reply.json_at("layers.{2 - cell.layer}.pictures"))
-  expect seen == cell.pictures.sorted().reversed().map(picture => SeenPicture {
+  actual = json.decode<List<ReportedPicture>>(reply.json_at("layers.{2 - cell.layer}.pictures"))
+  expect actual == cell.pictures.sorted().reversed().map(picture => ReportedPicture {
     download: "{wall}/pictures/{picture.1}",
     current: cell.is_current(picture),
     signed_off: cell.is_signed(picture),

@@ -296,15 +296,15 @@ test "corrections that race each change only what they name, and are listed in t
     replies = simulate(only: [], () => tasks.map_index(3, i => job.crew.patch(wall, bodies[i])))
     expect replies.all(reply => reply.status() == 200)
 
-    seen = job.owner.get(wall)
-    expect seen.text_at("name") == "Bath north"
-    expect seen.json_at("layers.0") == `{"name":"framing","required":true,"inspected":false}`
-    expect seen.json_at("layers.1") == `{"name":"plumbing","required":true,"inspected":true}`
+    last = job.owner.get(wall)
+    expect last.text_at("name") == "Bath north"
+    expect last.json_at("layers.0") == `{"name":"framing","required":true,"inspected":false}`
+    expect last.json_at("layers.1") == `{"name":"plumbing","required":true,"inspected":true}`
 
     list = job.owner.get("{wall}/corrections")
     befores = List.filled_by(3, i => list.json_at("corrections.{i}.before"))
     afters = List.filled_by(3, i => list.json_at("corrections.{i}.after"))
-    expect list.int_at("corrections.size") == 3 and befores + [seen.body] == [first] + afters
+    expect list.int_at("corrections.size") == 3 and befores + [last.body] == [first] + afters
   })
 }
 
