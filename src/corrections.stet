@@ -6,7 +6,8 @@ import server/saved_state { Tx }
 import ./access
 import ./drawing { Layer, Name, Wall }
 import ./history { Entry }
-import ./replies { layer_named }
+import ./replies
+import ./requests { layer_named }
 import ./state { SavedCorrection, State }
 
 const discarded_per_change = 1_000

@@ -8,7 +8,8 @@ import ./drawing { Wall }
 import ./geometry { Rect }
 import ./history { Entry, Note, Rejection, Signoff }
 import ./recording { NewEntry, record_inspection }
-import ./replies { LayerNames, entry_reply, layers_named }
+import ./replies { entry_reply }
+import ./requests { LayerNames, layers_named }
 import ./retries { write_to_site }
 
 pub fn add_routes(edit router: http.Router<Text>) {

@@ -9,10 +9,8 @@ import ./drawing { Name, Wall }
 import ./geometry { Length, Offset, Rect, Spot }
 import ./history { Entry, Note, is_full, time_after }
 import ./recording { Upload, record_picture }
-import ./replies {
-  entry_reply, layer_named, measured, off_the_wall, picture_path, refuse_far_ahead,
-  refuse_unknown_names,
-}
+import ./replies { entry_reply, off_the_wall, picture_path }
+import ./requests { layer_named, measured, refuse_far_ahead, refuse_unknown_names }
 import ./spots { Sighting, behind, lists_pictures }
 import ./state { database, Picture, State }
 

@@ -9,7 +9,8 @@ import ./evidence { has_all_pictures, is_photographed, survey }
 import ./geometry { Length, Offset, Rect, Spot, area_of, times_in, total_area }
 import ./history { Entry, is_documented, is_full, is_hidden }
 import ./regions { TooIntricate, tidied }
-import ./replies { depth_beneath, measured, off_the_wall, refuse_unknown_names, too_intricate }
+import ./replies { off_the_wall, too_intricate }
+import ./requests { depth_beneath, measured, refuse_unknown_names }
 import ./state { database, State }
 
 pub fn add_routes(edit router: http.Router<Text>) {

@@ -9,9 +9,8 @@ import ./geometry { Rect }
 import ./history { Cover, Note }
 import ./paging { Wanted }
 import ./recording { NewEntry, record_work }
-import ./replies {
-  EntryReply, LayerNames, depth_beneath, entry_reply, layer_named, layers_named, refuse_far_ahead,
-}
+import ./replies { EntryReply, entry_reply }
+import ./requests { LayerNames, depth_beneath, layer_named, layers_named, refuse_far_ahead }
 import ./retries { write_to_site }
 import ./state { database }
 
