@@ -1,16 +1,14 @@
 // The routes that judge a wall's pictures. They record no work, and are dated on arrival.
 import error
 import json { Json }
-import server/http { Created, Reply, Request, Response, SignedIn }
+import server/http { Request, Response, SignedIn }
 import server/verbs { Verbs }
-import ./access
 import ./drawing { Wall }
 import ./geometry { Rect }
 import ./history { Entry, Note, Rejection, Signoff }
+import ./posting { post_entry }
 import ./recording { NewEntry, record_inspection }
-import ./replies { entry_reply }
 import ./requests { LayerNames, layers_named }
-import ./retries { write_to_site }
 
 pub fn add_routes(edit router: http.Router<Text>) {
   router.write("POST /sites/:site/walls/:wall/rejections", add_rejection)
@@ -47,12 +45,9 @@ fn add_rejection(
   wall: Str,
   new: NewRejection,
 ) -> Response {
-  write_to_site(request, caller, site, (state, tx) => {
-    viewer = access.enter_to_write(state, tx, site, :reject)
-    drawing = viewer.wall(state, wall)
+  post_entry(caller, request, site, wall, :reject, (state, tx, viewer, _) => {
     rejection = new.entry_for(viewer.entry(state, wall, new.picture))
-    entry = record_inspection(edit state, tx, site, wall, rejection)
-    Created(entry_reply(site, wall, drawing, entry)).respond()
+    record_inspection(edit state, tx, site, wall, rejection)
   })
 }
 
@@ -77,9 +72,7 @@ fn add_signoff(
   wall: Str,
   new: NewSignoff,
 ) -> Response {
-  write_to_site(request, caller, site, (state, tx) => {
-    drawing = access.enter_to_write(state, tx, site, :sign_off).wall(state, wall)
-    entry = record_inspection(edit state, tx, site, wall, new.entry_on(drawing))
-    Created(entry_reply(site, wall, drawing, entry)).respond()
+  post_entry(caller, request, site, wall, :sign_off, (state, tx, _, drawing) => {
+    record_inspection(edit state, tx, site, wall, new.entry_on(drawing))
   })
 }

@@ -1,17 +1,17 @@
 // The routes that record work on a wall, and list what's been recorded.
 import error
 import json { Json }
-import server/http { Created, Reply, Request, Response, SignedIn }
+import server/http { Request, Response, SignedIn }
 import server/verbs { Verbs }
 import ./access
 import ./drawing { Name, Wall }
 import ./geometry { Rect }
 import ./history { Cover, Note }
 import ./paging { Wanted }
+import ./posting { post_entry }
 import ./recording { NewEntry, record_work }
 import ./replies { EntryReply, entry_reply }
 import ./requests { LayerNames, depth_beneath, layer_named, layers_named, refuse_far_ahead }
-import ./retries { write_to_site }
 import ./state { database }
 
 const max_days_late = 30
@@ -45,7 +45,7 @@ fn add_cover(
   wall: Str,
   new: NewCover,
 ) -> Response {
-  add(caller, request, site, wall, new.at, drawing => new.entry_on(drawing))
+  post_work(caller, request, site, wall, new.at, drawing => new.entry_on(drawing))
 }
 
 data NewReopening is Json { area: Rect, down_to: Name?, at: Moment??, note: Note? }
@@ -68,7 +68,7 @@ fn add_reopening(
   wall: Str,
   new: NewReopening,
 ) -> Response {
-  add(caller, request, site, wall, new.at, drawing => new.entry_on(drawing))
+  post_work(caller, request, site, wall, new.at, drawing => new.entry_on(drawing))
 }
 
 data NewRework is Json { area: Rect, layers: LayerNames?, at: Moment??, note: Note? }
@@ -92,7 +92,7 @@ fn add_rework(
   wall: Str,
   new: NewRework,
 ) -> Response {
-  add(caller, request, site, wall, new.at, drawing => new.entry_on(drawing))
+  post_work(caller, request, site, wall, new.at, drawing => new.entry_on(drawing))
 }
 
 // A null is refused, as from a script that found no time. If it counted as left out, old work would
@@ -110,7 +110,7 @@ fn stated_time(sent: Moment??, now: Moment) -> Moment? {
   at
 }
 
-fn add(
+fn post_work(
   caller: SignedIn<Text>,
   request: Request,
   site: Str,
@@ -118,11 +118,8 @@ fn add(
   at: Moment??,
   describe: pure fn(Wall) -> NewEntry fails error.Error,
 ) -> Response {
-  write_to_site(request, caller, site, (state, tx) => {
-    viewer = access.enter_to_write(state, tx, site, :record)
-    drawing = viewer.wall(state, wall)
-    entry = record_work(edit state, tx, site, wall, describe(drawing), stated_time(at, tx.now))
-    Created(entry_reply(site, wall, drawing, entry)).respond()
+  post_entry(caller, request, site, wall, :record, (state, tx, _, drawing) => {
+    record_work(edit state, tx, site, wall, describe(drawing), stated_time(at, tx.now))
   })
 }
 
