@@ -25,24 +25,23 @@ pub type Door { code: settings.Secret? }
   // Wrong guesses aren't slowed down, so only its length protects a code.
   claim if @code is some(secret) { secret.expose().size >= 12 }
 
+fn fault_in(code: Str) -> LogLine? {
+  if code.is_blank() {
+    "can't be blank, and needs at least {min_code_bytes} bytes. Unset it to let anyone join"
+  } else if code.size < min_code_bytes {
+    "needs at least {min_code_bytes} bytes, or it's easy to guess"
+  } else {
+    none
+  }
+}
+
 pub fn Door.from_settings() -> Door {
   // `secret` takes an empty setting for one that's unset, which would let everyone in.
   is_set = Env.names().has("JOIN_CODE")
   code = settings.secret("JOIN_CODE")
-  if is_set and (code?.expose().is_blank() else true) {
-    fail settings.invalid(
-      "JOIN_CODE",
-      "can't be blank, and needs at least {min_code_bytes} bytes. Unset it to let anyone join",
-    )
-  }
+  if code is none and not is_set { return Door { code: none } }
 
-  if code is some(secret) and secret.expose().size < min_code_bytes {
-    fail settings.invalid(
-      "JOIN_CODE",
-      "needs at least {min_code_bytes} bytes, or it's easy to guess",
-    )
-  }
-
+  if fault_in(code?.expose() else "") is some(fault) { fail settings.invalid("JOIN_CODE", fault) }
   Door { code }
 }
 

@@ -9,12 +9,10 @@ pub type Name = Text where 1 <= it.size <= 200, not it.is_blank()
 // A layer that isn't required can have pictures, but never holds up a cover. One that's inspected
 // also has to be signed off before it's covered.
 pub data Layer is Json { name: Name, required: Bool = true, inspected: Bool = false }
-  where required or not inspected, "must be required if it's inspected"
+  where required or not inspected
 
 // In the order that they're built, so from back to front. Elsewhere a layer is its index here.
-pub type Layers = List<Layer>
-  where 1 <= it.size <= max_layers and has_distinct_names(it),
-    "must be 1 to 12, with different names"
+pub type Layers = List<Layer> where 1 <= it.size <= max_layers and has_distinct_names(it)
 
 fn has_distinct_names(layers: [Layer]) -> Bool {
   layers.all(layer => layers.count(other => other.name == layer.name) == 1)

@@ -40,7 +40,12 @@ data NewLayer is Json { name: Name, required: Bool?, inspected: Bool? }
   where required != false or inspected != true, "must be required if it's inspected"
 
 fn NewLayer.layer(self) -> Layer {
-  Layer { name: @name, required: @required else true, inspected: @inspected else false }
+  plain = Layer { name: @name }
+  Layer {
+    ..plain,
+    required: @required else plain.required,
+    inspected: @inspected else plain.inspected,
+  }
 }
 
 data NewWall is Json { name: Name, width: Length, height: Length, layers: List<NewLayer> }

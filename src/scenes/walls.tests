@@ -53,6 +53,8 @@ test "a new layer's null flag counts as left out" {
 
     unfit = [`[{"name":"plumbing","required":false,"inspected":true}]`, `[{"name":null}]`]
     for layers in unfit { expect job.post_wall(layers).status() == 400 }
+    expect job.post_wall(unfit[0]).text_at("message")
+      == "layers[0]: must be required if it's inspected"
   })
 }
 
