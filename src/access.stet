@@ -8,7 +8,9 @@ import ./drawing { Wall }
 import ./history { Entry, Event, in_order }
 import ./state { Person, Picture, Role, State }
 
-pub type Action = look | record | reject | sign_off | waive | manage
+// To `waive` is to cover an area that isn't ready, and to `ease` is to stop a layer being required
+// or inspected.
+pub type Action = look | record | reject | sign_off | waive | ease | manage
 
 table may(role: Role, action: Action) -> Bool {
   :inspector | :reject or :sign_off => true
@@ -61,7 +63,7 @@ fn permitted_role(state: State, member: Str, site: Str, action: Action) -> Role 
   role
 }
 
-// Only a manager may cover work without its pictures.
+// Only a manager may cover work without its pictures or sign-offs.
 pub fn to_record(event: Event) -> Action {
   match event {
     :covered(cover) if cover.waiver is not none => :waive
@@ -75,7 +77,7 @@ pub fn to_record(event: Event) -> Action {
 // site's, and lets it be covered without them, as a waiver does.
 pub fn to_correct(wall: Wall, corrected: Wall) -> Action {
   require corrected.layers.size == wall.layers.size
-  claim result is :record | :waive
+  claim result is :record | :ease
   claim (result is :record) == every index, was in wall.layers {
     corrected.layers[index].required >= was.required
       and corrected.layers[index].inspected >= was.inspected
@@ -83,8 +85,8 @@ pub fn to_correct(wall: Wall, corrected: Wall) -> Action {
 
   for index, was in wall.layers {
     layer = corrected.layers[index]
-    if was.required and not layer.required { return :waive }
-    if was.inspected and not layer.inspected { return :waive }
+    if was.required and not layer.required { return :ease }
+    if was.inspected and not layer.inspected { return :ease }
   }
 
   :record

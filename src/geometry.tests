@@ -1,6 +1,4 @@
-fn rect(x: Offset, y: Offset, width: Length, height: Length) -> Rect {
-  Rect { x, y, width, height }
-}
+import ./entries { rect }
 
 test "rectangles that only touch don't overlap" {
   expect rect(0, 0, 10, 10).overlap(rect(10, 0, 10, 10)) is none

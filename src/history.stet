@@ -5,12 +5,13 @@ import ./regions { Mark, is_on }
 
 // The last places in a wall's history are kept for reworks and rejections, since refusing one of
 // those would leave bad pictures counting.
-const max_entries = 2_000
-pub const max_entries_with_reworks = 2_200
+const max_ordinary_entries = 2_000
+pub const max_entries = 2_200
 
 pub type Note = Text where 1 <= it.size <= 1_000, not it.is_blank()
 
-// Hides the `depth` layers at the back. `waiver` is a manager's reason for going without pictures.
+// Hides the `depth` layers at the back. `waiver` is a manager's reason for going without pictures
+// or sign-offs.
 pub data Cover { depth: Size, waiver: Note? = none }
 
 // Stops one picture from counting. `picture` is its number, and `layer` is the one that it shows.
@@ -44,13 +45,13 @@ pub data Entry {
 }
 
 // A full history can't record even a rework, so it may have fallen behind the real wall.
-pub fn is_full(history: [Entry]) -> Bool { history.size >= max_entries_with_reworks }
+pub fn is_full(history: [Entry]) -> Bool { history.size >= max_entries }
 
 pub fn has_room_for(history: [Entry], event: Event) -> Bool {
   if event is :reworked(_) | :rejected(_) {
     not is_full(history)
   } else {
-    history.size < max_entries
+    history.size < max_ordinary_entries
   }
 }
 

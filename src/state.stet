@@ -11,8 +11,7 @@ import ./approval { vouches }
 import ./drawing { Name, Wall }
 import ./geometry { Spot }
 import ./history {
-  Entry, Event, is_before, is_dated_on_arrival, is_in_order, max_entries_with_reworks, rejects,
-  reworks, shows,
+  Entry, Event, is_before, is_dated_on_arrival, is_in_order, max_entries, rejects, reworks, shows,
 }
 
 const max_sites_started = 100

@@ -197,7 +197,7 @@ test "a correction is never changed, and is removed only if its wall is" {
   })
 }
 
-test "only crew and managers add work, and nobody changes one" {
+test "only crew and managers add work, and nobody changes or removes an entry" {
   expect is_allowed("bo", state => add_entry(edit state, 2))
   expect not is_allowed(each("cy", "ida", "oz", ""), state => add_entry(edit state, 2))
   expect not is_allowed("ann", state => add_entry(edit state, 1, :reopened(1)))
@@ -224,7 +224,7 @@ test "a wall has at most 2,200 entries" {
   expect not is_allowed("bo", state => for i in 2..=2_201 { add_entry(edit state, i) })
 }
 
-test "only a manager waives pictures" {
+test "only a manager waives pictures or sign-offs" {
   waived: Event = :covered(Cover { depth: 1, waiver: "Rain" })
   expect is_allowed("ann", state => add_entry(edit state, 2, waived))
   expect not is_allowed("bo", state => add_entry(edit state, 2, waived))

@@ -207,7 +207,8 @@ fn guard_entries(before: State, after: State, edit tx: Tx) {
     cover.waiver is none or before.role(site, tx.user_id) == :manager
   })
 
-  kept_waived_by_manager = tx.keeps_rule("only a manager waives pictures", waived_by_manager)
+  kept_waived_by_manager =
+    tx.keeps_rule("only a manager waives pictures or sign-offs", waived_by_manager)
   proved require kept_waived_by_manager
 
   // Its number settles ties, and finds its file.
@@ -236,7 +237,7 @@ fn guard_entries(before: State, after: State, edit tx: Tx) {
   }
 
   few = after.entries.all_changes(before.entries, ((site, wall, _), _, _) => {
-    after.entries.count_under((site, wall)) <= max_entries_with_reworks
+    after.entries.count_under((site, wall)) <= max_entries
   })
 
   tx.guard_rule("a wall's history is limited", few, message: "This wall's history is full.")

@@ -1,5 +1,6 @@
-// Runs the built server on the largest picture that its limits allow a full, intricate wall and a
-// full, inspected one, and checks that they outlast a kill. It also lists the largest corrections.
+// Gives the built server the most that its limits allow: the largest picture, a full wall that's
+// intricate, and a full one that's inspected. It checks that they outlast a kill, and then lists
+// the largest corrections.
 import exec
 import json { Json }
 import settings
