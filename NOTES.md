@@ -32,9 +32,10 @@ These are the ones that SPEC.md and README.md don't give.
 - Sites and accounts can't be removed.
 
 ### Requests
-- A rectangle includes its left and bottom edges, and not its right and top.
+- A rectangle includes its left and bottom edges, and not its right and top. One that isn't all on its wall gets 400 `off_the_wall`.
 - An optional field that's null counts as left out, apart from `at`.
 - An unknown name in the query of an upload or a survey gets 400.
+- A page of sites, walls, entries or corrections has up to 50, or up to a `limit` of 1 to 200.
 
 ### Walls and corrections
 - A new wall or a correction that would leave a layer inspected and not required gets 400.
@@ -51,6 +52,7 @@ These are the ones that SPEC.md and README.md don't give.
 
 ### Pictures
 - A picture gets 409 `under_cover` if any of its rectangle was covered, in its layer, when it was taken. One taken before the cover can be uploaded afterward.
+- A picture's type goes by its first bytes, whatever its `content-type` says.
 - Pictures are kept and sent byte for byte, including any location that the camera put in them.
 
 ### Covers, reopenings and reworks

@@ -3,7 +3,7 @@
 Once the wallboard goes up, photographs are the only view of the pipes and wires behind it. This HTTP service stores those pictures, and shows which hidden work still lacks one before it's covered. Crews upload pictures and record their work. Inspectors get the rectangles that are missing, reject bad pictures and sign off good work. The owner can pick a spot and download what lies behind it.
 
 ## How it works
-A **site** has people and walls. A **wall** has a size and a list of **layers**, such as framing, plumbing and insulation. Lengths are whole millimeters from the wall's bottom left corner, and a **spot** is one square millimeter.
+A **site** has people and walls. A **wall** has a size and a list of **layers** from back to front, such as framing, plumbing and insulation. Lengths are whole millimeters from the wall's bottom left corner, and a **spot** is one square millimeter.
 
 Each wall keeps a **history** of numbered **entries**, and each entry is about one rectangle. There are six kinds:
 - A **picture** shows one layer.
@@ -59,7 +59,7 @@ api "$WALL/behind?x=1200&y=900" | jq -r '.layers[].pictures[] | select(.current)
 ## People
 Joining or logging in returns the bearer `token` that the other routes need, apart from `/healthz`. If `JOIN_CODE` is set, joining without it gets 403 `bad_code`. A name can't be an email address.
 
-Whoever starts a site is its first manager. Everyone on a site may read all of it, and to anyone else it's 404.
+Whoever starts a site is its first manager. Everyone on a site may read all of it, and to anyone else it's 404. A write that your role doesn't allow gets 403.
 - The `crew` adds and corrects walls, uploads and rejects pictures, and records covers, reopenings and reworks.
 - A `manager` may do all of that. Only a manager chooses the site's people, removes a wall, covers an area that isn't ready, or stops a layer being required or inspected.
 - An `inspector` may reject pictures, and is the only one who may sign off.
@@ -144,7 +144,7 @@ Send an `idempotency-key` header to make a write safe to retry for 30 days. Afte
 ### Proved of what's saved
 These hold for every route, including one that's added later. A write is judged by the wall as it stands when the write arrives, so a later one can still leave a gap under an accepted cover. Rows that an earlier version saved aren't looked at again.
 - A cover is saved only if its area was photographed and signed off as its layers require, or a manager waives that. It's never dated before a saved picture or rework of what it hides.
-- A picture is saved only if its area was in view when it was taken.
+- A picture is saved only if its area was in view at the time that it's dated.
 - A sign-off is saved only where there are current pictures numbered up to its `seen`, and vouches for none that arrives after it.
 - No entry is ever changed or removed, and a wall that has a history is never removed.
 - A wall keeps its size and its layers' names and order. Any other change is saved with a true record of it, which stays while the wall exists.
